@@ -1,0 +1,17 @@
+# Notes
+
+## Open questions about the spec
+- **May a town that isn't on the caller's list be labeled as the town?** We say no, and leave it
+  over. Nothing tells "Smallville" from "ring twice", so a guess could invent a missing town.
+- **May a street have no street word, as Broadway doesn't?** We say yes, but only beside a house
+  number, and with a low score. So in "12 Smallville", an unlisted town is taken for a street.
+- **Can a region have two field orders?** We say no. To accept both "Apt 4 12 Main St" and
+  "12 Main St Apt 4", a caller defines two regions and compares their scores.
+
+## Rules that must always hold
+1. Every word that I typed is in exactly one field or in the leftovers.
+2. No missing field is invented: a field is words that I typed, at the span that's given for it. A
+   town is one of the region's towns, and a postcode has one of its shapes.
+3. I'm never offered a reading that breaks the region's field order, or has a field twice.
+4. Readings come best first, and no better reading is left out.
+5. When the best readings tie, I'm told that the address is ambiguous, and only then.
