@@ -1,0 +1,48 @@
+fn typed_words(text: Str) -> List<Text> {
+  split(text).map(word => copy text[word.span.start..word.span.end])
+}
+
+test typed_words {
+  ""                       => []
+  " ,; \n"                 => []
+  "12 High St"             => ["12", "High", "St"]
+  " 12,High\u{a0}St ,Köln" => ["12", "High", "St", "Köln"]
+  "c/o 4/12 Mill Rd."      => ["c/o", "4", "12", "Mill", "Rd."]
+  "St.Albans Hauptstr.5"   => ["St.", "Albans", "Hauptstr.", "5"]
+  "N.W. 1.5 (Rd.)"         => ["N.W.", "1.5", "(Rd.)"]
+}
+
+test "a comma outranks the spaces and slashes beside it" {
+  gaps = split("a b , c/1\r\nd,/2").map(word => word.gap_before)
+  expect gaps == [:comma, :space, :comma, :slash, :comma, :comma]
+}
+
+test key_of {
+  "St."            => "st"
+  "John’s"         => "johns"
+  "STRAßE"         => "strasse"
+  "Ko\u{308}ln"    => "koln"
+  "Köln"           => "koln"
+  "Stoke-on-Trent" => "stoke on trent"
+  "\u{feff}１٢"    => "12"
+  "-"              => ""
+  "#4"             => "#4"
+}
+
+const samples = ["a", "St", "é", "7", ".", "/", "-", " ", "\u{3000}", ",", "\n", "🏠"]
+
+test "words are in order, and only separators are outside them" (picks: List<u8>, noise: Text) {
+  text = picks.map(pick => samples[Int(pick) % samples.size]).join("") + noise
+  var outside = "", done = 0
+  for word in split(text) {
+    expect done <= word.span.start < word.span.end
+    expect not text[word.span.start..word.span.end].chars.any(
+      char => char.is_space() or char == ','
+    )
+    outside.add(text[done..word.span.start])
+    done = word.span.end
+  }
+
+  outside.add(text[done..])
+  expect outside.chars.all(char => char.is_space() or ",;，；、،/".contains("{char}"))
+}
