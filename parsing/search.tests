@@ -1,0 +1,56 @@
+fn candidate(start: Size, end: Size, points: Int) -> Candidate { Candidate { start, end, points } }
+
+fn scores(slots: [List<Candidate>], limit: Size) -> List<Int> {
+  best_divisions(slots, word_count, limit).map(division => division.score)
+}
+
+test "without candidates there's no division" { expect scores([[], []], 5) == [] }
+
+test "fields that touch earn more than fields that don't" {
+  expect scores([[candidate(0, 1, 10)], [candidate(1, 2, 20)]], 5) == [33, 20, 10]
+  expect scores([[candidate(0, 1, 10)], [candidate(2, 3, 20)]], 5) == [30, 20, 10]
+}
+
+test "fields that overlap or are out of order aren't combined" {
+  expect scores([[candidate(0, 2, 10)], [candidate(1, 3, 20)]], 5) == [20, 10]
+  expect scores([[candidate(1, 2, 10)], [candidate(0, 1, 20)]], 5) == [20, 10]
+}
+
+// The ranges are small so that candidates often touch, overlap and tie.
+const word_count = 7
+
+data Drawn { slot: Size, start: Size, extra_words: Size, points: Int }
+  where slot < 4 and start < 6 and extra_words < 2 and -2 <= points <= 4
+
+type Draw = List<Drawn> where it.size <= 24
+type Limit = Size where 1 <= it <= 8
+
+// Lists every division, by trying every candidate after every division of the earlier slots.
+fn all_divisions(slots: [List<Candidate>]) -> List<Division> {
+  var all: List<Division> = [Division { choices: [], score: 0 }]
+  for slot, candidates in slots {
+    for division in copy all {
+      for next in candidates {
+        end = division.choices.last()?.candidate.end else -1
+        if end > next.start { continue }
+        score = division.score + next.points + if end == next.start { 3 } else { 0 }
+        all.push(Division { choices: division.choices + [Choice { slot, candidate: next }], score })
+      }
+    }
+  }
+
+  all.filter(division => not division.choices.is_empty())
+}
+
+test "the search agrees with trying every division" (draw: Draw, limit: Limit) {
+  var slots = List.filled(4, List<Candidate>())
+  for drawn in draw.sorted_by(drawn => drawn.start) {
+    end = drawn.start + 1 + drawn.extra_words
+    slots[drawn.slot].push_unique(candidate(drawn.start, end, drawn.points))
+  }
+
+  all = all_divisions(slots).sorted_by(division => -division.score)
+  found = best_divisions(slots, word_count, limit)
+  expect found.map(division => division.score) == all.first_items(limit).map(each => each.score)
+  expect found.all(division => all.has(division) and found.count(each => each == division) == 1)
+}
