@@ -1,0 +1,145 @@
+// A region's vocabularies, as the caller defines them and as the parser looks them up.
+
+import ./shapes
+import ./words { Word }
+
+pub type Field = unit | number | street | town | postcode
+
+// A word and its abbreviations, such as Street and St.
+pub data Term { full: Text, short: List<Text> = [] }
+
+pub data Definition {
+  // The order in which the fields are written. A field that isn't here is never labeled.
+  order: List<Field>,
+  // In a shape, # is a digit and @ is a letter, as in "@@# #@@".
+  postcode_shapes: List<Text> = [],
+  towns: List<Text> = [],
+  // Words that lead into the name of a street or a town, such as Saint, Mount and de.
+  name_prefixes: List<Term> = [],
+  // Words that may come before a name or after a street word, such as North and NW.
+  directions: List<Term> = [],
+}
+
+pub type DefinitionError =
+  | no_fields
+  | repeated_field(Field)
+  | blank_shape
+  | blank_town
+  | not_one_word(Text)
+  | two_meanings(Text)
+
+DefinitionError is Shown {
+  fn text(self) -> Text {
+    match self {
+      :no_fields => "the field order is empty"
+      :repeated_field(field) => "the field order has {field} twice"
+      :blank_shape => "a postcode shape is blank"
+      :blank_town => "a town's name is blank"
+      :not_one_word(spelling) => "\"{spelling}\" has to be one word"
+      :two_meanings(spelling) => "\"{spelling}\" stands for two words of the same kind"
+    }
+  }
+}
+
+// What a word may be doing in an address. One spelling, such as St, can have several roles.
+pub type Role = name_prefix | direction
+
+data Meaning { role: Role, full: Text }
+
+pub type Region {
+  pub readonly order: List<Field>,
+  glossary: Map<Text, List<Meaning>> = Map(),
+  shapes: List<Text> = [],
+  towns: Set<Text> = Set(),
+  // No postcode and no town can be typed as more words than these.
+  pub readonly longest_postcode: Size = 0,
+  pub readonly longest_town: Size = 0,
+}
+
+pub fn Region.new(definition: Definition) -> Region fails DefinitionError {
+  order = definition.order
+  if order.is_empty() { fail :no_fields }
+  for field in order {
+    if order.count(other => other == field) > 1 { fail :repeated_field(field) }
+  }
+
+  var region = Region { order }
+  region.add_terms(:name_prefix, definition.name_prefixes)
+  region.add_terms(:direction, definition.directions)
+  for shape in definition.postcode_shapes { region.add_shape(shape) }
+
+  // The towns come last, since their keys depend on the terms.
+  for town in definition.towns { region.add_town(town) }
+  region
+}
+
+fn Region.add_terms(edit self, role: Role, terms: [Term]) fails DefinitionError {
+  for term in terms {
+    for spelling in [term.full] + term.short {
+      [word] = words.split(spelling) else fail :not_one_word(spelling)
+      if word.key.is_empty() { fail :not_one_word(spelling) }
+
+      // Nothing in an address could tell two meanings of the same kind apart.
+      known = if role is :name_prefix | :direction {
+        @meaning_in_name(word.key)
+      } else {
+        @meaning(word.key, role)
+      }
+
+      if known is some(full) and full != term.full { fail :two_meanings(spelling) }
+      @glossary.get_or_insert(word.key, []).push_unique(Meaning { role, full: term.full })
+    }
+  }
+}
+
+fn Region.add_shape(edit self, shape: Str) fails DefinitionError {
+  key = key_parts(words.split(shape)).join(" ")
+  if key.is_empty() { fail :blank_shape }
+  @longest_postcode = max(@longest_postcode, most_words(key))
+  @shapes.push(key)
+}
+
+fn Region.add_town(edit self, name: Str) fails DefinitionError {
+  key = @town_key(words.split(name))
+  if key.is_empty() { fail :blank_town }
+  @longest_town = max(@longest_town, most_words(key))
+  @towns.add(key)
+}
+
+// Each part of a key may be typed as a word, and so may a dash between two parts.
+fn most_words(key: Str) -> Size { 2 * key.count(" ") + 1 }
+
+// Returns the word that a key stands for in a role, written in full.
+pub fn Region.meaning(self, key: Str, role: Role) -> Str? {
+  meanings = try @glossary.get(key)
+  meaning = try meanings.first_where(each => each.role == role)
+  meaning.full[..]
+}
+
+pub fn Region.meaning_in_name(self, key: Str) -> Str? {
+  @meaning(key, :name_prefix) else @meaning(key, :direction)
+}
+
+pub fn Region.is_postcode(self, run: [Word]) -> Bool {
+  typed = key_parts(run).join(" ")
+  @shapes.any(shape => shapes.fits(shape, typed))
+}
+
+pub fn Region.is_town(self, run: [Word]) -> Bool { @towns.has(@town_key(run)) }
+
+// Abbreviations are written out, so that "St-Denis" and "Saint Denis" are the same town.
+fn Region.town_key(self, run: [Word]) -> Text {
+  key_parts(run)
+    .map(part => if @meaning_in_name(part) is some(full) { words.key_of(full) } else { copy part })
+    .join(" ")
+}
+
+// Returns the keys of some words, split where they had hyphens.
+fn key_parts(run: [Word]) -> List<Str> {
+  var parts = List<Str>()
+  for word in run {
+    for part in word.key.words() { parts.push(part) }
+  }
+
+  parts
+}

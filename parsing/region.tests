@@ -1,0 +1,40 @@
+const saint = Term { full: "Saint", short: ["St"] }
+const towns_only = Definition { order: [:town], name_prefixes: [saint] }
+
+test "a town is known however its case, accents, hyphens and abbreviations are typed" {
+  region = Region(Definition { ..towns_only, towns: ["Saint-Étienne", "St Ives"] })
+  expect region.is_town(words.split(each("st. etienne", "ST-ÉTIENNE", "Saint - Ives", "St.Ives")))
+  expect not region.is_town(words.split(each("Ives", "Stives", "St Ives Bay", "")))
+}
+
+test "a postcode may have any of the region's shapes" {
+  region = Region(Definition { order: [:postcode], postcode_shapes: ["#####", "#####-####"] })
+  expect region.is_postcode(words.split(each("62704", "62704-1234", "62704 1234", "627041234")))
+  expect not region.is_postcode(words.split(each("6270", "627-04", "62704-123", "")))
+}
+
+test "a field order needs a field, and can't have one twice" {
+  expect Region(Definition { order: [] }) fails :no_fields
+  expect Region(Definition { order: [:town, :street, :town] }) fails :repeated_field(:town)
+}
+
+test "a blank shape or town is refused" {
+  blank = each("", " - ")
+  expect Region(Definition { ..towns_only, postcode_shapes: [blank] }) fails :blank_shape
+  expect Region(Definition { ..towns_only, towns: [blank] }) fails :blank_town
+}
+
+test "a term that could never match a word is refused" {
+  directions: List<Term> = [Term { full: each("", ".", "Far North") }]
+  expect Region(Definition { ..towns_only, directions }) fails :not_one_word(_)
+}
+
+test "a spelling can be listed twice, but can't stand for two words in a name" {
+  expect Region(Definition { ..towns_only, name_prefixes: [saint, saint] }) succeeds
+
+  sankt = Term { full: "Sankt", short: ["St."] }
+  expect Region(Definition { ..towns_only, name_prefixes: [saint, sankt] }) fails :two_meanings(
+    "St."
+  )
+  expect Region(Definition { ..towns_only, directions: [sankt] }) fails :two_meanings("St.")
+}
