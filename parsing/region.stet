@@ -18,6 +18,8 @@ pub data Definition {
   name_prefixes: List<Term> = [],
   // Words that may come before a name or after a street word, such as North and NW.
   directions: List<Term> = [],
+  // Words that may follow a house number, such as bis.
+  number_suffixes: List<Term> = [],
 }
 
 pub type DefinitionError =
@@ -42,7 +44,7 @@ DefinitionError is Shown {
 }
 
 // What a word may be doing in an address. One spelling, such as St, can have several roles.
-pub type Role = name_prefix | direction
+internal type Role = name_prefix | direction | number_suffix
 
 data Meaning { role: Role, full: Text }
 
@@ -52,8 +54,8 @@ pub type Region {
   shapes: List<Text> = [],
   towns: Set<Text> = Set(),
   // No postcode and no town can be typed as more words than these.
-  pub readonly longest_postcode: Size = 0,
-  pub readonly longest_town: Size = 0,
+  internal readonly longest_postcode: Size = 0,
+  internal readonly longest_town: Size = 0,
 }
 
 pub fn Region.new(definition: Definition) -> Region fails DefinitionError {
@@ -66,6 +68,7 @@ pub fn Region.new(definition: Definition) -> Region fails DefinitionError {
   var region = Region { order }
   region.add_terms(:name_prefix, definition.name_prefixes)
   region.add_terms(:direction, definition.directions)
+  region.add_terms(:number_suffix, definition.number_suffixes)
   for shape in definition.postcode_shapes { region.add_shape(shape) }
 
   // The towns come last, since their keys depend on the terms.
@@ -110,22 +113,24 @@ fn Region.add_town(edit self, name: Str) fails DefinitionError {
 fn most_words(key: Str) -> Size { 2 * key.count(" ") + 1 }
 
 // Returns the word that a key stands for in a role, written in full.
-pub fn Region.meaning(self, key: Str, role: Role) -> Str? {
+internal fn Region.meaning(self, key: Str, role: Role) -> Str? {
   meanings = try @glossary.get(key)
   meaning = try meanings.first_where(each => each.role == role)
   meaning.full[..]
 }
 
-pub fn Region.meaning_in_name(self, key: Str) -> Str? {
+internal fn Region.has_role(self, key: Str, role: Role) -> Bool { @meaning(key, role) is not none }
+
+internal fn Region.meaning_in_name(self, key: Str) -> Str? {
   @meaning(key, :name_prefix) else @meaning(key, :direction)
 }
 
-pub fn Region.is_postcode(self, run: [Word]) -> Bool {
+internal fn Region.is_postcode(self, run: [Word]) -> Bool {
   typed = key_parts(run).join(" ")
   @shapes.any(shape => shapes.fits(shape, typed))
 }
 
-pub fn Region.is_town(self, run: [Word]) -> Bool { @towns.has(@town_key(run)) }
+internal fn Region.is_town(self, run: [Word]) -> Bool { @towns.has(@town_key(run)) }
 
 // Abbreviations are written out, so that "St-Denis" and "Saint Denis" are the same town.
 fn Region.town_key(self, run: [Word]) -> Text {

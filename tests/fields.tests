@@ -1,0 +1,35 @@
+// House numbers, towns and postcodes.
+
+import ./regions { america, best, britain, france }
+
+test best {
+  britain(), "221B"   => "number=221B"
+  britain(), "12-14"  => "number=12-14"
+  britain(), "5th"    => "unreadable"
+  america(), "12 1/2" => "number=12 1/2"
+  america(), "12/14"  => "number=12/14"
+  france(), "12 bis"  => "number=12 bis"
+  france(), "12bis"   => "number=12bis"
+  france(), "12, bis" => "number=12 | left=bis"
+}
+
+test "a town is found by its longest name" {
+  expect best(britain(), "bury saint edmunds") == "town=bury saint edmunds"
+  expect best(britain(), "- Stoke on Trent -") == "town=Stoke on Trent | left=- -"
+  expect best(britain(), "Brighton & Hove") == "town=Brighton & Hove"
+  expect best(britain(), "West, Ham") == "town=Ham | left=West"
+}
+
+test "a town that isn't listed is left over, even if it ends like one that is" {
+  expect best(britain(), "Smallville AL1 3XY") == "postcode=AL1 3XY | left=Smallville"
+  expect best(britain(), "Mount York AL1 3XY") == "postcode=AL1 3XY | left=Mount York"
+}
+
+test "the field order tells a long house number from a postcode" {
+  expect best(america(), "10001 York 17401") == "number=10001 | town=York | postcode=17401"
+  expect best(france(), "75001 Paris") == "postcode=75001 | town=Paris"
+}
+
+test "a field that's out of order is left over" {
+  expect best(britain(), "al1 3xy York") == "postcode=al1 3xy | left=York"
+}

@@ -1,0 +1,64 @@
+// Small regions for the tests, and a short way to write down what was read.
+
+import addressreader { Definition, Outcome, Reading, Region, Term }
+
+pub fn term(full: Str, short: List<Text> = []) -> Term { Term { full, short } }
+
+pub fn britain() -> Definition {
+  Definition {
+    order: [:unit, :number, :street, :town, :postcode],
+    postcode_shapes: ["@# #@@", "@## #@@", "@@# #@@", "@@## #@@", "@#@ #@@", "@@#@ #@@"],
+    towns: [
+      "London", "York", "New York", "Ham", "West Ham", "St Albans", "St Helens", "Bury",
+      "Bury St Edmunds", "Stoke-on-Trent", "Brighton & Hove",
+    ],
+    name_prefixes: [term("Saint", ["St"]), term("Doctor", ["Dr"]), term("Mount", ["Mt"])],
+    directions: [term("North", ["N"]), term("West", ["W"]), term("Northwest", ["NW"])],
+  }
+}
+
+pub fn america() -> Definition {
+  Definition {
+    ..britain(),
+    order: [:number, :street, :unit, :town, :postcode],
+    postcode_shapes: ["#####", "#####-####"],
+    towns: ["New York", "York", "Washington", "Hartford", "St Louis", "Miami"],
+  }
+}
+
+pub fn france() -> Definition {
+  Definition {
+    order: [:unit, :number, :street, :postcode, :town],
+    postcode_shapes: ["#####"],
+    towns: ["Paris", "Saint-Étienne"],
+    name_prefixes: [term("Saint", ["St"]), term("de"), term("du"), term("la")],
+    number_suffixes: [term("bis")],
+  }
+}
+
+pub fn germany() -> Definition {
+  Definition {
+    order: [:street, :number, :unit, :postcode, :town],
+    postcode_shapes: ["#####"],
+    towns: ["Berlin", "Köln", "Frankfurt am Main"],
+    number_suffixes: [term("a")],
+  }
+}
+
+// Writes a reading as in "number=12 | town=York | left=please ring".
+pub fn summary(reading: Reading) -> Text {
+  var items = reading.parts.map(part => "{part.field.name}={part.text}")
+  left = reading.leftovers.map(word => word.text)
+  if not left.is_empty() { items.push("left={left.join(" ")}") }
+  items.join(" | ")
+}
+
+// Returns the summary of a clear reading, or else those of the readings that tie.
+pub fn best(definition: Definition, text: Str) -> Text {
+  match addressreader.parse(Region(definition), text) {
+    :clear(reading, _) => summary(reading)
+    :ambiguous(all) =>
+      all.filter(each => each.score == all[0].score).map(summary).sorted().join(" OR ")
+    :unreadable(_) => "unreadable"
+  }
+}
