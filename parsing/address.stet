@@ -25,4 +25,23 @@ internal fn Address.is_number(self, at: Int) -> Bool {
   })
 }
 
+// Whether a house number is right beside a run, on the side where the region writes it.
+internal fn Address.has_number_beside(self, start: Size, end: Size) -> Bool {
+  number_slot = @region.order.find(:number) else return false
+  if @region.order[..number_slot].has(:street) { return @is_number(end) }
+  @is_number(start - 1) or (@has_role(start - 1, :number_suffix) and @is_number(start - 2))
+}
+
+// Whether the gap before a word is in the middle of a known town, as before York in "New York".
+internal fn Address.is_inside_town(self, at: Size) -> Bool {
+  if not @follows(at, :space) { return false }
+  for start in max(0, at + 1 - @region.longest_town)..at {
+    for end in at + 1..=min(start + @region.longest_town, @words.size) {
+      if @region.is_town(@words[start..end]) { return true }
+    }
+  }
+
+  false
+}
+
 const digits = ascii_set("0123456789")

@@ -4,12 +4,17 @@
 import ./address { Address }
 import ./region { Field }
 import ./search { Candidate }
+import ./streets
 
 // Each word earns these, so that a reading that leaves fewer words over is a better one.
 const word_points = 2
 
 const number_points = 10
+
+// A suffix could also be the first word of the street, so it earns more than a plain word does.
+const suffixed_number_points = 12
 const town_points = 30
+const town_before_street_word_points = 20
 const postcode_points = 30
 
 // Returns a field's candidates, sorted by their starts.
@@ -34,8 +39,9 @@ pub fn find(address: Address, field: Field) -> List<Candidate> {
 
 fn most_words(address: Address, field: Field) -> Size {
   match field {
-    :unit | :street => 0
+    :unit => 0
     :number => 3
+    :street => address.region.longest_street
     :town => address.region.longest_town
     :postcode => address.region.longest_postcode
   }
@@ -44,8 +50,9 @@ fn most_words(address: Address, field: Field) -> Size {
 // Returns none if the run can't be the field.
 fn points_as(address: Address, field: Field, start: Size, end: Size) -> Int? {
   match field {
-    :unit | :street => none
-    :number => if is_house_number(address, start, end) { number_points } else { none }
+    :unit => none
+    :number => points_as_number(address, start, end)
+    :street => streets.points(address, start, end)
     :town => points_as_town(address, start, end)
     :postcode => if address.region.is_postcode(address.words[start..end]) {
       postcode_points
@@ -56,13 +63,14 @@ fn points_as(address: Address, field: Field, start: Size, end: Size) -> Int? {
 }
 
 // A house number is written as in "12", "12 bis", "12/14" or "12 1/2".
-fn is_house_number(address: Address, start: Size, end: Size) -> Bool {
-  address.is_number(start) and match address.words[start + 1..end] {
-    [] => true
-    [second] => address.has_role(start + 1, :number_suffix)
-      or (second.gap_before == :slash and address.is_number(start + 1))
-    [one, two] => one.key == "1" and two.key == "2" and two.gap_before == :slash
-    else => false
+fn points_as_number(address: Address, start: Size, end: Size) -> Int? {
+  if not address.is_number(start) { return none }
+  match address.words[start + 1..end] {
+    [] => number_points
+    [_] if address.has_role(start + 1, :number_suffix) => suffixed_number_points
+    [second] if second.gap_before == :slash and address.is_number(start + 1) => number_points
+    [one, two] if one.key == "1" and two.key == "2" and two.gap_before == :slash => number_points
+    else => none
   }
 }
 
@@ -70,6 +78,14 @@ fn points_as_town(address: Address, start: Size, end: Size) -> Int? {
   if not address.region.is_town(address.words[start..end]) { return none }
 
   // After a prefix it's only the end of a longer name, as in "Mount Vernon" or "rue de Paris".
-  if address.follows(start, :space) and address.has_role(start - 1, :name_prefix) { return none }
-  town_points
+  // But the St in "High St York" may be a street word.
+  continues_name = address.follows(start, :space)
+    and address.has_role(start - 1, :name_prefix)
+    and not address.has_role(start - 1, :street_after)
+
+  if continues_name { return none }
+
+  // Streets are often named after towns, as in "Old London Road".
+  may_name_street = address.follows(end, :space) and address.has_role(end, :street_after)
+  if may_name_street { town_before_street_word_points } else { town_points }
 }

@@ -14,12 +14,20 @@ pub data Definition {
   // In a shape, # is a digit and @ is a letter, as in "@@# #@@".
   postcode_shapes: List<Text> = [],
   towns: List<Text> = [],
+  // Street words that follow the name, as in "High Street".
+  street_words_after: List<Term> = [],
+  // Street words that come before the name, as in "rue Victor Hugo".
+  street_words_before: List<Term> = [],
+  // Street words that follow the name and may be joined to it, as in "Hauptstraße".
+  street_endings: List<Term> = [],
   // Words that lead into the name of a street or a town, such as Saint, Mount and de.
   name_prefixes: List<Term> = [],
   // Words that may come before a name or after a street word, such as North and NW.
   directions: List<Term> = [],
   // Words that may follow a house number, such as bis.
   number_suffixes: List<Term> = [],
+  // A street has at most this many words, which keeps the time linear in the length of the text.
+  max_street_words: Size = 12,
 }
 
 pub type DefinitionError =
@@ -44,16 +52,19 @@ DefinitionError is Shown {
 }
 
 // What a word may be doing in an address. One spelling, such as St, can have several roles.
-internal type Role = name_prefix | direction | number_suffix
+internal type Role = street_after | street_before | name_prefix | direction | number_suffix
 
 data Meaning { role: Role, full: Text }
 
 pub type Region {
   pub readonly order: List<Field>,
   glossary: Map<Text, List<Meaning>> = Map(),
+  // Each key of a street ending, and the ending in full.
+  endings: Map<Text, Text> = Map(),
   shapes: List<Text> = [],
   towns: Set<Text> = Set(),
-  // No postcode and no town can be typed as more words than these.
+  // No street, postcode or town can be typed as more words than these.
+  internal readonly longest_street: Size,
   internal readonly longest_postcode: Size = 0,
   internal readonly longest_town: Size = 0,
 }
@@ -65,7 +76,10 @@ pub fn Region.new(definition: Definition) -> Region fails DefinitionError {
     if order.count(other => other == field) > 1 { fail :repeated_field(field) }
   }
 
-  var region = Region { order }
+  var region = Region { order, longest_street: definition.max_street_words }
+  region.add_terms(:street_after, definition.street_words_after)
+  region.add_terms(:street_before, definition.street_words_before)
+  region.add_endings(definition.street_endings)
   region.add_terms(:name_prefix, definition.name_prefixes)
   region.add_terms(:direction, definition.directions)
   region.add_terms(:number_suffix, definition.number_suffixes)
@@ -92,6 +106,13 @@ fn Region.add_terms(edit self, role: Role, terms: [Term]) fails DefinitionError 
       if known is some(full) and full != term.full { fail :two_meanings(spelling) }
       @glossary.get_or_insert(word.key, []).push_unique(Meaning { role, full: term.full })
     }
+  }
+}
+
+fn Region.add_endings(edit self, terms: [Term]) fails DefinitionError {
+  @add_terms(:street_after, terms)
+  for term in terms {
+    for spelling in [term.full] + term.short { @endings[words.key_of(spelling)] = term.full }
   }
 }
 
@@ -123,6 +144,17 @@ internal fn Region.has_role(self, key: Str, role: Role) -> Bool { @meaning(key, 
 
 internal fn Region.meaning_in_name(self, key: Str) -> Str? {
   @meaning(key, :name_prefix) else @meaning(key, :direction)
+}
+
+// Returns the longest street ending that's joined to the end of a name, as its key and in full.
+internal fn Region.joined_ending(self, key: Str) -> (Text, Text)? {
+  @endings
+    .filter_map((ending, full) => if key.size > ending.size and key.ends_with(ending) {
+      (ending, full)
+    } else {
+      none
+    })
+    .max_by(((ending, _)) => ending.size)
 }
 
 internal fn Region.is_postcode(self, run: [Word]) -> Bool {

@@ -12,6 +12,15 @@ pub fn britain() -> Definition {
       "London", "York", "New York", "Ham", "West Ham", "St Albans", "St Helens", "Bury",
       "Bury St Edmunds", "Stoke-on-Trent", "Brighton & Hove",
     ],
+    street_words_after: [
+      term("Street", ["St"]),
+      term("Road", ["Rd"]),
+      term("Drive", ["Dr"]),
+      term("Avenue", ["Ave"]),
+      term("Court", ["Ct"]),
+      term("Lane"),
+      term("Park"),
+    ],
     name_prefixes: [term("Saint", ["St"]), term("Doctor", ["Dr"]), term("Mount", ["Mt"])],
     directions: [term("North", ["N"]), term("West", ["W"]), term("Northwest", ["NW"])],
   }
@@ -31,6 +40,7 @@ pub fn france() -> Definition {
     order: [:unit, :number, :street, :postcode, :town],
     postcode_shapes: ["#####"],
     towns: ["Paris", "Saint-Étienne"],
+    street_words_before: [term("rue"), term("avenue", ["av"])],
     name_prefixes: [term("Saint", ["St"]), term("de"), term("du"), term("la")],
     number_suffixes: [term("bis")],
   }
@@ -41,6 +51,8 @@ pub fn germany() -> Definition {
     order: [:street, :number, :unit, :postcode, :town],
     postcode_shapes: ["#####"],
     towns: ["Berlin", "Köln", "Frankfurt am Main"],
+    street_words_before: [term("Straße", ["Str"])],
+    street_endings: [term("Straße", ["Str"]), term("Weg")],
     number_suffixes: [term("a")],
   }
 }

@@ -1,0 +1,98 @@
+// Decides whether a run of words could be a street, and how likely that is.
+
+import ./address { Address }
+
+// - `word_after` holds the position of its street word, as in "High St" or "Main St NW".
+// - `word_before` is as in "rue Victor Hugo", and `joined` as in "Alte Hauptstraße".
+// - `plain` has no street word, as in "Broadway".
+pub type Form = word_after(Size) | word_before | joined | plain
+
+const street_word_points = 30
+const plain_points = 10
+const beside_number_points = 6
+
+// This is what one word earns, so a street with a doubtful word ties with the same street without
+// it, unless another field settles the matter by touching one of them.
+const doubt_points = 2
+
+// Returns none if the run can't be a street.
+pub fn points(address: Address, start: Size, end: Size) -> Int? {
+  doubts = match try form_of(address, start, end) {
+    :word_after(at) => doubts_about_name(address, start, at)
+    // "rue du 8 Mai 1945" has numbers, but a number after a street may also be something else.
+    :word_before => count_numbers(address, start, end)
+    :joined => 0
+    :plain => return plain_points
+  }
+
+  bonus = if address.has_number_beside(start, end) { beside_number_points } else { 0 }
+  street_word_points + bonus - doubt_points * doubts
+}
+
+pub fn form_of(address: Address, start: Size, end: Size) -> Form? {
+  last = end - 1
+  if closes_name(address, start, last) { return :word_after(last) }
+  if address.has_role(last, :direction) and closes_name(address, start, last - 1) {
+    return :word_after(last - 1)
+  }
+
+  if address.has_role(start, :street_before) {
+    has_name = start < last and not address.has_role(last, :name_prefix)
+    return if has_name { :word_before } else { none }
+  }
+
+  if count_numbers(address, start, end) > 0 { return none }
+  if address.region.joined_ending(address.words[last].key) is not none { return :joined }
+  if is_plain_street(address, start, end) { :plain } else { none }
+}
+
+// Whether there's a street word at `at`, and the words from `start` up to it could be its name.
+fn closes_name(address: Address, start: Size, at: Int) -> Bool {
+  if at <= start or not address.has_role(at, :street_after) { return false }
+  if count_numbers(address, start, at - 1) > 0 { return false }
+
+  // A number is the name in "12 42 St" and "W 42 St", but it's the house's in "12 St Johns".
+  not address.is_number(at - 1)
+    or address.has_role(at - 2, :direction)
+    or (start == at - 1 and address.has_number_beside(start, at + 1))
+}
+
+// Counts the signs that a street really ended before the street word at `at`.
+fn doubts_about_name(address: Address, start: Size, at: Size) -> Int {
+  var doubts = 0
+
+  // In "Oak Ave Smallville CT", the two words after Ave are in doubt.
+  for inner in start + 1..at - 1 {
+    if address.has_role(inner, :street_after) and not address.has_role(inner, :name_prefix) {
+      doubts += 2
+    }
+  }
+
+  if at - 1 > start and address.has_role(at - 1, :street_after) {
+    // In "High Road St Neots", St may begin the next name.
+    if address.has_role(at, :name_prefix) and address.follows(at + 1, :space) { doubts += 1 }
+
+    // "High St St" would be High Saint Street.
+    if address.has_role(at - 1, :name_prefix) { doubts += 1 }
+  }
+
+  doubts
+}
+
+// Only the house number beside it shows that such a run is a street.
+fn is_plain_street(address: Address, start: Size, end: Size) -> Bool {
+  address.has_number_beside(start, end)
+    and not address.has_role(start, :number_suffix)
+    and address.words[start..end].all(word => not word.key.bytes.any(byte => byte.is_digit()))
+    and not address.is_inside_town(start)
+    and not address.is_inside_town(end)
+}
+
+fn count_numbers(address: Address, start: Size, end: Size) -> Int {
+  var count = 0
+  for at in start..end {
+    if address.is_number(at) { count += 1 }
+  }
+
+  count
+}
