@@ -25,11 +25,22 @@ internal fn Address.is_number(self, at: Int) -> Bool {
   })
 }
 
+// Whether a word looks like 2nd: it starts with a digit, but isn't a number.
+internal fn Address.is_ordinal(self, at: Int) -> Bool {
+  @words.get(at) is some(word) and words.starts_with_digit(word.key) and not @is_number(at)
+}
+
+// The 4 in "Flat 4" belongs to the unit, but the 14 in "2nd Floor 14" doesn't.
+internal fn Address.may_be_house_number(self, at: Int) -> Bool {
+  names_unit = @follows(at, :space) and @has_role(at - 1, :unit_word) and not @is_ordinal(at - 2)
+  @is_number(at) and not names_unit
+}
+
 // Whether a house number is right beside a run, on the side where the region writes it.
 internal fn Address.has_number_beside(self, start: Size, end: Size) -> Bool {
-  number_slot = @region.order.find(:number) else return false
-  if @region.order[..number_slot].has(:street) { return @is_number(end) }
-  @is_number(start - 1) or (@has_role(start - 1, :number_suffix) and @is_number(start - 2))
+  if @region.writes_before(:street, :number) { return @may_be_house_number(end) }
+  before = if @has_role(start - 1, :number_suffix) { start - 2 } else { start - 1 }
+  @region.writes_before(:number, :street) and @may_be_house_number(before)
 }
 
 // Whether the gap before a word is in the middle of a known town, as before York in "New York".

@@ -5,6 +5,7 @@ import ./address { Address }
 import ./region { Field }
 import ./search { Candidate }
 import ./streets
+import ./units
 
 // Each word earns these, so that a reading that leaves fewer words over is a better one.
 const word_points = 2
@@ -13,6 +14,9 @@ const number_points = 10
 
 // A suffix could also be the first word of the street, so it earns more than a plain word does.
 const suffixed_number_points = 12
+
+// "12 1/2" has to earn more than unit 1 at number 2 would.
+const half_number_points = 20
 const town_points = 30
 const town_before_street_word_points = 20
 const postcode_points = 30
@@ -39,7 +43,7 @@ pub fn find(address: Address, field: Field) -> List<Candidate> {
 
 fn most_words(address: Address, field: Field) -> Size {
   match field {
-    :unit => 0
+    :unit => units.most_words
     :number => 3
     :street => address.region.longest_street
     :town => address.region.longest_town
@@ -50,7 +54,7 @@ fn most_words(address: Address, field: Field) -> Size {
 // Returns none if the run can't be the field.
 fn points_as(address: Address, field: Field, start: Size, end: Size) -> Int? {
   match field {
-    :unit => none
+    :unit => units.points(address, start, end)
     :number => points_as_number(address, start, end)
     :street => streets.points(address, start, end)
     :town => points_as_town(address, start, end)
@@ -64,12 +68,13 @@ fn points_as(address: Address, field: Field, start: Size, end: Size) -> Int? {
 
 // A house number is written as in "12", "12 bis", "12/14" or "12 1/2".
 fn points_as_number(address: Address, start: Size, end: Size) -> Int? {
-  if not address.is_number(start) { return none }
+  if not address.may_be_house_number(start) { return none }
   match address.words[start + 1..end] {
     [] => number_points
     [_] if address.has_role(start + 1, :number_suffix) => suffixed_number_points
     [second] if second.gap_before == :slash and address.is_number(start + 1) => number_points
-    [one, two] if one.key == "1" and two.key == "2" and two.gap_before == :slash => number_points
+    [one, two] if one.key == "1" and two.key == "2" and two.gap_before == :slash =>
+      half_number_points
     else => none
   }
 }

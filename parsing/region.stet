@@ -20,6 +20,8 @@ pub data Definition {
   street_words_before: List<Term> = [],
   // Street words that follow the name and may be joined to it, as in "Hauptstraße".
   street_endings: List<Term> = [],
+  // Words that introduce a unit, such as Flat, Suite and #.
+  unit_words: List<Term> = [],
   // Words that lead into the name of a street or a town, such as Saint, Mount and de.
   name_prefixes: List<Term> = [],
   // Words that may come before a name or after a street word, such as North and NW.
@@ -52,7 +54,13 @@ DefinitionError is Shown {
 }
 
 // What a word may be doing in an address. One spelling, such as St, can have several roles.
-internal type Role = street_after | street_before | name_prefix | direction | number_suffix
+internal type Role =
+  | street_after
+  | street_before
+  | unit_word
+  | name_prefix
+  | direction
+  | number_suffix
 
 data Meaning { role: Role, full: Text }
 
@@ -80,6 +88,7 @@ pub fn Region.new(definition: Definition) -> Region fails DefinitionError {
   region.add_terms(:street_after, definition.street_words_after)
   region.add_terms(:street_before, definition.street_words_before)
   region.add_endings(definition.street_endings)
+  region.add_terms(:unit_word, definition.unit_words)
   region.add_terms(:name_prefix, definition.name_prefixes)
   region.add_terms(:direction, definition.directions)
   region.add_terms(:number_suffix, definition.number_suffixes)
@@ -138,6 +147,11 @@ internal fn Region.meaning(self, key: Str, role: Role) -> Str? {
   meanings = try @glossary.get(key)
   meaning = try meanings.first_where(each => each.role == role)
   meaning.full[..]
+}
+
+// Whether the region has both fields, and writes `first` before `second`.
+internal fn Region.writes_before(self, first: Field, second: Field) -> Bool {
+  @order.find(second) is some(slot) and @order[..slot].has(first)
 }
 
 internal fn Region.has_role(self, key: Str, role: Role) -> Bool { @meaning(key, role) is not none }

@@ -1,6 +1,7 @@
 // Decides whether a run of words could be a street, and how likely that is.
 
 import ./address { Address }
+import ./words
 
 // - `word_after` holds the position of its street word, as in "High St" or "Main St NW".
 // - `word_before` is as in "rue Victor Hugo", and `joined` as in "Alte Hauptstraße".
@@ -83,7 +84,9 @@ fn doubts_about_name(address: Address, start: Size, at: Size) -> Int {
 fn is_plain_street(address: Address, start: Size, end: Size) -> Bool {
   address.has_number_beside(start, end)
     and not address.has_role(start, :number_suffix)
-    and address.words[start..end].all(word => not word.key.bytes.any(byte => byte.is_digit()))
+    and address.words[start..end].all(
+      word => not words.has_digit(word.key) and not address.region.has_role(word.key, :unit_word)
+    )
     and not address.is_inside_town(start)
     and not address.is_inside_town(end)
 }

@@ -55,7 +55,13 @@ pub fn starts_with_digit(text: Str) -> Bool {
   text.chars.first() is some(char) and unicode.is_digit(char)
 }
 
-pub fn is_alphanumeric(char: Char) -> Bool { unicode.is_letter(char) or unicode.is_digit(char) }
+pub fn has_digit(text: Str) -> Bool { text.chars.any(unicode.is_digit) }
+
+pub fn is_one_letter(text: Str) -> Bool {
+  text.char_count() == 1 and text.chars.all(unicode.is_letter)
+}
+
+fn is_alphanumeric(char: Char) -> Bool { unicode.is_letter(char) or unicode.is_digit(char) }
 
 // Returns a word without its case, accents, full stops, quotes and brackets. Hyphens become spaces,
 // so that the key of "Stoke-on-Trent" is the keys of "Stoke on Trent" joined by spaces.

@@ -21,6 +21,7 @@ pub fn britain() -> Definition {
       term("Lane"),
       term("Park"),
     ],
+    unit_words: [term("Flat"), term("Apartment", ["Apt"]), term("Floor", ["Fl"]), term("#")],
     name_prefixes: [term("Saint", ["St"]), term("Doctor", ["Dr"]), term("Mount", ["Mt"])],
     directions: [term("North", ["N"]), term("West", ["W"]), term("Northwest", ["NW"])],
   }
@@ -53,6 +54,7 @@ pub fn germany() -> Definition {
     towns: ["Berlin", "Köln", "Frankfurt am Main"],
     street_words_before: [term("Straße", ["Str"])],
     street_endings: [term("Straße", ["Str"]), term("Weg")],
+    unit_words: [term("Wohnung", ["Whg"])],
     number_suffixes: [term("a")],
   }
 }

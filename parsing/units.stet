@@ -1,0 +1,53 @@
+// Decides whether a run of words could be a unit, and how likely that is.
+
+import ./address { Address }
+import ./words
+
+// The longest form is "Apt # 2/1".
+pub const most_words = 4
+
+const unit_word_points = 20
+const slash_points = 6
+
+// Returns none if the run can't be a unit.
+pub fn points(address: Address, start: Size, end: Size) -> Int? {
+  if has_unit_word(address, start, end) { return unit_word_points }
+  if end == start + 1 and is_slashed_to_number(address, start) { slash_points } else { none }
+}
+
+// Whether a run is like "Flat 2", "Apt # B", "Apt4", "Flat 2/1" or "2nd Floor".
+fn has_unit_word(address: Address, start: Size, end: Size) -> Bool {
+  if end == start + 2 and address.is_ordinal(start) and address.has_role(start + 1, :unit_word) {
+    return true
+  }
+
+  var label = start
+  while label < end and address.has_role(label, :unit_word) { label += 1 }
+
+  ends_with_label = end == label + 1 or (end == label + 2 and address.follows(label + 1, :slash))
+  if not ends_with_label { return false }
+
+  key = address.words[label].key
+  is_joined_to_unit_word(address, key) or (label > start and is_label(key))
+}
+
+// Whether a word could tell one unit from another, as 2, 4B and C do.
+fn is_label(key: Str) -> Bool { words.has_digit(key) or words.is_one_letter(key) }
+
+// Whether a word is like "Apt4", "Apt-4" or "#4".
+fn is_joined_to_unit_word(address: Address, key: Str) -> Bool {
+  key.bytes.find_where(byte => byte.is_digit()) is some(at)
+    and address.region.has_role(key[..at].trim(), :unit_word)
+}
+
+// In "4/12", the field order says which side is the unit. Where a region writes the two fields
+// apart, a slash can't be what divides them.
+fn is_slashed_to_number(address: Address, at: Size) -> Bool {
+  unit_slot = address.region.order.find(:unit) else return false
+  number_slot = address.region.order.find(:number) else return false
+  is_label(address.words[at].key) and match number_slot - unit_slot {
+    1 => address.follows(at + 1, :slash) and address.may_be_house_number(at + 1)
+    -1 => address.follows(at, :slash) and address.may_be_house_number(at - 1)
+    else => false
+  }
+}

@@ -1,0 +1,59 @@
+import ./regions { america, best, britain, germany }
+
+test "a unit is a unit word with a label" {
+  unit = each(
+    "Flat 2",
+    "flat b",
+    "Apt. 4B",
+    "Apt.4",
+    "Apt4",
+    "Apt-4",
+    "#4",
+    "Apt #4",
+    "Apt # 4",
+    "Flat 2/1",
+    "2nd Floor",
+  )
+  expect best(britain(), "{unit} 14 High St") == "unit={unit} | number=14 | street=High St"
+  expect best(america(), "14 High St {unit} York")
+    == "number=14 | street=High St | unit={unit} | town=York"
+}
+
+test "a unit word with no label is no unit" {
+  expect best(britain(), "Top Flat, 14 High St") == "number=14 | street=High St | left=Top Flat"
+  expect best(britain(), "14 Flat Rock Rd") == "number=14 | street=Flat Rock Rd"
+}
+
+test "a unit's label doesn't stand in for a missing house number" {
+  expect best(britain(), "Flat 2 High St") == "unit=Flat 2 | street=High St"
+  expect best(america(), "Apt 4, Main St") == "street=Main St | left=Apt 4"
+}
+
+test "a missing street isn't made from a unit" {
+  expect best(germany(), "Wohnung 4") == "unit=Wohnung 4"
+  expect best(britain(), "Flat 2, Rose House, York") == "unit=Flat 2 | town=York | left=Rose House"
+}
+
+test "a slash divides a unit from a house number, in the region's order" {
+  expect best(britain(), "4/12 Mill Rd") == "unit=4 | number=12 | street=Mill Rd"
+  expect best(britain(), "Flat 4/12 Mill Rd") == "unit=Flat 4 | number=12 | street=Mill Rd"
+  expect best(germany(), "Postweg 12/4") == "street=Postweg | number=12 | unit=4"
+  expect best(britain(), "12 1/2 Mill Rd") == "number=12 1/2 | street=Mill Rd"
+  expect best(america(), "12/14 Main St") == "number=12/14 | street=Main St"
+}
+
+test "a unit that's out of order is left over" {
+  expect best(america(), "Apt 4 12 Main St") == "number=12 | street=Main St | left=Apt 4"
+  expect best(britain(), "12 Mill Rd Flat 4 York")
+    == "number=12 | street=Mill Rd | town=York | left=Flat 4"
+}
+
+test "a state that's spelled like a unit word doesn't swallow the postcode" {
+  expect best(america(), "12 Main St Smallville FL 33101")
+    == "number=12 | street=Main St | postcode=33101 | left=Smallville FL"
+}
+
+test "a building's name is left over" {
+  expect best(britain(), "Flat 2 Rose Court 14 High St York")
+    == "unit=Flat 2 | number=14 | street=High St | town=York | left=Rose Court"
+}
