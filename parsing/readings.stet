@@ -3,10 +3,12 @@
 import ./address { Address }
 import ./region { Field }
 import ./search { Choice, Division }
+import ./spelling
 import ./words { Span, Word }
 
-// One field of a reading. `text` is exactly what was typed at `span`.
-pub data Part { field: Field, text: Text, span: Span }
+// One field of a reading. `text` is exactly what was typed at `span`, and `in_full` has the
+// abbreviations written out, so that "St Johns St" becomes "Saint Johns Street".
+pub data Part { field: Field, text: Text, span: Span, in_full: Text }
 
 // A word that's in no field.
 pub data Leftover { text: Text, span: Span }
@@ -27,11 +29,9 @@ pub fn reading_of(text: Str, address: Address, division: Division) -> Reading {
 fn part_of(text: Str, address: Address, choice: Choice) -> Part {
   start = address.words[choice.candidate.start].span.start
   end = address.words[choice.candidate.end - 1].span.end
-  Part {
-    field: address.region.order[choice.slot],
-    text: text[start..end],
-    span: Span { start, end },
-  }
+  field = address.region.order[choice.slot]
+  in_full = spelling.in_full(text, address, field, choice.candidate)
+  Part { field, text: text[start..end], span: Span { start, end }, in_full }
 }
 
 pub fn leftovers_of(text: Str, words: [Word], parts: [Part]) -> List<Leftover> {

@@ -1,0 +1,41 @@
+import addressreader { Definition, Region, parse }
+import ./regions { america, britain, france, germany }
+
+fn in_full(definition: Definition, text: Str) -> Text {
+  :clear(reading, _) = parse(Region(definition), text) else panic("not clear")
+  reading.parts.map(part => part.in_full).join(" | ")
+}
+
+test "an abbreviation is written out by what it means where it stands" {
+  expect in_full(britain(), "14 St Johns St. St Albans") == "14 | Saint Johns Street | Saint Albans"
+  expect in_full(britain(), "9 Dr King Dr Bury St Edmunds")
+    == "9 | Doctor King Drive | Bury Saint Edmunds"
+  expect in_full(britain(), "14 Mill St Helens") == "14 | Mill | Saint Helens"
+  expect in_full(france(), "3 av. St-Jean 42000 St-Étienne")
+    == "3 | avenue Saint-Jean | 42000 | Saint-Étienne"
+}
+
+test "a direction is written out unless it's the whole name" {
+  expect in_full(america(), "1 N Main St NW") == "1 | North Main Street Northwest"
+  expect in_full(america(), "1 N St NW") == "1 | N Street Northwest"
+}
+
+test "units, numbers and postcodes keep their labels" {
+  expect in_full(britain(), "apt  2/1 14a Mill Rd al13xy")
+    == "Apartment 2/1 | 14a | Mill Road | al13xy"
+}
+
+test in_full {
+  germany(), "Hauptstr."      => "Hauptstraße"
+  germany(), "Hauptstrasse"   => "Hauptstraße"
+  germany(), "Karl-Marx-Str." => "Karl-Marx-Straße"
+  germany(), "Kölner Str"     => "Kölner Straße"
+  germany(), "Schloßtr."      => "Schloßtr."
+}
+
+test "each rival has its own meaning" {
+  readings = parse(Region(britain()), "High St W Ham").readings()
+  written =
+    readings.first_items(2).map(reading => reading.parts.map(part => part.in_full).join(" | "))
+  expect written.sorted() == ["High Street West | Ham", "High Street | West Ham"]
+}
