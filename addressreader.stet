@@ -49,7 +49,7 @@ pub fn Outcome.readings(self) -> List<Reading> {
 
 pub fn parse(region: Region, text: Str, options: Options = Options {}) -> Outcome {
   typed = words.split(text)
-  address = Address { region, words: typed }
+  address = Address(region, typed)
   slots = region.order.map(field => candidates.find(address, field))
   divisions = search.best_divisions(slots, typed.size, options.max_readings)
   best = divisions.first() else return :unreadable(readings.leftovers_of(text, typed, []))

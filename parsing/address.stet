@@ -3,7 +3,27 @@
 import ./region { Region, Role }
 import ./words { Gap, Word }
 
-pub data Address { region: read Region, words: [Word] }
+pub type Address {
+  pub readonly region: read Region,
+  pub readonly words: [Word],
+  // The positions of the words that continue a known town, as York does in "New York".
+  inside_towns: Set<Size>,
+}
+
+pub fn Address.new(region: Region, typed: [Word]) -> Address {
+  var inside_towns = Set<Size>()
+  for start, first in typed {
+    for end in start + 2..=min(start + region.longest_town_from(first), typed.size) {
+      if typed[end - 1].gap_before == :comma { break }
+      if typed[end - 1].key.is_empty() or not region.is_town(typed[start..end]) { continue }
+      for at in start + 1..end { inside_towns.add(at) }
+    }
+  }
+
+  Address { region, words: typed, inside_towns }
+}
+
+internal fn Address.is_inside_town(self, at: Size) -> Bool { @inside_towns.has(at) }
 
 // These take any position, and are false outside the address, so that a rule can ask about the
 // neighbors of the first and last words.
@@ -41,18 +61,6 @@ internal fn Address.has_number_beside(self, start: Size, end: Size) -> Bool {
   if @region.writes_before(:street, :number) { return @may_be_house_number(end) }
   before = if @has_role(start - 1, :number_suffix) { start - 2 } else { start - 1 }
   @region.writes_before(:number, :street) and @may_be_house_number(before)
-}
-
-// Whether the gap before a word is in the middle of a known town, as before York in "New York".
-internal fn Address.is_inside_town(self, at: Size) -> Bool {
-  if not @follows(at, :space) { return false }
-  for start in max(0, at + 1 - @region.longest_town)..at {
-    for end in at + 1..=min(start + @region.longest_town, @words.size) {
-      if @region.is_town(@words[start..end]) { return true }
-    }
-  }
-
-  false
 }
 
 const digits = ascii_set("0123456789")

@@ -2,10 +2,11 @@
 // something in it or beside it is evidence for the field.
 
 import ./address { Address }
-import ./region { Field }
+import ./region { Field, Region }
 import ./search { Candidate }
 import ./streets
 import ./units
+import ./words { Word }
 
 // Each word earns these, so that a reading that leaves fewer words over is a better one.
 const word_points = 2
@@ -23,14 +24,13 @@ const postcode_points = 30
 
 // Returns a field's candidates, sorted by their starts.
 pub fn find(address: Address, field: Field) -> List<Candidate> {
-  words = address.words
   var found = List<Candidate>()
-  for start, first in words {
+  for start, first in address.words {
     // A field never begins or ends with bare punctuation, and never crosses a comma.
     if first.key.is_empty() { continue }
-    for size in 1..=min(most_words(address, field), words.size - start) {
+    for size in 1..=min(most_words(address.region, field, first), address.words.size - start) {
       end = start + size
-      last = words[end - 1]
+      last = address.words[end - 1]
       if size > 1 and last.gap_before == :comma { break }
       if not last.key.is_empty() and points_as(address, field, start, end) is some(points) {
         found.push(Candidate { start, end, points: points + word_points * size })
@@ -41,13 +41,13 @@ pub fn find(address: Address, field: Field) -> List<Candidate> {
   found
 }
 
-fn most_words(address: Address, field: Field) -> Size {
+fn most_words(region: Region, field: Field, first: Word) -> Size {
   match field {
     :unit => units.most_words
     :number => 3
-    :street => address.region.longest_street
-    :town => address.region.longest_town
-    :postcode => address.region.longest_postcode
+    :street => region.longest_street
+    :town => region.longest_town_from(first)
+    :postcode => region.longest_postcode
   }
 }
 

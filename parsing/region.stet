@@ -71,10 +71,11 @@ pub type Region {
   endings: Map<Text, Text> = Map(),
   shapes: List<Text> = [],
   towns: Set<Text> = Set(),
-  // No street, postcode or town can be typed as more words than these.
+  // For each first part of a town's key, the most words that such a town can be typed as.
+  town_lengths: Map<Text, Size> = Map(),
+  // No street or postcode can be typed as more words than these.
   internal readonly longest_street: Size,
   internal readonly longest_postcode: Size = 0,
-  internal readonly longest_town: Size = 0,
 }
 
 pub fn Region.new(definition: Definition) -> Region fails DefinitionError {
@@ -135,7 +136,9 @@ fn Region.add_shape(edit self, shape: Str) fails DefinitionError {
 fn Region.add_town(edit self, name: Str) fails DefinitionError {
   key = @town_key(words.split(name))
   if key.is_empty() { fail :blank_town }
-  @longest_town = max(@longest_town, most_words(key))
+  (first_part, _) = key.cut(' ')
+  edit longest = @town_lengths.get_or_insert(first_part, 0)
+  longest = max(longest, most_words(key))
   @towns.add(key)
 }
 
@@ -177,6 +180,13 @@ internal fn Region.is_postcode(self, run: [Word]) -> Bool {
 }
 
 internal fn Region.is_town(self, run: [Word]) -> Bool { @towns.has(@town_key(run)) }
+
+// Returns the most words that a town can have if it starts at this one. For most words that's 0.
+internal fn Region.longest_town_from(self, word: Word) -> Size {
+  key = @town_key([word])
+  (first_part, _) = key.cut(' ')
+  @town_lengths.get(first_part) else 0
+}
 
 // Abbreviations are written out, so that "St-Denis" and "Saint Denis" are the same town.
 fn Region.town_key(self, run: [Word]) -> Text {

@@ -32,3 +32,9 @@ test "a rival is offered only if it's within the margin" {
   expect rivals.map(summary) == ["town=Ham | left=West"]
   expect parse(region, "West Ham", Options { margin: 1 }) is :clear(_, [])
 }
+
+test "an address is found at the end of a long text" {
+  text = "1 a b c St West ".repeat(500) + ", Flat 2 14 Mill Rd, West Ham E15 4BQ"
+  :clear(reading, _) = parse(Region(britain()), text) else panic("not clear")
+  expect reading.parts.map(part => part.text) == ["Flat 2", "14", "Mill Rd", "West Ham", "E15 4BQ"]
+}
