@@ -5,13 +5,16 @@
 // enough to remember the best few divisions that end at each word, and the search takes linear
 // time.
 
+part search_proof
+
 // A run of words that could be a field, from `start` up to but not including `end`.
 pub data Candidate { start: Size, end: Size, points: Int } where start < end
 
 // A slot is a position in the region's field order.
 pub data Choice { slot: Size, candidate: Candidate }
 
-pub data Division { choices: List<Choice>, score: Int }
+pub type Division { pub readonly choices: List<Choice>, pub readonly score: Int }
+  claim is_in_order(@choices) and @score == score_of(@choices)
 
 // What two fields earn for having no leftover words between them.
 const touching_points = 3
@@ -19,29 +22,66 @@ const touching_points = 3
 // Returns the `limit` best divisions that have at least one field, best first. `slots` has each
 // field's candidates, sorted by their starts.
 pub fn best_divisions(slots: [List<Candidate>], word_count: Size, limit: Size) -> List<Division> {
+  require limit > 0
+  claim is_shortlist(result, limit)
+  claim every division in result { is_possible(division.choices, slots, slots.size) }
+  claim every choices: [Choice] {
+    if is_possible(choices, slots, slots.size) and end_of(choices) <= word_count {
+      accounts_for(result, choices, limit)
+    }
+  }
+
   var ending_at = List.filled(word_count + 1, List<Division>())
-  for slot, candidates in slots { ending_at = with_slot(ending_at, slot, candidates, limit) }
+  for slot in 0..slots.size {
+    invariant ending_at.size == word_count + 1
+    invariant is_sound(ending_at, slots, slot, limit) and is_complete(ending_at, slots, slot, limit)
+
+    ending_at = with_slot(ending_at, slots, slot, limit)
+  }
 
   var best = List<Division>()
-  for divisions in ending_at { offer_all(edit best, divisions, limit) }
+  for end, divisions in ending_at {
+    invariant is_shortlist(best, limit)
+    invariant every division in best { is_possible(division.choices, slots, slots.size) }
+    invariant every choices: [Choice] {
+      if is_possible(choices, slots, slots.size) and end_of(choices) < end {
+        accounts_for(best, choices, limit)
+      }
+    }
+
+    offer_all(edit best, divisions, limit)
+  }
+
   best
 }
 
 // Given the best divisions that end at each word, returns those that may use one more slot.
 fn with_slot(
   ending_at: [List<Division>],
+  slots: [List<Candidate>],
   slot: Size,
-  candidates: [Candidate],
   limit: Size,
 ) -> List<List<Division>> {
-  require every i in 1..candidates.size { candidates[i - 1].start <= candidates[i].start }
+  require slot < slots.size, limit > 0
+  require every i in 1..slots[slot].size { slots[slot][i - 1].start <= slots[slot][i].start }
+  proved require is_sound(ending_at, slots, slot, limit), is_complete(ending_at, slots, slot, limit)
+  claim result.size == ending_at.size
+  claim is_sound(result, slots, slot + 1, limit) and is_complete(result, slots, slot + 1, limit)
 
   var grown = copy ending_at
 
   // These are the best divisions that end before the word `passed`.
   var earlier: List<Division> = [Division { choices: [], score: 0 }], passed = 0
-  for candidate in candidates {
+  for index, candidate in slots[slot] {
+    invariant grown.size == ending_at.size and is_sound(grown, slots, slot + 1, limit)
+    invariant is_complete(grown, slots, slot, limit)
+    invariant has_tried(grown, slots, slot, index, limit)
+    invariant are_best_before(earlier, slots, slot, passed, limit)
+    invariant if index < slots[slot].size { passed <= slots[slot][index].start }
+
     while passed < candidate.start {
+      invariant passed <= candidate.start and are_best_before(earlier, slots, slot, passed, limit)
+
       offer_all(edit earlier, ending_at[passed], limit)
       passed += 1
     }
@@ -54,6 +94,7 @@ fn with_slot(
   grown
 }
 
+// Offers each of the divisions with one more choice at its end.
 fn offer_extended(
   edit best: List<Division>,
   divisions: [Division],
@@ -61,7 +102,32 @@ fn offer_extended(
   bonus: Int,
   limit: Size,
 ) {
-  for division in divisions {
+  proved require is_shortlist(best, limit), is_shortlist(divisions, limit)
+  proved require every division in divisions {
+    can_precede(division.choices, choice) and bonus_between(division.choices, choice) == bonus
+  }
+
+  claim improves_on(best, old best, limit)
+  claim every kept in best {
+    (old best).has(kept) or any each in divisions { kept.choices == each.choices + [choice] }
+  }
+
+  claim every choices: [Choice] {
+    if accounts_for(divisions, choices, limit) and bonus_between(choices, choice) == bonus {
+      accounts_for(best, choices + [choice], limit)
+    }
+  }
+
+  for index, division in divisions {
+    invariant improves_on(best, old best, limit)
+    invariant every kept in best {
+      (old best).has(kept) or any each in divisions { kept.choices == each.choices + [choice] }
+    }
+
+    invariant every i in 0..index { accounts_for(best, divisions[i].choices + [choice], limit) }
+    invariant index == 0
+      or reaches(best, index, divisions[index - 1].score + choice.candidate.points + bonus)
+
     score = division.score + choice.candidate.points + bonus
     if has_room(best, score, limit) {
       insert(edit best, Division { choices: division.choices + [choice], score }, limit)
@@ -70,7 +136,19 @@ fn offer_extended(
 }
 
 fn offer_all(edit best: List<Division>, divisions: [Division], limit: Size) {
-  for division in divisions {
+  proved require is_shortlist(best, limit), is_shortlist(divisions, limit)
+  claim improves_on(best, old best, limit)
+  claim every kept in best { (old best).has(kept) or divisions.has(kept) }
+  claim every choices: [Choice] {
+    if accounts_for(divisions, choices, limit) { accounts_for(best, choices, limit) }
+  }
+
+  for index, division in divisions {
+    invariant improves_on(best, old best, limit)
+    invariant every kept in best { (old best).has(kept) or divisions.has(kept) }
+    invariant every i in 0..index { accounts_for(best, divisions[i].choices, limit) }
+    invariant index == 0 or reaches(best, index, divisions[index - 1].score)
+
     if has_room(best, division.score, limit) { insert(edit best, division, limit) }
   }
 }
@@ -80,7 +158,65 @@ fn has_room(best: [Division], score: Int, limit: Size) -> Bool {
 }
 
 fn insert(edit best: List<Division>, take division: Division, limit: Size) {
+  proved require is_shortlist(best, limit)
+  claim improves_on(best, old best, limit)
+  claim every kept in best { (old best).has(kept) or kept == old division }
+  claim accounts_for(best, (old division).choices, limit)
+  claim every count in 0..limit {
+    if count == 0 or reaches(old best, count, (old division).score) {
+      reaches(best, count + 1, (old division).score)
+    }
+  }
+
   at = best.find_where(other => other.score < division.score) else best.size
   best.insert(at, division)
   best.truncate(limit)
+}
+
+// The claims above are written in these terms.
+
+pub spec fn is_in_order(choices: [Choice]) -> Bool {
+  every j in 0..choices.size {
+    every i in 0..j {
+      choices[i].slot < choices[j].slot and choices[i].candidate.end <= choices[j].candidate.start
+    }
+  }
+}
+
+// Whether some choices are a division that uses only the first `used` slots.
+pub spec fn is_possible(choices: [Choice], slots: [List<Candidate>], used: Int) -> Bool {
+  choices.size > 0 and is_in_order(choices) and every choice in choices {
+    choice.slot < used and choice.slot < slots.size and slots[choice.slot].has(choice.candidate)
+  }
+}
+
+pub spec fn end_of(choices: [Choice]) -> Int {
+  if choices.size == 0 { 0 } else { choices[choices.size - 1].candidate.end }
+}
+
+pub spec fn score_of(choices: [Choice]) -> Int {
+  last = choices.last() else return 0
+  before = choices[..choices.size - 1]
+  score_of(before) + last.candidate.points + bonus_between(before, last)
+}
+
+spec fn bonus_between(choices: [Choice], next: Choice) -> Int {
+  if choices.size > 0 and end_of(choices) == next.candidate.start { touching_points } else { 0 }
+}
+
+// A shortlist has at most `limit` divisions, best first.
+pub spec fn is_shortlist(best: [Division], limit: Int) -> Bool {
+  limit > 0 and best.size <= limit and every j in 0..best.size {
+    every i in 0..j { best[i].score >= best[j].score }
+  }
+}
+
+// Whether a shortlist has a division, or is full of others that are at least as good.
+pub spec fn accounts_for(best: [Division], choices: [Choice], limit: Int) -> Bool {
+  (any division in best { division.choices == choices }) or reaches(best, limit, score_of(choices))
+}
+
+// Whether a shortlist has `count` divisions that score at least `score`.
+pub spec fn reaches(best: [Division], count: Int, score: Int) -> Bool {
+  0 < count <= best.size and best[count - 1].score >= score
 }
