@@ -40,6 +40,8 @@ pub type Outcome =
 
 // Returns all of the readings, best first.
 pub fn Outcome.readings(self) -> List<Reading> {
+  claim result == offered(self)
+
   match self {
     :clear(best, rivals) => [best] + rivals
     :ambiguous(ranked) => ranked
@@ -48,20 +50,86 @@ pub fn Outcome.readings(self) -> List<Reading> {
 }
 
 pub fn parse(region: Region, text: Str, options: Options = Options {}) -> Outcome {
+  spec all_words = words.split(text)
+  spec all_slots = candidates.by_slot(Address(region, all_words))
+  spec ranked = offered(result)
+
+  claim every reading in ranked {
+    readings.keeps_order(reading.parts, region.order)
+      and readings.places_each_word(reading.parts, reading.leftovers, text, all_words)
+      and every part in reading.parts { readings.was_typed(part, text, all_words, region) }
+  }
+
+  claim if result is :unreadable(left) { readings.places_each_word([], left, text, all_words) }
+  claim every i in 1..ranked.size { ranked[i - 1].score >= ranked[i].score }
+  claim (result is :ambiguous(_)) == (ranked.size > 1 and ranked[0].score == ranked[1].score)
+
+  // No way of choosing among the candidates beats the first reading.
+  claim every choices: [search.Choice] {
+    if search.is_possible(choices, all_slots, all_slots.size) {
+      ranked.size > 0 and search.score_of(choices) <= ranked[0].score
+    }
+  }
+
+  // A tie is never passed off as a clear reading, whatever the options are.
+  claim if result is :clear(reading, _) {
+    every one: [search.Choice] {
+      every other: [search.Choice] {
+        if search.is_possible(one, all_slots, all_slots.size)
+            and search.score_of(one) == reading.score
+            and search.is_possible(other, all_slots, all_slots.size)
+            and search.score_of(other) == reading.score {
+          one == other
+        }
+      }
+    }
+  }
+
   typed = words.split(text)
   address = Address(region, typed)
-  slots = region.order.map(field => candidates.find(address, field))
+  slots = candidates.by_slot(address)
   divisions = search.best_divisions(slots, typed.size, options.max_readings)
+  prove every division in divisions {
+    every choice in division.choices {
+      choice.slot < region.order.size
+        and candidates.has_evidence(address, region.order[choice.slot], choice.candidate)
+    }
+  }
+
   best = divisions.first() else return :unreadable(readings.leftovers_of(text, typed, []))
 
   close = divisions.filter(division => best.score - division.score <= options.margin)
+  prove if divisions.size > 1 and divisions[1].score == best.score {
+    close.size > 1 and close[1].score == best.score
+  }
+
+  prove close.size > 0 and close[0].score == best.score
+  prove if divisions.size == 1 or divisions[1].score < best.score {
+    every choices: [search.Choice] {
+      if search.is_possible(choices, slots, slots.size) and search.score_of(choices) == best.score {
+        choices == best.choices
+      }
+    }
+  }
+
   verdict(close.map(division => readings.reading_of(text, address, division)))
 }
 
 fn verdict(take ranked: List<Reading>) -> Outcome {
   require not ranked.is_empty()
+  claim offered(result) == old ranked and result is not :unreadable(_)
+  claim (result is :ambiguous(_))
+    == ((old ranked).size > 1 and (old ranked)[0].score == (old ranked)[1].score)
 
   if ranked.size > 1 and ranked[0].score == ranked[1].score { return :ambiguous(ranked) }
   best = ranked.remove(0)
   :clear(best, ranked)
+}
+
+pub spec fn offered(outcome: Outcome) -> [Reading] {
+  match outcome {
+    :clear(best, rivals) => [best] + rivals
+    :ambiguous(ranked) => ranked
+    :unreadable(_) => []
+  }
 }

@@ -11,6 +11,8 @@ pub type Address {
 }
 
 pub fn Address.new(region: Region, typed: [Word]) -> Address {
+  claim identical(result.region, region) and identical(result.words, typed)
+
   var inside_towns = Set<Size>()
   for start, first in typed {
     for end in start + 2..=min(start + region.longest_town_from(first), typed.size) {

@@ -22,8 +22,20 @@ const town_points = 30
 const town_before_street_word_points = 20
 const postcode_points = 30
 
+// Returns the candidates for each field of the region, in its order.
+pub fn by_slot(address: Address) -> List<List<Candidate>> {
+  claim result.size == address.region.order.size
+  claim every slot, field in address.region.order {
+    every candidate in result[slot] { has_evidence(address, field, candidate) }
+  }
+
+  address.region.order.map(field => find(address, field))
+}
+
 // Returns a field's candidates, sorted by their starts.
-pub fn find(address: Address, field: Field) -> List<Candidate> {
+fn find(address: Address, field: Field) -> List<Candidate> {
+  claim every candidate in result { has_evidence(address, field, candidate) }
+
   var found = List<Candidate>()
   for start, first in address.words {
     // A field never begins or ends with bare punctuation, and never crosses a comma.
@@ -39,6 +51,15 @@ pub fn find(address: Address, field: Field) -> List<Candidate> {
   }
 
   found
+}
+
+// A candidate is words of the address. A town is one of the region's, and so is a postcode's shape.
+pub spec fn has_evidence(address: Address, field: Field, run: Candidate) -> Bool {
+  run.end <= address.words.size and match field {
+    :town => address.region.is_town(address.words[run.start..run.end])
+    :postcode => address.region.is_postcode(address.words[run.start..run.end])
+    :unit | :number | :street => true
+  }
 }
 
 fn most_words(region: Region, field: Field, first: Word) -> Size {

@@ -1,7 +1,8 @@
 // Turns a division of the words into a reading of the text that was typed.
 
 import ./address { Address }
-import ./region { Field }
+import ./candidates
+import ./region { Field, Region }
 import ./search { Choice, Division }
 import ./spelling
 import ./words { Span, Word }
@@ -22,6 +23,17 @@ pub fn Reading.get(self, field: Field) -> read Part? {
 }
 
 pub fn reading_of(text: Str, address: Address, division: Division) -> Reading {
+  proved require words.are_in_order(address.words)
+  proved require every choice in division.choices {
+    choice.slot < address.region.order.size
+      and candidates.has_evidence(address, address.region.order[choice.slot], choice.candidate)
+  }
+
+  claim result.score == division.score and result.parts.size == division.choices.size
+  claim keeps_order(result.parts, address.region.order)
+  claim places_each_word(result.parts, result.leftovers, text, address.words)
+  claim every part in result.parts { was_typed(part, text, address.words, address.region) }
+
   parts = division.choices.map(choice => part_of(text, address, choice))
   Reading { score: division.score, parts, leftovers: leftovers_of(text, address.words, parts) }
 }
@@ -34,8 +46,72 @@ fn part_of(text: Str, address: Address, choice: Choice) -> Part {
   Part { field, text: text[start..end], span: Span { start, end }, in_full }
 }
 
-pub fn leftovers_of(text: Str, words: [Word], parts: [Part]) -> List<Leftover> {
-  words
+pub fn leftovers_of(text: Str, typed: [Word], parts: [Part]) -> List<Leftover> {
+  proved require words.are_in_order(typed)
+  claim every word in typed {
+    result.count(left => left.span == word.span)
+      == if parts.any(part => part.span.start <= word.span.start < part.span.end) { 0 } else { 1 }
+  }
+
+  claim every left in result {
+    is_quoted(left.text, left.span, text) and typed.any(word => word.span == left.span)
+  }
+
+  typed
     .filter(word => not parts.any(part => part.span.start <= word.span.start < part.span.end))
     .map(word => Leftover { text: text[word.span.start..word.span.end], span: word.span })
+}
+
+// The claims about a reading are written in these terms.
+
+// The parts follow one another in the text, and their fields do in the region's order.
+pub spec fn keeps_order(parts: [Part], order: [Field]) -> Bool {
+  every j in 0..parts.size {
+    order.has(parts[j].field) and every i in 0..j {
+      parts[i].span.end <= parts[j].span.start
+        and comes_before(parts[i].field, parts[j].field, order)
+    }
+  }
+}
+
+spec fn comes_before(first: Field, second: Field, order: [Field]) -> Bool {
+  every a in 0..order.size {
+    every b in 0..order.size {
+      if order[a] == first and order[b] == second { a < b }
+    }
+  }
+}
+
+// Each word is in one part or is one leftover, and each leftover is a word.
+pub spec fn places_each_word(
+  parts: [Part],
+  leftovers: [Leftover],
+  text: Str,
+  typed: [Word],
+) -> Bool {
+  (every word in typed {
+    parts.count(part => part.span.start <= word.span.start and word.span.end <= part.span.end)
+        + leftovers.count(left => left.span == word.span)
+      == 1
+  })
+    and every left in leftovers {
+      is_quoted(left.text, left.span, text) and typed.any(word => word.span == left.span)
+    }
+}
+
+// A part is one or more whole words of the text, and the region knows it if it's a town or a
+// postcode.
+pub spec fn was_typed(part: Part, text: Str, typed: [Word], region: Region) -> Bool {
+  is_quoted(part.text, part.span, text) and any last in 0..typed.size {
+    any first in 0..last + 1 {
+      part.span.start == typed[first].span.start
+        and part.span.end == typed[last].span.end
+        and (part.field != :town or region.is_town(typed[first..last + 1]))
+        and (part.field != :postcode or region.is_postcode(typed[first..last + 1]))
+    }
+  }
+}
+
+spec fn is_quoted(quote: Str, span: Span, text: Str) -> Bool {
+  span.start < span.end <= text.size and quote.bytes == text.bytes[span.start..span.end]
 }

@@ -77,8 +77,11 @@ pub type Region {
   internal readonly longest_street: Size,
   internal readonly longest_postcode: Size = 0,
 }
+  claim every field in @order { @order.count(other => other == field) == 1 }
 
 pub fn Region.new(definition: Definition) -> Region fails DefinitionError {
+  claim if succeeds { result.order == definition.order }
+
   order = definition.order
   if order.is_empty() { fail :no_fields }
   for field in order {

@@ -12,9 +12,15 @@ pub type Gap = space | slash | comma
 pub data Word { span: Span, key: Text, gap_before: Gap }
 
 pub fn split(text: Str) -> List<Word> {
-  var words = List<Word>(), gap = Gap.comma, start = 0
-  for (at, char) in unicode.char_indices(text) {
-    next = at + char.utf8_size()
+  claim are_in_order(result)
+
+  var words = List<Word>(), gap = Gap.comma, start = 0, next = 0
+  for char in text.chars {
+    invariant are_in_order(words) and every word in words { word.span.end <= start }
+    invariant start <= next and next == text.size - _rest.size
+
+    at = next
+    next += char.utf8_size()
     separator = separator_of(char, text[next..])
     end = if separator is none { next } else { at }
     is_complete = separator is not none
@@ -32,6 +38,14 @@ pub fn split(text: Str) -> List<Word> {
   }
 
   words
+}
+
+// No word is empty, and each ends before the next starts.
+pub spec fn are_in_order(words: [Word]) -> Bool {
+  every j in 0..words.size {
+    words[j].span.start < words[j].span.end
+      and every i in 0..j { words[i].span.end <= words[j].span.start }
+  }
 }
 
 fn separator_of(char: Char, rest: Str) -> Gap? {
