@@ -13,11 +13,14 @@ pub data Word { span: Span, key: Text, gap_before: Gap }
 
 pub fn split(text: Str) -> List<Word> {
   claim are_in_order(result)
+  claim loses_nothing(result, text, text.size)
 
   var words = List<Word>(), gap = Gap.comma, start = 0, next = 0
   for char in text.chars {
     invariant are_in_order(words) and every word in words { word.span.end <= start }
     invariant start <= next and next == text.size - _rest.size
+    invariant loses_nothing(words, text, start) and (next < text.size or start == next)
+    invariant identical(_rest.bytes, text.bytes[next..])
 
     at = next
     next += char.utf8_size()
@@ -45,6 +48,15 @@ pub spec fn are_in_order(words: [Word]) -> Bool {
   every j in 0..words.size {
     words[j].span.start < words[j].span.end
       and every i in 0..j { words[i].span.end <= words[j].span.start }
+  }
+}
+
+// Each ASCII letter and digit before `end` is in a word.
+spec fn loses_nothing(words: [Word], text: Str, end: Int) -> Bool {
+  every at in 0..min(end, text.size) {
+    if text[at].is_letter() or text[at].is_digit() {
+      any word in words { word.span.start <= at < word.span.end }
+    }
   }
 }
 
