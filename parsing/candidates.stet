@@ -38,7 +38,7 @@ fn find(address: Address, field: Field) -> List<Candidate> {
 
   var found = List<Candidate>()
   for start, first in address.words {
-    // A field never begins or ends with bare punctuation, and never crosses a comma.
+    // A field never begins or ends with a lone dash or full stop, and never crosses a comma.
     if first.key.is_empty() { continue }
     for size in 1..=min(most_words(address.region, field, first), address.words.size - start) {
       end = start + size

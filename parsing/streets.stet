@@ -32,6 +32,12 @@ pub fn points(address: Address, start: Size, end: Size) -> Int? {
 
 pub fn form_of(address: Address, start: Size, end: Size) -> Form? {
   last = end - 1
+
+  // A symbol such as & may be inside a name, but can't begin or end one.
+  if not [start, last].all(at => words.starts_with_letter_or_digit(address.words[at].key)) {
+    return none
+  }
+
   if closes_name(address, start, last) { return :word_after(last) }
   if address.has_role(last, :direction) and closes_name(address, start, last - 1) {
     return :word_after(last - 1)

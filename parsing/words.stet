@@ -74,7 +74,7 @@ fn separator_of(char: Char, rest: Str) -> Gap? {
 // It doesn't in "N.W." or "1.5".
 fn ends_abbreviation(before: Str, after: Str) -> Bool {
   (_, letters) = unicode.split_suffix_where(before, unicode.is_letter)
-  letters.char_count() >= 2 and after.chars.first() is some(char) and is_alphanumeric(char)
+  letters.char_count() >= 2 and starts_with_letter_or_digit(after)
 }
 
 pub fn starts_with_digit(text: Str) -> Bool {
@@ -87,7 +87,9 @@ pub fn is_one_letter(text: Str) -> Bool {
   text.char_count() == 1 and text.chars.all(unicode.is_letter)
 }
 
-fn is_alphanumeric(char: Char) -> Bool { unicode.is_letter(char) or unicode.is_digit(char) }
+pub fn starts_with_letter_or_digit(text: Str) -> Bool {
+  text.chars.first() is some(char) and (unicode.is_letter(char) or unicode.is_digit(char))
+}
 
 // Returns a word without its case, accents, full stops, quotes and brackets. Hyphens become spaces,
 // so that the key of "Stoke-on-Trent" is the keys of "Stoke on Trent" joined by spaces.

@@ -78,3 +78,9 @@ test "a street is no longer than the region allows" {
   short = Definition { ..britain(), max_street_words: 2 }
   expect best(short, "Old Kent Road") == "street=Kent Road | left=Old"
 }
+
+test "a symbol may be inside a street's name, but is no street by itself" {
+  expect best(britain(), "12 / York") == "number=12 | town=York | left=/"
+  expect best(britain(), "12 * Mill Rd") == "number=12 | street=Mill Rd | left=*"
+  expect best(britain(), "12 Fox & Hounds Lane") == "number=12 | street=Fox & Hounds Lane"
+}
