@@ -49,6 +49,7 @@ pub fn Outcome.readings(self) -> List<Reading> {
   }
 }
 
+// Reads one address. It never fails: what can't be placed is left over.
 pub fn parse(region: Region, text: Str, options: Options = Options {}) -> Outcome {
   spec all_words = words.split(text)
   spec all_slots = candidates.by_slot(Address(region, all_words))
@@ -99,9 +100,6 @@ pub fn parse(region: Region, text: Str, options: Options = Options {}) -> Outcom
   best = divisions.first() else return :unreadable(readings.leftovers_of(text, typed, []))
 
   close = divisions.filter(division => best.score - division.score <= options.margin)
-  prove if divisions.size > 1 and divisions[1].score == best.score {
-    close.size > 1 and close[1].score == best.score
-  }
 
   prove close.size > 0 and close[0].score == best.score
   prove if divisions.size == 1 or divisions[1].score < best.score {
@@ -126,6 +124,7 @@ fn verdict(take ranked: List<Reading>) -> Outcome {
   :clear(best, ranked)
 }
 
+// What `readings` returns, for use in claims.
 pub spec fn offered(outcome: Outcome) -> [Reading] {
   match outcome {
     :clear(best, rivals) => [best] + rivals

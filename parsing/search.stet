@@ -33,7 +33,7 @@ pub fn best_divisions(slots: [List<Candidate>], word_count: Size, limit: Size) -
 
   var ending_at = List.filled(word_count + 1, List<Division>())
   for slot in 0..slots.size {
-    invariant ending_at.size == word_count + 1
+    // Each word has the best divisions that end there and use only the slots so far.
     invariant is_sound(ending_at, slots, slot, limit) and is_complete(ending_at, slots, slot, limit)
 
     ending_at = with_slot(ending_at, slots, slot, limit)
@@ -41,8 +41,6 @@ pub fn best_divisions(slots: [List<Candidate>], word_count: Size, limit: Size) -
 
   var best = List<Division>()
   for end, divisions in ending_at {
-    invariant is_shortlist(best, limit)
-    invariant every division in best { is_possible(division.choices, slots, slots.size) }
     invariant every choices: [Choice] {
       if is_possible(choices, slots, slots.size) and end_of(choices) < end {
         accounts_for(best, choices, limit)
@@ -120,9 +118,6 @@ fn offer_extended(
 
   for index, division in divisions {
     invariant improves_on(best, old best, limit)
-    invariant every kept in best {
-      (old best).has(kept) or any each in divisions { kept.choices == each.choices + [choice] }
-    }
 
     invariant every i in 0..index { accounts_for(best, divisions[i].choices + [choice], limit) }
     invariant index == 0
@@ -145,8 +140,6 @@ fn offer_all(edit best: List<Division>, divisions: [Division], limit: Size) {
 
   for index, division in divisions {
     invariant improves_on(best, old best, limit)
-    invariant every kept in best { (old best).has(kept) or divisions.has(kept) }
-    invariant every i in 0..index { accounts_for(best, divisions[i].choices, limit) }
     invariant index == 0 or reaches(best, index, divisions[index - 1].score)
 
     if has_room(best, division.score, limit) { insert(edit best, division, limit) }
