@@ -15,3 +15,15 @@
 3. I'm never offered a reading that breaks the region's field order, or has a field twice.
 4. Readings come best first, and no better reading is left out.
 5. When the best readings tie, I'm told that the address is ambiguous, and only then.
+
+## Other rules that a user would notice
+- Words are divided by white space, commas, semicolons, a slash before a digit, and the full stop of an
+  abbreviation ("Hauptstr.5", but not "N.W."). Other punctuation stays in its word.
+- No field crosses a comma, a semicolon or a line break.
+- A house number starts with a digit, and has at most one letter or a number suffix. A range such as
+  12-14 is one number. So a lone phone number can be taken for a house number.
+- A number that follows a unit word is never the house number, except as in "2nd Floor 14".
+- "4/12" is a unit and a number only where the region writes those fields next to each other.
+- A town that follows a name prefix isn't labeled, so "Mount Vernon" is never the town Vernon.
+- A street with no street word has no digits or unit words, and never splits a known town.
+- Readings that tie come in the same order on every call, but that order means nothing.
