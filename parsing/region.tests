@@ -38,3 +38,8 @@ test "a spelling can be listed twice, but can't stand for two words in a name" {
   )
   expect Region(Definition { ..towns_only, directions: [sankt] }) fails :two_meanings("St.")
 }
+
+test "a refusal names what's wrong" {
+  expect "{DefinitionError.repeated_field(:town)}" == "the field order has town twice"
+  expect "{DefinitionError.not_one_word("PO Box")}" == "\"PO Box\" has to be one word"
+}
