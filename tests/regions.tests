@@ -59,6 +59,29 @@ pub fn germany() -> Definition {
   }
 }
 
+// These two have real towns that are named like a street word, or that begin with a name prefix.
+
+pub fn somerset() -> Definition {
+  Definition {
+    order: [:unit, :number, :street, :town, :postcode],
+    postcode_shapes: ["@@# #@@", "@@## #@@"],
+    towns: ["York", "Street", "St Albans", "Burgess Hill"],
+    street_words_after: [term("Street", ["St"]), term("Lane"), term("Hill")],
+    unit_words: [term("Flat")],
+    name_prefixes: [term("Saint", ["St"])],
+  }
+}
+
+pub fn picardy() -> Definition {
+  Definition {
+    order: [:number, :street, :postcode, :town],
+    postcode_shapes: ["#####"],
+    towns: ["La Rochelle", "Le Havre", "Saint-Denis", "Rue"],
+    street_words_before: [term("rue"), term("avenue", ["av"])],
+    name_prefixes: [term("Saint", ["St"]), term("de"), term("la"), term("le")],
+  }
+}
+
 // Writes a reading as in "number=12 | town=York | left=please ring".
 pub fn summary(reading: Reading) -> Text {
   var items = reading.parts.map(part => "{part.field.name}={part.text}")
