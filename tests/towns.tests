@@ -1,7 +1,8 @@
 // Towns whose whole name is a street word, such as Street and Rue.
 
-import addressreader { Definition, Options, Region, parse }
-import ./regions { best, picardy, somerset }
+import addressreader { Definition, Field, Options, Part, Region, parse }
+import unicode
+import ./regions { best, picardy, somerset, term }
 
 const every_reading = Options { max_readings: 10_000, margin: 1000 }
 
@@ -51,4 +52,86 @@ test "it's a town after a comma, a semicolon or a line break" {
 test "a town of several words may end with a street word" {
   expect best(somerset(), "12 Broadway Burgess Hill")
     == "number=12 | street=Broadway | town=Burgess Hill"
+}
+
+// The rest are tried in a region where every street word, of every kind, is also a town.
+
+const street_words: List<Text> = ["Street", "St", "Hill", "Rue", "Weg"]
+
+fn mixed(order: [Field]) -> Definition {
+  Definition {
+    order: copy order,
+    postcode_shapes: ["@@# #@@", "#####"],
+    towns: street_words + ["York"],
+    street_words_after: [term("Street", ["St"]), term("Hill")],
+    street_words_before: [term("rue")],
+    street_endings: [term("Weg")],
+    unit_words: [term("Flat")],
+    directions: [term("North")],
+    max_street_words: 3,
+  }
+}
+
+test "a street is read the same whether or not its last word is on the list of towns" {
+  listed = mixed([:unit, :number, :street, :town, :postcode])
+  unlisted = Definition { ..listed, towns: ["York"] }
+
+  number = each("12", "Flat 2 7")
+  name = each("High", "Old York", "North", "High -")
+  rest = each("", ", YO1 7HH", " Yrok YO1 7HH", " York")
+  text = "{number} {name} {each("Street", "st.", "HILL", "Rue", "Weg")}{rest}"
+  expect parse(Region(listed), text, every_reading) == parse(Region(unlisted), text, every_reading)
+}
+
+const vocabulary: List<Text> = street_words
+  + ["12", "12", "High", "High", "North", "Postweg", "Flat B", "YO1 7HH", "80120", "-", "-", ","]
+
+type Picks = List<u8> where it.size <= 6
+
+// Returns what some reading labels as the field.
+fn offered_as(field: Field, order: [Field], text: Str) -> List<Part> {
+  var found = List<Part>()
+  for reading in parse(Region(mixed(order)), text, every_reading).readings() {
+    if reading.get(field) is some(part) { found.push_unique(part) }
+  }
+
+  found
+}
+
+fn has_street_word(street: Str) -> Bool {
+  match street.words().list()[..] {
+    [.., "Postweg"] | ["Rue", _, ..] => true
+    [_, .., "Street" | "St" | "Hill" | "Weg", "North"] => true
+    [_, .., last] => street_words.has(copy last)
+    else => false
+  }
+}
+
+test "a street word is offered as the town just where no street needs it" (
+  left_out: Field?,
+  is_number_last: Bool,
+  picks: Picks,
+  last: u8,
+) {
+  fields: List<Field> = if is_number_last {
+    [:street, :number, :unit, :postcode, :town]
+  } else {
+    [:unit, :number, :street, :town, :postcode]
+  }
+
+  order = fields.filter(field => field == :town or field != left_out)
+  before = picks.map(pick => vocabulary[Int(pick) % vocabulary.size]).join(" ")
+  text = "{before} {street_words[Int(last) % street_words.size]}"
+
+  streets = offered_as(:street, order, text)
+  closed = offered_as(:unit, order, text)
+    + offered_as(:postcode, order, text)
+    + streets.filter(street => has_street_word(street.text))
+
+  (previous, _) = unicode.split_suffix_where(before, char => char is ' ' | '-')
+  is_allowed = previous.ends_with(",")
+    or closed.any(part => part.span.end == previous.size)
+    or not streets.any(street => street.span.end == text.size)
+
+  expect offered_as(:town, order, text).any(town => town.span.end == text.size) == is_allowed
 }
