@@ -15,6 +15,8 @@
 3. I'm never offered a reading that breaks the region's field order, or has a field twice.
 4. Readings come best first, and no better reading is left out.
 5. When the best readings tie, I'm told that the address is ambiguous, and only then.
+6. If I typed no town, the last word of my "High Street" isn't given back as one. README.md says
+   where a town that's named like a street word is still found.
 
 ## Other rules that a user would notice
 - Words are divided by white space, commas, semicolons, a slash before a digit, and the full stop of an
@@ -25,5 +27,9 @@
 - A number that follows a unit word is never the house number, except as in "2nd Floor 14".
 - "4/12" is a unit and a number only where the region writes those fields next to each other.
 - A town that follows a name prefix isn't labeled, so "Mount Vernon" is never the town Vernon.
+- For a town that's named like a street word:
+  - A street may be that one word, so "12 Street" has a street and no town. "12, Street" has a town.
+  - "Grande Rue" has its own street word, so "3 Grande Rue Rue" has the town Rue.
+  - No words could be a street, a unit or a postcode in a region that doesn't have that field.
 - A street with no street word has no digits or unit words, and never splits a known town.
 - Readings that tie come in the same order on every call, but that order means nothing.

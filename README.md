@@ -66,6 +66,8 @@ A `Reading` has a `score`, its `parts` and its `leftovers`, and `reading.get(:to
 
 `:clear` means that one reading scored highest, and not that the address is complete or real. Check for the fields that you need, and look at the leftovers. Without a comma or another field between them, unknown words beside a street can be taken into its name, as in "12 Broadway Smallville".
 
+A town whose whole name is a street word, such as Street or Rue, gives way to the street. Where the word could be the last word of a street, no reading labels it as the town, unless the words just before it could be a unit, a postcode, or a street that already has its own street word. A lone dash between them doesn't matter. So "12 Broadway Street" is read as one street even if Broadway in Street was meant, and "12 Church Hill Street" as Church Hill in Street, if Hill is a street word. Such a town is still found after a comma, a semicolon or a line break.
+
 | Evidence | Points |
 |-|-|
 | A known town, a postcode, or a street with a street word | 30 |

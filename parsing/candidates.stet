@@ -110,8 +110,53 @@ fn points_as_town(address: Address, start: Size, end: Size) -> Int? {
     and not address.has_role(start - 1, :street_after)
 
   if continues_name { return none }
+  if end == start + 1 and belongs_to_street(address, start) { return none }
 
   // Streets are often named after towns, as in "Old London Road".
   may_name_street = address.follows(end, :space) and address.has_role(end, :street_after)
   if may_name_street { town_before_street_word_points } else { town_points }
+}
+
+// Whether a town of one word has to be left to a street, as the Street of "12 High Street" does.
+// Fewer points wouldn't do, since it mustn't be a town in any rival either.
+fn belongs_to_street(address: Address, at: Size) -> Bool {
+  if not address.region.is_named_like_street_word(address.words[at]) { return false }
+
+  // The words before it end here, apart from any lone dashes. A comma among those settles it.
+  var previous_end = at
+  while not address.follows(previous_end, :comma)
+      and address.words[previous_end - 1].key.is_empty() {
+    previous_end -= 1
+  }
+
+  if address.follows(previous_end, :comma) { return false }
+
+  could_end_street = starts_before(address, :street, at + 1)
+    .any(start => streets.form_of(address, start, at + 1) is not none)
+
+  could_end_street and not could_end_complete_field(address, previous_end)
+}
+
+// Whether the words before `end` could be a unit, a postcode, or a street that has its street word.
+fn could_end_complete_field(address: Address, end: Size) -> Bool {
+  starts_before(address, :unit, end).any(start => units.points(address, start, end) is not none)
+    or starts_before(address, :postcode, end)
+      .any(start => address.region.is_postcode(address.words[start..end]))
+    or starts_before(address, :street, end)
+      .any(start => streets.has_street_word(address, start, end))
+}
+
+// Returns the starts of the runs up to `end` that `find` tries for a field. It doesn't suit a town,
+// whose most words depend on its first.
+fn starts_before(address: Address, field: Field, end: Size) -> List<Size> {
+  var starts = List<Size>()
+  if not address.region.order.has(field) { return starts }
+  for start in reverse 0..end {
+    first = address.words[start]
+    if end - start > most_words(address.region, field, first) { break }
+    if not first.key.is_empty() { starts.push(start) }
+    if first.gap_before == :comma { break }
+  }
+
+  starts
 }

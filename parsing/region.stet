@@ -162,6 +162,11 @@ internal fn Region.writes_before(self, first: Field, second: Field) -> Bool {
 
 internal fn Region.has_role(self, key: Str, role: Role) -> Bool { @meaning(key, role) is not none }
 
+// Street endings count too, since they have the role of words that follow the name.
+internal fn Region.is_street_word(self, key: Str) -> Bool {
+  @has_role(key, :street_after) or @has_role(key, :street_before)
+}
+
 internal fn Region.meaning_in_name(self, key: Str) -> Str? {
   @meaning(key, :name_prefix) else @meaning(key, :direction)
 }
@@ -183,6 +188,11 @@ internal fn Region.is_postcode(self, run: [Word]) -> Bool {
 }
 
 internal fn Region.is_town(self, run: [Word]) -> Bool { @towns.has(@town_key(run)) }
+
+// Whether the whole name of a town, which was typed as this one word, is a street word.
+internal fn Region.is_named_like_street_word(self, town: Word) -> Bool {
+  @is_street_word(town.key) or @is_street_word(@town_key([town]))
+}
 
 // Returns the most words that a town can have if it starts at this one. For most words that's 0.
 internal fn Region.longest_town_from(self, word: Word) -> Size {

@@ -53,6 +53,13 @@ pub fn form_of(address: Address, start: Size, end: Size) -> Form? {
   if is_plain_street(address, start, end) { :plain } else { none }
 }
 
+// Whether a run could be a street that has a street word. "Grande Rue" has one, though its form is
+// plain, since the region writes that word first.
+pub fn has_street_word(address: Address, start: Size, end: Size) -> Bool {
+  form = form_of(address, start, end) else return false
+  form != :plain or (start < end - 1 and address.has_role(end - 1, :street_before))
+}
+
 // Whether there's a street word at `at`, and the words from `start` up to it could be its name.
 fn closes_name(address: Address, start: Size, at: Int) -> Bool {
   if at <= start or not address.has_role(at, :street_after) { return false }

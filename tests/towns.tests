@@ -13,6 +13,7 @@ test "the last word of a street isn't taken for a town" {
   expect best(somerset(), "12 Broadway Street") == "number=12 | street=Broadway Street"
   expect best(somerset(), "Flat 2 7 Mill Street Yrok YO1 7HH")
     == "unit=Flat 2 | number=7 | street=Mill Street | postcode=YO1 7HH | left=Yrok"
+  expect best(somerset(), "12 Street") == "number=12 | street=Street"
   expect best(picardy(), "3 Grande Rue") == "number=3 | street=Grande Rue"
 }
 
@@ -47,6 +48,18 @@ test "it's a town after a comma, a semicolon or a line break" {
   expect best(somerset(), "12 Broadway{gap}Street, BA16 0AA")
     == "number=12 | street=Broadway | town=Street | postcode=BA16 0AA"
   expect best(somerset(), "12{gap}Street") == "number=12 | town=Street"
+}
+
+test "a town is named like a street word however it's abbreviated" {
+  region = Definition {
+    ..somerset(),
+    towns: ["Mount"],
+    street_words_after: [term("Mount")],
+    name_prefixes: [term("Mount", ["Mt"])],
+  }
+
+  expect best(region, "12 Rose Mt") == "number=12 | street=Rose Mt"
+  expect best(region, "12 Rose, Mt") == "number=12 | street=Rose | town=Mt"
 }
 
 test "a town of several words may end with a street word" {
