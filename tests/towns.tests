@@ -96,6 +96,15 @@ test "a street is read the same whether or not its last word is on the list of t
   expect parse(Region(listed), text, every_reading) == parse(Region(unlisted), text, every_reading)
 }
 
+test "however the house number is written, the street keeps its last word and no town is offered" {
+  number = each("12", "12a", "12-14", "12/14", "4/12", "12 1/2", "Flat 4/12", "Flat 2/1, 12")
+  street = "{each("High", "Hill")} {each("Street", "Weg")}"
+  region = Region(mixed([:unit, :number, :street, :town, :postcode]))
+  readings = parse(region, "{number} {street}", every_reading).readings()
+  expect readings[0].get(:street)?.text == street
+  expect readings.all(reading => reading.get(:town) is none)
+}
+
 const vocabulary: List<Text> = street_words
   + ["12", "12", "High", "High", "North", "Postweg", "Flat B", "YO1 7HH", "80120", "-", "-", ","]
 
