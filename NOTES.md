@@ -30,6 +30,8 @@
 - For a town that's named like a street word:
   - A street may be that one word, so "12 Street" has a street and no town. "12, Street" has a town.
   - "Grande Rue" has its own street word, so "3 Grande Rue Rue" has the town Rue.
+  - A number in or just after a slashed pair doesn't name such a street, so "4/12 Hill Street" and
+    "Flat 2/1, 12 Hill Street" have no town.
   - No words could be a street, a unit or a postcode in a region that doesn't have that field.
 - A street with no street word has no digits or unit words, and never splits a known town.
 - Readings that tie come in the same order on every call, but that order means nothing.

@@ -53,10 +53,15 @@ pub fn form_of(address: Address, start: Size, end: Size) -> Form? {
   if is_plain_street(address, start, end) { :plain } else { none }
 }
 
-// Whether a run could be a street that has a street word. "Grande Rue" has one, though its form is
-// plain, since the region writes that word first.
+// Whether a run could be a street that has its own street word, and so needs no other.
 pub fn has_street_word(address: Address, start: Size, end: Size) -> Bool {
   form = form_of(address, start, end) else return false
+
+  // In "4/12 Hill" and "Flat 2/1 12 Hill", 12 is the house's number and not the street's name.
+  is_near_slash = address.follows(start, :slash) or address.follows(start - 1, :slash)
+  if is_near_slash and address.is_number(start) { return false }
+
+  // "Grande Rue" has one, though its form is plain, since the region writes that word first.
   form != :plain or (start < end - 1 and address.has_role(end - 1, :street_before))
 }
 

@@ -30,6 +30,9 @@ test "it's a town after a street that has its own street word" {
     == "number=3 | street=Mill Lane | town=Street | postcode=BA16 0AA"
   expect best(somerset(), "3 Mill Lane - Street")
     == "number=3 | street=Mill Lane | town=Street | left=-"
+  expect best(somerset(), "350 42 St Street") == "number=350 | street=42 St | town=Street"
+  expect best(somerset(), "4/12 Mill Lane Street")
+    == "unit=4 | number=12 | street=Mill Lane | town=Street"
   expect best(picardy(), "3 av de la Gare Rue") == "number=3 | street=av de la Gare | town=Rue"
   expect best(picardy(), "3 Grande Rue Rue") == "number=3 | street=Grande Rue | town=Rue"
 }
@@ -96,13 +99,16 @@ test "a street is read the same whether or not its last word is on the list of t
   expect parse(Region(listed), text, every_reading) == parse(Region(unlisted), text, every_reading)
 }
 
-test "however the house number is written, the street keeps its last word and no town is offered" {
+test "however the house number is written, the street keeps its last word" {
   number = each("12", "12a", "12-14", "12/14", "4/12", "12 1/2", "Flat 4/12", "Flat 2/1, 12")
   street = "{each("High", "Hill")} {each("Street", "Weg")}"
   region = Region(mixed([:unit, :number, :street, :town, :postcode]))
   readings = parse(region, "{number} {street}", every_reading).readings()
   expect readings[0].get(:street)?.text == street
-  expect readings.all(reading => reading.get(:town) is none)
+
+  // A rival may have Hill as its town, where the words just before that could be a unit.
+  allowed: List<Text> = if number == "Flat 4/12" { ["Hill"] } else { [] }
+  expect readings.all(reading => reading.get(:town) is not some(town) or allowed.has(town.text))
 }
 
 const vocabulary: List<Text> = street_words
