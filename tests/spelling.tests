@@ -1,5 +1,5 @@
 import addressreader { Definition, Region, parse }
-import ./regions { america, britain, france, germany }
+import ./regions { america, britain, france, germany, picardy }
 
 fn in_full(definition: Definition, text: Str) -> Text {
   :clear(reading, _) = parse(Region(definition), text) else panic("not clear")
@@ -18,6 +18,20 @@ test "an abbreviation is written out by what it means where it stands" {
 test "a direction is written out unless it's the whole name" {
   expect in_full(america(), "1 N Main St NW") == "1 | North Main Street Northwest"
   expect in_full(america(), "1 N St NW") == "1 | N Street Northwest"
+}
+
+test "a prefix or a direction that's typed in full in a name stays as it was typed" {
+  expect in_full(picardy(), "12 rue La Fayette 17000 La Rochelle")
+    == "12 | rue La Fayette | 17000 | La Rochelle"
+  expect in_full(picardy(), "Le Havre") == "Le Havre"
+  expect in_full(picardy(), "3 av de la Gare 93200 St-Denis")
+    == "3 | avenue de la Gare | 93200 | Saint-Denis"
+  expect in_full(britain(), "1 NORTH Main St, west ham") == "1 | NORTH Main Street | west ham"
+}
+
+test "street words, unit words and a direction after the street word are spelled the region's way" {
+  expect in_full(britain(), "FLAT 2 14 Mill ROAD north") == "Flat 2 | 14 | Mill Road North"
+  expect in_full(picardy(), "3 RUE Hugo") == "3 | rue Hugo"
 }
 
 test "units, numbers and postcodes keep their labels" {
