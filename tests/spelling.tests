@@ -1,5 +1,5 @@
-import addressreader { Definition, Region, parse }
-import ./regions { america, britain, france, germany, picardy }
+import addressreader { Definition, Field, Options, Region, parse }
+import ./regions { america, britain, france, germany, picardy, term }
 
 fn in_full(definition: Definition, text: Str) -> Text {
   :clear(reading, _) = parse(Region(definition), text) else panic("not clear")
@@ -52,4 +52,58 @@ test "each rival has its own meaning" {
   written =
     readings.first_items(2).map(reading => reading.parts.map(part => part.in_full).join(" | "))
   expect written.sorted() == ["High Street West | Ham", "High Street | West Ham"]
+}
+
+// Each is a word of a name as it's typed, and as it should be written out.
+const name_words: List<(Text, Text)> = [
+  ("St", "Saint"),
+  ("ST.", "Saint"),
+  ("n", "North"),
+  ("(St", "(Saint"),
+  ("“N”", "“North”"),
+  ("(Mt.)", "(Mount)"),
+  ("Saint", "Saint"),
+  ("SAINT", "SAINT"),
+  ("saint.", "saint."),
+  ("(Saint", "(Saint"),
+  ("La", "La"),
+  ("Là", "Là"),
+  ("north", "north"),
+  ("McHugh", "McHugh"),
+]
+
+type NamePicks = List<u8> where 1 <= it.size <= 4
+
+test "writing out a name changes only its abbreviations" (picks: NamePicks) {
+  chosen = picks.map(pick => name_words[Int(pick) % name_words.size])
+  joint = each(" ", "-")
+  typed = chosen.map(word => word.0).join(joint) + joint + "Jean"
+  written = chosen.map(word => word.1).join(joint) + joint + "Jean"
+
+  // The name is tried in a town, and in each form of street.
+  forms: List<(Field, Str, Str)> = [
+    (:town, "", ""),
+    (:street, "", ""),
+    (:street, "", " Road"),
+    (:street, "rue ", ""),
+    (:street, "", "-Weg"),
+  ]
+
+  for (field, before, after) in forms {
+    region = Region(Definition {
+      ..britain(),
+      order: [:number, field],
+      towns: [typed],
+      street_words_before: [term("rue")],
+      street_endings: [term("Weg")],
+      name_prefixes: britain().name_prefixes + [term("la")],
+    })
+
+    whole = before + typed + after
+    parts = parse(region, "12 {whole}", Options { max_readings: 1000, margin: 1000 })
+      .readings()
+      .flat_map(reading => reading.parts)
+
+    expect parts.first_where(part => part.text == whole)?.in_full == before + written + after
+  }
 }
