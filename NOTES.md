@@ -17,6 +17,7 @@
 5. When the best readings tie, I'm told that the address is ambiguous, and only then.
 6. If I typed no town, the last word of my "High Street" isn't given back as one. README.md says
    where a town that's named like a street word is still found.
+7. Writing out a name changes only its abbreviations.
 
 ## Other rules that a user would notice
 - Words are divided by white space, commas, semicolons, a slash before a digit, and the full stop of an
@@ -34,4 +35,8 @@
     "Flat 2/1, 12 Hill Street" have no town.
   - No words could be a street, a unit or a postcode in a region that doesn't have that field.
 - A street with no street word has no digits or unit words, and never splits a known town.
+- A word is typed in full if it differs from the region's only in what's ignored when words are
+  compared, such as case and accents.
+- An abbreviation in a name loses its full stop and any apostrophes when it's written out, but keeps
+  the brackets and double quotes around it. Written-out words have one space or a slash between them.
 - Readings that tie come in the same order on every call, but that order means nothing.

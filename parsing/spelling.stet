@@ -42,11 +42,26 @@ fn in_role(region: Region, typed: Str, role: Role) -> Text {
 fn in_name(region: Region, typed: Str, ends_name: Bool) -> Text {
   var pieces = typed.split('-').map(piece => copy piece)
   leading = if ends_name { pieces.size - 1 } else { pieces.size }
-  for edit piece in pieces[..leading] {
-    if region.meaning_in_name(words.key_of(piece)) is some(full) { piece = full }
-  }
-
+  for edit piece in pieces[..leading] { piece = unabbreviated(region, piece) }
   pieces.join("-")
+}
+
+// Writes "(St.)" as "(Saint)". Anything but an abbreviation stays as it was typed, since the
+// region's spelling of "la" says nothing about the La of La Rochelle.
+fn unabbreviated(region: Region, typed: Str) -> Text {
+  key = words.key_of(typed)
+  full = region.meaning_in_name(key) else return typed
+  if key == words.key_of(full) { return typed }
+
+  (opening, _) = unicode.split_prefix_where(typed, is_outside_word)
+  (_, closing) = unicode.split_suffix_where(typed, is_outside_word)
+  "{opening}{full}{closing.trim_prefix(".")}"
+}
+
+// An apostrophe isn't, since it may be part of an abbreviation, as in "'t".
+fn is_outside_word(char: Char) -> Bool {
+  char is '.' | '"' | '“' | '”' | '(' | ')' | '[' | ']'
+    or unicode.category(char) == :dash_punctuation
 }
 
 // Writes "Hauptstr." as "Hauptstraße", and "Karl-Marx-Str." as "Karl-Marx-Straße".
