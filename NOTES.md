@@ -1,12 +1,8 @@
 # Notes
 
 ## Open questions about the spec
-- **May a town that isn't on the caller's list be labeled as the town?** We say no, and leave it
-  over. Nothing tells "Smallville" from "ring twice", so a guess could invent a missing town.
-- **May a street have no street word, as Broadway doesn't?** We say yes, but only beside a house
-  number, and with a low score. So in "12 Smallville", an unlisted town is taken for a street.
-- **Can a region have two field orders?** We say no. To accept both "Apt 4 12 Main St" and
-  "12 Main St Apt 4", a caller defines two regions and compares their scores.
+- **Is the Street of "12 Street" the last word of a street?** We say yes, since a street may be one
+  word, so there's no town. "12, Street" and "12 - Street" have the town and no street.
 
 ## Rules that must always hold
 1. Every word that I typed is in exactly one field or in the leftovers.
@@ -27,14 +23,17 @@
   12-14 is one number. So a lone phone number can be taken for a house number.
 - A number that follows a unit word is never the house number, except as in "2nd Floor 14".
 - "4/12" is a unit and a number only where the region writes those fields next to each other.
+- A town that isn't on the caller's list is never guessed, and is left over.
+- A region has one field order. To accept both "Apt 4 12 Main St" and "12 Main St Apt 4", a caller
+  defines two regions and compares their scores.
 - A town that follows a name prefix isn't labeled, so "Mount Vernon" is never the town Vernon.
 - For a town that's named like a street word:
-  - A street may be that one word, so "12 Street" has a street and no town. "12, Street" has a town.
   - "Grande Rue" has its own street word, so "3 Grande Rue Rue" has the town Rue.
   - A number in or just after a slashed pair doesn't name such a street, so "4/12 Hill Street" and
     "Flat 2/1, 12 Hill Street" have no town.
   - No words could be a street, a unit or a postcode in a region that doesn't have that field.
-- A street with no street word has no digits or unit words, and never splits a known town.
+- A street with no street word is accepted only beside a house number, so in "12 Smallville", an
+  unlisted town is taken for a street. It has no digits or unit words, and never splits a known town.
 - A word is typed in full if it differs from the region's only in what's ignored when words are
   compared, such as case and accents.
 - An abbreviation in a name loses its full stop and any apostrophes when it's written out, but keeps

@@ -94,5 +94,6 @@ These hold for every region, text and options, whenever `parse` returns:
 
 ## What's only tested
 - Where words are split, how towns and shapes are matched, which runs of words are candidates for a field, their points, and `in_full`. These have examples in British, American, French and German styles, and generated addresses.
+- That a street's last word isn't given back as the town, and that writing out a name changes only its abbreviations. Both are tried on generated addresses too.
 - That no reading is offered twice, and that `max_readings` and `margin` keep the right rivals. The search is also compared with trying every division.
 - That `parse` doesn't panic. Some indexes and sums are checked at run time.
