@@ -62,8 +62,10 @@ spec fn loses_nothing(words: [Word], text: Str, end: Int) -> Bool {
 
 fn separator_of(char: Char, rest: Str) -> Gap? {
   match char {
-    ',' | ';' | '，' | '；' | '、' | '،' => :comma
-    '\n' | '\r' | '\u{85}' | '\u{2028}' | '\u{2029}' => :comma
+    ',' | ';' | '、' | '،' | '؛' => :comma
+    // Unicode has these as other forms of those, such as wide and small ones.
+    '，' | '；' | '､' | '﹐' | '﹑' | '﹔' | '︐' | '︑' | '︔' | '\u{37e}' => :comma
+    '\n'..='\r' | '\u{85}' | '\u{2028}' | '\u{2029}' => :comma
     // "4/12" may be a unit and a number, but "c/o" is one word.
     '/' if starts_with_digit(rest) => :slash
     else => if char.is_space() { :space } else { none }

@@ -1,3 +1,5 @@
+import unicode
+
 fn typed_words(text: Str) -> List<Text> {
   split(text).map(word => copy text[word.span.start..word.span.end])
 }
@@ -15,6 +17,17 @@ test typed_words {
 test "a comma outranks the spaces and slashes beside it" {
   gaps = split("a b , c/1\r\nd,/2").map(word => word.gap_before)
   expect gaps == [:comma, :space, :comma, :slash, :comma, :comma]
+}
+
+fn is_comma_form(char: Char) -> Bool { [",", ";", "、", "،", "؛"].has(unicode.nfkd("{char}")) }
+
+test "every form of a comma, a semicolon or a line break counts as a comma, and nothing else does" {
+  line_breaks = "\n\u{b}\u{c}\r\u{85}\u{2028}\u{2029}"
+  for code in 0..0x1_0000 {
+    char = Char.of(u32(code)) else continue
+    expect (separator_of(char, "") == :comma)
+      == (is_comma_form(char) or line_breaks.contains("{char}"))
+  }
 }
 
 test key_of {
@@ -44,5 +57,5 @@ test "words are in order, and only separators are outside them" (picks: List<u8>
   }
 
   outside.add(text[done..])
-  expect outside.chars.all(char => char.is_space() or ",;，；、،/".contains("{char}"))
+  expect outside.chars.all(char => char.is_space() or is_comma_form(char) or char == '/')
 }

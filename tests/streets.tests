@@ -28,6 +28,11 @@ test "a comma or a known town settles where a street ends" {
     == "number=10 | street=Old Park Hill Rd | town=York"
 }
 
+test "a word processor's line break ends a field, and so does an Arabic or a narrow mark" {
+  gap = each("\u{b}", "\u{c}", "؛", "､")
+  expect best(britain(), "10 High St{gap} West Ham") == "number=10 | street=High St | town=West Ham"
+}
+
 test "a street may be named after a town" {
   expect best(britain(), "3 Old London Road") == "number=3 | street=Old London Road"
   expect best(britain(), "3 London Rd London") == "number=3 | street=London Rd | town=London"
