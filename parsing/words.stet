@@ -12,8 +12,10 @@ pub type Gap = space | slash | comma
 pub data Word { span: Span, key: Text, gap_before: Gap }
 
 pub fn split(text: Str) -> List<Word> {
-  claim are_in_order(result)
+  claim are_in_order(result) and are_from(result, text)
   claim loses_nothing(result, text, text.size)
+  claim every word in result { has_no_break(text, word.span.start, word.span.end) }
+  claim marks_gaps(result, text)
 
   var words = List<Word>(), gap = Gap.comma, start = 0, next = 0
   for char in text.chars {
@@ -21,9 +23,17 @@ pub fn split(text: Str) -> List<Word> {
     invariant start <= next and next == text.size - _rest.size
     invariant loses_nothing(words, text, start) and (next < text.size or start == next)
     invariant identical(_rest.bytes, text.bytes[next..])
+    invariant text.is_boundary(start) and text.is_boundary(next) and are_from(words, text)
+    invariant every word in words { has_no_break(text, word.span.start, word.span.end) }
+    invariant has_no_break(text, start, next)
+    invariant marks_gaps(words, text)
+    invariant gap
+      == if words.last() is some(last) { gap_in(text, last.span.end, start) } else { :comma }
 
     at = next
     next += char.utf8_size()
+    prove code_at(text, at) == Int(char)
+    prove every inner in at + 1..next { code_at(text, inner) == -1 }
     separator = separator_of(char, text[next..])
     end = if separator is none { next } else { at }
     is_complete = separator is not none
@@ -51,16 +61,75 @@ pub spec fn are_in_order(words: [Word]) -> Bool {
   }
 }
 
-// Each ASCII letter and digit before `end` is in a word.
-spec fn loses_nothing(words: [Word], text: Str, end: Int) -> Bool {
-  every at in 0..min(end, text.size) {
-    if text[at].is_letter() or text[at].is_digit() {
-      any word in words { word.span.start <= at < word.span.end }
-    }
+// Each word is whole characters of the text, and has their key.
+pub spec fn are_from(words: [Word], text: Str) -> Bool {
+  every word in words {
+    word.span.start < word.span.end <= text.size
+      and text.is_boundary(word.span.start)
+      and text.is_boundary(word.span.end)
+      and key_of(text[word.span.start..word.span.end]) returns _
+      and word.key == key_of(text[word.span.start..word.span.end])
   }
 }
 
+// Each character before `end` is in a word, unless it's white space, a comma, or a slash that's
+// before a digit.
+pub spec fn loses_nothing(words: [Word], text: Str, end: Int) -> Bool {
+  every at in 0..end {
+    code = code_at(text, at)
+    code == -1
+      or is_space(code)
+      or is_comma(code)
+      or (code == '/' and starts_with_digit(text[at + 1..]))
+      or any word in words { word.span.start <= at < word.span.end }
+  }
+}
+
+spec fn has_no_break(text: Str, start: Int, end: Int) -> Bool {
+  every at in start..end {
+    not is_space(code_at(text, at)) and not is_comma(code_at(text, at))
+  }
+}
+
+// Each word's gap is what was typed between it and the word before.
+pub spec fn marks_gaps(words: [Word], text: Str) -> Bool {
+  every j in 0..words.size {
+    words[j].gap_before
+      == if j == 0 { :comma } else { gap_in(text, words[j - 1].span.end, words[j].span.start) }
+  }
+}
+
+spec fn gap_in(text: Str, start: Int, end: Int) -> Gap {
+  if has_comma(text, start, end) { return :comma }
+  if any at in start..end { code_at(text, at) == '/' } { :slash } else { :space }
+}
+
+pub spec fn has_comma(text: Str, start: Int, end: Int) -> Bool {
+  any at in start..end { is_comma(code_at(text, at)) }
+}
+
+// Returns the code point that starts at a byte, or -1 if no character starts there.
+spec fn code_at(text: Str, at: Int) -> Int {
+  if 0 <= at < text.size and utf8_whole(text.bytes, at) { utf8_point(text.bytes, at) } else { -1 }
+}
+
+// A comma, a semicolon or a line break.
+spec fn is_comma(code: Int) -> Bool {
+  code is 0x2c | 0x3b | 0x37e | 0x60c | 0x61b | 0x3001 | 0xff0c | 0xff1b | 0xff64
+    or code is 0xfe10 | 0xfe11 | 0xfe14 | 0xfe50 | 0xfe51 | 0xfe54
+    or code is 0xa..=0xd | 0x85 | 0x2028 | 0x2029
+}
+
+// The rest of Unicode's white space.
+spec fn is_space(code: Int) -> Bool {
+  code is 0x9 | 0x20 | 0xa0 | 0x1680 | 0x2000..=0x200a | 0x202f | 0x205f | 0x3000
+}
+
 fn separator_of(char: Char, rest: Str) -> Gap? {
+  claim (result == :comma) == is_comma(Int(char))
+  claim (result == :space) == is_space(Int(char))
+  claim (result == :slash) == (char == '/' and starts_with_digit(rest))
+
   match char {
     ',' | ';' | '、' | '،' | '؛' => :comma
     // Unicode has these as other forms of those, such as wide and small ones.
