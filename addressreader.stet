@@ -61,6 +61,11 @@ pub fn parse(region: Region, text: Str, options: Options = Options {}) -> Outcom
       and every part in reading.parts { readings.was_typed(part, text, all_words, region) }
   }
 
+  // No field crosses a comma, a semicolon or a line break.
+  claim every reading in ranked {
+    every part in reading.parts { not words.has_comma(text, part.span.start, part.span.end) }
+  }
+
   claim if result is :unreadable(left) { readings.places_each_word([], left, text, all_words) }
   claim every i in 1..ranked.size { ranked[i - 1].score >= ranked[i].score }
   claim (result is :ambiguous(_)) == (ranked.size > 1 and ranked[0].score == ranked[1].score)

@@ -41,6 +41,8 @@ fn find(address: Address, field: Field) -> List<Candidate> {
     // A field never begins or ends with a lone dash or full stop, and never crosses a comma.
     if first.key.is_empty() { continue }
     for size in 1..=min(most_words(address.region, field, first), address.words.size - start) {
+      invariant words.is_unbroken(address.words, start, start + size - 1)
+
       end = start + size
       last = address.words[end - 1]
       if size > 1 and last.gap_before == :comma { break }
@@ -53,9 +55,10 @@ fn find(address: Address, field: Field) -> List<Candidate> {
   found
 }
 
-// A candidate is words of the address. A town is one of the region's, and so is a postcode's shape.
+// A candidate is words of the address, with no comma among them. A town is one of the region's, and
+// so is a postcode's shape.
 pub spec fn has_evidence(address: Address, field: Field, run: Candidate) -> Bool {
-  run.end <= address.words.size and match field {
+  words.is_unbroken(address.words, run.start, run.end) and match field {
     :town => address.region.is_town(address.words[run.start..run.end])
     :postcode => address.region.is_postcode(address.words[run.start..run.end])
     :unit | :number | :street => true

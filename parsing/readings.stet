@@ -23,7 +23,7 @@ pub fn Reading.get(self, field: Field) -> read Part? {
 }
 
 pub fn reading_of(text: Str, address: Address, division: Division) -> Reading {
-  proved require words.are_in_order(address.words)
+  proved require words.are_words_of(address.words, text)
   proved require every choice in division.choices {
     choice.slot < address.region.order.size
       and candidates.has_evidence(address, address.region.order[choice.slot], choice.candidate)
@@ -33,12 +33,21 @@ pub fn reading_of(text: Str, address: Address, division: Division) -> Reading {
   claim keeps_order(result.parts, address.region.order)
   claim places_each_word(result.parts, result.leftovers, text, address.words)
   claim every part in result.parts { was_typed(part, text, address.words, address.region) }
+  claim every part in result.parts { not words.has_comma(text, part.span.start, part.span.end) }
 
   parts = division.choices.map(choice => part_of(text, address, choice))
   Reading { score: division.score, parts, leftovers: leftovers_of(text, address.words, parts) }
 }
 
 fn part_of(text: Str, address: Address, choice: Choice) -> Part {
+  proved require words.are_words_of(address.words, text)
+  proved require choice.slot < address.region.order.size
+  proved require words.is_unbroken(address.words, choice.candidate.start, choice.candidate.end)
+  claim not words.has_comma(text, result.span.start, result.span.end)
+
+  proof words.unbroken_run_has_no_comma(
+    address.words, text, choice.candidate.start, choice.candidate.end,
+  )
   start = address.words[choice.candidate.start].span.start
   end = address.words[choice.candidate.end - 1].span.end
   field = address.region.order[choice.slot]

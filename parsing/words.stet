@@ -12,10 +12,8 @@ pub type Gap = space | slash | comma
 pub data Word { span: Span, key: Text, gap_before: Gap }
 
 pub fn split(text: Str) -> List<Word> {
-  claim are_in_order(result) and are_from(result, text)
+  claim are_words_of(result, text)
   claim loses_nothing(result, text, text.size)
-  claim every word in result { has_no_break(text, word.span.start, word.span.end) }
-  claim marks_gaps(result, text)
 
   var words = List<Word>(), gap = Gap.comma, start = 0, next = 0
   for char in text.chars {
@@ -53,6 +51,26 @@ pub fn split(text: Str) -> List<Word> {
   words
 }
 
+pub spec fn are_words_of(words: [Word], text: Str) -> Bool {
+  are_in_order(words)
+    and are_from(words, text)
+    and marks_gaps(words, text)
+    and every word in words { has_no_break(text, word.span.start, word.span.end) }
+}
+
+// No comma is between any two of the words from `start` up to `end`.
+pub spec fn is_unbroken(words: [Word], start: Int, end: Int) -> Bool {
+  0 <= start and end <= words.size and every at in start + 1..end { words[at].gap_before != :comma }
+}
+
+pub proof fn unbroken_run_has_no_comma(words: [Word], text: Str, start: Int, end: Int) {
+  require are_words_of(words, text), start < end, is_unbroken(words, start, end)
+  claim not has_comma(text, words[start].span.start, words[end - 1].span.end)
+  decreases end - start
+
+  if start < end - 1 { unbroken_run_has_no_comma(words, text, start, end - 1) }
+}
+
 // No word is empty, and each ends before the next starts.
 pub spec fn are_in_order(words: [Word]) -> Bool {
   every j in 0..words.size {
@@ -62,7 +80,7 @@ pub spec fn are_in_order(words: [Word]) -> Bool {
 }
 
 // Each word is whole characters of the text, and has their key.
-pub spec fn are_from(words: [Word], text: Str) -> Bool {
+spec fn are_from(words: [Word], text: Str) -> Bool {
   every word in words {
     word.span.start < word.span.end <= text.size
       and text.is_boundary(word.span.start)
@@ -74,7 +92,7 @@ pub spec fn are_from(words: [Word], text: Str) -> Bool {
 
 // Each character before `end` is in a word, unless it's white space, a comma, or a slash that's
 // before a digit.
-pub spec fn loses_nothing(words: [Word], text: Str, end: Int) -> Bool {
+spec fn loses_nothing(words: [Word], text: Str, end: Int) -> Bool {
   every at in 0..end {
     code = code_at(text, at)
     code == -1
@@ -92,7 +110,7 @@ spec fn has_no_break(text: Str, start: Int, end: Int) -> Bool {
 }
 
 // Each word's gap is what was typed between it and the word before.
-pub spec fn marks_gaps(words: [Word], text: Str) -> Bool {
+spec fn marks_gaps(words: [Word], text: Str) -> Bool {
   every j in 0..words.size {
     words[j].gap_before
       == if j == 0 { :comma } else { gap_in(text, words[j - 1].span.end, words[j].span.start) }
