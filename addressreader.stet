@@ -5,6 +5,7 @@ pub module
 
 import ./parsing/address { Address }
 import ./parsing/candidates
+import ./parsing/evidence
 import ./parsing/readings
 import ./parsing/region as regions
 import ./parsing/search
@@ -52,13 +53,14 @@ pub fn Outcome.readings(self) -> List<Reading> {
 // Reads one address. It never fails: what can't be placed is left over.
 pub fn parse(region: Region, text: Str, options: Options = Options {}) -> Outcome {
   spec all_words = words.split(text)
-  spec all_slots = candidates.by_slot(Address(region, all_words))
+  spec whole = Address(region, all_words)
+  spec all_slots = candidates.by_slot(whole)
   spec ranked = offered(result)
 
   claim every reading in ranked {
     readings.keeps_order(reading.parts, region.order)
       and readings.places_each_word(reading.parts, reading.leftovers, text, all_words)
-      and every part in reading.parts { readings.was_typed(part, text, all_words, region) }
+      and every part in reading.parts { readings.was_typed(part, text, whole) }
   }
 
   // No field crosses a comma, a semicolon or a line break.
@@ -98,7 +100,7 @@ pub fn parse(region: Region, text: Str, options: Options = Options {}) -> Outcom
   prove every division in divisions {
     every choice in division.choices {
       choice.slot < region.order.size
-        and candidates.has_evidence(address, region.order[choice.slot], choice.candidate)
+        and evidence.supports(address, region.order[choice.slot], choice.candidate)
     }
   }
 

@@ -2,6 +2,7 @@
 // something in it or beside it is evidence for the field.
 
 import ./address { Address }
+import ./evidence
 import ./region { Field, Region }
 import ./search { Candidate }
 import ./streets
@@ -26,7 +27,7 @@ const postcode_points = 30
 pub fn by_slot(address: Address) -> List<List<Candidate>> {
   claim result.size == address.region.order.size
   claim every slot, field in address.region.order {
-    every candidate in result[slot] { has_evidence(address, field, candidate) }
+    every candidate in result[slot] { evidence.supports(address, field, candidate) }
   }
 
   address.region.order.map(field => find(address, field))
@@ -34,7 +35,7 @@ pub fn by_slot(address: Address) -> List<List<Candidate>> {
 
 // Returns a field's candidates, sorted by their starts.
 fn find(address: Address, field: Field) -> List<Candidate> {
-  claim every candidate in result { has_evidence(address, field, candidate) }
+  claim every candidate in result { evidence.supports(address, field, candidate) }
 
   var found = List<Candidate>()
   for start, first in address.words {
@@ -55,16 +56,6 @@ fn find(address: Address, field: Field) -> List<Candidate> {
   found
 }
 
-// A candidate is words of the address, with no comma among them. A town is one of the region's, and
-// so is a postcode's shape.
-pub spec fn has_evidence(address: Address, field: Field, run: Candidate) -> Bool {
-  words.is_unbroken(address.words, run.start, run.end) and match field {
-    :town => address.region.is_town(address.words[run.start..run.end])
-    :postcode => address.region.is_postcode(address.words[run.start..run.end])
-    :unit | :number | :street => true
-  }
-}
-
 fn most_words(region: Region, field: Field, first: Word) -> Size {
   match field {
     :unit => units.most_words
@@ -77,6 +68,9 @@ fn most_words(region: Region, field: Field, first: Word) -> Size {
 
 // Returns none if the run can't be the field.
 fn points_as(address: Address, field: Field, start: Size, end: Size) -> Int? {
+  require start < end <= address.words.size
+  claim if result is not none { evidence.looks_like(address, field, start, end) }
+
   match field {
     :unit => units.points(address, start, end)
     :number => points_as_number(address, start, end)
@@ -92,6 +86,9 @@ fn points_as(address: Address, field: Field, start: Size, end: Size) -> Int? {
 
 // A house number is written as in "12", "12 bis", "12/14" or "12 1/2".
 fn points_as_number(address: Address, start: Size, end: Size) -> Int? {
+  require start < end <= address.words.size
+  claim if result is not none { evidence.is_house_number(address, start, end) }
+
   if not address.may_be_house_number(start) { return none }
   match address.words[start + 1..end] {
     [] => number_points

@@ -1,8 +1,8 @@
 // Turns a division of the words into a reading of the text that was typed.
 
 import ./address { Address }
-import ./candidates
-import ./region { Field, Region }
+import ./evidence
+import ./region { Field }
 import ./search { Choice, Division }
 import ./spelling
 import ./words { Span, Word }
@@ -26,13 +26,13 @@ pub fn reading_of(text: Str, address: Address, division: Division) -> Reading {
   proved require words.are_words_of(address.words, text)
   proved require every choice in division.choices {
     choice.slot < address.region.order.size
-      and candidates.has_evidence(address, address.region.order[choice.slot], choice.candidate)
+      and evidence.supports(address, address.region.order[choice.slot], choice.candidate)
   }
 
   claim result.score == division.score and result.parts.size == division.choices.size
   claim keeps_order(result.parts, address.region.order)
   claim places_each_word(result.parts, result.leftovers, text, address.words)
-  claim every part in result.parts { was_typed(part, text, address.words, address.region) }
+  claim every part in result.parts { was_typed(part, text, address) }
   claim every part in result.parts { not words.has_comma(text, part.span.start, part.span.end) }
 
   parts = division.choices.map(choice => part_of(text, address, choice))
@@ -108,15 +108,13 @@ pub spec fn places_each_word(
     }
 }
 
-// A part is one or more whole words of the text, and the region knows it if it's a town or a
-// postcode.
-pub spec fn was_typed(part: Part, text: Str, typed: [Word], region: Region) -> Bool {
-  is_quoted(part.text, part.span, text) and any last in 0..typed.size {
+// A part is one or more whole words of the text, and they look like its field.
+pub spec fn was_typed(part: Part, text: Str, address: Address) -> Bool {
+  is_quoted(part.text, part.span, text) and any last in 0..address.words.size {
     any first in 0..last + 1 {
-      part.span.start == typed[first].span.start
-        and part.span.end == typed[last].span.end
-        and (part.field != :town or region.is_town(typed[first..last + 1]))
-        and (part.field != :postcode or region.is_postcode(typed[first..last + 1]))
+      part.span.start == address.words[first].span.start
+        and part.span.end == address.words[last].span.end
+        and evidence.looks_like(address, part.field, first, last + 1)
     }
   }
 }

@@ -1,6 +1,7 @@
 // Decides whether a run of words could be a street, and how likely that is.
 
 import ./address { Address }
+import ./evidence
 import ./words
 
 // - `word_after` holds the position of its street word, as in "High St" or "Main St NW".
@@ -31,6 +32,15 @@ pub fn points(address: Address, start: Size, end: Size) -> Int? {
 }
 
 pub fn form_of(address: Address, start: Size, end: Size) -> Form? {
+  require start < end <= address.words.size
+  claim if result is some(form) {
+    if form == :plain {
+      evidence.is_plain_street(address, start, end)
+    } else {
+      evidence.has_street_word(address, start, end)
+    }
+  }
+
   last = end - 1
 
   // A symbol such as & may be inside a name, but can't begin or end one.

@@ -1,6 +1,7 @@
 // Decides whether a run of words could be a unit, and how likely that is.
 
 import ./address { Address }
+import ./evidence
 import ./words
 
 // The longest form is "Apt # 2/1".
@@ -11,6 +12,9 @@ const slash_points = 6
 
 // Returns none if the run can't be a unit.
 pub fn points(address: Address, start: Size, end: Size) -> Int? {
+  require start < end <= address.words.size
+  claim if result is not none { evidence.is_unit(address, start, end) }
+
   if has_unit_word(address, start, end) { return unit_word_points }
   if end == start + 1 and is_slashed_to_number(address, start) { slash_points } else { none }
 }
@@ -22,7 +26,11 @@ fn has_unit_word(address: Address, start: Size, end: Size) -> Bool {
   }
 
   var label = start
-  while label < end and address.has_role(label, :unit_word) { label += 1 }
+  while label < end and address.has_role(label, :unit_word) {
+    invariant start <= label and every at in start..label { address.has_role(at, :unit_word) }
+
+    label += 1
+  }
 
   ends_with_label = end == label + 1 or (end == label + 2 and address.follows(label + 1, :slash))
   if not ends_with_label { return false }

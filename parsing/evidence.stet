@@ -1,0 +1,99 @@
+// What some words have to show before they may be labeled as a field. The claims are written in
+// these terms, and none of this is compiled. It's kept apart from the code that finds the fields,
+// so that a slip there doesn't change it too.
+
+import ./address { Address }
+import ./region { Field }
+import ./search { Candidate }
+import ./words
+
+// A candidate is words of the address with no comma among them, and they look like its field.
+pub spec fn supports(address: Address, field: Field, run: Candidate) -> Bool {
+  words.is_unbroken(address.words, run.start, run.end)
+    and looks_like(address, field, run.start, run.end)
+}
+
+pub spec fn looks_like(address: Address, field: Field, start: Size, end: Size) -> Bool {
+  start < end <= address.words.size and match field {
+    :unit => is_unit(address, start, end)
+    :number => is_house_number(address, start, end)
+    :street => has_street_word(address, start, end) or is_plain_street(address, start, end)
+    :town => address.region.is_town(address.words[start..end])
+    :postcode => address.region.is_postcode(address.words[start..end])
+  }
+}
+
+// It's a number, with at most a suffix or a fraction after it. It doesn't follow a unit word,
+// except as in "2nd Floor 14".
+pub spec fn is_house_number(address: Address, start: Size, end: Size) -> Bool {
+  names_unit = address.follows(start, :space)
+    and address.has_role(start - 1, :unit_word)
+    and not starts_with_digit(address, start - 2)
+
+  starts_with_digit(address, start)
+    and address.is_number(start)
+    and not names_unit
+    and (end == start + 1
+      or (end == start + 2 and address.has_role(start + 1, :number_suffix))
+      or (end <= start + 3 and address.follows(end - 1, :slash)))
+}
+
+// It's like "Flat 2", "Apt4", "2nd Floor", or the 4 of "4/12".
+pub spec fn is_unit(address: Address, start: Size, end: Size) -> Bool {
+  is_slashed = (address.follows(end, :slash) and address.is_number(end))
+    or (address.follows(start, :slash) and address.is_number(start - 1))
+
+  (end == start + 2 and starts_with_digit(address, start) and address.has_role(end - 1, :unit_word))
+    or (end == start + 1 and is_label(address, start) and is_slashed)
+    or ends_unit(address, start, end - 1)
+    or (address.follows(end - 1, :slash) and ends_unit(address, start, end - 2))
+}
+
+// Whether the word at `label` has a unit word before it or joined to it, and only those come first.
+spec fn ends_unit(address: Address, start: Size, label: Int) -> Bool {
+  start <= label < address.words.size
+    and (every at in start..label { address.has_role(at, :unit_word) })
+    and ((start < label and is_label(address, label)) or has_joined_unit_word(address, label))
+}
+
+spec fn has_joined_unit_word(address: Address, at: Size) -> Bool {
+  at < address.words.size
+    and address.words[at].key.bytes.find_where(byte => byte.is_digit()) is some(digit)
+    and address.region.has_role(address.words[at].key[..digit].trim(), :unit_word)
+}
+
+spec fn is_label(address: Address, at: Int) -> Bool {
+  address.words.get(at) is some(word)
+    and (words.has_digit(word.key) or words.is_one_letter(word.key))
+}
+
+// It has a name as well as a street word, as "High St", "Main St NW", "rue Hugo" and "Postweg" do.
+pub spec fn has_street_word(address: Address, start: Size, end: Size) -> Bool {
+  last = end - 1
+  (start < last and address.has_role(last, :street_after))
+    or (start < last - 1
+      and address.has_role(last - 1, :street_after)
+      and address.has_role(last, :direction))
+    or (start < last and address.has_role(start, :street_before))
+    or (address.words.get(last) is some(word)
+      and address.region.joined_ending(word.key) is not none)
+}
+
+// It's beside a house number, has no digits or unit words, and doesn't split a known town.
+pub spec fn is_plain_street(address: Address, start: Size, end: Size) -> Bool {
+  has_number = address.is_number(start - 1)
+    or address.is_number(end)
+    or (address.is_number(start - 2) and address.has_role(start - 1, :number_suffix))
+
+  has_number
+    and not address.is_inside_town(start)
+    and not address.is_inside_town(end)
+    and end <= address.words.size
+    and every at in start..end {
+      not words.has_digit(address.words[at].key) and not address.has_role(at, :unit_word)
+    }
+}
+
+spec fn starts_with_digit(address: Address, at: Int) -> Bool {
+  address.words.get(at) is some(word) and words.starts_with_digit(word.key)
+}
