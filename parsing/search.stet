@@ -23,6 +23,7 @@ const touching_points = 3
 // field's candidates, sorted by their starts.
 pub fn best_divisions(slots: [List<Candidate>], word_count: Size, limit: Size) -> List<Division> {
   require limit > 0
+  proved require every candidates in slots { are_sorted(candidates) }
   claim is_shortlist(result, limit)
   claim every division in result { is_possible(division.choices, slots, slots.size) }
   claim every choices: [Choice] {
@@ -41,6 +42,11 @@ pub fn best_divisions(slots: [List<Candidate>], word_count: Size, limit: Size) -
 
   var best = List<Division>()
   for end, divisions in ending_at {
+    invariant is_shortlist(best, limit)
+    invariant every kept in best {
+      is_possible(kept.choices, slots, slots.size) and end_of(kept.choices) < end
+    }
+
     invariant every choices: [Choice] {
       if is_possible(choices, slots, slots.size) and end_of(choices) < end {
         accounts_for(best, choices, limit)
@@ -61,7 +67,7 @@ fn with_slot(
   limit: Size,
 ) -> List<List<Division>> {
   require slot < slots.size, limit > 0
-  require every i in 1..slots[slot].size { slots[slot][i - 1].start <= slots[slot][i].start }
+  proved require are_sorted(slots[slot])
   proved require is_sound(ending_at, slots, slot, limit), is_complete(ending_at, slots, slot, limit)
   claim result.size == ending_at.size
   claim is_sound(result, slots, slot + 1, limit) and is_complete(result, slots, slot + 1, limit)
@@ -74,6 +80,7 @@ fn with_slot(
     invariant grown.size == ending_at.size and is_sound(grown, slots, slot + 1, limit)
     invariant is_complete(grown, slots, slot, limit)
     invariant has_tried(grown, slots, slot, index, limit)
+    invariant has_only_tried(grown, slots[slot], slot, index)
     invariant are_best_before(earlier, slots, slot, passed, limit)
     invariant if index < slots[slot].size { passed <= slots[slot][index].start }
 
@@ -105,6 +112,10 @@ fn offer_extended(
     can_precede(division.choices, choice) and bonus_between(division.choices, choice) == bonus
   }
 
+  proved require every kept in best {
+    every division in divisions { kept.choices != division.choices + [choice] }
+  }
+
   claim improves_on(best, old best, limit)
   claim every kept in best {
     (old best).has(kept) or any each in divisions { kept.choices == each.choices + [choice] }
@@ -119,6 +130,10 @@ fn offer_extended(
   for index, division in divisions {
     invariant improves_on(best, old best, limit)
 
+    invariant every kept in best {
+      (old best).has(kept) or any i in 0..index { kept.choices == divisions[i].choices + [choice] }
+    }
+
     invariant every i in 0..index { accounts_for(best, divisions[i].choices + [choice], limit) }
     invariant index == 0
       or reaches(best, index, divisions[index - 1].score + choice.candidate.points + bonus)
@@ -132,6 +147,10 @@ fn offer_extended(
 
 fn offer_all(edit best: List<Division>, divisions: [Division], limit: Size) {
   proved require is_shortlist(best, limit), is_shortlist(divisions, limit)
+  proved require every kept in best {
+    every division in divisions { kept.choices != division.choices }
+  }
+
   claim improves_on(best, old best, limit)
   claim every kept in best { (old best).has(kept) or divisions.has(kept) }
   claim every choices: [Choice] {
@@ -141,6 +160,9 @@ fn offer_all(edit best: List<Division>, divisions: [Division], limit: Size) {
   for index, division in divisions {
     invariant improves_on(best, old best, limit)
     invariant index == 0 or reaches(best, index, divisions[index - 1].score)
+    invariant every kept in best {
+      (old best).has(kept) or any i in 0..index { kept == divisions[i] }
+    }
 
     if has_room(best, division.score, limit) { insert(edit best, division, limit) }
   }
@@ -151,7 +173,7 @@ fn has_room(best: [Division], score: Int, limit: Size) -> Bool {
 }
 
 fn insert(edit best: List<Division>, take division: Division, limit: Size) {
-  proved require is_shortlist(best, limit)
+  proved require is_shortlist(best, limit), every kept in best { kept.choices != division.choices }
   claim improves_on(best, old best, limit)
   claim every kept in best { (old best).has(kept) or kept == old division }
   claim accounts_for(best, (old division).choices, limit)
@@ -167,6 +189,15 @@ fn insert(edit best: List<Division>, take division: Division, limit: Size) {
 }
 
 // The claims above are written in these terms.
+
+// A field's candidates are sorted by their starts, and none comes twice.
+pub spec fn are_sorted(candidates: [Candidate]) -> Bool {
+  every j in 0..candidates.size {
+    every i in 0..j {
+      candidates[i].start <= candidates[j].start and candidates[i] != candidates[j]
+    }
+  }
+}
 
 pub spec fn is_in_order(choices: [Choice]) -> Bool {
   every j in 0..choices.size {
@@ -197,10 +228,12 @@ spec fn bonus_between(choices: [Choice], next: Choice) -> Int {
   if choices.size > 0 and end_of(choices) == next.candidate.start { touching_points } else { 0 }
 }
 
-// A shortlist has at most `limit` divisions, best first.
+// A shortlist has at most `limit` divisions, best first, and none of them twice.
 pub spec fn is_shortlist(best: [Division], limit: Int) -> Bool {
   limit > 0 and best.size <= limit and every j in 0..best.size {
-    every i in 0..j { best[i].score >= best[j].score }
+    every i in 0..j {
+      best[i].score >= best[j].score and best[i].choices != best[j].choices
+    }
   }
 }
 

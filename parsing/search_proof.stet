@@ -63,6 +63,22 @@ spec fn has_tried(
   }
 }
 
+// No division ends with a later candidate than those, so any that does will be new.
+spec fn has_only_tried(
+  ending_at: [List<Division>],
+  candidates: [Candidate],
+  slot: Int,
+  count: Int,
+) -> Bool {
+  every divisions in ending_at {
+    every division in divisions {
+      if division.choices.last() is some(last) and last.slot == slot {
+        any i in 0..min(count, candidates.size) { candidates[i] == last.candidate }
+      }
+    }
+  }
+}
+
 // The empty division counts as ending before every word.
 spec fn ends_before(choices: [Choice], slots: [List<Candidate>], used: Int, word: Int) -> Bool {
   choices.size == 0 or (is_possible(choices, slots, used) and end_of(choices) < word)
