@@ -5,7 +5,6 @@ pub module
 
 import ./parsing/address { Address }
 import ./parsing/candidates
-import ./parsing/evidence
 import ./parsing/readings
 import ./parsing/region as regions
 import ./parsing/search
@@ -57,15 +56,16 @@ pub fn parse(region: Region, text: Str, options: Options = Options {}) -> Outcom
   spec all_slots = candidates.by_slot(whole)
   spec ranked = offered(result)
 
-  claim every reading in ranked {
-    readings.keeps_order(reading.parts, region.order)
-      and readings.places_each_word(reading.parts, reading.leftovers, text, all_words)
-      and every part in reading.parts { readings.was_typed(part, text, whole) }
-  }
+  // The fields are in order, were typed, have their evidence and cross no comma, and each word has
+  // one place.
+  claim every reading in ranked { readings.is_faithful(reading, text, whole) }
 
-  // No field crosses a comma, a semicolon or a line break.
+  // A reading is one way of choosing among the candidates, and its score is what they earn.
   claim every reading in ranked {
-    every part in reading.parts { not words.has_comma(text, part.span.start, part.span.end) }
+    any choices: [search.Choice] {
+      search.is_possible(choices, all_slots, all_slots.size)
+        and readings.shows(reading, choices, whole)
+    }
   }
 
   claim if result is :unreadable(left) { readings.places_each_word([], left, text, all_words) }
@@ -97,27 +97,19 @@ pub fn parse(region: Region, text: Str, options: Options = Options {}) -> Outcom
   address = Address(region, typed)
   slots = candidates.by_slot(address)
   divisions = search.best_divisions(slots, typed.size, options.max_readings)
-  prove every division in divisions {
-    every choice in division.choices {
-      choice.slot < region.order.size
-        and evidence.supports(address, region.order[choice.slot], choice.candidate)
-    }
-  }
+  if divisions.is_empty() { return :unreadable(readings.leftovers_of(text, typed, [])) }
 
-  best = divisions.first() else return :unreadable(readings.leftovers_of(text, typed, []))
-
-  close = divisions.filter(division => best.score - division.score <= options.margin)
-
-  prove close.size > 0 and close[0].score == best.score
-  prove if divisions.size == 1 or divisions[1].score < best.score {
+  prove every division in divisions { readings.is_supported(division.choices, address) }
+  prove if divisions.size == 1 or divisions[1].score < divisions[0].score {
     every choices: [search.Choice] {
-      if search.is_possible(choices, slots, slots.size) and search.score_of(choices) == best.score {
-        choices == best.choices
+      if search.is_possible(choices, slots, slots.size)
+          and search.score_of(choices) == divisions[0].score {
+        choices == divisions[0].choices
       }
     }
   }
 
-  verdict(close.map(division => readings.reading_of(text, address, division)))
+  verdict(readings.readings_of(text, address, search.within_margin(divisions, options.margin)))
 }
 
 fn verdict(take ranked: List<Reading>) -> Outcome {

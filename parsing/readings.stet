@@ -22,18 +22,25 @@ pub fn Reading.get(self, field: Field) -> read Part? {
   @parts.first_where(part => part.field == field)
 }
 
-pub fn reading_of(text: Str, address: Address, division: Division) -> Reading {
+// Returns a reading for each division, in the same order.
+pub fn readings_of(text: Str, address: Address, divisions: [Division]) -> List<Reading> {
   proved require words.are_words_of(address.words, text)
-  proved require every choice in division.choices {
-    choice.slot < address.region.order.size
-      and evidence.supports(address, address.region.order[choice.slot], choice.candidate)
+  proved require every division in divisions { is_supported(division.choices, address) }
+  claim result.size == divisions.size
+  claim every i in 0..divisions.size {
+    result[i].score == divisions[i].score and shows(result[i], divisions[i].choices, address)
   }
 
-  claim result.score == division.score and result.parts.size == division.choices.size
-  claim keeps_order(result.parts, address.region.order)
-  claim places_each_word(result.parts, result.leftovers, text, address.words)
-  claim every part in result.parts { was_typed(part, text, address) }
-  claim every part in result.parts { not words.has_comma(text, part.span.start, part.span.end) }
+  claim every reading in result { is_faithful(reading, text, address) }
+
+  divisions.map(division => reading_of(text, address, division))
+}
+
+fn reading_of(text: Str, address: Address, division: Division) -> Reading {
+  proved require words.are_words_of(address.words, text)
+  proved require is_supported(division.choices, address)
+  claim shows(result, division.choices, address)
+  claim is_faithful(result, text, address)
 
   parts = division.choices.map(choice => part_of(text, address, choice))
   Reading { score: division.score, parts, leftovers: leftovers_of(text, address.words, parts) }
@@ -72,6 +79,38 @@ pub fn leftovers_of(text: Str, typed: [Word], parts: [Part]) -> List<Leftover> {
 }
 
 // The claims about a reading are written in these terms.
+
+pub spec fn is_supported(choices: [Choice], address: Address) -> Bool {
+  every choice in choices {
+    choice.slot < address.region.order.size
+      and evidence.supports(address, address.region.order[choice.slot], choice.candidate)
+  }
+}
+
+// What holds of each reading by itself.
+pub spec fn is_faithful(reading: Reading, text: Str, address: Address) -> Bool {
+  opaque
+  keeps_order(reading.parts, address.region.order)
+    and places_each_word(reading.parts, reading.leftovers, text, address.words)
+    and every part in reading.parts {
+      was_typed(part, text, address) and not words.has_comma(text, part.span.start, part.span.end)
+    }
+}
+
+// The reading's parts are exactly these choices, and its score is what they earn.
+pub spec fn shows(reading: Reading, choices: [Choice], address: Address) -> Bool {
+  reading.score == search.score_of(choices)
+    and reading.parts.size == choices.size
+    and every i in 0..choices.size { is_part_for(reading.parts[i], choices[i], address) }
+}
+
+spec fn is_part_for(part: Part, choice: Choice, address: Address) -> Bool {
+  choice.slot < address.region.order.size
+    and choice.candidate.end <= address.words.size
+    and part.field == address.region.order[choice.slot]
+    and part.span.start == address.words[choice.candidate.start].span.start
+    and part.span.end == address.words[choice.candidate.end - 1].span.end
+}
 
 // The parts follow one another in the text, and their fields do in the region's order.
 pub spec fn keeps_order(parts: [Part], order: [Field]) -> Bool {

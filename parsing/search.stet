@@ -59,6 +59,18 @@ pub fn best_divisions(slots: [List<Candidate>], word_count: Size, limit: Size) -
   best
 }
 
+// Returns the divisions that are at most `margin` points behind the first.
+pub fn within_margin(best: [Division], margin: Size) -> [Division] {
+  require not best.is_empty()
+  proved require is_shortlist(best, best.size)
+  claim 0 < result.size <= best.size and result == best[..result.size]
+  claim every i in 0..best.size {
+    (i < result.size) == (best[0].score - best[i].score <= margin)
+  }
+
+  best[..best.find_where(division => best[0].score - division.score > margin) else best.size]
+}
+
 // Given the best divisions that end at each word, returns those that may use one more slot.
 fn with_slot(
   ending_at: [List<Division>],
