@@ -79,6 +79,27 @@ pub fn parse(region: Region, text: Str, options: Options = Options {}) -> Outcom
     }
   }
 
+  // The options limit what's offered.
+  claim ranked.size <= options.max_readings
+  claim every reading in ranked { ranked[0].score - reading.score <= options.margin }
+
+  // A way of choosing is left out only if it's beyond the margin, or if the list is full of
+  // readings that are at least as good.
+  claim every choices: [search.Choice] {
+    if search.is_possible(choices, all_slots, all_slots.size) {
+      ranked.size > 0
+        and ((any reading in ranked { readings.shows(reading, choices, whole) })
+          or ranked[0].score - search.score_of(choices) > options.margin
+          or (ranked.size == options.max_readings
+            and search.score_of(choices) <= ranked[ranked.size - 1].score))
+    }
+  }
+
+  // No reading is offered twice, so a tie is always between different readings.
+  claim every j in 0..ranked.size {
+    every i in 0..j { not readings.label_alike(ranked[i].parts, ranked[j].parts) }
+  }
+
   // A tie is never passed off as a clear reading, whatever the options are.
   claim if result is :clear(reading, _) {
     every one: [search.Choice] {
@@ -109,7 +130,22 @@ pub fn parse(region: Region, text: Str, options: Options = Options {}) -> Outcom
     }
   }
 
-  verdict(readings.readings_of(text, address, search.within_margin(divisions, options.margin)))
+  close = search.within_margin(divisions, options.margin)
+  found = readings.readings_of(text, address, close)
+  prove every j in 0..found.size {
+    every i in 0..j { not readings.label_alike(found[i].parts, found[j].parts) }
+  } by {
+    readings.labels_settle_choices(
+      found[i],
+      close[i].choices,
+      found[j],
+      close[j].choices,
+      slots,
+      address,
+    )
+  }
+
+  verdict(found)
 }
 
 fn verdict(take ranked: List<Reading>) -> Outcome {

@@ -26,7 +26,7 @@ const postcode_points = 30
 // Returns the candidates for each field of the region, in its order.
 pub fn by_slot(address: Address) -> List<List<Candidate>> {
   claim result.size == address.region.order.size
-  claim every found in result { search.are_sorted(found) }
+  claim every found in result { search.are_sorted(found) and runs_differ(found) }
   claim every slot, field in address.region.order {
     every candidate in result[slot] { evidence.supports(address, field, candidate) }
   }
@@ -36,18 +36,20 @@ pub fn by_slot(address: Address) -> List<List<Candidate>> {
 
 // Returns a field's candidates, sorted by their starts.
 fn find(address: Address, field: Field) -> List<Candidate> {
-  claim search.are_sorted(result)
+  claim search.are_sorted(result) and runs_differ(result)
   claim every candidate in result { evidence.supports(address, field, candidate) }
 
   var found = List<Candidate>()
   for start, first in address.words {
-    invariant search.are_sorted(found) and every candidate in found { candidate.start < start }
+    invariant search.are_sorted(found) and runs_differ(found)
+    invariant every candidate in found { candidate.start < start }
 
     // A field never begins or ends with a lone dash or full stop, and never crosses a comma.
     if first.key.is_empty() { continue }
     for size in 1..=min(most_words(address.region, field, first), address.words.size - start) {
       invariant words.is_unbroken(address.words, start, start + size - 1)
-      invariant search.are_sorted(found) and every candidate in found {
+      invariant search.are_sorted(found) and runs_differ(found)
+      invariant every candidate in found {
         candidate.start < start or (candidate.start == start and candidate.end < start + size)
       }
 
@@ -61,6 +63,15 @@ fn find(address: Address, field: Field) -> List<Candidate> {
   }
 
   found
+}
+
+// No words are a candidate for one field with two different scores.
+pub spec fn runs_differ(found: [Candidate]) -> Bool {
+  every one in found {
+    every other in found {
+      if one.start == other.start and one.end == other.end { one == other }
+    }
+  }
 }
 
 fn most_words(region: Region, field: Field, first: Word) -> Size {

@@ -1,6 +1,7 @@
 // Turns a division of the words into a reading of the text that was typed.
 
 import ./address { Address }
+import ./candidates
 import ./evidence
 import ./region { Field }
 import ./search { Choice, Division }
@@ -110,6 +111,35 @@ spec fn is_part_for(part: Part, choice: Choice, address: Address) -> Bool {
     and part.field == address.region.order[choice.slot]
     and part.span.start == address.words[choice.candidate.start].span.start
     and part.span.end == address.words[choice.candidate.end - 1].span.end
+}
+
+// Whether two readings give the same fields to the same words.
+pub spec fn label_alike(one: [Part], other: [Part]) -> Bool {
+  one.size == other.size and every i in 0..one.size {
+    one[i].field == other[i].field and one[i].span == other[i].span
+  }
+}
+
+// There's only one way to arrive at a reading's labels, so they settle its score too.
+pub proof fn labels_settle_choices(
+  one: Reading,
+  ones: [Choice],
+  other: Reading,
+  others: [Choice],
+  slots: [List<search.Candidate>],
+  address: Address,
+) {
+  require words.are_in_order(address.words), every found in slots { candidates.runs_differ(found) }
+  require search.is_possible(ones, slots, slots.size), shows(one, ones, address)
+  require search.is_possible(others, slots, slots.size), shows(other, others, address)
+  claim if label_alike(one.parts, other.parts) { ones == others }
+
+  if label_alike(one.parts, other.parts) {
+    prove every i in 0..ones.size { ones[i].slot == others[i].slot }
+    prove every i in 0..ones.size { ones[i].candidate.start == others[i].candidate.start }
+    prove every i in 0..ones.size { ones[i].candidate.end == others[i].candidate.end }
+    prove every i in 0..ones.size { ones[i] == others[i] }
+  }
 }
 
 // The parts follow one another in the text, and their fields do in the region's order.
