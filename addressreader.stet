@@ -3,6 +3,9 @@
 
 pub module
 
+// An address comes from outside, so every index and sum is proved, here and in parsing/.
+must not panic
+
 import ./parsing/address { Address }
 import ./parsing/candidates
 import ./parsing/readings
@@ -55,6 +58,9 @@ pub fn parse(region: Region, text: Str, options: Options = Options {}) -> Outcom
   spec whole = Address(region, all_words)
   spec all_slots = candidates.by_slot(whole)
   spec ranked = offered(result)
+
+  claim never panics
+  claim terminates
 
   // The fields are in order, were typed, have their evidence and cross no comma, and each word has
   // one place.

@@ -9,8 +9,11 @@ pub type Address {
   // The positions of the words that continue a known town, as York does in "New York".
   inside_towns: Set<Size>,
 }
+  // Rules look back as far as a comma, and the start of the text counts as one.
+  claim @words.is_empty() or @words[0].gap_before == :comma
 
 pub fn Address.new(region: Region, typed: [Word]) -> Address {
+  proved require typed.is_empty() or typed[0].gap_before == :comma
   claim identical(result.region, region) and identical(result.words, typed)
 
   var inside_towns = Set<Size>()

@@ -88,6 +88,7 @@ fn most_words(region: Region, field: Field, first: Word) -> Size {
 fn points_as(address: Address, field: Field, start: Size, end: Size) -> Int? {
   require start < end <= address.words.size
   claim if result is not none { evidence.looks_like(address, field, start, end) }
+  claim if result is some(points) { -4 * (end - start) <= points <= 36 }
 
   match field {
     :unit => units.points(address, start, end)
@@ -119,6 +120,8 @@ fn points_as_number(address: Address, start: Size, end: Size) -> Int? {
 }
 
 fn points_as_town(address: Address, start: Size, end: Size) -> Int? {
+  require start < end <= address.words.size
+
   if not address.region.is_town(address.words[start..end]) { return none }
 
   // After a prefix it's only the end of a longer name, as in "Mount Vernon" or "rue de Paris".
@@ -138,12 +141,17 @@ fn points_as_town(address: Address, start: Size, end: Size) -> Int? {
 // Whether a town of one word has to be left to a street, as the Street of "12 High Street" does.
 // Fewer points wouldn't do, since it mustn't be a town in any rival either.
 fn belongs_to_street(address: Address, at: Size) -> Bool {
+  require at < address.words.size
+
   if not address.region.is_named_like_street_word(address.words[at]) { return false }
 
   // The words before it end here, apart from any lone dashes. A comma among those settles it.
   var previous_end = at
   while not address.follows(previous_end, :comma)
       and address.words[previous_end - 1].key.is_empty() {
+    invariant 0 <= previous_end <= at
+    decreases previous_end
+
     previous_end -= 1
   }
 
@@ -157,6 +165,8 @@ fn belongs_to_street(address: Address, at: Size) -> Bool {
 
 // Whether the words before `end` could be a unit, a postcode, or a street that has its street word.
 fn could_end_complete_field(address: Address, end: Size) -> Bool {
+  require end <= address.words.size
+
   starts_before(address, :unit, end).any(start => units.points(address, start, end) is not none)
     or starts_before(address, :postcode, end)
       .any(start => address.region.is_postcode(address.words[start..end]))
@@ -167,6 +177,9 @@ fn could_end_complete_field(address: Address, end: Size) -> Bool {
 // Returns the starts of the runs up to `end` that `find` tries for a field. It doesn't suit a town,
 // whose most words depend on its first.
 fn starts_before(address: Address, field: Field, end: Size) -> List<Size> {
+  require end <= address.words.size
+  claim every start in result { start < end }
+
   var starts = List<Size>()
   if not address.region.order.has(field) { return starts }
   for start in reverse 0..end {

@@ -64,7 +64,7 @@ fn part_of(text: Str, address: Address, choice: Choice) -> Part {
 }
 
 pub fn leftovers_of(text: Str, typed: [Word], parts: [Part]) -> List<Leftover> {
-  proved require words.are_in_order(typed)
+  proved require words.are_words_of(typed, text)
   claim every word in typed {
     result.count(left => left.span == word.span)
       == if parts.any(part => part.span.start <= word.span.start < part.span.end) { 0 } else { 1 }

@@ -8,13 +8,18 @@
 part search_proof
 
 // A run of words that could be a field, from `start` up to but not including `end`.
-pub data Candidate { start: Size, end: Size, points: Int } where start < end
+pub data Candidate { start: Size, end: Size, points: Int }
+  where start < end and -most_points * (end - start) <= points <= most_points * (end - start)
+
+// No word earns or loses more than this, which is why a score can't overflow.
+const most_points = 50
 
 // A slot is a position in the region's field order.
 pub data Choice { slot: Size, candidate: Candidate }
 
 pub type Division { pub readonly choices: List<Choice>, pub readonly score: Int }
   claim is_in_order(@choices) and @score == score_of(@choices)
+  claim @score.abs() <= (most_points + touching_points) * end_of(@choices)
 
 // What two fields earn for having no leftover words between them.
 const touching_points = 3
@@ -23,7 +28,10 @@ const touching_points = 3
 // field's candidates, sorted by their starts.
 pub fn best_divisions(slots: [List<Candidate>], word_count: Size, limit: Size) -> List<Division> {
   require limit > 0
-  proved require every candidates in slots { are_sorted(candidates) }
+  proved require every candidates in slots {
+    are_sorted(candidates) and every candidate in candidates { candidate.end <= word_count }
+  }
+
   claim is_shortlist(result, limit)
   claim every division in result { is_possible(division.choices, slots, slots.size) }
   claim every choices: [Choice] {
@@ -79,7 +87,8 @@ fn with_slot(
   limit: Size,
 ) -> List<List<Division>> {
   require slot < slots.size, limit > 0
-  proved require are_sorted(slots[slot])
+  proved require are_sorted(slots[slot]),
+    every candidate in slots[slot] { candidate.end < ending_at.size }
   proved require is_sound(ending_at, slots, slot, limit), is_complete(ending_at, slots, slot, limit)
   claim result.size == ending_at.size
   claim is_sound(result, slots, slot + 1, limit) and is_complete(result, slots, slot + 1, limit)

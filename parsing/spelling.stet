@@ -8,6 +8,9 @@ import ./streets
 import ./words
 
 pub fn in_full(text: Str, address: Address, field: Field, run: Candidate) -> Text {
+  require run.end <= address.words.size
+  proved require words.are_words_of(address.words, text)
+
   form = if field == :street { streets.form_of(address, run.start, run.end) } else { none }
   var written = ""
   for at in run.start..run.end {
@@ -25,7 +28,7 @@ pub fn in_full(text: Str, address: Address, field: Field, run: Candidate) -> Tex
       (_, some(:word_after(end))) if at == end => in_role(address.region, typed, :street_after)
       (_, some(:word_after(end))) if at > end => in_role(address.region, typed, :direction)
       (_, some(:word_after(end))) => in_name(address.region, typed, ends_name: at == end - 1)
-      (_, some(:joined)) if is_last => with_ending(address.region, typed)
+      (_, some(:joined)) if is_last => with_ending(address.region, typed, word.key)
       (:street | :town, _) => in_name(address.region, typed, ends_name: is_last)
     })
   }
@@ -65,12 +68,14 @@ fn is_outside_word(char: Char) -> Bool {
 }
 
 // Writes "Hauptstr." as "Hauptstraße", and "Karl-Marx-Str." as "Karl-Marx-Straße".
-fn with_ending(region: Region, typed: Str) -> Text {
-  (ending, full) = region.joined_ending(words.key_of(typed)) else panic("the street has an ending")
+fn with_ending(region: Region, typed: Str, word_key: Str) -> Text {
+  proved require region.joined_ending(word_key) is not none
+
+  (ending, full) = region.joined_ending(word_key) else never
 
   // Only a few characters can make up the ending, so the search starts from the right.
-  for (at, char) in reverse unicode.char_indices(typed).list() {
-    if words.key_of("{char}").is_empty() { continue }
+  for at in reverse 0..typed.size {
+    if not typed.is_boundary(at) or words.key_of(typed[at..].first_chars(1)).is_empty() { continue }
     key = words.key_of(typed[at..])
     if key.size > ending.size { break }
     if key == ending {

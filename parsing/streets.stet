@@ -19,6 +19,9 @@ const doubt_points = 2
 
 // Returns none if the run can't be a street.
 pub fn points(address: Address, start: Size, end: Size) -> Int? {
+  require start < end <= address.words.size
+  claim if result is some(earned) { -4 * (end - start) <= earned <= 36 }
+
   doubts = match try form_of(address, start, end) {
     :word_after(at) => doubts_about_name(address, start, at)
     // "rue du 8 Mai 1945" has numbers, but a number after a street may also be something else.
@@ -39,6 +42,11 @@ pub fn form_of(address: Address, start: Size, end: Size) -> Form? {
     } else {
       evidence.has_street_word(address, start, end)
     }
+  }
+
+  claim if result is some(:word_after(at)) { start < at < end }
+  claim if result == :joined {
+    address.region.joined_ending(address.words[end - 1].key) is not none
   }
 
   last = end - 1
@@ -65,6 +73,8 @@ pub fn form_of(address: Address, start: Size, end: Size) -> Form? {
 
 // Whether a run could be a street that has its own street word, and so needs no other.
 pub fn has_street_word(address: Address, start: Size, end: Size) -> Bool {
+  require start < end <= address.words.size
+
   form = form_of(address, start, end) else return false
 
   // In "4/12 Hill" and "Flat 2/1 12 Hill", 12 is the house's number and not the street's name.
@@ -88,6 +98,9 @@ fn closes_name(address: Address, start: Size, at: Int) -> Bool {
 
 // Counts the signs that a street really ended before the street word at `at`.
 fn doubts_about_name(address: Address, start: Size, at: Size) -> Int {
+  require start < at
+  claim 0 <= result <= 2 * (at - start)
+
   var doubts = 0
 
   // In "Oak Ave Smallville CT", the two words after Ave are in doubt.
@@ -110,6 +123,8 @@ fn doubts_about_name(address: Address, start: Size, at: Size) -> Int {
 
 // Only the house number beside it shows that such a run is a street.
 fn is_plain_street(address: Address, start: Size, end: Size) -> Bool {
+  require start < end <= address.words.size
+
   address.has_number_beside(start, end)
     and not address.has_role(start, :number_suffix)
     and address.words[start..end].all(
@@ -120,6 +135,8 @@ fn is_plain_street(address: Address, start: Size, end: Size) -> Bool {
 }
 
 fn count_numbers(address: Address, start: Size, end: Size) -> Int {
+  claim 0 <= result <= max(end - start, 0)
+
   var count = 0
   for at in start..end {
     if address.is_number(at) { count += 1 }

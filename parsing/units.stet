@@ -21,6 +21,8 @@ pub fn points(address: Address, start: Size, end: Size) -> Int? {
 
 // Whether a run is like "Flat 2", "Apt # B", "Apt4", "Flat 2/1" or "2nd Floor".
 fn has_unit_word(address: Address, start: Size, end: Size) -> Bool {
+  require start < end <= address.words.size
+
   if end == start + 2 and address.is_ordinal(start) and address.has_role(start + 1, :unit_word) {
     return true
   }
@@ -51,6 +53,8 @@ fn is_joined_to_unit_word(address: Address, key: Str) -> Bool {
 // In "4/12", the field order says which side is the unit. Where a region writes the two fields
 // apart, a slash can't be what divides them.
 fn is_slashed_to_number(address: Address, at: Size) -> Bool {
+  require at < address.words.size
+
   unit_slot = address.region.order.find(:unit) else return false
   number_slot = address.region.order.find(:number) else return false
   is_label(address.words[at].key) and match number_slot - unit_slot {
