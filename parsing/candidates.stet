@@ -28,7 +28,9 @@ pub fn by_slot(address: Address) -> List<List<Candidate>> {
   claim result.size == address.region.order.size
   claim every found in result { search.are_sorted(found) and runs_differ(found) }
   claim every slot, field in address.region.order {
-    every candidate in result[slot] { evidence.supports(address, field, candidate) }
+    every candidate in result[slot] {
+      evidence.supports(address, field, candidate) and evidence.is_scored(address, field, candidate)
+    }
   }
 
   address.region.order.map(field => find(address, field))
@@ -37,7 +39,9 @@ pub fn by_slot(address: Address) -> List<List<Candidate>> {
 // Returns a field's candidates, sorted by their starts.
 fn find(address: Address, field: Field) -> List<Candidate> {
   claim search.are_sorted(result) and runs_differ(result)
-  claim every candidate in result { evidence.supports(address, field, candidate) }
+  claim every candidate in result {
+    evidence.supports(address, field, candidate) and evidence.is_scored(address, field, candidate)
+  }
 
   var found = List<Candidate>()
   for start, first in address.words {
@@ -89,6 +93,7 @@ fn points_as(address: Address, field: Field, start: Size, end: Size) -> Int? {
   require start < end <= address.words.size
   claim if result is not none { evidence.looks_like(address, field, start, end) }
   claim if result is some(points) { -4 * (end - start) <= points <= 36 }
+  claim if result is some(points) { evidence.earns(address, field, start, end, points) }
 
   match field {
     :unit => units.points(address, start, end)

@@ -23,6 +23,42 @@ pub spec fn looks_like(address: Address, field: Field, start: Size, end: Size) -
   }
 }
 
+// Its points are those in README.md's table. Only a street with a street word may get fewer, and
+// only a number of several words more.
+pub spec fn is_scored(address: Address, field: Field, run: Candidate) -> Bool {
+  earns(address, field, run.start, run.end, run.points - 2 * (run.end - run.start))
+}
+
+pub spec fn earns(address: Address, field: Field, start: Size, end: Size, points: Int) -> Bool {
+  match field {
+    :unit => if end > start + 1 {
+      points == 20
+    } else {
+      points == 6 or (points == 20 and has_joined_unit_word(address, start))
+    }
+    :number => if end == start + 1 { points == 10 } else { 10 <= points <= 20 }
+    :street => {
+      full_points = if address.has_number_beside(start, end) { 36 } else { 30 }
+      if is_name_and_street_word(address, start, end) { return points == full_points }
+      (has_street_word(address, start, end) and points <= full_points)
+        or (is_plain_street(address, start, end) and points == 10)
+    }
+    :town => points
+      == if address.follows(end, :space) and address.has_role(end, :street_after) { 20 } else { 30 }
+    :postcode => points == 30
+  }
+}
+
+// It's two words, like "High Street".
+pub spec fn is_name_and_street_word(address: Address, start: Size, end: Size) -> Bool {
+  end == start + 2
+    and end <= address.words.size
+    and address.has_role(start + 1, :street_after)
+    and not address.is_number(start)
+    and words.starts_with_letter_or_digit(address.words[start].key)
+    and words.starts_with_letter_or_digit(address.words[start + 1].key)
+}
+
 // It's a number, with at most a suffix or a fraction after it. It doesn't follow a unit word,
 // except as in "2nd Floor 14".
 pub spec fn is_house_number(address: Address, start: Size, end: Size) -> Bool {

@@ -21,6 +21,7 @@ const doubt_points = 2
 pub fn points(address: Address, start: Size, end: Size) -> Int? {
   require start < end <= address.words.size
   claim if result is some(earned) { -4 * (end - start) <= earned <= 36 }
+  claim if result is some(earned) { evidence.earns(address, :street, start, end, earned) }
 
   doubts = match try form_of(address, start, end) {
     :word_after(at) => doubts_about_name(address, start, at)
