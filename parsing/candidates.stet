@@ -33,6 +33,10 @@ pub fn by_slot(address: Address) -> List<List<Candidate>> {
     }
   }
 
+  claim every slot, field in address.region.order {
+    evidence.misses_none(address, field, result[slot], address.words.size)
+  }
+
   address.region.order.map(field => find(address, field))
 }
 
@@ -43,18 +47,28 @@ fn find(address: Address, field: Field) -> List<Candidate> {
     evidence.supports(address, field, candidate) and evidence.is_scored(address, field, candidate)
   }
 
+  claim evidence.misses_none(address, field, result, address.words.size)
+
   var found = List<Candidate>()
   for start, first in address.words {
     invariant search.are_sorted(found) and runs_differ(found)
     invariant every candidate in found { candidate.start < start }
+    invariant evidence.misses_none(address, field, found, start)
 
     // A field never begins or ends with a lone dash or full stop, and never crosses a comma.
     if first.key.is_empty() { continue }
-    for size in 1..=min(most_words(address.region, field, first), address.words.size - start) {
+    for size in 1..min(most_words(address.region, field, first), address.words.size - start) + 1 {
       invariant words.is_unbroken(address.words, start, start + size - 1)
       invariant search.are_sorted(found) and runs_differ(found)
       invariant every candidate in found {
         candidate.start < start or (candidate.start == start and candidate.end < start + size)
+      }
+
+      invariant evidence.misses_none(address, field, found, start)
+      invariant every passed in start + 1..start + size {
+        if evidence.is_owed(address, field, start, passed) {
+          evidence.has_run(found, start, passed)
+        }
       }
 
       end = start + size
@@ -92,6 +106,7 @@ fn most_words(region: Region, field: Field, first: Word) -> Size {
 fn points_as(address: Address, field: Field, start: Size, end: Size) -> Int? {
   require start < end <= address.words.size
   claim if result is not none { evidence.looks_like(address, field, start, end) }
+  claim if evidence.is_plainly(address, field, start, end) { result is not none }
   claim if result is some(points) { -4 * (end - start) <= points <= 36 }
   claim if result is some(points) { evidence.earns(address, field, start, end, points) }
 
@@ -126,6 +141,7 @@ fn points_as_number(address: Address, start: Size, end: Size) -> Int? {
 
 fn points_as_town(address: Address, start: Size, end: Size) -> Int? {
   require start < end <= address.words.size
+  claim if evidence.is_plainly(address, :town, start, end) { result is not none }
 
   if not address.region.is_town(address.words[start..end]) { return none }
 
@@ -147,6 +163,7 @@ fn points_as_town(address: Address, start: Size, end: Size) -> Int? {
 // Fewer points wouldn't do, since it mustn't be a town in any rival either.
 fn belongs_to_street(address: Address, at: Size) -> Bool {
   require at < address.words.size
+  claim if address.follows(at, :comma) { not result }
 
   if not address.region.is_named_like_street_word(address.words[at]) { return false }
 
@@ -154,7 +171,7 @@ fn belongs_to_street(address: Address, at: Size) -> Bool {
   var previous_end = at
   while not address.follows(previous_end, :comma)
       and address.words[previous_end - 1].key.is_empty() {
-    invariant 0 <= previous_end <= at
+    invariant 0 <= previous_end <= at and (previous_end == at or not address.follows(at, :comma))
     decreases previous_end
 
     previous_end -= 1

@@ -23,6 +23,66 @@ pub spec fn looks_like(address: Address, field: Field, start: Size, end: Size) -
   }
 }
 
+// The other direction: these words have to be a candidate, so finding nothing won't do.
+pub spec fn is_owed(address: Address, field: Field, start: Size, end: Size) -> Bool {
+  start < end
+    and words.is_unbroken(address.words, start, end)
+    and not address.words[start].key.is_empty()
+    and not address.words[end - 1].key.is_empty()
+    and is_plainly(address, field, start, end)
+}
+
+pub spec fn is_plainly(address: Address, field: Field, start: Size, end: Size) -> Bool {
+  region = address.region
+  is_after_comma = address.follows(start, :comma)
+  start < end <= address.words.size and match field {
+    :unit => end == start + 2
+      and address.has_role(start, :unit_word)
+      and not address.has_role(start + 1, :unit_word)
+      and is_label(address, start + 1)
+    :number => end == start + 1
+      and address.is_number(start)
+      and (is_after_comma or not address.has_role(start - 1, :unit_word))
+    :street => end - start <= region.longest_street and is_plainly_street(address, start, end)
+    :town => end - start <= region.longest_town_from(address.words[start])
+      and region.is_town(address.words[start..end])
+      and (is_after_comma or not address.has_role(start - 1, :name_prefix))
+      and (is_after_comma
+        or end > start + 1
+        or not region.is_named_like_street_word(address.words[start]))
+    :postcode =>
+      end - start <= region.longest_postcode and region.is_postcode(address.words[start..end])
+  }
+}
+
+// It has a street word and no numbers, and doesn't begin with a symbol or end with one or a prefix.
+pub spec fn is_plainly_street(address: Address, start: Size, end: Size) -> Bool {
+  last = end - 1
+  start < end <= address.words.size
+    and words.starts_with_letter_or_digit(address.words[start].key)
+    and words.starts_with_letter_or_digit(address.words[last].key)
+    and (every at in start..end { not address.is_number(at) })
+    and ((start < last and address.has_role(last, :street_after))
+      or (start < last
+        and address.has_role(start, :street_before)
+        and not address.has_role(last, :name_prefix))
+      or (not address.has_role(start, :street_before)
+        and address.region.joined_ending(address.words[last].key) is not none))
+}
+
+// Whether the candidates have every run that's owed, among those that start before `count`.
+pub spec fn misses_none(address: Address, field: Field, found: [Candidate], count: Int) -> Bool {
+  every start in 0..min(count, address.words.size) {
+    every end in start + 1..address.words.size + 1 {
+      if is_owed(address, field, start, end) { has_run(found, start, end) }
+    }
+  }
+}
+
+pub spec fn has_run(found: [Candidate], start: Int, end: Int) -> Bool {
+  any run in found { run.start == start and run.end == end }
+}
+
 // Its points are those in README.md's table. Only a street with a street word may get fewer, and
 // only a number of several words more.
 pub spec fn is_scored(address: Address, field: Field, run: Candidate) -> Bool {

@@ -45,6 +45,7 @@ pub fn form_of(address: Address, start: Size, end: Size) -> Form? {
     }
   }
 
+  claim if evidence.is_plainly_street(address, start, end) { result is not none }
   claim if result is some(:word_after(at)) { start < at < end }
   claim if result == :joined {
     address.region.joined_ending(address.words[end - 1].key) is not none
@@ -137,6 +138,7 @@ fn is_plain_street(address: Address, start: Size, end: Size) -> Bool {
 
 fn count_numbers(address: Address, start: Size, end: Size) -> Int {
   claim 0 <= result <= max(end - start, 0)
+  claim (result == 0) == every at in start..end { not address.is_number(at) }
 
   var count = 0
   for at in start..end {

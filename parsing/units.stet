@@ -14,6 +14,7 @@ const slash_points = 6
 pub fn points(address: Address, start: Size, end: Size) -> Int? {
   require start < end <= address.words.size
   claim if result is not none { evidence.is_unit(address, start, end) }
+  claim if evidence.is_plainly(address, :unit, start, end) { result is not none }
   claim if result is some(earned) { evidence.earns(address, :unit, start, end, earned) }
 
   if has_unit_word(address, start, end) { return unit_word_points }
