@@ -8,6 +8,7 @@ must not panic
 
 import ./parsing/address { Address }
 import ./parsing/candidates
+import ./parsing/evidence
 import ./parsing/readings
 import ./parsing/region as regions
 import ./parsing/search
@@ -65,6 +66,9 @@ pub fn parse(region: Region, text: Str, options: Options = Options {}) -> Outcom
   // The fields are in order, were typed, have their evidence and cross no comma, and each word has
   // one place.
   claim every reading in ranked { readings.is_faithful(reading, text, whole) }
+
+  // The last word of "High Street" is never given back as the town.
+  claim every reading in ranked { readings.spares_street_words(reading.parts, whole) }
 
   // A reading is one way of choosing among the candidates, and its score is what they earn.
   claim every reading in ranked {
@@ -127,6 +131,17 @@ pub fn parse(region: Region, text: Str, options: Options = Options {}) -> Outcom
   if divisions.is_empty() { return :unreadable(readings.leftovers_of(text, typed, [])) }
 
   prove every division in divisions { readings.is_supported(division.choices, address) }
+  prove every division in divisions {
+    every choice in division.choices {
+      not evidence.takes_street_word(
+        address,
+        region.order[choice.slot],
+        choice.candidate.start,
+        choice.candidate.end,
+      )
+    }
+  }
+
   prove if divisions.size == 1 or divisions[1].score < divisions[0].score {
     every choices: [search.Choice] {
       if search.is_possible(choices, slots, slots.size)
@@ -149,6 +164,10 @@ pub fn parse(region: Region, text: Str, options: Options = Options {}) -> Outcom
       slots,
       address,
     )
+  }
+
+  prove every i in 0..found.size { readings.spares_street_words(found[i].parts, address) } by {
+    readings.choices_spare_street_words(found[i], close[i].choices, address)
   }
 
   verdict(found)

@@ -37,6 +37,12 @@ pub fn by_slot(address: Address) -> List<List<Candidate>> {
     evidence.misses_none(address, field, result[slot], address.words.size)
   }
 
+  claim every slot, field in address.region.order {
+    every run in result[slot] {
+      not evidence.takes_street_word(address, field, run.start, run.end)
+    }
+  }
+
   address.region.order.map(field => find(address, field))
 }
 
@@ -48,6 +54,9 @@ fn find(address: Address, field: Field) -> List<Candidate> {
   }
 
   claim evidence.misses_none(address, field, result, address.words.size)
+  claim every run in result {
+    not evidence.takes_street_word(address, field, run.start, run.end)
+  }
 
   var found = List<Candidate>()
   for start, first in address.words {
@@ -107,6 +116,7 @@ fn points_as(address: Address, field: Field, start: Size, end: Size) -> Int? {
   require start < end <= address.words.size
   claim if result is not none { evidence.looks_like(address, field, start, end) }
   claim if evidence.is_plainly(address, field, start, end) { result is not none }
+  claim if evidence.takes_street_word(address, field, start, end) { result is none }
   claim if result is some(points) { -4 * (end - start) <= points <= 36 }
   claim if result is some(points) { evidence.earns(address, field, start, end, points) }
 
@@ -142,6 +152,7 @@ fn points_as_number(address: Address, start: Size, end: Size) -> Int? {
 fn points_as_town(address: Address, start: Size, end: Size) -> Int? {
   require start < end <= address.words.size
   claim if evidence.is_plainly(address, :town, start, end) { result is not none }
+  claim if evidence.takes_street_word(address, :town, start, end) { result is none }
 
   if not address.region.is_town(address.words[start..end]) { return none }
 
@@ -164,6 +175,7 @@ fn points_as_town(address: Address, start: Size, end: Size) -> Int? {
 fn belongs_to_street(address: Address, at: Size) -> Bool {
   require at < address.words.size
   claim if address.follows(at, :comma) { not result }
+  claim if evidence.is_needed_by_street(address, at) { result }
 
   if not address.region.is_named_like_street_word(address.words[at]) { return false }
 
@@ -172,6 +184,7 @@ fn belongs_to_street(address: Address, at: Size) -> Bool {
   while not address.follows(previous_end, :comma)
       and address.words[previous_end - 1].key.is_empty() {
     invariant 0 <= previous_end <= at and (previous_end == at or not address.follows(at, :comma))
+    invariant evidence.are_dashes(address, previous_end, at)
     decreases previous_end
 
     previous_end -= 1
@@ -188,6 +201,7 @@ fn belongs_to_street(address: Address, at: Size) -> Bool {
 // Whether the words before `end` could be a unit, a postcode, or a street that has its street word.
 fn could_end_complete_field(address: Address, end: Size) -> Bool {
   require end <= address.words.size
+  claim if result { evidence.ends_whole_field(address, end) }
 
   starts_before(address, :unit, end).any(start => units.points(address, start, end) is not none)
     or starts_before(address, :postcode, end)
@@ -200,11 +214,25 @@ fn could_end_complete_field(address: Address, end: Size) -> Bool {
 // whose most words depend on its first.
 fn starts_before(address: Address, field: Field, end: Size) -> List<Size> {
   require end <= address.words.size
-  claim every start in result { start < end }
+  claim every start in result {
+    start < end and address.region.order.has(field) and words.is_unbroken(address.words, start, end)
+  }
+
+  claim if field == :street and address.region.order.has(field) {
+    every start in 0..end {
+      if evidence.is_owed(address, field, start, end) { result.has(start) }
+    }
+  }
 
   var starts = List<Size>()
   if not address.region.order.has(field) { return starts }
   for start in reverse 0..end {
+    invariant every found in starts { found < end and words.is_unbroken(address.words, found, end) }
+    invariant start == 0 or words.is_unbroken(address.words, start - 1, end)
+    invariant every passed in start..end {
+      address.words[passed].key.is_empty() or starts.has(passed)
+    }
+
     first = address.words[start]
     if end - start > most_words(address.region, field, first) { break }
     if not first.key.is_empty() { starts.push(start) }

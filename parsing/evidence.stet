@@ -55,19 +55,25 @@ pub spec fn is_plainly(address: Address, field: Field, start: Size, end: Size) -
   }
 }
 
-// It has a street word and no numbers, and doesn't begin with a symbol or end with one or a prefix.
+// It has no numbers and no symbol at either end. It has a street word, or else a number beside it.
 pub spec fn is_plainly_street(address: Address, start: Size, end: Size) -> Bool {
+  if not (start < end <= address.words.size) { return false }
   last = end - 1
-  start < end <= address.words.size
+  has_form = if start < last and address.has_role(last, :street_after) {
+    true
+  } else if address.has_role(start, :street_before) {
+    start < last and not address.has_role(last, :name_prefix)
+  } else {
+    address.region.joined_ending(address.words[last].key) is not none
+      or (is_plain_street(address, start, end)
+        and address.has_number_beside(start, end)
+        and not address.has_role(start, :number_suffix))
+  }
+
+  has_form
     and words.starts_with_letter_or_digit(address.words[start].key)
     and words.starts_with_letter_or_digit(address.words[last].key)
-    and (every at in start..end { not address.is_number(at) })
-    and ((start < last and address.has_role(last, :street_after))
-      or (start < last
-        and address.has_role(start, :street_before)
-        and not address.has_role(last, :name_prefix))
-      or (not address.has_role(start, :street_before)
-        and address.region.joined_ending(address.words[last].key) is not none))
+    and every at in start..end { not address.is_number(at) }
 }
 
 // Whether the candidates have every run that's owed, among those that start before `count`.
@@ -117,6 +123,43 @@ pub spec fn is_name_and_street_word(address: Address, start: Size, end: Size) ->
     and not address.is_number(start)
     and words.starts_with_letter_or_digit(address.words[start].key)
     and words.starts_with_letter_or_digit(address.words[start + 1].key)
+}
+
+pub spec fn takes_street_word(address: Address, field: Field, start: Size, end: Size) -> Bool {
+  field == :town and end == start + 1 and is_needed_by_street(address, start)
+}
+
+// The word is a street word that ends a street, as in "High Street", and the words before it aren't
+// a whole field without it.
+pub spec fn is_needed_by_street(address: Address, at: Size) -> Bool {
+  opaque
+  address.region.order.has(:street)
+    and (address.has_role(at, :street_after) or address.has_role(at, :street_before))
+    and (any start in 0..at { is_owed(address, :street, start, at + 1) })
+    and not any end in 0..at + 1 {
+      are_dashes(address, end, at) and ends_whole_field(address, end)
+    }
+}
+
+// The words before `end` are a unit, a postcode, or a street that has its own street word.
+pub spec fn ends_whole_field(address: Address, end: Size) -> Bool {
+  any start in 0..end {
+    words.is_unbroken(address.words, start, end)
+      and ((address.region.order.has(:unit) and is_unit(address, start, end))
+        or (address.region.order.has(:postcode)
+          and address.region.is_postcode(address.words[start..end]))
+        or is_whole_street(address, start, end))
+  }
+}
+
+// "Grande Rue" is one, though the region writes that word first.
+pub spec fn is_whole_street(address: Address, start: Size, end: Size) -> Bool {
+  has_street_word(address, start, end)
+    or (start < end - 1 and address.has_role(end - 1, :street_before))
+}
+
+pub spec fn are_dashes(address: Address, start: Size, end: Size) -> Bool {
+  end <= address.words.size and every at in start..end { address.words[at].key.is_empty() }
 }
 
 // It's a number, with at most a suffix or a fraction after it. It doesn't follow a unit word,

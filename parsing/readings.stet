@@ -44,13 +44,16 @@ fn reading_of(text: Str, address: Address, division: Division) -> Reading {
   claim is_faithful(result, text, address)
 
   parts = division.choices.map(choice => part_of(text, address, choice))
+  prove every i in 0..parts.size { is_part_for(parts[i], division.choices[i], address) }
+  proof choices_keep_order(parts, division.choices, address)
   Reading { score: division.score, parts, leftovers: leftovers_of(text, address.words, parts) }
 }
 
 fn part_of(text: Str, address: Address, choice: Choice) -> Part {
   proved require words.are_words_of(address.words, text)
   proved require choice.slot < address.region.order.size
-  proved require words.is_unbroken(address.words, choice.candidate.start, choice.candidate.end)
+  proved require evidence.supports(address, address.region.order[choice.slot], choice.candidate)
+  claim is_part_for(result, choice, address) and was_typed(result, text, address)
   claim not words.has_comma(text, result.span.start, result.span.end)
 
   proof words.unbroken_run_has_no_comma(
@@ -113,6 +116,31 @@ spec fn is_part_for(part: Part, choice: Choice, address: Address) -> Bool {
     and part.span.end == address.words[choice.candidate.end - 1].span.end
 }
 
+// No town is just a street word that the street before it needs.
+pub spec fn spares_street_words(parts: [Part], address: Address) -> Bool {
+  every part in parts {
+    every at in 0..address.words.size {
+      if part.field == :town and part.span == address.words[at].span {
+        not evidence.is_needed_by_street(address, at)
+      }
+    }
+  }
+}
+
+pub proof fn choices_spare_street_words(reading: Reading, choices: [Choice], address: Address) {
+  require words.are_in_order(address.words), shows(reading, choices, address)
+  require every choice in choices {
+    not evidence.takes_street_word(
+      address,
+      address.region.order[choice.slot],
+      choice.candidate.start,
+      choice.candidate.end,
+    )
+  }
+
+  claim spares_street_words(reading.parts, address)
+}
+
 // Whether two readings give the same fields to the same words.
 pub spec fn label_alike(one: [Part], other: [Part]) -> Bool {
   one.size == other.size and every i in 0..one.size {
@@ -140,6 +168,12 @@ pub proof fn labels_settle_choices(
     prove every i in 0..ones.size { ones[i].candidate.end == others[i].candidate.end }
     prove every i in 0..ones.size { ones[i] == others[i] }
   }
+}
+
+proof fn choices_keep_order(parts: [Part], choices: [Choice], address: Address) {
+  require words.are_in_order(address.words), search.is_in_order(choices), parts.size == choices.size
+  require every i in 0..parts.size { is_part_for(parts[i], choices[i], address) }
+  claim keeps_order(parts, address.region.order)
 }
 
 // The parts follow one another in the text, and their fields do in the region's order.

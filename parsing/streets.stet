@@ -76,6 +76,7 @@ pub fn form_of(address: Address, start: Size, end: Size) -> Form? {
 // Whether a run could be a street that has its own street word, and so needs no other.
 pub fn has_street_word(address: Address, start: Size, end: Size) -> Bool {
   require start < end <= address.words.size
+  claim if result { evidence.is_whole_street(address, start, end) }
 
   form = form_of(address, start, end) else return false
 
