@@ -56,15 +56,26 @@ fn unabbreviated(region: Region, typed: Str) -> Text {
   full = region.meaning_in_name(key) else return typed
   if key == words.key_of(full) { return typed }
 
-  (opening, _) = unicode.split_prefix_where(typed, is_outside_word)
-  (_, closing) = unicode.split_suffix_where(typed, is_outside_word)
-  "{opening}{full}{closing.trim_prefix(".")}"
+  (opening, _) = unicode.split_prefix_where(typed, has_no_key)
+  (_, closing) = unicode.split_suffix_where(typed, has_no_key)
+  "{kept_marks(opening)}{full}{kept_marks(closing).trim_prefix(".")}"
 }
 
-// An apostrophe isn't, since it may be part of an abbreviation, as in "'t".
+fn has_no_key(char: Char) -> Bool { words.key_of("{char}").is_empty() }
+
+// Returns the full stops in some text, and its brackets, double quotes and dashes of any width. An
+// apostrophe isn't kept, since it may be part of an abbreviation, as in "'t".
+fn kept_marks(text: Str) -> Text {
+  var kept = ""
+  for char in text.chars {
+    if char == '.' or unicode.nfkd("{char}").chars.all(is_outside_word) { kept.push_char(char) }
+  }
+
+  kept
+}
+
 fn is_outside_word(char: Char) -> Bool {
-  char is '.' | '"' | '“' | '”' | '(' | ')' | '[' | ']'
-    or unicode.category(char) == :dash_punctuation
+  char is '"' | '“' | '”' | '(' | ')' | '[' | ']' or unicode.category(char) == :dash_punctuation
 }
 
 // Writes "Hauptstr." as "Hauptstraße", and "Karl-Marx-Str." as "Karl-Marx-Straße".

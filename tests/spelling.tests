@@ -54,6 +54,12 @@ test "each rival has its own meaning" {
   expect written.sorted() == ["High Street West | Ham", "High Street | West Ham"]
 }
 
+test "an abbreviation keeps its brackets, whatever their width and whatever is typed outside them" {
+  expect in_full(britain(), "12 （St） Jean Rd") == "12 | （Saint） Jean Road"
+  typed = each("\u{feff}(St)", "(St)\u{200b}", "'(St)'", "('St.')")
+  expect in_full(britain(), "12 {typed} Jean Rd") == "12 | (Saint) Jean Road"
+}
+
 // Each is a word of a name as it's typed, and as it should be written out.
 const name_words: List<(Text, Text)> = [
   ("St", "Saint"),
@@ -62,6 +68,9 @@ const name_words: List<(Text, Text)> = [
   ("(St", "(Saint"),
   ("“N”", "“North”"),
   ("(Mt.)", "(Mount)"),
+  ("'(St)'", "(Saint)"),
+  ("（St）", "（Saint）"),
+  ("(St)\u{200b}", "(Saint)"),
   ("Saint", "Saint"),
   ("SAINT", "SAINT"),
   ("saint.", "saint."),
