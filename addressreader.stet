@@ -67,6 +67,11 @@ pub fn parse(region: Region, text: Str, options: Options = Options {}) -> Outcom
   // one place.
   claim every reading in ranked { readings.is_faithful(reading, text, whole) }
 
+  // Writing out a name changes only its abbreviations.
+  claim every reading in ranked {
+    every part in reading.parts { readings.is_spelled_out(part, text, whole) }
+  }
+
   // The last word of "High Street" is never given back as the town.
   claim every reading in ranked { readings.spares_street_words(reading.parts, whole) }
 

@@ -33,6 +33,9 @@ pub fn readings_of(text: Str, address: Address, divisions: [Division]) -> List<R
   }
 
   claim every reading in result { is_faithful(reading, text, address) }
+  claim every reading in result {
+    every part in reading.parts { is_spelled_out(part, text, address) }
+  }
 
   divisions.map(division => reading_of(text, address, division))
 }
@@ -40,13 +43,20 @@ pub fn readings_of(text: Str, address: Address, divisions: [Division]) -> List<R
 fn reading_of(text: Str, address: Address, division: Division) -> Reading {
   proved require words.are_words_of(address.words, text)
   proved require is_supported(division.choices, address)
-  claim shows(result, division.choices, address)
+  claim result.score == division.score and shows(result, division.choices, address)
   claim is_faithful(result, text, address)
+  claim every part in result.parts { is_spelled_out(part, text, address) }
 
   parts = division.choices.map(choice => part_of(text, address, choice))
   prove every i in 0..parts.size { is_part_for(parts[i], division.choices[i], address) }
   proof choices_keep_order(parts, division.choices, address)
-  Reading { score: division.score, parts, leftovers: leftovers_of(text, address.words, parts) }
+  prove every part in parts {
+    was_typed(part, text, address) and not words.has_comma(text, part.span.start, part.span.end)
+  }
+
+  leftovers = leftovers_of(text, address.words, parts)
+  prove places_each_word(parts, leftovers, text, address.words)
+  Reading { score: division.score, parts, leftovers }
 }
 
 fn part_of(text: Str, address: Address, choice: Choice) -> Part {
@@ -55,6 +65,7 @@ fn part_of(text: Str, address: Address, choice: Choice) -> Part {
   proved require evidence.supports(address, address.region.order[choice.slot], choice.candidate)
   claim is_part_for(result, choice, address) and was_typed(result, text, address)
   claim not words.has_comma(text, result.span.start, result.span.end)
+  claim is_spelled_out(result, text, address)
 
   proof words.unbroken_run_has_no_comma(
     address.words, text, choice.candidate.start, choice.candidate.end,
@@ -218,6 +229,17 @@ pub spec fn was_typed(part: Part, text: Str, address: Address) -> Bool {
       part.span.start == address.words[first].span.start
         and part.span.end == address.words[last].span.end
         and evidence.looks_like(address, part.field, first, last + 1)
+    }
+  }
+}
+
+// A part's `in_full` is its own words, written out.
+pub spec fn is_spelled_out(part: Part, text: Str, address: Address) -> Bool {
+  any last in 0..address.words.size {
+    any first in 0..last + 1 {
+      part.span.start == address.words[first].span.start
+        and part.span.end == address.words[last].span.end
+        and spelling.is_written_out(part.in_full, text, address, part.field, first, last + 1)
     }
   }
 }

@@ -5,35 +5,63 @@ import ./address { Address }
 import ./region { Field, Region, Role }
 import ./search { Candidate }
 import ./streets
-import ./words
+import ./words { Word }
 
 pub fn in_full(text: Str, address: Address, field: Field, run: Candidate) -> Text {
   require run.end <= address.words.size
   proved require words.are_words_of(address.words, text)
+  claim is_written_out(result, text, address, field, run.start, run.end)
 
   form = if field == :street { streets.form_of(address, run.start, run.end) } else { none }
   var written = ""
+  spec var done = List<Text>()
   for at in run.start..run.end {
-    word = address.words[at]
+    invariant done.size == at - run.start
+      and written.bytes == joined(done, address.words[run.start..])
+    invariant may_write_all(done, text, address, field, run.start, run.end)
+
     if at > run.start {
-      written.push(if word.gap_before == :slash { '/' } else { ' ' })
+      written.push(if address.words[at].gap_before == :slash { '/' } else { ' ' })
     }
 
-    typed = text[word.span.start..word.span.end]
-    is_last = at == run.end - 1
-    written.add(match (field, form) {
-      (:unit, _) => in_role(address.region, typed, :unit_word)
-      (:number | :postcode, _) => typed
-      (_, some(:word_before)) if at == run.start => in_role(address.region, typed, :street_before)
-      (_, some(:word_after(end))) if at == end => in_role(address.region, typed, :street_after)
-      (_, some(:word_after(end))) if at > end => in_role(address.region, typed, :direction)
-      (_, some(:word_after(end))) => in_name(address.region, typed, ends_name: at == end - 1)
-      (_, some(:joined)) if is_last => with_ending(address.region, typed, word.key)
-      (:street | :town, _) => in_name(address.region, typed, ends_name: is_last)
-    })
+    word = word_in_full(text, address, field, run, form, at)
+    written.add(word)
+    proof one_more_word(done, word, address.words[run.start..])
+    spec done = done + [word]
   }
 
+  spec each = Texts { items: done }
+  prove may_write_all(each.items, text, address, field, run.start, run.end)
   written
+}
+
+fn word_in_full(
+  text: Str,
+  address: Address,
+  field: Field,
+  run: Candidate,
+  form: streets.Form?,
+  at: Size,
+) -> Text {
+  require run.start <= at < run.end <= address.words.size
+  proved require words.are_words_of(address.words, text)
+  proved require form is not some(known)
+    or (field == :street and streets.has_form(address, run.start, run.end, known))
+  claim may_write(result, text, address, field, run.start, run.end, at)
+
+  word = address.words[at]
+  typed = text[word.span.start..word.span.end]
+  is_last = at == run.end - 1
+  match (field, form) {
+    (:unit, _) => in_role(address.region, typed, :unit_word)
+    (:number | :postcode, _) => typed
+    (_, some(:word_before)) if at == run.start => in_role(address.region, typed, :street_before)
+    (_, some(:word_after(end))) if at == end => in_role(address.region, typed, :street_after)
+    (_, some(:word_after(end))) if at > end => in_role(address.region, typed, :direction)
+    (_, some(:word_after(end))) => in_name(address.region, typed, ends_name: at == end - 1)
+    (_, some(:joined)) if is_last => with_ending(address.region, typed, word.key)
+    (:street | :town, _) => in_name(address.region, typed, ends_name: is_last)
+  }
 }
 
 fn in_role(region: Region, typed: Str, role: Role) -> Text {
@@ -43,22 +71,35 @@ fn in_role(region: Region, typed: Str, role: Role) -> Text {
 // Writes out a word of a name, which may have several pieces, as "St-Denis" does. The last piece of
 // a name leads into nothing, so the N of "N St" stays as it is.
 fn in_name(region: Region, typed: Str, ends_name: Bool) -> Text {
+  claim keeps_name(result, typed, region)
+
   var pieces = typed.split('-').map(piece => copy piece)
   leading = if ends_name { pieces.size - 1 } else { pieces.size }
-  for edit piece in pieces[..leading] { piece = unabbreviated(region, piece) }
+  for at in 0..leading {
+    invariant keeps_pieces(pieces, typed, region)
+    invariant every i in at..pieces.size { pieces[i] == typed.split('-').remaining()[i] }
+
+    pieces[at] = unabbreviated(region, pieces[at])
+  }
+
   pieces.join("-")
 }
 
 // Writes "(St.)" as "(Saint)". Anything but an abbreviation stays as it was typed, since the
 // region's spelling of "la" says nothing about the La of La Rochelle.
 fn unabbreviated(region: Region, typed: Str) -> Text {
+  claim result == typed or expands(result, typed, region)
+
   key = words.key_of(typed)
   full = region.meaning_in_name(key) else return typed
   if key == words.key_of(full) { return typed }
 
   (opening, _) = unicode.split_prefix_where(typed, has_no_key)
   (_, closing) = unicode.split_suffix_where(typed, has_no_key)
-  "{kept_marks(opening)}{full}{kept_marks(closing).trim_prefix(".")}"
+  before = kept_marks(opening)
+  written = "{before}{full}{kept_marks(closing).trim_prefix(".")}"
+  prove appears_at(written.bytes, full.bytes, before.size)
+  written
 }
 
 fn has_no_key(char: Char) -> Bool { words.key_of("{char}").is_empty() }
@@ -81,6 +122,7 @@ fn is_outside_word(char: Char) -> Bool {
 // Writes "Hauptstr." as "Hauptstraße", and "Karl-Marx-Str." as "Karl-Marx-Straße".
 fn with_ending(region: Region, typed: Str, word_key: Str) -> Text {
   proved require region.joined_ending(word_key) is not none
+  claim keeps_name_before_ending(result, typed, word_key, region)
 
   (ending, full) = region.joined_ending(word_key) else never
 
@@ -91,10 +133,145 @@ fn with_ending(region: Region, typed: Str, word_key: Str) -> Text {
     if key.size > ending.size { break }
     if key == ending {
       name = in_name(region, typed[..at], ends_name: true)
-      return name + if name.ends_with("-") { full } else { unicode.lower(full) }
+      spec in_region = full
+      written = name + if name.ends_with("-") { full } else { unicode.lower(full) }
+      prove is_name_and_ending(written, name, typed[..at], in_region, region)
+      return written
     }
   }
 
   // The ending starts in the middle of a character, as it does in "Schloßtr."
   typed
+}
+
+// The claims above are written in these terms.
+
+// Each of the words is written in a way that's allowed, with one space or a slash between them.
+pub spec fn is_written_out(
+  written: Str,
+  text: Str,
+  address: Address,
+  field: Field,
+  start: Size,
+  end: Size,
+) -> Bool {
+  start < end <= address.words.size and any each: Texts {
+    each.items.size == end - start
+      and written.bytes == joined(each.items, address.words[start..])
+      and may_write_all(each.items, text, address, field, start, end)
+  }
+}
+
+spec data Texts { items: List<Text> }
+
+spec fn may_write_all(
+  written: [Text],
+  text: Str,
+  address: Address,
+  field: Field,
+  start: Size,
+  end: Size,
+) -> Bool {
+  every i in 0..written.size {
+    may_write(written[i], text, address, field, start, end, start + i)
+  }
+}
+
+proof fn one_more_word(written: [Text], next: Text, typed: [Word]) {
+  claim joined(written + [next], typed)
+    == if written.size == 0 {
+      next.bytes
+    } else {
+      joined(written, typed) + [gap_at(typed, written.size)] + next.bytes
+    }
+}
+
+spec fn gap_at(typed: [Word], at: Int) -> u8 {
+  if typed.get(at)?.gap_before == :slash { '/' } else { ' ' }
+}
+
+spec fn joined(written: [Text], typed: [Word]) -> [u8] {
+  last = written.size - 1
+  if last < 0 { return [] }
+  if last == 0 { return written[0].bytes }
+  joined(written[..last], typed) + [gap_at(typed, last)] + written[last].bytes
+}
+
+// Outside its abbreviations, only a unit word, a street word or a direction after one may change.
+spec fn may_write(
+  written: Str,
+  text: Str,
+  address: Address,
+  field: Field,
+  start: Size,
+  end: Size,
+  at: Int,
+) -> Bool {
+  word = address.words.get(at) else return false
+  typed = text.slice(word.span.start, word.span.end) else return false
+  region = address.region
+  match field {
+    :number | :postcode => written == typed
+    :unit => written == (region.meaning(word.key, :unit_word) else typed)
+    :town => keeps_name(written, typed, region)
+    :street => keeps_name(written, typed, region)
+      or (at == start and region.meaning(word.key, :street_before) == written)
+      or (at == end - 1 and region.meaning(word.key, :street_after) == written)
+      or (at == end - 2
+        and region.meaning(word.key, :street_after) == written
+        and address.has_role(at + 1, :direction))
+      or (at == end - 1
+        and region.meaning(word.key, :direction) == written
+        and address.has_role(at - 1, :street_after))
+      or (at == end - 1 and keeps_name_before_ending(written, typed, word.key, region))
+  }
+}
+
+// Each piece between hyphens is exactly as it was typed, unless it's an abbreviation.
+spec fn keeps_name(written: Str, typed: Str, region: Region) -> Bool {
+  any pieces: [Text] {
+    written == pieces.join("-") and keeps_pieces(pieces, typed, region)
+  }
+}
+
+spec fn keeps_pieces(written: [Text], typed: Str, region: Region) -> Bool {
+  pieces = typed.split('-').remaining()
+  written.size == pieces.size and every i in 0..pieces.size {
+    written[i] == pieces[i] or expands(written[i], pieces[i], region)
+  }
+}
+
+// What was typed is short for a prefix or a direction, and what's written has that in full.
+spec fn expands(written: Str, typed: Str, region: Region) -> Bool {
+  words.key_of(typed) returns _
+    and region.meaning_in_name(words.key_of(typed)) is some(full)
+    and words.key_of(full) returns _
+    and words.key_of(typed) != words.key_of(full)
+    and any at in 0..written.size + 1 { appears_at(written.bytes, full.bytes, at) }
+}
+
+// A street ending is spelled as the region does, and the name that it's joined to is kept.
+spec fn keeps_name_before_ending(written: Str, typed: Str, key: Str, region: Region) -> Bool {
+  (ending, full) = region.joined_ending(key) else return false
+  written == typed or any cut in 0..typed.size {
+    typed.is_boundary(cut)
+      and words.key_of(typed[cut..]) returns _
+      and words.key_of(typed[cut..]) == ending
+      and any name: Text {
+        is_name_and_ending(written, name, typed[..cut], full, region)
+      }
+  }
+}
+
+spec fn is_name_and_ending(
+  written: Str,
+  name: Str,
+  typed_name: Str,
+  ending: Str,
+  region: Region,
+) -> Bool {
+  keeps_name(name, typed_name, region)
+    and (written.bytes == name.bytes + ending.bytes
+      or (unicode.lower(ending) returns _
+        and written.bytes == name.bytes + unicode.lower(ending).bytes))
 }

@@ -46,10 +46,7 @@ pub fn form_of(address: Address, start: Size, end: Size) -> Form? {
   }
 
   claim if evidence.is_plainly_street(address, start, end) { result is not none }
-  claim if result is some(:word_after(at)) { start < at < end }
-  claim if result == :joined {
-    address.region.joined_ending(address.words[end - 1].key) is not none
-  }
+  claim if result is some(form) { has_form(address, start, end, form) }
 
   last = end - 1
 
@@ -71,6 +68,18 @@ pub fn form_of(address: Address, start: Size, end: Size) -> Form? {
   if count_numbers(address, start, end) > 0 { return none }
   if address.region.joined_ending(address.words[last].key) is not none { return :joined }
   if is_plain_street(address, start, end) { :plain } else { none }
+}
+
+// The street word is where the form says that it is.
+pub spec fn has_form(address: Address, start: Size, end: Size, form: Form) -> Bool {
+  start < end <= address.words.size and match form {
+    :word_after(at) => start < at
+      and address.has_role(at, :street_after)
+      and (at == end - 1 or (at == end - 2 and address.has_role(end - 1, :direction)))
+    :word_before => address.has_role(start, :street_before)
+    :joined => address.region.joined_ending(address.words[end - 1].key) is not none
+    :plain => true
+  }
 }
 
 // Whether a run could be a street that has its own street word, and so needs no other.
