@@ -80,7 +80,13 @@ pub type Region {
   claim every field in @order { @order.count(other => other == field) == 1 }
 
 pub fn Region.new(definition: Definition) -> Region fails DefinitionError {
-  claim if succeeds { result.order == definition.order }
+  claim if succeeds {
+    result.order == definition.order and result.longest_street == definition.max_street_words
+  }
+
+  // It knows the caller's towns and shapes, and no others.
+  claim if succeeds { result.has_just_towns(definition.towns) }
+  claim if succeeds { result.has_just_shapes(definition.postcode_shapes) }
 
   order = definition.order
   if order.is_empty() { fail :no_fields }
@@ -96,10 +102,19 @@ pub fn Region.new(definition: Definition) -> Region fails DefinitionError {
   region.add_terms(:name_prefix, definition.name_prefixes)
   region.add_terms(:direction, definition.directions)
   region.add_terms(:number_suffix, definition.number_suffixes)
-  for shape in definition.postcode_shapes { region.add_shape(shape) }
+  for done, shape in definition.postcode_shapes {
+    invariant region.has_just_shapes(definition.postcode_shapes[..done])
+
+    region.add_shape(shape)
+  }
 
   // The towns come last, since their keys depend on the terms.
-  for town in definition.towns { region.add_town(town) }
+  for done, town in definition.towns {
+    invariant region.has_just_towns(definition.towns[..done])
+
+    region.add_town(town)
+  }
+
   region
 }
 
@@ -130,11 +145,13 @@ fn Region.add_endings(edit self, terms: [Term]) fails DefinitionError {
 }
 
 fn Region.add_shape(edit self, shape: Str) fails DefinitionError {
-  key = key_parts(words.split(shape)).join(" ")
+  key = shape_key(shape)
   if key.is_empty() { fail :blank_shape }
   @longest_postcode = max(@longest_postcode, most_words(key))
   @shapes.push(key)
 }
+
+fn shape_key(shape: Str) -> Text { key_parts(words.split(shape)).join(" ") }
 
 fn Region.add_town(edit self, name: Str) fails DefinitionError {
   key = @town_key(words.split(name))
@@ -216,4 +233,16 @@ fn key_parts(run: [Word]) -> List<Str> {
   }
 
   parts
+}
+
+// The claims above are written in these terms.
+
+spec fn Region.has_just_towns(self, names: [Text]) -> Bool {
+  (every name in names { @is_town(words.split(name)) }) and every key in @towns {
+    any name in names { key == @town_key(words.split(name)) }
+  }
+}
+
+spec fn Region.has_just_shapes(self, given: [Text]) -> Bool {
+  @shapes.size == given.size and every i in 0..given.size { @shapes[i] == shape_key(given[i]) }
 }

@@ -4,8 +4,12 @@
 // Shapes and typed postcodes are both compared as keys, so every break is one space by then.
 
 pub fn fits(shape: Str, typed: Str) -> Bool {
+  claim if result { has_shape(typed.bytes, shape.bytes) }
+
   var at = 0
-  for wanted in shape.bytes {
+  for done, wanted in shape.bytes {
+    invariant at <= typed.size and has_shape(typed.bytes[..at], shape.bytes[..done])
+
     if typed.get(at) is some(found) and accepts(wanted, found) {
       at += 1
     } else if wanted != ' ' {
@@ -22,4 +26,21 @@ fn accepts(wanted: u8, found: u8) -> Bool {
     '@' => found.is_letter()
     else => found == wanted
   }
+}
+
+// Each byte that was typed stands for one of the shape's, in order, and only breaks are left out.
+pub spec fn has_shape(typed: [u8], shape: [u8]) -> Bool {
+  wanted = shape.last() else return typed.size == 0
+  rest = shape[..shape.size - 1]
+  if wanted == ' ' and has_shape(typed, rest) { return true }
+  found = typed.last() else return false
+  is_right = if wanted == '#' {
+    found is '0'..='9'
+  } else if wanted == '@' {
+    found is 'a'..='z' | 'A'..='Z'
+  } else {
+    found == wanted
+  }
+
+  is_right and has_shape(typed[..typed.size - 1], rest)
 }
