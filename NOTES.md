@@ -24,6 +24,7 @@
   12-14 is one number. So a lone phone number can be taken for a house number.
 - A number that follows a unit word is never the house number, except as in "2nd Floor 14".
 - "4/12" is a unit and a number only where the region writes those fields next to each other.
+- In a postcode shape, a slash before a digit is a break, like a space. So "##/###" also fits "12 345".
 - A town that isn't on the caller's list is never guessed, and is left over.
 - A region has one field order. To accept both "Apt 4 12 Main St" and "12 Main St Apt 4", a caller
   defines two regions and compares their scores.

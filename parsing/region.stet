@@ -151,7 +151,8 @@ fn Region.add_shape(edit self, shape: Str) fails DefinitionError {
   @shapes.push(key)
 }
 
-fn shape_key(shape: Str) -> Text { key_parts(words.split(shape)).join(" ") }
+// A slash before a digit divides typed words, so it has to be a break in a shape too.
+fn shape_key(shape: Str) -> Text { key_parts(words.split(shape.replace("/#", " #"))).join(" ") }
 
 fn Region.add_town(edit self, name: Str) fails DefinitionError {
   key = @town_key(words.split(name))

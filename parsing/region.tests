@@ -13,6 +13,12 @@ test "a postcode may have any of the region's shapes" {
   expect not region.is_postcode(words.split(each("6270", "627-04", "62704-123", "")))
 }
 
+test "a shape may have a slash, though one divides the words of an address before a digit" {
+  region = Region(Definition { order: [:postcode], postcode_shapes: ["##/###", "#/@"] })
+  expect region.is_postcode(words.split(each("12/345", "4/b")))
+  expect not region.is_postcode(words.split(each("123/45", "4 b")))
+}
+
 test "a field order needs a field, and can't have one twice" {
   expect Region(Definition { order: [] }) fails :no_fields
   expect Region(Definition { order: [:town, :street, :town] }) fails :repeated_field(:town)
