@@ -11,6 +11,7 @@ test typed_words {
   " 12,High\u{a0}St ,Köln" => ["12", "High", "St", "Köln"]
   "c/o 4/12 Mill Rd."      => ["c/o", "4", "12", "Mill", "Rd."]
   "St.Albans Hauptstr.5"   => ["St.", "Albans", "Hauptstr.", "5"]
+  "Ж.Д."                   => ["Ж.Д."]
   "N.W. 1.5 (Rd.)"         => ["N.W.", "1.5", "(Rd.)"]
 }
 
@@ -40,6 +41,8 @@ test key_of {
   "\u{feff}１٢"    => "12"
   "-"              => ""
   "#4"             => "#4"
+  "[“(a)”]"        => "a"
+  "पुणे"             => "पुणे"
 }
 
 const samples = ["a", "St", "é", "7", ".", "/", "-", " ", "\u{3000}", ",", "\n", "🏠"]

@@ -44,7 +44,20 @@ test in_full {
   germany(), "Hauptstrasse"   => "Hauptstraße"
   germany(), "Karl-Marx-Str." => "Karl-Marx-Straße"
   germany(), "Kölner Str"     => "Kölner Straße"
+  germany(), "Karl-Str’."     => "Karl-Straße"
   germany(), "Schloßtr."      => "Schloßtr."
+}
+
+test "the longest street ending is the one that's written out" {
+  endings = [term("Ring"), term("Außenring", ["Aring"])]
+  expect in_full(Definition { ..germany(), street_endings: endings }, "Westaring")
+    == "Westaußenring"
+}
+
+test "the last piece of a name leads into nothing, so it isn't written out" {
+  expect in_full(Definition { ..britain(), towns: ["Ham W"] }, "Ham W") == "Ham W"
+  expect in_full(Definition { ..germany(), name_prefixes: [term("Sankt", ["St"])] }, "Stweg")
+    == "Stweg"
 }
 
 test "each rival has its own meaning" {
@@ -68,6 +81,9 @@ const name_words: List<(Text, Text)> = [
   ("(St", "(Saint"),
   ("“N”", "“North”"),
   ("(Mt.)", "(Mount)"),
+  ("[St]", "[Saint]"),
+  ("(St).", "(Saint)."),
+  ("St–", "Saint–"),
   ("'(St)'", "(Saint)"),
   ("（St）", "（Saint）"),
   ("(St)\u{200b}", "(Saint)"),
