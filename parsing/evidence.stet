@@ -73,7 +73,7 @@ pub spec fn is_plainly_street(address: Address, start: Size, end: Size) -> Bool 
   has_form
     and words.starts_with_letter_or_digit(address.words[start].key)
     and words.starts_with_letter_or_digit(address.words[last].key)
-    and every at in start..end { not address.is_number(at) }
+    and has_no_number(address, start, end)
 }
 
 // Whether the candidates have every run that's owed, among those that start before `count`.
@@ -152,10 +152,16 @@ pub spec fn ends_whole_field(address: Address, end: Size) -> Bool {
   }
 }
 
-// "Grande Rue" is one, though the region writes that word first.
+// "Grande Rue" is one, though the region writes that word first. The "12 Hill" of "4/12 Hill"
+// isn't.
 pub spec fn is_whole_street(address: Address, start: Size, end: Size) -> Bool {
-  has_street_word(address, start, end)
-    or (start < end - 1 and address.has_role(end - 1, :street_before))
+  is_slashed_number = address.is_number(start)
+    and (address.follows(start, :slash) or address.follows(start - 1, :slash))
+  ends_with_word = start < end - 1 and address.has_role(end - 1, :street_before)
+
+  not is_slashed_number
+    and (has_street_word(address, start, end)
+      or (ends_with_word and is_plain_street(address, start, end)))
 }
 
 pub spec fn are_dashes(address: Address, start: Size, end: Size) -> Bool {
@@ -209,13 +215,27 @@ spec fn is_label(address: Address, at: Int) -> Bool {
 // It has a name as well as a street word, as "High St", "Main St NW", "rue Hugo" and "Postweg" do.
 pub spec fn has_street_word(address: Address, start: Size, end: Size) -> Bool {
   last = end - 1
-  (start < last and address.has_role(last, :street_after))
-    or (start < last - 1
-      and address.has_role(last - 1, :street_after)
-      and address.has_role(last, :direction))
+  has_name_before(address, start, last)
+    or (has_name_before(address, start, last - 1) and address.has_role(last, :direction))
     or (start < last and address.has_role(start, :street_before))
     or (address.words.get(last) is some(word)
-      and address.region.joined_ending(word.key) is not none)
+      and address.region.joined_ending(word.key) is not none
+      and has_no_number(address, start, end))
+}
+
+// A street word is at `at`, and its name takes in no house number. "W 42 St" and the "42 St" of
+// "350 42 St" have such a name, but "12 Hill" doesn't.
+spec fn has_name_before(address: Address, start: Size, at: Int) -> Bool {
+  start < at < address.words.size
+    and address.has_role(at, :street_after)
+    and has_no_number(address, start, at - 1)
+    and (not address.is_number(at - 1)
+      or address.has_role(at - 2, :direction)
+      or (start == at - 1 and address.has_number_beside(start, at + 1)))
+}
+
+pub spec fn has_no_number(address: Address, start: Int, end: Int) -> Bool {
+  every at in start..end { not address.is_number(at) }
 }
 
 // It's beside a house number, has no digits or unit words, and doesn't split a known town.

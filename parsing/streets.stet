@@ -148,7 +148,7 @@ fn is_plain_street(address: Address, start: Size, end: Size) -> Bool {
 
 fn count_numbers(address: Address, start: Size, end: Size) -> Int {
   claim 0 <= result <= max(end - start, 0)
-  claim (result == 0) == every at in start..end { not address.is_number(at) }
+  claim (result == 0) == evidence.has_no_number(address, start, end)
 
   var count = 0
   for at in start..end {
