@@ -1,6 +1,6 @@
-// What some words have to show before they may be labeled as a field. The claims are written in
-// these terms, and none of this is compiled. It's kept apart from the code that finds the fields,
-// so that a slip there doesn't change it too.
+// Which words may be labeled as a field, which have to be, and what they earn. The claims are
+// written in these terms, and none of this is compiled. It's kept apart from the code that finds
+// the fields, so that a slip there doesn't change it too.
 
 import ./address { Address }
 import ./region { Field }
@@ -21,151 +21,6 @@ pub spec fn looks_like(address: Address, field: Field, start: Size, end: Size) -
     :town => address.region.is_town(address.words[start..end])
     :postcode => address.region.is_postcode(address.words[start..end])
   }
-}
-
-// The other direction: these words have to be a candidate, so finding nothing won't do.
-pub spec fn is_owed(address: Address, field: Field, start: Size, end: Size) -> Bool {
-  start < end
-    and words.is_unbroken(address.words, start, end)
-    and not address.words[start].key.is_empty()
-    and not address.words[end - 1].key.is_empty()
-    and is_plainly(address, field, start, end)
-}
-
-pub spec fn is_plainly(address: Address, field: Field, start: Size, end: Size) -> Bool {
-  region = address.region
-  is_after_comma = address.follows(start, :comma)
-  start < end <= address.words.size and match field {
-    :unit => end == start + 2
-      and address.has_role(start, :unit_word)
-      and not address.has_role(start + 1, :unit_word)
-      and is_label(address, start + 1)
-    :number => end == start + 1
-      and address.is_number(start)
-      and (is_after_comma or not address.has_role(start - 1, :unit_word))
-    :street => end - start <= region.longest_street and is_plainly_street(address, start, end)
-    :town => end - start <= region.longest_town_from(address.words[start])
-      and region.is_town(address.words[start..end])
-      and (is_after_comma or not address.has_role(start - 1, :name_prefix))
-      and (is_after_comma
-        or end > start + 1
-        or not region.is_named_like_street_word(address.words[start]))
-    :postcode =>
-      end - start <= region.longest_postcode and region.is_postcode(address.words[start..end])
-  }
-}
-
-// It has no numbers and no symbol at either end. It has a street word, or else a number beside it.
-pub spec fn is_plainly_street(address: Address, start: Size, end: Size) -> Bool {
-  if not (start < end <= address.words.size) { return false }
-  last = end - 1
-  has_form = if start < last and address.has_role(last, :street_after) {
-    true
-  } else if address.has_role(start, :street_before) {
-    start < last and not address.has_role(last, :name_prefix)
-  } else {
-    address.region.joined_ending(address.words[last].key) is not none
-      or (is_plain_street(address, start, end)
-        and address.has_number_beside(start, end)
-        and not address.has_role(start, :number_suffix))
-  }
-
-  has_form
-    and words.starts_with_letter_or_digit(address.words[start].key)
-    and words.starts_with_letter_or_digit(address.words[last].key)
-    and has_no_number(address, start, end)
-}
-
-// Whether the candidates have every run that's owed, among those that start before `count`.
-pub spec fn misses_none(address: Address, field: Field, found: [Candidate], count: Int) -> Bool {
-  every start in 0..min(count, address.words.size) {
-    every end in start + 1..address.words.size + 1 {
-      if is_owed(address, field, start, end) { has_run(found, start, end) }
-    }
-  }
-}
-
-pub spec fn has_run(found: [Candidate], start: Int, end: Int) -> Bool {
-  any run in found { run.start == start and run.end == end }
-}
-
-// Its points are those in README.md's table. Only a street with a street word may get fewer, and
-// only a number of several words more.
-pub spec fn is_scored(address: Address, field: Field, run: Candidate) -> Bool {
-  earns(address, field, run.start, run.end, run.points - 2 * (run.end - run.start))
-}
-
-pub spec fn earns(address: Address, field: Field, start: Size, end: Size, points: Int) -> Bool {
-  match field {
-    :unit => if end > start + 1 {
-      points == 20
-    } else {
-      points == 6 or (points == 20 and has_joined_unit_word(address, start))
-    }
-    :number => if end == start + 1 { points == 10 } else { 10 <= points <= 20 }
-    :street => {
-      full_points = if address.has_number_beside(start, end) { 36 } else { 30 }
-      if is_name_and_street_word(address, start, end) { return points == full_points }
-      (has_street_word(address, start, end) and points <= full_points)
-        or (is_plain_street(address, start, end) and points == 10)
-    }
-    :town => points
-      == if address.follows(end, :space) and address.has_role(end, :street_after) { 20 } else { 30 }
-    :postcode => points == 30
-  }
-}
-
-// It's two words, like "High Street".
-pub spec fn is_name_and_street_word(address: Address, start: Size, end: Size) -> Bool {
-  end == start + 2
-    and end <= address.words.size
-    and address.has_role(start + 1, :street_after)
-    and not address.is_number(start)
-    and words.starts_with_letter_or_digit(address.words[start].key)
-    and words.starts_with_letter_or_digit(address.words[start + 1].key)
-}
-
-pub spec fn takes_street_word(address: Address, field: Field, start: Size, end: Size) -> Bool {
-  field == :town and end == start + 1 and is_needed_by_street(address, start)
-}
-
-// The word is a street word that ends a street, as in "High Street", and the words before it aren't
-// a whole field without it.
-pub spec fn is_needed_by_street(address: Address, at: Size) -> Bool {
-  opaque
-  address.region.order.has(:street)
-    and (address.has_role(at, :street_after) or address.has_role(at, :street_before))
-    and (any start in 0..at { is_owed(address, :street, start, at + 1) })
-    and not any end in 0..at + 1 {
-      are_dashes(address, end, at) and ends_whole_field(address, end)
-    }
-}
-
-// The words before `end` are a unit, a postcode, or a street that has its own street word.
-pub spec fn ends_whole_field(address: Address, end: Size) -> Bool {
-  any start in 0..end {
-    words.is_unbroken(address.words, start, end)
-      and ((address.region.order.has(:unit) and is_unit(address, start, end))
-        or (address.region.order.has(:postcode)
-          and address.region.is_postcode(address.words[start..end]))
-        or is_whole_street(address, start, end))
-  }
-}
-
-// "Grande Rue" is one, though the region writes that word first. The "12 Hill" of "4/12 Hill"
-// isn't.
-pub spec fn is_whole_street(address: Address, start: Size, end: Size) -> Bool {
-  is_slashed_number = address.is_number(start)
-    and (address.follows(start, :slash) or address.follows(start - 1, :slash))
-  ends_with_word = start < end - 1 and address.has_role(end - 1, :street_before)
-
-  not is_slashed_number
-    and (has_street_word(address, start, end)
-      or (ends_with_word and is_plain_street(address, start, end)))
-}
-
-pub spec fn are_dashes(address: Address, start: Size, end: Size) -> Bool {
-  end <= address.words.size and every at in start..end { address.words[at].key.is_empty() }
 }
 
 // It's a number, with at most a suffix or a fraction after it. It doesn't follow a unit word,
@@ -234,10 +89,6 @@ spec fn has_name_before(address: Address, start: Size, at: Int) -> Bool {
       or (start == at - 1 and address.has_number_beside(start, at + 1)))
 }
 
-pub spec fn has_no_number(address: Address, start: Int, end: Int) -> Bool {
-  every at in start..end { not address.is_number(at) }
-}
-
 // It's beside a house number, has no digits or unit words, and doesn't split a known town.
 pub spec fn is_plain_street(address: Address, start: Size, end: Size) -> Bool {
   has_number = address.is_number(start - 1)
@@ -253,6 +104,161 @@ pub spec fn is_plain_street(address: Address, start: Size, end: Size) -> Bool {
     }
 }
 
+pub spec fn has_no_number(address: Address, start: Int, end: Int) -> Bool {
+  every at in start..end { not address.is_number(at) }
+}
+
 spec fn starts_with_digit(address: Address, at: Int) -> Bool {
   address.words.get(at) is some(word) and words.starts_with_digit(word.key)
+}
+
+// What has to be found.
+
+// Whether the candidates have every run that's owed, among those that start before `count`.
+pub spec fn misses_none(address: Address, field: Field, found: [Candidate], count: Int) -> Bool {
+  every start in 0..min(count, address.words.size) {
+    every end in start + 1..address.words.size + 1 {
+      if is_owed(address, field, start, end) { has_run(found, start, end) }
+    }
+  }
+}
+
+pub spec fn has_run(found: [Candidate], start: Int, end: Int) -> Bool {
+  any run in found { run.start == start and run.end == end }
+}
+
+// These words have to be a candidate, so code that finds nothing won't do.
+pub spec fn is_owed(address: Address, field: Field, start: Size, end: Size) -> Bool {
+  start < end
+    and words.is_unbroken(address.words, start, end)
+    and not address.words[start].key.is_empty()
+    and not address.words[end - 1].key.is_empty()
+    and is_plainly(address, field, start, end)
+}
+
+pub spec fn is_plainly(address: Address, field: Field, start: Size, end: Size) -> Bool {
+  region = address.region
+  is_after_comma = address.follows(start, :comma)
+  start < end <= address.words.size and match field {
+    :unit => end == start + 2
+      and address.has_role(start, :unit_word)
+      and not address.has_role(start + 1, :unit_word)
+      and is_label(address, start + 1)
+    :number => end == start + 1
+      and address.is_number(start)
+      and (is_after_comma or not address.has_role(start - 1, :unit_word))
+    :street => end - start <= region.longest_street and is_plainly_street(address, start, end)
+    :town => end - start <= region.longest_town_from(address.words[start])
+      and region.is_town(address.words[start..end])
+      and (is_after_comma or not address.has_role(start - 1, :name_prefix))
+      and (is_after_comma
+        or end > start + 1
+        or not region.is_named_like_street_word(address.words[start]))
+    :postcode =>
+      end - start <= region.longest_postcode and region.is_postcode(address.words[start..end])
+  }
+}
+
+// It has no numbers and no symbol at either end. It has a street word, or else a number beside it.
+pub spec fn is_plainly_street(address: Address, start: Size, end: Size) -> Bool {
+  if not (start < end <= address.words.size) { return false }
+  last = end - 1
+  has_form = if start < last and address.has_role(last, :street_after) {
+    true
+  } else if address.has_role(start, :street_before) {
+    start < last and not address.has_role(last, :name_prefix)
+  } else {
+    address.region.joined_ending(address.words[last].key) is not none
+      or (is_plain_street(address, start, end)
+        and address.has_number_beside(start, end)
+        and not address.has_role(start, :number_suffix))
+  }
+
+  has_form
+    and words.starts_with_letter_or_digit(address.words[start].key)
+    and words.starts_with_letter_or_digit(address.words[last].key)
+    and has_no_number(address, start, end)
+}
+
+// What a candidate earns.
+
+// Its points are those in README.md's table. Only a street with a street word may get fewer, and
+// only a number of several words more.
+pub spec fn is_scored(address: Address, field: Field, run: Candidate) -> Bool {
+  earns(address, field, run.start, run.end, run.points - 2 * (run.end - run.start))
+}
+
+pub spec fn earns(address: Address, field: Field, start: Size, end: Size, points: Int) -> Bool {
+  match field {
+    :unit => if end > start + 1 {
+      points == 20
+    } else {
+      points == 6 or (points == 20 and has_joined_unit_word(address, start))
+    }
+    :number => if end == start + 1 { points == 10 } else { 10 <= points <= 20 }
+    :street => {
+      full_points = if address.has_number_beside(start, end) { 36 } else { 30 }
+      if is_name_and_street_word(address, start, end) { return points == full_points }
+      (has_street_word(address, start, end) and points <= full_points)
+        or (is_plain_street(address, start, end) and points == 10)
+    }
+    :town => points
+      == if address.follows(end, :space) and address.has_role(end, :street_after) { 20 } else { 30 }
+    :postcode => points == 30
+  }
+}
+
+// It's two words, like "High Street".
+pub spec fn is_name_and_street_word(address: Address, start: Size, end: Size) -> Bool {
+  end == start + 2
+    and end <= address.words.size
+    and address.has_role(start + 1, :street_after)
+    and not address.is_number(start)
+    and words.starts_with_letter_or_digit(address.words[start].key)
+    and words.starts_with_letter_or_digit(address.words[start + 1].key)
+}
+
+// When a town has to give way to a street.
+
+pub spec fn takes_street_word(address: Address, field: Field, start: Size, end: Size) -> Bool {
+  field == :town and end == start + 1 and is_needed_by_street(address, start)
+}
+
+// The word is a street word that ends a street, as in "High Street", and the words before it aren't
+// a whole field without it.
+pub spec fn is_needed_by_street(address: Address, at: Size) -> Bool {
+  opaque
+  address.region.order.has(:street)
+    and (address.has_role(at, :street_after) or address.has_role(at, :street_before))
+    and (any start in 0..at { is_owed(address, :street, start, at + 1) })
+    and not any end in 0..at + 1 {
+      are_dashes(address, end, at) and ends_whole_field(address, end)
+    }
+}
+
+// The words before `end` are a unit, a postcode, or a street that has its own street word.
+pub spec fn ends_whole_field(address: Address, end: Size) -> Bool {
+  any start in 0..end {
+    words.is_unbroken(address.words, start, end)
+      and ((address.region.order.has(:unit) and is_unit(address, start, end))
+        or (address.region.order.has(:postcode)
+          and address.region.is_postcode(address.words[start..end]))
+        or is_whole_street(address, start, end))
+  }
+}
+
+// "Grande Rue" is one, though the region writes that word first. The "12 Hill" of "4/12 Hill"
+// isn't.
+pub spec fn is_whole_street(address: Address, start: Size, end: Size) -> Bool {
+  is_slashed_number = address.is_number(start)
+    and (address.follows(start, :slash) or address.follows(start - 1, :slash))
+  ends_with_word = start < end - 1 and address.has_role(end - 1, :street_before)
+
+  not is_slashed_number
+    and (has_street_word(address, start, end)
+      or (ends_with_word and is_plain_street(address, start, end)))
+}
+
+pub spec fn are_dashes(address: Address, start: Size, end: Size) -> Bool {
+  end <= address.words.size and every at in start..end { address.words[at].key.is_empty() }
 }
