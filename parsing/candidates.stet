@@ -60,15 +60,12 @@ fn find(address: Address, field: Field) -> List<Candidate> {
 
   var found = List<Candidate>()
   for start, first in address.words {
-    invariant search.are_sorted(found) and runs_differ(found)
     invariant every candidate in found { candidate.start < start }
-    invariant evidence.misses_none(address, field, found, start)
 
     // A field never begins or ends with a lone dash or full stop, and never crosses a comma.
     if first.key.is_empty() { continue }
     for size in 1..min(most_words(address.region, field, first), address.words.size - start) + 1 {
       invariant words.is_unbroken(address.words, start, start + size - 1)
-      invariant search.are_sorted(found) and runs_differ(found)
       invariant every candidate in found {
         candidate.start < start or (candidate.start == start and candidate.end < start + size)
       }
@@ -227,11 +224,7 @@ fn starts_before(address: Address, field: Field, end: Size) -> List<Size> {
   var starts = List<Size>()
   if not address.region.order.has(field) { return starts }
   for start in reverse 0..end {
-    invariant every found in starts { found < end and words.is_unbroken(address.words, found, end) }
     invariant start == 0 or words.is_unbroken(address.words, start - 1, end)
-    invariant every passed in start..end {
-      address.words[passed].key.is_empty() or starts.has(passed)
-    }
 
     first = address.words[start]
     if end - start > most_words(address.region, field, first) { break }

@@ -172,13 +172,6 @@ pub proof fn labels_settle_choices(
   require search.is_possible(ones, slots, slots.size), shows(one, ones, address)
   require search.is_possible(others, slots, slots.size), shows(other, others, address)
   claim if label_alike(one.parts, other.parts) { ones == others }
-
-  if label_alike(one.parts, other.parts) {
-    prove every i in 0..ones.size { ones[i].slot == others[i].slot }
-    prove every i in 0..ones.size { ones[i].candidate.start == others[i].candidate.start }
-    prove every i in 0..ones.size { ones[i].candidate.end == others[i].candidate.end }
-    prove every i in 0..ones.size { ones[i] == others[i] }
-  }
 }
 
 proof fn choices_keep_order(parts: [Part], choices: [Choice], address: Address) {

@@ -50,7 +50,6 @@ pub fn best_divisions(slots: [List<Candidate>], word_count: Size, limit: Size) -
 
   var best = List<Division>()
   for end, divisions in ending_at {
-    invariant is_shortlist(best, limit)
     invariant every kept in best {
       is_possible(kept.choices, slots, slots.size) and end_of(kept.choices) < end
     }
@@ -102,6 +101,8 @@ fn with_slot(
     invariant is_complete(grown, slots, slot, limit)
     invariant has_tried(grown, slots, slot, index, limit)
     invariant has_only_tried(grown, slots[slot], slot, index)
+
+    // The candidates are sorted, so `earlier` only has to take in more words as they go by.
     invariant are_best_before(earlier, slots, slot, passed, limit)
     invariant if index < slots[slot].size { passed <= slots[slot][index].start }
 

@@ -14,7 +14,7 @@ pub fn in_full(text: Str, address: Address, field: Field, run: Candidate) -> Tex
 
   form = if field == :street { streets.form_of(address, run.start, run.end) } else { none }
   var written = ""
-  spec var done = List<Text>()
+  spec var done = List<Text>()  // The words that are in `written`, which only the proof needs.
   for at in run.start..run.end {
     invariant done.size == at - run.start
       and written.bytes == joined(done, address.words[run.start..])
@@ -26,12 +26,9 @@ pub fn in_full(text: Str, address: Address, field: Field, run: Candidate) -> Tex
 
     word = word_in_full(text, address, field, run, form, at)
     written.add(word)
-    proof one_more_word(done, word, address.words[run.start..])
     spec done = done + [word]
   }
 
-  spec each = Texts { items: done }
-  prove may_write_all(each.items, text, address, field, run.start, run.end)
   written
 }
 
@@ -77,7 +74,6 @@ fn in_name(region: Region, typed: Str, ends_name: Bool) -> Text {
   leading = if ends_name { pieces.size - 1 } else { pieces.size }
   for at in 0..leading {
     invariant keeps_pieces(pieces, typed, region)
-    invariant every i in at..pieces.size { pieces[i] == typed.split('-').remaining()[i] }
 
     pieces[at] = unabbreviated(region, pieces[at])
   }
@@ -175,15 +171,6 @@ spec fn may_write_all(
   every i in 0..written.size {
     may_write(written[i], text, address, field, start, end, start + i)
   }
-}
-
-proof fn one_more_word(written: [Text], next: Text, typed: [Word]) {
-  claim joined(written + [next], typed)
-    == if written.size == 0 {
-      next.bytes
-    } else {
-      joined(written, typed) + [gap_at(typed, written.size)] + next.bytes
-    }
 }
 
 spec fn gap_at(typed: [Word], at: Int) -> u8 {

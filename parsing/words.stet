@@ -22,9 +22,7 @@ pub fn split(text: Str) -> List<Word> {
     invariant loses_nothing(words, text, start) and (next < text.size or start == next)
     invariant identical(_rest.bytes, text.bytes[next..])
     invariant text.is_boundary(start) and text.is_boundary(next) and are_from(words, text)
-    invariant every word in words { has_no_break(text, word.span.start, word.span.end) }
     invariant has_no_break(text, start, next)
-    invariant marks_gaps(words, text)
     invariant gap
       == if words.last() is some(last) { gap_in(text, last.span.end, start) } else { :comma }
 
