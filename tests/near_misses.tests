@@ -71,3 +71,7 @@ test "a street word that's also a prefix isn't taken for the town that it could 
   expect labeled(:town, region, "12 High St") == []
   expect labeled(:town, region, "12 High, St") == ["St"]
 }
+
+test "a numbered street keeps its last word too" {
+  expect labeled(:town, somerset(), each("350 42 Street", "12 Street")) == []
+}
