@@ -246,8 +246,9 @@ pub spec fn score_of(choices: [Choice]) -> Int {
   score_of(before) + last.candidate.points + bonus_between(before, last)
 }
 
+// The 3 is README.md's, and is repeated here so that a slip in the code's constant is caught.
 spec fn bonus_between(choices: [Choice], next: Choice) -> Int {
-  if choices.size > 0 and end_of(choices) == next.candidate.start { touching_points } else { 0 }
+  if choices.size > 0 and end_of(choices) == next.candidate.start { 3 } else { 0 }
 }
 
 // A shortlist has at most `limit` divisions, best first, and none of them twice.
