@@ -40,4 +40,5 @@
   compared, such as case and accents.
 - An abbreviation in a name loses its full stop and any apostrophes when it's written out, but keeps
   the brackets and double quotes around it. Written-out words have one space or a slash between them.
+- A street word or a unit word loses any brackets that are typed against it when it's written out.
 - Readings that tie come in the same order on every call, but that order means nothing.
