@@ -26,16 +26,21 @@ pub spec fn looks_like(address: Address, field: Field, start: Size, end: Size) -
 // It's a number, with at most a suffix or a fraction after it. It doesn't follow a unit word,
 // except as in "2nd Floor 14".
 pub spec fn is_house_number(address: Address, start: Size, end: Size) -> Bool {
-  names_unit = address.follows(start, :space)
-    and address.has_role(start - 1, :unit_word)
-    and not starts_with_digit(address, start - 2)
-
   starts_with_digit(address, start)
     and address.is_number(start)
-    and not names_unit
+    and not is_after_unit_word(address, start)
     and (end == start + 1
       or (end == start + 2 and address.has_role(start + 1, :number_suffix))
       or (end <= start + 3 and address.follows(end - 1, :slash)))
+}
+
+// A unit word is just before it, and has no label of its own as it does in "2nd Floor".
+spec fn is_after_unit_word(address: Address, at: Int) -> Bool {
+  has_own_label = address.follows(at - 1, :space)
+    and starts_with_digit(address, at - 2)
+    and not address.is_number(at - 2)
+
+  address.follows(at, :space) and address.has_role(at - 1, :unit_word) and not has_own_label
 }
 
 // It's like "Flat 2", "Apt4", "2nd Floor", or the 4 of "4/12".
@@ -85,8 +90,14 @@ spec fn has_name_before(address: Address, start: Size, at: Int) -> Bool {
     and address.has_role(at, :street_after)
     and has_no_number(address, start, at - 1)
     and (not address.is_number(at - 1)
-      or address.has_role(at - 2, :direction)
+      or (start <= at - 2 and is_direction(address, at - 2))
       or (start == at - 1 and address.has_number_beside(start, at + 1)))
+}
+
+// The W of "Flat W" isn't one.
+spec fn is_direction(address: Address, at: Int) -> Bool {
+  address.has_role(at, :direction)
+    and not (is_after_unit_word(address, at) and is_label(address, at))
 }
 
 // It's beside a house number, has no digits or unit words, and doesn't split a known town.

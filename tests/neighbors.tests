@@ -1,6 +1,6 @@
 // What the words beside a field may say about it.
 
-import addressreader { Definition }
+import addressreader { Definition, Field, Options, Region, parse }
 import ./regions { america, best, britain, somerset }
 
 fn with_directions() -> Definition {
@@ -20,4 +20,37 @@ test "a flat's letter or a surname isn't the direction of a numbered street" {
 test "an ordinal before a comma doesn't free a unit's label to be the house number" {
   expect best(america(), "Corner of 5th, Apt 4 Main St")
     == "street=Main St | left=Corner of 5th Apt 4"
+}
+
+const vocabulary: List<Text> = [
+  "12", "12", "2nd", "W", "West", "Flat", "Flat", "Hill", "St", "Street", "Johns", "York",
+]
+
+type Picks = List<u8> where it.size <= 5
+
+fn typed(picks: [u8]) -> Text {
+  picks.map(pick => vocabulary[Int(pick) % vocabulary.size]).join(" ")
+}
+
+// Returns each field that some reading finds in `text`, when `before` is typed ahead of it.
+fn labels(before: Str, text: Str) -> Set<(Field, Int, Text)> {
+  every_reading = Options { max_readings: 10_000, margin: 1000 }
+  parts = parse(Region(with_directions()), before + text, every_reading)
+    .readings()
+    .flat_map(reading => reading.parts)
+    .filter(part => part.span.start >= before.size)
+
+  Set.of(parts.map(part => (part.field, part.span.start - before.size, part.text)))
+}
+
+test "only a house number has a say in what the words after a comma could be" (picks: Picks) {
+  text = typed(picks)
+  for word in vocabulary.filter(word => word != "12") {
+    expect labels("Ann {word}, ", text) == labels("", text)
+  }
+}
+
+test "a flat's letter has no say in what the words after it could be" (picks: Picks) {
+  text = "12 {typed(picks)}"
+  expect labels("Flat W ", text) == labels("Flat B ", text)
 }
