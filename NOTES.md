@@ -22,7 +22,8 @@
   in any width, and so do a vertical tab and a form feed.
 - A house number starts with a digit, and has at most one letter or a number suffix. A range such as
   12-14 is one number. So a lone phone number can be taken for a house number.
-- A number that follows a unit word is never the house number, except as in "2nd Floor 14".
+- A number that follows a unit word is never the house number, except as in "2nd Floor 14". Nor is a
+  letter there the direction of a numbered street, so "Flat W 12 Hill Street" has the number 12.
 - "4/12" is a unit and a number only where the region writes those fields next to each other.
 - In a postcode shape, a slash before a digit is a break, like a space. So "##/###" also fits "12 345".
 - A town that isn't on the caller's list is never guessed, and is left over.

@@ -55,10 +55,17 @@ internal fn Address.is_ordinal(self, at: Int) -> Bool {
   @words.get(at) is some(word) and words.starts_with_digit(word.key) and not @is_number(at)
 }
 
-// The 4 in "Flat 4" belongs to the unit, but the 14 in "2nd Floor 14" doesn't.
+// The 4 in "Flat 4" and the W in "Flat W" belong to the unit, but the 14 in "2nd Floor 14" doesn't.
+internal fn Address.labels_unit(self, at: Int) -> Bool {
+  @follows(at, :space)
+    and @has_role(at - 1, :unit_word)
+    and not (@follows(at - 1, :space) and @is_ordinal(at - 2))
+    and @words.get(at) is some(word)
+    and words.is_label(word.key)
+}
+
 internal fn Address.may_be_house_number(self, at: Int) -> Bool {
-  names_unit = @follows(at, :space) and @has_role(at - 1, :unit_word) and not @is_ordinal(at - 2)
-  @is_number(at) and not names_unit
+  @is_number(at) and not @labels_unit(at)
 }
 
 // Whether a house number is right beside a run, on the side where the region writes it.

@@ -103,9 +103,9 @@ fn closes_name(address: Address, start: Size, at: Int) -> Bool {
   if count_numbers(address, start, at - 1) > 0 { return false }
 
   // A number is the name in "12 42 St" and "W 42 St", but it's the house's in "12 St Johns".
-  not address.is_number(at - 1)
-    or address.has_role(at - 2, :direction)
-    or (start == at - 1 and address.has_number_beside(start, at + 1))
+  if not address.is_number(at - 1) { return true }
+  if start == at - 1 { return address.has_number_beside(start, at + 1) }
+  address.has_role(at - 2, :direction) and not address.labels_unit(at - 2)
 }
 
 // Counts the signs that a street really ended before the street word at `at`.

@@ -40,11 +40,8 @@ fn has_unit_word(address: Address, start: Size, end: Size) -> Bool {
   if not ends_with_label { return false }
 
   key = address.words[label].key
-  is_joined_to_unit_word(address, key) or (label > start and is_label(key))
+  is_joined_to_unit_word(address, key) or (label > start and words.is_label(key))
 }
-
-// Whether a word could tell one unit from another, as 2, 4B and C do.
-fn is_label(key: Str) -> Bool { words.has_digit(key) or words.is_one_letter(key) }
 
 // Whether a word is like "Apt4", "Apt-4" or "#4".
 fn is_joined_to_unit_word(address: Address, key: Str) -> Bool {
@@ -59,7 +56,7 @@ fn is_slashed_to_number(address: Address, at: Size) -> Bool {
 
   unit_slot = address.region.order.find(:unit) else return false
   number_slot = address.region.order.find(:number) else return false
-  is_label(address.words[at].key) and match number_slot - unit_slot {
+  words.is_label(address.words[at].key) and match number_slot - unit_slot {
     1 => address.follows(at + 1, :slash) and address.may_be_house_number(at + 1)
     -1 => address.follows(at, :slash) and address.may_be_house_number(at - 1)
     else => false

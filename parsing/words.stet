@@ -174,6 +174,9 @@ pub fn is_one_letter(text: Str) -> Bool {
   text.char_count() == 1 and text.chars.all(unicode.is_letter)
 }
 
+// Whether a word could tell one unit from another, as 2, 4B and C do.
+pub fn is_label(key: Str) -> Bool { has_digit(key) or is_one_letter(key) }
+
 pub fn starts_with_letter_or_digit(text: Str) -> Bool {
   text.chars.first() is some(char) and (unicode.is_letter(char) or unicode.is_digit(char))
 }
