@@ -1,7 +1,7 @@
 // What the words beside a field may say about it.
 
 import addressreader { Definition, Field, Options, Region, parse }
-import ./regions { america, best, britain, somerset }
+import ./regions { america, best, britain, germany, somerset }
 
 fn with_directions() -> Definition {
   Definition { ..somerset(), directions: britain().directions }
@@ -53,4 +53,16 @@ test "only a house number has a say in what the words after a comma could be" (p
 test "a flat's letter has no say in what the words after it could be" (picks: Picks) {
   text = "12 {typed(picks)}"
   expect labels("Flat W ", text) == labels("Flat B ", text)
+}
+
+test "a postcode isn't the house number that makes a street of the words before it" {
+  expect best(germany(), "Max Mustermann{each(", ", " ")}10115 Berlin")
+    == "postcode=10115 | town=Berlin | left=Max Mustermann"
+  expect best(germany(), "Am Markt 10115 10115 Berlin")
+    == "street=Am Markt | number=10115 | postcode=10115 | town=Berlin"
+}
+
+test "a street earns nothing from a number that isn't its reading's house number" {
+  expect parse(Region(germany()), "Postweg 10115").readings()[0].score == 30 + 30 + 3 + 2 * 2
+  expect best(britain(), "2/1 12 Mill Rd") == "unit=2 | number=12 | street=Mill Rd | left=1"
 }
