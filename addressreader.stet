@@ -75,6 +75,9 @@ pub fn parse(region: Region, text: Str, options: Options = Options {}) -> Outcom
   // The last word of "High Street" is never given back as the town.
   claim every reading in ranked { readings.spares_street_words(reading.parts, whole) }
 
+  // "Broadway" is only ever a street beside the reading's own house number.
+  claim every reading in ranked { readings.has_needed_number(reading.parts, whole) }
+
   // A reading is one way of choosing among the candidates, and its score is what they earn.
   claim every reading in ranked {
     any choices: [search.Choice] {

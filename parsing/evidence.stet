@@ -115,6 +115,12 @@ pub spec fn is_plain_street(address: Address, start: Size, end: Size) -> Bool {
     }
 }
 
+// Only a house number beside them could make these words a street, as in "12 Broadway" and
+// "350 42 St".
+pub spec fn needs_number(address: Address, start: Size, end: Size) -> Bool {
+  not has_street_word(address, start, end) or address.is_number(start)
+}
+
 pub spec fn has_no_number(address: Address, start: Int, end: Int) -> Bool {
   every at in start..end { not address.is_number(at) }
 }

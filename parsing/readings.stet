@@ -152,6 +152,27 @@ pub proof fn choices_spare_street_words(reading: Reading, choices: [Choice], add
   claim spares_street_words(reading.parts, address)
 }
 
+// If the street needs a house number, the words just before or after it are labeled as one.
+pub spec fn has_needed_number(parts: [Part], address: Address) -> Bool {
+  typed = address.words
+  every part in parts {
+    every last in 0..typed.size {
+      every first in 0..last + 1 {
+        if part.field == :street
+            and part.span.start == typed[first].span.start
+            and part.span.end == typed[last].span.end
+            and evidence.needs_number(address, first, last + 1) {
+          any other in parts {
+            other.field == :number
+              and ((first > 0 and other.span.end == typed[first - 1].span.end)
+                or (last + 1 < typed.size and other.span.start == typed[last + 1].span.start))
+          }
+        }
+      }
+    }
+  }
+}
+
 // Whether two readings give the same fields to the same words.
 pub spec fn label_alike(one: [Part], other: [Part]) -> Bool {
   one.size == other.size and every i in 0..one.size {

@@ -1,7 +1,9 @@
 // What the words beside a field may say about it.
 
-import addressreader { Definition, Field, Options, Region, parse }
+import addressreader { Definition, Field, Options, Part, Region, parse }
 import ./regions { america, best, britain, germany, somerset }
+
+const every_reading = Options { max_readings: 10_000, margin: 1000 }
 
 fn with_directions() -> Definition {
   Definition { ..somerset(), directions: britain().directions }
@@ -34,7 +36,6 @@ fn typed(picks: [u8]) -> Text {
 
 // Returns each field that some reading finds in `text`, when `before` is typed ahead of it.
 fn labels(before: Str, text: Str) -> Set<(Field, Int, Text)> {
-  every_reading = Options { max_readings: 10_000, margin: 1000 }
   parts = parse(Region(with_directions()), before + text, every_reading)
     .readings()
     .flat_map(reading => reading.parts)
@@ -65,4 +66,47 @@ test "a postcode isn't the house number that makes a street of the words before 
 test "a street earns nothing from a number that isn't its reading's house number" {
   expect parse(Region(germany()), "Postweg 10115").readings()[0].score == 30 + 30 + 3 + 2 * 2
   expect best(britain(), "2/1 12 Mill Rd") == "unit=2 | number=12 | street=Mill Rd | left=1"
+}
+
+test "a street gets a house number's help just where its reading has that number beside it" (
+  picks: Picks,
+  is_number_last: Bool,
+) {
+  order: List<Field> = if is_number_last {
+    [:street, :number, :postcode]
+  } else {
+    [:postcode, :number, :street]
+  }
+
+  text = "12 {typed(picks)} 12"
+  region = Region(Definition { ..with_directions(), order, postcode_shapes: ["##"] })
+  readings = parse(region, text, every_reading).readings()
+  for reading in readings {
+    street = reading.get(:street) else continue
+    is_helped =
+      reading.get(:number) is some(number) and (touch(number, street) or touch(street, number))
+
+    // A street that's a reading by itself needs no number.
+    alone = readings.first_where(other => other.parts == [street])
+    needs_number = street.text.starts_with("12") or not has_street_word(street.text)
+    expect (alone is none) == needs_number
+    expect is_helped or not needs_number
+
+    // Each of the other fields is one word.
+    if alone is some(bare) {
+      others = reading.parts.filter(part => part.field != :street)
+      joints = reading.parts.sum(one => reading.parts.count(other => touch(one, other)))
+      expect reading.score - bare.score
+        == others.sum(part => if part.field == :number { 12 } else { 32 })
+          + 3 * joints
+          + if is_helped { 6 } else { 0 }
+    }
+  }
+}
+
+fn touch(first: Part, second: Part) -> Bool { first.span.end + 1 == second.span.start }
+
+fn has_street_word(street: Str) -> Bool {
+  street.words().list()[..] is [_, .., "Hill" | "St" | "Street"]
+    | [_, .., "Hill" | "St" | "Street", "W" | "West"]
 }
