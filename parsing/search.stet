@@ -1,14 +1,20 @@
 // Finds the best ways to divide the words into fields. It knows nothing about addresses: it's given
 // each field's candidates, and chooses at most one for each, in order and without overlaps.
 //
-// What a candidate adds to a score depends only on whether it touches the one before it. So it's
-// enough to remember the best few divisions that end at each word, and the search takes linear
-// time.
+// Whether a candidate may come next, and what it adds to a score, depend only on whether it touches
+// the one before it, and on their bonds. So it's enough to remember the best few divisions that end
+// at each word with each bond, and the search takes linear time.
 
 part search_proof
 
+// How a candidate depends on its neighbors. One that likes an anchor earns more by touching one, on
+// either side. One that needs an anchor is only ever chosen with one touching it on that side.
+pub type Bond = free | anchor | likes_anchor | needs_anchor_before | needs_anchor_after
+
+const bond_count = Bond.all.size
+
 // A run of words that could be a field, from `start` up to but not including `end`.
-pub data Candidate { start: Size, end: Size, points: Int }
+pub data Candidate { start: Size, end: Size, points: Int, bond: Bond = :free }
   where start < end and -most_points * (end - start) <= points <= most_points * (end - start)
 
 // No word earns or loses more than this, which is why a score can't overflow.
@@ -19,10 +25,27 @@ pub data Choice { slot: Size, candidate: Candidate }
 
 pub type Division { pub readonly choices: List<Choice>, pub readonly score: Int }
   claim is_in_order(@choices) and @score == score_of(@choices)
-  claim @score.abs() <= (most_points + touching_points) * end_of(@choices)
+  claim @score.abs() <= (most_points + touching_points + anchor_points) * end_of(@choices)
 
 // What two fields earn for having no leftover words between them.
 const touching_points = 3
+
+// What they earn on top of that, if one is an anchor and the other likes it.
+pub const anchor_points = 6
+
+// Returns what two candidates earn by touching, or none if they can't be neighbors.
+table joint_points(first: Bond, second: Bond) -> Int? {
+  :anchor             | :likes_anchor        => touching_points + anchor_points
+  :likes_anchor       | :anchor              => touching_points + anchor_points
+  :anchor             | :needs_anchor_before => touching_points
+  :needs_anchor_after | :anchor              => touching_points
+  _                   | :needs_anchor_before => none
+  :needs_anchor_after | _                    => none
+  _                   | _                    => touching_points
+}
+
+// Where the search keeps the divisions whose last candidate has this end and this bond.
+fn place(end: Size, bond: Bond) -> Int { bond_count * end + Int(bond) }
 
 // Returns the `limit` best divisions that have at least one field, best first. `slots` has each
 // field's candidates, sorted by their starts.
@@ -40,16 +63,17 @@ pub fn best_divisions(slots: [List<Candidate>], word_count: Size, limit: Size) -
     }
   }
 
-  var ending_at = List.filled(word_count + 1, List<Division>())
+  var ending_at = List.filled(bond_count * (word_count + 1), List<Division>())
   for slot in 0..slots.size {
-    // Each word has the best divisions that end there and use only the slots so far.
+    // Each place has the best divisions that end there and use only the slots so far.
+    invariant ending_at.size == bond_count * (word_count + 1)
     invariant is_sound(ending_at, slots, slot, limit) and is_complete(ending_at, slots, slot, limit)
 
     ending_at = with_slot(ending_at, slots, slot, limit)
   }
 
   var best = List<Division>()
-  for end, divisions in ending_at {
+  for end in 0..word_count + 1 {
     invariant every kept in best {
       is_possible(kept.choices, slots, slots.size) and end_of(kept.choices) < end
     }
@@ -60,7 +84,7 @@ pub fn best_divisions(slots: [List<Candidate>], word_count: Size, limit: Size) -
       }
     }
 
-    offer_all(edit best, divisions, limit)
+    offer_finished(edit best, ending_at, end, limit)
   }
 
   best
@@ -78,7 +102,7 @@ pub fn within_margin(best: [Division], margin: Size) -> [Division] {
   best[..best.find_where(division => best[0].score - division.score > margin) else best.size]
 }
 
-// Given the best divisions that end at each word, returns those that may use one more slot.
+// Given the best divisions at each place, returns those that may use one more slot.
 fn with_slot(
   ending_at: [List<Division>],
   slots: [List<Candidate>],
@@ -87,14 +111,14 @@ fn with_slot(
 ) -> List<List<Division>> {
   require slot < slots.size, limit > 0
   proved require are_sorted(slots[slot]),
-    every candidate in slots[slot] { candidate.end < ending_at.size }
+    every candidate in slots[slot] { bond_count * (candidate.end + 1) <= ending_at.size }
   proved require is_sound(ending_at, slots, slot, limit), is_complete(ending_at, slots, slot, limit)
   claim result.size == ending_at.size
   claim is_sound(result, slots, slot + 1, limit) and is_complete(result, slots, slot + 1, limit)
 
   var grown = copy ending_at
 
-  // These are the best divisions that end before the word `passed`.
+  // These are the best divisions that end before the word `passed`, and need nothing after them.
   var earlier: List<Division> = [Division { choices: [], score: 0 }], passed = 0
   for index, candidate in slots[slot] {
     invariant grown.size == ending_at.size and is_sound(grown, slots, slot + 1, limit)
@@ -109,16 +133,88 @@ fn with_slot(
     while passed < candidate.start {
       invariant passed <= candidate.start and are_best_before(earlier, slots, slot, passed, limit)
 
-      offer_all(edit earlier, ending_at[passed], limit)
+      offer_finished(edit earlier, ending_at, passed, limit)
       passed += 1
     }
 
     choice = Choice { slot, candidate }
-    offer_extended(edit grown[candidate.end], ending_at[passed], choice, touching_points, limit)
-    offer_extended(edit grown[candidate.end], earlier, choice, 0, limit)
+    edit best = grown[place(candidate.end, candidate.bond)]
+    offer_touching(edit best, ending_at, choice, limit)
+    if candidate.bond != :needs_anchor_before {
+      offer_extended(edit best, earlier, choice, 0, limit)
+    }
   }
 
   grown
+}
+
+// Offers the divisions that end just before a choice and may touch it, with that choice added.
+fn offer_touching(
+  edit best: List<Division>,
+  ending_at: [List<Division>],
+  choice: Choice,
+  limit: Size,
+) {
+  spec start = choice.candidate.start
+
+  proved require is_shortlist(best, limit), are_in_place(ending_at, limit)
+  proved require bond_count * (start + 1) <= ending_at.size
+  proved require every divisions in ending_at {
+    every division in divisions {
+      every earlier in division.choices { earlier.slot < choice.slot }
+    }
+  }
+
+  proved require every kept in best { kept.choices.last() != choice }
+  claim improves_on(best, old best, limit)
+  claim every kept in best {
+    (old best).has(kept) or is_joined(kept, ending_at, choice, bond_count)
+  }
+
+  claim has_joined(best, ending_at, choice, bond_count, limit)
+
+  for done, bond in Bond.all {
+    invariant improves_on(best, old best, limit)
+    invariant every kept in best {
+      (old best).has(kept) or is_joined(kept, ending_at, choice, done)
+    }
+
+    invariant has_joined(best, ending_at, choice, done, limit)
+
+    if joint_points(bond, choice.candidate.bond) is some(bonus) {
+      offer_extended(
+        edit best,
+        ending_at[place(choice.candidate.start, bond)],
+        choice,
+        bonus,
+        limit,
+      )
+    }
+  }
+}
+
+// Offers the divisions that end at a word and need nothing after it.
+fn offer_finished(edit best: List<Division>, ending_at: [List<Division>], end: Size, limit: Size) {
+  proved require is_shortlist(best, limit), are_in_place(ending_at, limit)
+  proved require bond_count * (end + 1) <= ending_at.size
+  proved require every kept in best { kept.choices.size == 0 or end_of(kept.choices) < end }
+  claim improves_on(best, old best, limit)
+  claim every kept in best {
+    (old best).has(kept) or is_finished(kept, ending_at, end, bond_count)
+  }
+
+  claim has_finished(best, ending_at, end, bond_count, limit)
+
+  for done, bond in Bond.all {
+    invariant improves_on(best, old best, limit)
+    invariant every kept in best {
+      (old best).has(kept) or is_finished(kept, ending_at, end, done)
+    }
+
+    invariant has_finished(best, ending_at, end, done, limit)
+
+    if bond != :needs_anchor_after { offer_all(edit best, ending_at[place(end, bond)], limit) }
+  }
 }
 
 // Offers each of the divisions with one more choice at its end.
@@ -231,9 +327,28 @@ pub spec fn is_in_order(choices: [Choice]) -> Bool {
 
 // Whether some choices are a division that uses only the first `used` slots.
 pub spec fn is_possible(choices: [Choice], slots: [List<Candidate>], used: Int) -> Bool {
-  choices.size > 0 and is_in_order(choices) and every choice in choices {
-    choice.slot < used and choice.slot < slots.size and slots[choice.slot].has(choice.candidate)
-  }
+  is_begun(choices, slots, used) and bond_of(choices) != :needs_anchor_after
+}
+
+// The same, though the last choice may still need an anchor after it.
+pub spec fn is_begun(choices: [Choice], slots: [List<Candidate>], used: Int) -> Bool {
+  choices.size > 0
+    and is_in_order(choices)
+    and choices[0].candidate.bond != :needs_anchor_before
+    and (every i in 1..choices.size { may_follow(choices[i - 1].candidate, choices[i].candidate) })
+    and every choice in choices {
+      choice.slot < used and choice.slot < slots.size and slots[choice.slot].has(choice.candidate)
+    }
+}
+
+pub spec fn may_follow(first: Candidate, second: Candidate) -> Bool {
+  do_touch = first.end == second.start
+  (first.bond != :needs_anchor_after or (do_touch and second.bond == :anchor))
+    and (second.bond != :needs_anchor_before or (do_touch and first.bond == :anchor))
+}
+
+pub spec fn bond_of(choices: [Choice]) -> Bond {
+  if choices.size == 0 { :free } else { choices[choices.size - 1].candidate.bond }
 }
 
 pub spec fn end_of(choices: [Choice]) -> Int {
@@ -246,9 +361,13 @@ pub spec fn score_of(choices: [Choice]) -> Int {
   score_of(before) + last.candidate.points + bonus_between(before, last)
 }
 
-// The 3 is README.md's, and is repeated here so that a slip in the code's constant is caught.
+// The 3 and the 6 are README.md's, and are repeated here so that a slip in the code's is caught.
 spec fn bonus_between(choices: [Choice], next: Choice) -> Int {
-  if choices.size > 0 and end_of(choices) == next.candidate.start { 3 } else { 0 }
+  if choices.size == 0 or end_of(choices) != next.candidate.start { return 0 }
+  is_liked = (bond_of(choices) == :anchor and next.candidate.bond == :likes_anchor)
+    or (bond_of(choices) == :likes_anchor and next.candidate.bond == :anchor)
+
+  if is_liked { 3 + 6 } else { 3 }
 }
 
 // A shortlist has at most `limit` divisions, best first, and none of them twice.

@@ -16,10 +16,22 @@ test "fields that overlap or are out of order aren't combined" {
   expect scores([[candidate(1, 2, 10)], [candidate(0, 1, 20)]], 5) == [20, 10]
 }
 
+test "a candidate that likes an anchor earns more by touching one" {
+  anchor = Candidate { ..candidate(0, 1, 10), bond: :anchor }
+  expect scores([[anchor], [Candidate { ..candidate(1, 2, 20), bond: :likes_anchor }]], 1) == [39]
+  expect scores([[anchor], [Candidate { ..candidate(2, 3, 20), bond: :likes_anchor }]], 1) == [30]
+}
+
+test "a candidate that needs an anchor isn't chosen without one, however much it would earn" {
+  needy = Candidate { ..candidate(0, 1, 20), bond: :needs_anchor_after }
+  anchor = Candidate { ..candidate(1, 2, 10), bond: :anchor }
+  expect scores([[needy], [anchor], [candidate(1, 2, 30)]], 5) == [33, 30, 10]
+}
+
 // The ranges are small so that candidates often touch, overlap and tie.
 const word_count = 7
 
-data Drawn { slot: Size, start: Size, extra_words: Size, points: Int }
+data Drawn { slot: Size, start: Size, extra_words: Size, points: Int, bond: Bond }
   where slot < 4 and start < 6 and extra_words < 2 and -2 <= points <= 4
 
 type Draw = List<Drawn> where it.size <= 24
@@ -33,20 +45,37 @@ fn all_divisions(slots: [List<Candidate>]) -> List<Division> {
       for next in candidates {
         end = division.choices.last()?.candidate.end else -1
         if end > next.start { continue }
-        score = division.score + next.points + if end == next.start { 3 } else { 0 }
+        bonds = [division.choices.last()?.candidate.bond else :free, next.bond]
+        joint = if bonds.has(:anchor) and bonds.has(:likes_anchor) { 9 } else { 3 }
+        score = division.score + next.points + if end == next.start { joint } else { 0 }
         all.push(Division { choices: division.choices + [Choice { slot, candidate: next }], score })
       }
     }
   }
 
-  all.filter(division => not division.choices.is_empty())
+  all.filter(division => not division.choices.is_empty() and meets_needs(division.choices))
+}
+
+fn meets_needs(choices: [Choice]) -> Bool {
+  chosen = choices.map(choice => choice.candidate)
+  anchors = chosen.filter(each => each.bond == :anchor)
+  chosen.all(each => match each.bond {
+    :needs_anchor_before => anchors.any(anchor => anchor.end == each.start)
+    :needs_anchor_after => anchors.any(anchor => anchor.start == each.end)
+    else => true
+  })
 }
 
 test "the search agrees with trying every division" (draw: Draw, limit: Limit) {
   var slots = List.filled(4, List<Candidate>())
   for drawn in draw.sorted_by(drawn => drawn.start) {
     end = drawn.start + 1 + drawn.extra_words
-    slots[drawn.slot].push_unique(candidate(drawn.start, end, drawn.points))
+    slots[drawn.slot].push_unique(Candidate {
+      start: drawn.start,
+      end,
+      points: drawn.points,
+      bond: drawn.bond,
+    })
   }
 
   all = all_divisions(slots).sorted_by(division => -division.score)

@@ -16,21 +16,30 @@ spec fn can_precede(choices: [Choice], next: Choice) -> Bool {
   }
 }
 
-// Each word has a shortlist of divisions that end there.
+spec fn place_of(choices: [Choice]) -> Int { bond_count * end_of(choices) + Int(bond_of(choices)) }
+
+// Each place has a shortlist of divisions that belong there.
+spec fn are_in_place(ending_at: [List<Division>], limit: Int) -> Bool {
+  every at in 0..ending_at.size {
+    is_shortlist(ending_at[at], limit) and every division in ending_at[at] {
+      division.choices.size > 0 and place_of(division.choices) == at
+    }
+  }
+}
+
+// And they're made of the candidates in the first `used` slots.
 spec fn is_sound(
   ending_at: [List<Division>],
   slots: [List<Candidate>],
   used: Int,
   limit: Int,
 ) -> Bool {
-  every end in 0..ending_at.size {
-    is_shortlist(ending_at[end], limit) and every division in ending_at[end] {
-      is_possible(division.choices, slots, used) and end_of(division.choices) == end
-    }
+  are_in_place(ending_at, limit) and every divisions in ending_at {
+    every division in divisions { is_begun(division.choices, slots, used) }
   }
 }
 
-// Each division is accounted for at the word where it ends.
+// Each division is accounted for at its place.
 spec fn is_complete(
   ending_at: [List<Division>],
   slots: [List<Candidate>],
@@ -38,8 +47,8 @@ spec fn is_complete(
   limit: Int,
 ) -> Bool {
   every choices: [Choice] {
-    if is_possible(choices, slots, used) and end_of(choices) < ending_at.size {
-      accounts_for(ending_at[end_of(choices)], choices, limit)
+    if is_begun(choices, slots, used) and place_of(choices) < ending_at.size {
+      accounts_for(ending_at[place_of(choices)], choices, limit)
     }
   }
 }
@@ -53,11 +62,11 @@ spec fn has_tried(
   limit: Int,
 ) -> Bool {
   every choices: [Choice] {
-    if is_possible(choices, slots, slot + 1) and end_of(choices) < ending_at.size {
+    if is_begun(choices, slots, slot + 1) and place_of(choices) < ending_at.size {
       last = choices[choices.size - 1]
       if last.slot == slot
           and (any i in 0..min(count, slots[slot].size) { slots[slot][i] == last.candidate }) {
-        accounts_for(ending_at[end_of(choices)], choices, limit)
+        accounts_for(ending_at[place_of(choices)], choices, limit)
       }
     }
   }
@@ -96,4 +105,65 @@ spec fn are_best_before(
     and every choices: [Choice] {
       if ends_before(choices, slots, used, word) { accounts_for(best, choices, limit) }
     }
+}
+
+// These four are about the divisions that end at one word, with one of the first `count` bonds.
+
+spec fn is_finished(kept: Division, ending_at: [List<Division>], end: Int, count: Int) -> Bool {
+  ends_freely(kept.choices, end, count)
+    and place_of(kept.choices) < ending_at.size
+    and ending_at[place_of(kept.choices)].has(kept)
+}
+
+spec fn has_finished(
+  best: [Division],
+  ending_at: [List<Division>],
+  end: Int,
+  count: Int,
+  limit: Int,
+) -> Bool {
+  every choices: [Choice] {
+    if ends_freely(choices, end, count) and is_accounted_for(ending_at, choices, limit) {
+      accounts_for(best, choices, limit)
+    }
+  }
+}
+
+spec fn is_joined(kept: Division, ending_at: [List<Division>], next: Choice, count: Int) -> Bool {
+  any divisions in ending_at {
+    any each in divisions {
+      may_touch(each.choices, next, count) and kept.choices == each.choices + [next]
+    }
+  }
+}
+
+spec fn has_joined(
+  best: [Division],
+  ending_at: [List<Division>],
+  next: Choice,
+  count: Int,
+  limit: Int,
+) -> Bool {
+  every choices: [Choice] {
+    if may_touch(choices, next, count) and is_accounted_for(ending_at, choices, limit) {
+      accounts_for(best, choices + [next], limit)
+    }
+  }
+}
+
+spec fn is_accounted_for(ending_at: [List<Division>], choices: [Choice], limit: Int) -> Bool {
+  place_of(choices) < ending_at.size and accounts_for(ending_at[place_of(choices)], choices, limit)
+}
+
+spec fn ends_freely(choices: [Choice], end: Int, count: Int) -> Bool {
+  end_of(choices) == end
+    and Int(bond_of(choices)) < count
+    and bond_of(choices) != :needs_anchor_after
+}
+
+spec fn may_touch(choices: [Choice], next: Choice, count: Int) -> Bool {
+  choices.size > 0
+    and end_of(choices) == next.candidate.start
+    and Int(bond_of(choices)) < count
+    and may_follow(choices[choices.size - 1].candidate, next.candidate)
 }
