@@ -35,8 +35,11 @@
   - A number in or just after a slashed pair doesn't name such a street, so "4/12 Hill Street" and
     "Flat 2/1, 12 Hill Street" have no town.
   - No words could be a street, a unit or a postcode in a region that doesn't have that field.
-- A street with no street word is accepted only beside a house number, so in "12 Smallville", an
-  unlisted town is taken for a street. It has no digits or unit words, and never splits a known town.
+- A street with no street word is accepted only beside its reading's house number. So in
+  "12 Smallville", an unlisted town is taken for a street, but "Smallville 10115" has none if 10115 is
+  read as the postcode. It has no digits or unit words, and never splits a known town.
+- A street that's named by a number needs that house number too, as in "350 42 St", unless it has a
+  direction, as in "W 42 St".
 - A word is typed in full if it differs from the region's only in what's ignored when words are
   compared, such as case and accents.
 - An abbreviation in a name loses its full stop and any apostrophes when it's written out, but keeps

@@ -76,7 +76,7 @@ A town whose whole name is a street word, such as Street or Rue, gives way to th
 | A unit with a unit word, or a town that's followed by a street word | 20 |
 | A house number, or a street with no street word | 10 |
 | A unit that only a slash marks, as in 4/12 | 6 |
-| A street word's street is beside a house number | 6 more |
+| A street word's street is beside the reading's house number | 6 more |
 | Two fields have no leftovers between them | 3 more |
 | Each word in a field | 2 more |
 

@@ -136,6 +136,12 @@ pub fn parse(region: Region, text: Str, options: Options = Options {}) -> Outcom
   address = Address(region, typed)
   slots = candidates.by_slot(address)
   divisions = search.best_divisions(slots, typed.size, options.max_readings)
+  prove every choices: [search.Choice] {
+    if search.is_possible(choices, slots, slots.size) {
+      divisions.size > 0 and search.score_of(choices) <= divisions[0].score
+    }
+  }
+
   if divisions.is_empty() { return :unreadable(readings.leftovers_of(text, typed, [])) }
 
   prove every division in divisions { readings.is_supported(division.choices, address) }
@@ -176,6 +182,10 @@ pub fn parse(region: Region, text: Str, options: Options = Options {}) -> Outcom
 
   prove every i in 0..found.size { readings.spares_street_words(found[i].parts, address) } by {
     readings.choices_spare_street_words(found[i], close[i].choices, address)
+  }
+
+  prove every i in 0..found.size { readings.has_needed_number(found[i].parts, address) } by {
+    readings.choices_have_needed_number(found[i], close[i].choices, slots, address)
   }
 
   verdict(found)

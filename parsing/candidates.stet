@@ -4,7 +4,7 @@
 import ./address { Address }
 import ./evidence
 import ./region { Field, Region }
-import ./search { Candidate }
+import ./search { Bond, Candidate }
 import ./streets
 import ./units
 import ./words { Word }
@@ -81,7 +81,8 @@ fn find(address: Address, field: Field) -> List<Candidate> {
       last = address.words[end - 1]
       if size > 1 and last.gap_before == :comma { break }
       if not last.key.is_empty() and points_as(address, field, start, end) is some(points) {
-        found.push(Candidate { start, end, points: points + word_points * size })
+        bond = bond_as(address, field, start, end)
+        found.push(Candidate { start, end, points: points + word_points * size, bond })
       }
     }
   }
@@ -127,6 +128,17 @@ fn points_as(address: Address, field: Field, start: Size, end: Size) -> Int? {
     } else {
       none
     }
+  }
+}
+
+// The house number is the search's anchor, and only a street depends on it.
+fn bond_as(address: Address, field: Field, start: Size, end: Size) -> Bond {
+  require start < end <= address.words.size
+
+  match field {
+    :number => :anchor
+    :street => streets.bond(address, start, end)
+    :unit | :town | :postcode => :free
   }
 }
 

@@ -4,13 +4,30 @@
 
 import ./address { Address }
 import ./region { Field }
-import ./search { Candidate }
+import ./search { Bond, Candidate }
 import ./words
 
 // A candidate is words of the address with no comma among them, and they look like its field.
 pub spec fn supports(address: Address, field: Field, run: Candidate) -> Bool {
   words.is_unbroken(address.words, run.start, run.end)
     and looks_like(address, field, run.start, run.end)
+    and has_bond(address, field, run.start, run.end, run.bond)
+}
+
+// A street that needs a house number says so, on the side where the region writes it. Any other
+// street earns more beside one.
+pub spec fn has_bond(address: Address, field: Field, start: Size, end: Size, bond: Bond) -> Bool {
+  match field {
+    :number => bond == :anchor
+    :street => if not needs_number(address, start, end) {
+      bond == :likes_anchor
+    } else if address.region.writes_before(:street, :number) {
+      bond == :needs_anchor_after
+    } else {
+      bond == :needs_anchor_before
+    }
+    :unit | :town | :postcode => bond == :free
+  }
 }
 
 pub spec fn looks_like(address: Address, field: Field, start: Size, end: Size) -> Bool {
@@ -214,7 +231,8 @@ pub spec fn earns(address: Address, field: Field, start: Size, end: Size, points
     }
     :number => if end == start + 1 { points == 10 } else { 10 <= points <= 20 }
     :street => {
-      full_points = if address.has_number_beside(start, end) { 36 } else { 30 }
+      // A street that can do without a house number gets the 6 for one from its bond.
+      full_points = if address.is_number(start) { 36 } else { 30 }
       if is_name_and_street_word(address, start, end) { return points == full_points }
       (has_street_word(address, start, end) and points <= full_points)
         or (is_plain_street(address, start, end) and points == 10)

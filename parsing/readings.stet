@@ -173,6 +173,17 @@ pub spec fn has_needed_number(parts: [Part], address: Address) -> Bool {
   }
 }
 
+pub proof fn choices_have_needed_number(
+  reading: Reading,
+  choices: [Choice],
+  slots: [List<search.Candidate>],
+  address: Address,
+) {
+  require words.are_in_order(address.words), shows(reading, choices, address)
+  require search.is_possible(choices, slots, slots.size), is_supported(choices, address)
+  claim has_needed_number(reading.parts, address)
+}
+
 // Whether two readings give the same fields to the same words.
 pub spec fn label_alike(one: [Part], other: [Part]) -> Bool {
   one.size == other.size and every i in 0..one.size {

@@ -58,9 +58,7 @@ pub fn best_divisions(slots: [List<Candidate>], word_count: Size, limit: Size) -
   claim is_shortlist(result, limit)
   claim every division in result { is_possible(division.choices, slots, slots.size) }
   claim every choices: [Choice] {
-    if is_possible(choices, slots, slots.size) and end_of(choices) <= word_count {
-      accounts_for(result, choices, limit)
-    }
+    if is_possible(choices, slots, slots.size) { accounts_for(result, choices, limit) }
   }
 
   var ending_at = List.filled(bond_count * (word_count + 1), List<Division>())

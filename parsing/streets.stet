@@ -2,6 +2,7 @@
 
 import ./address { Address }
 import ./evidence
+import ./search { Bond }
 import ./words
 
 // - `word_after` holds the position of its street word, as in "High St" or "Main St NW".
@@ -11,7 +12,6 @@ pub type Form = word_after(Size) | word_before | joined | plain
 
 const street_word_points = 30
 const plain_points = 10
-const beside_number_points = 6
 
 // This is what one word earns, so a street with a doubtful word ties with the same street without
 // it, unless another field settles the matter by touching one of them.
@@ -31,8 +31,28 @@ pub fn points(address: Address, start: Size, end: Size) -> Int? {
     :plain => return plain_points
   }
 
-  bonus = if address.has_number_beside(start, end) { beside_number_points } else { 0 }
+  // The search adds the points for a house number, except to a street that can't be without one.
+  bonus = if address.is_number(start) { search.anchor_points } else { 0 }
   street_word_points + bonus - doubt_points * doubts
+}
+
+// Says how a street depends on the house number. "High St" earns more beside it, and the streets in
+// "12 Broadway" and "350 42 St" need it.
+pub fn bond(address: Address, start: Size, end: Size) -> Bond {
+  require start < end <= address.words.size
+  claim if form_of(address, start, end) is not none {
+    evidence.has_bond(address, :street, start, end, result)
+  }
+
+  if form_of(address, start, end) != :plain and not address.is_number(start) {
+    return :likes_anchor
+  }
+
+  if address.region.writes_before(:street, :number) {
+    :needs_anchor_after
+  } else {
+    :needs_anchor_before
+  }
 }
 
 pub fn form_of(address: Address, start: Size, end: Size) -> Form? {
