@@ -27,6 +27,9 @@ pub type Division { pub readonly choices: List<Choice>, pub readonly score: Int 
   claim is_in_order(@choices) and @score == score_of(@choices)
   claim @score.abs() <= (most_points + touching_points + anchor_points) * end_of(@choices)
 
+// The best divisions at one place. Each slot changes few of these, and shares the rest.
+type Shortlist = Frozen<List<Division>>
+
 // What two fields earn for having no leftover words between them.
 const touching_points = 3
 
@@ -61,7 +64,7 @@ pub fn best_divisions(slots: [List<Candidate>], word_count: Size, limit: Size) -
     if is_possible(choices, slots, slots.size) { accounts_for(result, choices, limit) }
   }
 
-  var ending_at = List.filled(bond_count * (word_count + 1), List<Division>())
+  var ending_at = List.filled(bond_count * (word_count + 1), Frozen.of(List<Division>()))
   for slot in 0..slots.size {
     // Each place has the best divisions that end there and use only the slots so far.
     invariant ending_at.size == bond_count * (word_count + 1)
@@ -102,11 +105,11 @@ pub fn within_margin(best: [Division], margin: Size) -> [Division] {
 
 // Given the best divisions at each place, returns those that may use one more slot.
 fn with_slot(
-  ending_at: [List<Division>],
+  ending_at: [Shortlist],
   slots: [List<Candidate>],
   slot: Size,
   limit: Size,
-) -> List<List<Division>> {
+) -> List<Shortlist> {
   require slot < slots.size, limit > 0
   proved require are_sorted(slots[slot]),
     every candidate in slots[slot] { bond_count * (candidate.end + 1) <= ending_at.size }
@@ -136,29 +139,25 @@ fn with_slot(
     }
 
     choice = Choice { slot, candidate }
-    edit best = grown[place(candidate.end, candidate.bond)]
-    offer_touching(edit best, ending_at, choice, limit)
-    if candidate.bond != :needs_anchor_before {
-      offer_extended(edit best, earlier, choice, 0, limit)
-    }
+    grown[place(candidate.end, candidate.bond)].edit_value(best => {
+      offer_touching(edit best, ending_at, choice, limit)
+      if candidate.bond != :needs_anchor_before {
+        offer_extended(edit best, earlier, choice, 0, limit)
+      }
+    })
   }
 
   grown
 }
 
 // Offers the divisions that end just before a choice and may touch it, with that choice added.
-fn offer_touching(
-  edit best: List<Division>,
-  ending_at: [List<Division>],
-  choice: Choice,
-  limit: Size,
-) {
+fn offer_touching(edit best: List<Division>, ending_at: [Shortlist], choice: Choice, limit: Size) {
   spec start = choice.candidate.start
 
   proved require is_shortlist(best, limit), are_in_place(ending_at, limit)
   proved require bond_count * (start + 1) <= ending_at.size
   proved require every divisions in ending_at {
-    every division in divisions {
+    every division in divisions.value {
       every earlier in division.choices { earlier.slot < choice.slot }
     }
   }
@@ -182,7 +181,7 @@ fn offer_touching(
     if joint_points(bond, choice.candidate.bond) is some(bonus) {
       offer_extended(
         edit best,
-        ending_at[place(choice.candidate.start, bond)],
+        ending_at[place(choice.candidate.start, bond)].value,
         choice,
         bonus,
         limit,
@@ -192,7 +191,7 @@ fn offer_touching(
 }
 
 // Offers the divisions that end at a word and need nothing after it.
-fn offer_finished(edit best: List<Division>, ending_at: [List<Division>], end: Size, limit: Size) {
+fn offer_finished(edit best: List<Division>, ending_at: [Shortlist], end: Size, limit: Size) {
   proved require is_shortlist(best, limit), are_in_place(ending_at, limit)
   proved require bond_count * (end + 1) <= ending_at.size
   proved require every kept in best { kept.choices.size == 0 or end_of(kept.choices) < end }
@@ -211,7 +210,9 @@ fn offer_finished(edit best: List<Division>, ending_at: [List<Division>], end: S
 
     invariant has_finished(best, ending_at, end, done, limit)
 
-    if bond != :needs_anchor_after { offer_all(edit best, ending_at[place(end, bond)], limit) }
+    if bond != :needs_anchor_after {
+      offer_all(edit best, ending_at[place(end, bond)].value, limit)
+    }
   }
 }
 

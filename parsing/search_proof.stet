@@ -19,43 +19,38 @@ spec fn can_precede(choices: [Choice], next: Choice) -> Bool {
 spec fn place_of(choices: [Choice]) -> Int { bond_count * end_of(choices) + Int(bond_of(choices)) }
 
 // Each place has a shortlist of divisions that belong there.
-spec fn are_in_place(ending_at: [List<Division>], limit: Int) -> Bool {
+spec fn are_in_place(ending_at: [Shortlist], limit: Int) -> Bool {
   every at in 0..ending_at.size {
-    is_shortlist(ending_at[at], limit) and every division in ending_at[at] {
+    is_shortlist(ending_at[at].value, limit) and every division in ending_at[at].value {
       division.choices.size > 0 and place_of(division.choices) == at
     }
   }
 }
 
 // And they're made of the candidates in the first `used` slots.
-spec fn is_sound(
-  ending_at: [List<Division>],
-  slots: [List<Candidate>],
-  used: Int,
-  limit: Int,
-) -> Bool {
+spec fn is_sound(ending_at: [Shortlist], slots: [List<Candidate>], used: Int, limit: Int) -> Bool {
   are_in_place(ending_at, limit) and every divisions in ending_at {
-    every division in divisions { is_begun(division.choices, slots, used) }
+    every division in divisions.value { is_begun(division.choices, slots, used) }
   }
 }
 
 // Each division is accounted for at its place.
 spec fn is_complete(
-  ending_at: [List<Division>],
+  ending_at: [Shortlist],
   slots: [List<Candidate>],
   used: Int,
   limit: Int,
 ) -> Bool {
   every choices: [Choice] {
     if is_begun(choices, slots, used) and place_of(choices) < ending_at.size {
-      accounts_for(ending_at[place_of(choices)], choices, limit)
+      accounts_for(ending_at[place_of(choices)].value, choices, limit)
     }
   }
 }
 
 // The same, for the divisions that end with one of a slot's first `count` candidates.
 spec fn has_tried(
-  ending_at: [List<Division>],
+  ending_at: [Shortlist],
   slots: [List<Candidate>],
   slot: Int,
   count: Int,
@@ -66,7 +61,7 @@ spec fn has_tried(
       last = choices[choices.size - 1]
       if last.slot == slot
           and (any i in 0..min(count, slots[slot].size) { slots[slot][i] == last.candidate }) {
-        accounts_for(ending_at[place_of(choices)], choices, limit)
+        accounts_for(ending_at[place_of(choices)].value, choices, limit)
       }
     }
   }
@@ -74,13 +69,13 @@ spec fn has_tried(
 
 // No division ends with a later candidate than those, so any that does will be new.
 spec fn has_only_tried(
-  ending_at: [List<Division>],
+  ending_at: [Shortlist],
   candidates: [Candidate],
   slot: Int,
   count: Int,
 ) -> Bool {
   every divisions in ending_at {
-    every division in divisions {
+    every division in divisions.value {
       if division.choices.last() is some(last) and last.slot == slot {
         any i in 0..min(count, candidates.size) { candidates[i] == last.candidate }
       }
@@ -109,15 +104,15 @@ spec fn are_best_before(
 
 // These four are about the divisions that end at one word, with one of the first `count` bonds.
 
-spec fn is_finished(kept: Division, ending_at: [List<Division>], end: Int, count: Int) -> Bool {
+spec fn is_finished(kept: Division, ending_at: [Shortlist], end: Int, count: Int) -> Bool {
   ends_freely(kept.choices, end, count)
     and place_of(kept.choices) < ending_at.size
-    and ending_at[place_of(kept.choices)].has(kept)
+    and ending_at[place_of(kept.choices)].value.has(kept)
 }
 
 spec fn has_finished(
   best: [Division],
-  ending_at: [List<Division>],
+  ending_at: [Shortlist],
   end: Int,
   count: Int,
   limit: Int,
@@ -129,9 +124,9 @@ spec fn has_finished(
   }
 }
 
-spec fn is_joined(kept: Division, ending_at: [List<Division>], next: Choice, count: Int) -> Bool {
+spec fn is_joined(kept: Division, ending_at: [Shortlist], next: Choice, count: Int) -> Bool {
   any divisions in ending_at {
-    any each in divisions {
+    any each in divisions.value {
       may_touch(each.choices, next, count) and kept.choices == each.choices + [next]
     }
   }
@@ -139,7 +134,7 @@ spec fn is_joined(kept: Division, ending_at: [List<Division>], next: Choice, cou
 
 spec fn has_joined(
   best: [Division],
-  ending_at: [List<Division>],
+  ending_at: [Shortlist],
   next: Choice,
   count: Int,
   limit: Int,
@@ -151,8 +146,9 @@ spec fn has_joined(
   }
 }
 
-spec fn is_accounted_for(ending_at: [List<Division>], choices: [Choice], limit: Int) -> Bool {
-  place_of(choices) < ending_at.size and accounts_for(ending_at[place_of(choices)], choices, limit)
+spec fn is_accounted_for(ending_at: [Shortlist], choices: [Choice], limit: Int) -> Bool {
+  place_of(choices) < ending_at.size
+    and accounts_for(ending_at[place_of(choices)].value, choices, limit)
 }
 
 spec fn ends_freely(choices: [Choice], end: Int, count: Int) -> Bool {
