@@ -48,6 +48,12 @@ test in_full {
   germany(), "Schloßtr."      => "Schloßtr."
 }
 
+test "a word processor's hyphen divides a name as a plain one does" {
+  expect in_full(germany(), "Karl\u{2011}Marx\u{2011}Str.") == "Karl\u{2011}Marx\u{2011}Straße"
+  expect in_full(germany(), "Karl–Marx–Straße") == "Karl–Marx–Straße"
+  expect in_full(picardy(), "St–Denis") == "Saint–Denis"
+}
+
 test "the longest street ending is the one that's written out" {
   endings = [term("Ring"), term("Außenring", ["Aring"])]
   expect in_full(Definition { ..germany(), street_endings: endings }, "Westaring")
