@@ -1,4 +1,5 @@
 import addressreader { Definition, Field, Options, Region, parse }
+import unicode
 import ./regions { america, britain, france, germany, picardy, term }
 
 fn in_full(definition: Definition, text: Str) -> Text {
@@ -136,5 +137,25 @@ test "writing out a name changes only its abbreviations" (picks: NamePicks) {
       .flat_map(reading => reading.parts)
 
     expect parts.first_where(part => part.text == whole)?.in_full == before + written + after
+  }
+}
+
+test "every dash that the lookups take for a hyphen is written out like one" {
+  definition = Definition {
+    ..germany(),
+    name_prefixes: picardy().name_prefixes,
+    towns: ["St Jean"],
+  }
+
+  texts: List<Text> = [
+    "St-Jean", "St.-Anna-Str. 5", "Alt-St-Jean-Weg", "Alt-St-Jean Str", "St- Jean",
+  ]
+  for code in 0..0x2_0000 {
+    dash = Char.of(u32(code)) else continue
+    if unicode.category(dash) != :dash_punctuation { continue }
+    for text in texts {
+      expect in_full(definition, text.replace("-", "{dash}"))
+        == in_full(definition, text).replace("-", "{dash}")
+    }
   }
 }
