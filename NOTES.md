@@ -18,6 +18,7 @@
 ## Other rules that a user would notice
 - Words are divided by white space, commas, semicolons, a slash before a digit, and the full stop of an
   abbreviation ("Hauptstr.5", but not "N.W."). Other punctuation stays in its word.
+- Any dash counts as a hyphen.
 - No field crosses a comma, a semicolon or a line break. The Latin, Arabic and East Asian marks count,
   in any width, and so do a vertical tab and a form feed.
 - A house number starts with a digit, and has at most one letter or a number suffix. A range such as

@@ -70,15 +70,37 @@ fn in_role(region: Region, typed: Str, role: Role) -> Text {
 fn in_name(region: Region, typed: Str, ends_name: Bool) -> Text {
   claim keeps_name(result, typed, region)
 
-  var pieces = typed.split('-').map(piece => copy piece)
+  var pieces = pieces_of(typed)
+  spec as_typed = pieces
   leading = if ends_name { pieces.size - 1 } else { pieces.size }
-  for at in 0..leading {
-    invariant keeps_pieces(pieces, typed, region)
+  for at in 0..leading by 2 {
+    invariant keeps_pieces(pieces, as_typed, region)
 
     pieces[at] = unabbreviated(region, pieces[at])
   }
 
-  pieces.join("-")
+  pieces.join("")
+}
+
+// Cuts a word before and after each dash, so "St-Denis" is "St", "-" and "Denis".
+fn pieces_of(typed: Str) -> List<Text> {
+  claim result.join("") == typed and are_between_dashes(result) and result.size % 2 == 1
+
+  var pieces = List<Text>(), piece = ""
+  for char in typed.chars {
+    invariant pieces.join("").bytes + piece.bytes + _rest.bytes == typed.bytes
+    invariant are_between_dashes(pieces) and pieces.size % 2 == 0
+
+    if words.is_dash(char) {
+      pieces.push(replace(edit piece, ""))
+      pieces.push("{char}")
+    } else {
+      piece.push_char(char)
+    }
+  }
+
+  pieces.push(piece)
+  pieces
 }
 
 // Writes "(St.)" as "(Saint)". Anything but an abbreviation stays as it was typed, since the
@@ -112,7 +134,7 @@ fn kept_marks(text: Str) -> Text {
 }
 
 fn is_outside_word(char: Char) -> Bool {
-  char is '"' | '“' | '”' | '(' | ')' | '[' | ']' or unicode.category(char) == :dash_punctuation
+  char is '"' | '“' | '”' | '(' | ')' | '[' | ']' or words.is_dash(char)
 }
 
 // Writes "Hauptstr." as "Hauptstraße", and "Karl-Marx-Str." as "Karl-Marx-Straße".
@@ -130,7 +152,8 @@ fn with_ending(region: Region, typed: Str, word_key: Str) -> Text {
     if key == ending {
       name = in_name(region, typed[..at], ends_name: true)
       spec in_region = full
-      written = name + if name.ends_with("-") { full } else { unicode.lower(full) }
+      is_apart = name.chars.last() is some(last) and words.is_dash(last)
+      written = name + if is_apart { full } else { unicode.lower(full) }
       prove is_name_and_ending(written, name, typed[..at], in_region, region)
       return written
     }
@@ -214,17 +237,25 @@ spec fn may_write(
   }
 }
 
-// Each piece between hyphens is exactly as it was typed, unless it's an abbreviation.
+// Each piece between dashes is exactly as it was typed, unless it's an abbreviation.
 spec fn keeps_name(written: Str, typed: Str, region: Region) -> Bool {
-  any pieces: [Text] {
-    written == pieces.join("-") and keeps_pieces(pieces, typed, region)
+  any as_typed: [Text] {
+    as_typed.join("") == typed and are_between_dashes(as_typed) and any pieces: [Text] {
+      written == pieces.join("") and keeps_pieces(pieces, as_typed, region)
+    }
   }
 }
 
-spec fn keeps_pieces(written: [Text], typed: Str, region: Region) -> Bool {
-  pieces = typed.split('-').remaining()
-  written.size == pieces.size and every i in 0..pieces.size {
-    written[i] == pieces[i] or expands(written[i], pieces[i], region)
+// Every second piece is a dash.
+spec fn are_between_dashes(pieces: [Text]) -> Bool {
+  every i in 0..pieces.size {
+    i % 2 == 0 or any dash: Char { words.is_dash(dash) and pieces[i] == "{dash}" }
+  }
+}
+
+spec fn keeps_pieces(written: [Text], typed: [Text], region: Region) -> Bool {
+  written.size == typed.size and every i in 0..typed.size {
+    written[i] == typed[i] or (i % 2 == 0 and expands(written[i], typed[i], region))
   }
 }
 

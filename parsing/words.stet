@@ -168,6 +168,9 @@ pub fn starts_with_digit(text: Str) -> Bool {
   text.chars.first() is some(char) and unicode.is_digit(char)
 }
 
+// Any of these counts as a hyphen.
+pub fn is_dash(char: Char) -> Bool { unicode.category(char) == :dash_punctuation }
+
 pub fn has_digit(text: Str) -> Bool { text.chars.any(unicode.is_digit) }
 
 pub fn is_one_letter(text: Str) -> Bool {
@@ -186,7 +189,7 @@ pub fn starts_with_letter_or_digit(text: Str) -> Bool {
 pub fn key_of(word: Str) -> Text {
   var key = ""
   for char in unicode.fold_full(unicode.nfkd(word)).chars {
-    if unicode.category(char) == :dash_punctuation {
+    if is_dash(char) {
       key.push(' ')
     } else if unicode.digit_value(char) is some(digit) {
       key.add_int(digit)
