@@ -21,6 +21,13 @@ test "a direction is written out unless it's the whole name" {
   expect in_full(america(), "1 N St NW") == "1 | N Street Northwest"
 }
 
+test "an initial in a name isn't written out as a direction" {
+  expect in_full(america(), "12 George W Bush Ave") == "12 | George W Bush Avenue"
+  expect in_full(america(), "12 N Dr W. Smith Rd") == "12 | North Doctor W. Smith Road"
+  expect in_full(Definition { ..germany(), directions: britain().directions }, "John-W-Mackay-Str.")
+    == "John-W-Mackay-Straße"
+}
+
 test "a prefix or a direction that's typed in full in a name stays as it was typed" {
   expect in_full(picardy(), "12 rue La Fayette 17000 La Rochelle")
     == "12 | rue La Fayette | 17000 | La Rochelle"
