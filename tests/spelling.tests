@@ -92,6 +92,7 @@ const name_words: List<(Text, Text)> = [
   ("St", "Saint"),
   ("ST.", "Saint"),
   ("n", "North"),
+  ("NW", "Northwest"),
   ("(St", "(Saint"),
   ("“N”", "“North”"),
   ("(Mt.)", "(Mount)"),
@@ -111,10 +112,19 @@ const name_words: List<(Text, Text)> = [
   ("McHugh", "McHugh"),
 ]
 
+const letters: List<Text> = ["n", "“N”"]
+const directions: List<Text> = letters + ["NW", "north"]
+
 type NamePicks = List<u8> where 1 <= it.size <= 4
 
 test "writing out a name changes only its abbreviations" (picks: NamePicks) {
-  chosen = picks.map(pick => name_words[Int(pick) % name_words.size])
+  var chosen = picks.map(pick => name_words[Int(pick) % name_words.size])
+
+  // Once the name itself has begun, a lone letter is an initial.
+  for at in (chosen.find_where(word => not directions.has(word.0)) else chosen.size)..chosen.size {
+    if letters.has(chosen[at].0) { chosen[at].1 = chosen[at].0 }
+  }
+
   joint = each(" ", "-")
   typed = chosen.map(word => word.0).join(joint) + joint + "Jean"
   written = chosen.map(word => word.1).join(joint) + joint + "Jean"
