@@ -62,7 +62,7 @@ Build a `Region` once, and use it for every address. Only `order` is required. C
 ## Readings
 A `Reading` has a `score`, its `parts` and its `leftovers`, and `reading.get(:town)` finds a part. A `Part` has its `field`, its `text` as typed, its `span` in UTF-8 bytes, and `in_full`, which shows what each abbreviation was taken to mean. `outcome.readings()` lists the readings of any outcome.
 
-In the name of a street or a town, `in_full` changes only the abbreviations, which it spells as the region does. So "St-Denis" becomes "Saint-Denis", and "La Rochelle" stays as it is even if the region's prefix is "la". Street words, unit words and a direction after the street word are always spelled as the region does.
+In the name of a street or a town, `in_full` changes only the abbreviations, which it spells as the region does. So "St-Denis" becomes "Saint-Denis", and "La Rochelle" stays as it is even if the region's prefix is "la". A direction of one letter is written out only before the name, so the W of "George W Bush Ave" stays, and so does that of "Old W Main St". Street words, unit words and a direction after the street word are always spelled as the region does.
 
 `parse` takes `Options { max_readings: 5, margin: 10 }` as a third argument. A rival is offered if it's within `margin` points of the best reading.
 

@@ -49,15 +49,20 @@ fn word_in_full(
   word = address.words[at]
   typed = text[word.span.start..word.span.end]
   is_last = at == run.end - 1
+  name_start = if form == :word_before { run.start + 1 } else { run.start }
+  has_begun =
+    address.words[min(name_start, at)..at].any(each => begins_name(address.region, each.key))
+
   match (field, form) {
     (:unit, _) => in_role(address.region, typed, :unit_word)
     (:number | :postcode, _) => typed
     (_, some(:word_before)) if at == run.start => in_role(address.region, typed, :street_before)
     (_, some(:word_after(end))) if at == end => in_role(address.region, typed, :street_after)
     (_, some(:word_after(end))) if at > end => in_role(address.region, typed, :direction)
-    (_, some(:word_after(end))) => in_name(address.region, typed, ends_name: at == end - 1)
-    (_, some(:joined)) if is_last => with_ending(address.region, typed, word.key)
-    (:street | :town, _) => in_name(address.region, typed, ends_name: is_last)
+    (_, some(:word_after(end))) =>
+      in_name(address.region, typed, has_begun, ends_name: at == end - 1)
+    (_, some(:joined)) if is_last => with_ending(address.region, typed, word.key, has_begun)
+    (:street | :town, _) => in_name(address.region, typed, has_begun, ends_name: is_last)
   }
 }
 
@@ -65,18 +70,31 @@ fn in_role(region: Region, typed: Str, role: Role) -> Text {
   region.meaning(words.key_of(typed), role) else typed
 }
 
+// A direction comes before a name, and anything else begins it.
+fn begins_name(region: Region, key: Str) -> Bool {
+  key.words().any(part => not region.has_role(part, :direction))
+}
+
 // Writes out a word of a name, which may have several pieces, as "St-Denis" does. The last piece of
-// a name leads into nothing, so the N of "N St" stays as it is.
-fn in_name(region: Region, typed: Str, ends_name: Bool) -> Text {
+// a name leads into nothing, so the N of "N St" stays as it is. Once the name has begun, a lone
+// letter is an initial, so the W of "George W Bush Ave" stays too.
+fn in_name(region: Region, typed: Str, has_begun: Bool, ends_name: Bool) -> Text {
   claim keeps_name(result, typed, region)
 
-  var pieces = pieces_of(typed)
+  var pieces = pieces_of(typed), is_inside = has_begun
   spec as_typed = pieces
   leading = if ends_name { pieces.size - 1 } else { pieces.size }
   for at in 0..leading by 2 {
     invariant keeps_pieces(pieces, as_typed, region)
+    invariant every later in at..pieces.size { pieces[later] == as_typed[later] }
 
-    pieces[at] = unabbreviated(region, pieces[at])
+    key = words.key_of(pieces[at])
+    if is_inside and words.is_one_letter(key) and region.has_role(key, :direction) { continue }
+    written = unabbreviated(region, pieces[at])
+    prove at % 2 == 0
+    prove written == as_typed[at] or expands(written, as_typed[at], region)
+    pieces[at] = written
+    if begins_name(region, key) { is_inside = true }
   }
 
   pieces.join("")
@@ -138,7 +156,7 @@ fn is_outside_word(char: Char) -> Bool {
 }
 
 // Writes "Hauptstr." as "Hauptstraße", and "Karl-Marx-Str." as "Karl-Marx-Straße".
-fn with_ending(region: Region, typed: Str, word_key: Str) -> Text {
+fn with_ending(region: Region, typed: Str, word_key: Str, has_begun: Bool) -> Text {
   proved require region.joined_ending(word_key) is not none
   claim keeps_name_before_ending(result, typed, word_key, region)
 
@@ -150,7 +168,7 @@ fn with_ending(region: Region, typed: Str, word_key: Str) -> Text {
     key = words.key_of(typed[at..])
     if key.size > ending.size { break }
     if key == ending {
-      name = in_name(region, typed[..at], ends_name: true)
+      name = in_name(region, typed[..at], has_begun, ends_name: true)
       spec in_region = full
       is_apart = name.chars.last() is some(last) and words.is_dash(last)
       written = name + if is_apart { full } else { unicode.lower(full) }
