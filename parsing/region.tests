@@ -7,6 +7,11 @@ test "a town is known however its case, accents, hyphens and abbreviations are t
   expect not region.is_town(words.split(each("Ives", "Stives", "St Ives Bay", "")))
 }
 
+test "a Turkish town is known in capitals" {
+  region = Region(Definition { ..towns_only, towns: ["Aydın", "Diyarbakır", "Iğdır"] })
+  expect region.is_town(words.split(each("AYDIN", "DİYARBAKIR", "ığdır")))
+}
+
 test "a postcode may have any of the region's shapes" {
   region = Region(Definition { order: [:postcode], postcode_shapes: ["#####", "#####-####"] })
   expect region.is_postcode(words.split(each("62704", "62704-1234", "62704 1234", "627041234")))
