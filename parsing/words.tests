@@ -45,6 +45,17 @@ test key_of {
   "पुणे"             => "पुणे"
 }
 
+test "every letter has the same key in either case" {
+  for code in 0..0x2_0000 {
+    char = Char.of(u32(code)) else continue
+    if not unicode.is_letter(char) { continue }
+    typed = "{char}"
+    for other in [unicode.upper(typed), unicode.lower(typed)] {
+      if other != typed { expect key_of(other) == key_of(typed) }
+    }
+  }
+}
+
 const samples = ["a", "St", "é", "7", ".", "/", "-", " ", "\u{3000}", ",", "\n", "🏠"]
 
 test "words are in order, and only separators are outside them" (picks: List<u8>, noise: Text) {
