@@ -193,6 +193,8 @@ pub fn key_of(word: Str) -> Text {
       key.push(' ')
     } else if unicode.digit_value(char) is some(digit) {
       key.add_int(digit)
+    } else if char == 'ı' {
+      key.push('i')  // Case folding leaves this Turkish letter alone, though its capital is I.
     } else if not is_ignored(char) {
       key.push_char(char)
     }
