@@ -24,6 +24,13 @@ test "a shape may have a slash, though one divides the words of an address befor
   expect not region.is_postcode(words.split(each("123/45", "4 b")))
 }
 
+test "a shape may have a full stop, though one after letters ends a word" {
+  shapes: List<Text> = ["@@.###", "LV.####", "##.###-###"]
+  region = Region(Definition { order: [:postcode], postcode_shapes: shapes })
+  expect region.is_postcode(words.split(each("AB.123", "AB123", "LV.1010", "01.310-100")))
+  expect not region.is_postcode(words.split(each("AB.12", "01 310-100")))
+}
+
 test "a field order needs a field, and can't have one twice" {
   expect Region(Definition { order: [] }) fails :no_fields
   expect Region(Definition { order: [:town, :street, :town] }) fails :repeated_field(:town)
