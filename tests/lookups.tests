@@ -83,3 +83,11 @@ test "a postcode of every listed shape is found, however its breaks are typed" (
     expect is_offered(definition, :postcode, typed)
   }
 }
+
+test "a postcode that's typed exactly as its shape is found whole, whatever mark the shape has" {
+  first = each(groups)
+  mark = each("", " ", "-", ".", ". ", "/", "./", "/.", ":", "'")
+  second = each(groups)
+  definition = Definition { order: [:postcode], postcode_shapes: [first.0 + mark + second.0] }
+  expect is_offered(definition, :postcode, first.1 + mark + second.1)
+}
