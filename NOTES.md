@@ -27,6 +27,7 @@
   letter there the direction of a numbered street, so "Flat W 12 Hill Street" has the number 12.
 - "4/12" is a unit and a number only where the region writes those fields next to each other.
 - In a postcode shape, a slash before a digit is a break, like a space. So "##/###" also fits "12 345".
+  So is a full stop, unless it follows a #, where it's ignored.
 - A town that isn't on the caller's list is never guessed, and is left over.
 - A region has one field order. To accept both "Apt 4 12 Main St" and "12 Main St Apt 4", a caller
   defines two regions and compares their scores.

@@ -151,8 +151,12 @@ fn Region.add_shape(edit self, shape: Str) fails DefinitionError {
   @shapes.push(key)
 }
 
-// A slash before a digit divides typed words, so it has to be a break in a shape too.
-fn shape_key(shape: Str) -> Text { key_parts(words.split(shape.replace("/#", " #"))).join(" ") }
+// A slash before a digit divides typed words, and a full stop may unless it follows a digit. So
+// they have to be breaks in a shape too.
+fn shape_key(shape: Str) -> Text {
+  with_breaks = shape.replace("#.", "#").replace(".", " ").replace("/#", " #")
+  key_parts(words.split(with_breaks)).join(" ")
+}
 
 fn Region.add_town(edit self, name: Str) fails DefinitionError {
   key = @town_key(words.split(name))
