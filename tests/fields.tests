@@ -7,6 +7,7 @@ test best {
   britain(), "12-14"  => "number=12-14"
   britain(), "5th"    => "unreadable"
   america(), "12 1/2" => "number=12 1/2"
+  america(), "12 ½"   => "number=12 ½"
   america(), "12/14"  => "number=12/14"
   france(), "12 bis"  => "number=12 bis"
   france(), "12bis"   => "number=12bis"
