@@ -1,6 +1,6 @@
 // House numbers, towns and postcodes.
 
-import ./regions { america, best, britain, france }
+import ./regions { america, best, britain, france, germany }
 
 test best {
   britain(), "221B"   => "number=221B"
@@ -12,6 +12,15 @@ test best {
   france(), "12 bis"  => "number=12 bis"
   france(), "12bis"   => "number=12bis"
   france(), "12, bis" => "number=12 | left=bis"
+}
+
+test "a half stays with its house number, however it's typed and whichever side the street is" {
+  number = each("12", "7a") + each(" 1/2", " １/２", "½", " ½")
+  street = each("Mill Rd", "Broadway")
+  expect best(each(america(), britain()), "{number} {street}")
+    == "number={number} | street={street}"
+  expect best(germany(), "Postweg {number} 10115")
+    == "street=Postweg | number={number} | postcode=10115"
 }
 
 test "a town is found by its longest name" {
