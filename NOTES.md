@@ -22,7 +22,7 @@
 - No field crosses a comma, a semicolon or a line break. The Latin, Arabic and East Asian marks count,
   in any width, and so do a vertical tab and a form feed.
 - A house number starts with a digit, and has at most one letter or a number suffix. A range such as
-  12-14 is one number. So a lone phone number can be taken for a house number.
+  12-14 is one number, and so are "12 1/2" and "12 ½". A lone phone number can be taken for a house number.
 - A number that follows a unit word is never the house number, except as in "2nd Floor 14". Nor is a
   letter there the direction of a numbered street, so "Flat W 12 Hill Street" has the number 12.
 - "4/12" is a unit and a number only where the region writes those fields next to each other.

@@ -41,11 +41,11 @@ internal fn Address.follows(self, at: Int, gap: Gap) -> Bool {
   @words.get(at) is some(word) and word.gap_before == gap
 }
 
-// Whether a word looks like 12, 221B, 12bis or 12-14, and not like 5th or 3XY.
+// Whether a word looks like 12, 221B, 12bis, 12½ or 12-14, and not like 5th or 3XY.
 internal fn Address.is_number(self, at: Int) -> Bool {
   word = @words.get(at) else return false
   words.starts_with_digit(word.key) and word.key.words().all(part => {
-    letters = part.trim_chars(digits)
+    letters = part.trim_suffix(words.half_key).trim_chars(digits)
     letters.char_count() <= 1 or @region.has_role(letters, :number_suffix)
   })
 }

@@ -142,7 +142,7 @@ fn bond_as(address: Address, field: Field, start: Size, end: Size) -> Bond {
   }
 }
 
-// A house number is written as in "12", "12 bis", "12/14" or "12 1/2".
+// A house number is written as in "12", "12 bis", "12/14", "12 1/2" or "12 ½".
 fn points_as_number(address: Address, start: Size, end: Size) -> Int? {
   require start < end <= address.words.size
   claim if result is not none { evidence.is_house_number(address, start, end) }
@@ -152,6 +152,7 @@ fn points_as_number(address: Address, start: Size, end: Size) -> Int? {
     [] => number_points
     [_] if address.has_role(start + 1, :number_suffix) => suffixed_number_points
     [second] if second.gap_before == :slash and address.is_number(start + 1) => number_points
+    [half] if half.key == words.half_key => half_number_points
     [one, two] if one.key == "1" and two.key == "2" and two.gap_before == :slash =>
       half_number_points
     else => none

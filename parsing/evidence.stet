@@ -48,6 +48,7 @@ pub spec fn is_house_number(address: Address, start: Size, end: Size) -> Bool {
     and not is_after_unit_word(address, start)
     and (end == start + 1
       or (end == start + 2 and address.has_role(start + 1, :number_suffix))
+      or (end == start + 2 and address.words.get(start + 1)?.key == words.half_key)
       or (end <= start + 3 and address.follows(end - 1, :slash)))
 }
 

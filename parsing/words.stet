@@ -203,6 +203,9 @@ pub fn key_of(word: Str) -> Text {
   key.words().list().join(" ")
 }
 
+// The key of ½, whose slash is Unicode's one for fractions.
+pub const half_key = "1\u{2044}2"
+
 // Only the accents of Latin, Greek and Cyrillic are ignored. Marks in other scripts may be vowels.
 fn is_ignored(char: Char) -> Bool {
   char is '\u{300}'..='\u{36f}' | '.' | '\'' | '‘' | '’' | '"' | '“' | '”' | '(' | ')' | '[' | ']'
