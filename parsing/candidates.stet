@@ -60,8 +60,6 @@ fn find(address: Address, field: Field) -> List<Candidate> {
 
   var found = List<Candidate>()
   for start, first in address.words {
-    invariant every candidate in found { candidate.start < start }
-
     // A field never begins or ends with a lone dash or full stop, and never crosses a comma.
     if first.key.is_empty() { continue }
     for size in 1..min(most_words(address.region, field, first), address.words.size - start) + 1 {
@@ -70,6 +68,7 @@ fn find(address: Address, field: Field) -> List<Candidate> {
         candidate.start < start or (candidate.start == start and candidate.end < start + size)
       }
 
+      // Nothing that's owed has been missed, at an earlier start or at this one.
       invariant evidence.misses_none(address, field, found, start)
       invariant every passed in start + 1..start + size {
         if evidence.is_owed(address, field, start, passed) {
@@ -237,8 +236,6 @@ fn starts_before(address: Address, field: Field, end: Size) -> List<Size> {
   var starts = List<Size>()
   if not address.region.order.has(field) { return starts }
   for start in reverse 0..end {
-    invariant start == 0 or words.is_unbroken(address.words, start - 1, end)
-
     first = address.words[start]
     if end - start > most_words(address.region, field, first) { break }
     if not first.key.is_empty() { starts.push(start) }

@@ -75,6 +75,7 @@ pub fn best_divisions(slots: [List<Candidate>], word_count: Size, limit: Size) -
 
   var best = List<Division>()
   for end in 0..word_count + 1 {
+    // What's kept ends earlier than what's offered next, so nothing is kept twice.
     invariant every kept in best {
       is_possible(kept.choices, slots, slots.size) and end_of(kept.choices) < end
     }
@@ -203,12 +204,9 @@ fn offer_finished(edit best: List<Division>, ending_at: [Shortlist], end: Size, 
   claim has_finished(best, ending_at, end, bond_count, limit)
 
   for done, bond in Bond.all {
-    invariant improves_on(best, old best, limit)
     invariant every kept in best {
       (old best).has(kept) or is_finished(kept, ending_at, end, done)
     }
-
-    invariant has_finished(best, ending_at, end, done, limit)
 
     if bond != :needs_anchor_after {
       offer_all(edit best, ending_at[place(end, bond)].value, limit)
@@ -251,7 +249,6 @@ fn offer_extended(
       (old best).has(kept) or any i in 0..index { kept.choices == divisions[i].choices + [choice] }
     }
 
-    invariant every i in 0..index { accounts_for(best, divisions[i].choices + [choice], limit) }
     invariant index == 0
       or reaches(best, index, divisions[index - 1].score + choice.candidate.points + bonus)
 

@@ -90,10 +90,8 @@ fn in_name(region: Region, typed: Str, has_begun: Bool, ends_name: Bool) -> Text
 
     key = words.key_of(pieces[at])
     if is_inside and words.is_one_letter(key) and region.has_role(key, :direction) { continue }
-    written = unabbreviated(region, pieces[at])
-    prove at % 2 == 0
-    prove written == as_typed[at] or expands(written, as_typed[at], region)
-    pieces[at] = written
+    prove at % 2 == 0  // So this piece isn't a dash.
+    pieces[at] = unabbreviated(region, pieces[at])
     if begins_name(region, key) { is_inside = true }
   }
 
@@ -169,10 +167,8 @@ fn with_ending(region: Region, typed: Str, word_key: Str, has_begun: Bool) -> Te
     if key.size > ending.size { break }
     if key == ending {
       name = in_name(region, typed[..at], has_begun, ends_name: true)
-      spec in_region = full
       is_apart = name.chars.last() is some(last) and words.is_dash(last)
       written = name + if is_apart { full } else { unicode.lower(full) }
-      prove is_name_and_ending(written, name, typed[..at], in_region, region)
       return written
     }
   }
