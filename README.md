@@ -82,7 +82,7 @@ A town whose whole name is a street word, such as Street or Rue, gives way to th
 
 parsing/candidates.stet and parsing/streets.stet have the finer adjustments.
 
-An ordinary address takes about 20 µs with 50,000 known towns. Time and memory grow linearly with the text, and there's no limit on it. A hostile megabyte took up to 8 s and about 600 MB, so a server should limit the size of its input box.
+An ordinary address takes about 20 µs with 50,000 known towns. Time and memory grow linearly with the text, and there's no limit on it. A hostile megabyte took up to 8 s and about 600 MB, so a server should limit the size of its input box. Keep `max_readings` small too, since the search keeps that many at every word whatever the `margin` is: with no practical limit, 400 bytes took 0.4 s.
 
 ## What's proved
 These hold for every region, text and options. None of them relies on a check at run time.
@@ -90,9 +90,9 @@ These hold for every region, text and options. None of them relies on a check at
 - **Nothing that was typed is lost.** Every character, in any script, is in exactly one word, unless it's white space, a comma, a semicolon, or a slash before a digit. Every word is in exactly one field or is one leftover.
 - **A field is whole words,** its text is exactly what was typed at its span, and it never crosses a comma, a semicolon or a line break.
 - **A reading's fields are in the region's order,** and none comes twice.
-- **No field is offered without its evidence.** A house number starts with a digit. A unit has a unit word, or is slashed to a number. A street has a street word, or else is beside a number and has no digits or unit words. A town has passed the lookup in the caller's towns, and a postcode the test of the caller's shapes.
+- **No field is offered without its evidence.** A house number starts with a digit. A unit has a unit word, or is slashed to a number. A street has a street word, or else has no digits or unit words. Such a street, and one like the "42 St" of "350 42 St", is offered only beside its reading's own house number. A town has passed the lookup in the caller's towns, and a postcode the test of the caller's shapes.
 - **Plain cases are always candidates,** which are the runs of words that the readings choose among. That covers a house number of one word that doesn't follow a unit word, a unit like "Flat 2", a street of up to `max_street_words` with no number in it, like "High Street", "rue Hugo", "Postweg" or the Broadway of "12 Broadway", a postcode, and a town that doesn't follow a prefix and isn't named like a street word.
-- **A reading's score is what its fields earn,** plus 3 for each two that touch. Towns, postcodes, one-word numbers, units like "Flat 2" and streets like "High Street" earn exactly what the table says. No other street or unit earns more than the table allows.
+- **A reading's score is what its fields earn,** plus 3 for each two that touch, and 6 where a street word's street touches the house number. Towns, postcodes, one-word numbers, units like "Flat 2" and streets like "High Street" earn exactly what the table says. No other street or unit earns more than the table allows.
 - **Readings come best first, and none comes twice.** There are at most `max_readings`, all within `margin` of the first. A choice among the candidates is left out only if it's beyond the margin, or the list is full of readings that are at least as good.
 - **The outcome is ambiguous exactly when its first two readings tie.** If it's clear, no other choice among the candidates ties with it.
 - **A street word that ends a street of several words isn't offered as the town,** unless the words before it look like a unit, a postcode or a street with its own street word. That covers streets with no number in them.
@@ -102,14 +102,14 @@ parsing/evidence.stet has the exact terms for the fields, and the end of parsing
 
 ## What's only tested
 The proofs take some small judgments from the code, so a slip in one would change the claim too. These have examples in British, American, French and German styles, and most have generated inputs:
-- What's ignored when words are compared, and how a town's name is matched.
-- Which roles a region gives a word, and whether a word has digits, is a number, is beside the house number, is inside a known town or has a street ending.
+- What's ignored when words are compared, what counts as a dash, and how a town's name is matched.
+- Which roles a region gives a word, and whether a word has digits, is a number, is beside a number, is inside a known town or has a street ending.
 - That a region's limits on the words in a town or a postcode hide none, and that everything of a postcode's shape fits it.
 
 So are these:
 - Where a full stop or a slash ends a word.
-- That the rarer forms are found, such as "12 bis", "Apt4", "4/12", "Main St NW" and "W 42 St", and their exact points. The same goes for the points that a doubtful word costs a street.
+- That the rarer forms are found, such as "12 bis", "12 ½", "Apt4", "4/12", "Main St NW" and "W 42 St", and their exact points. The same goes for the points that a doubtful word costs a street.
 - Where a town that's named like a street word is still found, other than after a comma, and that "12 Street" or "350 42 Street" doesn't get one.
-- That abbreviations do get written out, which meaning St is given, and which brackets stay around it.
+- That abbreviations do get written out and initials don't, which meaning St is given, and which brackets stay around it.
 - Which definitions are refused.
 - That the time is linear. test/long_text.stet reads a megabyte of several hostile texts.
