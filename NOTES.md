@@ -1,22 +1,13 @@
 # Notes
 
 ## Open questions about the spec
-- **Is the Street of "12 Street" the last word of a street?** We say yes, since a street may be one
-  word, so there's no town. "12, Street" and "12 - Street" have the town and no street.
 - **Should a street be preferred for being beside the house number?** It earns only 6 for that, so
   "Herr Döring, Am Markt 5" is clearly read as the street Herr Döring if Ring is a street ending, and
   "12 Broadway, Smallville CT" as Smallville Court. More points there would change callers' margins.
-- **Should a region list its states?** It can't, so "12 Main St Smallville CT" is read as Main Saint
-  Smallville Court, and "Seattle, Washington" as the town Washington if only that one is listed.
 - **Should a region say how it writes ordinals?** We take "3e" and "2." for numbers, like 3A. So
   "3e étage 12 rue Hugo" has the unit "étage 12" and no house number, and "2. Etage" is left over.
 - **May a numbered street be across a comma from its house number?** We say yes, so
   "Block 3, 12 Hill Street" is read as 3, 12 Hill, in the town Street if that's listed.
-- **Is the 2 of "Flat - 2" or "Flat No 2" a unit's label?** We say no, so it may be the house number,
-  as the 12 of "Garden Flat - 12 Mill Rd" is.
-- **Is "12 1/4" one house number?** We join only a half, so the number is "1/4" and 12 is left over.
-- **Should a listed town be found across its own comma?** No field crosses one, so "Washington, D.C."
-  is found only when it's typed without. `Region(…)` could instead refuse such a name.
 - **Should a street word keep its brackets when it's written out?** It doesn't, so "(Mill Rd)" becomes
   "(Mill Road". Nor does an ending keep its case, so "HAUPTSTR." becomes "HAUPTstraße".
 
@@ -40,7 +31,10 @@
 - No field crosses a comma, a semicolon or a line break. The Latin, Arabic and East Asian marks count,
   in any width, and so do a vertical tab and a form feed.
 - A house number starts with a digit, and has at most one letter or a number suffix. A range such as
-  12-14 is one number, and so are "12 1/2" and "12 ½". A lone phone number can be taken for a house number.
+  12-14 is one number, and so are "12 1/2" and "12 ½". Only a half joins a house number, so "12 1/4"
+  isn't one. A lone phone number can be taken for a house number.
+- The 2 of "Flat - 2" is no unit's label, so it may be the house number. Nor is that of "Flat No 2",
+  unless the caller lists No as a unit word.
 - A number that follows a unit word is never the house number, except as in "2nd Floor 14". Nor is a
   letter there the direction of a numbered street, so "Flat W 12 Hill Street" has the number 12.
 - "4/12" is a unit and a number only where the region writes those fields next to each other. A
@@ -48,10 +42,14 @@
 - In a postcode shape, a slash before a digit is a break, like a space. So "##/###" also fits "12 345".
   So is a full stop, unless it follows a #, where it's ignored.
 - A town that isn't on the caller's list is never guessed, and is left over.
+- A listed town with a comma, such as "Washington, D.C.", is accepted, and is found when it's typed
+  without the comma.
+- The text has no size limit.
 - A region has one field order. To accept both "Apt 4 12 Main St" and "12 Main St Apt 4", a caller
   defines two regions and compares their scores.
 - A town that follows a name prefix isn't labeled, so "Mount Vernon" is never the town Vernon.
 - For a town that's named like a street word:
+  - "12 Street" is a street with no town. "12, Street" and "12 - Street" have the town and no street.
   - "Grande Rue" has its own street word, so "3 Grande Rue Rue" has the town Rue.
   - A number in or just after a slashed pair doesn't name such a street, so "4/12 Hill Street" and
     "Flat 2/1, 12 Hill Street" have no town.

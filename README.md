@@ -66,7 +66,7 @@ In the name of a street or a town, `in_full` changes only the abbreviations, whi
 
 `parse` takes `Options { max_readings: 5, margin: 10 }` as a third argument. A rival is offered if it's within `margin` points of the best reading.
 
-`:clear` means that one reading scored highest, and not that the address is complete or real. Check for the fields that you need, and look at the leftovers. Without a comma or another field between them, unknown words beside a street can be taken into its name, as in "12 Broadway Smallville".
+`:clear` means that one reading scored highest, and not that the address is complete or real. Check for the fields that you need, and look at the leftovers. Without a comma or another field between them, unknown words beside a street can be taken into its name, as in "12 Broadway Smallville". A region can't list its states, so "12 Main St Smallville CT" is read as Main Saint Smallville Court, and "Seattle, Washington" as the town Washington if only that one is listed.
 
 A town whose whole name is a street word, such as Street or Rue, gives way to the street. Where the word could be the last word of a street, no reading labels it as the town, unless the words just before it could be a unit, a postcode, or a street that already has its own street word. A lone dash between them doesn't matter. So "12 Broadway Street" is read as one street even if Broadway in Street was meant, and "12 Church Hill Street" as Church Hill in Street, if Hill is a street word. Such a town is still found after a comma, a semicolon or a line break.
 

@@ -1,5 +1,6 @@
 // House numbers, towns and postcodes.
 
+import addressreader { Definition }
 import ./regions { america, best, britain, france, germany }
 
 test best {
@@ -42,4 +43,14 @@ test "the field order tells a long house number from a postcode" {
 
 test "a field that's out of order is left over" {
   expect best(britain(), "al1 3xy York") == "postcode=al1 3xy | left=York"
+}
+
+test "no fraction but a half joins a house number" {
+  expect best(america(), "12 1/4 Main St") == "number=1/4 | street=Main St | left=12"
+}
+
+test "a town that's listed with a comma is found when it's typed without one" {
+  region = Definition { ..america(), towns: ["Washington, D.C."] }
+  expect best(region, "Washington D.C.") == "town=Washington D.C."
+  expect best(region, "Washington, D.C.") == "unreadable"
 }

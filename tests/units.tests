@@ -1,4 +1,5 @@
-import ./regions { america, best, britain, germany }
+import addressreader { Definition }
+import ./regions { america, best, britain, germany, term }
 
 test "a unit is a unit word with a label" {
   unit = each(
@@ -56,4 +57,12 @@ test "a state that's spelled like a unit word doesn't swallow the postcode" {
 test "a building's name is left over" {
   expect best(britain(), "Flat 2 Rose Court 14 High St York")
     == "unit=Flat 2 | number=14 | street=High St | town=York | left=Rose Court"
+}
+
+test "a dash or an unlisted word parts a unit word from its label" {
+  expect best(britain(), "Flat - 2 Mill Rd") == "number=2 | street=Mill Rd | left=Flat -"
+  expect best(britain(), "Flat No 2 Mill Rd") == "number=2 | street=Mill Rd | left=Flat No"
+
+  with_no = Definition { ..britain(), unit_words: [term("Flat"), term("No")] }
+  expect best(with_no, "Flat No 2 Mill Rd") == "unit=Flat No 2 | street=Mill Rd"
 }
