@@ -54,3 +54,9 @@ test "a town that's listed with a comma is found when it's typed without one" {
   expect best(region, "Washington D.C.") == "town=Washington D.C."
   expect best(region, "Washington, D.C.") == "unreadable"
 }
+
+test "a town is found when an accent is typed for its apostrophe" {
+  town = each("King´s Lynn", "King`s Lynn")
+  expect best(Definition { ..britain(), towns: ["King's Lynn"] }, "12 High St {town}")
+    == "number=12 | street=High St | town={town}"
+}
