@@ -56,6 +56,17 @@ test "every letter has the same key in either case" {
   }
 }
 
+test "every form of an apostrophe is ignored, wherever it is in a word" {
+  forms = ["'", "‘", "’", "´", "`"].map(mark => unicode.nfkd(mark))
+  for code in 0..0x1_0000 {
+    mark = Char.of(u32(code)) else continue
+    if not forms.has(unicode.nfkd("{mark}")) { continue }
+    for word in ["King's", "'s-Hertogenbosch", "James'", "l'Église-d'en-Haut"] {
+      expect key_of(word.replace("'", "{mark}")) == key_of(word.replace("'", ""))
+    }
+  }
+}
+
 const samples = ["a", "St", "é", "7", ".", "/", "-", " ", "\u{3000}", ",", "\n", "🏠"]
 
 test "words are in order, and only separators are outside them" (picks: List<u8>, noise: Text) {
