@@ -25,7 +25,8 @@
 ## Other rules that a user would notice
 - Words are divided by white space, commas, semicolons, a slash before a digit, and the full stop of an
   abbreviation ("Hauptstr.5", but not "N.W."). Other punctuation stays in its word.
-- Any dash counts as a hyphen.
+- Any dash counts as a hyphen. Apostrophes are ignored when words are compared, and ´ and ` count as
+  apostrophes.
 - A dotless ı is compared as an i. Letters such as ł, ø and œ aren't accented ones, so "Lodz" doesn't
   find Łódź, and nor does "Muenchen" find München. A caller can list both spellings.
 - No field crosses a comma, a semicolon or a line break. The Latin, Arabic and East Asian marks count,

@@ -187,8 +187,13 @@ pub fn starts_with_letter_or_digit(text: Str) -> Bool {
 // Returns a word without its case, accents, full stops, quotes and brackets. Hyphens become spaces,
 // so that the key of "Stoke-on-Trent" is the keys of "Stoke on Trent" joined by spaces.
 pub fn key_of(word: Str) -> Text {
+  // A ´ is typed for an apostrophe. It decomposes as a space and an accent, which would cut the
+  // key.
+  var decomposed = unicode.nfkd(word)
+  if decomposed.has(' ') { decomposed = decomposed.replace(" \u{301}", "'") }
+
   var key = ""
-  for char in unicode.fold_full(unicode.nfkd(word)).chars {
+  for char in unicode.fold_full(decomposed).chars {
     if is_dash(char) {
       key.push(' ')
     } else if unicode.digit_value(char) is some(digit) {
@@ -208,6 +213,7 @@ pub const half_key = "1\u{2044}2"
 
 // Only the accents of Latin, Greek and Cyrillic are ignored. Marks in other scripts may be vowels.
 fn is_ignored(char: Char) -> Bool {
-  char is '\u{300}'..='\u{36f}' | '.' | '\'' | '‘' | '’' | '"' | '“' | '”' | '(' | ')' | '[' | ']'
+  char is '\u{300}'..='\u{36f}' | '.' | '\'' | '‘' | '’' | '`'
+    or char is '"' | '“' | '”' | '(' | ')' | '[' | ']'
     or unicode.is_default_ignorable(char)
 }
