@@ -19,6 +19,12 @@ test "a flat's letter or a surname isn't the direction of a numbered street" {
     == "number=12 | street=Hill Street | left=Ann West"
 }
 
+test "a block's number before a comma doesn't make a street's name of the house number" {
+  expect best(somerset(), "Block 3, 12 Hill Street")
+    == "number=12 | street=Hill Street | left=Block 3"
+  expect best(america(), "350 42 St, New York") == "number=350 | street=42 St | town=New York"
+}
+
 test "an ordinal before a comma doesn't free a unit's label to be the house number" {
   expect best(america(), "Corner of 5th, Apt 4 Main St")
     == "street=Main St | left=Corner of 5th Apt 4"
