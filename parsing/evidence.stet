@@ -109,7 +109,19 @@ spec fn has_name_before(address: Address, start: Size, at: Int) -> Bool {
     and has_no_number(address, start, at - 1)
     and (not address.is_number(at - 1)
       or (start <= at - 2 and is_direction(address, at - 2))
-      or (start == at - 1 and address.has_number_beside(start, at + 1)))
+      or (start == at - 1 and is_in_line_with_number(address, start, at + 1)))
+}
+
+// A house number is beside these words, and there's no comma from it to them.
+spec fn is_in_line_with_number(address: Address, start: Size, end: Size) -> Bool {
+  first = if address.has_role(start - 1, :number_suffix) { start - 2 } else { start - 1 }
+  has_no_comma = if address.region.writes_before(:street, :number) {
+    words.is_unbroken(address.words, end - 1, end + 1)
+  } else {
+    words.is_unbroken(address.words, first, start + 1)
+  }
+
+  address.has_number_beside(start, end) and has_no_comma
 }
 
 // The W of "Flat W" isn't one.

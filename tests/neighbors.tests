@@ -1,7 +1,7 @@
 // What the words beside a field may say about it.
 
 import addressreader { Definition, Field, Options, Part, Region, parse }
-import ./regions { america, best, britain, germany, somerset }
+import ./regions { america, best, britain, france, germany, somerset }
 
 const every_reading = Options { max_readings: 10_000, margin: 1000 }
 
@@ -55,6 +55,17 @@ test "only a house number has a say in what the words after a comma could be" (p
   for word in vocabulary.filter(word => word != "12") {
     expect labels("Ann {word}, ", text) == labels("", text)
   }
+}
+
+test "a street that's named by a number has no comma between it and its house number" {
+  gap = each(" ", ", ", "; ", "\n")
+  number = each("350", "350 bis")
+  (order, text): (List<Field>, Text) =
+    each(([:number, :street], "{number}{gap}42 St"), ([:street, :number], "42 St{gap}{number}"))
+
+  region = Region(Definition { ..somerset(), order, number_suffixes: france().number_suffixes })
+  readings = parse(region, text, every_reading).readings()
+  expect readings.any(reading => reading.get(:street)?.text == "42 St") == (gap == " ")
 }
 
 test "a flat's letter has no say in what the words after it could be" (picks: Picks) {
