@@ -6,8 +6,6 @@
   "12 Broadway, Smallville CT" as Smallville Court. More points there would change callers' margins.
 - **Should a region say how it writes ordinals?** We take "3e" and "2." for numbers, like 3A. So
   "3e étage 12 rue Hugo" has the unit "étage 12" and no house number, and "2. Etage" is left over.
-- **May a numbered street be across a comma from its house number?** We say yes, so
-  "Block 3, 12 Hill Street" is read as 3, 12 Hill, in the town Street if that's listed.
 - **Should a street word keep its brackets when it's written out?** It doesn't, so "(Mill Rd)" becomes
   "(Mill Road". Nor does an ending keep its case, so "HAUPTSTR." becomes "HAUPTstraße".
 
@@ -58,8 +56,8 @@
 - A street with no street word is accepted only beside its reading's house number. So in
   "12 Smallville", an unlisted town is taken for a street, but "Smallville 10115" has none if 10115 is
   read as the postcode. It has no digits or unit words, and never splits a known town.
-- A street that's named by a number needs that house number too, as in "350 42 St", unless it has a
-  direction, as in "W 42 St".
+- A street that's named by a number needs that house number too, with no comma between, as in
+  "350 42 St", unless it has a direction, as in "W 42 St".
 - A word is typed in full if it differs from the region's only in what's ignored when words are
   compared, such as case and accents.
 - An abbreviation in a name loses its full stop and any apostrophes when it's written out, but keeps

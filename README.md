@@ -68,6 +68,8 @@ In the name of a street or a town, `in_full` changes only the abbreviations, whi
 
 `:clear` means that one reading scored highest, and not that the address is complete or real. Check for the fields that you need, and look at the leftovers. Without a comma or another field between them, unknown words beside a street can be taken into its name, as in "12 Broadway Smallville". A region can't list its states, so "12 Main St Smallville CT" is read as Main Saint Smallville Court, and "Seattle, Washington" as the town Washington if only that one is listed.
 
+A street that's named by a number needs a direction, or else its house number with no comma between. So "Block 3, 12 Hill Street" has the number 12, and "350, 42 St" isn't read as 42 Street.
+
 A town whose whole name is a street word, such as Street or Rue, gives way to the street. Where the word could be the last word of a street, no reading labels it as the town, unless the words just before it could be a unit, a postcode, or a street that already has its own street word. A lone dash between them doesn't matter. So "12 Broadway Street" is read as one street even if Broadway in Street was meant, and "12 Church Hill Street" as Church Hill in Street, if Hill is a street word. Such a town is still found after a comma, a semicolon or a line break.
 
 | Evidence | Points |
@@ -90,7 +92,7 @@ These hold for every region, text and options. None of them relies on a check at
 - **Nothing that was typed is lost.** Every character, in any script, is in exactly one word, unless it's white space, a comma, a semicolon, or a slash before a digit. Every word is in exactly one field or is one leftover.
 - **A field is whole words,** its text is exactly what was typed at its span, and it never crosses a comma, a semicolon or a line break.
 - **A reading's fields are in the region's order,** and none comes twice.
-- **No field is offered without its evidence.** A house number starts with a digit. A unit has a unit word, or is slashed to a number. A street has a street word, or else has no digits or unit words. Such a street, and one like the "42 St" of "350 42 St", is offered only beside its reading's own house number. A town has passed the lookup in the caller's towns, and a postcode the test of the caller's shapes.
+- **No field is offered without its evidence.** A house number starts with a digit. A unit has a unit word, or is slashed to a number. A street has a street word, or else has no digits or unit words. Such a street, and one like the "42 St" of "350 42 St", is offered only beside its reading's own house number, and the second kind only with no comma between. A town has passed the lookup in the caller's towns, and a postcode the test of the caller's shapes.
 - **Plain cases are always candidates,** which are the runs of words that the readings choose among. That covers a house number of one word that doesn't follow a unit word, a unit like "Flat 2", a street of up to `max_street_words` with no number in it, like "High Street", "rue Hugo", "Postweg" or the Broadway of "12 Broadway", a postcode, and a town that doesn't follow a prefix and isn't named like a street word.
 - **A reading's score is what its fields earn,** plus 3 for each two that touch, and 6 where a street word's street touches the house number. Towns, postcodes, one-word numbers, units like "Flat 2" and streets like "High Street" earn exactly what the table says. No other street or unit earns more than the table allows.
 - **Readings come best first, and none comes twice.** There are at most `max_readings`, all within `margin` of the first. A choice among the candidates is left out only if it's beyond the margin, or the list is full of readings that are at least as good.

@@ -75,4 +75,16 @@ internal fn Address.has_number_beside(self, start: Size, end: Size) -> Bool {
   @region.writes_before(:number, :street) and @may_be_house_number(before)
 }
 
+// The same, with no comma between the number and the run.
+internal fn Address.has_number_in_line(self, start: Size, end: Size) -> Bool {
+  has_comma = if @region.writes_before(:street, :number) {
+    @follows(end, :comma)
+  } else {
+    @follows(start, :comma)
+      or (@has_role(start - 1, :number_suffix) and @follows(start - 1, :comma))
+  }
+
+  not has_comma and @has_number_beside(start, end)
+}
+
 const digits = ascii_set("0123456789")

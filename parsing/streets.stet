@@ -122,9 +122,10 @@ fn closes_name(address: Address, start: Size, at: Int) -> Bool {
   if at <= start or not address.has_role(at, :street_after) { return false }
   if count_numbers(address, start, at - 1) > 0 { return false }
 
-  // A number is the name in "12 42 St" and "W 42 St", but it's the house's in "12 St Johns".
+  // A number is the name in "12 42 St" and "W 42 St", but it's the house's in "12 St Johns" and
+  // "Block 3, 12 Hill St".
   if not address.is_number(at - 1) { return true }
-  if start == at - 1 { return address.has_number_beside(start, at + 1) }
+  if start == at - 1 { return address.has_number_in_line(start, at + 1) }
   address.has_role(at - 2, :direction) and not address.labels_unit(at - 2)
 }
 
