@@ -28,6 +28,8 @@ pub data Definition {
   directions: List<Term> = [],
   // Words that may follow a house number, such as bis.
   number_suffixes: List<Term> = [],
+  // How the region's ordinals end, such as the "e" of "3e étage" or the "." of "2. OG".
+  ordinal_endings: List<Text> = [],
   // A street has at most this many words, which keeps the time linear in the length of the text.
   max_street_words: Size = 12,
 }

@@ -1,5 +1,5 @@
 import addressreader { Definition }
-import ./regions { america, best, britain, germany, term }
+import ./regions { america, best, britain, france, germany, term }
 
 test "a unit is a unit word with a label" {
   unit = each(
@@ -65,4 +65,26 @@ test "a dash or an unlisted word parts a unit word from its label" {
 
   with_no = Definition { ..britain(), unit_words: [term("Flat"), term("No")] }
   expect best(with_no, "Flat No 2 Mill Rd") == "unit=Flat No 2 | street=Mill Rd"
+}
+
+fn french_floors() -> Definition {
+  Definition { ..france(), unit_words: [term("étage")], ordinal_endings: ["e"] }
+}
+
+fn german_floors() -> Definition {
+  Definition { ..germany(), unit_words: [term("OG"), term("Whg")], ordinal_endings: ["."] }
+}
+
+test "a number with one of the region's ordinal endings may label a floor" {
+  expect best(french_floors(), "3e étage 12 rue Hugo")
+    == "unit=3e étage | number=12 | street=rue Hugo"
+  expect best(german_floors(), "Postweg 5, 2. OG, 10115 Berlin")
+    == "street=Postweg | number=5 | unit=2. OG | postcode=10115 | town=Berlin"
+  expect best(german_floors(), "Postweg 5, 2 OG, 10115 Berlin")
+    == "street=Postweg | number=5 | postcode=10115 | town=Berlin | left=2 OG"
+}
+
+test "a number with an ordinal ending can still be the house number" {
+  expect best(french_floors(), "3e rue Hugo") == "number=3e | street=rue Hugo"
+  expect best(german_floors(), "Postweg 5. Whg 3") == "street=Postweg | number=5. | unit=Whg 3"
 }
