@@ -88,3 +88,22 @@ test "a number with an ordinal ending can still be the house number" {
   expect best(french_floors(), "3e rue Hugo") == "number=3e | street=rue Hugo"
   expect best(german_floors(), "Postweg 5. Whg 3") == "street=Postweg | number=5. | unit=Whg 3"
 }
+
+test "a number labels the unit word after it as 2nd does, just where the region lists its ending" {
+  endings: List<Text> = ["e", ".", "º", "°", "-й"]
+  listed = endings.filter(_ => each(false, true))
+  ending = each(endings + ["", "b"])
+  floor = "{each("2", "14", "(３")}{ending} Floor"
+
+  first = Definition { ..britain(), ordinal_endings: listed }
+  last = Definition { ..america(), ordinal_endings: listed }
+  (region, text) = each((first, "{floor} 12 High St"), (last, "12 High St {floor} York"))
+  expected = if listed.has(ending) {
+    best(region, text.replace(floor, "2nd Floor")).replace("2nd Floor", floor)
+  } else {
+    best(Definition { ..region, ordinal_endings: [] }, text)
+  }
+
+  expect best(region, text) == expected
+  expect expected.contains("unit={floor}") == listed.has(ending)
+}
