@@ -4,8 +4,6 @@
 - **Should a street be preferred for being beside the house number?** It earns only 6 for that, so
   "Herr Döring, Am Markt 5" is clearly read as the street Herr Döring if Ring is a street ending, and
   "12 Broadway, Smallville CT" as Smallville Court. More points there would change callers' margins.
-- **Should a region say how it writes ordinals?** We take "3e" and "2." for numbers, like 3A. So
-  "3e étage 12 rue Hugo" has the unit "étage 12" and no house number, and "2. Etage" is left over.
 - **Should a street word keep its brackets when it's written out?** It doesn't, so "(Mill Rd)" becomes
   "(Mill Road". Nor does an ending keep its case, so "HAUPTSTR." becomes "HAUPTstraße".
 
@@ -36,6 +34,8 @@
   unless the caller lists No as a unit word.
 - A number that follows a unit word is never the house number, except as in "2nd Floor 14". Nor is a
   letter there the direction of a numbered street, so "Flat W 12 Hill Street" has the number 12.
+- An ordinal ending is all that follows a number's last digit. It's compared as a word is, unless it's
+  only marks, such as ".". A full stop after a digit doesn't end a word, so "2.OG" is left over.
 - "4/12" is a unit and a number only where the region writes those fields next to each other. A
   reading may have that unit with another number, as "2/1 12 Mill Rd" has 2 and 12, with 1 left over.
 - In a postcode shape, a slash before a digit is a break, like a space. So "##/###" also fits "12 345".

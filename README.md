@@ -55,9 +55,10 @@ Build a `Region` once, and use it for every address. Only `order` is required. C
 | `name_prefixes` | **Saint** Johns, rue **de** Paris |
 | `directions` | **North** Main St, Main St **NW** |
 | `number_suffixes` | 12 **bis** |
+| `ordinal_endings` | 3**e** étage, 2**.** OG. Such a number may label the unit word after it, as 2nd does, and can still be a house number. |
 | `max_street_words` | The most words in a street, 12 by default. |
 
-`Region(…)` fails with a `DefinitionError` if the order is empty or repeats a field, a shape or a town is blank, a term isn't one word, or a spelling stands for two words of the same kind.
+`Region(…)` fails with a `DefinitionError` if the order is empty or repeats a field, a shape or a town is blank, a term or an ordinal ending isn't one word, or a spelling stands for two words of the same kind.
 
 ## Readings
 A `Reading` has a `score`, its `parts` and its `leftovers`, and `reading.get(:town)` finds a part. A `Part` has its `field`, its `text` as typed, its `span` in UTF-8 bytes, and `in_full`, which shows what each abbreviation was taken to mean. `outcome.readings()` lists the readings of any outcome.
@@ -93,7 +94,7 @@ These hold for every region, text and options. None of them relies on a check at
 - **A field is whole words,** its text is exactly what was typed at its span, and it never crosses a comma, a semicolon or a line break.
 - **A reading's fields are in the region's order,** and none comes twice.
 - **No field is offered without its evidence.** A house number starts with a digit. A unit has a unit word, or is slashed to a number. A street has a street word, or else has no digits or unit words. Such a street, and one like the "42 St" of "350 42 St", is offered only beside its reading's own house number, and the second kind only with no comma between. A town has passed the lookup in the caller's towns, and a postcode the test of the caller's shapes.
-- **Plain cases are always candidates,** which are the runs of words that the readings choose among. That covers a house number of one word that doesn't follow a unit word, a unit like "Flat 2", a street of up to `max_street_words` with no number in it, like "High Street", "rue Hugo", "Postweg" or the Broadway of "12 Broadway", a postcode, and a town that doesn't follow a prefix and isn't named like a street word.
+- **Plain cases are always candidates,** which are the runs of words that the readings choose among. That covers a house number of one word that doesn't follow a unit word, a unit like "Flat 2" or "2nd Floor", a street of up to `max_street_words` with no number in it, like "High Street", "rue Hugo", "Postweg" or the Broadway of "12 Broadway", a postcode, and a town that doesn't follow a prefix and isn't named like a street word.
 - **A reading's score is what its fields earn,** plus 3 for each two that touch, and 6 where a street word's street touches the house number. Towns, postcodes, one-word numbers, units like "Flat 2" and streets like "High Street" earn exactly what the table says. No other street or unit earns more than the table allows.
 - **Readings come best first, and none comes twice.** There are at most `max_readings`, all within `margin` of the first. A choice among the candidates is left out only if it's beyond the margin, or the list is full of readings that are at least as good.
 - **The outcome is ambiguous exactly when its first two readings tie.** If it's clear, no other choice among the candidates ties with it.
@@ -105,7 +106,7 @@ parsing/evidence.stet has the exact terms for the fields, and the end of parsing
 ## What's only tested
 The proofs take some small judgments from the code, so a slip in one would change the claim too. These have examples in British, American, French and German styles, and most have generated inputs:
 - What's ignored when words are compared, what counts as a dash, and how a town's name is matched.
-- Which roles a region gives a word, and whether a word has digits, is a number, is beside a number, is inside a known town or has a street ending.
+- Which roles a region gives a word, and whether a word has digits, is a number, has an ordinal ending, is beside a number, is inside a known town or has a street ending.
 - That a region's limits on the words in a town or a postcode hide none, and that everything of a postcode's shape fits it.
 
 So are these:

@@ -8,16 +8,23 @@ pub type Address {
   pub readonly words: [Word],
   // The positions of the words that continue a known town, as York does in "New York".
   inside_towns: Set<Size>,
+  // The positions of the words that end as the region's ordinals do. A key has no full stop to
+  // tell.
+  ordinal_endings: Set<Size>,
 }
   // Rules look back as far as a comma, and the start of the text counts as one.
   claim @words.is_empty() or @words[0].gap_before == :comma
 
-pub fn Address.new(region: Region, typed: [Word]) -> Address {
-  proved require typed.is_empty() or typed[0].gap_before == :comma
+pub fn Address.new(region: Region, text: Str, typed: [Word]) -> Address {
+  proved require words.are_words_of(typed, text)
   claim identical(result.region, region) and identical(result.words, typed)
 
-  var inside_towns = Set<Size>()
+  var inside_towns = Set<Size>(), ordinal_endings = Set<Size>()
   for start, first in typed {
+    if region.has_ordinal_ending(text[first.span.start..first.span.end]) {
+      ordinal_endings.add(start)
+    }
+
     for end in start + 2..=min(start + region.longest_town_from(first), typed.size) {
       if typed[end - 1].gap_before == :comma { break }
       if typed[end - 1].key.is_empty() or not region.is_town(typed[start..end]) { continue }
@@ -25,7 +32,7 @@ pub fn Address.new(region: Region, typed: [Word]) -> Address {
     }
   }
 
-  Address { region, words: typed, inside_towns }
+  Address { region, words: typed, inside_towns, ordinal_endings }
 }
 
 internal fn Address.is_inside_town(self, at: Size) -> Bool { @inside_towns.has(at) }
@@ -50,9 +57,16 @@ internal fn Address.is_number(self, at: Int) -> Bool {
   })
 }
 
-// Whether a word looks like 2nd: it starts with a digit, but isn't a number.
+internal fn Address.has_ordinal_ending(self, at: Int) -> Bool {
+  Size.of(at) is some(position) and @ordinal_endings.has(position)
+}
+
+// Whether a word looks like 2nd, which starts with a digit but isn't a number, or like 3e in a
+// region that lists that ending. The second kind is a number too.
 internal fn Address.is_ordinal(self, at: Int) -> Bool {
-  @words.get(at) is some(word) and words.starts_with_digit(word.key) and not @is_number(at)
+  @words.get(at) is some(word)
+    and words.starts_with_digit(word.key)
+    and (not @is_number(at) or @has_ordinal_ending(at))
 }
 
 // The 4 in "Flat 4" and the W in "Flat W" belong to the unit, but the 14 in "2nd Floor 14" doesn't.

@@ -54,11 +54,13 @@ pub spec fn is_house_number(address: Address, start: Size, end: Size) -> Bool {
 
 // A unit word is just before it, and has no label of its own as it does in "2nd Floor".
 spec fn is_after_unit_word(address: Address, at: Int) -> Bool {
-  has_own_label = address.follows(at - 1, :space)
-    and starts_with_digit(address, at - 2)
-    and not address.is_number(at - 2)
-
+  has_own_label = address.follows(at - 1, :space) and is_ordinal(address, at - 2)
   address.follows(at, :space) and address.has_role(at - 1, :unit_word) and not has_own_label
+}
+
+// It's like 2nd, or is a number with one of the region's ordinal endings.
+spec fn is_ordinal(address: Address, at: Int) -> Bool {
+  starts_with_digit(address, at) and (not address.is_number(at) or address.has_ordinal_ending(at))
 }
 
 // It's like "Flat 2", "Apt4", "2nd Floor", or the 4 of "4/12".
@@ -66,7 +68,7 @@ pub spec fn is_unit(address: Address, start: Size, end: Size) -> Bool {
   is_slashed = (address.follows(end, :slash) and address.is_number(end))
     or (address.follows(start, :slash) and address.is_number(start - 1))
 
-  (end == start + 2 and starts_with_digit(address, start) and address.has_role(end - 1, :unit_word))
+  (end == start + 2 and is_ordinal(address, start) and address.has_role(end - 1, :unit_word))
     or (end == start + 1 and is_label(address, start) and is_slashed)
     or ends_unit(address, start, end - 1)
     or (address.follows(end - 1, :slash) and ends_unit(address, start, end - 2))
@@ -187,10 +189,7 @@ pub spec fn is_plainly(address: Address, field: Field, start: Size, end: Size) -
   region = address.region
   is_after_comma = address.follows(start, :comma)
   start < end <= address.words.size and match field {
-    :unit => end == start + 2
-      and address.has_role(start, :unit_word)
-      and not address.has_role(start + 1, :unit_word)
-      and is_label(address, start + 1)
+    :unit => is_plainly_unit(address, start, end)
     :number => end == start + 1
       and address.is_number(start)
       and (is_after_comma or not address.has_role(start - 1, :unit_word))
@@ -204,6 +203,16 @@ pub spec fn is_plainly(address: Address, field: Field, start: Size, end: Size) -
     :postcode =>
       end - start <= region.longest_postcode and region.is_postcode(address.words[start..end])
   }
+}
+
+// It's like "Flat 2" or "2nd Floor".
+spec fn is_plainly_unit(address: Address, start: Size, end: Size) -> Bool {
+  end == start + 2
+    and if address.has_role(start + 1, :unit_word) {
+      is_ordinal(address, start)
+    } else {
+      address.has_role(start, :unit_word) and is_label(address, start + 1)
+    }
 }
 
 // It has no numbers and no symbol at either end. It has a street word, or else a number beside it.

@@ -1,5 +1,6 @@
 // A region's vocabularies, as the caller defines them and as the parser looks them up.
 
+import unicode
 import ./shapes
 import ./words { Word }
 
@@ -71,6 +72,7 @@ pub type Region {
   glossary: Map<Text, List<Meaning>> = Map(),
   // Each key of a street ending, and the ending in full.
   endings: Map<Text, Text> = Map(),
+  ordinal_endings: Set<Text> = Set(),
   shapes: List<Text> = [],
   towns: Set<Text> = Set(),
   // For each first part of a town's key, the most words that such a town can be typed as.
@@ -104,6 +106,7 @@ pub fn Region.new(definition: Definition) -> Region fails DefinitionError {
   region.add_terms(:name_prefix, definition.name_prefixes)
   region.add_terms(:direction, definition.directions)
   region.add_terms(:number_suffix, definition.number_suffixes)
+  region.add_ordinal_endings(definition.ordinal_endings)
   for done, shape in definition.postcode_shapes {
     invariant region.has_just_shapes(definition.postcode_shapes[..done])
 
@@ -144,6 +147,20 @@ fn Region.add_endings(edit self, terms: [Term]) fails DefinitionError {
   for term in terms {
     for spelling in [term.full] + term.short { @endings[words.key_of(spelling)] = term.full }
   }
+}
+
+fn Region.add_ordinal_endings(edit self, endings: [Text]) fails DefinitionError {
+  for ending in endings {
+    [word] = words.split(ending) else fail :not_one_word(ending)
+    typed = ending[word.span.start..word.span.end]
+    @ordinal_endings.add(ordinal_key(typed))
+  }
+}
+
+// An ending is compared as a word is, unless that would leave nothing of it, as it would of ".".
+fn ordinal_key(ending: Str) -> Text {
+  key = words.key_of(ending)
+  if key.is_empty() { unicode.nfkd(ending) } else { key }
 }
 
 fn Region.add_shape(edit self, shape: Str) fails DefinitionError {
@@ -204,6 +221,13 @@ internal fn Region.joined_ending(self, key: Str) -> (Text, Text)? {
       none
     })
     .max_by(((ending, _)) => ending.size)
+}
+
+// Whether what was typed after a word's last digit is one of the region's ordinal endings.
+internal fn Region.has_ordinal_ending(self, typed: Str) -> Bool {
+  if @ordinal_endings.is_empty() { return false }
+  (number, ending) = unicode.split_suffix_where(typed, char => not unicode.is_digit(char))
+  not number.is_empty() and @ordinal_endings.has(ordinal_key(ending))
 }
 
 internal fn Region.is_postcode(self, run: [Word]) -> Bool {

@@ -47,6 +47,11 @@ test "a term that could never match a word is refused" {
   expect Region(Definition { ..towns_only, directions }) fails :not_one_word(_)
 }
 
+test "an ordinal ending that could never end a word is refused" {
+  ordinal_endings: List<Text> = [each("", " ", ",", "e r")]
+  expect Region(Definition { ..towns_only, ordinal_endings }) fails :not_one_word(_)
+}
+
 test "a spelling can be listed twice, but can't stand for two words in a name" {
   expect Region(Definition { ..towns_only, name_prefixes: [saint, saint] }) succeeds
 
