@@ -107,3 +107,14 @@ test "a number labels the unit word after it as 2nd does, just where the region 
   expect best(region, text) == expected
   expect expected.contains("unit={floor}") == listed.has(ending)
 }
+
+test "a # needs no space beside it" {
+  unit = each("Apt#4", "Apt#200", "#B", "Apt #B")
+  expect best(america(), "12 Main St {unit} Miami")
+    == "number=12 | street=Main St | unit={unit} | town=Miami"
+}
+
+test "a hashtag is no unit" {
+  expect best(america(), "12 Main St #blessed Miami")
+    == "number=12 | street=Main St | town=Miami | left=#blessed"
+}
