@@ -1,4 +1,4 @@
-import addressreader { Definition }
+import addressreader { Definition, Region, parse }
 import ./regions { america, best, britain, france, germany, term }
 
 test "a unit is a unit word with a label" {
@@ -117,4 +117,20 @@ test "a # needs no space beside it" {
 test "a hashtag is no unit" {
   expect best(america(), "12 Main St #blessed Miami")
     == "number=12 | street=Main St | town=Miami | left=#blessed"
+}
+
+test "the spaces beside a # have no say in the fields" {
+  region = each(america(), britain())
+  before = each("", "Apt", "Apt.", "Flat-", "12 Main St", "12 Broadway", "12 Broadway Apt")
+  after = each("4", "B", "B2", "4/1")
+    + if before.starts_with("12") { " York" } else { " 12 Main St" }
+  typed = before + each("#", " #", "# ", "＃") + after
+  expect best(region, typed).replace("＃", "#").replace(" ", "")
+    == best(region, "{before} # {after}").replace(" ", "")
+}
+
+test "a # is like any other mark where it isn't a unit word" {
+  region = Region(Definition { ..america(), unit_words: [term("Apt")] })
+  word = each("Apt#4", "#B", "St#4")
+  expect parse(region, word) is :unreadable([left]) and left.text == word
 }
