@@ -21,6 +21,8 @@
 ## Other rules that a user would notice
 - Words are divided by white space, commas, semicolons, a slash before a digit, and the full stop of an
   abbreviation ("Hauptstr.5", but not "N.W."). Other punctuation stays in its word.
+- Where # is a unit word, it starts a new word unless it's joined to another unit word. So "Main St#4"
+  has the unit "#4". "Apt#4" is one word, and like "Apt4" it isn't written out.
 - Any dash counts as a hyphen. Apostrophes are ignored when words are compared, and ´ and ` count as
   apostrophes.
 - A dotless ı is compared as an i. Letters such as ł, ø and œ aren't accented ones, so "Lodz" doesn't

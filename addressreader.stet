@@ -55,7 +55,7 @@ pub fn Outcome.readings(self) -> List<Reading> {
 
 // Reads one address. It never fails: what can't be placed is left over.
 pub fn parse(region: Region, text: Str, options: Options = Options {}) -> Outcome {
-  spec all_words = words.split(text)
+  spec all_words = regions.words_of(region, text)
   spec whole = Address(region, text, all_words)
   spec all_slots = candidates.by_slot(whole)
   spec ranked = offered(result)
@@ -132,7 +132,7 @@ pub fn parse(region: Region, text: Str, options: Options = Options {}) -> Outcom
     }
   }
 
-  typed = words.split(text)
+  typed = regions.words_of(region, text)
   address = Address(region, text, typed)
   slots = candidates.by_slot(address)
   divisions = search.best_divisions(slots, typed.size, options.max_readings)

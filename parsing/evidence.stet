@@ -63,7 +63,7 @@ spec fn is_ordinal(address: Address, at: Int) -> Bool {
   starts_with_digit(address, at) and (not address.is_number(at) or address.has_ordinal_ending(at))
 }
 
-// It's like "Flat 2", "Apt4", "2nd Floor", or the 4 of "4/12".
+// It's like "Flat 2", "Apt4", "#B", "2nd Floor", or the 4 of "4/12".
 pub spec fn is_unit(address: Address, start: Size, end: Size) -> Bool {
   is_slashed = (address.follows(end, :slash) and address.is_number(end))
     or (address.follows(start, :slash) and address.is_number(start - 1))
@@ -82,9 +82,12 @@ spec fn ends_unit(address: Address, start: Size, label: Int) -> Bool {
 }
 
 spec fn has_joined_unit_word(address: Address, at: Size) -> Bool {
-  at < address.words.size
-    and address.words[at].key.bytes.find_where(byte => byte.is_digit()) is some(digit)
-    and address.region.has_role(address.words[at].key[..digit].trim(), :unit_word)
+  key = address.words.get(at)?.key else return false
+  (key.bytes.find_where(byte => byte.is_digit()) is some(digit)
+      and address.region.has_role(key[..digit].trim(), :unit_word))
+    or (key.find_last('#') is some(hash)
+      and address.region.has_role(key[..hash + 1], :unit_word)
+      and words.is_label(key[hash + 1..].trim()))
 }
 
 spec fn is_label(address: Address, at: Int) -> Bool {
@@ -143,7 +146,9 @@ pub spec fn is_plain_street(address: Address, start: Size, end: Size) -> Bool {
     and not address.is_inside_town(end)
     and end <= address.words.size
     and every at in start..end {
-      not words.has_digit(address.words[at].key) and not address.has_role(at, :unit_word)
+      not words.has_digit(address.words[at].key)
+        and not address.has_role(at, :unit_word)
+        and not has_joined_unit_word(address, at)
     }
 }
 

@@ -72,6 +72,8 @@ pub type Region {
   glossary: Map<Text, List<Meaning>> = Map(),
   // Each key of a street ending, and the ending in full.
   endings: Map<Text, Text> = Map(),
+  // The keys of the unit words if # is one of them, since "Apt#4" is then one word.
+  joins_hash: List<Text> = [],
   ordinal_endings: Set<Text> = Set(),
   shapes: List<Text> = [],
   towns: Set<Text> = Set(),
@@ -102,7 +104,7 @@ pub fn Region.new(definition: Definition) -> Region fails DefinitionError {
   region.add_terms(:street_after, definition.street_words_after)
   region.add_terms(:street_before, definition.street_words_before)
   region.add_endings(definition.street_endings)
-  region.add_terms(:unit_word, definition.unit_words)
+  region.add_unit_words(definition.unit_words)
   region.add_terms(:name_prefix, definition.name_prefixes)
   region.add_terms(:direction, definition.directions)
   region.add_terms(:number_suffix, definition.number_suffixes)
@@ -149,6 +151,21 @@ fn Region.add_endings(edit self, terms: [Term]) fails DefinitionError {
   }
 }
 
+// Where # is a unit word, so is any other with a # joined to it, such as "Apt#" and "Apt-#".
+fn Region.add_unit_words(edit self, terms: [Term]) fails DefinitionError {
+  @add_terms(:unit_word, terms)
+  if not @has_role("#", :unit_word) { return }
+  for term in terms {
+    for spelling in [term.full] + term.short {
+      key = words.key_of(spelling)
+      @joins_hash.push(key)
+      for joined in ["{key}#", "{key} #"] {
+        @glossary.get_or_insert(joined, []).push(Meaning { role: :unit_word, full: "{term.full}#" })
+      }
+    }
+  }
+}
+
 fn Region.add_ordinal_endings(edit self, endings: [Text]) fails DefinitionError {
   for ending in endings {
     [word] = words.split(ending) else fail :not_one_word(ending)
@@ -189,6 +206,9 @@ fn Region.add_town(edit self, name: Str) fails DefinitionError {
 // Each part of a key may be typed as a word, and so may a dash between two parts.
 fn most_words(key: Str) -> Size { 2 * key.count(" ") + 1 }
 
+// Splits an address into words. It isn't a method, since the package's callers would see that.
+pub fn words_of(region: Region, text: Str) -> List<Word> { words.split(text, region.joins_hash) }
+
 // Returns the word that a key stands for in a role, written in full.
 internal fn Region.meaning(self, key: Str, role: Role) -> Str? {
   meanings = try @glossary.get(key)
@@ -206,6 +226,19 @@ internal fn Region.has_role(self, key: Str, role: Role) -> Bool { @meaning(key, 
 // Street endings count too, since they have the role of words that follow the name.
 internal fn Region.is_street_word(self, key: Str) -> Bool {
   @has_role(key, :street_after) or @has_role(key, :street_before)
+}
+
+// Whether a word is a unit word with its label, like "Apt4", "Apt-4", "#4" or "Apt#B". Only a # can
+// be joined to a letter.
+internal fn Region.is_joined_unit(self, key: Str) -> Bool {
+  if key.find_last('#') is some(at)
+      and @has_role(key[..at + 1], :unit_word)
+      and words.is_label(key[at + 1..].trim()) {
+    return true
+  }
+
+  key.bytes.find_where(byte => byte.is_digit()) is some(at)
+    and @has_role(key[..at].trim(), :unit_word)
 }
 
 internal fn Region.meaning_in_name(self, key: Str) -> Str? {

@@ -160,8 +160,10 @@ fn is_plain_street(address: Address, start: Size, end: Size) -> Bool {
 
   address.has_number_beside(start, end)
     and not address.has_role(start, :number_suffix)
-    and address.words[start..end].all(
-      word => not words.has_digit(word.key) and not address.region.has_role(word.key, :unit_word)
+    and not address.words[start..end].any(
+      word => words.has_digit(word.key)
+        or address.region.has_role(word.key, :unit_word)
+        or address.region.is_joined_unit(word.key)
     )
     and not address.is_inside_town(start)
     and not address.is_inside_town(end)

@@ -40,13 +40,7 @@ fn has_unit_word(address: Address, start: Size, end: Size) -> Bool {
   if not ends_with_label { return false }
 
   key = address.words[label].key
-  is_joined_to_unit_word(address, key) or (label > start and words.is_label(key))
-}
-
-// Whether a word is like "Apt4", "Apt-4" or "#4".
-fn is_joined_to_unit_word(address: Address, key: Str) -> Bool {
-  key.bytes.find_where(byte => byte.is_digit()) is some(at)
-    and address.region.has_role(key[..at].trim(), :unit_word)
+  address.region.is_joined_unit(key) or (label > start and words.is_label(key))
 }
 
 // In "4/12", the field order says which side is the unit. Where a region writes the two fields

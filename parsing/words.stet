@@ -11,7 +11,8 @@ pub type Gap = space | slash | comma
 
 pub data Word { span: Span, key: Text, gap_before: Gap }
 
-pub fn split(text: Str) -> List<Word> {
+// If any keys are given as `joins_hash`, a # starts a new word unless it follows one of them.
+pub fn split(text: Str, joins_hash: [Text] = []) -> List<Word> {
   claim are_words_of(result, text)
   claim loses_nothing(result, text, text.size)
 
@@ -35,6 +36,7 @@ pub fn split(text: Str) -> List<Word> {
     is_complete = separator is not none
       or next == text.size
       or (char == '.' and ends_abbreviation(text[start..at], text[next..]))
+      or ends_before_hash(text[start..next], text[next..], joins_hash)
 
     if not is_complete { continue }
     if start < end {
@@ -162,6 +164,13 @@ fn separator_of(char: Char, rest: Str) -> Gap? {
 fn ends_abbreviation(before: Str, after: Str) -> Bool {
   (_, letters) = unicode.split_suffix_where(before, unicode.is_letter)
   letters.char_count() >= 2 and starts_with_letter_or_digit(after)
+}
+
+// Whether a word ends though a # follows it with no space, as "St" does in "Main St#4".
+fn ends_before_hash(before: Str, after: Str, joins_hash: [Text]) -> Bool {
+  if joins_hash.is_empty() or after.chars.first() is not some('#' | '＃' | '﹟') { return false }
+  key = key_of(before)
+  not key.is_empty() and not joins_hash.has(key)
 }
 
 pub fn starts_with_digit(text: Str) -> Bool {

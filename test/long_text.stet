@@ -9,12 +9,13 @@ const definition = Definition {
   towns: ["York", "Street", "St Albans"],
   street_words_after: [Term { full: "Street", short: ["St"] }],
   street_endings: [Term { full: "Weg" }],
-  unit_words: [Term { full: "Flat" }],
+  unit_words: [Term { full: "Flat" }, Term { full: "#" }],
+  ordinal_endings: ["."],
   name_prefixes: [Term { full: "Saint", short: ["St"] }],
 }
 
 // Each is repeated to make many candidates, a long way back to look, or one long word.
-const fillers: List<Text> = ["1 St Street ", "- ", "1/", "St-", "a.", "(", "é"]
+const fillers: List<Text> = ["1 St Street ", "- ", "1/", "St-", "a.", "(", "é", "(#"]
 
 const time_limit = 60s
 

@@ -1,5 +1,5 @@
-import addressreader { Definition, Region, parse }
-import ./regions { america, best, britain, france, germany, term }
+import addressreader { Definition, Options, Region, parse }
+import ./regions { america, best, britain, france, germany, summary, term }
 
 test "a unit is a unit word with a label" {
   unit = each(
@@ -125,8 +125,16 @@ test "the spaces beside a # have no say in the fields" {
   after = each("4", "B", "B2", "4/1")
     + if before.starts_with("12") { " York" } else { " 12 Main St" }
   typed = before + each("#", " #", "# ", "＃") + after
-  expect best(region, typed).replace("＃", "#").replace(" ", "")
-    == best(region, "{before} # {after}").replace(" ", "")
+  found = best(region, typed).replace("＃", "#").replace(" ", "")
+  spaced = "{before} # {after}"
+  if before.starts_with("12") == (region == america()) {
+    expect found == best(region, spaced).replace(" ", "")
+  } else {
+    // A unit that's out of order competes with the street, and earns 2 for each of its extra words.
+    close = parse(Region(region), spaced, Options { margin: 2 * 2 }).readings()
+    expect found.split_text("OR")
+      .all(tied => close.any(reading => summary(reading).replace(" ", "") == tied))
+  }
 }
 
 test "a # is like any other mark where it isn't a unit word" {
