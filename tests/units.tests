@@ -142,3 +142,8 @@ test "a # is like any other mark where it isn't a unit word" {
   word = each("Apt#4", "#B", "St#4")
   expect parse(region, word) is :unreadable([left]) and left.text == word
 }
+
+test "a floor and the flat on it are one unit" {
+  expect best(britain(), "2nd Floor Flat 3, 12 High St York")
+    == "unit=2nd Floor Flat 3 | number=12 | street=High St | town=York"
+}
