@@ -147,3 +147,14 @@ test "a floor and the flat on it are one unit" {
   expect best(britain(), "2nd Floor Flat 3, 12 High St York")
     == "unit=2nd Floor Flat 3 | number=12 | street=High St | town=York"
 }
+
+test "any unit that has a unit word stays whole after a floor" {
+  region = Definition { ..britain(), ordinal_endings: ["."] }
+  floor = each("2nd Floor", "14. Fl")
+  flat = each(" Flat 3", " flat b", " Apt4", " #B", "#3", " Apt #4", " Apt # 2/1", " Flat 2/1")
+  unit = floor + flat
+  expect best(region, "{unit}{each(" ", ", ")}12 High St")
+    == "unit={unit} | number=12 | street=High St"
+  expect best(Definition { ..region, order: america().order }, "12 High St {unit} York")
+    == "number=12 | street=High St | unit={unit} | town=York"
+}
