@@ -38,6 +38,7 @@
   letter there the direction of a numbered street, so "Flat W 12 Hill Street" has the number 12.
 - An ordinal ending is all that follows a number's last digit. It's compared as a word is, unless it's
   only marks, such as ".". A full stop after a digit doesn't end a word, so "2.OG" is left over.
+- A floor joins only the unit after it. "Flat 3 2nd Floor" is two units, so one is left over.
 - "4/12" is a unit and a number only where the region writes those fields next to each other. A
   reading may have that unit with another number, as "2/1 12 Mill Rd" has 2 and 12, with 1 left over.
 - In a postcode shape, a slash before a digit is a break, like a space. So "##/###" also fits "12 345".

@@ -51,7 +51,7 @@ Build a `Region` once, and use it for every address. Only `order` is required. C
 | `street_words_after` | High **Street** |
 | `street_words_before` | **rue** Victor Hugo |
 | `street_endings` | Haupt**straße**, or Berliner **Straße** |
-| `unit_words` | **Flat** 2, **#**4, 2nd **Floor**. A # needs no space on either side, as in "Apt#4" and "#B", but "#blessed" is no unit. |
+| `unit_words` | **Flat** 2, **#**4, 2nd **Floor**, or 2nd **Floor** **Flat** 3 as one unit. A # needs no space on either side, as in "Apt#4" and "#B", but "#blessed" is no unit. |
 | `name_prefixes` | **Saint** Johns, rue **de** Paris |
 | `directions` | **North** Main St, Main St **NW** |
 | `number_suffixes` | 12 **bis** |
@@ -111,7 +111,7 @@ The proofs take some small judgments from the code, so a slip in one would chang
 
 So are these:
 - Where a full stop, a slash or a # ends a word.
-- That the rarer forms are found, such as "12 bis", "12 ½", "Apt4", "Apt#B", "4/12", "Main St NW" and "W 42 St", and their exact points. The same goes for the points that a doubtful word costs a street.
+- That the rarer forms are found, such as "12 bis", "12 ½", "Apt4", "Apt#B", "2nd Floor Flat 3", "4/12", "Main St NW" and "W 42 St", and their exact points. The same goes for the points that a doubtful word costs a street.
 - Where a town that's named like a street word is still found, other than after a comma, and that "12 Street" or "350 42 Street" doesn't get one.
 - That abbreviations do get written out and initials don't, which meaning St is given, and which brackets stay around it.
 - Which definitions are refused.

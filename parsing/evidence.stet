@@ -63,20 +63,25 @@ spec fn is_ordinal(address: Address, at: Int) -> Bool {
   starts_with_digit(address, at) and (not address.is_number(at) or address.has_ordinal_ending(at))
 }
 
-// It's like "Flat 2", "Apt4", "#B", "2nd Floor", or the 4 of "4/12".
+// It's like "Flat 2", "Apt4", "#B", "2nd Floor", "2nd Floor Flat 3", or the 4 of "4/12".
 pub spec fn is_unit(address: Address, start: Size, end: Size) -> Bool {
   is_slashed = (address.follows(end, :slash) and address.is_number(end))
     or (address.follows(start, :slash) and address.is_number(start - 1))
 
   (end == start + 2 and is_ordinal(address, start) and address.has_role(end - 1, :unit_word))
     or (end == start + 1 and is_label(address, start) and is_slashed)
-    or ends_unit(address, start, end - 1)
+    or is_labeled_unit(address, start, end)
+    or (is_ordinal(address, start) and is_labeled_unit(address, start + 1, end))
+}
+
+pub spec fn is_labeled_unit(address: Address, start: Int, end: Size) -> Bool {
+  ends_unit(address, start, end - 1)
     or (address.follows(end - 1, :slash) and ends_unit(address, start, end - 2))
 }
 
 // Whether the word at `label` has a unit word before it or joined to it, and only those come first.
-spec fn ends_unit(address: Address, start: Size, label: Int) -> Bool {
-  start <= label < address.words.size
+spec fn ends_unit(address: Address, start: Int, label: Int) -> Bool {
+  0 <= start <= label < address.words.size
     and (every at in start..label { address.has_role(at, :unit_word) })
     and ((start < label and is_label(address, label)) or has_joined_unit_word(address, label))
 }

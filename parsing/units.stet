@@ -4,8 +4,9 @@ import ./address { Address }
 import ./evidence
 import ./words
 
-// The longest form is "Apt # 2/1".
-pub const most_words = 4
+// The longest form is "Apt # 2/1", and a floor may come before it.
+const most_labeled_words = 4
+pub const most_words = 2 + most_labeled_words
 
 const unit_word_points = 20
 const slash_points = 6
@@ -21,13 +22,30 @@ pub fn points(address: Address, start: Size, end: Size) -> Int? {
   if end == start + 1 and is_slashed_to_number(address, start) { slash_points } else { none }
 }
 
-// Whether a run is like "Flat 2", "Apt # B", "Apt4", "Flat 2/1" or "2nd Floor".
+// Whether a run is like "Flat 2", "2nd Floor" or "2nd Floor Flat 2".
 fn has_unit_word(address: Address, start: Size, end: Size) -> Bool {
   require start < end <= address.words.size
 
-  if end == start + 2 and address.is_ordinal(start) and address.has_role(start + 1, :unit_word) {
+  if is_labeled(address, start, end) { return true }
+  if end == start + 1 or not address.is_ordinal(start) { return false }
+
+  // In "2nd Floor#3", the floor's word runs into the rest.
+  if address.words[start + 1].key.find('#') is some(at)
+      and at > 0
+      and is_labeled(address, start + 1, end) {
     return true
   }
+
+  address.has_role(start + 1, :unit_word)
+    and (end == start + 2 or is_labeled(address, start + 2, end))
+}
+
+// Whether a run is like "Flat 2", "Apt # B", "Apt4" or "Flat 2/1".
+fn is_labeled(address: Address, start: Size, end: Size) -> Bool {
+  require start < end <= address.words.size
+  claim if result { evidence.is_labeled_unit(address, start, end) }
+
+  if end - start > most_labeled_words { return false }
 
   var label = start
   while label < end and address.has_role(label, :unit_word) {
