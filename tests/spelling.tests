@@ -176,3 +176,9 @@ test "every dash that the lookups take for a hyphen is written out like one" {
     }
   }
 }
+
+test "a street word and a unit word keep their brackets" {
+  expect in_full(britain(), "12 (Mill Rd)") == "12 | (Mill Road)"
+  expect in_full(america(), "12 Main St (Apt. 4) Miami")
+    == "12 | Main Street | (Apartment 4) | Miami"
+}
