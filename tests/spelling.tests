@@ -182,3 +182,37 @@ test "a street word and a unit word keep their brackets" {
   expect in_full(america(), "12 Main St (Apt. 4) Miami")
     == "12 | Main Street | (Apartment 4) | Miami"
 }
+
+// Each is the marks before a word, and those after it.
+const enclosures: List<(Text, Text)> = [
+  ("(", ")"),
+  ("[", ""),
+  ("", "]"),
+  ("\"", "\""),
+  ("(“", "”)"),
+  ("（", "）"),
+  ("(", ")."),
+]
+
+test "every word that's written out keeps the brackets and double quotes around it" {
+  (region, text) = each(
+    (america(), "1 N St Jean Rd. NW Apt. # 4 St Louis"),
+    (america(), "1 Mill ROAD Apt# B"),
+    (france(), "3 av. St-Jean"),
+    (germany(), "Alte Hauptstr. 5 Whg 2"),
+    (germany(), "Karl-Marx-Str 5"),
+    (germany(), "Kölner Str. 5"),
+  )
+
+  var typed = text.words().map(word => copy word)
+  var written = in_full(region, text).replace("| ", "").words().map(word => copy word)
+  at = each(0..typed.size)
+  (opening, closing) = each(enclosures)
+  typed[at] = opening + typed[at] + closing
+  written[at] = opening + written[at] + closing
+  expect in_full(region, typed.join(" ")).replace("| ", "") == written.join(" ")
+}
+
+test "a street word's other marks are dropped when it's written out" {
+  expect in_full(britain(), "12 Mill {each("Rd.", "Rd...", "Rd-", "'Rd'")}") == "12 | Mill Road"
+}
