@@ -4,8 +4,6 @@
 - **Should a street be preferred for being beside the house number?** It earns only 6 for that, so
   "Herr Döring, Am Markt 5" is clearly read as the street Herr Döring if Ring is a street ending, and
   "12 Broadway, Smallville CT" as Smallville Court. More points there would change callers' margins.
-- **Should a street word keep its brackets when it's written out?** It doesn't, so "(Mill Rd)" becomes
-  "(Mill Road". Nor does an ending keep its case, so "HAUPTSTR." becomes "HAUPTstraße".
 
 ## Rules that must always hold
 1. Every word that I typed is in exactly one field or in the leftovers.
@@ -17,6 +15,7 @@
 6. If I typed no town, the last word of my "High Street" isn't given back as one. README.md says
    where a town that's named like a street word is still found.
 7. Writing out a name changes only its abbreviations.
+8. Writing out a word never drops the brackets or double quotes that I typed around it.
 
 ## Other rules that a user would notice
 - Words are divided by white space, commas, semicolons, a slash before a digit, and the full stop of an
@@ -63,7 +62,6 @@
   "350 42 St", unless it has a direction, as in "W 42 St".
 - A word is typed in full if it differs from the region's only in what's ignored when words are
   compared, such as case and accents.
-- An abbreviation in a name loses its full stop and any apostrophes when it's written out, but keeps
-  the brackets and double quotes around it. Written-out words have one space or a slash between them.
-- A street word or a unit word loses any brackets that are typed against it when it's written out.
+- A word loses its full stop and any apostrophes when it's written out, and a street word or a unit
+  word loses a dash that's typed against it. Written-out words have one space or a slash between them.
 - Readings that tie come in the same order on every call, but that order means nothing.

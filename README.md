@@ -63,7 +63,7 @@ Build a `Region` once, and use it for every address. Only `order` is required. C
 ## Readings
 A `Reading` has a `score`, its `parts` and its `leftovers`, and `reading.get(:town)` finds a part. A `Part` has its `field`, its `text` as typed, its `span` in UTF-8 bytes, and `in_full`, which shows what each abbreviation was taken to mean. `outcome.readings()` lists the readings of any outcome.
 
-In the name of a street or a town, `in_full` changes only the abbreviations, which it spells as the region does. So "St-Denis" becomes "Saint-Denis", and "La Rochelle" stays as it is even if the region's prefix is "la". A direction of one letter is written out only before the name, so the W of "George W Bush Ave" stays, and so does that of "Old W Main St". Street words, unit words and a direction after the street word are always spelled as the region does.
+In the name of a street or a town, `in_full` changes only the abbreviations, which it spells as the region does. So "St-Denis" becomes "Saint-Denis", and "La Rochelle" stays as it is even if the region's prefix is "la". A direction of one letter is written out only before the name, so the W of "George W Bush Ave" stays, and so does that of "Old W Main St". Street words, unit words and a direction after the street word are always spelled as the region does. Every word that's written out keeps the brackets and double quotes around it, so "(Mill Rd)" becomes "(Mill Road)".
 
 `parse` takes `Options { max_readings: 5, margin: 10 }` as a third argument. A rival is offered if it's within `margin` points of the best reading.
 
@@ -99,7 +99,7 @@ These hold for every region, text and options. None of them relies on a check at
 - **Readings come best first, and none comes twice.** There are at most `max_readings`, all within `margin` of the first. A choice among the candidates is left out only if it's beyond the margin, or the list is full of readings that are at least as good.
 - **The outcome is ambiguous exactly when its first two readings tie.** If it's clear, no other choice among the candidates ties with it.
 - **A street word that ends a street of several words isn't offered as the town,** unless the words before it look like a unit, a postcode or a street with its own street word. That covers streets with no number in them.
-- **Writing out a name changes only its abbreviations.** Each piece of a name, between spaces or hyphens, is exactly as it was typed, unless it's short for a prefix or a direction, when it may have that word in full instead. The only other words that change are unit words, street words and a direction after a street word. This proof assumes that the key and case functions that it names return, as they do when `parse` calls them.
+- **Writing out a name changes only its abbreviations.** Each piece of a name, between spaces or hyphens, is exactly as it was typed, unless it's short for a prefix or a direction, when it may have that word in full instead. The only other words that change are unit words, street words and a direction after a street word. A word that's written out has nothing around it but brackets, double quotes and full stops. This proof assumes that the key, bracket and case functions that it names return, as they do when `parse` calls them.
 
 parsing/evidence.stet has the exact terms for the fields, and the end of parsing/spelling.stet has those for `in_full`.
 
@@ -113,6 +113,6 @@ So are these:
 - Where a full stop, a slash or a # ends a word.
 - That the rarer forms are found, such as "12 bis", "12 ½", "Apt4", "Apt#B", "2nd Floor Flat 3", "4/12", "Main St NW" and "W 42 St", and their exact points. The same goes for the points that a doubtful word costs a street.
 - Where a town that's named like a street word is still found, other than after a comma, and that "12 Street" or "350 42 Street" doesn't get one.
-- That abbreviations do get written out and initials don't, which meaning St is given, and which brackets stay around it.
+- That abbreviations do get written out and initials don't, which meaning St is given, and that a word keeps just the brackets that were typed around it.
 - Which definitions are refused.
 - That the time is linear. test/long_text.stet reads a megabyte of several hostile texts.

@@ -67,7 +67,15 @@ fn word_in_full(
 }
 
 fn in_role(region: Region, typed: Str, role: Role) -> Text {
-  region.meaning(words.key_of(typed), role) else typed
+  full = region.meaning(words.key_of(typed), role) else return typed
+  respelled(full, typed)
+}
+
+// Writes "Rd." as "Road", and "(Rd.)" as "(Road)".
+fn respelled(full: Str, typed: Str) -> Text {
+  claim is_respelled(result, full)
+
+  if typed.chars.any(is_bracket) { enclosed(full, typed) } else { full }
 }
 
 // A direction comes before a name, and anything else begins it.
@@ -126,31 +134,40 @@ fn unabbreviated(region: Region, typed: Str) -> Text {
 
   key = words.key_of(typed)
   full = region.meaning_in_name(key) else return typed
-  if key == words.key_of(full) { return typed }
+  if key == words.key_of(full) { typed } else { enclosed(full, typed) }
+}
+
+// Puts a word in full inside the marks that were typed around it, less the word's own full stop.
+fn enclosed(full: Str, typed: Str) -> Text {
+  claim is_respelled(result, full)
 
   (opening, _) = unicode.split_prefix_where(typed, has_no_key)
   (_, closing) = unicode.split_suffix_where(typed, has_no_key)
   before = kept_marks(opening)
-  written = "{before}{full}{kept_marks(closing).trim_prefix(".")}"
-  prove appears_at(written.bytes, full.bytes, before.size)
+  after = copy kept_marks(closing).trim_prefix(".")
+  written = "{before}{full}{after}"
+  prove is_between(written, before, full, after)
   written
 }
 
 fn has_no_key(char: Char) -> Bool { words.key_of("{char}").is_empty() }
 
-// Returns the full stops in some text, and its brackets, double quotes and dashes of any width. An
-// apostrophe isn't kept, since it may be part of an abbreviation, as in "'t".
+// Returns the full stops in some text, and its brackets. An apostrophe isn't kept, since it may be
+// part of an abbreviation, as in "'t".
 fn kept_marks(text: Str) -> Text {
+  claim are_marks(result)
+
   var kept = ""
   for char in text.chars {
-    if char == '.' or unicode.nfkd("{char}").chars.all(is_outside_word) { kept.push_char(char) }
+    if char == '.' or is_bracket(char) { kept.push_char(char) }
   }
 
   kept
 }
 
-fn is_outside_word(char: Char) -> Bool {
-  char is '"' | '“' | '”' | '(' | ')' | '[' | ']' or words.is_dash(char)
+// A double quote counts as one, and so do their forms of any width.
+fn is_bracket(char: Char) -> Bool {
+  unicode.nfkd("{char}").chars.all(each => each is '"' | '“' | '”' | '(' | ')' | '[' | ']')
 }
 
 // Writes "Hauptstr." as "Hauptstraße", and "Karl-Marx-Str." as "Karl-Marx-Straße".
@@ -168,8 +185,8 @@ fn with_ending(region: Region, typed: Str, word_key: Str, has_begun: Bool) -> Te
     if key == ending {
       name = in_name(region, typed[..at], has_begun, ends_name: true)
       is_apart = name.chars.last() is some(last) and words.is_dash(last)
-      written = name + if is_apart { full } else { unicode.lower(full) }
-      return written
+      spelled = respelled(if is_apart { full } else { unicode.lower(full) }, typed[at..])
+      return name + spelled
     }
   }
 
@@ -236,18 +253,45 @@ spec fn may_write(
   region = address.region
   match field {
     :number | :postcode => written == typed
-    :unit => written == (region.meaning(word.key, :unit_word) else typed)
+    :unit => if region.has_role(word.key, :unit_word) {
+      is_meaning(written, word.key, :unit_word, region)
+    } else {
+      written == typed
+    }
     :town => keeps_name(written, typed, region)
     :street => keeps_name(written, typed, region)
-      or (at == start and region.meaning(word.key, :street_before) == written)
-      or (at == end - 1 and region.meaning(word.key, :street_after) == written)
+      or (at == start and is_meaning(written, word.key, :street_before, region))
+      or (at == end - 1 and is_meaning(written, word.key, :street_after, region))
       or (at == end - 2
-        and region.meaning(word.key, :street_after) == written
+        and is_meaning(written, word.key, :street_after, region)
         and address.has_role(at + 1, :direction))
       or (at == end - 1
-        and region.meaning(word.key, :direction) == written
+        and is_meaning(written, word.key, :direction, region)
         and address.has_role(at - 1, :street_after))
       or (at == end - 1 and keeps_name_before_ending(written, typed, word.key, region))
+  }
+}
+
+spec fn is_meaning(written: Str, key: Str, role: Role, region: Region) -> Bool {
+  region.meaning(key, role) is some(full) and is_respelled(written, full)
+}
+
+// It's the word in full, with nothing around it but brackets and full stops.
+spec fn is_respelled(written: Str, full: Str) -> Bool {
+  written == full or any before: Text {
+    any after: Text { is_between(written, before, full, after) }
+  }
+}
+
+spec fn is_between(written: Str, before: Str, full: Str, after: Str) -> Bool {
+  written.bytes == before.bytes + full.bytes + after.bytes
+    and are_marks(before)
+    and are_marks(after)
+}
+
+spec fn are_marks(text: Str) -> Bool {
+  every char in text.chars {
+    char == '.' or (is_bracket(char) returns _ and is_bracket(char))
   }
 }
 
@@ -279,7 +323,7 @@ spec fn expands(written: Str, typed: Str, region: Region) -> Bool {
     and region.meaning_in_name(words.key_of(typed)) is some(full)
     and words.key_of(full) returns _
     and words.key_of(typed) != words.key_of(full)
-    and any at in 0..written.size + 1 { appears_at(written.bytes, full.bytes, at) }
+    and is_respelled(written, full)
 }
 
 // A street ending is spelled as the region does, and the name that it's joined to is kept.
@@ -290,20 +334,16 @@ spec fn keeps_name_before_ending(written: Str, typed: Str, key: Str, region: Reg
       and words.key_of(typed[cut..]) returns _
       and words.key_of(typed[cut..]) == ending
       and any name: Text {
-        is_name_and_ending(written, name, typed[..cut], full, region)
+        any spelled: Text {
+          written.bytes == name.bytes + spelled.bytes
+            and keeps_name(name, typed[..cut], region)
+            and is_ending(spelled, full)
+        }
       }
   }
 }
 
-spec fn is_name_and_ending(
-  written: Str,
-  name: Str,
-  typed_name: Str,
-  ending: Str,
-  region: Region,
-) -> Bool {
-  keeps_name(name, typed_name, region)
-    and (written.bytes == name.bytes + ending.bytes
-      or (unicode.lower(ending) returns _
-        and written.bytes == name.bytes + unicode.lower(ending).bytes))
+spec fn is_ending(written: Str, full: Str) -> Bool {
+  is_respelled(written, full)
+    or (unicode.lower(full) returns _ and is_respelled(written, unicode.lower(full)))
 }
