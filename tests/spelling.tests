@@ -54,6 +54,9 @@ test in_full {
   germany(), "Kölner Str"     => "Kölner Straße"
   germany(), "Karl-Str’."     => "Karl-Straße"
   germany(), "Schloßtr."      => "Schloßtr."
+  germany(), "BERGWEG 5"      => "BERGWEG | 5"
+  germany(), "HAUPTSTR. 5"    => "HAUPTSTRASSE | 5"
+  germany(), "Hauptstr. 5"    => "Hauptstraße | 5"
 }
 
 test "a word processor's hyphen divides a name as a plain one does" {
