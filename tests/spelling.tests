@@ -219,3 +219,20 @@ test "every word that's written out keeps the brackets and double quotes around 
 test "a street word's other marks are dropped when it's written out" {
   expect in_full(britain(), "12 Mill {each("Rd.", "Rd...", "Rd-", "'Rd'")}") == "12 | Mill Road"
 }
+
+test "a joined ending is written out in capitals just where its whole word was typed in them" {
+  name = each("BERG", "KÖLN", "GROßE-", "KARL-MARX-", "(ALT", "B", "ОСТ")
+  (ending, full) = each(
+    ("WEG", "WEG"),
+    ("STR.", "STRASSE"),
+    ("STRASSE", "STRASSE"),
+    ("STRAßE", "STRASSE"),
+    ("STR.)", "STRASSE)"),
+  )
+
+  expect in_full(germany(), "Alte {name}{ending}") == "Alte {name}{full}"
+
+  // One small letter is enough to get the region's spelling.
+  expect in_full(germany(), "Mc{name}{ending}")
+    == in_full(germany(), "Mc{name}{unicode.lower(ending)}")
+}
