@@ -64,4 +64,5 @@
   compared, such as case and accents.
 - A word loses its full stop and any apostrophes when it's written out, and a street word or a unit
   word loses a dash that's typed against it. Written-out words have one space or a slash between them.
+- A ß doesn't stop a word from being in capitals, so "HAUPTSTRAßE" is written out as "HAUPTSTRASSE".
 - Readings that tie come in the same order on every call, but that order means nothing.

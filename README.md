@@ -63,7 +63,7 @@ Build a `Region` once, and use it for every address. Only `order` is required. C
 ## Readings
 A `Reading` has a `score`, its `parts` and its `leftovers`, and `reading.get(:town)` finds a part. A `Part` has its `field`, its `text` as typed, its `span` in UTF-8 bytes, and `in_full`, which shows what each abbreviation was taken to mean. `outcome.readings()` lists the readings of any outcome.
 
-In the name of a street or a town, `in_full` changes only the abbreviations, which it spells as the region does. So "St-Denis" becomes "Saint-Denis", and "La Rochelle" stays as it is even if the region's prefix is "la". A direction of one letter is written out only before the name, so the W of "George W Bush Ave" stays, and so does that of "Old W Main St". Street words, unit words and a direction after the street word are always spelled as the region does. Every word that's written out keeps the brackets and double quotes around it, so "(Mill Rd)" becomes "(Mill Road)".
+In the name of a street or a town, `in_full` changes only the abbreviations, which it spells as the region does. So "St-Denis" becomes "Saint-Denis", and "La Rochelle" stays as it is even if the region's prefix is "la". A direction of one letter is written out only before the name, so the W of "George W Bush Ave" stays, and so does that of "Old W Main St". Street words, unit words and a direction after the street word are spelled as the region does, except that a joined ending is in capitals if its whole word was, so "HAUPTSTR." becomes "HAUPTSTRASSE". Every word that's written out keeps the brackets and double quotes around it, so "(Mill Rd)" becomes "(Mill Road)".
 
 `parse` takes `Options { max_readings: 5, margin: 10 }` as a third argument. A rival is offered if it's within `margin` points of the best reading.
 
@@ -106,7 +106,7 @@ parsing/evidence.stet has the exact terms for the fields, and the end of parsing
 ## What's only tested
 The proofs take some small judgments from the code, so a slip in one would change the claim too. These have examples in British, American, French and German styles, and most have generated inputs:
 - What's ignored when words are compared, what counts as a dash, and how a town's name is matched.
-- Which roles a region gives a word, and whether a word has digits, is a number, has an ordinal ending, is beside a number, is inside a known town or has a street ending.
+- Which roles a region gives a word, and whether a word has digits, is a number, has an ordinal ending, is beside a number, is inside a known town, has a street ending or is in capitals.
 - That a region's limits on the words in a town or a postcode hide none, and that everything of a postcode's shape fits it.
 
 So are these:

@@ -170,7 +170,8 @@ fn is_bracket(char: Char) -> Bool {
   unicode.nfkd("{char}").chars.all(each => each is '"' | '“' | '”' | '(' | ')' | '[' | ']')
 }
 
-// Writes "Hauptstr." as "Hauptstraße", and "Karl-Marx-Str." as "Karl-Marx-Straße".
+// Writes "Hauptstr." as "Hauptstraße", "Karl-Marx-Str." as "Karl-Marx-Straße", and "HAUPTSTR." as
+// "HAUPTSTRASSE".
 fn with_ending(region: Region, typed: Str, word_key: Str, has_begun: Bool) -> Text {
   proved require region.joined_ending(word_key) is not none
   claim keeps_name_before_ending(result, typed, word_key, region)
@@ -184,14 +185,27 @@ fn with_ending(region: Region, typed: Str, word_key: Str, has_begun: Bool) -> Te
     if key.size > ending.size { break }
     if key == ending {
       name = in_name(region, typed[..at], has_begun, ends_name: true)
-      is_apart = name.chars.last() is some(last) and words.is_dash(last)
-      spelled = respelled(if is_apart { full } else { unicode.lower(full) }, typed[at..])
+      cased = if is_in_capitals(typed) {
+        unicode.upper(full)
+      } else if name.chars.last() is some(last) and words.is_dash(last) {
+        full
+      } else {
+        unicode.lower(full)
+      }
+
+      spelled = respelled(cased, typed[at..])
       return name + spelled
     }
   }
 
   // The ending starts in the middle of a character, as it does in "Schloßtr."
   typed
+}
+
+// A ß counts as either case, since few keyboards have its capital.
+fn is_in_capitals(typed: Str) -> Bool {
+  typed.chars.any(unicode.is_upper)
+    and not typed.chars.any(char => unicode.is_lower(char) and char != 'ß')
 }
 
 // The claims above are written in these terms.
@@ -326,7 +340,8 @@ spec fn expands(written: Str, typed: Str, region: Region) -> Bool {
     and is_respelled(written, full)
 }
 
-// A street ending is spelled as the region does, and the name that it's joined to is kept.
+// A street ending is spelled as the region does or in its word's case, and the name that it's
+// joined to is kept.
 spec fn keeps_name_before_ending(written: Str, typed: Str, key: Str, region: Region) -> Bool {
   (ending, full) = region.joined_ending(key) else return false
   written == typed or any cut in 0..typed.size {
@@ -337,13 +352,17 @@ spec fn keeps_name_before_ending(written: Str, typed: Str, key: Str, region: Reg
         any spelled: Text {
           written.bytes == name.bytes + spelled.bytes
             and keeps_name(name, typed[..cut], region)
-            and is_ending(spelled, full)
+            and is_ending(spelled, full, typed)
         }
       }
   }
 }
 
-spec fn is_ending(written: Str, full: Str) -> Bool {
+spec fn is_ending(written: Str, full: Str, typed_word: Str) -> Bool {
+  if is_in_capitals(typed_word) {
+    return unicode.upper(full) returns _ and is_respelled(written, unicode.upper(full))
+  }
+
   is_respelled(written, full)
     or (unicode.lower(full) returns _ and is_respelled(written, unicode.lower(full)))
 }
