@@ -1,0 +1,45 @@
+// A street that's typed with its house number isn't displaced by words beyond a comma.
+
+import addressreader { Definition, Options, Region, parse }
+import ./regions { best, britain, germany, summary, term }
+
+fn yorkshire() -> Definition {
+  Definition {
+    ..britain(),
+    towns: britain().towns + ["Leeds", "Street"],
+    street_words_after: britain().street_words_after + [term("Green"), term("Hill")],
+  }
+}
+
+fn berlin() -> Definition {
+  Definition { ..germany(), street_endings: germany().street_endings + [term("Ring")] }
+}
+
+test "a name or a district isn't taken for the street" {
+  expect best(yorkshire(), "Mrs Jane Green, 12 The Ridings, York YO1 7HH")
+    == "number=12 | street=The Ridings | town=York | postcode=YO1 7HH | left=Mrs Jane Green"
+  expect best(yorkshire(), "Flat 2, Rose Court, 12 Broadway, York")
+    == "unit=Flat 2 | number=12 | street=Broadway | town=York | left=Rose Court"
+  expect best(yorkshire(), "12 Kingsway, Hyde Park, Leeds")
+    == "number=12 | street=Kingsway | town=Leeds | left=Hyde Park"
+  expect best(berlin(), "Anna Döring, Unter den Linden 5, 10115 Berlin")
+    == "street=Unter den Linden | number=5 | postcode=10115 | town=Berlin | left=Anna Döring"
+  expect best(yorkshire(), "3 Rose Cottages, Mill Lane")
+    == "number=3 | street=Rose Cottages | left=Mill Lane"
+}
+
+test "a street stays if it has its own number, or if another field would be lost" {
+  expect best(yorkshire(), "Rose Cottage, Mill Lane, York, ring 2 times")
+    == "street=Mill Lane | town=York | left=Rose Cottage ring 2 times"
+  expect best(yorkshire(), "12 Rose Cottages, 5{each(" ", ", ")}Mill Lane")
+    == "number=5 | street=Mill Lane | left=12 Rose Cottages"
+  expect best(berlin(), "Max Mustermann, 10115 Berlin")
+    == "postcode=10115 | town=Berlin | left=Max Mustermann"
+  expect best(berlin(), "Postweg, Am Markt 10115")
+    == "street=Postweg | postcode=10115 | left=Am Markt"
+}
+
+test "a street stays if no comma parts it from the number and the name" {
+  expect best(yorkshire(), "Mill Lane ring 2 times{each("", ",")}")
+    == "street=Mill Lane | left=ring 2 times"
+}
