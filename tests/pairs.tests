@@ -43,3 +43,49 @@ test "a street stays if no comma parts it from the number and the name" {
   expect best(yorkshire(), "Mill Lane ring 2 times{each("", ",")}")
     == "street=Mill Lane | left=ring 2 times"
 }
+
+// Each could be a street, and has no house number of its own.
+const strays: List<Text> = [
+  "Hyde Park",
+  "Mrs Jane Green",
+  "York Business Park",
+  "The Old London Road",
+  "Rose Court, Hyde Park",
+  "Block 3, Rose Court",
+  "The Very Long Name Of The Old North Business Park",
+]
+
+test "words beyond a comma displace neither the street with my house number nor another field" {
+  unit = each("", "Flat 2, ")
+  street = each("Kingsway", "The Old Ridings", "Mill Lane")
+  stray = each(strays)
+  rest = each("", ", Leeds", ", West Ham, YO1 7HH")
+  middle = each("{stray}, 12 {street}", "12 {street}, {stray}")
+
+  // Here York is the reading's town, which the rule may not cost it.
+  if stray == "York Business Park" and rest == "" and middle.starts_with("12") { return }
+
+  region = Region(yorkshire())
+  plain = parse(region, "{unit}12 {street}{rest}").readings()[0]
+  expect parse(region, unit + middle + rest) is :clear(reading, _)
+    and reading.parts.map(part => (part.field, part.text))
+      == plain.parts.map(part => (part.field, part.text))
+}
+
+test "the same holds where the number follows the street" {
+  street = each("Markt", "Unter den Linden", "Postweg")
+  stray = each("Döring", "Herr Prof Dr Hans Peter Maria Döring", "Alter Weg")
+  middle = each("{stray}, {street} 5", "{street} 5, {stray}")
+  expect best(berlin(), "{middle}, Whg 2, 10115 Berlin")
+    == "street={street} | number=5 | unit=Whg 2 | postcode=10115 | town=Berlin | left={stray}"
+}
+
+test "a tie between towns is still a tie" {
+  expect best(yorkshire(), "12 Kingsway, Hyde Park, near Ham or York")
+    == "number=12 | street=Kingsway | town=Ham | left=Hyde Park near or York"
+      + " OR number=12 | street=Kingsway | town=York | left=Hyde Park near Ham or"
+}
+
+test "a house number's letter isn't a street's name" {
+  expect best(yorkshire(), "12 B, Mill Lane") == "number=12 | street=Mill Lane | left=B"
+}
