@@ -1,9 +1,12 @@
 # Notes
 
 ## Open questions about the spec
-- **Should a street be preferred for being beside the house number?** It earns only 6 for that, so
-  "Herr Döring, Am Markt 5" is clearly read as the street Herr Döring if Ring is a street ending, and
-  "12 Broadway, Smallville CT" as Smallville Court. More points there would change callers' margins.
+- **Is a number across a comma the street's own?** We say yes for "12, Mill Lane" and "Flat 2 12, Mill
+  Lane", and no where another word leads up to it, so "Block 3, Rose Court, 12 Broadway" is 12 Broadway.
+- **Is a lone letter a street's name?** Not one that displaces another, so "12 B, Mill Lane" is still
+  12 Mill Lane.
+- **May the street with the house number cost a reading its town, if it brings another?** We say no, so
+  "Mrs Jane Green, York House, 12 Kingsway, Leeds" still has the street Mrs Jane Green, in York.
 
 ## Rules that must always hold
 1. Every word that I typed is in exactly one field or in the leftovers.
@@ -16,6 +19,8 @@
    where a town that's named like a street word is still found.
 7. Writing out a name changes only its abbreviations.
 8. Writing out a word never drops the brackets or double quotes that I typed around it.
+9. Words beyond a comma don't displace the street that I typed with my house number, unless they have
+   a house number of their own, or the reading would lose its unit, town or postcode.
 
 ## Other rules that a user would notice
 - Words are divided by white space, commas, semicolons, a slash before a digit, and the full stop of an
@@ -58,6 +63,8 @@
 - A street with no street word is accepted only beside its reading's house number. So in
   "12 Smallville", an unlisted town is taken for a street, but "Smallville 10115" has none if 10115 is
   read as the postcode. It has no digits or unit words, and never splits a known town.
+- Rule 9 holds for a street with a street word too. It needs a comma between the rivals, so "Mrs Jane
+  Green 12 The Ridings, York" has the street Mrs Jane Green, if Green is a street word.
 - A street that's named by a number needs that house number too, with no comma between, as in
   "350 42 St", unless it has a direction, as in "W 42 St".
 - A word is typed in full if it differs from the region's only in what's ignored when words are

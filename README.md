@@ -69,6 +69,8 @@ In the name of a street or a town, `in_full` changes only the abbreviations, whi
 
 `:clear` means that one reading scored highest, and not that the address is complete or real. Check for the fields that you need, and look at the leftovers. Without a comma or another field between them, unknown words beside a street can be taken into its name, as in "12 Broadway Smallville". A region can't list its states, so "12 Main St Smallville CT" is read as Main Saint Smallville Court, and "Seattle, Washington" as the town Washington if only that one is listed.
 
+Where a house number and a name stand together, in the region's order and with no comma between, that name is the street. It beats words beyond a comma that have no house number of their own, so "12 Kingsway, Hyde Park, Leeds" is 12 Kingsway. The text can't always settle this: "3 Rose Cottages, Mill Lane" has the street Rose Cottages. The rule never costs a reading its unit, town or postcode, so "Mill Lane, York, ring 2 times" keeps Mill Lane. It works by overruling the streets that have no number, and whatever else would change the best reading's other fields.
+
 A street that's named by a number needs a direction, or else its house number with no comma between. So "Block 3, 12 Hill Street" has the number 12, and "350, 42 St" isn't read as 42 Street.
 
 A town whose whole name is a street word, such as Street or Rue, gives way to the street. Where the word could be the last word of a street, no reading labels it as the town, unless the words just before it could be a unit, a postcode, or a street that already has its own street word. A lone dash between them doesn't matter. So "12 Broadway Street" is read as one street even if Broadway in Street was meant, and "12 Church Hill Street" as Church Hill in Street, if Hill is a street word. Such a town is still found after a comma, a semicolon or a line break.
@@ -82,6 +84,7 @@ A town whose whole name is a street word, such as Street or Rue, gives way to th
 | A street word's street is beside the reading's house number | 6 more |
 | Two fields have no leftovers between them | 3 more |
 | Each word in a field | 2 more |
+| A field that's overruled to keep a street with its house number | -30, in place of its own points and its words' |
 
 parsing/candidates.stet and parsing/streets.stet have the finer adjustments.
 
@@ -95,7 +98,7 @@ These hold for every region, text and options. None of them relies on a check at
 - **A reading's fields are in the region's order,** and none comes twice.
 - **No field is offered without its evidence.** A house number starts with a digit. A unit has a unit word, or is slashed to a number. A street has a street word, or else has no digits or unit words. Such a street, and one like the "42 St" of "350 42 St", is offered only beside its reading's own house number, and the second kind only with no comma between. A town has passed the lookup in the caller's towns, and a postcode the test of the caller's shapes.
 - **Plain cases are always candidates,** which are the runs of words that the readings choose among. That covers a house number of one word that doesn't follow a unit word, a unit like "Flat 2" or "2nd Floor", a street of up to `max_street_words` with no number in it, like "High Street", "rue Hugo", "Postweg" or the Broadway of "12 Broadway", a postcode, and a town that doesn't follow a prefix and isn't named like a street word.
-- **A reading's score is what its fields earn,** plus 3 for each two that touch, and 6 where a street word's street touches the house number. Towns, postcodes, one-word numbers, units like "Flat 2" and streets like "High Street" earn exactly what the table says. No other street or unit earns more than the table allows.
+- **A reading's score is what its fields earn,** plus 3 for each two that touch, and 6 where a street word's street touches the house number. Towns, postcodes, one-word numbers, units like "Flat 2" and streets like "High Street" earn exactly what the table says. No other street or unit earns more than the table allows. The one exception is the -30 of an overruled field, which is never given in an address without a comma, a semicolon or a line break.
 - **Readings come best first, and none comes twice.** There are at most `max_readings`, all within `margin` of the first. A choice among the candidates is left out only if it's beyond the margin, or the list is full of readings that are at least as good.
 - **The outcome is ambiguous exactly when its first two readings tie.** If it's clear, no other choice among the candidates ties with it.
 - **A street word that ends a street of several words isn't offered as the town,** unless the words before it look like a unit, a postcode or a street with its own street word. That covers streets with no number in them.
@@ -110,6 +113,7 @@ The proofs take some small judgments from the code, so a slip in one would chang
 - That a region's limits on the words in a town or a postcode hide none, and that everything of a postcode's shape fits it.
 
 So are these:
+- Which fields are overruled, and so that words beyond a comma don't displace a street from its house number or cost a reading another field.
 - Where a full stop, a slash or a # ends a word.
 - That the rarer forms are found, such as "12 bis", "12 ½", "Apt4", "Apt#B", "2nd Floor Flat 3", "4/12", "Main St NW" and "W 42 St", and their exact points. The same goes for the points that a doubtful word costs a street.
 - Where a town that's named like a street word is still found, other than after a comma, and that "12 Street" or "350 42 Street" doesn't get one.

@@ -3,6 +3,7 @@
 
 import ./address { Address }
 import ./evidence
+import ./pairs
 import ./region { Field, Region }
 import ./search { Bond, Candidate }
 import ./streets
@@ -25,11 +26,15 @@ const postcode_points = 30
 
 // Returns the candidates for each field of the region, in its order.
 pub fn by_slot(address: Address) -> List<List<Candidate>> {
+  spec has_comma = not words.is_unbroken(address.words, 0, address.words.size)
+
   claim result.size == address.region.order.size
   claim every found in result { search.are_sorted(found) and runs_differ(found) }
   claim every slot, field in address.region.order {
     every candidate in result[slot] {
-      evidence.supports(address, field, candidate) and evidence.is_scored(address, field, candidate)
+      evidence.supports(address, field, candidate)
+        and (evidence.is_scored(address, field, candidate)
+          or (has_comma and candidate.points == -30))
     }
   }
 
@@ -43,7 +48,8 @@ pub fn by_slot(address: Address) -> List<List<Candidate>> {
     }
   }
 
-  address.region.order.map(field => find(address, field))
+  found = address.region.order.map(field => find(address, field))
+  pairs.favor(address, found)
 }
 
 // Returns a field's candidates, sorted by their starts.

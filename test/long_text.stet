@@ -15,7 +15,7 @@ const definition = Definition {
 }
 
 // Each is repeated to make many candidates, a long way back to look, or one long word.
-const fillers: List<Text> = ["1 St Street ", "- ", "1/", "St-", "a.", "(", "é", "(#"]
+const fillers: List<Text> = ["1 St Street ", "- ", "1/", "St-", "a.", "(", "é", "(#", "1 a, b St, "]
 
 const time_limit = 60s
 

@@ -1,0 +1,219 @@
+// Keeps a street with its house number. Where the best reading's street has no number of its own,
+// and a number and a street stand together beyond a comma, that pair takes its place.
+//
+// No fixed points could say that, since the pair has to beat a street however long its name is, and
+// yet never beat a unit, a town or a postcode. So this looks at the reading that the points would
+// choose, and overrules the candidates that stand in the pair's way.
+
+import ./address { Address }
+import ./search { Candidate, Choice }
+import ./words
+
+// This is all that an overruled candidate earns. Touching its neighbors can't make up for it.
+const overruled_points = -30
+
+// Returns the same candidates, of which some may be overruled.
+pub fn favor(address: Address, take slots: List<List<Candidate>>) -> List<List<Candidate>> {
+  proved require are_searchable(slots, address.words.size)
+  claim are_rescored(result, old slots)
+
+  // An address without commas is left alone.
+  claim if words.is_unbroken(address.words, 0, address.words.size) { result == old slots }
+
+  number_slot = address.region.order.find(:number) else return slots
+  street_slot = address.region.order.find(:street) else return slots
+  numbers = slots.get(number_slot) else return slots
+  streets = slots.get(street_slot) else return slots
+
+  // Most addresses have streets between just one pair of commas, and need no search here.
+  first = streets.first() else return slots
+  last = streets.last() else return slots
+  if not has_comma(address, first.start, last.start) { return slots }
+
+  rivalry = Rivalry { address, number_slot, numbers, street_slot, streets }
+  leaders = search.best_divisions(slots, address.words.size, 2)
+  for leader in leaders {
+    if leader.score < leaders[0].score { break }
+    others = leader.choices.filter(choice => not rivalry.is_pair_slot(choice.slot))
+    street = leader.choices.first_where(choice => choice.slot == street_slot) else continue
+    pair = rivalry.pair_displaced_by(street.candidate, others) else continue
+
+    is_tied = leaders.size > 1 and leaders[0].score == leaders[1].score
+    settled =
+      others.filter(choice => not is_tied or is_needed(address, slots, choice, leader.score))
+    owned = rivalry.own_number_edges(others)
+    return overruled_unless(slots, choice => if choice.slot == number_slot {
+      fits(choice, others)
+    } else if choice.slot == street_slot {
+      fits(choice, others) and owned.has(rivalry.street_edge(choice.candidate))
+    } else if settled.size == others.size {
+      others.has(choice)
+    } else {
+      // The leader ties with a reading that has other fields, and that choice has to stay open.
+      fits(choice, settled) and fits(choice, pair)
+    })
+  }
+
+  slots
+}
+
+// The candidates for the two fields that the rule is about.
+type Rivalry {
+  address: read Address,
+  number_slot: Size,
+  numbers: [Candidate],
+  street_slot: Size,
+  streets: [Candidate],
+}
+
+fn Rivalry.is_pair_slot(self, slot: Size) -> Bool { slot == @number_slot or slot == @street_slot }
+
+// A number and a street touch if they have the same edge.
+fn Rivalry.number_edge(self, number: Candidate) -> Size {
+  if @number_slot < @street_slot { number.end } else { number.start }
+}
+
+fn Rivalry.street_edge(self, street: Candidate) -> Size {
+  if @number_slot < @street_slot { street.start } else { street.end }
+}
+
+// Returns the edges at which a street has a house number of its own, in a reading with `others`.
+// Across a comma, the 12 of "12, Mill Lane" is the street's, but the 3 of "Block 3, Rose Court"
+// isn't.
+fn Rivalry.own_number_edges(self, others: [Choice]) -> Set<Size> {
+  var edges = Set<Size>()
+  for number in @numbers {
+    edge = @number_edge(number)
+    (far_edge, neighbor) = if @number_slot < @street_slot {
+      (number.start, number.start - 1)
+    } else {
+      (number.end, number.end)
+    }
+
+    is_taken = @address.follows(edge, :comma)
+      and not @address.follows(far_edge, :comma)
+      and @address.words.get(neighbor) is some(word)
+      and not words.is_label(word.key)
+
+    if not is_taken and fits(Choice { slot: @number_slot, candidate: number }, others) {
+      edges.add(edge)
+    }
+  }
+
+  edges
+}
+
+// If `chosen` has no number of its own, returns a number and a street that stand together beyond a
+// comma from it, and that leave room for the reading's other fields.
+fn Rivalry.pair_displaced_by(self, chosen: Candidate, others: [Choice]) -> List<Choice>? {
+  if @own_number_edges(others).has(@street_edge(chosen)) { return none }
+
+  var number_at = Map<Size, Choice>()
+  for candidate in @numbers {
+    number = Choice { slot: @number_slot, candidate }
+    edge = @number_edge(candidate)
+    if not @address.follows(edge, :comma) and fits(number, others) { number_at[edge] = number }
+  }
+
+  // These are the words between the commas on either side of the chosen street.
+  before = @address.words.first_items(chosen.start + 1)
+  start = before.find_last_where(word => word.gap_before == :comma) else 0
+  var end = chosen.end
+  while end < @address.words.size and not @address.follows(end, :comma) {
+    decreases @address.words.size - end
+
+    end += 1
+  }
+
+  for candidate in @streets {
+    street = Choice { slot: @street_slot, candidate }
+    if start <= candidate.start < end or @is_one_letter(candidate) { continue }
+    number = number_at.get(@street_edge(candidate)) else continue
+    if fits(street, others) { return [number, street] }
+  }
+
+  none
+}
+
+// The B of "12 B, Mill Lane" is no name.
+fn Rivalry.is_one_letter(self, street: Candidate) -> Bool {
+  street.end - street.start == 1
+    and @address.words.get(street.start) is some(word)
+    and words.is_one_letter(word.key)
+}
+
+// Whether a comma is anywhere between two words.
+fn has_comma(address: Address, first: Size, last: Size) -> Bool {
+  claim if result { not words.is_unbroken(address.words, 0, address.words.size) }
+
+  for at in first..last {
+    if address.follows(at + 1, :comma) { return true }
+  }
+
+  false
+}
+
+// Whether one reading could have this choice as well as the others.
+fn fits(choice: Choice, others: [Choice]) -> Bool {
+  others.all(
+    other => other == choice
+      or (other.slot < choice.slot and other.candidate.end <= choice.candidate.start)
+      or (choice.slot < other.slot and choice.candidate.end <= other.candidate.start)
+  )
+}
+
+// Whether every division that has the best score has this choice.
+fn is_needed(address: Address, slots: [List<Candidate>], needed: Choice, best_score: Int) -> Bool {
+  proved require are_searchable(slots, address.words.size)
+
+  without = overruled_unless(slots, choice => choice != needed)
+  search.best_divisions(without, address.words.size, 1).all(best => best.score < best_score)
+}
+
+fn overruled_unless(
+  slots: [List<Candidate>],
+  stands: pure fn(Choice) -> Bool,
+) -> List<List<Candidate>> {
+  claim are_rescored(result, slots)
+
+  var rescored = List<List<Candidate>>()
+  for slot, found in slots {
+    invariant are_rescored(rescored, slots[..slot])
+
+    rescored.push(found.map(candidate => if stands(Choice { slot, candidate }) {
+      candidate
+    } else {
+      Candidate { ..candidate, points: overruled_points }
+    }))
+  }
+
+  rescored
+}
+
+// The claims above are written in these terms.
+
+// Each field's candidates are sorted, are in the text, and are different runs of words.
+pub spec fn are_searchable(slots: [List<Candidate>], word_count: Int) -> Bool {
+  every found in slots {
+    every j in 0..found.size {
+      found[j].end <= word_count and every i in 0..j {
+        found[i].start < found[j].start
+          or (found[i].start == found[j].start and found[i].end != found[j].end)
+      }
+    }
+  }
+}
+
+// No candidate is added, lost or moved, and each earns what it did or else README.md's -30.
+pub spec fn are_rescored(after: [List<Candidate>], before: [List<Candidate>]) -> Bool {
+  after.size == before.size and every slot in 0..before.size {
+    after[slot].size == before[slot].size and every i in 0..before[slot].size {
+      now = after[slot][i]
+      was = before[slot][i]
+      now.start == was.start
+        and now.end == was.end
+        and now.bond == was.bond
+        and (now.points == was.points or now.points == -30)
+    }
+  }
+}
