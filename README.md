@@ -88,7 +88,7 @@ A town whose whole name is a street word, such as Street or Rue, gives way to th
 
 parsing/candidates.stet and parsing/streets.stet have the finer adjustments.
 
-An ordinary address takes about 20 µs with 50,000 known towns. Time and memory grow linearly with the text, and there's no limit on it. A hostile megabyte took up to 8 s and about 600 MB, so a server should limit the size of its input box. Keep `max_readings` small too, since the search keeps that many at every word whatever the `margin` is: with no practical limit, 400 bytes took about 0.3 s.
+An ordinary address takes about 20 µs with 50,000 known towns. One with rival streets on either side of a comma takes about half as long again. Time and memory grow linearly with the text, and there's no limit on it. A hostile megabyte took up to 8 s and about 600 MB, so a server should limit the size of its input box. Keep `max_readings` small too, since the search keeps that many at every word whatever the `margin` is: with no practical limit, 400 bytes took about 0.3 s.
 
 ## What's proved
 These hold for every region, text and options. None of them relies on a check at run time.
