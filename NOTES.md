@@ -1,12 +1,14 @@
 # Notes
 
 ## Open questions about the spec
-- **Is a number across a comma the street's own?** We say yes for "12, Mill Lane" and "Flat 2 12, Mill
-  Lane", and no where another word leads up to it, so "Block 3, Rose Court, 12 Broadway" is 12 Broadway.
-- **Is a lone letter a street's name?** Not one that displaces another, so "12 B, Mill Lane" is still
-  12 Mill Lane.
-- **May the street with the house number cost a reading its town, if it brings another?** We say no, so
-  "Mrs Jane Green, York House, 12 Kingsway, Leeds" still has the street Mrs Jane Green, in York.
+- **Does "Northeast" name Nebraska?** Compared as a town is, it would, since NE is short for both. We say
+  no: a state's spelling that's just one abbreviation has to be typed as that abbreviation.
+- **Is a state cut out of a longer state?** The ticket only speaks of towns. We treat it as we do a town
+  in a longer town, so "12 Main St West Virginia 25301" is ambiguous if Virginia is listed too.
+- **Is a number across a comma beside the street, for rule 11?** We say yes, so "PO Box 12, Hartford CT
+  06101" still has the street Hartford Court, and no state.
+- **Which gives way when rules 9 and 11 clash?** We keep rule 11, so "Mill Lane, TX, ring 2 times" has
+  the number 2 and the street "times", as it does without states.
 
 ## Rules that must always hold
 1. Every word that I typed is in exactly one field or in the leftovers.
@@ -20,7 +22,15 @@
 7. Writing out a name changes only its abbreviations.
 8. Writing out a word never drops the brackets or double quotes that I typed around it.
 9. Words beyond a comma don't displace the street that I typed with my house number, unless they have
-   a house number of their own, or the reading would lose its unit, town or postcode.
+   a house number of their own, or the reading would lose its unit, town, state or postcode.
+10. A state is one that I typed and the region lists. It's said to disagree with my postcode exactly
+    when it lists beginnings and my postcode has none of them.
+11. Listing states never costs my house number its street.
+12. A state is next to its reading's town or postcode, or is all that stands between two commas or
+    after the last one.
+13. A name that could be a town or a state is the state only in a reading that has another town.
+    Neither is cut out of a longer listed name of the other kind.
+14. A region whose order has no state is read as if it listed none.
 
 ## Other rules that a user would notice
 - Words are divided by white space, commas, semicolons, a slash before a digit, and the full stop of an
@@ -65,8 +75,22 @@
   read as the postcode. It has no digits or unit words, and never splits a known town.
 - Rule 9 holds for a street with a street word too. It needs a comma between the rivals, so "Mrs Jane
   Green 12 The Ridings, York" has the street Mrs Jane Green, if Green is a street word.
+- A number across a comma is the street's own in "12, Mill Lane" and "Flat 2 12, Mill Lane", but not
+  where another word leads up to it, so "Block 3, Rose Court, 12 Broadway" is 12 Broadway.
+- A lone letter doesn't displace another street, so "12 B, Mill Lane" is 12 Mill Lane.
+- The street with the house number never costs a reading its town, even if it brings another. So
+  "Mrs Jane Green, York House, 12 Kingsway, Leeds" has the street Mrs Jane Green, in York.
 - A street that's named by a number needs that house number too, with no comma between, as in
   "350 42 St", unless it has a direction, as in "W 42 St".
+- The start of the text isn't a comma for rule 12, so "TX" alone is no state. A lone dash is a word, so
+  "Austin - TX" has none either.
+- A state may follow a name prefix, as in "Rocky Mount NC 27801".
+- The Fl of "2nd Fl" is never a state in a region that has units, even where the unit is out of order.
+- A street word before a direction counts as ending its street, so "12 N Madison Ct W" has no state.
+- A state may be listed twice. One name with two different lists of beginnings is two states, and is
+  refused. States are checked even if the order has no state.
+- A break that's typed in a postcode has to be in the beginning too, so "M33" doesn't fit M3 3AB.
+- Brackets among a state's words go around its whole name, so "N (Yorks)" is "(North Yorkshire)".
 - A word is typed in full if it differs from the region's only in what's ignored when words are
   compared, such as case and accents.
 - A word loses its full stop and any apostrophes when it's written out, and a street word or a unit
