@@ -98,7 +98,7 @@ These hold for every region, text and options. None of them relies on a check at
 - **A reading's fields are in the region's order,** and none comes twice.
 - **No field is offered without its evidence.** A house number starts with a digit. A unit has a unit word, or is slashed to a number. A street has a street word, or else has no digits or unit words. Such a street, and one like the "42 St" of "350 42 St", is offered only beside its reading's own house number, and the second kind only with no comma between. A town has passed the lookup in the caller's towns, and a postcode the test of the caller's shapes.
 - **Plain cases are always candidates,** which are the runs of words that the readings choose among. That covers a house number of one word that doesn't follow a unit word, a unit like "Flat 2" or "2nd Floor", a street of up to `max_street_words` with no number in it, like "High Street", "rue Hugo", "Postweg" or the Broadway of "12 Broadway", a postcode, and a town that doesn't follow a prefix and isn't named like a street word.
-- **A reading's score is what its fields earn,** plus 3 for each two that touch, and 6 where a street word's street touches the house number. Towns, postcodes, one-word numbers, units like "Flat 2" and streets like "High Street" earn exactly what the table says. No other street or unit earns more than the table allows. The one exception is the -30 of an overruled field, which is never given in an address without a comma, a semicolon or a line break.
+- **A reading's score is what its fields earn,** plus 3 for each two that touch, and 6 where a street word's street touches the house number. Towns, postcodes, one-word numbers, units like "Flat 2" and streets like "High Street" earn exactly what the table says. No other street or unit earns more than the table allows. The one exception is the -30 of an overruled field, which is given only in an address that has a possible house number, and possible streets on both sides of a comma, a semicolon or a line break.
 - **Readings come best first, and none comes twice.** There are at most `max_readings`, all within `margin` of the first. A choice among the candidates is left out only if it's beyond the margin, or the list is full of readings that are at least as good.
 - **The outcome is ambiguous exactly when its first two readings tie.** If it's clear, no other choice among the candidates ties with it.
 - **A street word that ends a street of several words isn't offered as the town,** unless the words before it look like a unit, a postcode or a street with its own street word. That covers streets with no number in them.

@@ -26,15 +26,13 @@ const postcode_points = 30
 
 // Returns the candidates for each field of the region, in its order.
 pub fn by_slot(address: Address) -> List<List<Candidate>> {
-  spec has_comma = not words.is_unbroken(address.words, 0, address.words.size)
-
   claim result.size == address.region.order.size
   claim every found in result { search.are_sorted(found) and runs_differ(found) }
   claim every slot, field in address.region.order {
     every candidate in result[slot] {
       evidence.supports(address, field, candidate)
         and (evidence.is_scored(address, field, candidate)
-          or (has_comma and candidate.points == -30))
+          or (evidence.has_rival_streets(address) and candidate.points == -30))
     }
   }
 

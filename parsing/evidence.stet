@@ -14,6 +14,13 @@ pub spec fn supports(address: Address, field: Field, run: Candidate) -> Bool {
     and has_bond(address, field, run.start, run.end, run.bond)
 }
 
+// The same, for each field's candidates in the region's order.
+pub spec fn supports_all(address: Address, slots: [List<Candidate>]) -> Bool {
+  slots.size == address.region.order.size and every slot, field in address.region.order {
+    every run in slots[slot] { supports(address, field, run) }
+  }
+}
+
 // A street that needs a house number says so, on the side where the region writes it. Any other
 // street earns more beside one.
 pub spec fn has_bond(address: Address, field: Field, start: Size, end: Size, bond: Bond) -> Bool {
@@ -283,6 +290,23 @@ pub spec fn is_name_and_street_word(address: Address, start: Size, end: Size) ->
     and not address.is_number(start)
     and words.starts_with_letter_or_digit(address.words[start].key)
     and words.starts_with_letter_or_digit(address.words[start + 1].key)
+}
+
+// When a candidate may be overruled.
+
+// There's a possible house number, and a comma with a possible street on each side of it.
+pub spec fn has_rival_streets(address: Address) -> Bool {
+  (any number: Candidate { is_possible(address, :number, number) }) and any one: Candidate {
+    any other: Candidate {
+      is_possible(address, :street, one)
+        and is_possible(address, :street, other)
+        and any at in one.end..other.start + 1 { address.follows(at, :comma) }
+    }
+  }
+}
+
+spec fn is_possible(address: Address, field: Field, run: Candidate) -> Bool {
+  address.region.order.has(field) and supports(address, field, run)
 }
 
 // When a town has to give way to a street.

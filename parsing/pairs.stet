@@ -6,6 +6,7 @@
 // choose, and overrules the candidates that stand in the pair's way.
 
 import ./address { Address }
+import ./evidence
 import ./search { Candidate, Choice }
 import ./words
 
@@ -15,10 +16,11 @@ const overruled_points = -30
 // Returns the same candidates, of which some may be overruled.
 pub fn favor(address: Address, take slots: List<List<Candidate>>) -> List<List<Candidate>> {
   proved require are_searchable(slots, address.words.size)
+  proved require evidence.supports_all(address, slots)
   claim are_rescored(result, old slots)
 
-  // An address without commas is left alone.
-  claim if words.is_unbroken(address.words, 0, address.words.size) { result == old slots }
+  // Any address that the rule isn't about is left alone.
+  claim result == old slots or evidence.has_rival_streets(address)
 
   number_slot = address.region.order.find(:number) else return slots
   street_slot = address.region.order.find(:street) else return slots
@@ -28,7 +30,8 @@ pub fn favor(address: Address, take slots: List<List<Candidate>>) -> List<List<C
   // Most addresses have streets between just one pair of commas, and need no search here.
   first = streets.first() else return slots
   last = streets.last() else return slots
-  if not has_comma(address, first.start, last.start) { return slots }
+  if numbers.is_empty() or not has_comma(address, first.start, last.start) { return slots }
+  prove evidence.has_rival_streets(address)
 
   rivalry = Rivalry { address, number_slot, numbers, street_slot, streets }
   leaders = search.best_divisions(slots, address.words.size, 2)
@@ -144,7 +147,9 @@ fn Rivalry.is_one_letter(self, street: Candidate) -> Bool {
 
 // Whether a comma is anywhere between two words.
 fn has_comma(address: Address, first: Size, last: Size) -> Bool {
-  claim if result { not words.is_unbroken(address.words, 0, address.words.size) }
+  claim if result {
+    any at in first + 1..last + 1 { address.follows(at, :comma) }
+  }
 
   for at in first..last {
     if address.follows(at + 1, :comma) { return true }
