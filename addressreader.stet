@@ -1,5 +1,5 @@
-// Labels the words of a typed postal address as unit, number, street, town and postcode, using the
-// caller's vocabularies, and returns rival readings when it's unsure.
+// Labels the words of a typed postal address as unit, number, street, town, state and postcode,
+// using the caller's vocabularies, and returns rival readings when it's unsure.
 
 pub module
 
@@ -18,6 +18,7 @@ pub type Definition = regions.Definition
 pub type DefinitionError = regions.DefinitionError
 pub type Field = regions.Field
 pub type Region = regions.Region
+pub type State = regions.State
 pub type Term = regions.Term
 
 pub type Leftover = readings.Leftover

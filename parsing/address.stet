@@ -11,6 +11,8 @@ pub type Address {
   // The positions of the words that end as the region's ordinals do. A key has no full stop to
   // tell.
   ordinal_endings: Set<Size>,
+  // Whether a comma was really typed before the first word.
+  opens_with_comma: Bool,
 }
   // Rules look back as far as a comma, and the start of the text counts as one.
   claim @words.is_empty() or @words[0].gap_before == :comma
@@ -32,10 +34,18 @@ pub fn Address.new(region: Region, text: Str, typed: [Word]) -> Address {
     }
   }
 
-  Address { region, words: typed, inside_towns, ordinal_endings }
+  opens_with_comma = typed.first() is some(first) and words.contains_comma(text[..first.span.start])
+  Address { region, words: typed, inside_towns, ordinal_endings, opens_with_comma }
 }
 
 internal fn Address.is_inside_town(self, at: Size) -> Bool { @inside_towns.has(at) }
+
+// Whether a run is all that stands between two commas, or after the last one.
+internal fn Address.stands_alone(self, start: Size, end: Size) -> Bool {
+  @follows(start, :comma)
+    and (start > 0 or @opens_with_comma)
+    and (end == @words.size or @follows(end, :comma))
+}
 
 // These take any position, and are false outside the address, so that a rule can ask about the
 // neighbors of the first and last words.

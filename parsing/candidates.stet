@@ -24,6 +24,10 @@ const town_points = 30
 const town_before_street_word_points = 20
 const postcode_points = 30
 
+// With as many as a town, a state would pay for breaking up the street of "12 W Madison Oak Ave,
+// Washington".
+const state_points = 20
+
 // Returns the candidates for each field of the region, in its order.
 pub fn by_slot(address: Address) -> List<List<Candidate>> {
   claim result.size == address.region.order.size
@@ -109,6 +113,7 @@ fn most_words(region: Region, field: Field, first: Word) -> Size {
     :street => region.longest_street
     :town => region.longest_town_from(first)
     :postcode => region.longest_postcode
+    :state => region.longest_state_from(first)
   }
 }
 
@@ -131,6 +136,7 @@ fn points_as(address: Address, field: Field, start: Size, end: Size) -> Int? {
     } else {
       none
     }
+    :state => points_as_state(address, start, end)
   }
 }
 
@@ -141,7 +147,7 @@ fn bond_as(address: Address, field: Field, start: Size, end: Size) -> Bond {
   match field {
     :number => :anchor
     :street => streets.bond(address, start, end)
-    :unit | :town | :postcode => :free
+    :unit | :town | :postcode | :state => :free
   }
 }
 
@@ -181,6 +187,13 @@ fn points_as_town(address: Address, start: Size, end: Size) -> Int? {
   // Streets are often named after towns, as in "Old London Road".
   may_name_street = address.follows(end, :space) and address.has_role(end, :street_after)
   if may_name_street { town_before_street_word_points } else { town_points }
+}
+
+fn points_as_state(address: Address, start: Size, end: Size) -> Int? {
+  require start < end <= address.words.size
+
+  is_listed = address.region.state_named(address.words[start..end]) is not none
+  if is_listed and address.stands_alone(start, end) { state_points } else { none }
 }
 
 // Whether a town of one word has to be left to a street, as the Street of "12 High Street" does.
@@ -223,8 +236,8 @@ fn could_end_complete_field(address: Address, end: Size) -> Bool {
       .any(start => streets.has_street_word(address, start, end))
 }
 
-// Returns the starts of the runs up to `end` that `find` tries for a field. It doesn't suit a town,
-// whose most words depend on its first.
+// Returns the starts of the runs up to `end` that `find` tries for a field. It doesn't suit a town
+// or a state, whose most words depend on its first.
 fn starts_before(address: Address, field: Field, end: Size) -> List<Size> {
   require end <= address.words.size
   claim every start in result {

@@ -33,7 +33,7 @@ pub spec fn has_bond(address: Address, field: Field, start: Size, end: Size, bon
     } else {
       bond == :needs_anchor_before
     }
-    :unit | :town | :postcode => bond == :free
+    :unit | :town | :postcode | :state => bond == :free
   }
 }
 
@@ -44,6 +44,7 @@ pub spec fn looks_like(address: Address, field: Field, start: Size, end: Size) -
     :street => has_street_word(address, start, end) or is_plain_street(address, start, end)
     :town => address.region.is_town(address.words[start..end])
     :postcode => address.region.is_postcode(address.words[start..end])
+    :state => address.region.state_named(address.words[start..end]) is not none
   }
 }
 
@@ -219,6 +220,9 @@ pub spec fn is_plainly(address: Address, field: Field, start: Size, end: Size) -
         or not region.is_named_like_street_word(address.words[start]))
     :postcode =>
       end - start <= region.longest_postcode and region.is_postcode(address.words[start..end])
+    :state => end - start <= region.longest_state_from(address.words[start])
+      and region.state_named(address.words[start..end]) is not none
+      and address.stands_alone(start, end)
   }
 }
 
@@ -279,6 +283,7 @@ pub spec fn earns(address: Address, field: Field, start: Size, end: Size, points
     :town => points
       == if address.follows(end, :space) and address.has_role(end, :street_after) { 20 } else { 30 }
     :postcode => points == 30
+    :state => points == 20
   }
 }
 

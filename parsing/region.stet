@@ -4,10 +4,13 @@ import unicode
 import ./shapes
 import ./words { Word }
 
-pub type Field = unit | number | street | town | postcode
+pub type Field = unit | number | street | town | postcode | state
 
 // A word and its abbreviations, such as Street and St.
 pub data Term { full: Text, short: List<Text> = [] }
+
+// A state or a county, such as Texas and TX. Its name and short forms may have several words.
+pub data State { name: Text, short: List<Text> = [] }
 
 pub data Definition {
   // The order in which the fields are written. A field that isn't here is never labeled.
@@ -15,6 +18,7 @@ pub data Definition {
   // In a shape, # is a digit and @ is a letter, as in "@@# #@@".
   postcode_shapes: List<Text> = [],
   towns: List<Text> = [],
+  states: List<State> = [],
   // Street words that follow the name, as in "High Street".
   street_words_after: List<Term> = [],
   // Street words that come before the name, as in "rue Victor Hugo".
@@ -42,6 +46,8 @@ pub type DefinitionError =
   | blank_town
   | not_one_word(Text)
   | two_meanings(Text)
+  | blank_state
+  | two_states(Text)
 
 DefinitionError is Shown {
   fn text(self) -> Text {
@@ -52,6 +58,8 @@ DefinitionError is Shown {
       :blank_town => "a town's name is blank"
       :not_one_word(spelling) => "\"{spelling}\" has to be one word"
       :two_meanings(spelling) => "\"{spelling}\" stands for two words of the same kind"
+      :blank_state => "a state's name or short form is blank"
+      :two_states(spelling) => "\"{spelling}\" stands for two states"
     }
   }
 }
@@ -67,6 +75,8 @@ internal type Role =
 
 data Meaning { role: Role, full: Text }
 
+internal data KnownState { name: Text }
+
 pub type Region {
   pub readonly order: List<Field>,
   glossary: Map<Text, List<Meaning>> = Map(),
@@ -79,6 +89,10 @@ pub type Region {
   towns: Set<Text> = Set(),
   // For each first part of a town's key, the most words that such a town can be typed as.
   town_lengths: Map<Text, Size> = Map(),
+  // Each spelling of a state, by the key that it would have as a town.
+  states: Map<Text, KnownState> = Map(),
+  state_keys: Set<Text> = Set(),
+  state_lengths: Map<Text, Size> = Map(),
   // No street or postcode can be typed as more words than these.
   internal readonly longest_street: Size,
   internal readonly longest_postcode: Size = 0,
@@ -115,7 +129,8 @@ pub fn Region.new(definition: Definition) -> Region fails DefinitionError {
     region.add_shape(shape)
   }
 
-  // The towns come last, since their keys depend on the terms.
+  // The states and towns come last, since their keys depend on the terms.
+  for state in definition.states { region.add_state(state) }
   for done, town in definition.towns {
     invariant region.has_just_towns(definition.towns[..done])
 
@@ -197,10 +212,27 @@ fn shape_key(shape: Str) -> Text {
 fn Region.add_town(edit self, name: Str) fails DefinitionError {
   key = @town_key(words.split(name))
   if key.is_empty() { fail :blank_town }
-  (first_part, _) = key.cut(' ')
-  edit longest = @town_lengths.get_or_insert(first_part, 0)
-  longest = max(longest, most_words(key))
+  add_length(edit @town_lengths, key)
   @towns.add(key)
+}
+
+fn Region.add_state(edit self, state: State) fails DefinitionError {
+  known = KnownState { name: state.name }
+  for spelling in [state.name] + state.short {
+    run = words.split(spelling)
+    key = @town_key(run)
+    if key.is_empty() { fail :blank_state }
+    if @states.get(key) is some(other) and other != known { fail :two_states(spelling) }
+    add_length(edit @state_lengths, key)
+    @state_keys.add(@state_key(run))
+    @states[key] = known
+  }
+}
+
+fn add_length(edit lengths: Map<Text, Size>, key: Str) {
+  (first_part, _) = key.cut(' ')
+  edit longest = lengths.get_or_insert(first_part, 0)
+  longest = max(longest, most_words(key))
 }
 
 // Each part of a key may be typed as a word, and so may a dash between two parts.
@@ -270,6 +302,13 @@ internal fn Region.is_postcode(self, run: [Word]) -> Bool {
 
 internal fn Region.is_town(self, run: [Word]) -> Bool { @towns.has(@town_key(run)) }
 
+// Returns the state that some words are the name or a short form of.
+internal fn Region.state_named(self, run: [Word]) -> read KnownState? {
+  key = @town_key(run)
+  state = try @states.get(key)
+  if @state_keys.has(key) or @state_keys.has(@state_key(run)) { state } else { none }
+}
+
 // Whether the whole name of a town, which was typed as this one word, is a street word.
 internal fn Region.is_named_like_street_word(self, town: Word) -> Bool {
   @is_street_word(town.key) or @is_street_word(@town_key([town]))
@@ -277,9 +316,17 @@ internal fn Region.is_named_like_street_word(self, town: Word) -> Bool {
 
 // Returns the most words that a town can have if it starts at this one. For most words that's 0.
 internal fn Region.longest_town_from(self, word: Word) -> Size {
+  @longest_from(word, @town_lengths)
+}
+
+internal fn Region.longest_state_from(self, word: Word) -> Size {
+  @longest_from(word, @state_lengths)
+}
+
+fn Region.longest_from(self, word: Word, lengths: Map<Text, Size>) -> Size {
   key = @town_key([word])
   (first_part, _) = key.cut(' ')
-  @town_lengths.get(first_part) else 0
+  lengths.get(first_part) else 0
 }
 
 // Abbreviations are written out, so that "St-Denis" and "Saint Denis" are the same town.
@@ -287,6 +334,12 @@ fn Region.town_key(self, run: [Word]) -> Text {
   key_parts(run)
     .map(part => if @meaning_in_name(part) is some(full) { words.key_of(full) } else { copy part })
     .join(" ")
+}
+
+// The same, except that a lone abbreviation stays as it is, so that listing NE for Nebraska doesn't
+// make a state of "Northeast".
+fn Region.state_key(self, run: [Word]) -> Text {
+  if key_parts(run)[..] is [only] { copy only } else { @town_key(run) }
 }
 
 // Returns the keys of some words, split where they had hyphens.

@@ -66,3 +66,21 @@ test "a refusal names what's wrong" {
   expect "{DefinitionError.repeated_field(:town)}" == "the field order has town twice"
   expect "{DefinitionError.not_one_word("PO Box")}" == "\"PO Box\" has to be one word"
 }
+
+const washington = State { name: "Washington", short: ["WA"] }
+
+test "a blank spelling of a state is refused" {
+  blank = each("", " ", " - ", ".")
+  state = each(State { name: blank, short: ["WA"] }, State { ..washington, short: ["WA", blank] })
+  expect Region(Definition { order: [:state], states: [state] }) fails :blank_state
+}
+
+test "a state can be listed twice, but a spelling can't stand for two states" {
+  expect Region(Definition { order: [:state], states: [washington, washington] }) succeeds
+
+  spelling = each("WA", "w.a.", "WASHINGTON")
+  other = State { name: "Western Australia", short: [spelling] }
+  expect Region(Definition { order: [:state], states: [washington, other] }) fails :two_states(
+    named
+  ) and named == spelling
+}

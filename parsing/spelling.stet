@@ -12,6 +12,12 @@ pub fn in_full(text: Str, address: Address, field: Field, run: Candidate) -> Tex
   proved require words.are_words_of(address.words, text)
   claim is_written_out(result, text, address, field, run.start, run.end)
 
+  if field == :state
+      and address.region.state_named(address.words[run.start..run.end]) is some(state) {
+    start = address.words[run.start].span.start
+    return state_in_full(state.name, text[start..address.words[run.end - 1].span.end])
+  }
+
   form = if field == :street { streets.form_of(address, run.start, run.end) } else { none }
   var written = ""
   spec var done = List<Text>()  // The words that are in `written`, which only the proof needs.
@@ -55,7 +61,7 @@ fn word_in_full(
 
   match (field, form) {
     (:unit, _) => in_role(address.region, typed, :unit_word)
-    (:number | :postcode, _) => typed
+    (:number | :postcode | :state, _) => typed
     (_, some(:word_before)) if at == run.start => in_role(address.region, typed, :street_before)
     (_, some(:word_after(end))) if at == end => in_role(address.region, typed, :street_after)
     (_, some(:word_after(end))) if at > end => in_role(address.region, typed, :direction)
@@ -141,13 +147,51 @@ fn unabbreviated(region: Region, typed: Str) -> Text {
 fn enclosed(full: Str, typed: Str) -> Text {
   claim is_respelled(result, full)
 
-  (opening, _) = unicode.split_prefix_where(typed, has_no_key)
-  (_, closing) = unicode.split_suffix_where(typed, has_no_key)
-  before = kept_marks(opening)
-  after = copy kept_marks(closing).trim_prefix(".")
+  (before, after) = marks_around(typed)
   written = "{before}{full}{after}"
   prove is_between(written, before, full, after)
   written
+}
+
+// Writes "N Yorks" as "North Yorkshire". The words needn't match one for one, so the brackets
+// around any of them go around the whole name, apart from those that the name has anyway.
+fn state_in_full(name: Str, typed: Str) -> Text {
+  claim is_respelled(result, name)
+
+  if not typed.chars.any(is_bracket) { return name }
+  own_pieces = pieces_of_name(name)
+  var before = "", after = ""
+  for at, piece in pieces_of_name(typed) {
+    invariant are_marks(before) and are_marks(after)
+
+    (opening, closing) = marks_around(piece)
+    (own_opening, own_closing) = marks_around(match own_pieces.get(at) {
+      some(own) if words.key_of(own) == words.key_of(piece) => own
+      else => ""
+    })
+
+    before.add(opening.trim_suffix(own_opening))
+    after.add(closing.trim_prefix(own_closing))
+  }
+
+  written = "{before}{name}{after}"
+  prove is_between(written, before, name, after)
+  written
+}
+
+// Returns the marks before a word, and those after it and its own full stop.
+fn marks_around(typed: Str) -> (Text, Text) {
+  claim are_marks(result.0) and are_marks(result.1)
+
+  (opening, rest) = unicode.split_prefix_where(typed, has_no_key)
+  (_, closing) = unicode.split_suffix_where(rest, has_no_key)
+  (kept_marks(opening), copy kept_marks(closing).trim_prefix("."))
+}
+
+fn pieces_of_name(name: Str) -> List<Str> {
+  unicode
+    .split_where(name, char => char.is_space() or words.is_dash(char))
+    .filter(piece => not piece.is_empty())
 }
 
 fn has_no_key(char: Char) -> Bool { words.key_of("{char}").is_empty() }
@@ -210,7 +254,8 @@ fn is_in_capitals(typed: Str) -> Bool {
 
 // The claims above are written in these terms.
 
-// Each of the words is written in a way that's allowed, with one space or a slash between them.
+// A state is written as the region names it. In any other field, each of the words is written in a
+// way that's allowed, with one space or a slash between them.
 pub spec fn is_written_out(
   written: Str,
   text: Str,
@@ -219,7 +264,12 @@ pub spec fn is_written_out(
   start: Size,
   end: Size,
 ) -> Bool {
-  start < end <= address.words.size and any each: Texts {
+  if not (start < end <= address.words.size) { return false }
+  if field == :state and address.region.state_named(address.words[start..end]) is some(state) {
+    return is_respelled(written, state.name)
+  }
+
+  any each: Texts {
     each.items.size == end - start
       and written.bytes == joined(each.items, address.words[start..])
       and may_write_all(each.items, text, address, field, start, end)
@@ -266,7 +316,7 @@ spec fn may_write(
   typed = text.slice(word.span.start, word.span.end) else return false
   region = address.region
   match field {
-    :number | :postcode => written == typed
+    :number | :postcode | :state => written == typed
     :unit => if region.has_role(word.key, :unit_word) {
       is_meaning(written, word.key, :unit_word, region)
     } else {

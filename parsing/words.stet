@@ -159,6 +159,10 @@ fn separator_of(char: Char, rest: Str) -> Gap? {
   }
 }
 
+pub fn contains_comma(text: Str) -> Bool {
+  text.chars.any(char => separator_of(char, "") == :comma)
+}
+
 // Whether a full stop ends a word though no space follows it, as in "St.Albans" and "Hauptstr.5".
 // It doesn't in "N.W." or "1.5".
 fn ends_abbreviation(before: Str, after: Str) -> Bool {

@@ -1,8 +1,8 @@
-// A region works out how many words a town or a postcode can have, and the proofs trust those
-// limits. So these check that the limits hide nothing.
+// A region works out how many words a town, a state or a postcode can have, and the proofs trust
+// those limits. So these check that the limits hide nothing.
 
 import addressreader { Definition, Field, Options, Region, parse }
-import ./regions { term }
+import ./regions { state, term }
 
 fn is_offered(definition: Definition, field: Field, typed: Str) -> Bool {
   parse(Region(definition), "ask {typed} now", Options { max_readings: 1000, margin: 1000 })
@@ -53,6 +53,21 @@ test "every listed town is found, however it's typed and whichever others start 
   }
 
   expect names.all(name => is_offered(definition, :town, spelled(name, as_typed: true)))
+}
+
+test "so is every listed state" (names: Names) {
+  // A lone abbreviation doesn't stand for its word in full, so each name has a last word too.
+  definition = Definition {
+    order: [:state, :postcode],
+    states: [state("Zed", names.map(name => "{spelled(name, as_typed: false)} Zed"))],
+    name_prefixes: [term("Saint", ["St"])],
+    directions: [term("North-West", ["NW"])],
+  }
+
+  for name in names {
+    typed = "{spelled(name, as_typed: true)} Zed"
+    expect parse(Region(definition), "ask, {typed}").readings()[0].get(:state)?.text == typed
+  }
 }
 
 // One group of a shape, and something that fits it.

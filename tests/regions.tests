@@ -1,6 +1,6 @@
 // Small regions for the tests, and a short way to write down what was read.
 
-import addressreader { Definition, Outcome, Reading, Region, Term }
+import addressreader { Definition, Outcome, Reading, Region, State, Term }
 
 pub fn term(full: Str, short: List<Text> = []) -> Term { Term { full, short } }
 
@@ -79,6 +79,40 @@ pub fn picardy() -> Definition {
     towns: ["La Rochelle", "Le Havre", "Saint-Denis", "Rue"],
     street_words_before: [term("rue"), term("avenue", ["av"])],
     name_prefixes: [term("Saint", ["St"]), term("de"), term("la"), term("le")],
+  }
+}
+
+// These two have states.
+
+pub fn state(name: Str, short: List<Text> = []) -> State { State { name, short } }
+
+pub fn united_states() -> Definition {
+  Definition {
+    ..america(),
+    order: [:number, :street, :unit, :town, :state, :postcode],
+    towns: [
+      "Austin", "Hartford", "Kansas City", "Madison", "Miami", "New York", "Seattle", "Washington",
+    ],
+    states: [
+      state("Connecticut", ["CT"]),
+      state("Florida", ["FL"]),
+      state("Indiana", ["IN"]),
+      state("Kansas", ["KS"]),
+      state("Nebraska", ["NE"]),
+      state("New York", ["NY"]),
+      state("Texas", ["TX"]),
+      state("Washington", ["WA"]),
+    ],
+    directions: america().directions + [term("Northeast", ["NE"])],
+  }
+}
+
+pub fn england() -> Definition {
+  Definition {
+    ..britain(),
+    order: [:unit, :number, :street, :town, :state, :postcode],
+    towns: ["Manchester", "Sale", "York"],
+    states: [state("Greater Manchester"), state("North Yorkshire", ["N Yorks"])],
   }
 }
 

@@ -1,12 +1,13 @@
 // Tries the rules in NOTES.md on generated addresses, as a caller would see them.
 
 import addressreader { Definition, Field, Options, Reading, Region, Span, parse }
-import ./regions { america, best, britain, france, germany }
+import ./regions { america, best, britain, france, germany, state }
 
 // Each of these is one word, and most of them could belong to several fields.
 const vocabulary = [
   "Flat", "#4", "2", "14", "1", "bis", "2nd", "75001", "AL1", "3XY", "St", "Rd", "Park", "High",
   "West", "Ham", "New", "York", "Albans", "rue", "de", "Paris", "Hauptstr.", "Köln", "-", "🏠",
+  "TX",
 ]
 
 data Typed { pick: u8, has_comma: Bool }
@@ -34,6 +35,7 @@ fn mixed_region(fields: [Field]) -> Region {
     order,
     postcode_shapes: ["@@# #@@", "#####"],
     towns: ["Ham", "West Ham", "York", "New York", "St Albans", "Paris", "Köln"],
+    states: [state("Texas", ["TX"]), state("New York"), state("Road", ["Rd"])],
     street_words_before: france().street_words_before,
     street_endings: germany().street_endings,
     number_suffixes: france().number_suffixes,
@@ -74,6 +76,7 @@ test "no field is offered without its evidence" (fields: List<Field>, typing: Ty
         :postcode => ["75001", "AL1 3XY", "AL1 2nd"].has(text)
         :number => text[0].is_digit()
         :unit => text.contains("Flat") or text.contains("#")
+        :state => ["TX", "New York", "Rd"].has(text)
         :street => true
       }
     }
