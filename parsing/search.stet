@@ -2,20 +2,39 @@
 // each field's candidates, and chooses at most one for each, in order and without overlaps.
 //
 // Whether a candidate may come next, and what it adds to a score, depend only on whether it touches
-// the one before it, and on their bonds. So it's enough to remember the best few divisions that end
-// at each word with each bond, and the search takes linear time.
+// the one before it, and on the stage that the division has reached. So it's enough to remember the
+// best few divisions that end at each word in each stage, and the search takes linear time.
 
 part search_proof
 
 // How a candidate depends on its neighbors. One that likes an anchor earns more by touching one, on
-// either side. One that needs an anchor is only ever chosen with one touching it on that side.
-pub type Bond = free | anchor | likes_anchor | needs_anchor_before | needs_anchor_after
+// either side. One that needs an anchor is only ever chosen with one touching it on that side. One
+// that needs a landmark may touch it on either side.
+pub type Bond =
+  | free
+  | anchor
+  | likes_anchor
+  | needs_anchor_before
+  | needs_anchor_after
+  | landmark
+  | needs_landmark
 
 const bond_count = Bond.all.size
 
+// One that needs a backer is only ever chosen with one, though they needn't be neighbors. A
+// division has the last of these that any of its candidates has.
+pub type Backing = neutral | needs_backer | backer
+
+const stage_count = bond_count * Backing.all.size
+
 // A run of words that could be a field, from `start` up to but not including `end`.
-pub data Candidate { start: Size, end: Size, points: Int, bond: Bond = :free }
-  where start < end and -most_points * (end - start) <= points <= most_points * (end - start)
+pub data Candidate {
+  start: Size,
+  end: Size,
+  points: Int,
+  bond: Bond = :free,
+  backing: Backing = :neutral,
+} where start < end and -most_points * (end - start) <= points <= most_points * (end - start)
 
 // No word earns or loses more than this, which is why a score can't overflow.
 const most_points = 50
@@ -27,8 +46,13 @@ pub type Division { pub readonly choices: List<Choice>, pub readonly score: Int 
   claim is_in_order(@choices) and @score == score_of(@choices)
   claim @score.abs() <= (most_points + touching_points + anchor_points) * end_of(@choices)
 
-// The best divisions at one place. Each slot changes few of these, and shares the rest.
-type Shortlist = Frozen<List<Division>>
+// The best divisions in each stage. Most addresses reach only the first few stages, so a row stops
+// after the last one that it needs.
+type Row = List<List<Division>>
+
+// A row for each word, of the divisions that end there. Each slot changes few of them, and shares
+// the rest.
+type Table = List<Frozen<Row>>
 
 // What two fields earn for having no leftover words between them.
 const touching_points = 3
@@ -42,13 +66,32 @@ table joint_points(first: Bond, second: Bond) -> Int? {
   :likes_anchor       | :anchor              => touching_points + anchor_points
   :anchor             | :needs_anchor_before => touching_points
   :needs_anchor_after | :anchor              => touching_points
+  :needs_landmark     | :landmark            => touching_points
   _                   | :needs_anchor_before => none
   :needs_anchor_after | _                    => none
+  :needs_landmark     | _                    => none
   _                   | _                    => touching_points
 }
 
-// Where the search keeps the divisions whose last candidate has this end and this bond.
-fn place(end: Size, bond: Bond) -> Int { bond_count * end + Int(bond) }
+// A stage is a division's backing and the bond that it ends with, as a position in a row.
+fn stage(backing: Backing, bond: Bond) -> Int { bond_count * Int(backing) + Int(bond) }
+
+fn bond_in(stage: Size) -> Bond { Bond.all[stage % bond_count] }
+
+fn backing_in(stage: Size) -> Backing {
+  require stage < stage_count
+
+  Backing.all[stage / bond_count]
+}
+
+// Returns the stage that a division moves to by adding a candidate.
+fn stage_after(from: Size, next: Candidate) -> Int {
+  require from < stage_count
+
+  backing = if Int(next.backing) > Int(backing_in(from)) { next.backing } else { backing_in(from) }
+  is_met = next.bond == :needs_landmark and bond_in(from) == :landmark
+  stage(backing, if is_met { :free } else { next.bond })
+}
 
 // Returns the `limit` best divisions that have at least one field, best first. `slots` has each
 // field's candidates, sorted by their starts.
@@ -64,29 +107,25 @@ pub fn best_divisions(slots: [List<Candidate>], word_count: Size, limit: Size) -
     if is_possible(choices, slots, slots.size) { accounts_for(result, choices, limit) }
   }
 
-  var ending_at = List.filled(bond_count * (word_count + 1), Frozen.of(List<Division>()))
+  var ending_at = List.filled(word_count + 1, Frozen.of(Row()))
   for slot in 0..slots.size {
-    // Each place has the best divisions that end there and use only the slots so far.
-    invariant ending_at.size == bond_count * (word_count + 1)
+    // Each row has the best divisions that end there and use only the slots so far.
+    invariant ending_at.size == word_count + 1
     invariant is_sound(ending_at, slots, slot, limit) and is_complete(ending_at, slots, slot, limit)
 
     ending_at = with_slot(ending_at, slots, slot, limit)
   }
 
+  var finished = Row()
+  for end, row in ending_at {
+    invariant are_best_before(finished, slots, slots.size, end, limit, has_empty: false)
+
+    offer_finished(edit finished, row.value, limit)
+  }
+
   var best = List<Division>()
-  for end in 0..word_count + 1 {
-    // What's kept ends earlier than what's offered next, so nothing is kept twice.
-    invariant every kept in best {
-      is_possible(kept.choices, slots, slots.size) and end_of(kept.choices) < end
-    }
-
-    invariant every choices: [Choice] {
-      if is_possible(choices, slots, slots.size) and end_of(choices) < end {
-        accounts_for(best, choices, limit)
-      }
-    }
-
-    offer_finished(edit best, ending_at, end, limit)
+  for at, divisions in finished {
+    if backing_in(at) != :needs_backer { offer_all(edit best, divisions, limit) }
   }
 
   best
@@ -104,113 +143,61 @@ pub fn within_margin(best: [Division], margin: Size) -> [Division] {
   best[..best.find_where(division => best[0].score - division.score > margin) else best.size]
 }
 
-// Given the best divisions at each place, returns those that may use one more slot.
-fn with_slot(
-  ending_at: [Shortlist],
-  slots: [List<Candidate>],
-  slot: Size,
-  limit: Size,
-) -> List<Shortlist> {
+// Given the best divisions that end at each word, returns those that may use one more slot.
+fn with_slot(ending_at: Table, slots: [List<Candidate>], slot: Size, limit: Size) -> Table {
   require slot < slots.size, limit > 0
   proved require are_sorted(slots[slot]),
-    every candidate in slots[slot] { bond_count * (candidate.end + 1) <= ending_at.size }
+    every candidate in slots[slot] { candidate.end < ending_at.size }
   proved require is_sound(ending_at, slots, slot, limit), is_complete(ending_at, slots, slot, limit)
   claim result.size == ending_at.size
   claim is_sound(result, slots, slot + 1, limit) and is_complete(result, slots, slot + 1, limit)
 
   var grown = copy ending_at
 
-  // These are the best divisions that end before the word `passed`, and need nothing after them.
-  var earlier: List<Division> = [Division { choices: [], score: 0 }], passed = 0
+  // These are the best divisions that end before the word `passed`, and need nothing to touch them.
+  var earlier: Row = [[Division { choices: [], score: 0 }]], passed = 0
   for index, candidate in slots[slot] {
-    invariant grown.size == ending_at.size and is_sound(grown, slots, slot + 1, limit)
-    invariant is_complete(grown, slots, slot, limit)
-    invariant has_tried(grown, slots, slot, index, limit)
-    invariant has_only_tried(grown, slots[slot], slot, index)
-
     // The candidates are sorted, so `earlier` only has to take in more words as they go by.
-    invariant are_best_before(earlier, slots, slot, passed, limit)
-    invariant if index < slots[slot].size { passed <= slots[slot][index].start }
-
     while passed < candidate.start {
-      invariant passed <= candidate.start and are_best_before(earlier, slots, slot, passed, limit)
-
-      offer_finished(edit earlier, ending_at, passed, limit)
+      offer_finished(edit earlier, ending_at[passed].value, limit)
       passed += 1
     }
 
     choice = Choice { slot, candidate }
-    grown[place(candidate.end, candidate.bond)].edit_value(best => {
-      offer_touching(edit best, ending_at, choice, limit)
-      if candidate.bond != :needs_anchor_before {
-        offer_extended(edit best, earlier, choice, 0, limit)
-      }
+    grown[candidate.end].edit_value(row => {
+      offer_after(edit row, ending_at[candidate.start].value, choice, true, limit)
+      offer_after(edit row, earlier, choice, false, limit)
     })
   }
 
   grown
 }
 
-// Offers the divisions that end just before a choice and may touch it, with that choice added.
-fn offer_touching(edit best: List<Division>, ending_at: [Shortlist], choice: Choice, limit: Size) {
-  spec start = choice.candidate.start
-
-  proved require is_shortlist(best, limit), are_in_place(ending_at, limit)
-  proved require bond_count * (start + 1) <= ending_at.size
-  proved require every divisions in ending_at {
-    every division in divisions.value {
-      every earlier in division.choices { earlier.slot < choice.slot }
-    }
-  }
-
-  proved require every kept in best { kept.choices.last() != choice }
-  claim improves_on(best, old best, limit)
-  claim every kept in best {
-    (old best).has(kept) or is_joined(kept, ending_at, choice, bond_count)
-  }
-
-  claim has_joined(best, ending_at, choice, bond_count, limit)
-
-  for done, bond in Bond.all {
-    invariant improves_on(best, old best, limit)
-    invariant every kept in best {
-      (old best).has(kept) or is_joined(kept, ending_at, choice, done)
+// Offers each of the divisions that a choice may follow, with that choice added. Either all of them
+// touch it or none does.
+fn offer_after(edit row: Row, before: Row, choice: Choice, do_touch: Bool, limit: Size) {
+  if not do_touch and choice.candidate.bond == :needs_anchor_before { return }
+  for from, divisions in before {
+    if divisions.is_empty() { continue }
+    bonus = if do_touch {
+      joint_points(bond_in(from), choice.candidate.bond) else continue
+    } else {
+      0
     }
 
-    invariant has_joined(best, ending_at, choice, done, limit)
-
-    if joint_points(bond, choice.candidate.bond) is some(bonus) {
-      offer_extended(
-        edit best,
-        ending_at[place(choice.candidate.start, bond)].value,
-        choice,
-        bonus,
-        limit,
-      )
-    }
+    to = stage_after(from, choice.candidate)
+    row.grow_to(to + 1, [])
+    offer_extended(edit row[to], divisions, choice, bonus, limit)
   }
 }
 
-// Offers the divisions that end at a word and need nothing after it.
-fn offer_finished(edit best: List<Division>, ending_at: [Shortlist], end: Size, limit: Size) {
-  proved require is_shortlist(best, limit), are_in_place(ending_at, limit)
-  proved require bond_count * (end + 1) <= ending_at.size
-  proved require every kept in best { kept.choices.size == 0 or end_of(kept.choices) < end }
-  claim improves_on(best, old best, limit)
-  claim every kept in best {
-    (old best).has(kept) or is_finished(kept, ending_at, end, bond_count)
-  }
-
-  claim has_finished(best, ending_at, end, bond_count, limit)
-
-  for done, bond in Bond.all {
-    invariant every kept in best {
-      (old best).has(kept) or is_finished(kept, ending_at, end, done)
-    }
-
-    if bond != :needs_anchor_after {
-      offer_all(edit best, ending_at[place(end, bond)].value, limit)
-    }
+// Offers the divisions that need nothing to touch them. From a distance, all of them are free.
+fn offer_finished(edit finished: Row, row: Row, limit: Size) {
+  for from, divisions in row {
+    if divisions.is_empty() or bond_in(from) is :needs_anchor_after | :needs_landmark { continue }
+    to = stage(backing_in(from), :free)
+    finished.grow_to(to + 1, [])
+    offer_all(edit finished[to], divisions, limit)
   }
 }
 
@@ -323,18 +310,43 @@ pub spec fn is_in_order(choices: [Choice]) -> Bool {
 
 // Whether some choices are a division that uses only the first `used` slots.
 pub spec fn is_possible(choices: [Choice], slots: [List<Candidate>], used: Int) -> Bool {
-  is_begun(choices, slots, used) and bond_of(choices) != :needs_anchor_after
+  is_begun(choices, slots, used) and is_closed(choices) and backing_of(choices) != :needs_backer
 }
 
-// The same, though the last choice may still need an anchor after it.
+// The same, though the last choice may still need another to touch it, and a backer may be to come.
 pub spec fn is_begun(choices: [Choice], slots: [List<Candidate>], used: Int) -> Bool {
   choices.size > 0
     and is_in_order(choices)
     and choices[0].candidate.bond != :needs_anchor_before
     and (every i in 1..choices.size { may_follow(choices[i - 1].candidate, choices[i].candidate) })
+    and (every i in 0..choices.size - 1 { not lacks_landmark(choices, i) })
     and every choice in choices {
       choice.slot < used and choice.slot < slots.size and slots[choice.slot].has(choice.candidate)
     }
+}
+
+// The last choice needs nothing after it to touch it.
+pub spec fn is_closed(choices: [Choice]) -> Bool {
+  bond_of(choices) != :needs_anchor_after and not lacks_landmark(choices, choices.size - 1)
+}
+
+// One of the choices needs a landmark, and touches none.
+pub spec fn lacks_landmark(choices: [Choice], i: Int) -> Bool {
+  if not (0 <= i < choices.size) { return false }
+  run = choices[i].candidate
+  run.bond == :needs_landmark
+    and not (i > 0
+      and choices[i - 1].candidate.bond == :landmark
+      and choices[i - 1].candidate.end == run.start)
+    and not (i + 1 < choices.size
+      and choices[i + 1].candidate.bond == :landmark
+      and choices[i + 1].candidate.start == run.end)
+}
+
+pub spec fn backing_of(choices: [Choice]) -> Backing {
+  if any choice in choices { choice.candidate.backing == :backer } { return :backer }
+  if any choice in choices { choice.candidate.backing == :needs_backer } { return :needs_backer }
+  :neutral
 }
 
 pub spec fn may_follow(first: Candidate, second: Candidate) -> Bool {

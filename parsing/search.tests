@@ -28,10 +28,28 @@ test "a candidate that needs an anchor isn't chosen without one, however much it
   expect scores([[needy], [anchor], [candidate(1, 2, 30)]], 5) == [33, 30, 10]
 }
 
+test "a candidate that needs a landmark may touch it on either side, but has to touch one" {
+  before = Candidate { ..candidate(0, 1, 1), bond: :landmark }
+  needy = Candidate { ..candidate(1, 2, 20), bond: :needs_landmark }
+  after = Candidate { ..candidate(2, 3, 2), bond: :landmark }
+  expect scores([[before], [needy], [after]], 9) == [29, 25, 24, 3, 2, 1]
+  expect scores([[needy], [Candidate { ..candidate(3, 4, 2), bond: :landmark }]], 9) == [2]
+}
+
+test "a candidate that needs a backer may have it anywhere, but has to have one" {
+  (first, last): (Backing, Backing) = each((:backer, :needs_backer), (:needs_backer, :backer))
+  slots: List<List<Candidate>> = [
+    [Candidate { ..candidate(0, 1, 10), backing: first }],
+    [candidate(2, 3, 1)],
+    [Candidate { ..candidate(4, 5, 10), backing: last }],
+  ]
+  expect scores(slots, 9) == [21, 20, 11, 10, 1]
+}
+
 // The ranges are small so that candidates often touch, overlap and tie.
 const word_count = 7
 
-data Drawn { slot: Size, start: Size, extra_words: Size, points: Int, bond: Bond }
+data Drawn { slot: Size, start: Size, extra_words: Size, points: Int, bond: Bond, backing: Backing }
   where slot < 4 and start < 6 and extra_words < 2 and -2 <= points <= 4
 
 type Draw = List<Drawn> where it.size <= 24
@@ -59,9 +77,13 @@ fn all_divisions(slots: [List<Candidate>]) -> List<Division> {
 fn meets_needs(choices: [Choice]) -> Bool {
   chosen = choices.map(choice => choice.candidate)
   anchors = chosen.filter(each => each.bond == :anchor)
+  landmarks = chosen.filter(each => each.bond == :landmark)
+  backings = chosen.map(each => each.backing)
+  if backings.has(:needs_backer) and not backings.has(:backer) { return false }
   chosen.all(each => match each.bond {
     :needs_anchor_before => anchors.any(anchor => anchor.end == each.start)
     :needs_anchor_after => anchors.any(anchor => anchor.start == each.end)
+    :needs_landmark => landmarks.any(mark => mark.end == each.start or mark.start == each.end)
     else => true
   })
 }
@@ -75,6 +97,7 @@ test "the search agrees with trying every division" (draw: Draw, limit: Limit) {
       end,
       points: drawn.points,
       bond: drawn.bond,
+      backing: drawn.backing,
     })
   }
 
