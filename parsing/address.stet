@@ -12,30 +12,109 @@ pub type Address {
   // tell.
   ordinal_endings: Set<Size>,
   // Whether a comma was really typed before the first word.
-  opens_with_comma: Bool,
+  internal readonly opens_with_comma: Bool,
+  states: States,
 }
   // Rules look back as far as a comma, and the start of the text counts as one.
   claim @words.is_empty() or @words[0].gap_before == :comma
+
+// The start and the end of some words.
+type Run = (Size, Size)
+
+// Where states are named. It's all empty if none is, or if the region's order has no state.
+type States {
+  names: Set<Run> = Set(),
+  // The runs that are only a part of a state's name, and only a part of a town's.
+  parts: Set<Run> = Set(),
+  town_parts: Set<Run> = Set(),
+}
 
 pub fn Address.new(region: Region, text: Str, typed: [Word]) -> Address {
   proved require words.are_words_of(typed, text)
   claim identical(result.region, region) and identical(result.words, typed)
 
-  var inside_towns = Set<Size>(), ordinal_endings = Set<Size>()
-  for start, first in typed {
-    if region.has_ordinal_ending(text[first.span.start..first.span.end]) {
-      ordinal_endings.add(start)
-    }
+  var ordinal_endings = Set<Size>()
+  for at, word in typed {
+    if region.has_ordinal_ending(text[word.span.start..word.span.end]) { ordinal_endings.add(at) }
+  }
 
-    for end in start + 2..=min(start + region.longest_town_from(first), typed.size) {
-      if typed[end - 1].gap_before == :comma { break }
-      if typed[end - 1].key.is_empty() or not region.is_town(typed[start..end]) { continue }
-      for at in start + 1..end { inside_towns.add(at) }
+  long_towns =
+    names_in(typed, 2, word => region.longest_town_from(word), run => region.is_town(run))
+
+  var inside_towns = Set<Size>()
+  for (start, end) in long_towns {
+    for at in start..end {
+      if at > start { inside_towns.add(at) }
     }
   }
 
   opens_with_comma = typed.first() is some(first) and words.contains_comma(text[..first.span.start])
-  Address { region, words: typed, inside_towns, ordinal_endings, opens_with_comma }
+  states = states_in(region, typed, long_towns)
+  Address { region, words: typed, inside_towns, ordinal_endings, opens_with_comma, states }
+}
+
+fn states_in(region: Region, typed: [Word], long_towns: [Run]) -> States {
+  if not region.order.has(:state) { return States {} }
+  names = names_in(
+    typed,
+    1,
+    word => region.longest_state_from(word),
+    run => region.state_named(run) is not none,
+  )
+
+  if names.is_empty() { return States {} }
+  States { names: Set.of(names), parts: parts_of(names), town_parts: parts_of(long_towns) }
+}
+
+// Returns the runs of at least `fewest` words that are listed names.
+fn names_in(
+  typed: [Word],
+  fewest: Size,
+  most_from: pure fn(Word) -> Size,
+  is_listed: pure fn([Word]) -> Bool,
+) -> List<Run> {
+  var found = List<Run>()
+  for start, first in typed {
+    for size in 1..min(most_from(first), typed.size - start) + 1 {
+      last = typed[start + size - 1]
+      if size > 1 and last.gap_before == :comma { break }
+      if size >= fewest and not last.key.is_empty() and is_listed(typed[start..start + size]) {
+        found.push((start, start + size))
+      }
+    }
+  }
+
+  found
+}
+
+fn parts_of(names: [Run]) -> Set<Run> {
+  var parts = Set<Run>()
+  for (start, end) in names {
+    for first in start..end {
+      for last in first..end {
+        if (first, last + 1) != (start, end) { parts.add((first, last + 1)) }
+      }
+    }
+  }
+
+  parts
+}
+
+internal fn Address.names_state(self) -> Bool { not @states.names.is_empty() }
+
+// Whether a run is a part of a longer state, as Manchester is in "Greater Manchester".
+internal fn Address.is_cut_from_state(self, start: Size, end: Size) -> Bool {
+  @states.parts.has((start, end))
+}
+
+// Whether a state is a part of a longer town, as Kansas is in "Kansas City".
+internal fn Address.is_cut_from_town(self, start: Size, end: Size) -> Bool {
+  @states.town_parts.has((start, end))
+}
+
+// Whether a word is a state that could follow a town, as in "Hartford CT".
+internal fn Address.is_state_after_town(self, at: Size) -> Bool {
+  at < @words.size and @states.names.has((at, at + 1)) and @region.writes_before(:town, :state)
 }
 
 internal fn Address.is_inside_town(self, at: Size) -> Bool { @inside_towns.has(at) }

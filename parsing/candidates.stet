@@ -5,7 +5,7 @@ import ./address { Address }
 import ./evidence
 import ./pairs
 import ./region { Field, Region }
-import ./search { Bond, Candidate }
+import ./search { Backing, Bond, Candidate }
 import ./streets
 import ./units
 import ./words { Word }
@@ -89,7 +89,8 @@ fn find(address: Address, field: Field) -> List<Candidate> {
       if size > 1 and last.gap_before == :comma { break }
       if not last.key.is_empty() and points_as(address, field, start, end) is some(points) {
         bond = bond_as(address, field, start, end)
-        found.push(Candidate { start, end, points: points + word_points * size, bond })
+        backing = backing_as(address, field, start, end)
+        found.push(Candidate { start, end, points: points + word_points * size, bond, backing })
       }
     }
   }
@@ -140,14 +141,29 @@ fn points_as(address: Address, field: Field, start: Size, end: Size) -> Int? {
   }
 }
 
-// The house number is the search's anchor, and only a street depends on it.
+// The house number is the search's anchor, and only a street depends on it. A town or a postcode is
+// a landmark for a state.
 fn bond_as(address: Address, field: Field, start: Size, end: Size) -> Bond {
   require start < end <= address.words.size
 
   match field {
     :number => :anchor
     :street => streets.bond(address, start, end)
-    :unit | :town | :postcode | :state => :free
+    :unit => :free
+    :town | :postcode => if address.names_state() { :landmark } else { :free }
+    :state => if address.stands_alone(start, end) { :free } else { :needs_landmark }
+  }
+}
+
+// A name such as New York is the state only in a reading that has another town.
+fn backing_as(address: Address, field: Field, start: Size, end: Size) -> Backing {
+  require start < end <= address.words.size
+
+  region = address.region
+  match field {
+    :town if address.names_state() => :backer
+    :state if region.order.has(:town) and region.is_town(address.words[start..end]) => :needs_backer
+    else => :neutral
   }
 }
 
@@ -174,6 +190,7 @@ fn points_as_town(address: Address, start: Size, end: Size) -> Int? {
   claim if evidence.takes_street_word(address, :town, start, end) { result is none }
 
   if not address.region.is_town(address.words[start..end]) { return none }
+  if address.is_cut_from_state(start, end) { return none }
 
   // After a prefix it's only the end of a longer name, as in "Mount Vernon" or "rue de Paris".
   // But the St in "High St York" may be a street word.
@@ -185,15 +202,27 @@ fn points_as_town(address: Address, start: Size, end: Size) -> Int? {
   if end == start + 1 and belongs_to_street(address, start) { return none }
 
   // Streets are often named after towns, as in "Old London Road".
-  may_name_street = address.follows(end, :space) and address.has_role(end, :street_after)
+  may_name_street = address.follows(end, :space)
+    and address.has_role(end, :street_after)
+    and not address.is_state_after_town(end)
+
   if may_name_street { town_before_street_word_points } else { town_points }
 }
 
 fn points_as_state(address: Address, start: Size, end: Size) -> Int? {
   require start < end <= address.words.size
 
-  is_listed = address.region.state_named(address.words[start..end]) is not none
-  if is_listed and address.stands_alone(start, end) { state_points } else { none }
+  if address.region.state_named(address.words[start..end]) is none { return none }
+  if address.is_cut_from_town(start, end) { return none }
+
+  // The Fl of "2nd Fl" is the unit's, even where that unit is out of order.
+  is_floor = address.region.order.has(:unit)
+    and end == start + 1
+    and address.follows(start, :space)
+    and address.has_role(start, :unit_word)
+    and address.is_ordinal(start - 1)
+
+  if is_floor { none } else { state_points }
 }
 
 // Whether a town of one word has to be left to a street, as the Street of "12 High Street" does.

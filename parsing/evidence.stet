@@ -4,7 +4,7 @@
 
 import ./address { Address }
 import ./region { Field }
-import ./search { Bond, Candidate }
+import ./search { Backing, Bond, Candidate }
 import ./words
 
 // A candidate is words of the address with no comma among them, and they look like its field.
@@ -12,6 +12,7 @@ pub spec fn supports(address: Address, field: Field, run: Candidate) -> Bool {
   words.is_unbroken(address.words, run.start, run.end)
     and looks_like(address, field, run.start, run.end)
     and has_bond(address, field, run.start, run.end, run.bond)
+    and has_backing(address, field, run.start, run.end, run.backing)
 }
 
 // The same, for each field's candidates in the region's order.
@@ -22,7 +23,8 @@ pub spec fn supports_all(address: Address, slots: [List<Candidate>]) -> Bool {
 }
 
 // A street that needs a house number says so, on the side where the region writes it. Any other
-// street earns more beside one.
+// street earns more beside one. A state needs a town or a postcode beside it, unless it stands
+// alone.
 pub spec fn has_bond(address: Address, field: Field, start: Size, end: Size, bond: Bond) -> Bool {
   match field {
     :number => bond == :anchor
@@ -33,8 +35,42 @@ pub spec fn has_bond(address: Address, field: Field, start: Size, end: Size, bon
     } else {
       bond == :needs_anchor_before
     }
-    :unit | :town | :postcode | :state => bond == :free
+    :unit => bond == :free
+    :town | :postcode => bond == if address.names_state() { :landmark } else { :free }
+    :state => bond == if stands_alone(address, start, end) { :free } else { :needs_landmark }
   }
+}
+
+// It's all that stands between two commas, or after the last one.
+pub spec fn stands_alone(address: Address, start: Size, end: Size) -> Bool {
+  is_after_comma = if start == 0 {
+    address.opens_with_comma
+  } else {
+    address.follows(start, :comma)
+  }
+
+  is_after_comma and (end == address.words.size or address.follows(end, :comma))
+}
+
+// A state that could be a town needs another town.
+pub spec fn has_backing(
+  address: Address,
+  field: Field,
+  start: Size,
+  end: Size,
+  backing: Backing,
+) -> Bool {
+  match field {
+    :town => backing == if address.names_state() { :backer } else { :neutral }
+    :state => backing == if could_be_town(address, start, end) { :needs_backer } else { :neutral }
+    :unit | :number | :street | :postcode => backing == :neutral
+  }
+}
+
+pub spec fn could_be_town(address: Address, start: Size, end: Size) -> Bool {
+  start < end <= address.words.size
+    and address.region.order.has(:town)
+    and address.region.is_town(address.words[start..end])
 }
 
 pub spec fn looks_like(address: Address, field: Field, start: Size, end: Size) -> Bool {
@@ -43,8 +79,10 @@ pub spec fn looks_like(address: Address, field: Field, start: Size, end: Size) -
     :number => is_house_number(address, start, end)
     :street => has_street_word(address, start, end) or is_plain_street(address, start, end)
     :town => address.region.is_town(address.words[start..end])
+      and not address.is_cut_from_state(start, end)
     :postcode => address.region.is_postcode(address.words[start..end])
     :state => address.region.state_named(address.words[start..end]) is not none
+      and not address.is_cut_from_town(start, end)
   }
 }
 
@@ -214,6 +252,7 @@ pub spec fn is_plainly(address: Address, field: Field, start: Size, end: Size) -
     :street => end - start <= region.longest_street and is_plainly_street(address, start, end)
     :town => end - start <= region.longest_town_from(address.words[start])
       and region.is_town(address.words[start..end])
+      and not address.is_cut_from_state(start, end)
       and (is_after_comma or not address.has_role(start - 1, :name_prefix))
       and (is_after_comma
         or end > start + 1
@@ -222,7 +261,10 @@ pub spec fn is_plainly(address: Address, field: Field, start: Size, end: Size) -
       end - start <= region.longest_postcode and region.is_postcode(address.words[start..end])
     :state => end - start <= region.longest_state_from(address.words[start])
       and region.state_named(address.words[start..end]) is not none
-      and address.stands_alone(start, end)
+      and not address.is_cut_from_town(start, end)
+      and (is_after_comma
+        or not is_ordinal(address, start - 1)
+        or not address.has_role(start, :unit_word))
   }
 }
 
@@ -280,8 +322,10 @@ pub spec fn earns(address: Address, field: Field, start: Size, end: Size, points
       (has_street_word(address, start, end) and points <= full_points)
         or (is_plain_street(address, start, end) and points == 10)
     }
-    :town => points
-      == if address.follows(end, :space) and address.has_role(end, :street_after) { 20 } else { 30 }
+    :town => {
+      is_before_street_word = address.follows(end, :space) and address.has_role(end, :street_after)
+      points == if is_before_street_word and not address.is_state_after_town(end) { 20 } else { 30 }
+    }
     :postcode => points == 30
     :state => points == 20
   }
