@@ -90,6 +90,7 @@
 - A state may be listed twice. One name with two different lists of beginnings is two states, and is
   refused. States are checked even if the order has no state.
 - A break that's typed in a postcode has to be in the beginning too, so "M33" doesn't fit M3 3AB.
+  One in a beginning is optional, as in a shape, so "M3 #" fits M33 2AB as well.
 - Brackets among a state's words go around its whole name, so "N (Yorks)" is "(North Yorkshire)".
 - A word is typed in full if it differs from the region's only in what's ignored when words are
   compared, such as case and accents.

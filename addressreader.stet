@@ -17,6 +17,7 @@ import ./parsing/words
 pub type Definition = regions.Definition
 pub type DefinitionError = regions.DefinitionError
 pub type Field = regions.Field
+pub type PostcodeCheck = regions.PostcodeCheck
 pub type Region = regions.Region
 pub type State = regions.State
 pub type Term = regions.Term

@@ -3,7 +3,7 @@
 import ./address { Address }
 import ./candidates
 import ./evidence
-import ./region { Field }
+import ./region { Field, PostcodeCheck }
 import ./search { Choice, Division }
 import ./spelling
 import ./words { Span, Word }
@@ -16,7 +16,12 @@ pub data Part { field: Field, text: Text, span: Span, in_full: Text }
 pub data Leftover { text: Text, span: Span }
 
 // The parts and the leftovers are each in the order that they were typed. A higher score is better.
-pub data Reading { score: Int, parts: List<Part>, leftovers: List<Leftover> }
+pub data Reading {
+  score: Int,
+  parts: List<Part>,
+  leftovers: List<Leftover>,
+  postcode_check: PostcodeCheck,
+}
 
 // Returns none if the reading doesn't have the field.
 pub fn Reading.get(self, field: Field) -> read Part? {
@@ -56,7 +61,20 @@ fn reading_of(text: Str, address: Address, division: Division) -> Reading {
 
   leftovers = leftovers_of(text, address.words, parts)
   prove places_each_word(parts, leftovers, text, address.words)
-  Reading { score: division.score, parts, leftovers }
+  postcode_check = check_of(address, division.choices)
+  Reading { score: division.score, parts, leftovers, postcode_check }
+}
+
+fn check_of(address: Address, choices: [Choice]) -> PostcodeCheck {
+  proved require is_supported(choices, address)
+
+  order = address.region.order
+  state = choices.first_where(choice => order[choice.slot] == :state) else return :unchecked
+  postcode = choices.first_where(choice => order[choice.slot] == :postcode) else return :unchecked
+  address.region.check_postcode(
+    address.words[state.candidate.start..state.candidate.end],
+    address.words[postcode.candidate.start..postcode.candidate.end],
+  )
 }
 
 fn part_of(text: Str, address: Address, choice: Choice) -> Part {

@@ -10,7 +10,16 @@ pub type Field = unit | number | street | town | postcode | state
 pub data Term { full: Text, short: List<Text> = [] }
 
 // A state or a county, such as Texas and TX. Its name and short forms may have several words.
-pub data State { name: Text, short: List<Text> = [] }
+pub data State {
+  name: Text,
+  short: List<Text> = [],
+  // How its postcodes begin, written as shapes are, as in "75" or "M#".
+  postcode_beginnings: List<Text> = [],
+}
+
+// Whether a state and a postcode go together. It's unchecked if either is missing, or if the state
+// lists no beginnings.
+pub type PostcodeCheck = agrees | disagrees | unchecked
 
 pub data Definition {
   // The order in which the fields are written. A field that isn't here is never labeled.
@@ -47,6 +56,7 @@ pub type DefinitionError =
   | not_one_word(Text)
   | two_meanings(Text)
   | blank_state
+  | blank_beginning
   | two_states(Text)
 
 DefinitionError is Shown {
@@ -59,6 +69,7 @@ DefinitionError is Shown {
       :not_one_word(spelling) => "\"{spelling}\" has to be one word"
       :two_meanings(spelling) => "\"{spelling}\" stands for two words of the same kind"
       :blank_state => "a state's name or short form is blank"
+      :blank_beginning => "a beginning of a state's postcodes is blank"
       :two_states(spelling) => "\"{spelling}\" stands for two states"
     }
   }
@@ -75,7 +86,7 @@ internal type Role =
 
 data Meaning { role: Role, full: Text }
 
-internal data KnownState { name: Text }
+internal data KnownState { name: Text, beginnings: List<Text> }
 
 pub type Region {
   pub readonly order: List<Field>,
@@ -217,7 +228,8 @@ fn Region.add_town(edit self, name: Str) fails DefinitionError {
 }
 
 fn Region.add_state(edit self, state: State) fails DefinitionError {
-  known = KnownState { name: state.name }
+  known = KnownState { name: state.name, beginnings: state.postcode_beginnings.map(shape_key) }
+  if known.beginnings.any(beginning => beginning.is_empty()) { fail :blank_beginning }
   for spelling in [state.name] + state.short {
     run = words.split(spelling)
     key = @town_key(run)
@@ -296,9 +308,24 @@ internal fn Region.has_ordinal_ending(self, typed: Str) -> Bool {
 }
 
 internal fn Region.is_postcode(self, run: [Word]) -> Bool {
-  typed = key_parts(run).join(" ")
+  typed = postcode_key(run)
   @shapes.any(shape => shapes.fits(shape, typed))
 }
+
+internal fn Region.check_postcode(self, state: [Word], postcode: [Word]) -> PostcodeCheck {
+  claim result == @expected_check(state, postcode)
+
+  known = @state_named(state) else return :unchecked
+  if known.beginnings.is_empty() { return :unchecked }
+  typed = postcode_key(postcode)
+  if known.beginnings.any(beginning => shapes.begins(beginning, typed)) {
+    :agrees
+  } else {
+    :disagrees
+  }
+}
+
+fn postcode_key(run: [Word]) -> Text { key_parts(run).join(" ") }
 
 internal fn Region.is_town(self, run: [Word]) -> Bool { @towns.has(@town_key(run)) }
 
@@ -362,4 +389,15 @@ spec fn Region.has_just_towns(self, names: [Text]) -> Bool {
 
 spec fn Region.has_just_shapes(self, given: [Text]) -> Bool {
   @shapes.size == given.size and every i in 0..given.size { @shapes[i] == shape_key(given[i]) }
+}
+
+// They disagree exactly when the state lists beginnings, and the postcode has none of them.
+internal spec fn Region.expected_check(self, state: [Word], postcode: [Word]) -> PostcodeCheck {
+  known = @state_named(state) else return :unchecked
+  typed = postcode_key(postcode)
+  if any shape in known.beginnings { shapes.has_beginning(typed.bytes, shape.bytes) } {
+    return :agrees
+  }
+
+  if known.beginnings.size > 0 { :disagrees } else { :unchecked }
 }

@@ -84,3 +84,13 @@ test "a state can be listed twice, but a spelling can't stand for two states" {
     named
   ) and named == spelling
 }
+
+test "a blank beginning is refused" {
+  state = State { ..washington, postcode_beginnings: ["98", each("", " ", " - ", ".")] }
+  expect Region(Definition { order: [:state], states: [state] }) fails :blank_beginning
+}
+
+test "one name can't have two lists of beginnings" {
+  other = State { ..washington, postcode_beginnings: ["20"] }
+  expect Region(Definition { order: [:state], states: [washington, other] }) fails :two_states(_)
+}

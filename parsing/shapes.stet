@@ -6,6 +6,24 @@
 pub fn fits(shape: Str, typed: Str) -> Bool {
   claim if result { has_shape(typed.bytes, shape.bytes) }
 
+  fitting_size(shape, typed) == typed.size
+}
+
+// Whether a postcode begins with something of this shape.
+pub fn begins(shape: Str, typed: Str) -> Bool {
+  claim result == has_beginning(typed.bytes, shape.bytes)
+
+  fitting_size(shape, typed) is not none
+}
+
+// Returns how much of the start of `typed` the shape takes up, or none if it doesn't fit there.
+fn fitting_size(shape: Str, typed: Str) -> Size? {
+  claim if result is some(size) {
+    size <= typed.size and has_shape(typed.bytes[..size], shape.bytes)
+  }
+
+  claim if result is none { not has_beginning(typed.bytes, shape.bytes) }
+
   var at = 0
   for done, wanted in shape.bytes {
     invariant at <= typed.size and has_shape(typed.bytes[..at], shape.bytes[..done])
@@ -13,11 +31,11 @@ pub fn fits(shape: Str, typed: Str) -> Bool {
     if typed.get(at) is some(found) and accepts(wanted, found) {
       at += 1
     } else if wanted != ' ' {
-      return false
+      return none
     }
   }
 
-  at == typed.size
+  at
 }
 
 fn accepts(wanted: u8, found: u8) -> Bool {
@@ -26,6 +44,10 @@ fn accepts(wanted: u8, found: u8) -> Bool {
     '@' => found.is_letter()
     else => found == wanted
   }
+}
+
+pub spec fn has_beginning(typed: [u8], shape: [u8]) -> Bool {
+  any size in 0..typed.size + 1 { has_shape(typed[..size], shape) }
 }
 
 // Each byte that was typed stands for one of the shape's, in order, and only breaks are left out.

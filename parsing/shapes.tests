@@ -46,3 +46,11 @@ test "a short shape fits every way of typing it, and nothing else" {
     expect texts.all(typed => fits(shape, typed) == ways.has(typed))
   }
 }
+
+test "a short shape begins every text that starts with a way of typing it, and nothing else" {
+  texts = all_texts("7kz ", 4)
+  for shape in all_texts("#@k ", 3) {
+    ways = ways_to_type(shape)
+    expect texts.all(typed => begins(shape, typed) == ways.any(way => typed.starts_with(way)))
+  }
+}

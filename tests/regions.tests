@@ -84,7 +84,9 @@ pub fn picardy() -> Definition {
 
 // These two have states.
 
-pub fn state(name: Str, short: List<Text> = []) -> State { State { name, short } }
+pub fn state(name: Str, short: List<Text> = [], beginnings: List<Text> = []) -> State {
+  State { name, short, postcode_beginnings: beginnings }
+}
 
 pub fn united_states() -> Definition {
   Definition {
@@ -94,14 +96,14 @@ pub fn united_states() -> Definition {
       "Austin", "Hartford", "Kansas City", "Madison", "Miami", "New York", "Seattle", "Washington",
     ],
     states: [
-      state("Connecticut", ["CT"]),
-      state("Florida", ["FL"]),
-      state("Indiana", ["IN"]),
-      state("Kansas", ["KS"]),
-      state("Nebraska", ["NE"]),
-      state("New York", ["NY"]),
-      state("Texas", ["TX"]),
-      state("Washington", ["WA"]),
+      state("Connecticut", ["CT"], ["06"]),
+      state("Florida", ["FL"], ["32", "33", "34"]),
+      state("Indiana", ["IN"], ["46", "47"]),
+      state("Kansas", ["KS"], ["66", "67"]),
+      state("Nebraska", ["NE"], ["68", "69"]),
+      state("New York", ["NY"], ["10", "11", "12", "13", "14"]),
+      state("Texas", ["TX"], ["75", "76", "77", "78", "79"]),
+      state("Washington", ["WA"], ["98", "99"]),
     ],
     directions: america().directions + [term("Northeast", ["NE"])],
   }
@@ -112,7 +114,7 @@ pub fn england() -> Definition {
     ..britain(),
     order: [:unit, :number, :street, :town, :state, :postcode],
     towns: ["Manchester", "Sale", "York"],
-    states: [state("Greater Manchester"), state("North Yorkshire", ["N Yorks"])],
+    states: [state("Greater Manchester", [], ["M#"]), state("North Yorkshire", ["N Yorks"])],
   }
 }
 
