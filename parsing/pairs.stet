@@ -7,11 +7,9 @@
 
 import ./address { Address }
 import ./evidence
+import ./overruling { are_rescored, are_searchable, fits, overruled_unless }
 import ./search { Candidate, Choice }
 import ./words
-
-// This is all that an overruled candidate earns. Touching its neighbors can't make up for it.
-const overruled_points = -30
 
 // Returns the same candidates, of which some may be overruled.
 pub fn favor(address: Address, take slots: List<List<Candidate>>) -> List<List<Candidate>> {
@@ -34,16 +32,16 @@ pub fn favor(address: Address, take slots: List<List<Candidate>>) -> List<List<C
   prove evidence.has_rival_streets(address)
 
   rivalry = Rivalry { address, number_slot, numbers, street_slot, streets }
-  leaders = search.best_divisions(slots, address.words.size, 2)
+  leaders = overruling.leaders(slots, address.words.size)
   for leader in leaders {
-    if leader.score < leaders[0].score { break }
     others = leader.choices.filter(choice => not rivalry.is_pair_slot(choice.slot))
     street = leader.choices.first_where(choice => choice.slot == street_slot) else continue
     pair = rivalry.pair_displaced_by(street.candidate, others) else continue
 
-    is_tied = leaders.size > 1 and leaders[0].score == leaders[1].score
-    settled =
-      others.filter(choice => not is_tied or is_needed(address, slots, choice, leader.score))
+    settled = others.filter(
+      choice => overruling.is_needed(slots, address.words.size, leaders, each => each == choice)
+    )
+
     owned = rivalry.own_number_edges(others)
     return overruled_unless(slots, choice => if choice.slot == number_slot {
       fits(choice, others)
@@ -156,69 +154,4 @@ fn has_comma(address: Address, first: Size, last: Size) -> Bool {
   }
 
   false
-}
-
-// Whether one reading could have this choice as well as the others.
-fn fits(choice: Choice, others: [Choice]) -> Bool {
-  others.all(
-    other => other == choice
-      or (other.slot < choice.slot and other.candidate.end <= choice.candidate.start)
-      or (choice.slot < other.slot and choice.candidate.end <= other.candidate.start)
-  )
-}
-
-// Whether every division that has the best score has this choice.
-fn is_needed(address: Address, slots: [List<Candidate>], needed: Choice, best_score: Int) -> Bool {
-  proved require are_searchable(slots, address.words.size)
-
-  without = overruled_unless(slots, choice => choice != needed)
-  search.best_divisions(without, address.words.size, 1).all(best => best.score < best_score)
-}
-
-fn overruled_unless(
-  slots: [List<Candidate>],
-  stands: pure fn(Choice) -> Bool,
-) -> List<List<Candidate>> {
-  claim are_rescored(result, slots)
-
-  var rescored = List<List<Candidate>>()
-  for slot, found in slots {
-    invariant are_rescored(rescored, slots[..slot])
-
-    rescored.push(found.map(candidate => if stands(Choice { slot, candidate }) {
-      candidate
-    } else {
-      Candidate { ..candidate, points: overruled_points }
-    }))
-  }
-
-  rescored
-}
-
-// The claims above are written in these terms.
-
-// Each field's candidates are sorted, are in the text, and are different runs of words.
-pub spec fn are_searchable(slots: [List<Candidate>], word_count: Int) -> Bool {
-  every found in slots {
-    every j in 0..found.size {
-      found[j].end <= word_count and every i in 0..j {
-        found[i].start < found[j].start
-          or (found[i].start == found[j].start and found[i].end != found[j].end)
-      }
-    }
-  }
-}
-
-// No candidate is added, lost or moved, and each earns what it did or else README.md's -30.
-pub spec fn are_rescored(after: [List<Candidate>], before: [List<Candidate>]) -> Bool {
-  after.size == before.size and every slot in 0..before.size {
-    after[slot].size == before[slot].size and every i in 0..before[slot].size {
-      now = after[slot][i]
-      was = before[slot][i]
-      now.start == was.start
-        and now.end == was.end
-        and now.bond == was.bond
-        and (now.points == was.points or now.points == -30)
-    }
-  }
 }
