@@ -24,6 +24,8 @@ type Run = (Size, Size)
 // Where states are named. It's all empty if none is, or if the region's order has no state.
 type States {
   names: Set<Run> = Set(),
+  // The positions of the words that continue a state's name.
+  inside: Set<Size> = Set(),
   // The runs that are only a part of a state's name, and only a part of a town's.
   parts: Set<Run> = Set(),
   town_parts: Set<Run> = Set(),
@@ -41,13 +43,7 @@ pub fn Address.new(region: Region, text: Str, typed: [Word]) -> Address {
   long_towns =
     names_in(typed, 2, word => region.longest_town_from(word), run => region.is_town(run))
 
-  var inside_towns = Set<Size>()
-  for (start, end) in long_towns {
-    for at in start..end {
-      if at > start { inside_towns.add(at) }
-    }
-  }
-
+  inside_towns = inside_of(long_towns)
   opens_with_comma = typed.first() is some(first) and words.contains_comma(text[..first.span.start])
   states = states_in(region, typed, long_towns)
   Address { region, words: typed, inside_towns, ordinal_endings, opens_with_comma, states }
@@ -63,7 +59,12 @@ fn states_in(region: Region, typed: [Word], long_towns: [Run]) -> States {
   )
 
   if names.is_empty() { return States {} }
-  States { names: Set.of(names), parts: parts_of(names), town_parts: parts_of(long_towns) }
+  States {
+    names: Set.of(names),
+    inside: inside_of(names),
+    parts: parts_of(names),
+    town_parts: parts_of(long_towns),
+  }
 }
 
 // Returns the runs of at least `fewest` words that are listed names.
@@ -87,6 +88,17 @@ fn names_in(
   found
 }
 
+fn inside_of(names: [Run]) -> Set<Size> {
+  var inside = Set<Size>()
+  for (start, end) in names {
+    for at in start..end {
+      if at > start { inside.add(at) }
+    }
+  }
+
+  inside
+}
+
 fn parts_of(names: [Run]) -> Set<Run> {
   var parts = Set<Run>()
   for (start, end) in names {
@@ -99,6 +111,15 @@ fn parts_of(names: [Run]) -> Set<Run> {
 
   parts
 }
+
+// Returns the address as it would be if the region had no states.
+internal fn Address.without_states(self) -> Address {
+  claim identical(result.region, @region) and identical(result.words, @words)
+
+  Address { ..self, states: States {} }
+}
+
+internal fn Address.is_inside_state(self, at: Size) -> Bool { @states.inside.has(at) }
 
 internal fn Address.names_state(self) -> Bool { not @states.names.is_empty() }
 

@@ -6,6 +6,7 @@ import ./evidence
 import ./pairs
 import ./region { Field, Region }
 import ./search { Backing, Bond, Candidate }
+import ./states
 import ./streets
 import ./units
 import ./words { Word }
@@ -51,7 +52,25 @@ pub fn by_slot(address: Address) -> List<List<Candidate>> {
   }
 
   found = address.region.order.map(field => find(address, field))
-  pairs.favor(address, found)
+  if not address.names_state() { return pairs.favor(address, found) }
+  states.settle(address, found, without_states(address, found))
+}
+
+// Returns the candidates that there would be if the region had no states.
+fn without_states(address: Address, found: [List<Candidate>]) -> List<List<Candidate>> {
+  require found.size == address.region.order.size
+
+  plain = address.without_states()
+  var slots = List<List<Candidate>>()
+  for slot, field in address.region.order {
+    slots.push(match field {
+      :unit | :number | :street => copy found[slot]
+      :town | :postcode => find(plain, field)
+      :state => []
+    })
+  }
+
+  pairs.favor(address, slots)
 }
 
 // Returns a field's candidates, sorted by their starts.

@@ -47,6 +47,9 @@ pub fn favor(address: Address, take slots: List<List<Candidate>>) -> List<List<C
       fits(choice, others)
     } else if choice.slot == street_slot {
       fits(choice, others) and owned.has(rivalry.street_edge(choice.candidate))
+    } else if address.region.order.get(choice.slot) == :state {
+      // The displaced street may have hidden one, as in "12 Broadway, Old Saybrook Point CT 06475".
+      fits(choice, settled) and fits(choice, pair)
     } else if settled.size == others.size {
       others.has(choice)
     } else {
