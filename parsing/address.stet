@@ -112,6 +112,8 @@ fn parts_of(names: [Run]) -> Set<Run> {
   parts
 }
 
+internal fn Address.is_inside_town(self, at: Size) -> Bool { @inside_towns.has(at) }
+
 // Returns the address as it would be if the region had no states.
 internal fn Address.without_states(self) -> Address {
   claim identical(result.region, @region) and identical(result.words, @words)
@@ -133,12 +135,15 @@ internal fn Address.is_cut_from_town(self, start: Size, end: Size) -> Bool {
   @states.town_parts.has((start, end))
 }
 
-// Whether a word is a state that could follow a town, as in "Hartford CT".
-internal fn Address.is_state_after_town(self, at: Size) -> Bool {
-  at < @words.size and @states.names.has((at, at + 1)) and @region.writes_before(:town, :state)
+// Whether one word is a state.
+internal fn Address.is_state(self, at: Size) -> Bool {
+  at < @words.size and @states.names.has((at, at + 1))
 }
 
-internal fn Address.is_inside_town(self, at: Size) -> Bool { @inside_towns.has(at) }
+// Whether it's one that could follow a town, as in "Hartford CT".
+internal fn Address.is_state_after_town(self, at: Size) -> Bool {
+  @is_state(at) and @region.writes_before(:town, :state)
+}
 
 // Whether a run is all that stands between two commas, or after the last one.
 internal fn Address.stands_alone(self, start: Size, end: Size) -> Bool {

@@ -5,7 +5,7 @@
 import ./address { Address }
 import ./overruling { are_rescored, are_searchable, fits, overruled_unless }
 import ./pairs
-import ./region { Field }
+import ./region { Field, Role }
 import ./search { Candidate, Choice, Division }
 import ./streets
 
@@ -22,20 +22,40 @@ pub fn settle(
 
   before = overruling.leaders(stateless, address.words.size)
   units = before.filter_map(leader => chosen_as(:unit, address, leader))
-  open = overruled_unless(
-    slots,
-    choice => not is_field(:state, address, choice) or not units.any(unit => overlap(unit, choice)),
-  )
+  open = with_states_only_if(address, slots, state => not units.any(unit => overlap(unit, state)))
+  (number, street) = before.filter_map(leader => pair_in(address, leader)).first()
+    else return pairs.favor(address, open)
 
-  favored = pairs.favor(address, open)
-  (number, street) =
-    before.filter_map(leader => pair_in(address, leader)).first() else return favored
+  // Where readings tie, the rules mustn't settle what the tie is about.
+  is_certain = is_had(address, stateless, before, [[number], beside(address, stateless, number)])
+  has_certain_end = is_had(address, stateless, before, [[street]])
+  needs = if has_certain_end and ends_with_state(address, street.candidate) {
+    needs_of_exception(address, slots, number, street) else [[number], [street]]
+  } else {
+    [[number], versions_of(address, slots, number, street)]
+  }
 
-  needs = needs_of(address, slots, number, street)
-  is_certain = is_had(address, stateless, before, [[number], beside(stateless, number, street)])
-  if is_kept(address, favored, needs, is_certain) { return favored }
+  meet(address, open, needs, is_certain)
+}
+
+// The best reading has to have one of these choices, which are all for one field.
+type Need = List<Choice>
+
+// Overrules no more than it takes, so that an ordinary address keeps its rivals and their scores.
+fn meet(
+  address: Address,
+  slots: [List<Candidate>],
+  needs: [Need],
+  is_certain: Bool,
+) -> List<List<Candidate>> {
+  proved require are_searchable(slots, address.words.size)
+  claim are_rescored(result, slots)
 
   room = needs.filter_map(need => need.min_by(each => each.candidate.end - each.candidate.start))
+  open = with_states_only_if(address, slots, state => not is_certain or fits(state, room))
+  favored = pairs.favor(address, open)
+  if is_kept(address, favored, needs, is_certain) { return favored }
+
   cleared = overruled_unless(open, choice => {
     need = needs.first_where(each => each.any(wanted => wanted.slot == choice.slot))
     if need is some(wanted) { wanted.has(choice) } else { fits(choice, room) }
@@ -44,28 +64,80 @@ pub fn settle(
   if is_kept(address, cleared, needs, is_certain) { return cleared }
 
   // A state with a very long name can pay for the overruled town that it's next to.
-  overruled_unless(cleared, choice => not is_field(:state, address, choice))
+  with_states_only_if(address, cleared, _ => false)
 }
 
-// The best reading has to have one of these choices, which are all for one field.
-type Need = List<Choice>
+fn with_states_only_if(
+  address: Address,
+  slots: [List<Candidate>],
+  stands: pure fn(Choice) -> Bool,
+) -> List<List<Candidate>> {
+  claim are_rescored(result, slots)
 
-// The house number stays, and its street may give up words.
-fn needs_of(
+  overruled_unless(slots, choice => not is_field(:state, address, choice) or stands(choice))
+}
+
+// Whether a street ends with a state that's also a street word or a direction, as CT and NE are. A
+// street word ends its street even if a direction follows.
+fn ends_with_state(address: Address, street: Candidate) -> Bool {
+  last = street.end - 1
+  is_state_and_street_word(address, last)
+    or (street.end <= address.words.size
+      and streets.form_of(address, street.start, street.end) is some(:word_after(at))
+      and is_state_and_street_word(address, at))
+}
+
+fn is_state_and_street_word(address: Address, at: Size) -> Bool {
+  address.is_state(at)
+    and [Role.street_after, :street_before, :direction].any(role => address.has_role(at, role))
+}
+
+// Such a word is the state if its own postcode comes next, and the words before it hold a street
+// with its own street word, or a street and a town. Returns none if it stays in the street.
+fn needs_of_exception(
   address: Address,
   slots: [List<Candidate>],
   number: Choice,
   street: Choice,
-) -> List<Need> {
-  [
-    [number],
-    beside(slots, number, street).filter(each => each == street or not splits_state(address, each)),
-  ]
+) -> List<Need>? {
+  end = street.candidate.end
+  last = end - 1
+  if end > address.words.size or not is_state_and_street_word(address, last) { return none }
+  state =
+    try choices_for(:state, address, slots, run => run.start == last and run.end == end).first()
+  postcodes = choices_for(
+    :postcode,
+    address,
+    slots,
+    run => run.start == end
+      and run.end <= address.words.size
+      and address.region.check_postcode(address.words[last..end], address.words[end..run.end])
+        == :agrees,
+  ).filter(postcode => fits(postcode, [number, state]))
+
+  shorter = beside(address, slots, number).filter(each => fits(each, [state]))
+  towns = choices_for(:town, address, slots, run => run.end <= last)
+  has_town = shorter.any(
+    each => towns.any(town => each.slot < town.slot < state.slot and fits(town, [each]))
+  )
+  has_street_word = shorter.any(
+    each => each.candidate.end <= address.words.size
+      and streets.has_street_word(address, each.candidate.start, each.candidate.end)
+  )
+
+  is_state = has_town or (has_street_word and state.candidate.backing != :needs_backer)
+  if postcodes.is_empty() or not is_state { return none }
+  [[number], shorter, [state], postcodes]
 }
 
-// Returns the streets that touch the house number, as `street` does.
-fn beside(slots: [List<Candidate>], number: Choice, street: Choice) -> List<Choice> {
-  candidates_in(slots, street.slot, run => if number.slot < street.slot {
+// Returns what a street may become, by giving up words or by taking in those that a town has lost.
+fn versions_of(address: Address, slots: [List<Candidate>], number: Choice, street: Choice) -> Need {
+  beside(address, slots, number).filter(each => each == street or not splits_state(address, each))
+}
+
+// Returns the streets that touch a house number, on the side where the region writes them.
+fn beside(address: Address, slots: [List<Candidate>], number: Choice) -> List<Choice> {
+  choices_for(:street, address, slots, run => if address.region.writes_before(:number, :street) {
     run.start == number.candidate.end
   } else {
     run.end == number.candidate.start
@@ -112,11 +184,13 @@ fn chosen_as(field: Field, address: Address, division: Division) -> Choice? {
   division.choices.first_where(choice => is_field(field, address, choice))
 }
 
-fn candidates_in(
+fn choices_for(
+  field: Field,
+  address: Address,
   slots: [List<Candidate>],
-  slot: Size,
   is_wanted: pure fn(Candidate) -> Bool,
 ) -> List<Choice> {
+  slot = address.region.order.find(field) else return []
   found = slots.get(slot) else return []
   found.filter(run => is_wanted(run)).map(candidate => Choice { slot, candidate })
 }

@@ -83,3 +83,54 @@ test "words beyond a comma neither displace the street nor hide the state" {
   expect best(united_states(), "12 Kingsway, Hyde Park, Madison, New York")
     == "number=12 | street=Kingsway | town=Madison | state=New York | left=Hyde Park"
 }
+
+test "a street word or a direction is the state before its own postcode, if the street is whole" {
+  region = united_states()
+  expect best(region, "12 Broadway Hartford CT 06101")
+    == "number=12 | street=Broadway | town=Hartford | state=CT | postcode=06101"
+  expect best(region, "12 Main St Smallville CT 06101")
+    == "number=12 | street=Main St | state=CT | postcode=06101 | left=Smallville"
+  expect best(region, "12 Main St NE{each(" ", ", ")}68102")
+    == "number=12 | street=Main St | state=NE | postcode=68102"
+  expect best(region, "12 Oak Ct NE 68102")
+    == "number=12 | street=Oak Ct | state=NE | postcode=68102"
+}
+
+test "otherwise it stays in the street, and no close rival has it as the state" {
+  (street, postcode) = each(
+    ("Oak Ct", "06101"),
+    ("Hartford Ct", "06101"),
+    ("N Madison Ct", "78701"),
+    ("Main St NE", "20002"),
+    ("Broadway NE", "68102"),
+    ("Broadway Hartford CT", "10118"),
+    ("Broadway Hartford Ct NE", "20002"),
+    ("N Madison Ct W", "06101"),
+  )
+
+  text = "12 {street} {postcode}"
+  expect best(united_states(), text) == "number=12 | street={street} | postcode={postcode}"
+  expect parse(Region(united_states()), text).readings().all(each => each.get(:state) is none)
+}
+
+test "it stays if there's no postcode, or if its state lists no beginnings" {
+  expect best(united_states(), "12 Broadway Hartford CT")
+    == "number=12 | street=Broadway Hartford CT"
+  expect best(united_states(), "12 Old Madison NE, Washington")
+    == "number=12 | street=Old Madison NE | town=Washington"
+
+  unchecked = Definition { ..united_states(), states: [state("Nebraska", ["NE"])] }
+  expect best(unchecked, "12 Main St NE 68102") == "number=12 | street=Main St NE | postcode=68102"
+}
+
+test "it stays if the region's order couldn't have it before that postcode" {
+  region = Definition { ..united_states(), order: [:number, :street, :postcode, :state] }
+  expect best(region, "12 Main St NE 68102") == "number=12 | street=Main St NE | postcode=68102"
+}
+
+test "a word that wouldn't end the street is the state, whatever the postcode is" {
+  expect best(united_states(), "12 Main St, NE 20002")
+    == "number=12 | street=Main St | state=NE | postcode=20002"
+  expect best(united_states(), "12 Oak Ct Hartford CT 10118")
+    == "number=12 | street=Oak Ct | town=Hartford | state=CT | postcode=10118"
+}
