@@ -1,7 +1,7 @@
 // Reads a megabyte of each kind of hostile text. That takes seconds while the time is linear, and
 // would take hours if it were quadratic.
 
-import addressreader { Definition, Region, Term }
+import addressreader { Definition, Region, State, Term }
 
 const definition = Definition {
   order: [:unit, :number, :street, :town, :postcode],
@@ -17,22 +17,49 @@ const definition = Definition {
 // Each is repeated to make many candidates, a long way back to look, or one long word.
 const fillers: List<Text> = ["1 St Street ", "- ", "1/", "St-", "a.", "(", "é", "(#", "1 a, b St, "]
 
+const with_states = Definition {
+  ..definition,
+  order: [:unit, :number, :street, :town, :state, :postcode],
+  states: [
+    State { name: "York" },
+    State { name: "South Tyneside", short: ["St"], postcode_beginnings: ["YO#"] },
+    State { name: "Greater York" },
+  ],
+}
+
+// These make many states, and readings that tie with and without them.
+const state_fillers: List<Text> = [
+  "York ", "St, ", "1 a St YO1 7HH ", "Greater York ", "1 York, York ",
+]
+
 const time_limit = 60s
+
+fn is_read_in_time(region: Region, text: Str, expected: Str) -> Bool {
+  started = Clock.monotonic()
+  readings = addressreader.parse(region, text).readings()
+  took = Clock.monotonic() - started
+
+  fields = readings.first()?.parts.map(part => part.text).join(" | ") else "nothing"
+  Console.print("\"{text.first_bytes(20)}…\" took {took} and gave {fields}")
+  fields == expected and took <= time_limit
+}
+
+fn padded(filler: Str, address: Str) -> Text {
+  "12 a{filler.repeat(1_000_000 / filler.size)}weg Street, {address}"
+}
 
 fn main() -> u8 {
   region = Region(definition)
   for filler in fillers {
-    text = "12 a{filler.repeat(1_000_000 / filler.size)}weg Street, Flat 2 14 Mill St York YO1 7HH"
-    started = Clock.monotonic()
-    readings = addressreader.parse(region, text).readings()
-    took = Clock.monotonic() - started
+    text = padded(filler, "Flat 2 14 Mill St York YO1 7HH")
+    if not is_read_in_time(region, text, "Flat 2 | 14 | Mill St | York | YO1 7HH") { return 1 }
+  }
 
-    fields = readings.first()?.parts.map(part => part.text).join(" | ") else "nothing"
-    Console.print("\"{filler}\" took {took}")
-    if fields != "Flat 2 | 14 | Mill St | York | YO1 7HH" or took > time_limit {
-      Log.line("{filler} took {took} and gave {fields}")
-      return 1
-    }
+  counties = Region(with_states)
+  for filler in state_fillers {
+    text = padded(filler, "Flat 2 14 Mill St, St Albans, South Tyneside YO1 7HH")
+    expected = "Flat 2 | 14 | Mill St | St Albans | South Tyneside | YO1 7HH"
+    if not is_read_in_time(counties, text, expected) { return 1 }
   }
 
   0
