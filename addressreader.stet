@@ -80,6 +80,13 @@ pub fn parse(region: Region, text: Str, options: Options = Options {}) -> Outcom
   // "Broadway" is only ever a street beside the reading's own house number.
   claim every reading in ranked { readings.has_needed_number(reading.parts, whole) }
 
+  // IN is only ever a state where one counts, and New York only in a reading with another town.
+  claim every reading in ranked { readings.places_state(reading.parts, whole) }
+
+  // A state disagrees with the postcode exactly when it lists beginnings, and that has none of
+  // them.
+  claim every reading in ranked { readings.is_checked(reading, whole) }
+
   // A reading is one way of choosing among the candidates, and its score is what they earn.
   claim every reading in ranked {
     any choices: [search.Choice] {
@@ -146,7 +153,10 @@ pub fn parse(region: Region, text: Str, options: Options = Options {}) -> Outcom
 
   if divisions.is_empty() { return :unreadable(readings.leftovers_of(text, typed, [])) }
 
-  prove every division in divisions { readings.is_supported(division.choices, address) }
+  prove every division in divisions { readings.is_supported(division.choices, address) } by {
+    readings.candidates_are_supported(division.choices, slots, address)
+  }
+
   prove every division in divisions {
     every choice in division.choices {
       not evidence.takes_street_word(
@@ -188,6 +198,10 @@ pub fn parse(region: Region, text: Str, options: Options = Options {}) -> Outcom
 
   prove every i in 0..found.size { readings.has_needed_number(found[i].parts, address) } by {
     readings.choices_have_needed_number(found[i], close[i].choices, slots, address)
+  }
+
+  prove every i in 0..found.size { readings.places_state(found[i].parts, address) } by {
+    readings.choices_place_state(found[i], close[i].choices, slots, address)
   }
 
   verdict(found)

@@ -3,6 +3,7 @@
 
 import ./address { Address }
 import ./evidence
+import ./overruling
 import ./pairs
 import ./region { Field, Region }
 import ./search { Backing, Bond, Candidate }
@@ -37,7 +38,7 @@ pub fn by_slot(address: Address) -> List<List<Candidate>> {
     every candidate in result[slot] {
       evidence.supports(address, field, candidate)
         and (evidence.is_scored(address, field, candidate)
-          or (evidence.has_rival_streets(address) and candidate.points == -30))
+          or (evidence.may_overrule(address) and candidate.points == -30))
     }
   }
 
@@ -58,7 +59,10 @@ pub fn by_slot(address: Address) -> List<List<Candidate>> {
 
 // Returns the candidates that there would be if the region had no states.
 fn without_states(address: Address, found: [List<Candidate>]) -> List<List<Candidate>> {
-  require found.size == address.region.order.size
+  proved require overruling.are_searchable(found, address.words.size),
+    states.are_supported(address, found)
+  claim overruling.are_searchable(result, address.words.size)
+    and states.are_supported(address, result)
 
   plain = address.without_states()
   var slots = List<List<Candidate>>()

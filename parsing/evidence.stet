@@ -15,10 +15,12 @@ pub spec fn supports(address: Address, field: Field, run: Candidate) -> Bool {
     and has_backing(address, field, run.start, run.end, run.backing)
 }
 
-// The same, for each field's candidates in the region's order.
-pub spec fn supports_all(address: Address, slots: [List<Candidate>]) -> Bool {
-  slots.size == address.region.order.size and every slot, field in address.region.order {
-    every run in slots[slot] { supports(address, field, run) }
+// The same, for all of one field's candidates. `slots` is in the region's order.
+pub spec fn supports_all(address: Address, field: Field, slots: [List<Candidate>]) -> Bool {
+  slots.size == address.region.order.size and every slot in 0..slots.size {
+    if address.region.order[slot] == field {
+      every run in slots[slot] { supports(address, field, run) }
+    }
   }
 }
 
@@ -343,6 +345,32 @@ pub spec fn is_name_and_street_word(address: Address, start: Size, end: Size) ->
 
 // When a candidate may be overruled.
 
+pub spec fn may_overrule(address: Address) -> Bool {
+  has_rival_streets(address)
+    or (address.names_state() and (has_numbered_street(address) or has_state_in_unit(address)))
+}
+
+pub spec fn has_numbered_street(address: Address) -> Bool {
+  any number: Candidate {
+    any street: Candidate {
+      is_possible(address, :number, number)
+        and is_possible(address, :street, street)
+        and (number.end == street.start or street.end == number.start)
+    }
+  }
+}
+
+pub spec fn has_state_in_unit(address: Address) -> Bool {
+  any state: Candidate {
+    any unit: Candidate {
+      is_possible(address, :state, state)
+        and is_possible(address, :unit, unit)
+        and state.start < unit.end
+        and unit.start < state.end
+    }
+  }
+}
+
 // There's a possible house number, and a comma with a possible street on each side of it.
 pub spec fn has_rival_streets(address: Address) -> Bool {
   (any number: Candidate { is_possible(address, :number, number) }) and any one: Candidate {
@@ -354,7 +382,7 @@ pub spec fn has_rival_streets(address: Address) -> Bool {
   }
 }
 
-spec fn is_possible(address: Address, field: Field, run: Candidate) -> Bool {
+pub spec fn is_possible(address: Address, field: Field, run: Candidate) -> Bool {
   address.region.order.has(field) and supports(address, field, run)
 }
 

@@ -47,6 +47,9 @@ pub fn overruled_unless(
   stands: pure fn(Choice) -> Bool,
 ) -> List<List<Candidate>> {
   claim are_rescored(result, slots)
+  claim result == slots or any slot in 0..slots.size {
+    any candidate in slots[slot] { not stands(Choice { slot, candidate }) }
+  }
 
   var rescored = List<List<Candidate>>()
   for slot, found in slots {
@@ -85,6 +88,7 @@ pub spec fn are_rescored(after: [List<Candidate>], before: [List<Candidate>]) ->
       now.start == was.start
         and now.end == was.end
         and now.bond == was.bond
+        and now.backing == was.backing
         and (now.points == was.points or now.points == -30)
     }
   }

@@ -14,7 +14,8 @@ import ./words
 // Returns the same candidates, of which some may be overruled.
 pub fn favor(address: Address, take slots: List<List<Candidate>>) -> List<List<Candidate>> {
   proved require are_searchable(slots, address.words.size)
-  proved require evidence.supports_all(address, slots)
+  proved require evidence.supports_all(address, :number, slots),
+    evidence.supports_all(address, :street, slots)
   claim are_rescored(result, old slots)
 
   // Any address that the rule isn't about is left alone.

@@ -38,6 +38,7 @@ pub fn readings_of(text: Str, address: Address, divisions: [Division]) -> List<R
   }
 
   claim every reading in result { is_faithful(reading, text, address) }
+  claim every reading in result { is_checked(reading, address) }
   claim every reading in result {
     every part in reading.parts { is_spelled_out(part, text, address) }
   }
@@ -50,6 +51,7 @@ fn reading_of(text: Str, address: Address, division: Division) -> Reading {
   proved require is_supported(division.choices, address)
   claim result.score == division.score and shows(result, division.choices, address)
   claim is_faithful(result, text, address)
+  claim is_checked(result, address)
   claim every part in result.parts { is_spelled_out(part, text, address) }
 
   parts = division.choices.map(choice => part_of(text, address, choice))
@@ -62,11 +64,14 @@ fn reading_of(text: Str, address: Address, division: Division) -> Reading {
   leftovers = leftovers_of(text, address.words, parts)
   prove places_each_word(parts, leftovers, text, address.words)
   postcode_check = check_of(address, division.choices)
-  Reading { score: division.score, parts, leftovers, postcode_check }
+  reading = Reading { score: division.score, parts, leftovers, postcode_check }
+  proof choices_settle_check(reading, division.choices, address)
+  reading
 }
 
 fn check_of(address: Address, choices: [Choice]) -> PostcodeCheck {
   proved require is_supported(choices, address)
+  claim is_check_among(result, choices, address)
 
   order = address.region.order
   state = choices.first_where(choice => order[choice.slot] == :state) else return :unchecked
@@ -118,6 +123,19 @@ pub spec fn is_supported(choices: [Choice], address: Address) -> Bool {
     choice.slot < address.region.order.size
       and evidence.supports(address, address.region.order[choice.slot], choice.candidate)
   }
+}
+
+pub proof fn candidates_are_supported(
+  choices: [Choice],
+  slots: [List<search.Candidate>],
+  address: Address,
+) {
+  require search.is_possible(choices, slots, slots.size), slots.size == address.region.order.size
+  require every slot, field in address.region.order {
+    every run in slots[slot] { evidence.supports(address, field, run) }
+  }
+
+  claim is_supported(choices, address)
 }
 
 // What holds of each reading by itself.
@@ -200,6 +218,107 @@ pub proof fn choices_have_needed_number(
   require words.are_in_order(address.words), shows(reading, choices, address)
   require search.is_possible(choices, slots, slots.size), is_supported(choices, address)
   claim has_needed_number(reading.parts, address)
+}
+
+// A state is beside the reading's town or postcode, or stands alone after a comma. If it could be a
+// town, the reading has another.
+pub spec fn places_state(parts: [Part], address: Address) -> Bool {
+  typed = address.words
+  every part in parts {
+    every last in 0..typed.size {
+      every first in 0..last + 1 {
+        if part.field == :state and covers(part, address, first, last) {
+          (evidence.stands_alone(address, first, last + 1) or any other in parts {
+            other.field is :town | :postcode
+              and ((first > 0 and other.span.end == typed[first - 1].span.end)
+                or (last + 1 < typed.size and other.span.start == typed[last + 1].span.start))
+          })
+            and (not evidence.could_be_town(address, first, last + 1)
+              or any other in parts { other.field == :town })
+        }
+      }
+    }
+  }
+}
+
+pub proof fn choices_place_state(
+  reading: Reading,
+  choices: [Choice],
+  slots: [List<search.Candidate>],
+  address: Address,
+) {
+  require words.are_in_order(address.words), shows(reading, choices, address)
+  require search.is_possible(choices, slots, slots.size), is_supported(choices, address)
+  claim places_state(reading.parts, address)
+}
+
+// The postcode check is that of the reading's own state and postcode, if it has both.
+pub spec fn is_checked(reading: Reading, address: Address) -> Bool {
+  has_both = (any part in reading.parts { part.field == :state })
+    and any part in reading.parts { part.field == :postcode }
+
+  if not has_both { return reading.postcode_check == :unchecked }
+  any state: search.Candidate {
+    any postcode: search.Candidate {
+      has_part(reading, address, :state, state)
+        and has_part(reading, address, :postcode, postcode)
+        and is_check_of(reading.postcode_check, address, state, postcode)
+    }
+  }
+}
+
+spec fn is_check_among(check: PostcodeCheck, choices: [Choice], address: Address) -> Bool {
+  if not (has_field(choices, address, :state) and has_field(choices, address, :postcode)) {
+    return check == :unchecked
+  }
+
+  any state in choices {
+    any postcode in choices {
+      address.region.order.get(state.slot) == :state
+        and address.region.order.get(postcode.slot) == :postcode
+        and is_check_of(check, address, state.candidate, postcode.candidate)
+    }
+  }
+}
+
+proof fn choices_settle_check(reading: Reading, choices: [Choice], address: Address) {
+  require shows(reading, choices, address), is_check_among(reading.postcode_check, choices, address)
+  claim is_checked(reading, address)
+
+  prove every choice in choices {
+    has_part(reading, address, address.region.order[choice.slot], choice.candidate)
+  }
+}
+
+spec fn is_check_of(
+  check: PostcodeCheck,
+  address: Address,
+  state: search.Candidate,
+  postcode: search.Candidate,
+) -> Bool {
+  typed = address.words
+  state.end <= typed.size
+    and postcode.end <= typed.size
+    and check == address.region.expected_check(
+      typed[state.start..state.end],
+      typed[postcode.start..postcode.end],
+    )
+}
+
+spec fn has_field(choices: [Choice], address: Address, field: Field) -> Bool {
+  any choice in choices { address.region.order.get(choice.slot) == field }
+}
+
+spec fn has_part(reading: Reading, address: Address, field: Field, run: search.Candidate) -> Bool {
+  any part in reading.parts {
+    part.field == field and covers(part, address, run.start, run.end - 1)
+  }
+}
+
+spec fn covers(part: Part, address: Address, first: Int, last: Int) -> Bool {
+  0 <= first <= last < address.words.size
+    and part.span.start == address.words[first].span.start
+    and part.span.end == address.words[last].span.end
 }
 
 // Whether two readings give the same fields to the same words.

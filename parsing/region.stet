@@ -88,6 +88,15 @@ data Meaning { role: Role, full: Text }
 
 internal data KnownState { name: Text, beginnings: List<Text> }
 
+type StateIndex {
+  // Each spelling of a state, by the key that it would have as a town.
+  by_key: Map<Text, KnownState> = Map(),
+  // The `state_key` of each spelling.
+  spellings: Set<Text> = Set(),
+  // As `town_lengths` is for towns.
+  lengths: Map<Text, Size> = Map(),
+}
+
 pub type Region {
   pub readonly order: List<Field>,
   glossary: Map<Text, List<Meaning>> = Map(),
@@ -100,10 +109,7 @@ pub type Region {
   towns: Set<Text> = Set(),
   // For each first part of a town's key, the most words that such a town can be typed as.
   town_lengths: Map<Text, Size> = Map(),
-  // Each spelling of a state, by the key that it would have as a town.
-  states: Map<Text, KnownState> = Map(),
-  state_keys: Set<Text> = Set(),
-  state_lengths: Map<Text, Size> = Map(),
+  states: StateIndex = StateIndex {},
   // No street or postcode can be typed as more words than these.
   internal readonly longest_street: Size,
   internal readonly longest_postcode: Size = 0,
@@ -115,7 +121,8 @@ pub fn Region.new(definition: Definition) -> Region fails DefinitionError {
     result.order == definition.order and result.longest_street == definition.max_street_words
   }
 
-  // It knows the caller's towns and shapes, and no others.
+  // It knows the caller's towns, states and shapes, and no others.
+  claim if succeeds { result.is_index_of(result.states, definition.states) }
   claim if succeeds { result.has_just_towns(definition.towns) }
   claim if succeeds { result.has_just_shapes(definition.postcode_shapes) }
 
@@ -141,7 +148,7 @@ pub fn Region.new(definition: Definition) -> Region fails DefinitionError {
   }
 
   // The states and towns come last, since their keys depend on the terms.
-  for state in definition.states { region.add_state(state) }
+  region.states = region.index_of(definition.states)
   for done, town in definition.towns {
     invariant region.has_just_towns(definition.towns[..done])
 
@@ -227,18 +234,50 @@ fn Region.add_town(edit self, name: Str) fails DefinitionError {
   @towns.add(key)
 }
 
-fn Region.add_state(edit self, state: State) fails DefinitionError {
+fn Region.index_of(self, states: [State]) -> StateIndex fails DefinitionError {
+  claim if succeeds { @is_index_of(result, states) }
+
+  var index = StateIndex {}
+  for done, state in states {
+    invariant @is_index_of(index, states[..done])
+
+    @add_state(edit index, state)
+  }
+
+  index
+}
+
+fn Region.add_state(self, edit index: StateIndex, state: State) fails DefinitionError {
+  claim if succeeds { @has_state(index, state) and extends(index, old index) }
+  claim if succeeds {
+    every key, known in index.by_key {
+      (old index).by_key.get(key) == known or @is_entry_for(state, key, known)
+    }
+  }
+
   known = KnownState { name: state.name, beginnings: state.postcode_beginnings.map(shape_key) }
   if known.beginnings.any(beginning => beginning.is_empty()) { fail :blank_beginning }
-  for spelling in [state.name] + state.short {
-    run = words.split(spelling)
-    key = @town_key(run)
-    if key.is_empty() { fail :blank_state }
-    if @states.get(key) is some(other) and other != known { fail :two_states(spelling) }
-    add_length(edit @state_lengths, key)
-    @state_keys.add(@state_key(run))
-    @states[key] = known
+  @add_spelling(edit index, state.name, known)
+  for done, short in state.short {
+    invariant extends(index, old index) and @has_spelling(index, state, state.name)
+    invariant every i in 0..done { @has_spelling(index, state, state.short[i]) }
+    invariant every key, each in index.by_key {
+      (old index).by_key.get(key) == each or @is_entry_for(state, key, each)
+    }
+
+    @add_spelling(edit index, short, known)
   }
+}
+
+fn Region.add_spelling(self, edit index: StateIndex, spelling: Str, state: KnownState)
+    fails DefinitionError {
+  run = words.split(spelling)
+  key = @town_key(run)
+  if key.is_empty() { fail :blank_state }
+  if index.by_key.get(key) is some(other) and other != state { fail :two_states(spelling) }
+  add_length(edit index.lengths, key)
+  index.spellings.add(@state_key(run))
+  index.by_key[key] = state
 }
 
 fn add_length(edit lengths: Map<Text, Size>, key: Str) {
@@ -332,8 +371,8 @@ internal fn Region.is_town(self, run: [Word]) -> Bool { @towns.has(@town_key(run
 // Returns the state that some words are the name or a short form of.
 internal fn Region.state_named(self, run: [Word]) -> read KnownState? {
   key = @town_key(run)
-  state = try @states.get(key)
-  if @state_keys.has(key) or @state_keys.has(@state_key(run)) { state } else { none }
+  state = try @states.by_key.get(key)
+  if @states.spellings.has(key) or @states.spellings.has(@state_key(run)) { state } else { none }
 }
 
 // Whether the whole name of a town, which was typed as this one word, is a street word.
@@ -347,7 +386,7 @@ internal fn Region.longest_town_from(self, word: Word) -> Size {
 }
 
 internal fn Region.longest_state_from(self, word: Word) -> Size {
-  @longest_from(word, @state_lengths)
+  @longest_from(word, @states.lengths)
 }
 
 fn Region.longest_from(self, word: Word, lengths: Map<Text, Size>) -> Size {
@@ -385,6 +424,42 @@ spec fn Region.has_just_towns(self, names: [Text]) -> Bool {
   (every name in names { @is_town(words.split(name)) }) and every key in @towns {
     any name in names { key == @town_key(words.split(name)) }
   }
+}
+
+spec fn Region.is_index_of(self, index: StateIndex, given: [State]) -> Bool {
+  (every state in given { @has_state(index, state) }) and every key, known in index.by_key {
+    any state in given { @is_entry_for(state, key, known) }
+  }
+}
+
+spec fn Region.has_state(self, index: StateIndex, state: State) -> Bool {
+  @has_spelling(index, state, state.name)
+    and every short in state.short { @has_spelling(index, state, short) }
+}
+
+spec fn Region.has_spelling(self, index: StateIndex, state: State, spelling: Str) -> Bool {
+  index.by_key.get(@town_key(words.split(spelling))) is some(known)
+    and is_known_as(state, known)
+    and index.spellings.has(@state_key(words.split(spelling)))
+}
+
+spec fn Region.is_entry_for(self, state: State, key: Str, known: KnownState) -> Bool {
+  is_known_as(state, known)
+    and (key == @town_key(words.split(state.name))
+      or any short in state.short { key == @town_key(words.split(short)) })
+}
+
+spec fn extends(after: StateIndex, before: StateIndex) -> Bool {
+  (every key, known in before.by_key { after.by_key.get(key) == known })
+    and every spelling in before.spellings { after.spellings.has(spelling) }
+}
+
+spec fn is_known_as(state: State, known: KnownState) -> Bool {
+  known.name == state.name
+    and known.beginnings.size == state.postcode_beginnings.size
+    and every i in 0..known.beginnings.size {
+      known.beginnings[i] == shape_key(state.postcode_beginnings[i])
+    }
 }
 
 spec fn Region.has_just_shapes(self, given: [Text]) -> Bool {

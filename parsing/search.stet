@@ -93,6 +93,12 @@ fn stage_after(from: Size, next: Candidate) -> Int {
   stage(backing, if is_met { :free } else { next.bond })
 }
 
+// Returns what a candidate earns by following a division, or none if it can't follow it.
+fn bonus_after(from: Size, next: Candidate, do_touch: Bool) -> Int? {
+  if do_touch { return joint_points(bond_in(from), next.bond) }
+  if next.bond == :needs_anchor_before { none } else { 0 }
+}
+
 // Returns the `limit` best divisions that have at least one field, best first. `slots` has each
 // field's candidates, sorted by their starts.
 pub fn best_divisions(slots: [List<Candidate>], word_count: Size, limit: Size) -> List<Division> {
@@ -123,9 +129,41 @@ pub fn best_divisions(slots: [List<Candidate>], word_count: Size, limit: Size) -
     offer_finished(edit finished, row.value, limit)
   }
 
+  backed(finished, limit)
+}
+
+// Returns the best of a row's divisions that lack no backer.
+fn backed(row: Row, limit: Size) -> List<Division> {
+  proved require limit > 0, is_staged(row, false, limit)
+  claim is_shortlist(result, limit)
+  claim every kept in result {
+    is_in(row, kept, false) and backing_of(kept.choices) != :needs_backer
+  }
+
+  claim every choices: [Choice] {
+    if is_accounted_for(row, choices, false, limit) and backing_of(choices) != :needs_backer {
+      accounts_for(result, choices, limit)
+    }
+  }
+
   var best = List<Division>()
-  for at, divisions in finished {
-    if backing_in(at) != :needs_backer { offer_all(edit best, divisions, limit) }
+  for done, divisions in row {
+    invariant is_shortlist(best, limit)
+    invariant every kept in best {
+      is_in(row, kept, false)
+        and stage_of(kept.choices, false) < done
+        and backing_of(kept.choices) != :needs_backer
+    }
+
+    invariant every choices: [Choice] {
+      if is_accounted_for(row, choices, false, limit)
+          and stage_of(choices, false) < done
+          and backing_of(choices) != :needs_backer {
+        accounts_for(best, choices, limit)
+      }
+    }
+
+    if backing_in(done) != :needs_backer { offer_all(edit best, divisions, limit) }
   }
 
   best
@@ -157,34 +195,120 @@ fn with_slot(ending_at: Table, slots: [List<Candidate>], slot: Size, limit: Size
   // These are the best divisions that end before the word `passed`, and need nothing to touch them.
   var earlier: Row = [[Division { choices: [], score: 0 }]], passed = 0
   for index, candidate in slots[slot] {
+    invariant grown.size == ending_at.size and is_sound(grown, slots, slot + 1, limit)
+    invariant is_complete(grown, slots, slot, limit)
+    invariant has_tried(grown, slots, slot, index, limit)
+    invariant has_only_tried(grown, slots[slot], slot, index)
+
     // The candidates are sorted, so `earlier` only has to take in more words as they go by.
+    invariant are_best_before(earlier, slots, slot, passed, limit, has_empty: true)
+    invariant if index < slots[slot].size { passed <= slots[slot][index].start }
+
     while passed < candidate.start {
+      invariant passed <= candidate.start
+      invariant are_best_before(earlier, slots, slot, passed, limit, has_empty: true)
+
       offer_finished(edit earlier, ending_at[passed].value, limit)
       passed += 1
     }
 
     choice = Choice { slot, candidate }
+    touching = ending_at[candidate.start].value
     grown[candidate.end].edit_value(row => {
-      offer_after(edit row, ending_at[candidate.start].value, choice, true, limit)
-      offer_after(edit row, earlier, choice, false, limit)
+      offer_choice(edit row, touching, earlier, slots, choice, limit)
     })
   }
 
   grown
 }
 
+// Offers the divisions that end with a choice, given those that touch it and those that end
+// earlier.
+fn offer_choice(
+  edit row: Row,
+  touching: Row,
+  earlier: Row,
+  slots: [List<Candidate>],
+  choice: Choice,
+  limit: Size,
+) {
+  spec slot = choice.slot
+  spec start = choice.candidate.start
+  spec end = choice.candidate.end
+
+  proved require limit > 0, slot < slots.size, slots[slot].has(choice.candidate)
+  proved require is_sound_row(row, slots, slot + 1, end, limit)
+  proved require is_sound_row(touching, slots, slot, start, limit)
+  proved require is_complete_row(touching, slots, slot, start, limit)
+  proved require are_best_before(earlier, slots, slot, start, limit, has_empty: true)
+  proved require every divisions in row {
+    every kept in divisions { kept.choices.last() != choice }
+  }
+
+  claim is_sound_row(row, slots, slot + 1, end, limit) and keeps_accounts(row, old row, true, limit)
+  claim every divisions in row {
+    every kept in divisions { is_in(old row, kept, true) or kept.choices.last() == choice }
+  }
+
+  claim every choices: [Choice] {
+    if is_begun(choices, slots, slot + 1) and choices.last() == choice {
+      is_accounted_for(row, choices, true, limit)
+    }
+  } by {
+    if choices.size > 0 { begins_with_division(choices, slots) }
+  }
+
+  proof stays_begun(touching, choice, slots)
+  proof stays_begun(earlier, choice, slots)
+  offer_after(edit row, touching, choice, true, limit)
+  prove is_sound_row(row, slots, slot + 1, end, limit)
+  offer_after(edit row, earlier, choice, false, limit)
+}
+
 // Offers each of the divisions that a choice may follow, with that choice added. Either all of them
 // touch it or none does.
 fn offer_after(edit row: Row, before: Row, choice: Choice, do_touch: Bool, limit: Size) {
-  if not do_touch and choice.candidate.bond == :needs_anchor_before { return }
+  proved require limit > 0, is_staged(row, true, limit), is_staged(before, do_touch, limit)
+  proved require every divisions in before {
+    every division in divisions { comes_before(division.choices, choice, do_touch) }
+  }
+
+  proved require every divisions in row {
+    every kept in divisions {
+      not (kept.choices.last() == choice
+        and touches(all_but_last(kept.choices), choice) == do_touch)
+    }
+  }
+
+  claim is_staged(row, true, limit) and keeps_accounts(row, old row, true, limit)
+  claim every divisions in row {
+    every kept in divisions {
+      is_in(old row, kept, true) or is_joined(kept, before, choice, before.size)
+    }
+  }
+
+  claim has_joined(row, before, choice, do_touch, before.size, limit)
+
   for from, divisions in before {
-    if divisions.is_empty() { continue }
-    bonus = if do_touch {
-      joint_points(bond_in(from), choice.candidate.bond) else continue
-    } else {
-      0
+    invariant is_staged(row, true, limit) and keeps_accounts(row, old row, true, limit)
+    invariant every each in row {
+      every kept in each {
+        is_in(old row, kept, true) or is_joined(kept, before, choice, from)
+      }
     }
 
+    invariant has_joined(row, before, choice, do_touch, from, limit)
+
+    prove every choices: [Choice] {
+      if comes_before(choices, choice, do_touch) and stage_of(choices, do_touch) == from {
+        is_step(choices, choice, do_touch, from)
+      }
+    } by {
+      stage_says_enough(choices, choice, do_touch, from)
+    }
+
+    if divisions.is_empty() { continue }
+    bonus = bonus_after(from, choice.candidate, do_touch) else continue
     to = stage_after(from, choice.candidate)
     row.grow_to(to + 1, [])
     offer_extended(edit row[to], divisions, choice, bonus, limit)
@@ -193,7 +317,35 @@ fn offer_after(edit row: Row, before: Row, choice: Choice, do_touch: Bool, limit
 
 // Offers the divisions that need nothing to touch them. From a distance, all of them are free.
 fn offer_finished(edit finished: Row, row: Row, limit: Size) {
+  proved require limit > 0, is_staged(finished, false, limit), is_staged(row, true, limit)
+  proved require every divisions in finished {
+    every kept in divisions {
+      every each in row {
+        every division in each { kept.choices != division.choices }
+      }
+    }
+  }
+
+  claim is_staged(finished, false, limit) and keeps_accounts(finished, old finished, false, limit)
+  claim every divisions in finished {
+    every kept in divisions {
+      is_in(old finished, kept, false) or is_finished(kept, row, row.size)
+    }
+  }
+
+  claim has_finished(finished, row, row.size, limit)
+
   for from, divisions in row {
+    invariant is_staged(finished, false, limit)
+      and keeps_accounts(finished, old finished, false, limit)
+    invariant every each in finished {
+      every kept in each {
+        is_in(old finished, kept, false) or is_finished(kept, row, from)
+      }
+    }
+
+    invariant has_finished(finished, row, from, limit)
+
     if divisions.is_empty() or bond_in(from) is :needs_anchor_after | :needs_landmark { continue }
     to = stage(backing_in(from), :free)
     finished.grow_to(to + 1, [])

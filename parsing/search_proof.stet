@@ -36,22 +36,81 @@ spec fn is_accounted_for(row: Row, choices: [Choice], do_touch: Bool, limit: Int
   at < row.size and accounts_for(row[at], choices, limit)
 }
 
-// Each row has divisions that end there, and are made of the candidates in the first `used` slots.
+spec fn is_in(row: Row, division: Division, do_touch: Bool) -> Bool {
+  at = stage_of(division.choices, do_touch)
+  at < row.size and row[at].has(division)
+}
+
+spec fn keeps_accounts(after: Row, before: Row, do_touch: Bool, limit: Int) -> Bool {
+  every choices: [Choice] {
+    if is_accounted_for(before, choices, do_touch, limit) {
+      is_accounted_for(after, choices, do_touch, limit)
+    }
+  }
+}
+
+// A row's divisions end at its word, and are made of the candidates in the first `used` slots.
+spec fn is_sound_row(row: Row, slots: [List<Candidate>], used: Int, end: Int, limit: Int) -> Bool {
+  is_staged(row, true, limit) and every divisions in row {
+    every division in divisions {
+      is_begun(division.choices, slots, used) and end_of(division.choices) == end
+    }
+  }
+}
+
+// Each such division is accounted for.
+spec fn is_complete_row(
+  row: Row,
+  slots: [List<Candidate>],
+  used: Int,
+  end: Int,
+  limit: Int,
+) -> Bool {
+  every choices: [Choice] {
+    if is_begun(choices, slots, used) and end_of(choices) == end {
+      is_accounted_for(row, choices, true, limit)
+    }
+  }
+}
+
 spec fn is_sound(ending_at: Table, slots: [List<Candidate>], used: Int, limit: Int) -> Bool {
+  every end in 0..ending_at.size { is_sound_row(ending_at[end].value, slots, used, end, limit) }
+}
+
+spec fn is_complete(ending_at: Table, slots: [List<Candidate>], used: Int, limit: Int) -> Bool {
   every end in 0..ending_at.size {
-    is_staged(ending_at[end].value, true, limit) and every divisions in ending_at[end].value {
-      every division in divisions {
-        is_begun(division.choices, slots, used) and end_of(division.choices) == end
+    is_complete_row(ending_at[end].value, slots, used, end, limit)
+  }
+}
+
+// The same, for the divisions that end with one of a slot's first `count` candidates.
+spec fn has_tried(
+  ending_at: Table,
+  slots: [List<Candidate>],
+  slot: Int,
+  count: Int,
+  limit: Int,
+) -> Bool {
+  every choices: [Choice] {
+    if is_begun(choices, slots, slot + 1) and end_of(choices) < ending_at.size {
+      last = choices[choices.size - 1]
+      if last.slot == slot
+          and (any i in 0..min(count, slots[slot].size) { slots[slot][i] == last.candidate }) {
+        is_accounted_for(ending_at[end_of(choices)].value, choices, true, limit)
       }
     }
   }
 }
 
-// Each division is accounted for in its row.
-spec fn is_complete(ending_at: Table, slots: [List<Candidate>], used: Int, limit: Int) -> Bool {
-  every choices: [Choice] {
-    if is_begun(choices, slots, used) and end_of(choices) < ending_at.size {
-      is_accounted_for(ending_at[end_of(choices)].value, choices, true, limit)
+// No division ends with a later candidate than those, so any that does will be new.
+spec fn has_only_tried(ending_at: Table, candidates: [Candidate], slot: Int, count: Int) -> Bool {
+  every row in ending_at {
+    every divisions in row.value {
+      every division in divisions {
+        if division.choices.last() is some(last) and last.slot == slot {
+          any i in 0..min(count, candidates.size) { candidates[i] == last.candidate }
+        }
+      }
     }
   }
 }
@@ -85,4 +144,118 @@ spec fn are_best_before(
         is_accounted_for(row, choices, false, limit)
       }
     }
+}
+
+// These four are about the divisions in a row's first `count` stages.
+
+spec fn is_finished(kept: Division, row: Row, count: Int) -> Bool {
+  is_closed(kept.choices) and stage_of(kept.choices, true) < count and is_in(row, kept, true)
+}
+
+spec fn has_finished(finished: Row, row: Row, count: Int, limit: Int) -> Bool {
+  every choices: [Choice] {
+    if is_closed(choices)
+        and stage_of(choices, true) < count
+        and is_accounted_for(row, choices, true, limit) {
+      is_accounted_for(finished, choices, false, limit)
+    }
+  }
+}
+
+spec fn is_joined(kept: Division, before: Row, next: Choice, count: Int) -> Bool {
+  any at in 0..min(count, before.size) {
+    any each in before[at] {
+      may_add(each.choices, next) and kept.choices == each.choices + [next]
+    }
+  }
+}
+
+spec fn has_joined(
+  row: Row,
+  before: Row,
+  next: Choice,
+  do_touch: Bool,
+  count: Int,
+  limit: Int,
+) -> Bool {
+  every choices: [Choice] {
+    if comes_before(choices, next, do_touch)
+        and may_add(choices, next)
+        and stage_of(choices, do_touch) < count
+        and is_accounted_for(before, choices, do_touch, limit) {
+      is_accounted_for(row, choices + [next], true, limit)
+    }
+  }
+}
+
+// These are about adding one choice to a division.
+
+spec fn all_but_last(choices: [Choice]) -> [Choice] { choices[..max(choices.size - 1, 0)] }
+
+spec fn touches(choices: [Choice], next: Choice) -> Bool {
+  choices.size > 0 and end_of(choices) == next.candidate.start
+}
+
+spec fn comes_before(choices: [Choice], next: Choice, do_touch: Bool) -> Bool {
+  can_precede(choices, next)
+    and touches(choices, next) == do_touch
+    and (do_touch or is_closed(choices))
+}
+
+spec fn may_add(choices: [Choice], next: Choice) -> Bool {
+  last = choices.last() else return next.candidate.bond != :needs_anchor_before
+  may_follow(last.candidate, next.candidate)
+    and not lacks_landmark(choices + [next], choices.size - 1)
+}
+
+spec fn is_step(choices: [Choice], next: Choice, do_touch: Bool, from: Size) -> Bool {
+  from < stage_count
+    and stage_of(choices + [next], true) == stage_after(from, next.candidate)
+    and match bonus_after(from, next.candidate, do_touch) {
+      some(bonus) => may_add(choices, next) and bonus_between(choices, next) == bonus
+      none => not may_add(choices, next)
+    }
+}
+
+// A division's stage is all that the search has to know about it.
+proof fn stage_says_enough(choices: [Choice], next: Choice, do_touch: Bool, from: Size) {
+  require comes_before(choices, next, do_touch), stage_of(choices, do_touch) == from
+  claim is_step(choices, next, do_touch, from)
+}
+
+proof fn begins_with_division(choices: [Choice], slots: [List<Candidate>]) {
+  require choices.size > 0
+
+  spec before = all_but_last(choices)
+  spec last = choices[choices.size - 1]
+
+  require is_begun(choices, slots, last.slot + 1)
+
+  claim choices == before + [last] and may_add(before, last)
+  claim comes_before(before, last, touches(before, last))
+  claim before.size == 0 or is_begun(before, slots, last.slot)
+}
+
+proof fn stays_begun(before: Row, next: Choice, slots: [List<Candidate>]) {
+  require next.slot < slots.size, slots[next.slot].has(next.candidate)
+  require every divisions in before {
+    every each in divisions {
+      can_precede(each.choices, next)
+        and (each.choices.size == 0 or is_begun(each.choices, slots, next.slot))
+    }
+  }
+
+  claim every at in 0..before.size {
+    every each in before[at] {
+      if may_add(each.choices, next) { is_begun(each.choices + [next], slots, next.slot + 1) }
+    }
+  } by {
+    one_stays_begun(each.choices, next, slots)
+  }
+}
+
+proof fn one_stays_begun(choices: [Choice], next: Choice, slots: [List<Candidate>]) {
+  require next.slot < slots.size, slots[next.slot].has(next.candidate), can_precede(choices, next)
+  require choices.size == 0 or is_begun(choices, slots, next.slot)
+  claim if may_add(choices, next) { is_begun(choices + [next], slots, next.slot + 1) }
 }

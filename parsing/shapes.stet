@@ -28,9 +28,21 @@ fn fitting_size(shape: Str, typed: Str) -> Size? {
   for done, wanted in shape.bytes {
     invariant at <= typed.size and has_shape(typed.bytes[..at], shape.bytes[..done])
 
+    // Taking a break wherever one was typed loses no way of fitting.
+    invariant every size in 0..typed.size + 1 {
+      if has_shape(typed.bytes[..size], shape.bytes[..done]) {
+        size <= at and every passed in size..at { typed.bytes[passed] == ' ' }
+      }
+    }
+
     if typed.get(at) is some(found) and accepts(wanted, found) {
       at += 1
     } else if wanted != ' ' {
+      prove every size in 0..typed.size + 1 {
+        not has_shape(typed.bytes[..size], shape.bytes[..done + 1])
+      }
+
+      proof never_fits_again(typed.bytes, shape.bytes, done + 1)
       return none
     }
   }
@@ -65,4 +77,13 @@ pub spec fn has_shape(typed: [u8], shape: [u8]) -> Bool {
   }
 
   is_right and has_shape(typed[..typed.size - 1], rest)
+}
+
+proof fn never_fits_again(typed: [u8], shape: [u8], done: Int) {
+  require 0 <= done <= shape.size
+  require every size in 0..typed.size + 1 { not has_shape(typed[..size], shape[..done]) }
+  claim not has_beginning(typed, shape)
+  decreases shape.size - done
+
+  if done < shape.size { never_fits_again(typed, shape, done + 1) }
 }

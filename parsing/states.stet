@@ -3,6 +3,7 @@
 // them.
 
 import ./address { Address }
+import ./evidence
 import ./overruling { are_rescored, are_searchable, fits, overruled_unless }
 import ./pairs
 import ./region { Field, Role }
@@ -18,13 +19,20 @@ pub fn settle(
 ) -> List<List<Candidate>> {
   proved require are_searchable(slots, address.words.size)
   proved require are_searchable(stateless, address.words.size)
+  proved require address.names_state(),
+    are_supported(address, slots),
+    are_supported(address, stateless)
   claim are_rescored(result, slots)
 
+  // Any address that the rules aren't about is left alone.
+  claim result == slots or evidence.may_overrule(address)
+
   before = overruling.leaders(stateless, address.words.size)
+  prove every leader in before { has_support(address, leader) }
   units = before.filter_map(leader => chosen_as(:unit, address, leader))
-  open = with_states_only_if(address, slots, state => not units.any(unit => overlap(unit, state)))
-  (number, street) = before.filter_map(leader => pair_in(address, leader)).first()
-    else return pairs.favor(address, open)
+  prove every unit in units { evidence.is_possible(address, :unit, unit.candidate) }
+  open = spare(address, slots, units)
+  (number, street) = first_pair(address, before) else return pairs.favor(address, open)
 
   // Where readings tie, the rules mustn't settle what the tie is about.
   is_certain = is_had(address, stateless, before, [[number], beside(address, stateless, number)])
@@ -38,6 +46,19 @@ pub fn settle(
   meet(address, open, needs, is_certain)
 }
 
+// Overrules the states that would take a word from a unit.
+fn spare(address: Address, slots: [List<Candidate>], units: [Choice]) -> List<List<Candidate>> {
+  proved require evidence.supports_all(address, :state, slots)
+  proved require every unit in units { evidence.is_possible(address, :unit, unit.candidate) }
+  claim are_rescored(result, slots)
+  claim result == slots or evidence.has_state_in_unit(address)
+
+  overruled_unless(
+    slots,
+    choice => not (is_field(:state, address, choice) and units.any(unit => overlap(unit, choice))),
+  )
+}
+
 // The best reading has to have one of these choices, which are all for one field.
 type Need = List<Choice>
 
@@ -48,7 +69,7 @@ fn meet(
   needs: [Need],
   is_certain: Bool,
 ) -> List<List<Candidate>> {
-  proved require are_searchable(slots, address.words.size)
+  proved require are_searchable(slots, address.words.size), are_supported(address, slots)
   claim are_rescored(result, slots)
 
   room = needs.filter_map(need => need.min_by(each => each.candidate.end - each.candidate.start))
@@ -171,6 +192,20 @@ fn is_had(address: Address, slots: [List<Candidate>], best: [Division], needs: [
   )
 }
 
+fn first_pair(address: Address, best: [Division]) -> (Choice, Choice)? {
+  proved require every leader in best { has_support(address, leader) }
+  claim if result is not none { evidence.has_numbered_street(address) }
+
+  for leader in best {
+    (number, street) = pair_in(address, leader) else continue
+    prove evidence.is_possible(address, :number, number.candidate)
+    prove evidence.is_possible(address, :street, street.candidate)
+    return (number, street)
+  }
+
+  none
+}
+
 // Returns a division's house number and street, if they're beside each other.
 fn pair_in(address: Address, division: Division) -> (Choice, Choice)? {
   number = try chosen_as(:number, address, division)
@@ -201,4 +236,21 @@ fn is_field(field: Field, address: Address, choice: Choice) -> Bool {
 
 fn overlap(one: Choice, other: Choice) -> Bool {
   one.candidate.start < other.candidate.end and other.candidate.start < one.candidate.end
+}
+
+// The claims above are written in these terms.
+
+// A town's or a postcode's bond depends on whether there are states, so this leaves those out.
+pub spec fn are_supported(address: Address, slots: [List<Candidate>]) -> Bool {
+  evidence.supports_all(address, :unit, slots)
+    and evidence.supports_all(address, :number, slots)
+    and evidence.supports_all(address, :street, slots)
+    and evidence.supports_all(address, :state, slots)
+}
+
+spec fn has_support(address: Address, division: Division) -> Bool {
+  every choice in division.choices {
+    address.region.order.get(choice.slot) is some(field)
+      and (field is :town | :postcode or evidence.is_possible(address, field, choice.candidate))
+  }
 }
