@@ -7,8 +7,9 @@
   in a longer town, so "12 Main St West Virginia 25301" is ambiguous if Virginia is listed too.
 - **Is a number across a comma beside the street, for rule 11?** We say yes, so "PO Box 12, Hartford CT
   06101" still has the street Hartford Court, and no state.
-- **Which gives way when rules 9 and 11 clash?** We keep rule 11, so "Mill Lane, TX, ring 2 times" has
-  the number 2 and the street "times", as it does without states.
+- **May the street with the house number cost a reading its state?** Rule 11 says that it must, though
+  it never costs a town. So "Mill Lane, TX, ring 2 times" has the number 2 and the street "times", as
+  it does without states. A state holds out, as rule 9 allows, only where rule 11 doesn't apply.
 
 ## Rules that must always hold
 1. Every word that I typed is in exactly one field or in the leftovers.
@@ -87,6 +88,9 @@
 - A state may follow a name prefix, as in "Rocky Mount NC 27801".
 - The Fl of "2nd Fl" is never a state in a region that has units, even where the unit is out of order.
 - A street word before a direction counts as ending its street, so "12 N Madison Ct W" has no state.
+- Where readings would tie over the house number, were there no states, rule 11 asks only that one
+  of the best still has a number with its street. Where they'd tie over the street's end, the points
+  decide whether CT or NE stays in it.
 - A state may be listed twice. One name with two different lists of beginnings is two states, and is
   refused. States are checked even if the order has no state.
 - A break that's typed in a postcode has to be in the beginning too, so "M33" doesn't fit M3 3AB.

@@ -1,5 +1,5 @@
 # addressreader
-A Stet package that labels the words of a typed postal address as unit, number, street, town and postcode, with or without commas. You supply each region's vocabularies. It returns ranked readings, with the span of every field and the words that it couldn't place, and says so when the best readings tie.
+A Stet package that labels the words of a typed postal address as unit, number, street, town, state and postcode, with or without commas. You supply each region's vocabularies. It returns ranked readings, with the span of every field and the words that it couldn't place, and says so when the best readings tie.
 
 Add it to your program with `stet add PATH/TO/THIS/FOLDER local/addressreader`.
 
@@ -47,7 +47,8 @@ Build a `Region` once, and use it for every address. Only `order` is required. C
 |-|-|
 | `order` | The fields, as the region writes them. One that's left out is never labeled. |
 | `postcode_shapes` | `#` is a digit, `@` is a letter, and a space or hyphen is optional. Anything else stands for itself. |
-| `towns` | Only these are labeled as towns. There's no field for a state or a country, so those are left over. |
+| `towns` | Only these are labeled as towns. There's no field for a country, so that's left over. |
+| `states` | States or counties, each a `State` with a `name`, any `short` forms and any `postcode_beginnings`. They're used if the order has `:state`. |
 | `street_words_after` | High **Street** |
 | `street_words_before` | **rue** Victor Hugo |
 | `street_endings` | Haupt**straße**, or Berliner **Straße** |
@@ -58,16 +59,16 @@ Build a `Region` once, and use it for every address. Only `order` is required. C
 | `ordinal_endings` | 3**e** étage, 2**.** OG. Such a number may label the unit word after it, as 2nd does, and can still be a house number. |
 | `max_street_words` | The most words in a street, 12 by default. |
 
-`Region(…)` fails with a `DefinitionError` if the order is empty or repeats a field, a shape or a town is blank, a term or an ordinal ending isn't one word, or a spelling stands for two words of the same kind.
+`Region(…)` fails with a `DefinitionError` if the order is empty or repeats a field, a shape, a town, a state's spelling or a beginning is blank, a term or an ordinal ending isn't one word, or a spelling stands for two states or two words of the same kind.
 
 ## Readings
-A `Reading` has a `score`, its `parts` and its `leftovers`, and `reading.get(:town)` finds a part. A `Part` has its `field`, its `text` as typed, its `span` in UTF-8 bytes, and `in_full`, which shows what each abbreviation was taken to mean. `outcome.readings()` lists the readings of any outcome.
+A `Reading` has a `score`, its `parts`, its `leftovers` and a `postcode_check`, and `reading.get(:town)` finds a part. A `Part` has its `field`, its `text` as typed, its `span` in UTF-8 bytes, and `in_full`, which shows what each abbreviation was taken to mean. `outcome.readings()` lists the readings of any outcome.
 
-In the name of a street or a town, `in_full` changes only the abbreviations, which it spells as the region does. So "St-Denis" becomes "Saint-Denis", and "La Rochelle" stays as it is even if the region's prefix is "la". A direction of one letter is written out only before the name, so the W of "George W Bush Ave" stays, and so does that of "Old W Main St". Street words, unit words and a direction after the street word are spelled as the region does, except that a joined ending is in capitals if its whole word was, so "HAUPTSTR." becomes "HAUPTSTRASSE". Every word that's written out keeps the brackets and double quotes around it, so "(Mill Rd)" becomes "(Mill Road)".
+In the name of a street or a town, `in_full` changes only the abbreviations, which it spells as the region does. So "St-Denis" becomes "Saint-Denis", and "La Rochelle" stays as it is even if the region's prefix is "la". A direction of one letter is written out only before the name, so the W of "George W Bush Ave" stays, and so does that of "Old W Main St". States, street words, unit words and a direction after the street word are spelled as the region does, except that a joined ending is in capitals if its whole word was, so "HAUPTSTR." becomes "HAUPTSTRASSE". Every word that's written out keeps the brackets and double quotes around it, so "(Mill Rd)" becomes "(Mill Road)".
 
 `parse` takes `Options { max_readings: 5, margin: 10 }` as a third argument. A rival is offered if it's within `margin` points of the best reading.
 
-`:clear` means that one reading scored highest, and not that the address is complete or real. Check for the fields that you need, and look at the leftovers. Without a comma or another field between them, unknown words beside a street can be taken into its name, as in "12 Broadway Smallville". A region can't list its states, so "12 Main St Smallville CT" is read as Main Saint Smallville Court, and "Seattle, Washington" as the town Washington if only that one is listed.
+`:clear` means that one reading scored highest, and not that the address is complete or real. Check for the fields that you need, and look at the leftovers. Without a comma or another field between them, unknown words beside a street can be taken into its name, as in "12 Broadway Smallville".
 
 Where a house number and a name stand together, in the region's order and with no comma between, that name is the street. It beats words beyond a comma that have no house number of their own, so "12 Kingsway, Hyde Park, Leeds" is 12 Kingsway. The text can't always settle this: "3 Rose Cottages, Mill Lane" has the street Rose Cottages. The rule never costs a reading its unit, town or postcode, so "Mill Lane, York, ring 2 times" keeps Mill Lane. It works by overruling the streets that have no number, and whatever else would change the best reading's other fields.
 
@@ -78,17 +79,53 @@ A town whose whole name is a street word, such as Street or Rue, gives way to th
 | Evidence | Points |
 |-|-|
 | A known town, a postcode, or a street with a street word | 30 |
-| A unit with a unit word, or a town that's followed by a street word | 20 |
+| A state, a unit with a unit word, or a town that's followed by a street word that couldn't be its state | 20 |
 | A house number, or a street with no street word | 10 |
 | A unit that only a slash marks, as in 4/12 | 6 |
 | A street word's street is beside the reading's house number | 6 more |
 | Two fields have no leftovers between them | 3 more |
 | Each word in a field | 2 more |
-| A field that's overruled to keep a street with its house number | -30, in place of its own points and its words' |
+| A field that's overruled to keep a street with its house number, or by the rules below for streets and states | -30, in place of its own points and its words' |
 
 parsing/candidates.stet and parsing/streets.stet have the finer adjustments.
 
-An ordinary address takes about 20 µs with 50,000 known towns. One with rival streets on either side of a comma takes about half as long again. Time and memory grow linearly with the text, and there's no limit on it. A hostile megabyte took up to 8 s and about 600 MB, so a server should limit the size of its input box. Keep `max_readings` small too, since the search keeps that many at every word whatever the `margin` is: with no practical limit, 400 bytes took about 0.3 s.
+An ordinary address takes about 20 µs with 50,000 known towns. One with rival streets on either side of a comma takes about half as long again. Time and memory grow linearly with the text, and there's no limit on it. One that names a state takes two or three times as long. A hostile megabyte took up to 8 s and about 600 MB, or 1.6 GB with states, so a server should limit the size of its input box. Keep `max_readings` small too, since the search keeps that many at every word whatever the `margin` is: with no practical limit, 400 bytes took about 0.3 s.
+
+## States and counties
+```stet
+import local/addressreader { Definition, Region, State, Term }
+
+fn main() {
+  america = Region(Definition {
+    order: [:number, :street, :town, :state, :postcode],
+    postcode_shapes: ["#####"],
+    towns: ["Austin"],
+    states: [State { name: "Texas", short: ["TX"], postcode_beginnings: ["75", "76", "77", "78", "79"] }],
+    street_words_after: [Term { full: "Street", short: ["St"] }],
+  })
+
+  if addressreader.parse(america, "12 Main St Austin TX 10118") is :clear(best, _)
+      and best.postcode_check == :disagrees
+      and best.get(:state) is some(state) {
+    Console.print("Is that postcode really in {state.in_full}?")
+  }
+}
+```
+A state's name and short forms may have several words, and are compared as towns are. It's never filled in from a town or a postcode.
+
+**Where it counts.** A state has to be next to its reading's town or postcode, with no word between, or else be all that stands between two commas or after the last one. So "Austin leave in porch" has no Indiana, and "12 Main St Smallville TX" has no state either if Smallville isn't listed.
+
+**Towns.** A name that could be either, such as New York, is the state if the reading has another town, and otherwise the town. So "Smallville, New York" has the town New York if Smallville isn't listed, and "12 Main St, Madison Park, New York" has the town Madison if that's listed. Neither is cut out of a longer listed name of the other kind, so "Greater Manchester" never gives the town Manchester, nor "Kansas City" the state Kansas.
+
+**Streets and units.** If the best reading would have a house number with a street beside it, were there no states, it still has both, though the street may give up words to the town and the state. So "12 Madison New York" has the street Madison and the town New York. That comes before finding a state, so "PO Box 12, Hartford CT 06101" has the street Hartford Court. A unit such as "2nd Fl" keeps its word. With no house number, "Hartford CT" is a town and a state, but "Smallville CT" is a street.
+
+A state such as CT or NE is also a street word or a direction. Where it would end the house number's street, were there no states, it stays there. The one exception is where that state's own postcode comes next, and the words before it hold a street with its own street word, or a street and a town. The text can't always settle this, so the rule can be wrong either way:
+- "12 Broadway Hartford CT" has the street Broadway Hartford Court, unless a postcode of Connecticut's follows. With a mistyped one there's no state, and so nothing is said to disagree.
+- "12 Main St NE 68102" is in Nebraska, even if Main Street Northeast was meant, and "12 N Madison Ct 06101" has the street N, in Madison.
+
+These rules are about the best reading. They work by overruling the fields that would break them, so a wide `margin` can still show those as distant rivals.
+
+**The postcode check.** Beginnings are written as shapes are, so "M#" fits M33 2AB and not MK9 2AB. A reading's `postcode_check` is `:agrees` or `:disagrees`, or else `:unchecked` if its state or postcode is missing or the state lists no beginnings. Apart from the exception above, the beginnings change no reading's fields, score or rank.
 
 ## What's proved
 These hold for every region, text and options. None of them relies on a check at run time.
@@ -96,24 +133,30 @@ These hold for every region, text and options. None of them relies on a check at
 - **Nothing that was typed is lost.** Every character, in any script, is in exactly one word, unless it's white space, a comma, a semicolon, or a slash before a digit. Every word is in exactly one field or is one leftover.
 - **A field is whole words,** its text is exactly what was typed at its span, and it never crosses a comma, a semicolon or a line break.
 - **A reading's fields are in the region's order,** and none comes twice.
-- **No field is offered without its evidence.** A house number starts with a digit. A unit has a unit word, or is slashed to a number. A street has a street word, or else has no digits or unit words. Such a street, and one like the "42 St" of "350 42 St", is offered only beside its reading's own house number, and the second kind only with no comma between. A town has passed the lookup in the caller's towns, and a postcode the test of the caller's shapes.
-- **Plain cases are always candidates,** which are the runs of words that the readings choose among. That covers a house number of one word that doesn't follow a unit word, a unit like "Flat 2" or "2nd Floor", a street of up to `max_street_words` with no number in it, like "High Street", "rue Hugo", "Postweg" or the Broadway of "12 Broadway", a postcode, and a town that doesn't follow a prefix and isn't named like a street word.
-- **A reading's score is what its fields earn,** plus 3 for each two that touch, and 6 where a street word's street touches the house number. Towns, postcodes, one-word numbers, units like "Flat 2" and streets like "High Street" earn exactly what the table says. No other street or unit earns more than the table allows. The one exception is the -30 of an overruled field, which is given only in an address that has a possible house number, and possible streets on both sides of a comma, a semicolon or a line break.
+- **No field is offered without its evidence.** A house number starts with a digit. A unit has a unit word, or is slashed to a number. A street has a street word, or else has no digits or unit words. Such a street, and one like the "42 St" of "350 42 St", is offered only beside its reading's own house number, and the second kind only with no comma between. A town has passed the lookup in the caller's towns, a state that in the caller's states, and a postcode the test of the caller's shapes.
+- **A state is only offered where it counts,** next to its reading's own town or postcode, or alone after a comma. One that's also a listed town is only offered with another town, if the order has towns.
+- **A state disagrees with the postcode exactly when it lists beginnings and the postcode has none of them.** It agrees exactly when the postcode has one, and anything else is unchecked. The region holds the caller's states and no others, each with its own beginnings. Turning a beginning or a postcode into the form that's compared is only tested.
+- **Plain cases are always candidates,** which are the runs of words that the readings choose among. That covers a house number of one word that doesn't follow a unit word, a unit like "Flat 2" or "2nd Floor", a street of up to `max_street_words` with no number in it, like "High Street", "rue Hugo", "Postweg" or the Broadway of "12 Broadway", a postcode, a town that doesn't follow a prefix and isn't named like a street word, and a state that isn't the Fl of "2nd Fl". A town that's part of a longer state is left out, and so is a state that's part of a longer town.
+- **A reading's score is what its fields earn,** plus 3 for each two that touch, and 6 where a street word's street touches the house number. Towns, states, postcodes, one-word numbers, units like "Flat 2" and streets like "High Street" earn exactly what the table says. No other street or unit earns more than the table allows. The one exception is the -30 of an overruled field, which is given in only two kinds of address. One has a possible house number, and possible streets on both sides of a comma, a semicolon or a line break. The other names a state, and has a possible house number with a possible street beside it, or a possible unit that shares a word with a state.
 - **Readings come best first, and none comes twice.** There are at most `max_readings`, all within `margin` of the first. A choice among the candidates is left out only if it's beyond the margin, or the list is full of readings that are at least as good.
 - **The outcome is ambiguous exactly when its first two readings tie.** If it's clear, no other choice among the candidates ties with it.
 - **A street word that ends a street of several words isn't offered as the town,** unless the words before it look like a unit, a postcode or a street with its own street word. That covers streets with no number in them.
-- **Writing out a name changes only its abbreviations.** Each piece of a name, between spaces or hyphens, is exactly as it was typed, unless it's short for a prefix or a direction, when it may have that word in full instead. The only other words that change are unit words, street words and a direction after a street word. A word that's written out has nothing around it but brackets, double quotes and full stops. This proof assumes that the key, bracket and case functions that it names return, as they do when `parse` calls them.
+- **Writing out a name changes only its abbreviations.** Each piece of a name, between spaces or hyphens, is exactly as it was typed, unless it's short for a prefix or a direction, when it may have that word in full instead. The only other words that change are unit words, street words, a direction after a street word, and a state, which becomes its listed name. A word that's written out has nothing around it but brackets, double quotes and full stops.
+
+The proofs about states and writing out assume that the key, lookup, bracket and case functions that they name return, as they do when `parse` calls them.
 
 parsing/evidence.stet has the exact terms for the fields, and the end of parsing/spelling.stet has those for `in_full`.
 
 ## What's only tested
 The proofs take some small judgments from the code, so a slip in one would change the claim too. These have examples in British, American, French and German styles, and most have generated inputs:
-- What's ignored when words are compared, what counts as a dash, and how a town's name is matched.
+- What's ignored when words are compared, what counts as a dash, and how a town's or a state's name is matched.
+- Where an address names a state, whether it opens with a comma, and whether a town or a state is part of a longer name.
 - Which roles a region gives a word, and whether a word has digits, is a number, has an ordinal ending, is beside a number, is inside a known town, has a street ending or is in capitals.
-- That a region's limits on the words in a town or a postcode hide none, and that everything of a postcode's shape fits it.
+- That a region's limits on the words in a town, a state or a postcode hide none, and that everything of a postcode's shape fits it.
 
 So are these:
 - Which fields are overruled, and so that words beyond a comma don't displace a street from its house number or cost a reading another field.
+- That listing states never costs a house number its street or a unit its word, when CT or NE stays in a street, that the beginnings change nothing else, and that a region with no state in its order ignores its states. tests/state_rules.tests tries these on generated addresses.
 - Where a full stop, a slash or a # ends a word.
 - That the rarer forms are found, such as "12 bis", "12 ½", "Apt4", "Apt#B", "2nd Floor Flat 3", "4/12", "Main St NW" and "W 42 St", and their exact points. The same goes for the points that a doubtful word costs a street.
 - Where a town that's named like a street word is still found, other than after a comma, and that "12 Street" or "350 42 Street" doesn't get one.

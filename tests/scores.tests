@@ -2,7 +2,7 @@
 // points.
 
 import addressreader { Definition, Region, parse }
-import ./regions { america, britain, france, germany }
+import ./regions { america, britain, england, france, germany, united_states }
 
 fn top_score(definition: Definition, text: Str) -> Int {
   parse(Region(definition), text).readings()[0].score
@@ -40,4 +40,10 @@ test "a longer number earns more, and a doubtful word earns nothing" {
 
   readings = parse(Region(britain()), "Oak Ave Smallville Ct").readings()
   expect readings.first_where(reading => reading.leftovers.is_empty())?.score == 30 + 2 * 2
+}
+
+test "a state earns less than a town, and a town before one earns in full" {
+  expect top_score(united_states(), "Smallville, TX") == 20 + 2
+  expect top_score(england(), "York N Yorks") == 30 + 20 + 3 + 2 * 3
+  expect top_score(united_states(), "Hartford CT") == 30 + 20 + 3 + 2 * 2
 }

@@ -108,6 +108,7 @@ test "an everyday word isn't a state, in any reading" {
 
 test "a state is compared as a town is, and written out as the region spells it" {
   expect in_full(united_states(), each("TX", "tx.", "T.X.", "TEXAS", "Téxas")) == "Texas"
+  expect in_full(united_states(), "(texas)") == "(Texas)"
   expect in_full(england(), each("N Yorks", "n. yorks.", "North-Yorks", "N - Yorkshire"))
     == "North Yorkshire"
 }
