@@ -113,7 +113,9 @@ fn find(address: Address, field: Field) -> List<Candidate> {
       if not last.key.is_empty() and points_as(address, field, start, end) is some(points) {
         bond = bond_as(address, field, start, end)
         backing = backing_as(address, field, start, end)
-        found.push(Candidate { start, end, points: points + word_points * size, bond, backing })
+        run = Candidate { start, end, points: points + word_points * size, bond, backing }
+        prove evidence.supports(address, field, run)  // This keeps the proof quick.
+        found.push(run)
       }
     }
   }

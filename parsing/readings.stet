@@ -284,10 +284,6 @@ spec fn is_check_among(check: PostcodeCheck, choices: [Choice], address: Address
 proof fn choices_settle_check(reading: Reading, choices: [Choice], address: Address) {
   require shows(reading, choices, address), is_check_among(reading.postcode_check, choices, address)
   claim is_checked(reading, address)
-
-  prove every choice in choices {
-    has_part(reading, address, address.region.order[choice.slot], choice.candidate)
-  }
 }
 
 spec fn is_check_of(

@@ -148,13 +148,13 @@ fn backed(row: Row, limit: Size) -> List<Division> {
 
   var best = List<Division>()
   for done, divisions in row {
-    invariant is_shortlist(best, limit)
     invariant every kept in best {
       is_in(row, kept, false)
         and stage_of(kept.choices, false) < done
         and backing_of(kept.choices) != :needs_backer
     }
 
+    // Nothing from the stages so far has been lost, unless it lacks a backer.
     invariant every choices: [Choice] {
       if is_accounted_for(row, choices, false, limit)
           and stage_of(choices, false) < done
@@ -205,7 +205,6 @@ fn with_slot(ending_at: Table, slots: [List<Candidate>], slot: Size, limit: Size
     invariant if index < slots[slot].size { passed <= slots[slot][index].start }
 
     while passed < candidate.start {
-      invariant passed <= candidate.start
       invariant are_best_before(earlier, slots, slot, passed, limit, has_empty: true)
 
       offer_finished(edit earlier, ending_at[passed].value, limit)
@@ -258,6 +257,7 @@ fn offer_choice(
     if choices.size > 0 { begins_with_division(choices, slots) }
   }
 
+  // Adding the choice to a division of either kind makes a division.
   proof stays_begun(touching, choice, slots)
   proof stays_begun(earlier, choice, slots)
   offer_after(edit row, touching, choice, true, limit)
@@ -344,6 +344,7 @@ fn offer_finished(edit finished: Row, row: Row, limit: Size) {
       }
     }
 
+    // Nothing from the stages so far has been lost, unless it's still waiting for a neighbor.
     invariant has_finished(finished, row, from, limit)
 
     if divisions.is_empty() or bond_in(from) is :needs_anchor_after | :needs_landmark { continue }

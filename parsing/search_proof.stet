@@ -249,13 +249,5 @@ proof fn stays_begun(before: Row, next: Choice, slots: [List<Candidate>]) {
     every each in before[at] {
       if may_add(each.choices, next) { is_begun(each.choices + [next], slots, next.slot + 1) }
     }
-  } by {
-    one_stays_begun(each.choices, next, slots)
   }
-}
-
-proof fn one_stays_begun(choices: [Choice], next: Choice, slots: [List<Candidate>]) {
-  require next.slot < slots.size, slots[next.slot].has(next.candidate), can_precede(choices, next)
-  require choices.size == 0 or is_begun(choices, slots, next.slot)
-  claim if may_add(choices, next) { is_begun(choices + [next], slots, next.slot + 1) }
 }

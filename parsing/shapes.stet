@@ -26,6 +26,7 @@ fn fitting_size(shape: Str, typed: Str) -> Size? {
 
   var at = 0
   for done, wanted in shape.bytes {
+    // What's been passed has the shape so far.
     invariant at <= typed.size and has_shape(typed.bytes[..at], shape.bytes[..done])
 
     // Taking a break wherever one was typed loses no way of fitting.
@@ -38,10 +39,6 @@ fn fitting_size(shape: Str, typed: Str) -> Size? {
     if typed.get(at) is some(found) and accepts(wanted, found) {
       at += 1
     } else if wanted != ' ' {
-      prove every size in 0..typed.size + 1 {
-        not has_shape(typed.bytes[..size], shape.bytes[..done + 1])
-      }
-
       proof never_fits_again(typed.bytes, shape.bytes, done + 1)
       return none
     }

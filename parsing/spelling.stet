@@ -148,9 +148,7 @@ fn enclosed(full: Str, typed: Str) -> Text {
   claim is_respelled(result, full)
 
   (before, after) = marks_around(typed)
-  written = "{before}{full}{after}"
-  prove is_between(written, before, full, after)
-  written
+  "{before}{full}{after}"
 }
 
 // Writes "N Yorks" as "North Yorkshire". The words needn't match one for one, so the brackets
@@ -174,9 +172,7 @@ fn state_in_full(name: Str, typed: Str) -> Text {
     after.add(closing.trim_prefix(own_closing))
   }
 
-  written = "{before}{name}{after}"
-  prove is_between(written, before, name, after)
-  written
+  "{before}{name}{after}"
 }
 
 // Returns the marks before a word, and those after it and its own full stop.

@@ -30,7 +30,6 @@ pub fn settle(
   before = overruling.leaders(stateless, address.words.size)
   prove every leader in before { has_support(address, leader) }
   units = before.filter_map(leader => chosen_as(:unit, address, leader))
-  prove every unit in units { evidence.is_possible(address, :unit, unit.candidate) }
   open = spare(address, slots, units)
   (number, street) = first_pair(address, before) else return pairs.favor(address, open)
 
@@ -197,10 +196,7 @@ fn first_pair(address: Address, best: [Division]) -> (Choice, Choice)? {
   claim if result is not none { evidence.has_numbered_street(address) }
 
   for leader in best {
-    (number, street) = pair_in(address, leader) else continue
-    prove evidence.is_possible(address, :number, number.candidate)
-    prove evidence.is_possible(address, :street, street.candidate)
-    return (number, street)
+    if pair_in(address, leader) is some(pair) { return pair }
   }
 
   none
