@@ -1,21 +1,19 @@
 # Notes
 
 ## Open questions about the spec
-- **Does "Northeast" name Nebraska?** Compared as a town is, it would, since NE is short for both. We say
-  no: a state's spelling that's just one abbreviation has to be typed as that abbreviation.
-- **Is a state cut out of a longer state?** The ticket only speaks of towns. We treat it as we do a town
-  in a longer town, so "12 Main St West Virginia 25301" is ambiguous if Virginia is listed too.
-- **Is a number across a comma beside the street, for rule 11?** We say yes, so "PO Box 12, Hartford CT
-  06101" still has the street Hartford Court, and no state.
-- **May the street with the house number cost a reading its state?** Rule 11 says that it must, though
-  it never costs a town. So "Mill Lane, TX, ring 2 times" has the number 2 and the street "times", as
-  it does without states. A state holds out, as rule 9 allows, only where rule 11 doesn't apply.
+- **Which unit wins if one is typed on each side?** The ticket doesn't say, so the points decide, and
+  the other is left over. "Flat 3, 14 High St, 2nd Floor" is ambiguous, but with ", York" after it the
+  unit is 2nd Floor, which touches two fields, and Flat 3 is a close rival.
+- **Does "just after" rule out leftovers in between?** We say no, as for any place in the order. So
+  "14 High St, rear door, Flat 2" has its unit, and so does "High St, Flat 2", which has no number.
 
 ## Rules that must always hold
 1. Every word that I typed is in exactly one field or in the leftovers.
 2. No missing field is invented: a field is words that I typed, at the span that's given for it. A
    town is one of the region's towns, and a postcode has one of its shapes.
-3. I'm never offered a reading that breaks the region's field order, or has a field twice.
+3. I'm never offered a reading that breaks the region's field order, or has a field twice. Where the
+   region takes the unit on either side, one with a unit word may instead be on the other side of both
+   the number and the street, and nowhere else.
 4. Readings come best first, and no better reading is left out.
 5. When the best readings tie, I'm told that the address is ambiguous, and only then.
 6. If I typed no town, the last word of my "High Street" isn't given back as one. README.md says
@@ -23,7 +21,8 @@
 7. Writing out a name changes only its abbreviations.
 8. Writing out a word never drops the brackets or double quotes that I typed around it.
 9. Words beyond a comma don't displace the street that I typed with my house number, unless they have
-   a house number of their own, or the reading would lose its unit, town, state or postcode.
+   a house number of their own, or the reading would lose its unit, town, state or postcode. A unit
+   that only changes sides isn't lost.
 10. A state is one that I typed and the region lists. It's said to disagree with my postcode exactly
     when it lists beginnings and my postcode has none of them.
 11. Listing states never costs my house number its street.
@@ -32,6 +31,8 @@
 13. A name that could be a town or a state is the state only in a reading that has another town.
     Neither is cut out of a longer listed name of the other kind.
 14. A region whose order has no state is read as if it listed none.
+15. A unit with a unit word earns the same points, and is written out the same, in either place.
+16. A unit has a second place only if the region asks for it, and never if only a slash marks it.
 
 ## Other rules that a user would notice
 - Words are divided by white space, commas, semicolons, a slash before a digit, and the full stop of an
@@ -62,8 +63,8 @@
 - A listed town with a comma, such as "Washington, D.C.", is accepted, and is found when it's typed
   without the comma.
 - The text has no size limit.
-- A region has one field order. To accept both "Apt 4 12 Main St" and "12 Main St Apt 4", a caller
-  defines two regions and compares their scores.
+- Where the unit may be on either side, it doesn't shield a street from rule 9. So "Mill Lane, Apt 2,
+  ring 2 times" has the number 2 and the street "times", as it does with no unit.
 - A town that follows a name prefix isn't labeled, so "Mount Vernon" is never the town Vernon.
 - For a town that's named like a street word:
   - "12 Street" is a street with no town. "12, Street" and "12 - Street" have the town and no street.
@@ -85,6 +86,15 @@
   "350 42 St", unless it has a direction, as in "W 42 St".
 - The start of the text isn't a comma for rule 12, so "TX" alone is no state. A lone dash is a word, so
   "Austin - TX" has none either.
+- A state's spelling that's just one abbreviation has to be typed as that abbreviation, so "Northeast"
+  isn't Nebraska.
+- A state inside a longer state is treated as a town in a longer town is, so "12 Main St West Virginia
+  25301" is ambiguous if Virginia is listed too.
+- A number across a comma is beside the street for rule 11, so "PO Box 12, Hartford CT 06101" has the
+  street Hartford Court, and no state.
+- The street with the house number may cost a reading its state. So "Mill Lane, TX, ring 2 times" has
+  the number 2 and the street "times", as it does without states. A state holds out, as rule 9 allows,
+  only where rule 11 doesn't apply.
 - A state may follow a name prefix, as in "Rocky Mount NC 27801".
 - The Fl of "2nd Fl" is never a state in a region that has units, even where the unit is out of order.
 - A street word before a direction counts as ending its street, so "12 N Madison Ct W" has no state.
