@@ -46,6 +46,9 @@ pub data Definition {
   ordinal_endings: List<Text> = [],
   // A street has at most this many words, which keeps the time linear in the length of the text.
   max_street_words: Size = 12,
+  // Lets a unit with a unit word also stand on the other side of the number and the street. The
+  // order has to have those two together, and the unit next to them.
+  unit_on_either_side: Bool = false,
 }
 
 pub type DefinitionError =
@@ -58,6 +61,7 @@ pub type DefinitionError =
   | blank_state
   | blank_beginning
   | two_states(Text)
+  | no_other_side
 
 DefinitionError is Shown {
   fn text(self) -> Text {
@@ -71,6 +75,8 @@ DefinitionError is Shown {
       :blank_state => "a state's name or short form is blank"
       :blank_beginning => "a beginning of a state's postcodes is blank"
       :two_states(spelling) => "\"{spelling}\" stands for two states"
+      :no_other_side =>
+        "unit_on_either_side needs the number and the street together, and the unit next to them"
     }
   }
 }
@@ -97,8 +103,14 @@ type StateIndex {
   lengths: Map<Text, Size> = Map(),
 }
 
+// The unit's position in the field order, and the one that it has on the other side of the number
+// and the street.
+internal data Move { from: Size, to: Size } where to == from + 2 or from == to + 2
+
 pub type Region {
   pub readonly order: List<Field>,
+  // This is none unless the unit may be on either side.
+  internal readonly unit_move: Move?,
   glossary: Map<Text, List<Meaning>> = Map(),
   // Each key of a street ending, and the ending in full.
   endings: Map<Text, Text> = Map(),
@@ -132,7 +144,13 @@ pub fn Region.new(definition: Definition) -> Region fails DefinitionError {
     if order.count(other => other == field) > 1 { fail :repeated_field(field) }
   }
 
-  var region = Region { order, longest_street: definition.max_street_words }
+  unit_move: Move? = if definition.unit_on_either_side {
+    unit_move_in(order) else fail :no_other_side
+  } else {
+    none
+  }
+
+  var region = Region { order, unit_move, longest_street: definition.max_street_words }
   region.add_terms(:street_after, definition.street_words_after)
   region.add_terms(:street_before, definition.street_words_before)
   region.add_endings(definition.street_endings)
@@ -156,6 +174,18 @@ pub fn Region.new(definition: Definition) -> Region fails DefinitionError {
   }
 
   region
+}
+
+// Returns none unless the number and the street are together, and the unit is next to them.
+fn unit_move_in(order: [Field]) -> Move? {
+  unit = try order.find(:unit)
+  number = try order.find(:number)
+  street = try order.find(:street)
+  match (number - unit, street - unit) {
+    (1, 2) | (2, 1) => Move { from: unit, to: unit + 2 }
+    (-1, -2) | (-2, -1) => Move { from: unit, to: unit - 2 }
+    else => none
+  }
 }
 
 fn Region.add_terms(edit self, role: Role, terms: [Term]) fails DefinitionError {

@@ -94,3 +94,34 @@ test "one name can't have two lists of beginnings" {
   other = State { ..washington, postcode_beginnings: ["20"] }
   expect Region(Definition { order: [:state], states: [washington, other] }) fails :two_states(_)
 }
+
+test "a unit on either side is refused where the order gives it no other side" {
+  order: List<Field> = each(
+    [:number, :street, :town],
+    [:unit, :street, :town],
+    [:number, :street, :town, :unit],
+    [:number, :unit, :street],
+    [:unit, :number, :town, :street],
+  )
+  expect Region(Definition { order, unit_on_either_side: true }) fails :no_other_side
+  expect Region(Definition { order }) succeeds
+}
+
+test "of all orders, it's accepted in just those with the unit next to the number and the street" {
+  runs = ["unit number street", "unit street number", "number street unit", "street number unit"]
+  var orders: List<List<Field>> = [[]]
+  for _ in Field.all {
+    orders = orders.flat_map(
+      order => Field.all.filter(field => not order.has(field)).map(field => order + [field])
+    )
+
+    for order in orders {
+      definition = Definition { order, unit_on_either_side: true }
+      if runs.any(run => order.map(field => field.name).join(" ").contains(run)) {
+        expect Region(definition) succeeds
+      } else {
+        expect Region(definition) fails :no_other_side
+      }
+    }
+  }
+}
