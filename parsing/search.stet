@@ -169,6 +169,26 @@ fn backed(row: Row, limit: Size) -> List<Division> {
   best
 }
 
+// Returns the `limit` best divisions of two searches, with any that both found just once.
+pub fn merged(ones: [Division], others: [Division], limit: Size) -> List<Division> {
+  proved require is_shortlist(ones, limit), is_shortlist(others, limit)
+  claim is_shortlist(result, limit)
+  claim every kept in result { ones.has(kept) or others.has(kept) }
+  claim every choices: [Choice] {
+    if accounts_for(ones, choices, limit) or accounts_for(others, choices, limit) {
+      accounts_for(result, choices, limit)
+    }
+  }
+
+  var best = copy ones
+  for division in others {
+    is_new = best.all(kept => kept.choices != division.choices)
+    if is_new and has_room(best, division.score, limit) { insert(edit best, division, limit) }
+  }
+
+  best
+}
+
 // Returns the divisions that are at most `margin` points behind the first.
 pub fn within_margin(best: [Division], margin: Size) -> [Division] {
   require not best.is_empty()

@@ -88,7 +88,7 @@ fn meets_needs(choices: [Choice]) -> Bool {
   })
 }
 
-test "the search agrees with trying every division" (draw: Draw, limit: Limit) {
+fn slots_of(draw: [Drawn]) -> List<List<Candidate>> {
   var slots = List.filled(4, List<Candidate>())
   for drawn in draw.sorted_by(drawn => drawn.start) {
     end = drawn.start + 1 + drawn.extra_words
@@ -101,8 +101,29 @@ test "the search agrees with trying every division" (draw: Draw, limit: Limit) {
     })
   }
 
+  slots
+}
+
+test "the search agrees with trying every division" (draw: Draw, limit: Limit) {
+  slots = slots_of(draw)
   all = all_divisions(slots).sorted_by(division => -division.score)
   found = best_divisions(slots, word_count, limit)
+  expect found.map(division => division.score) == all.first_items(limit).map(each => each.score)
+  expect found.all(division => all.has(division) and found.count(each => each == division) == 1)
+}
+
+test "merging two searches gives the best of both, and none twice" (draw: Draw, limit: Limit) {
+  ones = slots_of(draw.filter(drawn => drawn.slot != 0))
+  others = slots_of(draw.filter(drawn => drawn.slot != 3))
+  var all = all_divisions(ones)
+  for division in all_divisions(others) { all.push_unique(division) }
+  all.sort_by(division => -division.score)
+
+  found = merged(
+    best_divisions(ones, word_count, limit),
+    best_divisions(others, word_count, limit),
+    limit,
+  )
   expect found.map(division => division.score) == all.first_items(limit).map(each => each.score)
   expect found.all(division => all.has(division) and found.count(each => each == division) == 1)
 }
