@@ -12,6 +12,7 @@ import ./parsing/evidence
 import ./parsing/readings
 import ./parsing/region as regions
 import ./parsing/search
+import ./parsing/sides
 import ./parsing/words
 
 pub type Definition = regions.Definition
@@ -90,8 +91,7 @@ pub fn parse(region: Region, text: Str, options: Options = Options {}) -> Outcom
   // A reading is one way of choosing among the candidates, and its score is what they earn.
   claim every reading in ranked {
     any choices: [search.Choice] {
-      search.is_possible(choices, all_slots, all_slots.size)
-        and readings.shows(reading, choices, whole)
+      sides.is_possible(choices, all_slots, whole) and readings.shows(reading, choices, whole)
     }
   }
 
@@ -101,7 +101,7 @@ pub fn parse(region: Region, text: Str, options: Options = Options {}) -> Outcom
 
   // No way of choosing among the candidates beats the first reading.
   claim every choices: [search.Choice] {
-    if search.is_possible(choices, all_slots, all_slots.size) {
+    if sides.is_possible(choices, all_slots, whole) {
       ranked.size > 0 and search.score_of(choices) <= ranked[0].score
     }
   }
@@ -113,7 +113,7 @@ pub fn parse(region: Region, text: Str, options: Options = Options {}) -> Outcom
   // A way of choosing is left out only if it's beyond the margin, or if the list is full of
   // readings that are at least as good.
   claim every choices: [search.Choice] {
-    if search.is_possible(choices, all_slots, all_slots.size) {
+    if sides.is_possible(choices, all_slots, whole) {
       ranked.size > 0
         and ((any reading in ranked { readings.shows(reading, choices, whole) })
           or ranked[0].score - search.score_of(choices) > options.margin
@@ -131,9 +131,9 @@ pub fn parse(region: Region, text: Str, options: Options = Options {}) -> Outcom
   claim if result is :clear(reading, _) {
     every one: [search.Choice] {
       every other: [search.Choice] {
-        if search.is_possible(one, all_slots, all_slots.size)
+        if sides.is_possible(one, all_slots, whole)
             and search.score_of(one) == reading.score
-            and search.is_possible(other, all_slots, all_slots.size)
+            and sides.is_possible(other, all_slots, whole)
             and search.score_of(other) == reading.score {
           one == other
         }
@@ -144,9 +144,9 @@ pub fn parse(region: Region, text: Str, options: Options = Options {}) -> Outcom
   typed = regions.words_of(region, text)
   address = Address(region, text, typed)
   slots = candidates.by_slot(address)
-  divisions = search.best_divisions(slots, typed.size, options.max_readings)
+  divisions = sides.best_divisions(address, slots, options.max_readings)
   prove every choices: [search.Choice] {
-    if search.is_possible(choices, slots, slots.size) {
+    if sides.is_possible(choices, slots, address) {
       divisions.size > 0 and search.score_of(choices) <= divisions[0].score
     }
   }
@@ -170,7 +170,7 @@ pub fn parse(region: Region, text: Str, options: Options = Options {}) -> Outcom
 
   prove if divisions.size == 1 or divisions[1].score < divisions[0].score {
     every choices: [search.Choice] {
-      if search.is_possible(choices, slots, slots.size)
+      if sides.is_possible(choices, slots, address)
           and search.score_of(choices) == divisions[0].score {
         choices == divisions[0].choices
       }

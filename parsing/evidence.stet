@@ -122,6 +122,11 @@ pub spec fn is_unit(address: Address, start: Size, end: Size) -> Bool {
     or (is_ordinal(address, start) and is_labeled_unit(address, start + 1, end))
 }
 
+// A unit that only a slash marks is one word, with no unit word joined to it.
+pub spec fn has_unit_word(address: Address, unit: Candidate) -> Bool {
+  unit.end > unit.start + 1 or has_joined_unit_word(address, unit.start)
+}
+
 pub spec fn is_labeled_unit(address: Address, start: Int, end: Size) -> Bool {
   ends_unit(address, start, end - 1)
     or (address.follows(end - 1, :slash) and ends_unit(address, start, end - 2))

@@ -5,6 +5,7 @@ import ./candidates
 import ./evidence
 import ./region { Field, PostcodeCheck }
 import ./search { Choice, Division }
+import ./sides
 import ./spelling
 import ./words { Span, Word }
 
@@ -31,7 +32,10 @@ pub fn Reading.get(self, field: Field) -> read Part? {
 // Returns a reading for each division, in the same order.
 pub fn readings_of(text: Str, address: Address, divisions: [Division]) -> List<Reading> {
   proved require words.are_words_of(address.words, text)
-  proved require every division in divisions { is_supported(division.choices, address) }
+  proved require every division in divisions {
+    is_supported(division.choices, address) and sides.is_in_either_order(division.choices, address)
+  }
+
   claim result.size == divisions.size
   claim every i in 0..divisions.size {
     result[i].score == divisions[i].score and shows(result[i], divisions[i].choices, address)
@@ -49,6 +53,7 @@ pub fn readings_of(text: Str, address: Address, divisions: [Division]) -> List<R
 fn reading_of(text: Str, address: Address, division: Division) -> Reading {
   proved require words.are_words_of(address.words, text)
   proved require is_supported(division.choices, address)
+  proved require sides.is_in_either_order(division.choices, address)
   claim result.score == division.score and shows(result, division.choices, address)
   claim is_faithful(result, text, address)
   claim is_checked(result, address)
@@ -130,7 +135,7 @@ pub proof fn candidates_are_supported(
   slots: [List<search.Candidate>],
   address: Address,
 ) {
-  require search.is_possible(choices, slots, slots.size), slots.size == address.region.order.size
+  require search.is_chosen_among(choices, slots), slots.size == address.region.order.size
   require every slot, field in address.region.order {
     every run in slots[slot] { evidence.supports(address, field, run) }
   }
@@ -141,7 +146,7 @@ pub proof fn candidates_are_supported(
 // What holds of each reading by itself.
 pub spec fn is_faithful(reading: Reading, text: Str, address: Address) -> Bool {
   opaque
-  keeps_order(reading.parts, address.region.order)
+  keeps_either_order(reading.parts, address)
     and places_each_word(reading.parts, reading.leftovers, text, address.words)
     and every part in reading.parts {
       was_typed(part, text, address) and not words.has_comma(text, part.span.start, part.span.end)
@@ -216,7 +221,7 @@ pub proof fn choices_have_needed_number(
   address: Address,
 ) {
   require words.are_in_order(address.words), shows(reading, choices, address)
-  require search.is_possible(choices, slots, slots.size), is_supported(choices, address)
+  require search.is_chosen_among(choices, slots), is_supported(choices, address)
   claim has_needed_number(reading.parts, address)
 }
 
@@ -248,7 +253,7 @@ pub proof fn choices_place_state(
   address: Address,
 ) {
   require words.are_in_order(address.words), shows(reading, choices, address)
-  require search.is_possible(choices, slots, slots.size), is_supported(choices, address)
+  require search.is_chosen_among(choices, slots), is_supported(choices, address)
   claim places_state(reading.parts, address)
 }
 
@@ -334,23 +339,45 @@ pub proof fn labels_settle_choices(
   address: Address,
 ) {
   require words.are_in_order(address.words), every found in slots { candidates.runs_differ(found) }
-  require search.is_possible(ones, slots, slots.size), shows(one, ones, address)
-  require search.is_possible(others, slots, slots.size), shows(other, others, address)
+  require search.is_chosen_among(ones, slots), shows(one, ones, address)
+  require search.is_chosen_among(others, slots), shows(other, others, address)
   claim if label_alike(one.parts, other.parts) { ones == others }
 }
 
 proof fn choices_keep_order(parts: [Part], choices: [Choice], address: Address) {
-  require words.are_in_order(address.words), search.is_in_order(choices), parts.size == choices.size
+  require words.are_in_order(address.words), parts.size == choices.size
+  require search.is_in_sequence(choices), sides.is_in_either_order(choices, address)
   require every i in 0..parts.size { is_part_for(parts[i], choices[i], address) }
-  claim keeps_order(parts, address.region.order)
+  claim keeps_either_order(parts, address)
 }
 
-// The parts follow one another in the text, and their fields do in the region's order.
-pub spec fn keeps_order(parts: [Part], order: [Field]) -> Bool {
+// A unit is on its other side only if the region allows that, and only if it has a unit word.
+spec fn keeps_either_order(parts: [Part], address: Address) -> Bool {
+  keeps_order(parts, address.region.order, is_unit_moved: false)
+    or (address.region.unit_move is not none
+      and keeps_order(parts, address.region.order, is_unit_moved: true)
+      and every part in parts {
+        part.field != :unit or any run: search.Candidate {
+          covers(part, address, run.start, run.end - 1) and evidence.has_unit_word(address, run)
+        }
+      })
+}
+
+// The parts follow one another in the text, and their fields do in the region's order. A unit
+// that's moved has changed places with the number and the street, and with nothing else.
+spec fn keeps_order(parts: [Part], order: [Field], is_unit_moved: Bool) -> Bool {
   every j in 0..parts.size {
     order.has(parts[j].field) and every i in 0..j {
+      (first, second) = (parts[i].field, parts[j].field)
+      is_turned =
+        is_unit_moved and (first, second) is (:unit, :number | :street) | (:number | :street, :unit)
+
       parts[i].span.end <= parts[j].span.start
-        and comes_before(parts[i].field, parts[j].field, order)
+        and if is_turned {
+          comes_before(second, first, order)
+        } else {
+          comes_before(first, second, order)
+        }
     }
   }
 }

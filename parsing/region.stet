@@ -107,6 +107,15 @@ type StateIndex {
 // and the street.
 internal data Move { from: Size, to: Size } where to == from + 2 or from == to + 2
 
+internal fn Move.reversed(self) -> Move { Move { from: @to, to: @from } }
+
+// Returns the position that a field has after the move, given the one that it had before.
+internal fn Move.place_of(self, slot: Size) -> Size {
+  if slot == @from { return @to }
+  if @from < slot <= @to { return slot - 1 }
+  if @to <= slot < @from { slot + 1 } else { slot }
+}
+
 pub type Region {
   pub readonly order: List<Field>,
   // This is none unless the unit may be on either side.
@@ -127,10 +136,15 @@ pub type Region {
   internal readonly longest_postcode: Size = 0,
 }
   claim every field in @order { @order.count(other => other == field) == 1 }
+  claim if @unit_move is some(move) { passes_number_and_street(move, @order) }
 
 pub fn Region.new(definition: Definition) -> Region fails DefinitionError {
   claim if succeeds {
     result.order == definition.order and result.longest_street == definition.max_street_words
+  }
+
+  claim if succeeds {
+    (result.unit_move is not none) == definition.unit_on_either_side
   }
 
   // It knows the caller's towns, states and shapes, and no others.
@@ -186,6 +200,13 @@ fn unit_move_in(order: [Field]) -> Move? {
     (-1, -2) | (-2, -1) => Move { from: unit, to: unit - 2 }
     else => none
   }
+}
+
+// It's the unit that moves, and the two fields that it passes are the number and the street.
+spec fn passes_number_and_street(move: Move, order: [Field]) -> Bool {
+  passed = (order.get((move.from + move.to) / 2), order.get(move.to))
+  order.get(move.from) == :unit
+    and passed is (some(:number), some(:street)) | (some(:street), some(:number))
 }
 
 fn Region.add_terms(edit self, role: Role, terms: [Term]) fails DefinitionError {

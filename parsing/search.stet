@@ -43,8 +43,17 @@ const most_points = 50
 pub data Choice { slot: Size, candidate: Candidate }
 
 pub type Division { pub readonly choices: List<Choice>, pub readonly score: Int }
-  claim is_in_order(@choices) and @score == score_of(@choices)
+  claim is_in_sequence(@choices) and @score == score_of(@choices)
   claim @score.abs() <= (most_points + touching_points + anchor_points) * end_of(@choices)
+
+// Returns the same division, with other numbers for its slots.
+pub fn Division.renumbered(self, slot_for: pure fn(Size) -> Size) -> Division {
+  claim result.score == @score and have_same_runs(result.choices, @choices)
+  claim every i in 0..@choices.size { result.choices[i].slot == slot_for(@choices[i].slot) }
+
+  choices = @choices.map(choice => Choice { ..choice, slot: slot_for(choice.slot) })
+  Division { choices, score: @score }
+}
 
 // The best divisions in each stage. Most addresses reach only the first few stages, so a row stops
 // after the last one that it needs.
@@ -479,6 +488,31 @@ pub spec fn is_in_order(choices: [Choice]) -> Bool {
       choices[i].slot < choices[j].slot and choices[i].candidate.end <= choices[j].candidate.start
     }
   }
+}
+
+// The choices follow one another in the text.
+pub spec fn is_in_sequence(choices: [Choice]) -> Bool {
+  every j in 0..choices.size {
+    every i in 0..j { choices[i].candidate.end <= choices[j].candidate.start }
+  }
+}
+
+pub spec fn have_same_runs(ones: [Choice], others: [Choice]) -> Bool {
+  ones.size == others.size and every i in 0..ones.size { ones[i].candidate == others[i].candidate }
+}
+
+// Whether some choices would be a division, if their slots came in that order.
+pub spec fn is_chosen_among(choices: [Choice], slots: [List<Candidate>]) -> Bool {
+  choices.size > 0
+    and is_in_sequence(choices)
+    and choices[0].candidate.bond != :needs_anchor_before
+    and (every i in 1..choices.size { may_follow(choices[i - 1].candidate, choices[i].candidate) })
+    and (every i in 0..choices.size - 1 { not lacks_landmark(choices, i) })
+    and is_closed(choices)
+    and backing_of(choices) != :needs_backer
+    and every choice in choices {
+      choice.slot < slots.size and slots[choice.slot].has(choice.candidate)
+    }
 }
 
 // Whether some choices are a division that uses only the first `used` slots.

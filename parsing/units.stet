@@ -2,6 +2,7 @@
 
 import ./address { Address }
 import ./evidence
+import ./search { Candidate }
 import ./words
 
 // The longest form is "Apt # 2/1", and a floor may come before it.
@@ -20,6 +21,14 @@ pub fn points(address: Address, start: Size, end: Size) -> Int? {
 
   if has_unit_word(address, start, end) { return unit_word_points }
   if end == start + 1 and is_slashed_to_number(address, start) { slash_points } else { none }
+}
+
+// Any unit may, unless only a slash marks it.
+pub fn may_change_sides(address: Address, unit: Candidate) -> Bool {
+  claim result == evidence.has_unit_word(address, unit)
+
+  unit.end > unit.start + 1
+    or (address.words.get(unit.start) is some(word) and address.region.is_joined_unit(word.key))
 }
 
 // Whether a run is like "Flat 2", "2nd Floor" or "2nd Floor Flat 2".

@@ -118,6 +118,10 @@ pub fn england() -> Definition {
   }
 }
 
+pub fn either_side(definition: Definition) -> Definition {
+  Definition { ..definition, unit_on_either_side: true }
+}
+
 // Writes a reading as in "number=12 | town=York | left=please ring".
 pub fn summary(reading: Reading) -> Text {
   var items = reading.parts.map(part => "{part.field.name}={part.text}")

@@ -1,0 +1,63 @@
+// Lets a unit stand on either side of the house number and the street. The search knows just one
+// order, so it's run again with the unit moved, and the best of both runs are kept.
+//
+// A choice has its slot in the region's own order wherever it stands. So a unit is one candidate,
+// with the same points, in either place.
+
+import ./address { Address }
+import ./evidence
+import ./region { Move }
+import ./search { Candidate, Choice, Division }
+import ./units
+
+// Returns the `limit` best divisions that have at least one field, best first. `slots` has each
+// field's candidates, in the region's order.
+pub fn best_divisions(address: Address, slots: [List<Candidate>], limit: Size) -> List<Division> {
+  require limit > 0
+  proved require slots.size == address.region.order.size
+  proved require every found in slots {
+    search.are_sorted(found) and every run in found { run.end <= address.words.size }
+  }
+
+  claim search.is_shortlist(result, limit)
+  claim every division in result { is_possible(division.choices, slots, address) }
+  claim every choices: [Choice] {
+    if is_possible(choices, slots, address) { search.accounts_for(result, choices, limit) }
+  }
+
+  usual = search.best_divisions(slots, address.words.size, limit)
+  move = address.region.unit_move else return usual
+  movable = slots[move.from].filter(run => units.may_change_sides(address, run))
+  if movable.is_empty() { return usual }
+
+  back = move.reversed()
+  rearranged = List.filled_by(slots.size, at => if at == move.to {
+    copy movable
+  } else {
+    copy slots[back.place_of(at)]
+  })
+
+  moved = search.best_divisions(rearranged, address.words.size, limit)
+  search.merged(usual, moved.map(each => each.renumbered(at => back.place_of(at))), limit)
+}
+
+// The claims above are written in these terms.
+
+// Whether some choices are a division, in the region's order or with the unit on its other side.
+pub spec fn is_possible(choices: [Choice], slots: [List<Candidate>], address: Address) -> Bool {
+  search.is_chosen_among(choices, slots) and is_in_either_order(choices, address)
+}
+
+pub spec fn is_in_either_order(choices: [Choice], address: Address) -> Bool {
+  search.is_in_order(choices)
+    or (address.region.unit_move is some(move) and is_in_moved_order(choices, move, address))
+}
+
+pub spec fn is_in_moved_order(choices: [Choice], move: Move, address: Address) -> Bool {
+  every j in 0..choices.size {
+    (choices[j].slot != move.from or evidence.has_unit_word(address, choices[j].candidate))
+      and every i in 0..j {
+        move.place_of(choices[i].slot) < move.place_of(choices[j].slot)
+      }
+  }
+}
