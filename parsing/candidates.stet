@@ -59,10 +59,8 @@ pub fn by_slot(address: Address) -> List<List<Candidate>> {
 
 // Returns the candidates that there would be if the region had no states.
 fn without_states(address: Address, found: [List<Candidate>]) -> List<List<Candidate>> {
-  proved require overruling.are_searchable(found, address.words.size),
-    states.are_supported(address, found)
-  claim overruling.are_searchable(result, address.words.size)
-    and states.are_supported(address, result)
+  proved require overruling.are_searchable(found, address), states.are_supported(address, found)
+  claim overruling.are_searchable(result, address) and states.are_supported(address, result)
 
   plain = address.without_states()
   var slots = List<List<Candidate>>()

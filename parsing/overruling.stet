@@ -1,45 +1,38 @@
 // What a rule needs if fixed points can't express it: the readings that the points would choose,
 // and a way to overrule the candidates that stand in its way.
 
+import ./address { Address }
 import ./search { Candidate, Choice, Division }
+import ./sides
 
 // This is all that an overruled candidate earns. Touching its neighbors can't make up for it.
 const overruled_points = -30
 
 // Returns the best division, and a second one if they tie.
-pub fn leaders(slots: [List<Candidate>], word_count: Size) -> List<Division> {
-  proved require are_searchable(slots, word_count)
-  claim every leader in result { search.is_possible(leader.choices, slots, slots.size) }
+pub fn leaders(address: Address, slots: [List<Candidate>]) -> List<Division> {
+  proved require are_searchable(slots, address)
+  claim every leader in result { search.is_chosen_among(leader.choices, slots) }
 
-  var best = search.best_divisions(slots, word_count, 2)
+  var best = sides.best_divisions(address, slots, 2)
   if best.size == 2 and best[1].score < best[0].score { best.truncate(1) }
   best
 }
 
-// Whether one reading could have this choice as well as the others.
-pub fn fits(choice: Choice, others: [Choice]) -> Bool {
-  others.all(
-    other => other == choice
-      or (other.slot < choice.slot and other.candidate.end <= choice.candidate.start)
-      or (choice.slot < other.slot and choice.candidate.end <= other.candidate.start)
-  )
-}
-
 // Whether every division that has the best score has a wanted choice. `best` is the slots' leaders.
 pub fn is_needed(
+  address: Address,
   slots: [List<Candidate>],
-  word_count: Size,
   best: [Division],
   is_wanted: pure fn(Choice) -> Bool,
 ) -> Bool {
-  proved require are_searchable(slots, word_count)
+  proved require are_searchable(slots, address)
 
   if not best.all(leader => leader.choices.any(choice => is_wanted(choice))) { return false }
   if best.size < 2 { return true }
 
   // Any number of others may tie with these two.
   without = overruled_unless(slots, choice => not is_wanted(choice))
-  search.best_divisions(without, word_count, 1).all(other => other.score < best[0].score)
+  sides.best_divisions(address, without, 1).all(other => other.score < best[0].score)
 }
 
 pub fn overruled_unless(
@@ -68,10 +61,10 @@ pub fn overruled_unless(
 // The claims above are written in these terms.
 
 // Each field's candidates are sorted, are in the text, and are different runs of words.
-pub spec fn are_searchable(slots: [List<Candidate>], word_count: Int) -> Bool {
-  every found in slots {
+pub spec fn are_searchable(slots: [List<Candidate>], address: Address) -> Bool {
+  slots.size == address.region.order.size and every found in slots {
     every j in 0..found.size {
-      found[j].end <= word_count and every i in 0..j {
+      found[j].end <= address.words.size and every i in 0..j {
         found[i].start < found[j].start
           or (found[i].start == found[j].start and found[i].end != found[j].end)
       }

@@ -7,13 +7,14 @@
 
 import ./address { Address }
 import ./evidence
-import ./overruling { are_rescored, are_searchable, fits, overruled_unless }
+import ./overruling { are_rescored, are_searchable, overruled_unless }
 import ./search { Candidate, Choice }
+import ./sides { fits }
 import ./words
 
 // Returns the same candidates, of which some may be overruled.
 pub fn favor(address: Address, take slots: List<List<Candidate>>) -> List<List<Candidate>> {
-  proved require are_searchable(slots, address.words.size)
+  proved require are_searchable(slots, address)
   proved require evidence.supports_all(address, :number, slots),
     evidence.supports_all(address, :street, slots)
   claim are_rescored(result, old slots)
@@ -33,29 +34,28 @@ pub fn favor(address: Address, take slots: List<List<Candidate>>) -> List<List<C
   prove evidence.has_rival_streets(address)
 
   rivalry = Rivalry { address, number_slot, numbers, street_slot, streets }
-  leaders = overruling.leaders(slots, address.words.size)
+  leaders = overruling.leaders(address, slots)
   for leader in leaders {
     others = leader.choices.filter(choice => not rivalry.is_pair_slot(choice.slot))
     street = leader.choices.first_where(choice => choice.slot == street_slot) else continue
     pair = rivalry.pair_displaced_by(street.candidate, others) else continue
 
-    settled = others.filter(
-      choice => overruling.is_needed(slots, address.words.size, leaders, each => each == choice)
-    )
+    settled =
+      others.filter(choice => overruling.is_needed(address, slots, leaders, each => each == choice))
 
     owned = rivalry.own_number_edges(others)
     return overruled_unless(slots, choice => if choice.slot == number_slot {
-      fits(choice, others)
+      fits(address, choice, others)
     } else if choice.slot == street_slot {
-      fits(choice, others) and owned.has(rivalry.street_edge(choice.candidate))
+      fits(address, choice, others) and owned.has(rivalry.street_edge(choice.candidate))
     } else if address.region.order.get(choice.slot) == :state {
       // The displaced street may have hidden one, as in "12 Broadway, Old Saybrook Point CT 06475".
-      fits(choice, settled) and fits(choice, pair)
+      fits(address, choice, settled) and fits(address, choice, pair)
     } else if settled.size == others.size {
       others.has(choice)
     } else {
       // The leader ties with a reading that has other fields, and that choice has to stay open.
-      fits(choice, settled) and fits(choice, pair)
+      fits(address, choice, settled) and fits(address, choice, pair)
     })
   }
 
@@ -100,7 +100,7 @@ fn Rivalry.own_number_edges(self, others: [Choice]) -> Set<Size> {
       and @address.words.get(neighbor) is some(word)
       and not words.is_label(word.key)
 
-    if not is_taken and fits(Choice { slot: @number_slot, candidate: number }, others) {
+    if not is_taken and fits(@address, Choice { slot: @number_slot, candidate: number }, others) {
       edges.add(edge)
     }
   }
@@ -117,7 +117,9 @@ fn Rivalry.pair_displaced_by(self, chosen: Candidate, others: [Choice]) -> List<
   for candidate in @numbers {
     number = Choice { slot: @number_slot, candidate }
     edge = @number_edge(candidate)
-    if not @address.follows(edge, :comma) and fits(number, others) { number_at[edge] = number }
+    if not @address.follows(edge, :comma) and fits(@address, number, others) {
+      number_at[edge] = number
+    }
   }
 
   // These are the words between the commas on either side of the chosen street.
@@ -134,7 +136,7 @@ fn Rivalry.pair_displaced_by(self, chosen: Candidate, others: [Choice]) -> List<
     street = Choice { slot: @street_slot, candidate }
     if start <= candidate.start < end or @is_one_letter(candidate) { continue }
     number = number_at.get(@street_edge(candidate)) else continue
-    if fits(street, others) { return [number, street] }
+    if fits(@address, street, others) { return [number, street] }
   }
 
   none

@@ -41,6 +41,28 @@ pub fn best_divisions(address: Address, slots: [List<Candidate>], limit: Size) -
   search.merged(usual, moved.map(each => each.renumbered(at => back.place_of(at))), limit)
 }
 
+// Whether one reading could have this choice as well as the others, with its unit on either side.
+pub fn fits(address: Address, choice: Choice, others: [Choice]) -> Bool {
+  if fits_in_order(choice, others, slot => slot) { return true }
+  move = address.region.unit_move else return false
+  may_move(address, move, choice)
+    and others.all(other => may_move(address, move, other))
+    and fits_in_order(choice, others, slot => move.place_of(slot))
+}
+
+fn may_move(address: Address, move: Move, choice: Choice) -> Bool {
+  choice.slot != move.from or units.may_change_sides(address, choice.candidate)
+}
+
+fn fits_in_order(choice: Choice, others: [Choice], place_of: pure fn(Size) -> Size) -> Bool {
+  place = place_of(choice.slot)
+  others.all(
+    other => other == choice
+      or (place_of(other.slot) < place and other.candidate.end <= choice.candidate.start)
+      or (place < place_of(other.slot) and choice.candidate.end <= other.candidate.start)
+  )
+}
+
 // The claims above are written in these terms.
 
 // Whether some choices are a division, in the region's order or with the unit on its other side.

@@ -4,10 +4,11 @@
 
 import ./address { Address }
 import ./evidence
-import ./overruling { are_rescored, are_searchable, fits, overruled_unless }
+import ./overruling { are_rescored, are_searchable, overruled_unless }
 import ./pairs
 import ./region { Field, Role }
 import ./search { Candidate, Choice, Division }
+import ./sides { fits }
 import ./streets
 
 // Returns the same candidates, of which some may be overruled. `stateless` has those that there
@@ -17,8 +18,8 @@ pub fn settle(
   slots: [List<Candidate>],
   stateless: [List<Candidate>],
 ) -> List<List<Candidate>> {
-  proved require are_searchable(slots, address.words.size)
-  proved require are_searchable(stateless, address.words.size)
+  proved require are_searchable(slots, address)
+  proved require are_searchable(stateless, address)
   proved require address.names_state(),
     are_supported(address, slots),
     are_supported(address, stateless)
@@ -27,7 +28,7 @@ pub fn settle(
   // Any address that the rules aren't about is left alone.
   claim result == slots or evidence.may_overrule(address)
 
-  before = overruling.leaders(stateless, address.words.size)
+  before = overruling.leaders(address, stateless)
   prove every leader in before { has_support(address, leader) }
   units = before.filter_map(leader => chosen_as(:unit, address, leader))
   open = spare(address, slots, units)
@@ -68,17 +69,17 @@ fn meet(
   needs: [Need],
   is_certain: Bool,
 ) -> List<List<Candidate>> {
-  proved require are_searchable(slots, address.words.size), are_supported(address, slots)
+  proved require are_searchable(slots, address), are_supported(address, slots)
   claim are_rescored(result, slots)
 
   room = needs.filter_map(need => need.min_by(each => each.candidate.end - each.candidate.start))
-  open = with_states_only_if(address, slots, state => not is_certain or fits(state, room))
+  open = with_states_only_if(address, slots, state => not is_certain or fits(address, state, room))
   favored = pairs.favor(address, open)
   if is_kept(address, favored, needs, is_certain) { return favored }
 
   cleared = overruled_unless(open, choice => {
     need = needs.first_where(each => each.any(wanted => wanted.slot == choice.slot))
-    if need is some(wanted) { wanted.has(choice) } else { fits(choice, room) }
+    if need is some(wanted) { wanted.has(choice) } else { fits(address, choice, room) }
   })
 
   if is_kept(address, cleared, needs, is_certain) { return cleared }
@@ -133,12 +134,12 @@ fn needs_of_exception(
       and run.end <= address.words.size
       and address.region.check_postcode(address.words[last..end], address.words[end..run.end])
         == :agrees,
-  ).filter(postcode => fits(postcode, [number, state]))
+  ).filter(postcode => fits(address, postcode, [number, state]))
 
-  shorter = beside(address, slots, number).filter(each => fits(each, [state]))
+  shorter = beside(address, slots, number).filter(each => fits(address, each, [state]))
   towns = choices_for(:town, address, slots, run => run.end <= last)
   has_town = shorter.any(
-    each => towns.any(town => each.slot < town.slot < state.slot and fits(town, [each]))
+    each => towns.any(town => each.slot < town.slot < state.slot and fits(address, town, [each]))
   )
   has_street_word = shorter.any(
     each => each.candidate.end <= address.words.size
@@ -175,20 +176,18 @@ fn splits_state(address: Address, street: Choice) -> Bool {
 // Whether the best readings keep the street. If it was one of several that tied, any of them will
 // do.
 fn is_kept(address: Address, slots: [List<Candidate>], needs: [Need], is_certain: Bool) -> Bool {
-  proved require are_searchable(slots, address.words.size)
+  proved require are_searchable(slots, address)
 
-  best = overruling.leaders(slots, address.words.size)
+  best = overruling.leaders(address, slots)
   if is_certain { return is_had(address, slots, best, needs) }
   best.any(leader => pair_in(address, leader) is not none)
 }
 
 // Whether every division with the best score meets the needs. `best` is the slots' leaders.
 fn is_had(address: Address, slots: [List<Candidate>], best: [Division], needs: [Need]) -> Bool {
-  proved require are_searchable(slots, address.words.size)
+  proved require are_searchable(slots, address)
 
-  needs.all(
-    need => overruling.is_needed(slots, address.words.size, best, choice => need.has(choice))
-  )
+  needs.all(need => overruling.is_needed(address, slots, best, choice => need.has(choice)))
 }
 
 fn first_pair(address: Address, best: [Division]) -> (Choice, Choice)? {

@@ -1,7 +1,7 @@
 // A street that's typed with its house number isn't displaced by words beyond a comma.
 
-import addressreader { Definition, Region, parse }
-import ./regions { best, britain, germany, summary, term }
+import addressreader { Definition, Options, Region, parse }
+import ./regions { america, best, britain, either_side, germany, summary, term }
 
 fn yorkshire() -> Definition {
   Definition {
@@ -96,4 +96,35 @@ test "a tie between towns is still a tie" {
 
 test "a house number's letter isn't a street's name" {
   expect best(yorkshire(), "12 B, Mill Lane") == "number=12 | street=Mill Lane | left=B"
+}
+
+test "a unit on either side neither shields such words nor is lost with them" {
+  region = either_side(each(yorkshire(), Definition { ..yorkshire(), order: america().order }))
+  street = each("Kingsway", "The Old Ridings", "Mill Lane")
+  stray = each(strays)
+  unit = each("Flat 2", "2nd Floor", "#2")
+  middle = each(
+    "{stray}, {unit}, 12 {street}",
+    "{unit}, {stray}, 12 {street}",
+    "{stray}, 12 {street}, {unit}",
+    "{unit}, 12 {street}, {stray}",
+    "12 {street}, {unit}, {stray}",
+    "12 {street}, {stray}, {unit}",
+  )
+
+  // The York of York Business Park may tie with Leeds, as it does without the setting.
+  tied = parse(Region(region), "{middle}, Leeds, YO1 7HH", Options { margin: 0 }).readings()
+  expect not tied.is_empty()
+    and tied.all(
+      reading => reading.get(:number)?.text == "12"
+        and reading.get(:street)?.text == street
+        and reading.get(:unit)?.text == unit
+    )
+}
+
+test "a unit that only changes sides isn't lost, so it doesn't save a street" {
+  text = "Mill Lane, Apt 2, ring 2 times"
+  expect best(america(), text) == "street=Mill Lane | unit=Apt 2 | left=ring 2 times"
+  expect best(either_side(america()), text)
+    == "unit=Apt 2 | number=2 | street=times | left=Mill Lane ring"
 }

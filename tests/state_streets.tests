@@ -1,7 +1,7 @@
 // Listing states costs a house number none of its street, and a unit none of its words.
 
 import addressreader { Definition, Options, Region, parse }
-import ./regions { best, england, state, summary, united_states }
+import ./regions { best, either_side, england, state, summary, united_states }
 
 test "a street isn't lost to a town and a state" {
   expect best(united_states(), "12 Madison New York 10118")
@@ -133,4 +133,14 @@ test "a word that wouldn't end the street is the state, whatever the postcode is
     == "number=12 | street=Main St | state=NE | postcode=20002"
   expect best(united_states(), "12 Oak Ct Hartford CT 10118")
     == "number=12 | street=Oak Ct | town=Hartford | state=CT | postcode=10118"
+}
+
+test "a street and a unit are kept from the states on either side" {
+  region = either_side(united_states())
+  expect best(region, "Apt 4, 12 Madison New York 10118")
+    == "unit=Apt 4 | number=12 | street=Madison | town=New York | postcode=10118"
+  expect best(region, "Apt 4, 12 Broadway Hartford CT 06101")
+    == "unit=Apt 4 | number=12 | street=Broadway | town=Hartford | state=CT | postcode=06101"
+  expect best(Definition { ..region, order: england().order }, "12 Main St Miami Fl 3 Austin")
+    == "number=12 | street=Main St | unit=Fl 3 | town=Austin | left=Miami"
 }
