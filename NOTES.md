@@ -64,7 +64,10 @@
   without the comma.
 - The text has no size limit.
 - Where the unit may be on either side, it doesn't shield a street from rule 9. So "Mill Lane, Apt 2,
-  ring 2 times" has the number 2 and the street "times", as it does with no unit.
+  ring 2 times" has the number 2 and the street "times", as it does with no unit. Nor can a unit in
+  its second place do so by taking the house number: "Rose Court, Flat 4/12 Kingsway" is 12 Kingsway.
+- With no comma, a unit in its second place can tip the points to a street that has no number. So
+  "Rose Court Flat 2 12 Kingsway" has the street Rose Court, but only in a region with the setting.
 - A town that follows a name prefix isn't labeled, so "Mount Vernon" is never the town Vernon.
 - For a town that's named like a street word:
   - "12 Street" is a street with no town. "12, Street" and "12 - Street" have the town and no street.

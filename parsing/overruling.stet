@@ -18,6 +18,10 @@ pub fn leaders(address: Address, slots: [List<Candidate>]) -> List<Division> {
   best
 }
 
+pub fn overlap(one: Choice, other: Choice) -> Bool {
+  one.candidate.start < other.candidate.end and other.candidate.start < one.candidate.end
+}
+
 // Whether every division that has the best score has a wanted choice. `best` is the slots' leaders.
 pub fn is_needed(
   address: Address,

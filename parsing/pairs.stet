@@ -7,7 +7,7 @@
 
 import ./address { Address }
 import ./evidence
-import ./overruling { are_rescored, are_searchable, overruled_unless }
+import ./overruling { are_rescored, are_searchable, overlap, overruled_unless }
 import ./search { Candidate, Choice }
 import ./sides { fits }
 import ./words
@@ -36,9 +36,7 @@ pub fn favor(address: Address, take slots: List<List<Candidate>>) -> List<List<C
   rivalry = Rivalry { address, number_slot, numbers, street_slot, streets }
   leaders = overruling.leaders(address, slots)
   for leader in leaders {
-    others = leader.choices.filter(choice => not rivalry.is_pair_slot(choice.slot))
-    street = leader.choices.first_where(choice => choice.slot == street_slot) else continue
-    pair = rivalry.pair_displaced_by(street.candidate, others) else continue
+    (pair, others) = rivalry.displaced_in(leader.choices, slots) else continue
 
     settled =
       others.filter(choice => overruling.is_needed(address, slots, leaders, each => each == choice))
@@ -108,11 +106,36 @@ fn Rivalry.own_number_edges(self, others: [Choice]) -> Set<Size> {
   edges
 }
 
-// If `chosen` has no number of its own, returns a number and a street that stand together beyond a
-// comma from it, and that leave room for the reading's other fields.
-fn Rivalry.pair_displaced_by(self, chosen: Candidate, others: [Choice]) -> List<Choice>? {
-  if @own_number_edges(others).has(@street_edge(chosen)) { return none }
+// If a reading's street has no number of its own, returns the pair that it displaces, and the other
+// fields that go with that pair.
+fn Rivalry.displaced_in(
+  self,
+  choices: [Choice],
+  slots: [List<Candidate>],
+) -> (List<Choice>, List<Choice>)? {
+  street = (try choices.first_where(choice => choice.slot == @street_slot)).candidate
+  others = choices.filter(choice => not @is_pair_slot(choice.slot))
+  if @own_number_edges(others).has(@street_edge(street)) { return none }
+  if @pair_displaced_by(street, others) is some(pair) { return (pair, others) }
 
+  // A unit on its other side may have taken the pair's number, as in "Rose Court, Flat 4/12
+  // Kingsway". The reading still has its unit if that's Flat 4.
+  unit = try sides.moved_unit(@address, choices)
+  rest = others.filter(choice => choice != unit)
+  for candidate in try slots.get(unit.slot) {
+    version = Choice { ..unit, candidate }
+    if not (overlap(version, unit) and fits(@address, version, rest)) { continue }
+    if @pair_displaced_by(street, rest + [version]) is some(pair) {
+      return (pair, rest + [version])
+    }
+  }
+
+  none
+}
+
+// Returns a number and a street that stand together beyond a comma from `chosen`, and that leave
+// room for the reading's other fields.
+fn Rivalry.pair_displaced_by(self, chosen: Candidate, others: [Choice]) -> List<Choice>? {
   var number_at = Map<Size, Choice>()
   for candidate in @numbers {
     number = Choice { slot: @number_slot, candidate }

@@ -41,6 +41,13 @@ pub fn best_divisions(address: Address, slots: [List<Candidate>], limit: Size) -
   search.merged(usual, moved.map(each => each.renumbered(at => back.place_of(at))), limit)
 }
 
+// Returns a division's unit, if that's on its other side.
+pub fn moved_unit(address: Address, choices: [Choice]) -> Choice? {
+  move = try address.region.unit_move
+  if choices.map(choice => choice.slot).is_sorted() { return none }
+  choices.first_where(choice => choice.slot == move.from)
+}
+
 // Whether one reading could have this choice as well as the others, with its unit on either side.
 pub fn fits(address: Address, choice: Choice, others: [Choice]) -> Bool {
   if fits_in_order(choice, others, slot => slot) { return true }

@@ -4,7 +4,7 @@
 
 import ./address { Address }
 import ./evidence
-import ./overruling { are_rescored, are_searchable, overruled_unless }
+import ./overruling { are_rescored, are_searchable, overlap, overruled_unless }
 import ./pairs
 import ./region { Field, Role }
 import ./search { Candidate, Choice, Division }
@@ -227,10 +227,6 @@ fn choices_for(
 
 fn is_field(field: Field, address: Address, choice: Choice) -> Bool {
   address.region.order.get(choice.slot) == field
-}
-
-fn overlap(one: Choice, other: Choice) -> Bool {
-  one.candidate.start < other.candidate.end and other.candidate.start < one.candidate.end
 }
 
 // The claims above are written in these terms.

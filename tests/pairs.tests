@@ -128,3 +128,22 @@ test "a unit that only changes sides isn't lost, so it doesn't save a street" {
   expect best(either_side(america()), text)
     == "unit=Apt 2 | number=2 | street=times | left=Mill Lane ring"
 }
+
+test "a unit on its other side doesn't save a street by taking my house number" {
+  (typed, unit, number) =
+    each(("Flat 4/12", "Flat 4", "12"), ("2nd Floor 4/12", "2nd Floor", "4/12"))
+  expect best(either_side(yorkshire()), "Rose Court, {typed} Kingsway, York")
+    == "unit={unit} | number={number} | street=Kingsway | town=York | left=Rose Court"
+  expect best(either_side(yorkshire()), "Mill Lane, Flat 4/12, York")
+    == "street=Mill Lane | unit=Flat 4/12 | town=York"
+}
+
+test "a street keeps its own number, though a unit could have taken it" {
+  expect best(either_side(america()), "2nd Floor 12 Mill Lane, ring 2 times")
+    == "unit=2nd Floor | number=12 | street=Mill Lane | left=ring 2 times"
+}
+
+test "with no comma, a unit on its other side is just more points" {
+  expect best(either_side(yorkshire()), "Rose Court Flat 2 12 Kingsway")
+    == "street=Rose Court | unit=Flat 2 | left=12 Kingsway"
+}
