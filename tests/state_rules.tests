@@ -14,17 +14,26 @@ const orders: List<List<Field>> = [
   [:street, :number, :postcode, :town, :state],
   [:postcode, :state, :town, :street, :number, :unit],
   [:number, :street, :state, :postcode],
+  // These take the unit on either side.
+  [:number, :street, :unit, :town, :state, :postcode],
+  [:unit, :number, :street, :town, :state, :postcode],
+  [:postcode, :state, :town, :street, :number, :unit],
 ]
 
-type Order = Size where it < 5
+type Order = Size where it < 8
 
 fn with_states(order: Order) -> Definition {
-  Definition { ..united_states(), order: orders[order], states: listed() }
+  Definition {
+    ..united_states(),
+    order: orders[order],
+    states: listed(),
+    unit_on_either_side: order >= 5,
+  }
 }
 
 fn without_states(order: Order) -> Definition {
   Definition {
-    ..united_states(),
+    ..with_states(order),
     order: orders[order].filter(field => field != :state),
     states: [],
   }
