@@ -32,6 +32,9 @@ const state_fillers: List<Text> = [
   "York ", "St, ", "1 a St YO1 7HH ", "Greater York ", "1 York, York ",
 ]
 
+// These make many units on both sides of many streets.
+const unit_fillers: List<Text> = ["#1 ", "b St, Flat 1/1 a, ", "1 a St #1 York, "]
+
 const time_limit = 60s
 
 fn is_read_in_time(region: Region, text: Str, expected: Str) -> Bool {
@@ -60,6 +63,13 @@ fn main() -> u8 {
     text = padded(filler, "Flat 2 14 Mill St, St Albans, South Tyneside YO1 7HH")
     expected = "Flat 2 | 14 | Mill St | St Albans | South Tyneside | YO1 7HH"
     if not is_read_in_time(counties, text, expected) { return 1 }
+  }
+
+  either_side = Region(Definition { ..with_states, unit_on_either_side: true })
+  for filler in unit_fillers {
+    text = padded(filler, "14 Mill St, Flat 2, St Albans, South Tyneside YO1 7HH")
+    expected = "14 | Mill St | Flat 2 | St Albans | South Tyneside | YO1 7HH"
+    if not is_read_in_time(either_side, text, expected) { return 1 }
   }
 
   0
