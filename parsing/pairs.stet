@@ -125,9 +125,8 @@ fn Rivalry.displaced_in(
   for candidate in try slots.get(unit.slot) {
     version = Choice { ..unit, candidate }
     if not (overlap(version, unit) and fits(@address, version, rest)) { continue }
-    if @pair_displaced_by(street, rest + [version]) is some(pair) {
-      return (pair, rest + [version])
-    }
+    changed = others.map(choice => if choice == unit { version } else { choice })
+    if @pair_displaced_by(street, changed) is some(pair) { return (pair, changed) }
   }
 
   none

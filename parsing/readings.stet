@@ -349,6 +349,19 @@ proof fn choices_keep_order(parts: [Part], choices: [Choice], address: Address) 
   require search.is_in_sequence(choices), sides.is_in_either_order(choices, address)
   require every i in 0..parts.size { is_part_for(parts[i], choices[i], address) }
   claim keeps_either_order(parts, address)
+
+  order = address.region.order
+  prove every a in 0..order.size {
+    every b in 0..order.size {
+      if order[a] == order[b] { a == b }
+    }
+  }
+
+  if search.is_in_order(choices) {
+    prove keeps_order(parts, order, is_unit_moved: false)
+  } else {
+    prove keeps_order(parts, order, is_unit_moved: true)
+  }
 }
 
 // A unit is on its other side only if the region allows that, and only if it has a unit word.

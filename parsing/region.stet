@@ -111,6 +111,8 @@ internal fn Move.reversed(self) -> Move { Move { from: @to, to: @from } }
 
 // Returns the position that a field has after the move, given the one that it had before.
 internal fn Move.place_of(self, slot: Size) -> Size {
+  claim (result == @to) == (slot == @from)
+
   if slot == @from { return @to }
   if @from < slot <= @to { return slot - 1 }
   if @to <= slot < @from { slot + 1 } else { slot }

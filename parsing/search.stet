@@ -190,11 +190,16 @@ pub fn merged(ones: [Division], others: [Division], limit: Size) -> List<Divisio
   }
 
   var best = copy ones
-  for division in others {
+  for index, division in others {
+    invariant improves_on(best, ones, limit)
+    invariant every kept in best { ones.has(kept) or others.has(kept) }
+    invariant every i in 0..index { accounts_for(best, others[i].choices, limit) }
+
     is_new = best.all(kept => kept.choices != division.choices)
     if is_new and has_room(best, division.score, limit) { insert(edit best, division, limit) }
   }
 
+  proof fills_up(best, others, limit)
   best
 }
 

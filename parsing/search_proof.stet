@@ -251,3 +251,28 @@ proof fn stays_begun(before: Row, next: Choice, slots: [List<Candidate>]) {
     }
   }
 }
+
+// These two are about combining searches.
+
+// A shortlist that accounts for each division of a full one is full too, and at least as good.
+proof fn fills_up(best: [Division], others: [Division], limit: Size) {
+  require is_shortlist(best, limit), is_shortlist(others, limit)
+  require every each in others { accounts_for(best, each.choices, limit) }
+  claim if others.size == limit { reaches(best, limit, others[limit - 1].score) }
+
+  // Otherwise all of them would be in fewer places than that.
+  if others.size == limit and not reaches(best, limit, others[limit - 1].score) {
+    places = best[..min(best.size, limit - 1)]
+    prove every each in others { places.has(each) }
+    pigeonhole(others, each => each, places)
+  }
+}
+
+// The slots' numbers have no say in what choices earn, or in whether their needs are met.
+pub proof fn runs_settle_all(ones: [Choice], others: [Choice]) {
+  require have_same_runs(ones, others)
+  claim score_of(ones) == score_of(others) and backing_of(ones) == backing_of(others)
+  claim every i in 0..ones.size { lacks_landmark(ones, i) == lacks_landmark(others, i) }
+
+  if ones.size > 0 { runs_settle_all(all_but_last(ones), all_but_last(others)) }
+}

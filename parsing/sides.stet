@@ -37,8 +37,12 @@ pub fn best_divisions(address: Address, slots: [List<Candidate>], limit: Size) -
     copy slots[back.place_of(at)]
   })
 
-  moved = search.best_divisions(rearranged, address.words.size, limit)
-  search.merged(usual, moved.map(each => each.renumbered(at => back.place_of(at))), limit)
+  prove is_rearranged(rearranged, slots, move, address)
+  found = search.best_divisions(rearranged, address.words.size, limit)
+  moved = found.map(each => each.renumbered(at => back.place_of(at)))
+  prove every i in 0..found.size { is_placed(found[i].choices, moved[i].choices, move) }
+  proof moves_back(moved, found, slots, rearranged, move, address, limit)
+  search.merged(usual, moved, limit)
 }
 
 // Returns a division's unit, if that's on its other side.
@@ -88,5 +92,100 @@ pub spec fn is_in_moved_order(choices: [Choice], move: Move, address: Address) -
       and every i in 0..j {
         move.place_of(choices[i].slot) < move.place_of(choices[j].slot)
       }
+  }
+}
+
+// These say why the second search finds just the divisions that have the unit moved.
+
+spec fn is_possible_moved(
+  choices: [Choice],
+  slots: [List<Candidate>],
+  move: Move,
+  address: Address,
+) -> Bool {
+  search.is_chosen_among(choices, slots) and is_in_moved_order(choices, move, address)
+}
+
+// Each field's candidates are in its new place, except for the units that only a slash marks.
+spec fn is_rearranged(
+  rearranged: [List<Candidate>],
+  slots: [List<Candidate>],
+  move: Move,
+  address: Address,
+) -> Bool {
+  rearranged.size == slots.size
+    and max(move.from, move.to) < slots.size
+    and every slot in 0..slots.size {
+      every run: Candidate {
+        rearranged[move.place_of(slot)].has(run)
+          == (slots[slot].has(run) and (slot != move.from or evidence.has_unit_word(address, run)))
+      }
+    }
+}
+
+// They're the same choices, with their slots numbered as they are after the move.
+spec fn is_placed(placed: [Choice], choices: [Choice], move: Move) -> Bool {
+  search.have_same_runs(placed, choices)
+    and every i in 0..choices.size { placed[i].slot == move.place_of(choices[i].slot) }
+}
+
+proof fn placing_keeps_all(
+  placed: [Choice],
+  choices: [Choice],
+  slots: [List<Candidate>],
+  rearranged: [List<Candidate>],
+  move: Move,
+  address: Address,
+) {
+  require is_rearranged(rearranged, slots, move, address), is_placed(placed, choices, move)
+  claim search.score_of(placed) == search.score_of(choices)
+  claim if search.is_possible(placed, rearranged, slots.size) {
+    is_possible_moved(choices, slots, move, address)
+  }
+
+  claim if is_possible_moved(choices, slots, move, address) {
+    search.is_possible(placed, rearranged, slots.size)
+  }
+
+  search.runs_settle_all(placed, choices)
+}
+
+proof fn moves_back(
+  moved: [Division],
+  found: [Division],
+  slots: [List<Candidate>],
+  rearranged: [List<Candidate>],
+  move: Move,
+  address: Address,
+  limit: Size,
+) {
+  require is_rearranged(rearranged, slots, move, address), search.is_shortlist(found, limit)
+  require moved.size == found.size and every i in 0..found.size {
+    moved[i].score == found[i].score
+      and is_placed(found[i].choices, moved[i].choices, move)
+      and search.is_possible(found[i].choices, rearranged, slots.size)
+  }
+
+  require every placed: [Choice] {
+    if search.is_possible(placed, rearranged, slots.size) {
+      search.accounts_for(found, placed, limit)
+    }
+  }
+
+  claim search.is_shortlist(moved, limit)
+  claim every i in 0..moved.size { is_possible_moved(moved[i].choices, slots, move, address) } by {
+    placing_keeps_all(found[i].choices, moved[i].choices, slots, rearranged, move, address)
+  }
+
+  claim every choices: [Choice] {
+    if is_possible_moved(choices, slots, move, address) {
+      search.accounts_for(moved, choices, limit)
+    }
+  } by {
+    placed = choices.map(choice => Choice { ..choice, slot: move.place_of(choice.slot) })
+    placing_keeps_all(placed, choices, slots, rearranged, move, address)
+    prove every i in 0..found.size {
+      if found[i].choices == placed { moved[i].choices == choices }
+    }
   }
 }
