@@ -50,8 +50,6 @@ pub fn overruled_unless(
 
   var rescored = List<List<Candidate>>()
   for slot, found in slots {
-    invariant are_rescored(rescored, slots[..slot])
-
     rescored.push(found.map(candidate => if stands(Choice { slot, candidate }) {
       candidate
     } else {

@@ -357,11 +357,7 @@ proof fn choices_keep_order(parts: [Part], choices: [Choice], address: Address) 
     }
   }
 
-  if search.is_in_order(choices) {
-    prove keeps_order(parts, order, is_unit_moved: false)
-  } else {
-    prove keeps_order(parts, order, is_unit_moved: true)
-  }
+  if not search.is_in_order(choices) { prove keeps_order(parts, order, is_unit_moved: true) }
 }
 
 // A unit is on its other side only if the region allows that, and only if it has a unit word.

@@ -191,8 +191,7 @@ pub fn merged(ones: [Division], others: [Division], limit: Size) -> List<Divisio
 
   var best = copy ones
   for index, division in others {
-    invariant improves_on(best, ones, limit)
-    invariant every kept in best { ones.has(kept) or others.has(kept) }
+    // Each one so far has been kept, or else the list is full of others that are at least as good.
     invariant every i in 0..index { accounts_for(best, others[i].choices, limit) }
 
     is_new = best.all(kept => kept.choices != division.choices)

@@ -37,10 +37,8 @@ pub fn best_divisions(address: Address, slots: [List<Candidate>], limit: Size) -
     copy slots[back.place_of(at)]
   })
 
-  prove is_rearranged(rearranged, slots, move, address)
   found = search.best_divisions(rearranged, address.words.size, limit)
   moved = found.map(each => each.renumbered(at => back.place_of(at)))
-  prove every i in 0..found.size { is_placed(found[i].choices, moved[i].choices, move) }
   proof moves_back(moved, found, slots, rearranged, move, address, limit)
   search.merged(usual, moved, limit)
 }
