@@ -58,8 +58,9 @@ Build a `Region` once, and use it for every address. Only `order` is required. C
 | `number_suffixes` | 12 **bis** |
 | `ordinal_endings` | 3**e** étage, 2**.** OG. Such a number may label the unit word after it, as 2nd does, and can still be a house number. |
 | `max_street_words` | The most words in a street, 12 by default. |
+| `unit_on_either_side` | Whether the unit may also be on the other side of the number and the street, as shown below. It's off by default. |
 
-`Region(…)` fails with a `DefinitionError` if the order is empty or repeats a field, a shape, a town, a state's spelling or a beginning is blank, a term or an ordinal ending isn't one word, or a spelling stands for two states or two words of the same kind.
+`Region(…)` fails with a `DefinitionError` if the order is empty or repeats a field, a shape, a town, a state's spelling or a beginning is blank, a term or an ordinal ending isn't one word, or a spelling stands for two states or two words of the same kind. With `unit_on_either_side`, it also fails unless the order has the number and the street together, with the unit just before or after them.
 
 ## Readings
 A `Reading` has a `score`, its `parts`, its `leftovers` and a `postcode_check`, and `reading.get(:town)` finds a part. A `Part` has its `field`, its `text` as typed, its `span` in UTF-8 bytes, and `in_full`, which shows what each abbreviation was taken to mean. `outcome.readings()` lists the readings of any outcome.
@@ -90,6 +91,36 @@ A town whose whole name is a street word, such as Street or Rue, gives way to th
 parsing/candidates.stet and parsing/streets.stet have the finer adjustments.
 
 An ordinary address takes about 20 µs with 50,000 known towns. One with rival streets on either side of a comma takes about half as long again. Time and memory grow linearly with the text, and there's no limit on it. One that names a state takes two or three times as long. A hostile megabyte took up to 8 s and about 600 MB, or 1.6 GB with states, so a server should limit the size of its input box. Keep `max_readings` small too, since the search keeps that many at every word whatever the `margin` is: with no practical limit, 400 bytes took about 0.3 s.
+
+## A unit on either side
+```stet
+import local/addressreader { Definition, Region, Term }
+
+fn main() {
+  britain = Region(Definition {
+    order: [:unit, :number, :street, :town],
+    unit_on_either_side: true,
+    towns: ["York"],
+    street_words_after: [Term { full: "Street", short: ["St"] }],
+    unit_words: [Term { full: "Flat" }],
+  })
+
+  for typed in ["Flat 2, 14 High St, York", "14 High St, Flat 2, York"] {
+    if addressreader.parse(britain, typed) is :clear(best, _) and best.get(:unit) is some(unit) {
+      Console.print("{unit.in_full}, scoring {best.score}")
+    }
+  }
+}
+```
+```text
+Flat 2, scoring 117
+Flat 2, scoring 117
+```
+The unit keeps the place that the order gives it, and gains one on the other side of the number and the street. It gains no other, so "14 High St, York, Flat 2" has no unit. The second place is only for a unit with a unit word, and not for one that only a slash marks, as in "4/12". A reading's `parts` are still in the order that they were typed.
+
+A reading has one unit at most, so if there's one on each side the points decide, and the other is left over. A unit that only changes sides isn't lost, so "Rose Court, Flat 2, 12 Broadway" is still 12 Broadway. That takes a comma: "Rose Court Flat 2 12 Broadway" has the street Rose Court, though it wouldn't without the setting.
+
+An address that has a unit takes about a third as long again with the setting.
 
 ## States and counties
 ```stet
@@ -132,7 +163,7 @@ These hold for every region, text and options. None of them relies on a check at
 - **`parse` always returns,** and neither it nor `Region(…)` panics, unless memory runs out.
 - **Nothing that was typed is lost.** Every character, in any script, is in exactly one word, unless it's white space, a comma, a semicolon, or a slash before a digit. Every word is in exactly one field or is one leftover.
 - **A field is whole words,** its text is exactly what was typed at its span, and it never crosses a comma, a semicolon or a line break.
-- **A reading's fields are in the region's order,** and none comes twice.
+- **A reading's fields are in the region's order,** and none comes twice. The one exception is in a region with `unit_on_either_side`, where a unit with a unit word may be on the other side of both the number and the street. That's the same candidate, with the same points, and what's said below about the best readings covers both places.
 - **No field is offered without its evidence.** A house number starts with a digit. A unit has a unit word, or is slashed to a number. A street has a street word, or else has no digits or unit words. Such a street, and one like the "42 St" of "350 42 St", is offered only beside its reading's own house number, and the second kind only with no comma between. A town has passed the lookup in the caller's towns, a state that in the caller's states, and a postcode the test of the caller's shapes.
 - **A state is only offered where it counts,** next to its reading's own town or postcode, or alone after a comma. One that's also a listed town is only offered with another town, if the order has towns.
 - **A state disagrees with the postcode exactly when it lists beginnings and the postcode has none of them.** It agrees exactly when the postcode has one, and anything else is unchecked. The region holds the caller's states and no others, each with its own beginnings. Turning a beginning or a postcode into the form that's compared is only tested.
@@ -157,6 +188,7 @@ The proofs take some small judgments from the code, so a slip in one would chang
 So are these:
 - Which fields are overruled, and so that words beyond a comma don't displace a street from its house number or cost a reading another field.
 - That listing states never costs a house number its street or a unit its word, when CT or NE stays in a street, that the beginnings change nothing else, and that a region with no state in its order ignores its states. tests/state_rules.tests tries these on generated addresses.
+- That a unit is written out the same in either place, and that a region with `unit_on_either_side` has just the readings of its two orders. tests/side_rules.tests tries these.
 - Where a full stop, a slash or a # ends a word.
 - That the rarer forms are found, such as "12 bis", "12 ½", "Apt4", "Apt#B", "2nd Floor Flat 3", "4/12", "Main St NW" and "W 42 St", and their exact points. The same goes for the points that a doubtful word costs a street.
 - Where a town that's named like a street word is still found, other than after a comma, and that "12 Street" or "350 42 Street" doesn't get one.

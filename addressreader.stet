@@ -66,8 +66,8 @@ pub fn parse(region: Region, text: Str, options: Options = Options {}) -> Outcom
   claim never panics
   claim terminates
 
-  // The fields are in order, were typed, have their evidence and cross no comma, and each word has
-  // one place.
+  // The fields are in an order that the region allows, were typed, have their evidence and cross no
+  // comma, and each word has one place.
   claim every reading in ranked { readings.is_faithful(reading, text, whole) }
 
   // Writing out a name changes only its abbreviations.
