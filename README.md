@@ -160,21 +160,32 @@ These rules are about the best reading. They work by overruling the fields that 
 
 ## What's proved
 These hold for every region, text and options. None of them relies on a check at run time.
+
+The parser finds *candidates*, which are runs of words that could be a field, gives each its points, and builds its readings from them. So "best" below means the highest score. **That the best reading is the address that was meant is only tested,** and REVIEWS.md has addresses where it isn't.
 - **`parse` always returns,** and neither it nor `Region(…)` panics, unless memory runs out.
 - **Nothing that was typed is lost.** Every character, in any script, is in exactly one word, unless it's white space, a comma, a semicolon, or a slash before a digit. Every word is in exactly one field or is one leftover.
 - **A field is whole words,** its text is exactly what was typed at its span, and it never crosses a comma, a semicolon or a line break.
-- **A reading's fields are in the region's order,** and none comes twice. The one exception is in a region with `unit_on_either_side`, where a unit with a unit word may be on the other side of both the number and the street. That's the same candidate, with the same points, and what's said below about the best readings covers both places.
-- **No field is offered without its evidence.** A house number starts with a digit. A unit has a unit word, or is slashed to a number. A street has a street word, or else has no digits or unit words. Such a street, and one like the "42 St" of "350 42 St", is offered only beside its reading's own house number, and the second kind only with no comma between. A town has passed the lookup in the caller's towns, a state that in the caller's states, and a postcode the test of the caller's shapes.
+- **A reading's fields are in the region's order,** and none comes twice. With `unit_on_either_side`, a unit with a unit word may instead be on the other side of both the number and the street. It earns the same points there, and the rules below cover both places.
+- **No field is offered without its evidence.** A house number starts with a digit. A unit has a unit word, or is slashed to a number. A town, a state or a postcode matches one of the caller's towns, states or shapes. A street with no street word has no digits or unit words, and is beside its reading's house number, though a comma may be between them. The "42 St" of "350 42 St" has to be beside it with no comma.
 - **A state is only offered where it counts,** next to its reading's own town or postcode, or alone after a comma. One that's also a listed town is only offered with another town, if the order has towns.
 - **A state disagrees with the postcode exactly when it lists beginnings and the postcode has none of them.** It agrees exactly when the postcode has one, and anything else is unchecked. The region holds the caller's states and no others, each with its own beginnings. Turning a beginning or a postcode into the form that's compared is only tested.
-- **Plain cases are always candidates,** which are the runs of words that the readings choose among. That covers a house number of one word that doesn't follow a unit word, a unit like "Flat 2" or "2nd Floor", a street of up to `max_street_words` with no number in it, like "High Street", "rue Hugo", "Postweg" or the Broadway of "12 Broadway", a postcode, a town that doesn't follow a prefix and isn't named like a street word, and a state that isn't the Fl of "2nd Fl". A town that's part of a longer state is left out, and so is a state that's part of a longer town.
-- **A reading's score is what its fields earn,** plus 3 for each two that touch, and 6 where a street word's street touches the house number. Towns, states, postcodes, one-word numbers, units like "Flat 2" and streets like "High Street" earn exactly what the table says. No other street or unit earns more than the table allows. The one exception is the -30 of an overruled field, which is given in only two kinds of address. One has a possible house number, and possible streets on both sides of a comma, a semicolon or a line break. The other names a state, and has a possible house number with a possible street beside it, or a possible unit that shares a word with a state.
+- **Plain cases are always candidates,** though the best reading may not use them. They are:
+  - a house number of one word that doesn't follow a unit word
+  - a unit like "Flat 2" or "2nd Floor"
+  - a street of up to `max_street_words` with no number in it, like "High Street", "rue Hugo", "Postweg" or the Broadway of "12 Broadway"
+  - a postcode
+  - a town, unless it follows a prefix, is named like a street word or is part of a longer state
+  - a state, unless it's the Fl of "2nd Fl" or is part of a longer town.
+- **A reading's score is what its fields earn,** plus 3 for each two that touch, and 6 where a street word's street touches the house number. Towns, states, postcodes, one-word numbers, units like "Flat 2" and streets like "High Street" earn exactly what the table says. No other street or unit earns more than the table allows. An overruled field earns -30 instead.
+- **Fields are overruled in only two kinds of address.** Both are common, and in them the proofs allow any field to be overruled. Which ones are is only tested.
+  - It has a possible house number, and possible streets on both sides of a comma, a semicolon or a line break.
+  - It names a state, and has a possible house number beside a possible street, as nearly every American address does. A state that shares a word with a possible unit counts too.
 - **Readings come best first, and none comes twice.** There are at most `max_readings`, all within `margin` of the first. A choice among the candidates is left out only if it's beyond the margin, or the list is full of readings that are at least as good.
 - **The outcome is ambiguous exactly when its first two readings tie.** If it's clear, no other choice among the candidates ties with it.
 - **A street word that ends a street of several words isn't offered as the town,** unless the words before it look like a unit, a postcode or a street with its own street word. That covers streets with no number in them.
 - **Writing out a name changes only its abbreviations.** Each piece of a name, between spaces or hyphens, is exactly as it was typed, unless it's short for a prefix or a direction, when it may have that word in full instead. The only other words that change are unit words, street words, a direction after a street word, and a state, which becomes its listed name. A word that's written out has nothing around it but brackets, double quotes and full stops.
 
-The proofs about states and writing out assume that the key, lookup, bracket and case functions that they name return, as they do when `parse` calls them.
+The proofs about states and writing out assume that their helpers for comparing words, looking them up, finding brackets and changing case return an answer, as they do when `parse` calls them.
 
 parsing/evidence.stet has the exact terms for the fields, and the end of parsing/spelling.stet has those for `in_full`.
 
