@@ -4,7 +4,7 @@
 Regions are those of tests/regions.tests, and "the setting" is `unit_on_either_side`. Every outcome below is `:clear`.
 
 **Tried,** through a caller that isn't committed:
-- About 400 addresses by hand, in four countries' styles, most of those with a unit both with and without the setting. They included brackets, wide characters, names, buildings and delivery notes.
+- About 300 addresses by hand, in four countries' styles, over 100 of them both with and without the setting. They included brackets, wide characters, names, buildings and delivery notes.
 - 80,000 British and American addresses built from known answers, with the unit on each side. These led to both bugs.
 - 220,000 random texts, with and without states and the setting. Listing states never cost a house number its street, or a unit its word.
 - 15 kinds of hostile text at 50 and 200 KB. The time was linear, and under a second. Nothing panicked.
