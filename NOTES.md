@@ -1,11 +1,7 @@
 # Notes
 
 ## Open questions about the spec
-- **Which unit wins if one is typed on each side?** The ticket doesn't say, so the points decide, and
-  the other is left over. "Flat 3, 14 High St, 2nd Floor" is ambiguous, but with ", York" after it the
-  unit is 2nd Floor, which touches two fields, and Flat 3 is a close rival.
-- **Does "just after" rule out leftovers in between?** We say no, as for any place in the order. So
-  "14 High St, rear door, Flat 2" has its unit, and so does "High St, Flat 2", which has no number.
+None.
 
 ## Rules that must always hold
 1. Every word that I typed is in exactly one field or in the leftovers.
@@ -63,6 +59,10 @@
 - A listed town with a comma, such as "Washington, D.C.", is accepted, and is found when it's typed
   without the comma.
 - The text has no size limit.
+- If a unit is typed on each side, the points decide, and the other is left over. "Flat 3, 14 High St,
+  2nd Floor" is ambiguous, but with ", York" after it the unit is 2nd Floor, which touches two fields.
+- The unit's second place allows leftovers and missing fields, as any place in the order does. So
+  "14 High St, rear door, Flat 2" has its unit, and so does "High St, Flat 2", which has no number.
 - Where the unit may be on either side, it doesn't shield a street from rule 9. So "Mill Lane, Apt 2,
   ring 2 times" has the number 2 and the street "times", as it does with no unit. Nor can a unit in
   its second place do so by taking the house number: "Rose Court, Flat 4/12 Kingsway" is 12 Kingsway.
