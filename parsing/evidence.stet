@@ -79,7 +79,8 @@ pub spec fn looks_like(address: Address, field: Field, start: Size, end: Size) -
   start < end <= address.words.size and match field {
     :unit => is_unit(address, start, end)
     :number => is_house_number(address, start, end)
-    :street => has_street_word(address, start, end) or is_plain_street(address, start, end)
+    :street => (has_street_word(address, start, end) or is_plain_street(address, start, end))
+      and not is_end_of_number(address, start)
     :town => address.region.is_town(address.words[start..end])
       and not address.is_cut_from_state(start, end)
     :postcode => address.region.is_postcode(address.words[start..end])
@@ -98,6 +99,15 @@ pub spec fn is_house_number(address: Address, start: Size, end: Size) -> Bool {
       or (end == start + 2 and address.has_role(start + 1, :number_suffix))
       or (end == start + 2 and address.words.get(start + 1)?.key == words.half_key)
       or (end <= start + 3 and address.follows(end - 1, :slash)))
+}
+
+// It's the 12 of "4/12", or the half of "12 1/2" or "12 ½".
+pub spec fn is_end_of_number(address: Address, at: Int) -> Bool {
+  is_half = address.words.get(at)?.key == words.half_key
+    and address.follows(at, :space)
+    and address.may_be_house_number(at - 1)
+
+  address.is_number(at) and (address.follows(at, :slash) or is_half)
 }
 
 // A unit word is just before it, and has no label of its own as it does in "2nd Floor".

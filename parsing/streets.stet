@@ -65,6 +65,7 @@ pub fn form_of(address: Address, start: Size, end: Size) -> Form? {
     }
   }
 
+  claim if evidence.is_end_of_number(address, start) { result is none }
   claim if evidence.is_plainly_street(address, start, end) { result is not none }
   claim if result is some(form) { has_form(address, start, end, form) }
 
