@@ -29,6 +29,7 @@ None.
 14. A region whose order has no state is read as if it listed none.
 15. A unit with a unit word earns the same points, and is written out the same, in either place.
 16. A unit has a second place only if the region asks for it, and never if only a slash marks it.
+17. A street's name never begins with the end of a slashed number, or with my house number's half.
 
 ## Other rules that a user would notice
 - Words are divided by white space, commas, semicolons, a slash before a digit, and the full stop of an

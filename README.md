@@ -73,7 +73,7 @@ In the name of a street or a town, `in_full` changes only the abbreviations, whi
 
 Where a house number and a name stand together, in the region's order and with no comma between, that name is the street. It beats words beyond a comma that have no house number of their own, so "12 Kingsway, Hyde Park, Leeds" is 12 Kingsway. The text can't always settle this: "3 Rose Cottages, Mill Lane" has the street Rose Cottages. The rule never costs a reading its unit, town or postcode, so "Mill Lane, York, ring 2 times" keeps Mill Lane. It works by overruling the streets that have no number, and whatever else would change the best reading's other fields.
 
-A street that's named by a number needs a direction, or else its house number with no comma between. So "Block 3, 12 Hill Street" has the number 12, and "350, 42 St" isn't read as 42 Street.
+A street that's named by a number needs a direction, or else its house number with no comma between. So "Block 3, 12 Hill Street" has the number 12, and "350, 42 St" isn't read as 42 Street. A street's name never begins with the end of a slashed number, or with a house number's half, so "4/12 Park View" and "12 ½ Park View" are both in Park View.
 
 A town whose whole name is a street word, such as Street or Rue, gives way to the street. Where the word could be the last word of a street, no reading labels it as the town, unless the words just before it could be a unit, a postcode, or a street that already has its own street word. A lone dash between them doesn't matter. So "12 Broadway Street" is read as one street even if Broadway in Street was meant, and "12 Church Hill Street" as Church Hill in Street, if Hill is a street word. Such a town is still found after a comma, a semicolon or a line break.
 
@@ -166,7 +166,7 @@ The parser finds *candidates*, which are runs of words that could be a field, gi
 - **Nothing that was typed is lost.** Every character, in any script, is in exactly one word, unless it's white space, a comma, a semicolon, or a slash before a digit. Every word is in exactly one field or is one leftover.
 - **A field is whole words,** its text is exactly what was typed at its span, and it never crosses a comma, a semicolon or a line break.
 - **A reading's fields are in the region's order,** and none comes twice. With `unit_on_either_side`, a unit with a unit word may instead be on the other side of both the number and the street. It earns the same points there, and the rules below cover both places.
-- **No field is offered without its evidence.** A house number starts with a digit. A unit has a unit word, or is slashed to a number. A town, a state or a postcode matches one of the caller's towns, states or shapes. A street with no street word has no digits or unit words, and is beside its reading's house number, though a comma may be between them. The "42 St" of "350 42 St" has to be beside it with no comma.
+- **No field is offered without its evidence.** A house number starts with a digit. A unit has a unit word, or is slashed to a number. A town, a state or a postcode matches one of the caller's towns, states or shapes. A street with no street word has no digits or unit words, and is beside its reading's house number, though a comma may be between them. The "42 St" of "350 42 St" has to be beside it with no comma. No street begins with the 12 of "4/12", or with a house number's half.
 - **A state is only offered where it counts,** next to its reading's own town or postcode, or alone after a comma. One that's also a listed town is only offered with another town, if the order has towns.
 - **A state disagrees with the postcode exactly when it lists beginnings and the postcode has none of them.** It agrees exactly when the postcode has one, and anything else is unchecked. The region holds the caller's states and no others, each with its own beginnings. Turning a beginning or a postcode into the form that's compared is only tested.
 - **Plain cases are always candidates,** though the best reading may not use them. They are:

@@ -197,6 +197,16 @@ internal fn Address.may_be_house_number(self, at: Int) -> Bool {
   @is_number(at) and not @labels_unit(at)
 }
 
+// Whether a number is only the end of one, as in "4/12" and "12 ½".
+internal fn Address.continues_number(self, at: Size) -> Bool {
+  word = @words.get(at) else return false
+  match word.gap_before {
+    :slash => @is_number(at)
+    :space => word.key == words.half_key and @is_number(at) and @may_be_house_number(at - 1)
+    :comma => false
+  }
+}
+
 // Whether a house number is right beside a run, on the side where the region writes it.
 internal fn Address.has_number_beside(self, start: Size, end: Size) -> Bool {
   if @region.writes_before(:street, :number) { return @may_be_house_number(end) }

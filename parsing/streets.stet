@@ -76,6 +76,7 @@ pub fn form_of(address: Address, start: Size, end: Size) -> Form? {
     return none
   }
 
+  if address.continues_number(start) { return none }
   if closes_name(address, start, last) { return :word_after(last) }
   if address.has_role(last, :direction) and closes_name(address, start, last - 1) {
     return :word_after(last - 1)
@@ -110,9 +111,8 @@ pub fn has_street_word(address: Address, start: Size, end: Size) -> Bool {
 
   form = form_of(address, start, end) else return false
 
-  // In "4/12 Hill" and "Flat 2/1 12 Hill", 12 is the house's number and not the street's name.
-  is_near_slash = address.follows(start, :slash) or address.follows(start - 1, :slash)
-  if is_near_slash and address.is_number(start) { return false }
+  // In "Flat 2/1 12 Hill", 12 is the house's number and not the street's name.
+  if address.follows(start - 1, :slash) and address.is_number(start) { return false }
 
   // "Grande Rue" has one, though its form is plain, since the region writes that word first.
   form != :plain or (start < end - 1 and address.has_role(end - 1, :street_before))
