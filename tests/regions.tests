@@ -59,6 +59,15 @@ pub fn germany() -> Definition {
   }
 }
 
+pub fn spain() -> Definition {
+  Definition {
+    order: germany().order,
+    postcode_shapes: ["#####"],
+    towns: ["Madrid"],
+    street_words_before: [term("Calle"), term("Via")],
+  }
+}
+
 // These two have real towns that are named like a street word, or that begin with a name prefix.
 
 pub fn somerset() -> Definition {
