@@ -1,6 +1,7 @@
 // Where the house number is written after the street, the street doesn't swallow it.
 
-import ./regions { best, france, germany, spain }
+import addressreader { Definition, Options, Region, parse }
+import ./regions { best, either_side, france, germany, spain, term }
 
 test "the number after a name and its street word is the house number" {
   expect best(germany(), "Berliner Straße 5 Haus 2, 10115 Berlin")
@@ -36,4 +37,73 @@ test "with no comma, the text can't settle where such a name ends" {
     == "street=Straße der Jugend 5 Haus | number=2"
   expect best(spain(), "Calle Mayor 5 3º, 28013 Madrid")
     == "street=Calle Mayor 5 | number=3º | postcode=28013 | town=Madrid"
+}
+
+fn both_countries() -> Definition {
+  Definition {
+    ..germany(),
+    street_words_before: germany().street_words_before + spain().street_words_before,
+    unit_words: [term("Whg"), term("OG")],
+    ordinal_endings: ["."],
+  }
+}
+
+const numbers: List<Text> = ["5", "5b", "5 a", "5-7", "5 ½", "5 1/2"]
+
+test "no later number becomes my house number, if my street ends with its street word" {
+  street = each("Berliner Straße", "Alte Str.", "Marx - Straße", "17. Straße", "Postweg")
+  number = each(numbers)
+  later = each(" ", ", ") + each("3", "3º", "Haus 2", "Weg 2", "Tel 030/1234567")
+  expect parse(Region(both_countries()), "{street} {number}{later}{each("", ", 10115 Berlin")}")
+      is :clear(reading, _)
+    and reading.get(:street)?.text == street
+    and reading.get(:number)?.text == number
+}
+
+test "nor does one beyond a comma, whatever my street is like" {
+  street = each("Calle Mayor", "Gran Via", "Straße der Jugend", "Via 20 Settembre", "Straße 70")
+  number = each(numbers)
+  later = each("", ", 3", ", 3º", ", 0301234567") + each("", ", 10115 Berlin")
+  expect parse(Region(both_countries()), "{street} {number}{later}") is :clear(reading, _)
+    and reading.get(:street)?.text == street
+    and reading.get(:number)?.text == number
+}
+
+test "a postcode, a floor or a flat may come straight after the street word" {
+  expect best(both_countries(), "Berliner Straße 10115 Berlin")
+    == "street=Berliner Straße | postcode=10115 | town=Berlin"
+  expect best(both_countries(), "Berliner Straße 2. OG") == "street=Berliner Straße | unit=2. OG"
+  expect best(Definition { ..germany(), order: [:street, :unit, :number] }, "Postweg 4/12")
+    == "street=Postweg | unit=4 | number=12"
+}
+
+test "a unit isn't the name that a street word ends" {
+  unit = each("Whg 3", "Whg B", "Whg3", "2. OG")
+  expect best(either_side(both_countries()), "{unit} Straße 70 12")
+    == "unit={unit} | street=Straße 70 | number=12"
+}
+
+const vocabulary: List<Text> = ["5", "5", "5", "10115", "Calle", "Straße", "Weg", "Alte", ","]
+
+type Picks = List<u8> where it.size <= 7
+
+fn is_number(word: Str) -> Bool { word.to_int() is not none }
+
+test "no reading's street holds a number that has to be the house's" (picks: Picks) {
+  text = picks.map(pick => vocabulary[Int(pick) % vocabulary.size]).join(" ")
+  every_reading = Options { max_readings: 10_000, margin: 1000 }
+  for reading in parse(Region(both_countries()), text, every_reading).readings() {
+    street = reading.get(:street) else continue
+    before = text[..street.span.start].words().list()
+    typed = text[..street.span.end].words().list()
+    for at in max(before.size, 2)..typed.size {
+      is_name = typed[at - 2] is not "," | "5" | "10115"
+      expect not (is_name and typed[at - 1] is "Straße" | "Weg" and is_number(typed[at]))
+    }
+
+    if is_number(typed[typed.size - 1]) {
+      is_like_strasse_70 = typed.size == before.size + 2 and (before.last() else ",") == ","
+      expect is_like_strasse_70 or reading.get(:number)?.span.start == street.span.end + 1
+    }
+  }
 }
