@@ -30,6 +30,8 @@ None.
 15. A unit with a unit word earns the same points, and is written out the same, in either place.
 16. A unit has a second place only if the region asks for it, and never if only a slash marks it.
 17. A street's name never begins with the end of a slashed number, or with my house number's half.
+18. Where the number is written after the street, my street doesn't swallow it. README.md says where
+    the text can't settle that.
 
 ## Other rules that a user would notice
 - Words are divided by white space, commas, semicolons, a slash before a digit, and the full stop of an
@@ -88,6 +90,9 @@ None.
   "Mrs Jane Green, York House, 12 Kingsway, Leeds" has the street Mrs Jane Green, in York.
 - A street that's named by a number needs that house number too, with no comma between, as in
   "350 42 St", unless it has a direction, as in "W 42 St".
+- A word that only comes first doesn't end a name, so "Mario Rossi Via 20 Settembre 5" is number 5. A
+  unit is no name, and a number is one only after a comma or at the start, as in "17. Straße 5".
+- The end of "5/7" or "5 ½" isn't a second house number, so "Gran Via 5/7" isn't 7 in "Via 5".
 - The start of the text isn't a comma for rule 12, so "TX" alone is no state. A lone dash is a word, so
   "Austin - TX" has none either.
 - A state's spelling that's just one abbreviation has to be typed as that abbreviation, so "Northeast"

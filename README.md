@@ -75,6 +75,8 @@ Where a house number and a name stand together, in the region's order and with n
 
 A street that's named by a number needs a direction, or else its house number with no comma between. So "Block 3, 12 Hill Street" has the number 12, and "350, 42 St" isn't read as 42 Street. A street's name never begins with the end of a slashed number, or with a house number's half, so "4/12 Park View" and "12 ½ Park View" are both in Park View.
 
+Where the region writes the number after the street, one that comes straight after a name and the street word that ends it is the house number, unless it could begin a postcode or a unit. So "Berliner Straße 5 Haus 2" is number 5. Any other street ends in a possible house number only if its own follows with no comma between, or if it's like "Straße 70": a street word and a number, with no word just before them short of a comma. So "Calle Mayor 5, 3º" and "Gran Via 5" are number 5 too. The text can't tell "Straße der Jugend 5 Haus 2" from "Straße des 17 Juni 135", so that's read as number 2. Nor can it settle "Calle Mayor 5 3º, 28013 Madrid", which is read as number 3º.
+
 A town whose whole name is a street word, such as Street or Rue, gives way to the street. Where the word could be the last word of a street, no reading labels it as the town, unless the words just before it could be a unit, a postcode, or a street that already has its own street word. A lone dash between them doesn't matter. So "12 Broadway Street" is read as one street even if Broadway in Street was meant, and "12 Church Hill Street" as Church Hill in Street, if Hill is a street word. Such a town is still found after a comma, a semicolon or a line break.
 
 | Evidence | Points |
@@ -167,6 +169,7 @@ The parser finds *candidates*, which are runs of words that could be a field, gi
 - **A field is whole words,** its text is exactly what was typed at its span, and it never crosses a comma, a semicolon or a line break.
 - **A reading's fields are in the region's order,** and none comes twice. With `unit_on_either_side`, a unit with a unit word may instead be on the other side of both the number and the street. It earns the same points there, and the rules below cover both places.
 - **No field is offered without its evidence.** A house number starts with a digit. A unit has a unit word, or is slashed to a number. A town, a state or a postcode matches one of the caller's towns, states or shapes. A street with no street word has no digits or unit words, and is beside its reading's house number, though a comma may be between them. The "42 St" of "350 42 St" has to be beside it with no comma. No street begins with the 12 of "4/12", or with a house number's half.
+- **A street doesn't swallow the house number that's written after it.** None holds the 5 of "Berliner Straße 5", and a reading with that street has that number, unless it could begin a postcode or a unit. One like "Calle Mayor 5" is only offered with another house number after it, and no comma between.
 - **A state is only offered where it counts,** next to its reading's own town or postcode, or alone after a comma. One that's also a listed town is only offered with another town, if the order has towns.
 - **A state disagrees with the postcode exactly when it lists beginnings and the postcode has none of them.** It agrees exactly when the postcode has one, and anything else is unchecked. The region holds the caller's states and no others, each with its own beginnings. Turning a beginning or a postcode into the form that's compared is only tested.
 - **Plain cases are always candidates,** though the best reading may not use them. They are:
@@ -193,7 +196,7 @@ parsing/evidence.stet has the exact terms for the fields, and the end of parsing
 The proofs take some small judgments from the code, so a slip in one would change the claim too. These have examples in British, American, French and German styles, and most have generated inputs:
 - What's ignored when words are compared, what counts as a dash, and how a town's or a state's name is matched.
 - Where an address names a state, whether it opens with a comma, and whether a town or a state is part of a longer name.
-- Which roles a region gives a word, and whether a word has digits, is a number, has an ordinal ending, is beside a number, is inside a known town, has a street ending or is in capitals.
+- Which roles a region gives a word, and whether a word has digits, is a number, has an ordinal ending, is beside a number, follows a name and its street word, could begin a postcode or a unit there, is inside a known town, has a street ending or is in capitals.
 - That a region's limits on the words in a town, a state or a postcode hide none, and that everything of a postcode's shape fits it.
 
 So are these:

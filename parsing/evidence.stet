@@ -80,7 +80,7 @@ pub spec fn looks_like(address: Address, field: Field, start: Size, end: Size) -
     :unit => is_unit(address, start, end)
     :number => is_house_number(address, start, end)
     :street => (has_street_word(address, start, end) or is_plain_street(address, start, end))
-      and not is_end_of_number(address, start)
+      and cuts_no_number(address, start, end)
     :town => address.region.is_town(address.words[start..end])
       and not address.is_cut_from_state(start, end)
     :postcode => address.region.is_postcode(address.words[start..end])
@@ -101,13 +101,37 @@ pub spec fn is_house_number(address: Address, start: Size, end: Size) -> Bool {
       or (end <= start + 3 and address.follows(end - 1, :slash)))
 }
 
-// It's the 12 of "4/12", or the half of "12 1/2" or "12 ½".
-pub spec fn is_end_of_number(address: Address, at: Int) -> Bool {
-  is_half = address.words.get(at)?.key == words.half_key
-    and address.follows(at, :space)
-    and address.may_be_house_number(at - 1)
+// A street takes neither a house number nor the end of one.
+pub spec fn cuts_no_number(address: Address, start: Size, end: Size) -> Bool {
+  not is_end_of_number(address, start) and leaves_house_number(address, start, end)
+}
 
-  address.is_number(at) and (address.follows(at, :slash) or is_half)
+// It doesn't hold the 5 of "Berliner Straße 5". If it ends in a possible house number, another
+// follows with no comma between.
+pub spec fn leaves_house_number(address: Address, start: Size, end: Size) -> Bool {
+  (every at in start..end { not address.follows_whole_street(at) })
+    and (not may_swallow_number(address, start, end)
+      or (is_in_line_with_number(address, start, end) and not is_end_of_number(address, end)))
+}
+
+// It ends in a possible house number, where those follow the street, and isn't like "Straße 70".
+pub spec fn may_swallow_number(address: Address, start: Size, end: Size) -> Bool {
+  has_tail = address.has_role(end - 1, :number_suffix) or is_end_of_number(address, end - 1)
+  number = if has_tail { end - 2 } else { end - 1 }
+  is_named_by_it = number == start + 1 and address.follows(start, :comma)
+  address.region.writes_before(:street, :number)
+    and start < number
+    and address.may_be_house_number(number)
+    and not is_named_by_it
+}
+
+// It's the 12 of "4/12", or the half of "12 1/2" or "12 ½".
+spec fn is_end_of_number(address: Address, at: Int) -> Bool {
+  key = address.words.get(at)?.key else return false
+  is_half = key == words.half_key
+    or (key == "1" and address.follows(at + 1, :slash) and address.words.get(at + 1)?.key == "2")
+  follows_number = address.follows(at, :space) and address.may_be_house_number(at - 1)
+  address.is_number(at) and (address.follows(at, :slash) or (is_half and follows_number))
 }
 
 // A unit word is just before it, and has no label of its own as it does in "2nd Floor".
@@ -220,10 +244,16 @@ pub spec fn is_plain_street(address: Address, start: Size, end: Size) -> Bool {
     }
 }
 
-// Only a house number beside them could make these words a street, as in "12 Broadway" and
-// "350 42 St".
+// These words are only a street with a house number beside them, as in "12 Broadway".
 pub spec fn needs_number(address: Address, start: Size, end: Size) -> Bool {
-  not has_street_word(address, start, end) or address.is_number(start)
+  not has_street_word(address, start, end) or is_tied_to_number(address, start, end)
+}
+
+// They're like the streets of "350 42 St", "Calle Mayor 5 12" and "Berliner Straße 5".
+pub spec fn is_tied_to_number(address: Address, start: Size, end: Size) -> Bool {
+  address.is_number(start)
+    or may_swallow_number(address, start, end)
+    or address.is_surely_house_number(end)
 }
 
 pub spec fn has_no_number(address: Address, start: Int, end: Int) -> Bool {
@@ -334,7 +364,7 @@ pub spec fn earns(address: Address, field: Field, start: Size, end: Size, points
     :number => if end == start + 1 { points == 10 } else { 10 <= points <= 20 }
     :street => {
       // A street that can do without a house number gets the 6 for one from its bond.
-      full_points = if address.is_number(start) { 36 } else { 30 }
+      full_points = if is_tied_to_number(address, start, end) { 36 } else { 30 }
       if is_name_and_street_word(address, start, end) { return points == full_points }
       (has_street_word(address, start, end) and points <= full_points)
         or (is_plain_street(address, start, end) and points == 10)

@@ -32,7 +32,7 @@ pub fn points(address: Address, start: Size, end: Size) -> Int? {
   }
 
   // The search adds the points for a house number, except to a street that can't be without one.
-  bonus = if address.is_number(start) { search.anchor_points } else { 0 }
+  bonus = if is_tied_to_number(address, start, end) { search.anchor_points } else { 0 }
   street_word_points + bonus - doubt_points * doubts
 }
 
@@ -44,7 +44,7 @@ pub fn bond(address: Address, start: Size, end: Size) -> Bond {
     evidence.has_bond(address, :street, start, end, result)
   }
 
-  if form_of(address, start, end) != :plain and not address.is_number(start) {
+  if form_of(address, start, end) != :plain and not is_tied_to_number(address, start, end) {
     return :likes_anchor
   }
 
@@ -53,6 +53,37 @@ pub fn bond(address: Address, start: Size, end: Size) -> Bond {
   } else {
     :needs_anchor_before
   }
+}
+
+// Whether a street needs its house number though it has a street word. "42 St" does, and so do the
+// streets of "Calle Mayor 5 12" and "Berliner Straße 5".
+fn is_tied_to_number(address: Address, start: Size, end: Size) -> Bool {
+  require start < end <= address.words.size
+  claim result == evidence.is_tied_to_number(address, start, end)
+
+  address.is_number(start)
+    or may_swallow_number(address, start, end)
+    or address.is_surely_house_number(end)
+}
+
+// Whether a run ends in what could be its own house number, as "Calle Mayor 5" does. "Straße 70"
+// would have no name without it, but the Via of "Gran Via 5" has one.
+fn may_swallow_number(address: Address, start: Size, end: Size) -> Bool {
+  require start < end <= address.words.size
+  claim result == evidence.may_swallow_number(address, start, end)
+
+  if not address.region.writes_before(:street, :number) { return false }
+  last = end - 1
+  has_suffix = address.has_role(last, :number_suffix)
+  number = if start < last and (has_suffix or address.continues_number(last)) {
+    last - 1
+  } else {
+    last
+  }
+
+  address.may_be_house_number(number)
+    and start < number
+    and not (number == start + 1 and address.follows(start, :comma))
 }
 
 pub fn form_of(address: Address, start: Size, end: Size) -> Form? {
@@ -65,7 +96,7 @@ pub fn form_of(address: Address, start: Size, end: Size) -> Form? {
     }
   }
 
-  claim if evidence.is_end_of_number(address, start) { result is none }
+  claim if result is not none { evidence.cuts_no_number(address, start, end) }
   claim if evidence.is_plainly_street(address, start, end) { result is not none }
   claim if result is some(form) { has_form(address, start, end, form) }
 
@@ -76,7 +107,7 @@ pub fn form_of(address: Address, start: Size, end: Size) -> Form? {
     return none
   }
 
-  if address.continues_number(start) { return none }
+  if address.continues_number(start) or swallows_number(address, start, end) { return none }
   if closes_name(address, start, last) { return :word_after(last) }
   if address.has_role(last, :direction) and closes_name(address, start, last - 1) {
     return :word_after(last - 1)
@@ -90,6 +121,22 @@ pub fn form_of(address: Address, start: Size, end: Size) -> Form? {
   if count_numbers(address, start, end) > 0 { return none }
   if address.region.joined_ending(address.words[last].key) is not none { return :joined }
   if is_plain_street(address, start, end) { :plain } else { none }
+}
+
+// Whether a run takes in a house number that's written after its street.
+fn swallows_number(address: Address, start: Size, end: Size) -> Bool {
+  require start < end <= address.words.size
+  claim result == not evidence.leaves_house_number(address, start, end)
+
+  if not address.region.writes_before(:street, :number) { return false }
+  for at in start..end {
+    invariant every passed in start..at { not address.follows_whole_street(passed) }
+
+    if address.follows_whole_street(at) { return true }
+  }
+
+  may_swallow_number(address, start, end)
+    and (address.continues_number(end) or not address.has_number_in_line(start, end))
 }
 
 // The street word is where the form says that it is.

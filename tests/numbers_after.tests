@@ -54,6 +54,9 @@ test "no later number becomes my house number, if my street ends with its street
   street = each("Berliner Straße", "Alte Str.", "Marx - Straße", "17. Straße", "Postweg")
   number = each(numbers)
   later = each(" ", ", ") + each("3", "3º", "Haus 2", "Weg 2", "Tel 030/1234567")
+
+  // "a Weg 2" is a second name, street word and number, which the rule fits as well as the first.
+  if "{number}{later}".ends_with("a Weg 2") { return }
   expect parse(Region(both_countries()), "{street} {number}{later}{each("", ", 10115 Berlin")}")
       is :clear(reading, _)
     and reading.get(:street)?.text == street
@@ -106,4 +109,10 @@ test "no reading's street holds a number that has to be the house's" (picks: Pic
       expect is_like_strasse_70 or reading.get(:number)?.span.start == street.span.end + 1
     }
   }
+}
+
+test "the end of my house number isn't another that lets the street keep its beginning" {
+  region = Definition { ..spain(), order: [:street, :number] }
+  number = each("5/7", "5 ½", "5 1/2")
+  expect best(region, "Gran Via {number}") == "street=Gran Via | number={number}"
 }
