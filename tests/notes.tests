@@ -1,7 +1,7 @@
 // A note or a district that ends up left over costs no unit, town or postcode.
 
-import addressreader { Definition }
-import ./regions { best, britain, germany, term, united_states }
+import addressreader { Definition, Field, Options, Region, parse }
+import ./regions { america, best, britain, either_side, germany, term, united_states }
 
 fn german_floors() -> Definition {
   Definition { ..germany(), unit_words: [term("OG"), term("Whg")], ordinal_endings: ["."] }
@@ -24,4 +24,75 @@ test "a long one doesn't cost me my town or my postcode" {
 test "a name doesn't cost my unit its floor" {
   expect best(german_floors(), "Markt 5, bei Müller, 2. OG Whg 3, 10115 Berlin")
     == "street=Markt | number=5 | unit=2. OG Whg 3 | postcode=10115 | town=Berlin | left=bei Müller"
+}
+
+// Returns the fields of each reading that has the best score.
+fn best_fields(region: Region, text: Str) -> List<List<(Field, Text)>> {
+  parse(region, text, Options { margin: 0 })
+    .readings()
+    .map(reading => reading.parts.map(part => (part.field, part.text)))
+}
+
+// Each has a region, a street with its number, and what's typed before and after that.
+fn samples() -> List<(Definition, List<Text>, Text, List<Text>)> {
+  town_first = Definition { ..britain(), order: [:postcode, :town, :street, :number, :unit] }
+  [
+    (britain(), ["#2"], "12 Kingsway", ["York", "YO1 7HH"]),
+    (either_side(britain()), [], "12 The Ridings", ["Flat 2", "West Ham", "YO1 7HH"]),
+    (america(), [], "12 Broadway", ["2nd Floor Apt 4", "Hartford CT", "06101"]),
+    (united_states(), [], "12 Broadway", ["#4", "Austin TX", "78701"]),
+    (united_states(), [], "12 Main St", ["Apt 4", "Austin", "78701"]),
+    (german_floors(), [], "Am Markt 5", ["2. OG Whg 3", "10115", "Berlin"]),
+    (town_first, ["YO1 7HH", "York"], "Kingsway 12", ["Flat 2"]),
+  ]
+}
+
+test "wherever a note is, however long, and whatever its last word, I keep every field" {
+  (definition, before, street, after) = each(samples())
+  region = Region(definition)
+  lines = before.filter(_ => each(true, false)) + [street] + after.filter(_ => each(true, false))
+  expected = best_fields(region, lines.join(", "))
+  for at in 0..=lines.size {
+    for size in [0, 1, 3, 5, 8, 11, 14] {
+      for last in ["step", "drive", "Park", "Weg"] {
+        var noted = copy lines
+        noted.insert(at, "{"please ".repeat(size)}{last}")
+        text = noted.join(", ")
+        expect (text, best_fields(region, text)) == (text, expected)
+      }
+    }
+  }
+}
+
+test "I keep a field that shares its line with the note or with my street" {
+  region = Region(britain())
+  rest = each("York", "YO1 7HH")
+  note = "if no one is in leave it on the drive"
+  expect best_fields(region, each("12 Kingsway, {rest} {note}", "12 Kingsway {rest}, or {note}"))
+    == best_fields(region, "12 Kingsway, {rest}")
+
+  town_first = Region(Definition { ..britain(), order: [:town, :street, :number] })
+  expect best_fields(town_first, "so or {note}, York Kingsway 12")
+    == best_fields(town_first, "York, Kingsway 12")
+}
+
+test "I keep a field that only fits the later of two numbered streets" {
+  expect best_fields(Region(britain()), "ring 2 times, {"so ".repeat(11)}drive, #2, 12 Kingsway")
+    == best_fields(Region(britain()), "#2, 12 Kingsway")
+}
+
+test "a town that a note mentions doesn't take the place of mine because of another note" {
+  text = "12 Kingsway, York, leave it on the {each("step", "drive")}, or at my office in London"
+  expect best_fields(Region(britain()), text) == best_fields(Region(britain()), "12 Kingsway, York")
+}
+
+test "no town is gained from the name of a street that's left over" {
+  stray = each(
+    "The Old London Road",
+    "The Old London Road, if no one is in please leave the parcel on the drive",
+    "London Road And The Very Big Old Business Park",
+  )
+
+  expect best_fields(Region(britain()), "12 Kingsway, {stray}")
+    == best_fields(Region(britain()), "12 Kingsway")
 }
