@@ -32,6 +32,7 @@ None.
 17. A street's name never begins with the end of a slashed number, or with my house number's half.
 18. Where the number is written after the street, my street doesn't swallow it. README.md says where
     the text can't settle that.
+19. Words beyond a comma that end up left over never cost me my unit, town or postcode.
 
 ## Other rules that a user would notice
 - Words are divided by white space, commas, semicolons, a slash before a digit, and the full stop of an
@@ -88,6 +89,12 @@ None.
 - A lone letter doesn't displace another street, so "12 B, Mill Lane" is 12 Mill Lane.
 - The street with the house number never costs a reading its town, even if it brings another. So
   "Mrs Jane Green, York House, 12 Kingsway, Leeds" has the street Mrs Jane Green, in York.
+- The one exception is a town that a note only mentions, with a leftover word before it. That may give
+  way to one that ends its line, so "12 Kingsway, York, on the drive, or my office in London" is in York.
+  A unit or a postcode in a note is treated the same way.
+- Rule 19 makes no town out of a leftover street's name, so "12 Kingsway, The Old London Road" has none.
+- A postcode of digits can be the house number of a note beside it, which then isn't left over. So
+  "12 Broadway, 78701, please leave it on the drive" has the number 78701.
 - A street that's named by a number needs that house number too, with no comma between, as in
   "350 42 St", unless it has a direction, as in "W 42 St".
 - A word that only comes first doesn't end a name, so "Mario Rossi Via 20 Settembre 5" is number 5. A

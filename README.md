@@ -71,7 +71,7 @@ In the name of a street or a town, `in_full` changes only the abbreviations, whi
 
 `:clear` means that one reading scored highest, and not that the address is complete or real. Check for the fields that you need, and look at the leftovers. Without a comma or another field between them, unknown words beside a street can be taken into its name, as in "12 Broadway Smallville".
 
-Where a house number and a name stand together, in the region's order and with no comma between, that name is the street. It beats words beyond a comma that have no house number of their own, so "12 Kingsway, Hyde Park, Leeds" is 12 Kingsway. The text can't always settle this: "3 Rose Cottages, Mill Lane" has the street Rose Cottages. The rule never costs a reading its unit, town or postcode, so "Mill Lane, York, ring 2 times" keeps Mill Lane. It works by overruling the streets that have no number, and whatever else would change the best reading's other fields.
+Where a house number and a name stand together, in the region's order and with no comma between, that name is the street. It beats words beyond a comma that have no house number of their own, so "12 Kingsway, Hyde Park, Leeds" is 12 Kingsway. The text can't always settle this: "3 Rose Cottages, Mill Lane" has the street Rose Cottages. The rule never costs a reading its unit, town or postcode, so "Mill Lane, York, ring 2 times" keeps Mill Lane. Nor do words that end up left over, so "12 Broadway, Apt 4, please leave it on the drive, Austin" keeps its unit. It works by overruling the streets that have no number, and whatever else would cost the best reading one of its other fields.
 
 A street that's named by a number needs a direction, or else its house number with no comma between. So "Block 3, 12 Hill Street" has the number 12, and "350, 42 St" isn't read as 42 Street. A street's name never begins with the end of a slashed number, or with a house number's half, so "4/12 Park View" and "12 ½ Park View" are both in Park View.
 
@@ -200,7 +200,7 @@ The proofs take some small judgments from the code, so a slip in one would chang
 - That a region's limits on the words in a town, a state or a postcode hide none, and that everything of a postcode's shape fits it.
 
 So are these:
-- Which fields are overruled, and so that words beyond a comma don't displace a street from its house number or cost a reading another field.
+- Which fields are overruled, and so that words beyond a comma don't displace a street from its house number or cost a reading another field. tests/notes.tests tries notes of many lengths in every place.
 - That listing states never costs a house number its street or a unit its word, when CT or NE stays in a street, that the beginnings change nothing else, and that a region with no state in its order ignores its states. tests/state_rules.tests tries these on generated addresses.
 - That a unit is written out the same in either place, and that a region with `unit_on_either_side` has just the readings of its two orders. tests/side_rules.tests tries these.
 - Where a full stop, a slash or a # ends a word.

@@ -3,7 +3,8 @@
 //
 // No fixed points could say that, since the pair has to beat a street however long its name is, and
 // yet never beat a unit, a town or a postcode. So this looks at the reading that the points would
-// choose, and overrules the candidates that stand in the pair's way.
+// choose, and overrules the candidates that stand in the pair's way. A field that only the stray
+// street kept out of that reading is left standing.
 
 import ./address { Address }
 import ./evidence
@@ -36,8 +37,8 @@ pub fn favor(address: Address, take slots: List<List<Candidate>>) -> List<List<C
   rivalry = Rivalry { address, number_slot, numbers, street_slot, streets }
   leaders = overruling.leaders(address, slots)
   for leader in leaders {
-    (pair, others) = rivalry.displaced_in(leader.choices, slots) else continue
-
+    displaced = rivalry.displaced_in(leader.choices, slots) else continue
+    others = displaced.others
     settled =
       others.filter(choice => overruling.is_needed(address, slots, leaders, each => each == choice))
 
@@ -46,18 +47,74 @@ pub fn favor(address: Address, take slots: List<List<Candidate>>) -> List<List<C
       fits(address, choice, others)
     } else if choice.slot == street_slot {
       fits(address, choice, others) and owned.has(rivalry.street_edge(choice.candidate))
-    } else if address.region.order.get(choice.slot) == :state {
-      // The displaced street may have hidden one, as in "12 Broadway, Old Saybrook Point CT 06475".
-      fits(address, choice, settled) and fits(address, choice, pair)
-    } else if settled.size == others.size {
-      others.has(choice)
     } else {
-      // The leader ties with a reading that has other fields, and that choice has to stay open.
-      fits(address, choice, settled) and fits(address, choice, pair)
+      others.has(choice) or displaced.may_gain(address, choice, settled, leader.choices)
     })
   }
 
   slots
+}
+
+// A house number, and a street that touches it.
+data Pair { number: Choice, street: Choice }
+
+fn Pair.start(self) -> Size { min(@number.candidate.start, @street.candidate.start) }
+
+fn Pair.end(self) -> Size { max(@number.candidate.end, @street.candidate.end) }
+
+// What a street with no number of its own displaces.
+data Displacement {
+  // The first word after the comma before that stray street.
+  line_start: Size,
+  // Of the pairs, just the two that leave the most room before and after them.
+  pairs: List<Pair>,
+  // The reading's other fields, which go with any of the pairs.
+  others: List<Choice>,
+}
+
+// Whether the pair may have a field that the reading with the stray street didn't, as it may have
+// the unit of "12 Broadway, Apt 4, Old Mill Business Park". `settled` has those of the other fields
+// that no tie is about.
+fn Displacement.may_gain(
+  self,
+  address: Address,
+  choice: Choice,
+  settled: [Choice],
+  reading: [Choice],
+) -> Bool {
+  if not @pairs.any(pair => fits(address, choice, [pair.number, pair.street])) { return false }
+  is_tied = settled.size < @others.size
+  if not is_tied and @is_name_of_stray(address, choice) { return false }
+
+  // It may be a field's longer version, or end its line where that field is only in a note.
+  run = choice.candidate
+  ends_line = run.end == address.words.size or address.follows(run.end, :comma)
+  rest = settled.filter(
+    each => not (each.slot == choice.slot and contains(run, each.candidate))
+      and not (ends_line and follows_leftover(address, each, reading))
+  )
+
+  fits(address, choice, rest)
+}
+
+// The London of "The Old London Road" doesn't become the town when that street is left over. On a
+// line of its own, the Hartford of "Hartford CT" may.
+fn Displacement.is_name_of_stray(self, address: Address, choice: Choice) -> Bool {
+  run = choice.candidate
+  address.region.order.get(choice.slot) == :town
+    and address.follows(run.end, :space)
+    and address.has_role(run.end, :street_after)
+    and (run.start == @line_start or not address.follows(run.start, :comma))
+}
+
+fn contains(outer: Candidate, inner: Candidate) -> Bool {
+  outer.start <= inner.start and inner.end <= outer.end
+}
+
+// Whether the word before a field is left over, with no comma between them.
+fn follows_leftover(address: Address, choice: Choice, reading: [Choice]) -> Bool {
+  start = choice.candidate.start
+  not address.follows(start, :comma) and not reading.any(each => each.candidate.end == start)
 }
 
 // The candidates for the two fields that the rule is about.
@@ -106,17 +163,12 @@ fn Rivalry.own_number_edges(self, others: [Choice]) -> Set<Size> {
   edges
 }
 
-// If a reading's street has no number of its own, returns the pair that it displaces, and the other
-// fields that go with that pair.
-fn Rivalry.displaced_in(
-  self,
-  choices: [Choice],
-  slots: [List<Candidate>],
-) -> (List<Choice>, List<Choice>)? {
+// Returns none if a reading's street has a number of its own, or displaces no pair.
+fn Rivalry.displaced_in(self, choices: [Choice], slots: [List<Candidate>]) -> Displacement? {
   street = (try choices.first_where(choice => choice.slot == @street_slot)).candidate
   others = choices.filter(choice => not @is_pair_slot(choice.slot))
   if @own_number_edges(others).has(@street_edge(street)) { return none }
-  if @pair_displaced_by(street, others) is some(pair) { return (pair, others) }
+  if @displaced_by(street, others) is some(found) { return found }
 
   // A unit on its other side may have taken the pair's number, as in "Rose Court, Flat 4/12
   // Kingsway". The reading still has its unit if that's Flat 4.
@@ -126,42 +178,59 @@ fn Rivalry.displaced_in(
     version = Choice { ..unit, candidate }
     if not (overlap(version, unit) and fits(@address, version, rest)) { continue }
     changed = others.map(choice => if choice == unit { version } else { choice })
-    if @pair_displaced_by(street, changed) is some(pair) { return (pair, changed) }
+    if @displaced_by(street, changed) is some(found) { return found }
   }
 
   none
 }
 
-// Returns a number and a street that stand together beyond a comma from `chosen`, and that leave
-// room for the reading's other fields.
-fn Rivalry.pair_displaced_by(self, chosen: Candidate, others: [Choice]) -> List<Choice>? {
-  var number_at = Map<Size, Choice>()
+// Finds the pairs that stand together beyond a comma from `stray`, and that leave room for the
+// reading's other fields.
+fn Rivalry.displaced_by(self, stray: Candidate, others: [Choice]) -> Displacement? {
+  (start, end) = line_of(@address, stray)
+  found = @pairs().filter(
+    pair => not (start <= pair.street.candidate.start < end)
+      and not @address.follows(@number_edge(pair.number.candidate), :comma)
+      and fits(@address, pair.number, others)
+      and fits(@address, pair.street, others)
+  )
+
+  pairs = [try found.min_by(pair => pair.end()), try found.max_by(pair => pair.start())]
+  Displacement { line_start: start, pairs, others: copy others }
+}
+
+// Returns each street with each number that touches it, on the side where the region writes it.
+fn Rivalry.pairs(self) -> List<Pair> {
+  var numbers_at = Map<Size, List<Choice>>()
   for candidate in @numbers {
-    number = Choice { slot: @number_slot, candidate }
-    edge = @number_edge(candidate)
-    if not @address.follows(edge, :comma) and fits(@address, number, others) {
-      number_at[edge] = number
+    numbers_at.get_or_insert(@number_edge(candidate), [])
+      .push(Choice { slot: @number_slot, candidate })
+  }
+
+  var found = List<Pair>()
+  for candidate in @streets {
+    numbers = numbers_at.get(@street_edge(candidate)) else continue
+    if @is_one_letter(candidate) { continue }
+    for number in numbers {
+      found.push(Pair { number, street: Choice { slot: @street_slot, candidate } })
     }
   }
 
-  // These are the words between the commas on either side of the chosen street.
-  before = @address.words.first_items(chosen.start + 1)
+  found
+}
+
+// Returns the start and the end of the words between the commas on either side of a run.
+fn line_of(address: Address, run: Candidate) -> (Size, Size) {
+  before = address.words.first_items(run.start + 1)
   start = before.find_last_where(word => word.gap_before == :comma) else 0
-  var end = chosen.end
-  while end < @address.words.size and not @address.follows(end, :comma) {
-    decreases @address.words.size - end
+  var end = run.end
+  while end < address.words.size and not address.follows(end, :comma) {
+    decreases address.words.size - end
 
     end += 1
   }
 
-  for candidate in @streets {
-    street = Choice { slot: @street_slot, candidate }
-    if start <= candidate.start < end or @is_one_letter(candidate) { continue }
-    number = number_at.get(@street_edge(candidate)) else continue
-    if fits(@address, street, others) { return [number, street] }
-  }
-
-  none
+  (start, end)
 }
 
 // The B of "12 B, Mill Lane" is no name.
