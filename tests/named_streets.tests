@@ -1,6 +1,7 @@
 // A street that's named for a town isn't broken up to make that town.
 
-import ./regions { best, britain, either_side }
+import addressreader { Definition, Region }
+import ./regions { best, best_fields, britain, either_side, france, united_states }
 
 test "a building's name doesn't turn part of my street into a town" {
   region = each(britain(), either_side(britain()))
@@ -16,4 +17,58 @@ test "a town that's typed elsewhere still keeps the street before it" {
     == "street=Mill Lane | town=York | left=ring 2 times"
   expect best(region, "Mill Lane, York, 2 London Road")
     == "street=Mill Lane | town=York | left=2 London Road"
+}
+
+const buildings: List<Text> = [
+  "Rose Court",
+  "The Old Rose Court",
+  "Block 3, Rose Court",
+  "Rose Court, Hyde Park",
+  "The Very Long Name Of The Old North Business Park",
+]
+
+test "with any building before it, my numbered street is read as it is with none" {
+  usual = each(britain(), Definition { ..united_states(), towns: britain().towns })
+  region = Region(each(usual, either_side(usual)))
+  building = each(buildings)
+  for number in ["12", "12,", "4/12", "12 ½", "rear of 12"] {
+    for street in ["St Albans Road", "Old London Rd", "York Minster Lane", "New York Ave W"] {
+      for rest in ["", ", Watford", ", Watford, WD17 1AA", ", Apt 2", ", West Ham"] {
+        text = "{number} {street}{rest}"
+        expect (text, best_fields(region, "{building}, {text}"))
+          == (text, best_fields(region, text))
+      }
+    }
+  }
+}
+
+test "the same holds in other orders, and where the street word comes first" {
+  town_first = Region(Definition { ..britain(), order: [:town, :street, :number] })
+  street = each("London Road", "St Albans Road")
+  expect best_fields(town_first, "{street} 12, {each(buildings)}")
+    == best_fields(town_first, "{street} 12")
+  expect best(france(), "avenue Foch, 12 rue Paris")
+    == "number=12 | street=rue Paris | left=avenue Foch"
+}
+
+test "a building with a number of its own makes no town of my street either" {
+  expect best(britain(), "3 Rose Court, 12 St Albans Road, WD17 1AA")
+    == "number=12 | street=St Albans Road | postcode=WD17 1AA | left=3 Rose Court"
+}
+
+test "a building that keeps its place for the sake of a unit makes none" {
+  expect best(united_states(), "Rose Court, Apt 2, 12 Madison Ave")
+    == "street=Rose Court | unit=Apt 2 | left=12 Madison Ave"
+}
+
+test "a town that's typed elsewhere counts, even if the one in my street earns more" {
+  expect best(britain(), "Mill Lane, near York, 2 West Ham Hill Road")
+    == "street=Mill Lane | town=York | left=near 2 West Ham Hill Road"
+}
+
+test "my town is kept if it only could have been part of a street" {
+  expect best(britain(), "Rose Court, 12 Kingsway York Hyde Park")
+    == "number=12 | street=Kingsway | town=York | left=Rose Court Hyde Park"
+  expect best_fields(Region(united_states()), "12 Main St, {each("Box 5", "5,")} Hartford CT")
+    == best_fields(Region(united_states()), "12 Main St, Hartford CT")
 }

@@ -1,7 +1,7 @@
 // A note or a district that ends up left over costs no unit, town or postcode.
 
-import addressreader { Definition, Field, Options, Region, parse }
-import ./regions { america, best, britain, either_side, germany, term, united_states }
+import addressreader { Definition, Region }
+import ./regions { america, best, best_fields, britain, either_side, germany, term, united_states }
 
 fn german_floors() -> Definition {
   Definition { ..germany(), unit_words: [term("OG"), term("Whg")], ordinal_endings: ["."] }
@@ -24,13 +24,6 @@ test "a long one doesn't cost me my town or my postcode" {
 test "a name doesn't cost my unit its floor" {
   expect best(german_floors(), "Markt 5, bei Müller, 2. OG Whg 3, 10115 Berlin")
     == "street=Markt | number=5 | unit=2. OG Whg 3 | postcode=10115 | town=Berlin | left=bei Müller"
-}
-
-// Returns the fields of each reading that has the best score.
-fn best_fields(region: Region, text: Str) -> List<List<(Field, Text)>> {
-  parse(region, text, Options { margin: 0 })
-    .readings()
-    .map(reading => reading.parts.map(part => (part.field, part.text)))
 }
 
 // Each has a region, a street with its number, and what's typed before and after that.

@@ -1,6 +1,6 @@
 // Small regions for the tests, and a short way to write down what was read.
 
-import addressreader { Definition, Outcome, Reading, Region, State, Term }
+import addressreader { Definition, Field, Options, Outcome, Reading, Region, State, Term }
 
 pub fn term(full: Str, short: List<Text> = []) -> Term { Term { full, short } }
 
@@ -147,4 +147,11 @@ pub fn best(definition: Definition, text: Str) -> Text {
       all.filter(each => each.score == all[0].score).map(summary).sorted().join(" OR ")
     :unreadable(_) => "unreadable"
   }
+}
+
+// Returns the fields of each reading that has the best score.
+pub fn best_fields(region: Region, text: Str) -> List<List<(Field, Text)>> {
+  addressreader.parse(region, text, Options { margin: 0 })
+    .readings()
+    .map(reading => reading.parts.map(part => (part.field, part.text)))
 }
