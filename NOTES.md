@@ -18,7 +18,8 @@ None.
 8. Writing out a word never drops the brackets or double quotes that I typed around it.
 9. Words beyond a comma don't displace the street that I typed with my house number, unless they have
    a house number of their own, or the reading would lose its unit, town, state or postcode. A unit
-   that only changes sides isn't lost.
+   that only changes sides isn't lost, and nor is a town that's only part of that street's name, if
+   the street has a street word.
 10. A state is one that I typed and the region lists. It's said to disagree with my postcode exactly
     when it lists beginnings and my postcode has none of them.
 11. Listing states never costs my house number its street.
@@ -33,6 +34,8 @@ None.
 18. Where the number is written after the street, my street doesn't swallow it. README.md says where
     the text can't settle that.
 19. Words beyond a comma that end up left over never cost me my unit, town or postcode.
+20. A building's name before a comma never turns part of my numbered street into a town, if the street
+    has a street word.
 
 ## Other rules that a user would notice
 - Words are divided by white space, commas, semicolons, a slash before a digit, and the full stop of an
@@ -92,6 +95,11 @@ None.
 - The one exception is a town that a note only mentions, with a leftover word before it. That may give
   way to one that ends its line, so "12 Kingsway, York, on the drive, or my office in London" is in York.
   A unit or a postcode in a note is treated the same way.
+- A town is only part of a street's name if it would be with no other street. So "Rose Court, 12 Old
+  York Minster Road" is 12 Old, in York, as it is without Rose Court.
+- Rule 20 covers "12, London Road" too. If the building has a number of its own, it covers only a street
+  whose number has no comma after it and no word such as Box before it. The points then choose the
+  street, so "3 Rose Court, 12 London Road" is ambiguous, and "12 Main St, Box 5 Hartford CT" is in Hartford.
 - Rule 19 makes no town out of a leftover street's name, so "12 Kingsway, The Old London Road" has none.
 - A postcode of digits can be the house number of a note beside it, which then isn't left over. So
   "12 Broadway, 78701, please leave it on the drive" has the number 78701.

@@ -73,6 +73,8 @@ In the name of a street or a town, `in_full` changes only the abbreviations, whi
 
 Where a house number and a name stand together, in the region's order and with no comma between, that name is the street. It beats words beyond a comma that have no house number of their own, so "12 Kingsway, Hyde Park, Leeds" is 12 Kingsway. The text can't always settle this: "3 Rose Cottages, Mill Lane" has the street Rose Cottages. The rule never costs a reading its unit, town or postcode, so "Mill Lane, York, ring 2 times" keeps Mill Lane. Nor do words that end up left over, so "12 Broadway, Apt 4, please leave it on the drive, Austin" keeps its unit. It works by overruling the streets that have no number, and whatever else would cost the best reading one of its other fields.
 
+A town that's only part of the name of a street, which has a street word and its house number, is no reason for words beyond a comma to displace that street. So "Rose Court, 12 St Albans Road" is 12 St Albans Road, with no town. A town that's typed elsewhere still is one.
+
 A street that's named by a number needs a direction, or else its house number with no comma between. So "Block 3, 12 Hill Street" has the number 12, and "350, 42 St" isn't read as 42 Street. A street's name never begins with the end of a slashed number, or with a house number's half, so "4/12 Park View" and "12 ½ Park View" are both in Park View.
 
 Where the region writes the number after the street, one that comes straight after a name and the street word that ends it is the house number, unless it could begin a postcode or a unit. So "Berliner Straße 5 Haus 2" is number 5. Any other street ends in a possible house number only if its own follows with no comma between, or if it's like "Straße 70": a street word and a number, with no word just before them short of a comma. So "Calle Mayor 5, 3º" and "Gran Via 5" are number 5 too. The text can't tell "Straße der Jugend 5 Haus 2" from "Straße des 17 Juni 135", so that's read as number 2. Nor can it settle "Calle Mayor 5 3º, 28013 Madrid", which is read as number 3º.
@@ -200,7 +202,7 @@ The proofs take some small judgments from the code, so a slip in one would chang
 - That a region's limits on the words in a town, a state or a postcode hide none, and that everything of a postcode's shape fits it.
 
 So are these:
-- Which fields are overruled, and so that words beyond a comma don't displace a street from its house number or cost a reading another field. tests/notes.tests tries notes of many lengths in every place.
+- Which fields are overruled, and so that words beyond a comma don't displace a street from its house number or cost a reading another field. tests/notes.tests tries notes of many lengths in every place, and tests/named_streets.tests tries buildings before streets that are named for towns.
 - That listing states never costs a house number its street or a unit its word, when CT or NE stays in a street, that the beginnings change nothing else, and that a region with no state in its order ignores its states. tests/state_rules.tests tries these on generated addresses.
 - That a unit is written out the same in either place, and that a region with `unit_on_either_side` has just the readings of its two orders. tests/side_rules.tests tries these.
 - Where a full stop, a slash or a # ends a word.

@@ -4,13 +4,15 @@
 // No fixed points could say that, since the pair has to beat a street however long its name is, and
 // yet never beat a unit, a town or a postcode. So this looks at the reading that the points would
 // choose, and overrules the candidates that stand in the pair's way. A field that only the stray
-// street kept out of that reading is left standing.
+// street kept out of that reading is left standing. A town that's only part of the pair's name
+// doesn't count, and is overruled first.
 
 import ./address { Address }
 import ./evidence
 import ./overruling { are_rescored, are_searchable, overlap, overruled_unless }
-import ./search { Candidate, Choice }
+import ./search { Candidate, Choice, Division }
 import ./sides { fits }
+import ./streets
 import ./words
 
 // Returns the same candidates, of which some may be overruled.
@@ -26,29 +28,55 @@ pub fn favor(address: Address, take slots: List<List<Candidate>>) -> List<List<C
   number_slot = address.region.order.find(:number) else return slots
   street_slot = address.region.order.find(:street) else return slots
   numbers = slots.get(number_slot) else return slots
-  streets = slots.get(street_slot) else return slots
+  runs = slots.get(street_slot) else return slots
 
   // Most addresses have streets between just one pair of commas, and need no search here.
-  first = streets.first() else return slots
-  last = streets.last() else return slots
+  first = runs.first() else return slots
+  last = runs.last() else return slots
   if numbers.is_empty() or not has_comma(address, first.start, last.start) { return slots }
   prove evidence.has_rival_streets(address)
 
-  rivalry = Rivalry { address, number_slot, numbers, street_slot, streets }
+  rivalry = Rivalry { address, number_slot, numbers, street_slot, streets: runs }
   leaders = overruling.leaders(address, slots)
-  for leader in leaders {
-    displaced = rivalry.displaced_in(leader.choices, slots) else continue
-    others = displaced.others
-    settled =
-      others.filter(choice => overruling.is_needed(address, slots, leaders, each => each == choice))
+  if not leaders.any(leader => rivalry.breaks_up_street(leader.choices, slots)) {
+    return rivalry.restore_pair(slots, leaders)
+  }
 
-    owned = rivalry.own_number_edges(others)
-    return overruled_unless(slots, choice => if choice.slot == number_slot {
-      fits(address, choice, others)
-    } else if choice.slot == street_slot {
-      fits(address, choice, others) and owned.has(rivalry.street_edge(choice.candidate))
+  // The next best reading could take its town from another numbered street, so none may give one.
+  names = rivalry.words_of_numbered_streets()
+  mended = overruled_unless(
+    slots,
+    choice => not (is_town(address, choice)
+      and names.has(choice.candidate.start)
+      and names.has(choice.candidate.end - 1)),
+  )
+
+  rivalry.restore_pair(mended, overruling.leaders(address, mended))
+}
+
+// Overrules what keeps a pair out of the best reading. `leaders` is the slots' leaders.
+fn Rivalry.restore_pair(
+  self,
+  take slots: List<List<Candidate>>,
+  leaders: [Division],
+) -> List<List<Candidate>> {
+  proved require are_searchable(slots, @address)
+  claim are_rescored(result, old slots)
+
+  for leader in leaders {
+    displaced = @displaced_in(leader.choices, slots) else continue
+    others = displaced.others
+    settled = others.filter(
+      choice => overruling.is_needed(@address, slots, leaders, each => each == choice)
+    )
+
+    owned = @own_number_edges(others)
+    return overruled_unless(slots, choice => if choice.slot == @number_slot {
+      fits(@address, choice, others)
+    } else if choice.slot == @street_slot {
+      fits(@address, choice, others) and owned.has(@street_edge(choice.candidate))
     } else {
-      others.has(choice) or displaced.may_gain(address, choice, settled, leader.choices)
+      others.has(choice) or displaced.may_gain(@address, choice, settled, leader.choices)
     })
   }
 
@@ -101,10 +129,14 @@ fn Displacement.may_gain(
 // line of its own, the Hartford of "Hartford CT" may.
 fn Displacement.is_name_of_stray(self, address: Address, choice: Choice) -> Bool {
   run = choice.candidate
-  address.region.order.get(choice.slot) == :town
+  is_town(address, choice)
     and address.follows(run.end, :space)
     and address.has_role(run.end, :street_after)
     and (run.start == @line_start or not address.follows(run.start, :comma))
+}
+
+fn is_town(address: Address, choice: Choice) -> Bool {
+  address.region.order.get(choice.slot) == :town
 }
 
 fn contains(outer: Candidate, inner: Candidate) -> Bool {
@@ -138,29 +170,95 @@ fn Rivalry.street_edge(self, street: Candidate) -> Size {
 }
 
 // Returns the edges at which a street has a house number of its own, in a reading with `others`.
-// Across a comma, the 12 of "12, Mill Lane" is the street's, but the 3 of "Block 3, Rose Court"
-// isn't.
 fn Rivalry.own_number_edges(self, others: [Choice]) -> Set<Size> {
   var edges = Set<Size>()
-  for number in @numbers {
-    edge = @number_edge(number)
-    (far_edge, neighbor) = if @number_slot < @street_slot {
-      (number.start, number.start - 1)
-    } else {
-      (number.end, number.end)
-    }
-
-    is_taken = @address.follows(edge, :comma)
-      and not @address.follows(far_edge, :comma)
-      and @address.words.get(neighbor) is some(word)
-      and not words.is_label(word.key)
-
-    if not is_taken and fits(@address, Choice { slot: @number_slot, candidate: number }, others) {
-      edges.add(edge)
+  for candidate in @numbers {
+    if @may_be_own(candidate) and fits(@address, Choice { slot: @number_slot, candidate }, others) {
+      edges.add(@number_edge(candidate))
     }
   }
 
   edges
+}
+
+// Across a comma, the 12 of "12, Mill Lane" is the street's, but the 3 of "Block 3, Rose Court"
+// isn't.
+fn Rivalry.may_be_own(self, number: Candidate) -> Bool {
+  @is_in_line(number) or not @is_led_up_to(number)
+}
+
+fn Rivalry.is_in_line(self, number: Candidate) -> Bool {
+  not @address.follows(@number_edge(number), :comma)
+}
+
+// Whether a word such as Block is on the side of a number that's away from the street.
+fn Rivalry.is_led_up_to(self, number: Candidate) -> Bool {
+  (far_edge, neighbor) = if @number_slot < @street_slot {
+    (number.start, number.start - 1)
+  } else {
+    (number.end, number.end)
+  }
+
+  not @address.follows(far_edge, :comma)
+    and @address.words.get(neighbor) is some(word)
+    and not words.is_label(word.key)
+}
+
+// Whether a reading takes its town from the name of a street that has a street word and a house
+// number, only for the sake of another street beyond a comma.
+fn Rivalry.breaks_up_street(self, choices: [Choice], slots: [List<Candidate>]) -> Bool {
+  proved require are_searchable(slots, @address)
+
+  town = choices.first_where(choice => is_town(@address, choice))?.candidate else return false
+  if not @streets.any(street => contains(street, town) and @has_street_word(street)) {
+    return false
+  }
+
+  rival = choices.first_where(choice => choice.slot == @street_slot)?.candidate else return false
+  (start, end) = line_of(@address, rival)
+  if start <= town.start < end { return false }
+
+  // It takes a plainer number to beat a street that has its own, as in "12 Main St, Box 5 Hartford
+  // CT".
+  others = choices.filter(choice => not @is_pair_slot(choice.slot))
+  has_own_number = @own_number_edges(others).has(@street_edge(rival))
+  named = @pairs().filter(pair => {
+    (number, street) = (pair.number.candidate, pair.street.candidate)
+    is_bare = not @is_led_up_to(number) and not others.any(other => overlap(other, pair.number))
+    is_in_line = @is_in_line(number)
+    contains(street, town)
+      and @has_street_word(street)
+      and if has_own_number { is_bare and is_in_line } else { is_bare or is_in_line }
+  })
+
+  // The town of "12 Kingsway York Hyde Park" is one even with no rival, so the points are asked.
+  edges = Set.of(named.map(pair => @number_edge(pair.number.candidate)))
+  if edges.is_empty() { return false }
+  alone = overruled_unless(slots, choice => if choice.slot == @number_slot {
+    edges.has(@number_edge(choice.candidate))
+  } else {
+    choice.slot != @street_slot or edges.has(@street_edge(choice.candidate))
+  })
+
+  overruling.leaders(@address, alone).all(
+    leader => named.any(pair => leader.choices.has(pair.number) and leader.choices.has(pair.street))
+  )
+}
+
+// Returns the positions of the words of each street that has a street word and its own number.
+fn Rivalry.words_of_numbered_streets(self) -> Set<Size> {
+  var found = Set<Size>()
+  for pair in @pairs() {
+    street = pair.street.candidate
+    if not (@may_be_own(pair.number.candidate) and @has_street_word(street)) { continue }
+    for at in street.start..street.end { found.add(at) }
+  }
+
+  found
+}
+
+fn Rivalry.has_street_word(self, street: Candidate) -> Bool {
+  street.end <= @address.words.size and streets.has_street_word(@address, street.start, street.end)
 }
 
 // Returns none if a reading's street has a number of its own, or displaces no pair.
@@ -190,7 +288,7 @@ fn Rivalry.displaced_by(self, stray: Candidate, others: [Choice]) -> Displacemen
   (start, end) = line_of(@address, stray)
   found = @pairs().filter(
     pair => not (start <= pair.street.candidate.start < end)
-      and not @address.follows(@number_edge(pair.number.candidate), :comma)
+      and @is_in_line(pair.number.candidate)
       and fits(@address, pair.number, others)
       and fits(@address, pair.street, others)
   )

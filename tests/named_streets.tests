@@ -1,7 +1,7 @@
 // A street that's named for a town isn't broken up to make that town.
 
 import addressreader { Definition, Region }
-import ./regions { best, best_fields, britain, either_side, france, united_states }
+import ./regions { america, best, best_fields, britain, either_side, france, united_states }
 
 test "a building's name doesn't turn part of my street into a town" {
   region = each(britain(), either_side(britain()))
@@ -56,6 +56,12 @@ test "a building with a number of its own makes no town of my street either" {
     == "number=12 | street=St Albans Road | postcode=WD17 1AA | left=3 Rose Court"
 }
 
+test "nor is the town taken from a second numbered street instead" {
+  expect best(britain(), "Rose Court, 12 London Road, 14 York Road")
+    == "number=12 | street=London Road | left=Rose Court 14 York Road"
+      + " OR number=14 | street=York Road | left=Rose Court 12 London Road"
+}
+
 test "a building that keeps its place for the sake of a unit makes none" {
   expect best(united_states(), "Rose Court, Apt 2, 12 Madison Ave")
     == "street=Rose Court | unit=Apt 2 | left=12 Madison Ave"
@@ -71,4 +77,6 @@ test "my town is kept if it only could have been part of a street" {
     == "number=12 | street=Kingsway | town=York | left=Rose Court Hyde Park"
   expect best_fields(Region(united_states()), "12 Main St, {each("Box 5", "5,")} Hartford CT")
     == best_fields(Region(united_states()), "12 Main St, Hartford CT")
+  expect best(america(), "Main St, Apt 2/1, Hartford CT")
+    == "street=Main St | unit=Apt 2/1 | town=Hartford | left=CT"
 }
