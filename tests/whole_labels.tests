@@ -1,6 +1,7 @@
 // The label of "Flat 2/1" stays whole where the address has another house number.
 
-import ./regions { best, britain, either_side, england }
+import addressreader { Definition, Options, Region, parse }
+import ./regions { best, britain, either_side, england, france, summary, term, united_states }
 
 test "half of my flat doesn't become the number of a building" {
   region = each(britain(), either_side(britain()))
@@ -31,4 +32,86 @@ test "elsewhere a slash still divides a flat from its house number" {
     == "unit=Flat 4 | number=12 | street=Kingsway | left=Rose Court"
   expect best(region, "Flat 4/12 Mill Lane, ring 2 times")
     == "unit=Flat 4 | number=12 | street=Mill Lane | left=ring 2 times"
+}
+
+// Returns the summaries of the readings that have the best score.
+fn leaders(region: Region, text: Str) -> List<Text> {
+  parse(region, text, Options { max_readings: 100, margin: 0 }).readings().map(summary).sorted()
+}
+
+const other_lines: List<Text> = [
+  "Rose Court",
+  "Partick",
+  "The Old Mill Business Park",
+  "Sale",
+  "Sale Greater Manchester",
+  "Austin",
+  "Austin TX",
+  "Hartford CT",
+  "M33 2AB",
+  "2nd Floor",
+  "ring 3 times",
+  "London Road",
+]
+
+data Line { pick: u8, has_comma: Bool }
+type Lines = List<Line> where it.size <= 2
+
+fn typed(lines: [Line]) -> Text {
+  lines
+    .map(
+      line => other_lines[Int(line.pick) % other_lines.size]
+        + if line.has_comma { ", " } else { " " }
+    )
+    .join("")
+}
+
+test "where it stays whole, my address is read as it is with a label that has no slash" (
+  before: Lines,
+  between: Lines,
+  after: Lines,
+) {
+  usual = each(england(), united_states())
+  region = Region(each(usual, either_side(usual)))
+  (start, middle, end) = (typed(before), typed(between), typed(after))
+  for street in ["14 Kingsway", "14 Mill Lane", "14, Mill Lane"] {
+    for flat in ["Flat 8/9", "1st Floor #8/9"] {
+      for text in [
+        "{start}{flat}, {middle}{street}, {end}",
+        "{start}{street}, {middle}{flat}, {end}",
+        "{start}{street} {flat} {end}",
+      ] {
+        // A word that leads up to a number can part it from a street beyond a comma.
+        if street.has(',') and not ",{text}".replace(", ", ",").contains(",14") { continue }
+        found = leaders(region, text).map(each => each.replace("8/9", "8").replace("8 9", "8"))
+        expect (text, found.sorted()) == (text, leaders(region, text.replace("8/9", "8")))
+      }
+    }
+  }
+}
+
+test "its second half doesn't break a tie" {
+  expect best(britain(), "12 Kingsway, Flat 2/1, York")
+    == "number=12 | street=Kingsway | town=York | left=Flat 2 1"
+      + " OR unit=Flat 2/1 | town=York | left=12 Kingsway"
+}
+
+test "a postcode isn't another house number, and nor is a number in my street's name" {
+  expect best(either_side(united_states()), "Apt 4/12, Main St, Austin TX 78701 USA")
+    == "unit=Apt 4 | number=12 | street=Main St | town=Austin | state=TX | postcode=78701"
+      + " | left=USA"
+  expect best(britain(), "Flat 4/12, W 42 St") == "unit=Flat 4 | number=12 | street=W 42 St"
+
+  street = each("rue Hugo", "rue du 8 mai")
+  region = Definition { ..france(), unit_words: [term("Appt")] }
+  expect best(region, "Appt 4/12, {street}, 75001 Paris, code 12345")
+    == "unit=Appt 4 | number=12 | street={street} | postcode=75001 | town=Paris | left=code 12345"
+}
+
+test "a house number that only has a postcode's shape is one" {
+  region = either_side(united_states())
+  expect best(region, "12345 Main St, Apt 2/1, Hyde Park, Austin")
+    == "number=12345 | street=Main St | unit=Apt 2/1 | town=Austin | left=Hyde Park"
+  expect best(region, "Apt 2/1, Rose Court, 12345 Broadway, 78701")
+    == "unit=Apt 2/1 | number=12345 | street=Broadway | postcode=78701 | left=Rose Court"
 }
