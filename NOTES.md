@@ -1,7 +1,12 @@
 # Notes
 
 ## Open questions about the spec
-None.
+- **Is a number's own street enough to keep "Flat 4/12" whole, if that street is really a note?** We say
+  yes, since the text can't tell. So "Flat 4/12, Mill Lane, ring 2 times" is Flat 4/12 at 2 "times", as it
+  is with "Flat 4".
+- **May a whole label earn less than one that isn't, given rule 15?** We say yes, since it has to be read
+  as "Flat 2" is. Its place has no say in its points, but does in whether it stays whole. So "Flat 3 14
+  High St Flat 2/1" is a tie, as it is with "Flat 2", and "Flat 2/1 14 High St Flat 3" is clear.
 
 ## Rules that must always hold
 1. Every word that I typed is in exactly one field or in the leftovers.
@@ -36,6 +41,8 @@ None.
 19. Words beyond a comma that end up left over never cost me my unit, town or postcode.
 20. A building's name before a comma never turns part of my numbered street into a town, if the street
     has a street word.
+21. A house number or a flat's label that I typed as one piece isn't cut up to make a different address,
+    within the rules that README.md gives for "Flat 2/1" and "4/12".
 
 ## Other rules that a user would notice
 - Words are divided by white space, commas, semicolons, a slash before a digit, and the full stop of an
@@ -60,6 +67,13 @@ None.
 - A floor joins only the unit after it. "Flat 3 2nd Floor" is two units, so one is left over.
 - "4/12" is a unit and a number only where the region writes those fields next to each other. A
   reading may have that unit with another number, as "2/1 12 Mill Rd" has 2 and 12, with 1 left over.
+- For the label of "Flat 2/1" to stay whole:
+  - The end of the text isn't a comma, and a lone dash is a word between the street and the flat.
+  - The other number may be across a comma, as in "12, Mill Lane". It isn't the 3 of "3 York" or "3 B",
+    nor the 42 of "W 42 St".
+  - One with a postcode's shape counts only if it opens its line, and the flat, a town or a postcode
+    comes later where the postcode couldn't come first, as in "12345 Main St, Austin".
+  - The 4 of "2nd Floor 4/12" is no label, and nor is a "2/1" with no unit word.
 - In a postcode shape, a slash before a digit is a break, like a space. So "##/###" also fits "12 345".
   So is a full stop, unless it follows a #, where it's ignored.
 - A town that isn't on the caller's list is never guessed, and is left over.

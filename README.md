@@ -75,6 +75,8 @@ Where a house number and a name stand together, in the region's order and with n
 
 A town that's only part of the name of a street, which has a street word and its house number, is no reason for words beyond a comma to displace that street. So "Rose Court, 12 St Albans Road" is 12 St Albans Road, with no town. A town that's typed elsewhere still is one.
 
+The label of "Flat 2/1" stays whole where another house number, not a postcode, stands with its street, and either a comma follows the flat or the flat comes next after that street. The address is then read as it is with "Flat 2", so "Flat 2/1, Rose Court, 12 Broadway" is Flat 2/1 at 12 Broadway. To that end, the label's second half earns its 2 points only if every best reading has the flat without them. Elsewhere the slash may divide the flat from the house number, so "Flat 4/12, Mill Lane" is Flat 4 at number 12.
+
 A street that's named by a number needs a direction, or else its house number with no comma between. So "Block 3, 12 Hill Street" has the number 12, and "350, 42 St" isn't read as 42 Street. A street's name never begins with the end of a slashed number, or with a house number's half, so "4/12 Park View" and "12 ½ Park View" are both in Park View.
 
 Where the region writes the number after the street, one that comes straight after a name and the street word that ends it is the house number, unless it could begin a postcode or a unit. So "Berliner Straße 5 Haus 2" is number 5. Any other street ends in a possible house number only if its own follows with no comma between, or if it's like "Straße 70": a street word and a number, with no word just before them short of a comma. So "Calle Mayor 5, 3º" and "Gran Via 5" are number 5 too. The text can't tell "Straße der Jugend 5 Haus 2" from "Straße des 17 Juni 135", so that's read as number 2. Nor can it settle "Calle Mayor 5 3º, 28013 Madrid", which is read as number 3º.
@@ -181,7 +183,9 @@ The parser finds *candidates*, which are runs of words that could be a field, gi
   - a postcode
   - a town, unless it follows a prefix, is named like a street word or is part of a longer state
   - a state, unless it's the Fl of "2nd Fl" or is part of a longer town.
-- **A reading's score is what its fields earn,** plus 3 for each two that touch, and 6 where a street word's street touches the house number. Towns, states, postcodes, one-word numbers, units like "Flat 2" and streets like "High Street" earn exactly what the table says. No other street or unit earns more than the table allows. An overruled field earns -30 instead.
+
+  The one exception is a unit, a number or a street that would cut a label such as "Flat 2/1", in an address with another possible house number.
+- **A reading's score is what its fields earn,** plus 3 for each two that touch, and 6 where a street word's street touches the house number. Towns, states, postcodes, one-word numbers, units like "Flat 2" and streets like "High Street" earn exactly what the table says. No other street or unit earns more than the table allows. An overruled field earns -30 instead, and a flat like "Flat 2/1" may earn 2 less in an address with another possible house number.
 - **Fields are overruled in only two kinds of address.** Both are common, and in them the proofs allow any field to be overruled. Which ones are is only tested.
   - It has a possible house number, and possible streets on both sides of a comma, a semicolon or a line break.
   - It names a state, and has a possible house number beside a possible street, as nearly every American address does. A state that shares a word with a possible unit counts too.
@@ -205,6 +209,7 @@ So are these:
 - Which fields are overruled, and so that words beyond a comma don't displace a street from its house number or cost a reading another field. tests/notes.tests tries notes of many lengths in every place, and tests/named_streets.tests tries buildings before streets that are named for towns.
 - That listing states never costs a house number its street or a unit its word, when CT or NE stays in a street, that the beginnings change nothing else, and that a region with no state in its order ignores its states. tests/state_rules.tests tries these on generated addresses.
 - That a unit is written out the same in either place, and that a region with `unit_on_either_side` has just the readings of its two orders. tests/side_rules.tests tries these.
+- Where the label of "Flat 2/1" stays whole, and that the address is then read as it is with "Flat 2". tests/whole_labels.tests tries that on generated addresses.
 - Where a full stop, a slash or a # ends a word.
 - That the rarer forms are found, such as "12 bis", "12 ½", "Apt4", "Apt#B", "2nd Floor Flat 3", "4/12", "Main St NW" and "W 42 St", and their exact points. The same goes for the points that a doubtful word costs a street.
 - Where a town that's named like a street word is still found, other than after a comma, and that "12 Street" or "350 42 Street" doesn't get one.

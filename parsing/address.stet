@@ -13,8 +13,9 @@ pub type Address {
   ordinal_endings: Set<Size>,
   // The positions at which a postcode could begin, if it could be taken for a street's number.
   postcode_starts: Set<Size>,
-  // Whether a comma was really typed before the first word.
+  // Whether a comma was really typed before the first word, and after the last.
   internal readonly opens_with_comma: Bool,
+  closes_with_comma: Bool,
   states: States,
 }
   // Rules look back as far as a comma, and the start of the text counts as one.
@@ -47,6 +48,7 @@ pub fn Address.new(region: Region, text: Str, typed: [Word]) -> Address {
 
   inside_towns = inside_of(long_towns)
   opens_with_comma = typed.first() is some(first) and words.contains_comma(text[..first.span.start])
+  closes_with_comma = typed.last() is some(last) and words.contains_comma(text[last.span.end..])
   states = states_in(region, typed, long_towns)
   postcode_starts = postcode_starts_in(region, typed)
   Address {
@@ -56,6 +58,7 @@ pub fn Address.new(region: Region, text: Str, typed: [Word]) -> Address {
     ordinal_endings,
     postcode_starts,
     opens_with_comma,
+    closes_with_comma,
     states,
   }
 }
@@ -173,6 +176,11 @@ internal fn Address.stands_alone(self, start: Size, end: Size) -> Bool {
   @follows(start, :comma)
     and (start > 0 or @opens_with_comma)
     and (end == @words.size or @follows(end, :comma))
+}
+
+// Whether a comma was typed after the words up to `end`. The end of the text isn't one.
+internal fn Address.has_comma_at(self, end: Size) -> Bool {
+  @follows(end, :comma) or (end == @words.size and @closes_with_comma)
 }
 
 // These take any position, and are false outside the address, so that a rule can ask about the

@@ -3,10 +3,11 @@
 
 import ./address { Address }
 import ./evidence
+import ./labels
 import ./overruling
 import ./pairs
 import ./region { Field, Region }
-import ./search { Backing, Bond, Candidate }
+import ./search { Backing, Bond, Candidate, Choice }
 import ./states
 import ./streets
 import ./units
@@ -38,12 +39,13 @@ pub fn by_slot(address: Address) -> List<List<Candidate>> {
     every candidate in result[slot] {
       evidence.supports(address, field, candidate)
         and (evidence.is_scored(address, field, candidate)
+          or evidence.is_scored_short(address, field, candidate)
           or (evidence.may_overrule(address) and candidate.points == -30))
     }
   }
 
   claim every slot, field in address.region.order {
-    evidence.misses_none(address, field, result[slot], address.words.size)
+    evidence.misses_only_cuts(address, field, result[slot])
   }
 
   claim every slot, field in address.region.order {
@@ -53,8 +55,92 @@ pub fn by_slot(address: Address) -> List<List<Candidate>> {
   }
 
   found = address.region.order.map(field => find(address, field))
+  prove overruling.are_searchable(found, address) and are_found(address, found)
+  halves = labels.staying_whole(address, found)
+  if halves.is_empty() {
+    spec before = found
+    plain = settled(address, found)
+    proof keeps_evidence(plain, before, address)
+    return plain
+  }
+
+  uncut = labels.without_cuts(address, found, halves)
+  prove are_found(address, uncut)
+  prove every slot, field in address.region.order {
+    evidence.misses_only_cuts(address, field, uncut[slot])
+  }
+
+  whole = settled_with_labels(address, uncut, halves)
+  proof keeps_evidence(whole, uncut, address)
+  whole
+}
+
+// A whole label is weighed as one word, so that "Flat 2/1" is read just as "Flat 2" is. Its second
+// half only earns its points if every best reading has the flat without them.
+fn settled_with_labels(
+  address: Address,
+  found: [List<Candidate>],
+  halves: Set<Size>,
+) -> List<List<Candidate>> {
+  proved require overruling.are_searchable(found, address), are_found(address, found)
+  proved require every at: Size {
+    if halves.has(at) { evidence.may_stay_whole(address, at) }
+  }
+
+  claim are_adjusted(result, found, address)
+
+  lessened = less_a_word(address, found, halves)
+  proof keeps_searchable(lessened, found, address)
+  short = settled(address, lessened)
+  prove overruling.have_same_runs(short, found)
+  proof keeps_searchable(short, found, address)
+  best = overruling.leaders(address, short)
+  has_flat = overruling.is_needed(
+    address,
+    short,
+    best,
+    choice => labels.is_whole_flat(address, choice, halves),
+  )
+  if has_flat { overruling.overruled_like(found, short) } else { short }
+}
+
+// Overrules the candidates that the rules for streets and states call for.
+fn settled(address: Address, take found: List<List<Candidate>>) -> List<List<Candidate>> {
+  proved require overruling.are_searchable(found, address), states.are_supported(address, found)
+  claim overruling.are_rescored(result, old found)
+  claim result == old found or evidence.may_overrule(address)
+
   if not address.names_state() { return pairs.favor(address, found) }
   states.settle(address, found, without_states(address, found))
+}
+
+// Takes one word's points from each flat whose label stays whole.
+fn less_a_word(
+  address: Address,
+  slots: [List<Candidate>],
+  halves: Set<Size>,
+) -> List<List<Candidate>> {
+  proved require are_found(address, slots)
+  claim overruling.have_same_runs(result, slots)
+  claim every slot in 0..slots.size {
+    every i, candidate in slots[slot] {
+      is_whole = labels.is_whole_flat(address, Choice { slot, candidate }, halves)
+      result[slot][i].points == candidate.points - if is_whole { 2 } else { 0 }
+    }
+  }
+
+  var rescored = List<List<Candidate>>()
+  for slot, found in slots {
+    rescored.push(
+      found.map(candidate => if labels.is_whole_flat(address, Choice { slot, candidate }, halves) {
+        Candidate { ..candidate, points: candidate.points - word_points }
+      } else {
+        candidate
+      })
+    )
+  }
+
+  rescored
 }
 
 // Returns the candidates that there would be if the region had no states.
@@ -312,4 +398,64 @@ fn starts_before(address: Address, field: Field, end: Size) -> List<Size> {
   }
 
   starts
+}
+
+// The claims above are written in these terms.
+
+// Each candidate is as `find` gave it.
+spec fn are_found(address: Address, slots: [List<Candidate>]) -> Bool {
+  slots.size == address.region.order.size and every slot, field in address.region.order {
+    every run in slots[slot] {
+      evidence.supports(address, field, run)
+        and evidence.is_scored(address, field, run)
+        and not evidence.takes_street_word(address, field, run.start, run.end)
+    }
+  }
+}
+
+// Each candidate earns what it did, unless it's overruled or is a flat whose label stays whole.
+spec fn are_adjusted(
+  after: [List<Candidate>],
+  before: [List<Candidate>],
+  address: Address,
+) -> Bool {
+  overruling.have_same_runs(after, before) and every slot in 0..before.size {
+    every i, was in before[slot] {
+      points = after[slot][i].points
+      is_whole =
+        address.region.order.get(slot) == :unit and evidence.may_stay_whole(address, was.end - 1)
+      points == was.points
+        or (is_whole and points == was.points - 2)
+        or (points == -30 and evidence.may_overrule(address))
+    }
+  }
+}
+
+proof fn keeps_searchable(after: [List<Candidate>], before: [List<Candidate>], address: Address) {
+  require overruling.have_same_runs(after, before)
+  require overruling.are_searchable(before, address), are_found(address, before)
+  claim overruling.are_searchable(after, address) and states.are_supported(address, after)
+}
+
+proof fn keeps_evidence(after: [List<Candidate>], before: [List<Candidate>], address: Address) {
+  require are_adjusted(after, before, address)
+  require overruling.are_searchable(before, address), are_found(address, before)
+  require every slot, field in address.region.order {
+    evidence.misses_only_cuts(address, field, before[slot])
+  }
+
+  claim every found in after { search.are_sorted(found) and runs_differ(found) }
+  claim every slot, field in address.region.order {
+    every run in after[slot] {
+      evidence.supports(address, field, run)
+        and not evidence.takes_street_word(address, field, run.start, run.end)
+        and (evidence.is_scored(address, field, run)
+          or evidence.is_scored_short(address, field, run)
+          or (evidence.may_overrule(address) and run.points == -30))
+    }
+  }
+
+  claim every slot, field in address.region.order {
+    evidence.misses_only_cuts(address, field, after[slot])
+  }
 }

@@ -388,6 +388,40 @@ pub spec fn is_name_and_street_word(address: Address, start: Size, end: Size) ->
     and words.starts_with_letter_or_digit(address.words[start + 1].key)
 }
 
+// When a label may stay whole.
+
+// The word is the second half of a flat's slashed label, and some other word is a possible house
+// number.
+pub spec fn may_stay_whole(address: Address, at: Int) -> Bool {
+  opaque
+  address.follows(at, :slash)
+    and not address.may_be_house_number(at - 1)
+    and (any unit: Candidate {
+      is_possible(address, :unit, unit) and unit.start < at and unit.end == at + 1
+    })
+    and any number: Candidate { is_possible(address, :number, number) and number.start != at }
+}
+
+// A unit, a number or a street that would cut such a label is the only kind that may be left out.
+pub spec fn misses_only_cuts(address: Address, field: Field, found: [Candidate]) -> Bool {
+  every start in 0..address.words.size {
+    every end in start + 1..address.words.size + 1 {
+      if is_owed(address, field, start, end) {
+        has_run(found, start, end)
+          or (field is :unit | :number | :street
+            and (may_stay_whole(address, start) or may_stay_whole(address, end)))
+      }
+    }
+  }
+}
+
+// Such a flat may earn nothing for its label's second half.
+pub spec fn is_scored_short(address: Address, field: Field, run: Candidate) -> Bool {
+  field == :unit
+    and may_stay_whole(address, run.end - 1)
+    and earns(address, field, run.start, run.end, run.points - 2 * (run.end - run.start - 1))
+}
+
 // When a candidate may be overruled.
 
 pub spec fn may_overrule(address: Address) -> Bool {

@@ -60,6 +60,26 @@ pub fn overruled_unless(
   rescored
 }
 
+// Overrules the candidates that are overruled in `model`, which has the same runs of words.
+pub fn overruled_like(slots: [List<Candidate>], model: [List<Candidate>]) -> List<List<Candidate>> {
+  proved require have_same_runs(model, slots)
+  claim have_same_runs(result, slots)
+  claim every slot in 0..slots.size {
+    every i in 0..slots[slot].size {
+      result[slot][i] == if model[slot][i].points == -30 { model[slot][i] } else { slots[slot][i] }
+    }
+  }
+
+  List.filled_by(
+    slots.size,
+    slot => List.filled_by(slots[slot].size, i => if model[slot][i].points == overruled_points {
+      model[slot][i]
+    } else {
+      slots[slot][i]
+    }),
+  )
+}
+
 // The claims above are written in these terms.
 
 // Each field's candidates are sorted, are in the text, and are different runs of words.
@@ -85,6 +105,20 @@ pub spec fn are_rescored(after: [List<Candidate>], before: [List<Candidate>]) ->
         and now.bond == was.bond
         and now.backing == was.backing
         and (now.points == was.points or now.points == -30)
+    }
+  }
+}
+
+// No candidate is added, lost or moved, whatever it earns.
+pub spec fn have_same_runs(after: [List<Candidate>], before: [List<Candidate>]) -> Bool {
+  after.size == before.size and every slot in 0..before.size {
+    after[slot].size == before[slot].size and every i in 0..before[slot].size {
+      now = after[slot][i]
+      was = before[slot][i]
+      now.start == was.start
+        and now.end == was.end
+        and now.bond == was.bond
+        and now.backing == was.backing
     }
   }
 }

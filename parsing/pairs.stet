@@ -25,25 +25,21 @@ pub fn favor(address: Address, take slots: List<List<Candidate>>) -> List<List<C
   // Any address that the rule isn't about is left alone.
   claim result == old slots or evidence.has_rival_streets(address)
 
-  number_slot = address.region.order.find(:number) else return slots
-  street_slot = address.region.order.find(:street) else return slots
-  numbers = slots.get(number_slot) else return slots
-  runs = slots.get(street_slot) else return slots
+  rivalry = rivalry_in(address, slots) else return slots
 
   // Most addresses have streets between just one pair of commas, and need no search here.
-  first = runs.first() else return slots
-  last = runs.last() else return slots
-  if numbers.is_empty() or not has_comma(address, first.start, last.start) { return slots }
+  first = rivalry.streets.first() else return slots
+  last = rivalry.streets.last() else return slots
+  if rivalry.numbers.is_empty() or not has_comma(address, first.start, last.start) { return slots }
   prove evidence.has_rival_streets(address)
 
-  rivalry = Rivalry { address, number_slot, numbers, street_slot, streets: runs }
   leaders = overruling.leaders(address, slots)
   if not leaders.any(leader => rivalry.breaks_up_street(leader.choices, slots)) {
     return rivalry.restore_pair(slots, leaders)
   }
 
   // The next best reading could take its town from another numbered street, so none may give one.
-  names = rivalry.words_of_numbered_streets()
+  names = words_of_numbered_streets(address, slots)
   mended = overruled_unless(
     slots,
     choice => not (is_town(address, choice)
@@ -84,11 +80,23 @@ fn Rivalry.restore_pair(
 }
 
 // A house number, and a street that touches it.
-data Pair { number: Choice, street: Choice }
+pub data Pair { number: Choice, street: Choice }
 
 fn Pair.start(self) -> Size { min(@number.candidate.start, @street.candidate.start) }
 
-fn Pair.end(self) -> Size { max(@number.candidate.end, @street.candidate.end) }
+pub fn Pair.end(self) -> Size { max(@number.candidate.end, @street.candidate.end) }
+
+// Returns each street with each house number that may be its own.
+pub fn numbered_streets(address: Address, slots: [List<Candidate>]) -> List<Pair> {
+  claim if evidence.supports_all(address, :number, slots) {
+    every pair in result {
+      evidence.is_possible(address, :number, pair.number.candidate)
+    }
+  }
+
+  rivalry = rivalry_in(address, slots) else return []
+  rivalry.pairs().filter(pair => rivalry.may_be_own(pair.number.candidate))
+}
 
 // What a street with no number of its own displaces.
 data Displacement {
@@ -158,6 +166,19 @@ type Rivalry {
   streets: [Candidate],
 }
 
+// Returns none unless the region has both fields.
+fn rivalry_in(address: Address, slots: [List<Candidate>]) -> Rivalry? {
+  number_slot = try address.region.order.find(:number)
+  street_slot = try address.region.order.find(:street)
+  Rivalry {
+    address,
+    number_slot,
+    numbers: try slots.get(number_slot),
+    street_slot,
+    streets: try slots.get(street_slot),
+  }
+}
+
 fn Rivalry.is_pair_slot(self, slot: Size) -> Bool { slot == @number_slot or slot == @street_slot }
 
 // A number and a street touch if they have the same edge.
@@ -210,7 +231,7 @@ fn Rivalry.breaks_up_street(self, choices: [Choice], slots: [List<Candidate>]) -
   proved require are_searchable(slots, @address)
 
   town = choices.first_where(choice => is_town(@address, choice))?.candidate else return false
-  if not @streets.any(street => contains(street, town) and @has_street_word(street)) {
+  if not @streets.any(street => contains(street, town) and has_street_word(@address, street)) {
     return false
   }
 
@@ -227,7 +248,7 @@ fn Rivalry.breaks_up_street(self, choices: [Choice], slots: [List<Candidate>]) -
     is_bare = not @is_led_up_to(number) and not others.any(other => overlap(other, pair.number))
     is_in_line = @is_in_line(number)
     contains(street, town)
-      and @has_street_word(street)
+      and has_street_word(@address, street)
       and if has_own_number { is_bare and is_in_line } else { is_bare or is_in_line }
   })
 
@@ -246,19 +267,18 @@ fn Rivalry.breaks_up_street(self, choices: [Choice], slots: [List<Candidate>]) -
 }
 
 // Returns the positions of the words of each street that has a street word and its own number.
-fn Rivalry.words_of_numbered_streets(self) -> Set<Size> {
+fn words_of_numbered_streets(address: Address, slots: [List<Candidate>]) -> Set<Size> {
   var found = Set<Size>()
-  for pair in @pairs() {
-    street = pair.street.candidate
-    if not (@may_be_own(pair.number.candidate) and @has_street_word(street)) { continue }
-    for at in street.start..street.end { found.add(at) }
+  for pair in numbered_streets(address, slots) {
+    if not has_street_word(address, pair.street.candidate) { continue }
+    for at in pair.street.candidate.start..pair.street.candidate.end { found.add(at) }
   }
 
   found
 }
 
-fn Rivalry.has_street_word(self, street: Candidate) -> Bool {
-  street.end <= @address.words.size and streets.has_street_word(@address, street.start, street.end)
+pub fn has_street_word(address: Address, street: Candidate) -> Bool {
+  street.end <= address.words.size and streets.has_street_word(address, street.start, street.end)
 }
 
 // Returns none if a reading's street has a number of its own, or displaces no pair.
@@ -299,8 +319,14 @@ fn Rivalry.displaced_by(self, stray: Candidate, others: [Choice]) -> Displacemen
 
 // Returns each street with each number that touches it, on the side where the region writes it.
 fn Rivalry.pairs(self) -> List<Pair> {
+  claim every pair in result { @numbers.has(pair.number.candidate) }
+
   var numbers_at = Map<Size, List<Choice>>()
   for candidate in @numbers {
+    invariant every _, numbers in numbers_at {
+      every number in numbers { @numbers.has(number.candidate) }
+    }
+
     numbers_at.get_or_insert(@number_edge(candidate), [])
       .push(Choice { slot: @number_slot, candidate })
   }

@@ -39,6 +39,8 @@ fn leaders(region: Region, text: Str) -> List<Text> {
   parse(region, text, Options { max_readings: 100, margin: 0 }).readings().map(summary).sorted()
 }
 
+// The postcode has a comma, since the 8 of "2AB Flat 8" is no label, as the 14 of "2nd Floor 14"
+// isn't.
 const other_lines: List<Text> = [
   "Rose Court",
   "Partick",
@@ -48,7 +50,7 @@ const other_lines: List<Text> = [
   "Austin",
   "Austin TX",
   "Hartford CT",
-  "M33 2AB",
+  "M33 2AB,",
   "2nd Floor",
   "ring 3 times",
   "London Road",
@@ -75,7 +77,7 @@ test "where it stays whole, my address is read as it is with a label that has no
   region = Region(each(usual, either_side(usual)))
   (start, middle, end) = (typed(before), typed(between), typed(after))
   for street in ["14 Kingsway", "14 Mill Lane", "14, Mill Lane"] {
-    for flat in ["Flat 8/9", "1st Floor #8/9"] {
+    for flat in ["Flat 8/9", "1st Floor Apt 8/9"] {
       for text in [
         "{start}{flat}, {middle}{street}, {end}",
         "{start}{street}, {middle}{flat}, {end}",
@@ -88,6 +90,17 @@ test "where it stays whole, my address is read as it is with a label that has no
       }
     }
   }
+}
+
+test "any label with a unit word stays whole" {
+  flat = each("#2/1", "Apt2/1", "Apt # 2/1", "Flat B/1", "Flat 2/1a", "(Flat 2/1)")
+  expect best(britain(), "{flat}, Rose Court, 12 Broadway")
+    == "unit={flat} | number=12 | street=Broadway | left=Rose Court"
+}
+
+test "it earns its usual points in a best reading that's sure to have it" {
+  expect parse(Region(britain()), "Flat 2/1{each(" ", ", ")}12 Broadway").readings()[0].score
+    == 20 + 10 + 10 + 3 * 2 + 2 * 5
 }
 
 test "its second half doesn't break a tie" {
@@ -112,6 +125,9 @@ test "a house number that only has a postcode's shape is one" {
   region = either_side(united_states())
   expect best(region, "12345 Main St, Apt 2/1, Hyde Park, Austin")
     == "number=12345 | street=Main St | unit=Apt 2/1 | town=Austin | left=Hyde Park"
-  expect best(region, "Apt 2/1, Rose Court, 12345 Broadway, 78701")
-    == "unit=Apt 2/1 | number=12345 | street=Broadway | postcode=78701 | left=Rose Court"
+  expect best(region, "Apt 2/1, Rose Court, 12345 Broadway, Austin 78701")
+    == "unit=Apt 2/1 | number=12345 | street=Broadway | town=Austin | postcode=78701"
+      + " | left=Rose Court"
+  expect best(region, "Apt 2/1, Rose Court, 12345 Broadway, Austin TX")
+    == "unit=Apt 2/1 | number=12345 | street=Broadway | town=Austin | state=TX | left=Rose Court"
 }

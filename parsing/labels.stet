@@ -1,0 +1,135 @@
+// Keeps the label of "Flat 2/1" whole. Its second half could be the house number, as it is in "Flat
+// 4/12 Mill Lane", but not where the address has another and the flat is set apart from what
+// follows.
+
+import ./address { Address }
+import ./evidence
+import ./overruling { are_searchable }
+import ./pairs { Pair }
+import ./region { Field }
+import ./search { Candidate, Choice }
+
+// Returns the position of the second half of each label that stays whole.
+pub fn staying_whole(address: Address, slots: [List<Candidate>]) -> Set<Size> {
+  proved require evidence.supports_all(address, :unit, slots),
+    evidence.supports_all(address, :number, slots)
+  claim every at: Size {
+    if result.has(at) { evidence.may_stay_whole(address, at) }
+  }
+
+  var halves = Set<Size>()
+  flats = found_for(:unit, address, slots).filter(unit => has_slashed_label(address, unit))
+  last_flat = flats.last() else return halves
+
+  houses = houses_in(address, slots, last_flat)
+  ends = Set.of(houses.map(house => house.end()))
+  for flat in flats {
+    invariant every at: Size {
+      if halves.has(at) { evidence.may_stay_whole(address, at) }
+    }
+
+    half = flat.end - 1
+    is_set_apart = address.has_comma_at(flat.end) or ends.has(flat.start)
+
+    // Few houses can have one number, so this soon finds another if there is one.
+    if is_set_apart and houses.any(house => house.number.candidate.start != half) {
+      prove evidence.may_stay_whole(address, half)
+      halves.add(half)
+    }
+  }
+
+  halves
+}
+
+// The 4 of "2nd Floor 4/12" is no label.
+fn has_slashed_label(address: Address, unit: Candidate) -> Bool {
+  unit.end - unit.start > 1
+    and address.follows(unit.end - 1, :slash)
+    and not address.may_be_house_number(unit.end - 2)
+}
+
+// Returns the house numbers that stand with a street. The 78701 of "78701 USA" isn't one, and nor
+// are the 3 of "3 York" and the 42 of "W 42 St".
+fn houses_in(address: Address, slots: [List<Candidate>], last_flat: Candidate) -> List<Pair> {
+  proved require evidence.supports_all(address, :number, slots)
+  claim every house in result {
+    evidence.is_possible(address, :number, house.number.candidate)
+  }
+
+  towns = Set.of(found_for(:town, address, slots).map(town => (town.start, town.end)))
+  in_postcodes = words_in(found_for(:postcode, address, slots), skipping: 0)
+  named =
+    found_for(:street, address, slots).filter(street => pairs.has_street_word(address, street))
+  in_names = words_in(named, skipping: 1)
+  last_field = last_field_up_to_postcode(address, slots, last_flat)
+
+  pairs.numbered_streets(address, slots).filter(house => {
+    (number, street) = (house.number.candidate, house.street.candidate)
+
+    // The number of "12345 Main St, Austin" only has a postcode's shape.
+    is_too_early = address.follows(number.start, :comma) and house.end() <= last_field
+    is_doubtful = towns.has((street.start, street.end)) or in_names.has(number.start)
+    (is_too_early or not in_postcodes.has(number.start))
+      and (not is_doubtful or pairs.has_street_word(address, street))
+  })
+}
+
+// Returns the start of the last possible postcode, or of a later flat or town if the region writes
+// that before its postcode.
+fn last_field_up_to_postcode(address: Address, slots: [List<Candidate>], flat: Candidate) -> Size {
+  var last = if address.region.writes_before(:unit, :postcode) { flat.start } else { 0 }
+  for field in [Field.town, :postcode] {
+    if address.region.writes_before(:postcode, field) { continue }
+    if found_for(field, address, slots).last() is some(run) { last = max(last, run.start) }
+  }
+
+  last
+}
+
+// Returns the positions of the words in some runs, apart from the first few of each.
+fn words_in(runs: [Candidate], skipping: Size) -> Set<Size> {
+  var inside = Set<Size>()
+  for run in runs {
+    for at in run.start + skipping..run.end { inside.add(at) }
+  }
+
+  inside
+}
+
+fn found_for(field: Field, address: Address, slots: [List<Candidate>]) -> [Candidate] {
+  slot = address.region.order.find(field) else return []
+  slots.get(slot) else return []
+}
+
+// Leaves out each unit, number and street that begins or ends in the middle of a whole label.
+pub fn without_cuts(
+  address: Address,
+  slots: [List<Candidate>],
+  halves: Set<Size>,
+) -> List<List<Candidate>> {
+  proved require are_searchable(slots, address)
+  claim are_searchable(result, address)
+  claim every slot in 0..slots.size {
+    every run in result[slot] { slots[slot].has(run) }
+  }
+
+  claim every slot in 0..slots.size {
+    every run in slots[slot] {
+      result[slot].has(run)
+        or (address.region.order[slot] is :unit | :number | :street
+          and (halves.has(run.start) or halves.has(run.end)))
+    }
+  }
+
+  var kept = List<List<Candidate>>()
+  for slot, found in slots {
+    may_cut = address.region.order.get(slot) is some(:unit | :number | :street)
+    kept.push(found.filter(run => not (may_cut and (halves.has(run.start) or halves.has(run.end)))))
+  }
+
+  kept
+}
+
+pub fn is_whole_flat(address: Address, choice: Choice, halves: Set<Size>) -> Bool {
+  address.region.order.get(choice.slot) == :unit and halves.has(choice.candidate.end - 1)
+}
