@@ -35,6 +35,18 @@ const state_fillers: List<Text> = [
 // These make many units on both sides of many streets.
 const unit_fillers: List<Text> = ["#1 ", "b St, Flat 1/1 a, ", "1 a St #1 York, "]
 
+// These make many labels that stay whole, and many towns in the names of numbered streets.
+const pair_fillers: List<Text> = ["1 a #1/1, ", "b St, 1 York St, "]
+
+const number_last = Definition {
+  ..definition,
+  order: [:unit, :street, :number, :town, :postcode],
+  street_words_before: [Term { full: "Via" }],
+}
+
+// These make many streets that could swallow a house number.
+const number_fillers: List<Text> = ["Via 1 ", "a Weg 1/1 "]
+
 const time_limit = 60s
 
 fn is_read_in_time(region: Region, text: Str, expected: Str) -> Bool {
@@ -70,6 +82,20 @@ fn main() -> u8 {
     text = padded(filler, "14 Mill St, Flat 2, St Albans, South Tyneside YO1 7HH")
     expected = "14 | Mill St | Flat 2 | St Albans | South Tyneside | YO1 7HH"
     if not is_read_in_time(either_side, text, expected) { return 1 }
+  }
+
+  for filler in pair_fillers {
+    text = padded(filler, "14 Mill St, Flat 2/1, St Albans, South Tyneside YO1 7HH")
+    expected = "14 | Mill St | Flat 2/1 | St Albans | South Tyneside | YO1 7HH"
+    if not is_read_in_time(either_side, text, expected) { return 1 }
+  }
+
+  streets_first = Region(number_last)
+  for filler in number_fillers {
+    text = padded(filler, "Flat 2 Mill St 14 York YO1 7HH")
+    if not is_read_in_time(streets_first, text, "Flat 2 | Mill St | 14 | York | YO1 7HH") {
+      return 1
+    }
   }
 
   0
