@@ -111,9 +111,10 @@
   A unit or a postcode in a note is treated the same way.
 - A town is only part of a street's name if it would be with no other street. So "Rose Court, 12 Old
   York Minster Road" is 12 Old, in York, as it is without Rose Court.
-- Rule 20 covers "12, London Road" too. If the building has a number of its own, it covers only a street
-  whose number has no comma after it and no word such as Box before it. The points then choose the
-  street, so "3 Rose Court, 12 London Road" is ambiguous, and "12 Main St, Box 5 Hartford CT" is in Hartford.
+- Rule 20 covers "12, London Road" too, unless rule 9 finds a number and a street with no comma between.
+- If the building has a number of its own, rule 20 covers only a street whose number has no comma after
+  it and no word such as Box before it. The points then choose the street, so "3 Rose Court, 12 London
+  Road" is ambiguous, and "12 Main St, Box 5 Hartford CT" is in Hartford.
 - Rule 19 makes no town out of a leftover street's name, so "12 Kingsway, The Old London Road" has none.
 - A postcode of digits can be the house number of a note beside it, which then isn't left over. So
   "12 Broadway, 78701, please leave it on the drive" has the number 78701.

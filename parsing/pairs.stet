@@ -243,13 +243,19 @@ fn Rivalry.breaks_up_street(self, choices: [Choice], slots: [List<Candidate>]) -
   // CT".
   others = choices.filter(choice => not @is_pair_slot(choice.slot))
   has_own_number = @own_number_edges(others).has(@street_edge(rival))
+
+  // A number across a comma, as in "12, London Road", gives way to any pair that stands together.
+  needs_line = has_own_number or @displaced_by(rival, others) is not none
   named = @pairs().filter(pair => {
     (number, street) = (pair.number.candidate, pair.street.candidate)
     is_bare = not @is_led_up_to(number) and not others.any(other => overlap(other, pair.number))
-    is_in_line = @is_in_line(number)
-    contains(street, town)
-      and has_street_word(@address, street)
-      and if has_own_number { is_bare and is_in_line } else { is_bare or is_in_line }
+    counts = if @is_in_line(number) {
+      is_bare or not has_own_number
+    } else {
+      is_bare and not needs_line
+    }
+
+    counts and contains(street, town) and has_street_word(@address, street)
   })
 
   // The town of "12 Kingsway York Hyde Park" is one even with no rival, so the points are asked.

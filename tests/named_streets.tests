@@ -80,3 +80,8 @@ test "my town is kept if it only could have been part of a street" {
   expect best(america(), "Main St, Apt 2/1, Hartford CT")
     == "street=Main St | unit=Apt 2/1 | town=Hartford | left=CT"
 }
+
+test "a phone number doesn't make a street of my town, if I typed one with its number" {
+  expect best(united_states(), "12 Broadway, Hyde Park, 5551234567, Hartford CT")
+    == "number=12 | street=Broadway | town=Hartford | state=CT | left=Hyde Park 5551234567"
+}
