@@ -82,7 +82,7 @@ fn settled_with_labels(
   found: [List<Candidate>],
   halves: Set<Size>,
 ) -> List<List<Candidate>> {
-  proved require overruling.are_searchable(found, address), are_found(address, found)
+  proved require overruling.are_searchable(found, address), states.are_supported(address, found)
   proved require every at: Size {
     if halves.has(at) { evidence.may_stay_whole(address, at) }
   }
@@ -90,10 +90,8 @@ fn settled_with_labels(
   claim are_adjusted(result, found, address)
 
   lessened = less_a_word(address, found, halves)
-  proof keeps_searchable(lessened, found, address)
   short = settled(address, lessened)
   prove overruling.have_same_runs(short, found)
-  proof keeps_searchable(short, found, address)
   best = overruling.leaders(address, short)
   has_flat = overruling.is_needed(
     address,
@@ -114,18 +112,18 @@ fn settled(address: Address, take found: List<List<Candidate>>) -> List<List<Can
   states.settle(address, found, without_states(address, found))
 }
 
-// Takes one word's points from each flat whose label stays whole.
+// Scores each flat whose label stays whole as if that were one word.
 fn less_a_word(
   address: Address,
   slots: [List<Candidate>],
   halves: Set<Size>,
 ) -> List<List<Candidate>> {
-  proved require are_found(address, slots)
   claim overruling.have_same_runs(result, slots)
   claim every slot in 0..slots.size {
     every i, candidate in slots[slot] {
       is_whole = labels.is_whole_flat(address, Choice { slot, candidate }, halves)
-      result[slot][i].points == candidate.points - if is_whole { 2 } else { 0 }
+      result[slot][i].points
+        == if is_whole { 20 + 2 * (candidate.end - candidate.start - 1) } else { candidate.points }
     }
   }
 
@@ -133,7 +131,10 @@ fn less_a_word(
   for slot, found in slots {
     rescored.push(
       found.map(candidate => if labels.is_whole_flat(address, Choice { slot, candidate }, halves) {
-        Candidate { ..candidate, points: candidate.points - word_points }
+        Candidate {
+          ..candidate,
+          points: units.unit_word_points + word_points * (candidate.end - candidate.start - 1),
+        }
       } else {
         candidate
       })
@@ -425,16 +426,10 @@ spec fn are_adjusted(
       is_whole =
         address.region.order.get(slot) == :unit and evidence.may_stay_whole(address, was.end - 1)
       points == was.points
-        or (is_whole and points == was.points - 2)
+        or (is_whole and points == 20 + 2 * (was.end - was.start - 1))
         or (points == -30 and evidence.may_overrule(address))
     }
   }
-}
-
-proof fn keeps_searchable(after: [List<Candidate>], before: [List<Candidate>], address: Address) {
-  require overruling.have_same_runs(after, before)
-  require overruling.are_searchable(before, address), are_found(address, before)
-  claim overruling.are_searchable(after, address) and states.are_supported(address, after)
 }
 
 proof fn keeps_evidence(after: [List<Candidate>], before: [List<Candidate>], address: Address) {

@@ -393,7 +393,6 @@ pub spec fn is_name_and_street_word(address: Address, start: Size, end: Size) ->
 // The word is the second half of a flat's slashed label, and some other word is a possible house
 // number.
 pub spec fn may_stay_whole(address: Address, at: Int) -> Bool {
-  opaque
   address.follows(at, :slash)
     and not address.may_be_house_number(at - 1)
     and (any unit: Candidate {
@@ -419,7 +418,7 @@ pub spec fn misses_only_cuts(address: Address, field: Field, found: [Candidate])
 pub spec fn is_scored_short(address: Address, field: Field, run: Candidate) -> Bool {
   field == :unit
     and may_stay_whole(address, run.end - 1)
-    and earns(address, field, run.start, run.end, run.points - 2 * (run.end - run.start - 1))
+    and run.points == 20 + 2 * (run.end - run.start - 1)
 }
 
 // When a candidate may be overruled.

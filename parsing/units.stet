@@ -9,7 +9,7 @@ import ./words
 const most_labeled_words = 4
 pub const most_words = 2 + most_labeled_words
 
-const unit_word_points = 20
+pub const unit_word_points = 20
 const slash_points = 6
 
 // Returns none if the run can't be a unit.
