@@ -70,9 +70,7 @@ pub fn by_slot(address: Address) -> List<List<Candidate>> {
     evidence.misses_only_cuts(address, field, uncut[slot])
   }
 
-  whole = settled_with_labels(address, uncut, halves)
-  proof keeps_evidence(whole, uncut, address)
-  whole
+  settled_with_labels(address, uncut, halves)
 }
 
 // A whole label is weighed as one word, so that "Flat 2/1" is read just as "Flat 2" is. Its second

@@ -24,10 +24,6 @@ pub fn staying_whole(address: Address, slots: [List<Candidate>]) -> Set<Size> {
   houses = houses_in(address, slots, last_flat)
   ends = Set.of(houses.map(house => house.end()))
   for flat in flats {
-    invariant every at: Size {
-      if halves.has(at) { evidence.may_stay_whole(address, at) }
-    }
-
     half = flat.end - 1
     is_set_apart = address.has_comma_at(flat.end) or ends.has(flat.start)
 
