@@ -106,9 +106,8 @@
 - A lone letter doesn't displace another street, so "12 B, Mill Lane" is 12 Mill Lane.
 - The street with the house number never costs a reading its town, even if it brings another. So
   "Mrs Jane Green, York House, 12 Kingsway, Leeds" has the street Mrs Jane Green, in York.
-- The one exception is a town that a note only mentions, with a leftover word before it. That may give
-  way to one that ends its line, so "12 Kingsway, York, on the drive, or my office in London" is in York.
-  A unit or a postcode in a note is treated the same way.
+- The exception is a field that a note only mentions, with a leftover word next to it. The points may
+  prefer one that ends its line, so "12 Kingsway, York, on the drive, or my office in London" is in York.
 - A town is only part of a street's name if it would be with no other street. So "Rose Court, 12 Old
   York Minster Road" is 12 Old, in York, as it is without Rose Court.
 - Rule 20 covers "12, London Road" too, unless rule 9 finds a number and a street with no comma between.

@@ -124,10 +124,9 @@ fn Displacement.may_gain(
 
   // It may be a field's longer version, or end its line where that field is only in a note.
   run = choice.candidate
-  ends_line = run.end == address.words.size or address.follows(run.end, :comma)
   rest = settled.filter(
     each => not (each.slot == choice.slot and contains(run, each.candidate))
-      and not (ends_line and follows_leftover(address, each, reading))
+      and not (ends_line(address, run) and is_beside_leftover(address, each, reading))
   )
 
   fits(address, choice, rest)
@@ -151,10 +150,15 @@ fn contains(outer: Candidate, inner: Candidate) -> Bool {
   outer.start <= inner.start and inner.end <= outer.end
 }
 
-// Whether the word before a field is left over, with no comma between them.
-fn follows_leftover(address: Address, choice: Choice, reading: [Choice]) -> Bool {
-  start = choice.candidate.start
-  not address.follows(start, :comma) and not reading.any(each => each.candidate.end == start)
+// Whether a word next to a field is left over, with no comma between them.
+fn is_beside_leftover(address: Address, choice: Choice, reading: [Choice]) -> Bool {
+  run = choice.candidate
+  not (address.follows(run.start, :comma) or reading.any(each => each.candidate.end == run.start))
+    or not (ends_line(address, run) or reading.any(each => each.candidate.start == run.end))
+}
+
+fn ends_line(address: Address, run: Candidate) -> Bool {
+  run.end == address.words.size or address.follows(run.end, :comma)
 }
 
 // The candidates for the two fields that the rule is about.
@@ -308,17 +312,18 @@ fn Rivalry.displaced_in(self, choices: [Choice], slots: [List<Candidate>]) -> Di
   none
 }
 
-// Finds the pairs that stand together beyond a comma from `stray`, and that leave room for the
-// reading's other fields.
+// Finds the pairs beyond a comma from `stray` that leave room for the reading's other fields.
+// Returns none unless one of them stands together, with no comma between.
 fn Rivalry.displaced_by(self, stray: Candidate, others: [Choice]) -> Displacement? {
   (start, end) = line_of(@address, stray)
   found = @pairs().filter(
     pair => not (start <= pair.street.candidate.start < end)
-      and @is_in_line(pair.number.candidate)
+      and @may_be_own(pair.number.candidate)
       and fits(@address, pair.number, others)
       and fits(@address, pair.street, others)
   )
 
+  if not found.any(pair => @is_in_line(pair.number.candidate)) { return none }
   pairs = [try found.min_by(pair => pair.end()), try found.max_by(pair => pair.start())]
   Displacement { line_start: start, pairs, others: copy others }
 }

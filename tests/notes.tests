@@ -83,6 +83,18 @@ test "a town that a note mentions doesn't take the place of mine because of anot
   expect best_fields(Region(britain()), text) == best_fields(Region(britain()), "12 Kingsway, York")
 }
 
+test "nor does a field that's in a note take the place of another kind" {
+  text = "12 Kingsway, YO1 7HH, leave it on the {each("step", "drive")}, York House has a key"
+  expect best_fields(Region(britain()), text)
+    == best_fields(Region(britain()), "12 Kingsway, YO1 7HH")
+}
+
+test "I keep my town if my number has a comma, and only a note's number has none" {
+  text = "12, Kingsway, York, ring 2 times, {"so ".repeat(11)}drive"
+  expect best_fields(Region(britain()), text)
+    == best_fields(Region(britain()), "12, Kingsway, York")
+}
+
 test "no town is gained from the name of a street that's left over" {
   stray = each(
     "The Old London Road",
