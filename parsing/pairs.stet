@@ -243,20 +243,22 @@ fn Rivalry.breaks_up_street(self, choices: [Choice], slots: [List<Candidate>]) -
   (start, end) = line_of(@address, rival)
   if start <= town.start < end { return false }
 
-  // It takes a plainer number to beat a street that has its own, as in "12 Main St, Box 5 Hartford
-  // CT".
   others = choices.filter(choice => not @is_pair_slot(choice.slot))
   has_own_number = @own_number_edges(others).has(@street_edge(rival))
-
-  // A number across a comma, as in "12, London Road", gives way to any pair that stands together.
-  needs_line = has_own_number or @displaced_by(rival, others) is not none
+  has_other_pair = @displaced_by(rival, others) is not none
   named = @pairs().filter(pair => {
     (number, street) = (pair.number.candidate, pair.street.candidate)
-    is_bare = not @is_led_up_to(number) and not others.any(other => overlap(other, pair.number))
-    counts = if @is_in_line(number) {
-      is_bare or not has_own_number
+    is_free = not others.any(other => overlap(other, pair.number))
+
+    // The better the address can do without it, the plainer the number has to be. So neither "12
+    // Main St, Box 5 Hartford CT" nor "12 Broadway, Hyde Park, 5, Hartford CT" is in Hartford
+    // Court.
+    counts = if has_own_number {
+      @is_in_line(number) and is_free and not @is_led_up_to(number)
+    } else if has_other_pair {
+      @is_in_line(number) and is_free
     } else {
-      is_bare and not needs_line
+      @is_in_line(number) or (is_free and @may_be_own(number))
     }
 
     counts and contains(street, town) and has_street_word(@address, street)

@@ -81,7 +81,14 @@ test "my town is kept if it only could have been part of a street" {
     == "street=Main St | unit=Apt 2/1 | town=Hartford | left=CT"
 }
 
-test "a phone number doesn't make a street of my town, if I typed one with its number" {
+test "a phone number or half a label makes no street of my town, if I typed one with its number" {
+  expect best_fields(Region(america()), "Hyde Park, 12 Broadway, rear, Apt 2/1 Hartford CT")
+    == best_fields(Region(america()), "12 Broadway, Apt 2/1, Hartford")
   expect best(united_states(), "12 Broadway, Hyde Park, 5551234567, Hartford CT")
     == "number=12 | street=Broadway | town=Hartford | state=CT | left=Hyde Park 5551234567"
+}
+
+test "a flat on its other side doesn't hide the number of such a street" {
+  expect best(either_side(britain()), "Rose Court, Flat 4/12 London Road")
+    == "unit=Flat 4 | number=12 | street=London Road | left=Rose Court"
 }
