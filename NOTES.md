@@ -1,9 +1,9 @@
 # Notes
 
 ## Open questions about the spec
-- **Is a number's own street enough to keep "Flat 4/12" whole, if that street is really a note?** We say
-  yes, since the text can't tell. So "Flat 4/12, Mill Lane, ring 2 times" is Flat 4/12 at 2 "times", as it
-  is with "Flat 4".
+- **Does a note's number count as another house number, and so keep "Flat 4/12" whole?** We say yes,
+  since the text can't tell. So "Flat 4/12, Mill Lane, ring 2 times" is Flat 4/12 at 2 "times", as it is
+  with "Flat 4".
 - **May a whole label earn less than one that isn't, given rule 15?** We say yes, since it has to be read
   as "Flat 2" is. Its place has no say in its points, but does in whether it stays whole. So "Flat 3 14
   High St Flat 2/1" is a tie, as it is with "Flat 2", and "Flat 2/1 14 High St Flat 3" is clear.
@@ -38,7 +38,8 @@
 17. A street's name never begins with the end of a slashed number, or with my house number's half.
 18. Where the number is written after the street, my street doesn't swallow it. README.md says where
     the text can't settle that.
-19. Words beyond a comma that end up left over never cost me my unit, town or postcode.
+19. Words beyond a comma that end up left over never cost me my unit, town or postcode, if it fits
+    the order with my street.
 20. A building's name before a comma never turns part of my numbered street into a town, if the street
     has a street word.
 21. A house number or a flat's label that I typed as one piece isn't cut up to make a different address,
@@ -71,8 +72,8 @@
   - The end of the text isn't a comma, and a lone dash is a word between the street and the flat.
   - The other number may be across a comma, as in "12, Mill Lane". It isn't the 3 of "3 York" or "3 B",
     nor the 42 of "W 42 St".
-  - One with a postcode's shape counts only if it opens its line, and the flat, a town or a postcode
-    comes later where the postcode couldn't come first, as in "12345 Main St, Austin".
+  - One with a postcode's shape counts only if it opens its line and is too early to be the postcode,
+    since another follows its street, or a flat or a town that belongs before one does.
   - The 4 of "2nd Floor 4/12" is no label, and nor is a "2/1" with no unit word.
 - In a postcode shape, a slash before a digit is a break, like a space. So "##/###" also fits "12 345".
   So is a full stop, unless it follows a #, where it's ignored.

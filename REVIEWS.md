@@ -1,4 +1,5 @@
 # Reviews
+Bugs 1 to 5 have since been fixed, and their addresses are among the tests. The gaps are as described.
 
 ## 2027-01-07, of e2cf8fc
 Regions are those of tests/regions.tests, and "the setting" is `unit_on_either_side`. Every outcome below is `:clear`.
