@@ -1,12 +1,7 @@
 # Notes
 
 ## Open questions about the spec
-- **Does a note's number count as another house number, and so keep "Flat 4/12" whole?** We say yes,
-  since the text can't tell. So "Flat 4/12, Mill Lane, ring 2 times" is Flat 4/12 at 2 "times", as it is
-  with "Flat 4".
-- **May a whole label earn less than one that isn't, given rule 15?** We say yes, since it has to be read
-  as "Flat 2" is. Its place has no say in its points, but does in whether it stays whole. So "Flat 3 14
-  High St Flat 2/1" is a tie, as it is with "Flat 2", and "Flat 2/1 14 High St Flat 3" is clear.
+There are none.
 
 ## Rules that must always hold
 1. Every word that I typed is in exactly one field or in the leftovers.
@@ -33,7 +28,10 @@
 13. A name that could be a town or a state is the state only in a reading that has another town.
     Neither is cut out of a longer listed name of the other kind.
 14. A region whose order has no state is read as if it listed none.
-15. A unit with a unit word earns the same points, and is written out the same, in either place.
+15. A unit with a unit word earns the same points, and is written out the same, in either place. This
+    gives way by a whole label's 2 points, since "Flat 2/1" has to be read as "Flat 2" is, and its place
+    has a say in whether it stays whole. So "Flat 3 14 High St Flat 2/1" is a tie, as it is with
+    "Flat 2", and "Flat 2/1 14 High St Flat 3" is clear.
 16. A unit has a second place only if the region asks for it, and never if only a slash marks it.
 17. A street's name never begins with the end of a slashed number, or with my house number's half.
 18. Where the number is written after the street, my street doesn't swallow it. README.md says where
@@ -43,7 +41,9 @@
 20. A building's name before a comma never turns part of my numbered street into a town, if the street
     has a street word.
 21. A house number or a flat's label that I typed as one piece isn't cut up to make a different address,
-    within the rules that README.md gives for "Flat 2/1" and "4/12".
+    within the rules that README.md gives for "Flat 2/1" and "4/12". A note's number counts as another
+    house number there, since the text can't tell. So "Flat 4/12, Mill Lane, ring 2 times" is Flat 4/12
+    at 2 "times", as it is with "Flat 4".
 
 ## Other rules that a user would notice
 - Words are divided by white space, commas, semicolons, a slash before a digit, and the full stop of an
