@@ -1,7 +1,8 @@
 // House numbers, towns and postcodes.
 
 import addressreader { Definition }
-import ./regions { america, best, britain, france, germany }
+import ./helpers { best }
+import ./regions { america, britain, france, germany }
 
 test best {
   britain(), "221B"   => "number=221B"

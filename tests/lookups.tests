@@ -1,14 +1,9 @@
 // A region works out how many words a town, a state or a postcode can have, and the proofs trust
 // those limits. So these check that the limits hide nothing.
 
-import addressreader { Definition, Field, Options, Region, parse }
+import addressreader { Definition, Region, parse }
+import ./helpers { labeled }
 import ./regions { state, term }
-
-fn is_offered(definition: Definition, field: Field, typed: Str) -> Bool {
-  parse(Region(definition), "ask {typed} now", Options { max_readings: 1000, margin: 1000 })
-    .readings()
-    .any(reading => reading.get(field)?.text == typed)
-}
 
 // Two ways to write one part of a name.
 const name_parts: List<(Text, Text)> = [
@@ -52,7 +47,10 @@ test "every listed town is found, however it's typed and whichever others start 
     directions: [term("North-West", ["NW"])],
   }
 
-  expect names.all(name => is_offered(definition, :town, spelled(name, as_typed: true)))
+  for name in names {
+    typed = spelled(name, as_typed: true)
+    expect labeled(:town, definition, "ask {typed} now").has(typed)
+  }
 }
 
 test "so is every listed state" (names: Names) {
@@ -95,7 +93,7 @@ test "a postcode of every listed shape is found, however its breaks are typed" (
       typed.add(groups[piece.pick].1)
     }
 
-    expect is_offered(definition, :postcode, typed)
+    expect labeled(:postcode, definition, "ask {typed} now").has(typed)
   }
 }
 
@@ -104,5 +102,6 @@ test "a postcode that's typed exactly as its shape is found whole, whatever mark
   mark = each("", " ", "-", ".", ". ", "/", "./", "/.", ":", "'")
   second = each(groups)
   definition = Definition { order: [:postcode], postcode_shapes: [first.0 + mark + second.0] }
-  expect is_offered(definition, :postcode, first.1 + mark + second.1)
+  typed = first.1 + mark + second.1
+  expect labeled(:postcode, definition, "ask {typed} now").has(typed)
 }

@@ -1,7 +1,8 @@
 // A street that's named for a town isn't broken up to make that town.
 
 import addressreader { Definition, Region }
-import ./regions { america, best, best_fields, britain, either_side, france, united_states }
+import ./helpers { best, best_fields }
+import ./regions { america, britain, either_side, france, united_states }
 
 test "a building's name doesn't turn part of my street into a town" {
   region = each(britain(), either_side(britain()))

@@ -1,18 +1,9 @@
 // Words that are nearly a field. Each test lists all that any reading labels as one, since a wrong
 // rival would never show in the best reading.
 
-import addressreader { Definition, Field, Options, Region, parse }
+import addressreader { Definition, Field, Region, parse }
+import ./helpers { labeled }
 import ./regions { america, britain, france, germany, somerset }
-
-fn labeled(field: Field, definition: Definition, text: Str) -> List<Text> {
-  var found = List<Text>()
-  for reading in parse(Region(definition), text, Options { max_readings: 1000, margin: 1000 })
-      .readings() {
-    if reading.get(field) is some(part) { found.push_unique(part.text) }
-  }
-
-  found.sorted()
-}
 
 test "each end of a house number has at most one letter, of any script" {
   expect labeled(:number, britain(), "12Б") == ["12Б"]

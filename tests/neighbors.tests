@@ -1,9 +1,8 @@
 // What the words beside a field may say about it.
 
-import addressreader { Definition, Field, Options, Part, Region, parse }
-import ./regions { america, best, britain, france, germany, somerset }
-
-const every_reading = Options { max_readings: 10_000, margin: 1000 }
+import addressreader { Definition, Field, Part, Region, parse }
+import ./helpers { all_readings, best, text_of }
+import ./regions { america, britain, france, germany, somerset }
 
 fn with_directions() -> Definition {
   Definition { ..somerset(), directions: britain().directions }
@@ -36,14 +35,9 @@ const vocabulary: List<Text> = [
 
 type Picks = List<u8> where it.size <= 5
 
-fn typed(picks: [u8]) -> Text {
-  picks.map(pick => vocabulary[Int(pick) % vocabulary.size]).join(" ")
-}
-
 // Returns each field that some reading finds in `text`, when `before` is typed ahead of it.
 fn labels(before: Str, text: Str) -> Set<(Field, Int, Text)> {
-  parts = parse(Region(with_directions()), before + text, every_reading)
-    .readings()
+  parts = all_readings(Region(with_directions()), before + text)
     .flat_map(reading => reading.parts)
     .filter(part => part.span.start >= before.size)
 
@@ -51,7 +45,7 @@ fn labels(before: Str, text: Str) -> Set<(Field, Int, Text)> {
 }
 
 test "only a house number has a say in what the words after a comma could be" (picks: Picks) {
-  text = typed(picks)
+  text = text_of(picks, vocabulary)
   for word in vocabulary.filter(word => word != "12") {
     expect labels("Ann {word}, ", text) == labels("", text)
   }
@@ -64,12 +58,12 @@ test "a street that's named by a number has no comma between it and its house nu
     each(([:number, :street], "{number}{gap}42 St"), ([:street, :number], "42 St{gap}{number}"))
 
   region = Region(Definition { ..somerset(), order, number_suffixes: france().number_suffixes })
-  readings = parse(region, text, every_reading).readings()
+  readings = all_readings(region, text)
   expect readings.any(reading => reading.get(:street)?.text == "42 St") == (gap == " ")
 }
 
 test "a flat's letter has no say in what the words after it could be" (picks: Picks) {
-  text = "12 {typed(picks)}"
+  text = "12 {text_of(picks, vocabulary)}"
   expect labels("Flat W ", text) == labels("Flat B ", text)
 }
 
@@ -95,9 +89,9 @@ test "a street gets a house number's help just where its reading has that number
     [:postcode, :number, :street]
   }
 
-  text = "12 {typed(picks)} 12"
+  text = "12 {text_of(picks, vocabulary)} 12"
   region = Region(Definition { ..with_directions(), order, postcode_shapes: ["##"] })
-  readings = parse(region, text, every_reading).readings()
+  readings = all_readings(region, text)
   for reading in readings {
     street = reading.get(:street) else continue
     is_helped =

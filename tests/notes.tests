@@ -1,11 +1,8 @@
 // A note or a district that ends up left over costs no unit, town or postcode.
 
 import addressreader { Definition, Region }
-import ./regions { america, best, best_fields, britain, either_side, germany, term, united_states }
-
-fn german_floors() -> Definition {
-  Definition { ..germany(), unit_words: [term("OG"), term("Whg")], ordinal_endings: ["."] }
-}
+import ./helpers { best, best_fields }
+import ./regions { america, britain, either_side, german_floors, united_states }
 
 test "a note that ends in a street word doesn't cost me my unit" {
   note = each("please leave it on the drive", "The Old Mill Business Park")

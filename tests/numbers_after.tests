@@ -1,7 +1,8 @@
 // Where the house number is written after the street, the street doesn't swallow it.
 
-import addressreader { Definition, Options, Region, parse }
-import ./regions { best, either_side, france, germany, spain, term }
+import addressreader { Definition, Region, parse }
+import ./helpers { all_readings, best, text_of }
+import ./regions { either_side, france, germany, spain, term }
 
 test "the number after a name and its street word is the house number" {
   expect best(germany(), "Berliner Straße 5 Haus 2, 10115 Berlin")
@@ -93,9 +94,8 @@ type Picks = List<u8> where it.size <= 7
 fn is_number(word: Str) -> Bool { word.to_int() is not none }
 
 test "no reading's street holds a number that has to be the house's" (picks: Picks) {
-  text = picks.map(pick => vocabulary[Int(pick) % vocabulary.size]).join(" ")
-  every_reading = Options { max_readings: 10_000, margin: 1000 }
-  for reading in parse(Region(both_countries()), text, every_reading).readings() {
+  text = text_of(picks, vocabulary)
+  for reading in all_readings(Region(both_countries()), text) {
     street = reading.get(:street) else continue
     before = text[..street.span.start].words().list()
     typed = text[..street.span.end].words().list()

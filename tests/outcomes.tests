@@ -1,5 +1,6 @@
 import addressreader { Definition, Leftover, Options, Region, Span, parse }
-import ./regions { britain, france, summary }
+import ./helpers { summary }
+import ./regions { britain, france }
 
 test "spans count the bytes of the text as it was typed" {
   :clear(reading, _) = parse(Region(france()), " à 42000  St  Étienne") else panic("not clear")

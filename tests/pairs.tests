@@ -1,7 +1,8 @@
 // A street that's typed with its house number isn't displaced by words beyond a comma.
 
-import addressreader { Definition, Options, Region, parse }
-import ./regions { america, best, britain, either_side, germany, summary, term }
+import addressreader { Definition, Region, parse }
+import ./helpers { best, leaders }
+import ./regions { america, britain, either_side, germany, term }
 
 fn yorkshire() -> Definition {
   Definition {
@@ -113,7 +114,7 @@ test "a unit on either side neither shields such words nor is lost with them" {
   )
 
   // The York of York Business Park may tie with Leeds, as it does without the setting.
-  tied = parse(Region(region), "{middle}, Leeds, YO1 7HH", Options { margin: 0 }).readings()
+  tied = leaders(Region(region), "{middle}, Leeds, YO1 7HH")
   expect not tied.is_empty()
     and tied.all(
       reading => reading.get(:number)?.text == "12"

@@ -1,7 +1,8 @@
 // Whether a reading's state and postcode agree.
 
 import addressreader { Definition, Options, PostcodeCheck, Region, parse }
-import ./regions { england, state, summary, united_states }
+import ./helpers { summary }
+import ./regions { england, state, united_states }
 
 fn check(definition: Definition, text: Str) -> PostcodeCheck {
   :clear(reading, _) = parse(Region(definition), text) else panic("not clear")

@@ -1,6 +1,6 @@
-// Small regions for the tests, and a short way to write down what was read.
+// Small regions for the tests.
 
-import addressreader { Definition, Field, Options, Outcome, Reading, Region, State, Term }
+import addressreader { Definition, State, Term }
 
 pub fn term(full: Str, short: List<Text> = []) -> Term { Term { full, short } }
 
@@ -57,6 +57,10 @@ pub fn germany() -> Definition {
     unit_words: [term("Wohnung", ["Whg"])],
     number_suffixes: [term("a")],
   }
+}
+
+pub fn german_floors() -> Definition {
+  Definition { ..germany(), unit_words: [term("OG"), term("Whg")], ordinal_endings: ["."] }
 }
 
 pub fn spain() -> Definition {
@@ -129,29 +133,4 @@ pub fn england() -> Definition {
 
 pub fn either_side(definition: Definition) -> Definition {
   Definition { ..definition, unit_on_either_side: true }
-}
-
-// Writes a reading as in "number=12 | town=York | left=please ring".
-pub fn summary(reading: Reading) -> Text {
-  var items = reading.parts.map(part => "{part.field.name}={part.text}")
-  left = reading.leftovers.map(word => word.text)
-  if not left.is_empty() { items.push("left={left.join(" ")}") }
-  items.join(" | ")
-}
-
-// Returns the summary of a clear reading, or else those of the readings that tie.
-pub fn best(definition: Definition, text: Str) -> Text {
-  match addressreader.parse(Region(definition), text) {
-    :clear(reading, _) => summary(reading)
-    :ambiguous(all) =>
-      all.filter(each => each.score == all[0].score).map(summary).sorted().join(" OR ")
-    :unreadable(_) => "unreadable"
-  }
-}
-
-// Returns the fields of each reading that has the best score.
-pub fn best_fields(region: Region, text: Str) -> List<List<(Field, Text)>> {
-  addressreader.parse(region, text, Options { margin: 0 })
-    .readings()
-    .map(reading => reading.parts.map(part => (part.field, part.text)))
 }

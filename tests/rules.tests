@@ -1,10 +1,11 @@
 // Tries the rules in NOTES.md on generated addresses, as a caller would see them.
 
 import addressreader { Definition, Field, Options, Reading, Region, Span, parse }
-import ./regions { america, best, britain, france, germany, state }
+import ./helpers { picked }
+import ./regions { britain, france, germany, state }
 
 // Each of these is one word, and most of them could belong to several fields.
-const vocabulary = [
+const vocabulary: List<Text> = [
   "Flat", "#4", "2", "14", "1", "bis", "2nd", "75001", "AL1", "3XY", "St", "Rd", "Park", "High",
   "West", "Ham", "New", "York", "Albans", "rue", "de", "Paris", "Hauptstr.", "Köln", "-", "🏠",
   "TX",
@@ -18,7 +19,7 @@ fn sample_of(typing: [Typed]) -> Sample {
   var sample = Sample { text: "", spans: [] }
   for typed in typing {
     start = sample.text.size
-    sample.text.add(vocabulary[Int(typed.pick) % vocabulary.size])
+    sample.text.add(picked(vocabulary, typed.pick))
     sample.spans.push(Span { start, end: sample.text.size })
     sample.text.add(if typed.has_comma and typed.pick % 3 == 0 { ", " } else { " " })
   }

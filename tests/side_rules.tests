@@ -2,7 +2,8 @@
 // the two orders that a caller could have defined, and not from the parser's own judgments.
 
 import addressreader { Definition, Field, Options, Reading, Region, parse }
-import ./regions { britain, either_side, term, united_states }
+import ./helpers { all_readings, text_of }
+import ./regions { britain, either_side, united_states }
 
 // Each order, and the same with its unit on the other side.
 const orders: List<(List<Field>, List<Field>)> = [
@@ -23,14 +24,6 @@ type Picks = List<u8> where it.size <= 6
 
 // Many short addresses fit in one run of a test.
 type Batch = List<Picks> where it.size <= 12
-
-fn texts(batch: [Picks]) -> List<Text> {
-  batch.map(picks => picks.map(pick => vocabulary[Int(pick) % vocabulary.size]).join(" "))
-}
-
-fn all_readings(region: Region, text: Str) -> List<Reading> {
-  parse(region, text, Options { max_readings: 10_000, margin: 10_000 }).readings()
-}
 
 fn has_unit_word(reading: Reading) -> Bool {
   reading.get(:unit) is some(unit) and ["Fl", "Apt", "#"].any(word => unit.text.contains(word))
@@ -58,7 +51,8 @@ test "the readings are those of both orders, but for a slash's unit in the secon
   batch: Batch,
 ) {
   (region, usual, other) = regions_for(order)
-  for text in texts(batch) {
+  for picks in batch {
+    text = text_of(picks, vocabulary)
     expected = readings_of_both(usual, other, text).map(reading => reading.parts)
     found = all_readings(region, text).map(reading => reading.parts)
     expect found.size == expected.size and expected.all(parts => found.has(parts))
@@ -78,7 +72,8 @@ test "where nothing is overruled, they have the same scores, and the best are of
   batch: Batch,
 ) {
   (region, usual, other) = regions_for(order)
-  for typed in texts(batch) {
+  for picks in batch {
+    typed = text_of(picks, vocabulary)
     text = typed.replace(",", "").replace("TX", "").replace("Fl ", "Floor ").trim_suffix("Fl")
     if may_keep_label_whole(text) { continue }
     expected = readings_of_both(usual, other, text).sorted_by(reading => -reading.score)

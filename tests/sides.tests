@@ -1,7 +1,8 @@
 // A region may take its unit on either side of the house number and the street.
 
 import addressreader { Definition, Options, Reading, Region, parse }
-import ./regions { best, britain, either_side, germany, summary, united_states }
+import ./helpers { best, summary }
+import ./regions { britain, either_side, germany, united_states }
 
 fn clear(definition: Definition, text: Str) -> Reading {
   :clear(reading, _) = parse(Region(definition), text) else panic("{text} isn't clear")

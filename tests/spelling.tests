@@ -1,5 +1,6 @@
-import addressreader { Definition, Field, Options, Region, parse }
+import addressreader { Definition, Field, Region, parse }
 import unicode
+import ./helpers { all_readings, picked }
 import ./regions { america, britain, france, germany, picardy, term }
 
 fn in_full(definition: Definition, text: Str) -> Text {
@@ -121,7 +122,7 @@ const directions: List<Text> = letters + ["NW", "north"]
 type NamePicks = List<u8> where 1 <= it.size <= 4
 
 test "writing out a name changes only its abbreviations" (picks: NamePicks) {
-  var chosen = picks.map(pick => name_words[Int(pick) % name_words.size])
+  var chosen = picks.map(pick => picked(name_words, pick))
 
   // Once the name itself has begun, a lone letter is an initial.
   for at in (chosen.find_where(word => not directions.has(word.0)) else chosen.size)..chosen.size {
@@ -152,10 +153,7 @@ test "writing out a name changes only its abbreviations" (picks: NamePicks) {
     })
 
     whole = before + typed + after
-    parts = parse(region, "12 {whole}", Options { max_readings: 1000, margin: 1000 })
-      .readings()
-      .flat_map(reading => reading.parts)
-
+    parts = all_readings(region, "12 {whole}").flat_map(reading => reading.parts)
     expect parts.first_where(part => part.text == whole)?.in_full == before + written + after
   }
 }

@@ -2,6 +2,7 @@
 // and from what a region without states reads, and not from the parser's own judgments.
 
 import addressreader { Definition, Field, Options, Part, Reading, Region, State, parse }
+import ./helpers { leaders, text_of }
 import ./regions { state, united_states }
 
 fn listed() -> List<State> {
@@ -51,15 +52,11 @@ type Picks = List<u8> where it.size <= 8
 type Batch = List<Picks> where it.size <= 12
 
 fn texts(batch: [Picks]) -> List<Text> {
-  typed = batch.map(picks => picks.map(pick => vocabulary[Int(pick) % vocabulary.size]).join(" "))
+  typed = batch.map(picks => text_of(picks, vocabulary))
   typed + typed.map(text => "12 {text}")
 }
 
 const many = Options { max_readings: 40, margin: 1000 }
-
-fn leaders(region: Region, text: Str) -> List<Reading> {
-  parse(region, text, Options { max_readings: 40, margin: 0 }).readings()
-}
 
 fn named(typed: Str) -> State? {
   spelling = typed.replace("- ", "")

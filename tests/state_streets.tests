@@ -1,7 +1,8 @@
 // Listing states costs a house number none of its street, and a unit none of its words.
 
 import addressreader { Definition, Options, Region, parse }
-import ./regions { best, either_side, england, state, summary, united_states }
+import ./helpers { best, summary }
+import ./regions { either_side, england, state, united_states }
 
 test "a street isn't lost to a town and a state" {
   expect best(united_states(), "12 Madison New York 10118")

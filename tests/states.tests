@@ -1,15 +1,8 @@
 // Where a state counts, and how it's written out.
 
-import addressreader { Definition, Field, Options, Region, parse }
-import ./regions { best, england, state, united_states }
-
-const every_reading = Options { max_readings: 10_000, margin: 1000 }
-
-fn has_any_state(definition: Definition, text: Str) -> Bool {
-  parse(Region(definition), text, every_reading)
-    .readings()
-    .any(each => each.get(:state) is not none)
-}
+import addressreader { Definition, Field, Region, State, parse }
+import ./helpers { best, labeled }
+import ./regions { england, state, united_states }
 
 fn in_full(definition: Definition, typed: Str) -> Text? {
   parse(Region(definition), "12 Main St, {typed}").readings()[0].get(:state)?.in_full
@@ -39,7 +32,7 @@ test "a state may be next to its town or its postcode" {
 }
 
 test "a state isn't filled in from a town or a postcode" {
-  expect not has_any_state(united_states(), "12 Main St Austin 78701")
+  expect labeled(:state, united_states(), "12 Main St Austin 78701") == []
 }
 
 test "with no house number, a town and a street word are a town and a state" {
@@ -60,7 +53,7 @@ test "a name that could be either is the state if there's another town, and othe
   expect best(region, "350 5th Ave New York 10118")
     == "number=350 | street=5th Ave | town=New York | postcode=10118"
   expect best(region, "Smallville, New York") == "town=New York | left=Smallville"
-  expect not has_any_state(region, each("350 5th Ave New York 10118", "Smallville, New York"))
+  expect labeled(:state, region, each("350 5th Ave New York 10118", "Smallville, New York")) == []
 }
 
 test "the other town needn't be next to it, and may come after it" {
@@ -78,7 +71,7 @@ test "a region that has no town takes such a name for the state" {
 test "neither is cut out of a longer name of the other kind" {
   expect best(united_states(), "12 Main St, Kansas City, 64101")
     == "number=12 | street=Main St | town=Kansas City | postcode=64101"
-  expect not has_any_state(united_states(), "Austin Kansas City")
+  expect labeled(:state, united_states(), "Austin Kansas City") == []
   expect best(england(), "14 High St, Ambridge, Greater Manchester")
     == "number=14 | street=High St | state=Greater Manchester | left=Ambridge"
   expect best(england(), "Greater Manchester") == "unreadable"
@@ -90,7 +83,7 @@ test "a floor keeps its word, even where it's out of order" {
     == "number=12 | street=Main St | town=Miami | state=FL | postcode=33101"
   expect best(united_states(), "12 Main St 2nd Fl 33101")
     == "number=12 | street=Main St | unit=2nd Fl | postcode=33101"
-  expect not has_any_state(united_states(), "12 Main St{each("", " Austin")} 2nd Fl 78701")
+  expect labeled(:state, united_states(), "12 Main St{each("", " Austin")} 2nd Fl 78701") == []
 }
 
 test "an everyday word isn't a state, in any reading" {
@@ -103,7 +96,7 @@ test "an everyday word isn't a state, in any reading" {
     "TX",
     "Austin - TX",
   )
-  expect not has_any_state(united_states(), text)
+  expect labeled(:state, united_states(), text) == []
 }
 
 test "a state is compared as a town is, and written out as the region spells it" {

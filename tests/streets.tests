@@ -1,5 +1,6 @@
 import addressreader { Definition }
-import ./regions { america, best, britain, france, germany }
+import ./helpers { best }
+import ./regions { america, britain, france, germany }
 
 test "St is a street word or the start of a name, by where it stands" {
   expect best(britain(), "14 St Johns St St Albans")

@@ -1,10 +1,9 @@
 // Towns whose whole name is a street word, such as Street and Rue.
 
-import addressreader { Definition, Field, Options, Part, Region, parse }
+import addressreader { Definition, Field, Region, parse }
 import unicode
-import ./regions { best, picardy, somerset, term }
-
-const every_reading = Options { max_readings: 10_000, margin: 1000 }
+import ./helpers { all_readings, best, every_reading, offered_as, picked, text_of }
+import ./regions { picardy, somerset, term }
 
 test "the last word of a street isn't taken for a town" {
   expect best(somerset(), "12 High Street, YO1 7HH")
@@ -19,7 +18,7 @@ test "the last word of a street isn't taken for a town" {
 
 test "no rival takes it for a town either, however wide the margin" {
   text = each("12 High Street, YO1 7HH", "12 Hill Street", "12 High - Street", "High Street")
-  readings = parse(Region(somerset()), text, every_reading).readings()
+  readings = all_readings(Region(somerset()), text)
   expect not readings.is_empty() and readings.all(reading => reading.get(:town) is none)
 }
 
@@ -103,7 +102,7 @@ test "however the house number is written, the street keeps its last word" {
   number = each("12", "12a", "12-14", "12/14", "4/12", "12 1/2", "Flat 4/12", "Flat 2/1, 12")
   street = "{each("High", "Hill")} {each("Street", "Weg")}"
   region = Region(mixed([:unit, :number, :street, :town, :postcode]))
-  readings = parse(region, "{number} {street}", every_reading).readings()
+  readings = all_readings(region, "{number} {street}")
   expect readings[0].get(:street)?.text == street
 
   // A rival may have Hill as its town, where the words just before that could be a unit.
@@ -115,16 +114,6 @@ const vocabulary: List<Text> = street_words
   + ["12", "12", "High", "High", "North", "Postweg", "Flat B", "YO1 7HH", "80120", "-", "-", ","]
 
 type Picks = List<u8> where it.size <= 6
-
-// Returns what some reading labels as the field.
-fn offered_as(field: Field, order: [Field], text: Str) -> List<Part> {
-  var found = List<Part>()
-  for reading in parse(Region(mixed(order)), text, every_reading).readings() {
-    if reading.get(field) is some(part) { found.push_unique(part) }
-  }
-
-  found
-}
 
 fn has_street_word(street: Str) -> Bool {
   match street.words().list()[..] {
@@ -147,13 +136,13 @@ test "a street word is offered as the town just where no street needs it" (
     [:unit, :number, :street, :town, :postcode]
   }
 
-  order = fields.filter(field => field == :town or field != left_out)
-  before = picks.map(pick => vocabulary[Int(pick) % vocabulary.size]).join(" ")
-  text = "{before} {street_words[Int(last) % street_words.size]}"
+  region = mixed(fields.filter(field => field == :town or field != left_out))
+  before = text_of(picks, vocabulary)
+  text = "{before} {picked(street_words, last)}"
 
-  streets = offered_as(:street, order, text)
-  closed = offered_as(:unit, order, text)
-    + offered_as(:postcode, order, text)
+  streets = offered_as(:street, region, text)
+  closed = offered_as(:unit, region, text)
+    + offered_as(:postcode, region, text)
     + streets.filter(street => has_street_word(street.text))
 
   (previous, _) = unicode.split_suffix_where(before, char => char is ' ' | '-')
@@ -161,5 +150,5 @@ test "a street word is offered as the town just where no street needs it" (
     or closed.any(part => part.span.end == previous.size)
     or not streets.any(street => street.span.end == text.size)
 
-  expect offered_as(:town, order, text).any(town => town.span.end == text.size) == is_allowed
+  expect offered_as(:town, region, text).any(town => town.span.end == text.size) == is_allowed
 }

@@ -1,5 +1,6 @@
 import addressreader { Definition, Options, Region, parse }
-import ./regions { america, best, britain, france, germany, summary, term }
+import ./helpers { best, summary }
+import ./regions { america, britain, france, german_floors, germany, term }
 
 test "a unit is a unit word with a label" {
   unit = each(
@@ -69,10 +70,6 @@ test "a dash or an unlisted word parts a unit word from its label" {
 
 fn french_floors() -> Definition {
   Definition { ..france(), unit_words: [term("étage")], ordinal_endings: ["e"] }
-}
-
-fn german_floors() -> Definition {
-  Definition { ..germany(), unit_words: [term("OG"), term("Whg")], ordinal_endings: ["."] }
 }
 
 test "a number with one of the region's ordinal endings may label a floor" {

@@ -1,7 +1,8 @@
 // The label of "Flat 2/1" stays whole where the address has another house number.
 
-import addressreader { Definition, Options, Region, parse }
-import ./regions { best, britain, either_side, england, france, summary, term, united_states }
+import addressreader { Definition, Region, parse }
+import ./helpers { best, leaders, picked, summary }
+import ./regions { britain, either_side, england, france, term, united_states }
 
 test "half of my flat doesn't become the number of a building" {
   region = each(britain(), either_side(britain()))
@@ -34,11 +35,6 @@ test "elsewhere a slash still divides a flat from its house number" {
     == "unit=Flat 4 | number=12 | street=Mill Lane | left=ring 2 times"
 }
 
-// Returns the summaries of the readings that have the best score.
-fn leaders(region: Region, text: Str) -> List<Text> {
-  parse(region, text, Options { max_readings: 100, margin: 0 }).readings().map(summary).sorted()
-}
-
 // The postcode has a comma, since the 8 of "2AB Flat 8" is no label, as the 14 of "2nd Floor 14"
 // isn't.
 const other_lines: List<Text> = [
@@ -61,10 +57,7 @@ type Lines = List<Line> where it.size <= 2
 
 fn typed(lines: [Line]) -> Text {
   lines
-    .map(
-      line => other_lines[Int(line.pick) % other_lines.size]
-        + if line.has_comma { ", " } else { " " }
-    )
+    .map(line => picked(other_lines, line.pick) + if line.has_comma { ", " } else { " " })
     .join("")
 }
 
@@ -85,8 +78,10 @@ test "where it stays whole, my address is read as it is with a label that has no
       ] {
         // A word that leads up to a number can part it from a street beyond a comma.
         if street.has(',') and not ",{text}".replace(", ", ",").contains(",14") { continue }
-        found = leaders(region, text).map(each => each.replace("8/9", "8").replace("8 9", "8"))
-        expect (text, found.sorted()) == (text, leaders(region, text.replace("8/9", "8")))
+        found =
+          leaders(region, text).map(each => summary(each).replace("8/9", "8").replace("8 9", "8"))
+        expected = leaders(region, text.replace("8/9", "8")).map(summary)
+        expect (text, found.sorted()) == (text, expected.sorted())
       }
     }
   }

@@ -1,7 +1,8 @@
 // A house number with a slash or a half isn't cut in two to name a street.
 
 import addressreader { Definition, Region, parse }
-import ./regions { america, best, britain, either_side, united_states }
+import ./helpers { best }
+import ./regions { america, britain, either_side, united_states }
 
 test "the end of my house number doesn't become the name of a street" {
   expect best(britain(), "4/12 Park View, York YO1 7HH")
