@@ -3,7 +3,7 @@
 
 import addressreader { Definition, Region, State, Term }
 
-const definition = Definition {
+const plain = Definition {
   order: [:unit, :number, :street, :town, :postcode],
   postcode_shapes: ["@@# #@@"],
   towns: ["York", "Street", "St Albans"],
@@ -14,11 +14,8 @@ const definition = Definition {
   name_prefixes: [Term { full: "Saint", short: ["St"] }],
 }
 
-// Each is repeated to make many candidates, a long way back to look, or one long word.
-const fillers: List<Text> = ["1 St Street ", "- ", "1/", "St-", "a.", "(", "é", "(#", "1 a, b St, "]
-
 const with_states = Definition {
-  ..definition,
+  ..plain,
   order: [:unit, :number, :street, :town, :state, :postcode],
   states: [
     State { name: "York" },
@@ -27,25 +24,54 @@ const with_states = Definition {
   ],
 }
 
-// These make many states, and readings that tie with and without them.
-const state_fillers: List<Text> = [
-  "York ", "St, ", "1 a St YO1 7HH ", "Greater York ", "1 York, York ",
-]
-
-// These make many units on both sides of many streets.
-const unit_fillers: List<Text> = ["#1 ", "b St, Flat 1/1 a, ", "1 a St #1 York, "]
-
-// These make many labels that stay whole, and many towns in the names of numbered streets.
-const pair_fillers: List<Text> = ["1 a #1/1, ", "b St, 1 York St, "]
+const either_side = Definition { ..with_states, unit_on_either_side: true }
 
 const number_last = Definition {
-  ..definition,
+  ..plain,
   order: [:unit, :street, :number, :town, :postcode],
   street_words_before: [Term { full: "Via" }],
 }
 
-// These make many streets that could swallow a house number.
-const number_fillers: List<Text> = ["Via 1 ", "a Weg 1/1 "]
+// Each filler is repeated ahead of the address, whose fields still have to be found.
+data Trial { definition: Definition, fillers: List<Text>, address: Text, fields: Text }
+
+const trials: List<Trial> = [
+  // These make many candidates, a long way back to look, or one long word.
+  Trial {
+    definition: plain,
+    fillers: ["1 St Street ", "- ", "1/", "St-", "a.", "(", "é", "(#", "1 a, b St, "],
+    address: "Flat 2 14 Mill St York YO1 7HH",
+    fields: "Flat 2 | 14 | Mill St | York | YO1 7HH",
+  },
+  // These make many states, and readings that tie with and without them.
+  Trial {
+    definition: with_states,
+    fillers: ["York ", "St, ", "1 a St YO1 7HH ", "Greater York ", "1 York, York "],
+    address: "Flat 2 14 Mill St, St Albans, South Tyneside YO1 7HH",
+    fields: "Flat 2 | 14 | Mill St | St Albans | South Tyneside | YO1 7HH",
+  },
+  // These make many units on both sides of many streets.
+  Trial {
+    definition: either_side,
+    fillers: ["#1 ", "b St, Flat 1/1 a, ", "1 a St #1 York, "],
+    address: "14 Mill St, Flat 2, St Albans, South Tyneside YO1 7HH",
+    fields: "14 | Mill St | Flat 2 | St Albans | South Tyneside | YO1 7HH",
+  },
+  // These make many labels that stay whole, and many towns in the names of numbered streets.
+  Trial {
+    definition: either_side,
+    fillers: ["1 a #1/1, ", "b St, 1 York St, "],
+    address: "14 Mill St, Flat 2/1, St Albans, South Tyneside YO1 7HH",
+    fields: "14 | Mill St | Flat 2/1 | St Albans | South Tyneside | YO1 7HH",
+  },
+  // These make many streets that could swallow a house number.
+  Trial {
+    definition: number_last,
+    fillers: ["Via 1 ", "a Weg 1/1 "],
+    address: "Flat 2 Mill St 14 York YO1 7HH",
+    fields: "Flat 2 | Mill St | 14 | York | YO1 7HH",
+  },
+]
 
 const time_limit = 60s
 
@@ -64,37 +90,10 @@ fn padded(filler: Str, address: Str) -> Text {
 }
 
 fn main() -> u8 {
-  region = Region(definition)
-  for filler in fillers {
-    text = padded(filler, "Flat 2 14 Mill St York YO1 7HH")
-    if not is_read_in_time(region, text, "Flat 2 | 14 | Mill St | York | YO1 7HH") { return 1 }
-  }
-
-  counties = Region(with_states)
-  for filler in state_fillers {
-    text = padded(filler, "Flat 2 14 Mill St, St Albans, South Tyneside YO1 7HH")
-    expected = "Flat 2 | 14 | Mill St | St Albans | South Tyneside | YO1 7HH"
-    if not is_read_in_time(counties, text, expected) { return 1 }
-  }
-
-  either_side = Region(Definition { ..with_states, unit_on_either_side: true })
-  for filler in unit_fillers {
-    text = padded(filler, "14 Mill St, Flat 2, St Albans, South Tyneside YO1 7HH")
-    expected = "14 | Mill St | Flat 2 | St Albans | South Tyneside | YO1 7HH"
-    if not is_read_in_time(either_side, text, expected) { return 1 }
-  }
-
-  for filler in pair_fillers {
-    text = padded(filler, "14 Mill St, Flat 2/1, St Albans, South Tyneside YO1 7HH")
-    expected = "14 | Mill St | Flat 2/1 | St Albans | South Tyneside | YO1 7HH"
-    if not is_read_in_time(either_side, text, expected) { return 1 }
-  }
-
-  streets_first = Region(number_last)
-  for filler in number_fillers {
-    text = padded(filler, "Flat 2 Mill St 14 York YO1 7HH")
-    if not is_read_in_time(streets_first, text, "Flat 2 | Mill St | 14 | York | YO1 7HH") {
-      return 1
+  for trial in trials {
+    region = Region(trial.definition)
+    for filler in trial.fillers {
+      if not is_read_in_time(region, padded(filler, trial.address), trial.fields) { return 1 }
     }
   }
 
