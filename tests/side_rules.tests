@@ -30,10 +30,9 @@ fn has_unit_word(reading: Reading) -> Bool {
 }
 
 // Returns the usual order's readings, and then those that only the other order has.
-fn readings_of_both(usual: Region, other: Region, text: Str) -> List<Reading> {
-  found = all_readings(usual, text)
-  found + all_readings(other, text).filter(
-    reading => has_unit_word(reading) and not found.any(each => each.parts == reading.parts)
+fn readings_of_both(usual: [Reading], other: [Reading]) -> List<Reading> {
+  usual + other.filter(
+    reading => has_unit_word(reading) and not usual.any(each => each.parts == reading.parts)
   )
 }
 
@@ -53,35 +52,67 @@ test "the readings are those of both orders, but for a slash's unit in the secon
   (region, usual, other) = regions_for(order)
   for picks in batch {
     text = text_of(picks, vocabulary)
-    expected = readings_of_both(usual, other, text).map(reading => reading.parts)
+    both = readings_of_both(all_readings(usual, text), all_readings(other, text))
+    expected = both.map(reading => reading.parts)
     found = all_readings(region, text).map(reading => reading.parts)
     expect found.size == expected.size and expected.all(parts => found.has(parts))
   }
 }
 
-// What such a label earns depends on whether the order lets the best reading have it.
-fn may_keep_label_whole(text: Str) -> Bool {
-  ["Flat 4/12", "Floor 4/12"].any(flat => {
-    (before, after) = text.cut_text(flat)
-    after is not none and (before.contains("12") or before.contains("78701"))
+// A label stays whole if no reading stops at its slash.
+fn has_whole_label(reading: Reading, all: [Reading]) -> Bool {
+  unit = reading.get(:unit) else return false
+  unit.text.ends_with("/12") and not all.any(each => each.get(:unit)?.span.end == unit.span.end - 3)
+}
+
+// The second half of such a label earns its 2 points only if every best reading has the label. That
+// depends on which readings there are, so it's taken out for each order, and put back for both.
+fn with_second_half(points: Int, all: [Reading]) -> List<Reading> {
+  top = all.map(reading => reading.score).max()
+  is_earned = all.all(reading => reading.score != top or has_whole_label(reading, all))
+  all.map(reading => if is_earned and has_whole_label(reading, all) {
+    Reading { ..reading, score: reading.score + points }
+  } else {
+    reading
   })
+}
+
+fn expect_scores_of_both(regions: (Region, Region, Region), text: Str) {
+  (region, usual, other) = regions
+  both = readings_of_both(
+    with_second_half(-2, all_readings(usual, text)),
+    with_second_half(-2, all_readings(other, text)),
+  )
+
+  expected = with_second_half(2, both).sorted_by(reading => -reading.score)
+  scores = expected.map(reading => reading.score)
+  outcome = parse(region, text, Options { max_readings: 3, margin: 10_000 })
+  expect outcome.readings().all(reading => expected.has(reading))
+  expect outcome.readings().map(reading => reading.score) == scores.first_items(3)
+  expect (outcome is :ambiguous(_)) == (scores.size > 1 and scores[0] == scores[1])
 }
 
 test "where nothing is overruled, they have the same scores, and the best are offered" (
   order: Order,
   batch: Batch,
 ) {
-  (region, usual, other) = regions_for(order)
+  regions = regions_for(order)
   for picks in batch {
     typed = text_of(picks, vocabulary)
     text = typed.replace(",", "").replace("TX", "").replace("Fl ", "Floor ").trim_suffix("Fl")
-    if may_keep_label_whole(text) { continue }
-    expected = readings_of_both(usual, other, text).sorted_by(reading => -reading.score)
-    scores = expected.map(reading => reading.score)
-    outcome = parse(region, text, Options { max_readings: 3, margin: 10_000 })
-    expect outcome.readings().all(reading => expected.has(reading))
-    expect outcome.readings().map(reading => reading.score) == scores.first_items(3)
-    expect (outcome is :ambiguous(_)) == (scores.size > 1 and scores[0] == scores[1])
+    expect_scores_of_both(regions, text)
+  }
+}
+
+// Few generated texts have a label that stays whole.
+test "so they do with a whole label, but for its 2 points" {
+  regions = regions_for(each(0..orders.size))
+  for before in ["", "Apt 4 ", "Austin "] {
+    for pair in ["12 Oak", "12 Main St", "Oak 12", "Main St 12", "78701 Oak"] {
+      for after in ["", " Oak", " Austin", " Apt 4", " Flat 4/12"] {
+        expect_scores_of_both(regions, "{before}{pair} Flat 4/12{after}")
+      }
+    }
   }
 }
 
