@@ -85,6 +85,14 @@ test "a state can be listed twice, but a spelling can't stand for two states" {
   ) and named == spelling
 }
 
+test "states are checked even if the order has none, and the refusal says why" {
+  states: List<State> = [washington, State { name: "Western Australia", short: ["WA"] }]
+  expect Region(Definition { order: [:town], states }) fails error
+    and "{error}" == "\"WA\" stands for two states"
+  expect Region(Definition { order: [:town], states: [State { name: " " }] }) fails error
+    and "{error}" == "a state's name or short form is blank"
+}
+
 test "a blank beginning is refused" {
   state = State { ..washington, postcode_beginnings: ["98", each("", " ", " - ", ".")] }
   expect Region(Definition { order: [:state], states: [state] }) fails :blank_beginning

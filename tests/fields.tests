@@ -61,3 +61,12 @@ test "a town is found when an accent is typed for its apostrophe" {
   expect best(Definition { ..britain(), towns: ["King's Lynn"] }, "12 High St {town}")
     == "number=12 | street=High St | town={town}"
 }
+
+test "a town is found without its accents, but another spelling has to be listed" {
+  region = Definition { ..germany(), towns: ["München"] }
+  start = "street=Postweg | number=5 | postcode=80331"
+  expect best(region, "Postweg 5, 80331 MUNCHEN") == "{start} | town=MUNCHEN"
+  expect best(region, "Postweg 5, 80331 Muenchen") == "{start} | left=Muenchen"
+  expect best(Definition { ..region, towns: ["München", "Muenchen"] }, "Postweg 5, 80331 Muenchen")
+    == "{start} | town=Muenchen"
+}

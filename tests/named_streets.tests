@@ -1,7 +1,7 @@
 // A street that's named for a town isn't broken up to make that town.
 
 import addressreader { Definition, Region }
-import ./helpers { best, best_fields }
+import ./helpers { best, best_fields, leaders }
 import ./regions { america, britain, either_side, france, united_states }
 
 test "a building's name doesn't turn part of my street into a town" {
@@ -55,6 +55,19 @@ test "the same holds in other orders, and where the street word comes first" {
 test "a building with a number of its own makes no town of my street either" {
   expect best(britain(), "3 Rose Court, 12 St Albans Road, WD17 1AA")
     == "number=12 | street=St Albans Road | postcode=WD17 1AA | left=3 Rose Court"
+}
+
+test "with nothing to choose between two such numbered streets, they tie" {
+  text = "3 Rose Court, 12 London Road"
+  expect best(britain(), text)
+    == "number=12 | street=London Road | left=3 Rose Court"
+      + " OR number=3 | street=Rose Court | left=12 London Road"
+  expect leaders(Region(britain()), text).map(reading => reading.score) == [55, 55]
+}
+
+test "my street makes no town if a comma follows its number either" {
+  expect best(britain(), "Rose Court, 12, London Road")
+    == "number=12 | street=London Road | left=Rose Court"
 }
 
 test "nor is the town taken from a second numbered street instead" {

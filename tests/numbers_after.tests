@@ -33,6 +33,11 @@ test "a street's name may still have a number" {
     == "number=12 | street=rue du 8 mai 1945 | postcode=75001 | town=Paris"
 }
 
+test "a street word that comes first doesn't end the name before it" {
+  expect best(spain(), "Mario Rossi Via 20 Settembre 5")
+    == "street=Via 20 Settembre | number=5 | left=Mario Rossi"
+}
+
 test "with no comma, the text can't settle where such a name ends" {
   expect best(germany(), "Straße der Jugend 5 Haus 2")
     == "street=Straße der Jugend 5 Haus | number=2"

@@ -24,6 +24,7 @@ test "a direction is written out unless it's the whole name" {
 
 test "an initial in a name isn't written out as a direction" {
   expect in_full(america(), "12 George W Bush Ave") == "12 | George W Bush Avenue"
+  expect in_full(britain(), "12 Old W Main St") == "12 | Old W Main Street"
   expect in_full(america(), "12 N Dr W. Smith Rd") == "12 | North Doctor W. Smith Road"
   expect in_full(Definition { ..germany(), directions: britain().directions }, "John-W-Mackay-Str.")
     == "John-W-Mackay-Straße"

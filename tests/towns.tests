@@ -36,6 +36,14 @@ test "it's a town after a street that has its own street word" {
   expect best(picardy(), "3 Grande Rue Rue") == "number=3 | street=Grande Rue | town=Rue"
 }
 
+test "that street's own word may be the end of a longer name" {
+  expect best(somerset(), "12 Church Hill Street") == "number=12 | street=Church Hill | town=Street"
+}
+
+test "it's a town after a house number and a lone dash" {
+  expect best(somerset(), "12 - Street") == "number=12 | town=Street | left=-"
+}
+
 test "it's a town after a postcode or a unit" {
   expect best(picardy(), "3 Grande Rue 80120 Rue")
     == "number=3 | street=Grande Rue | postcode=80120 | town=Rue"

@@ -81,6 +81,12 @@ test "a number with one of the region's ordinal endings may label a floor" {
     == "street=Postweg | number=5 | postcode=10115 | town=Berlin | left=2 OG"
 }
 
+test "a full stop after a digit doesn't end a word, so a floor needs its space" {
+  region = Definition { ..german_floors(), towns: ["München"], unit_words: [term("OG")] }
+  expect best(region, "Postweg 5, 2.OG, 80331 München")
+    == "street=Postweg | number=5 | postcode=80331 | town=München | left=2.OG"
+}
+
 test "a number with an ordinal ending can still be the house number" {
   expect best(french_floors(), "3e rue Hugo") == "number=3e | street=rue Hugo"
   expect best(german_floors(), "Postweg 5. Whg 3") == "street=Postweg | number=5. | unit=Whg 3"
@@ -143,6 +149,11 @@ test "a # is like any other mark where it isn't a unit word" {
 test "a floor and the flat on it are one unit" {
   expect best(britain(), "2nd Floor Flat 3, 12 High St York")
     == "unit=2nd Floor Flat 3 | number=12 | street=High St | town=York"
+}
+
+test "a floor doesn't join the flat before it" {
+  expect best(britain(), "Flat 3 2nd Floor, 12 High St")
+    == "unit=2nd Floor | number=12 | street=High St | left=Flat 3"
 }
 
 test "any unit that has a unit word stays whole after a floor" {

@@ -35,6 +35,13 @@ test "elsewhere a slash still divides a flat from its house number" {
     == "unit=Flat 4 | number=12 | street=Mill Lane | left=ring 2 times"
 }
 
+test "a note's number counts as another house number" {
+  expect best(britain(), "Flat 4/12, Mill Lane, York, ring 2 times")
+    == "unit=Flat 4/12 | street=Mill Lane | town=York | left=ring 2 times"
+  expect best(britain(), "Flat 4/12, Mill Lane, ring 2 times")
+    == "unit=Flat 4/12 | number=2 | street=times | left=Mill Lane ring"
+}
+
 // The postcode has a comma, since the 8 of "2AB Flat 8" is no label, as the 14 of "2nd Floor 14"
 // isn't.
 const other_lines: List<Text> = [
@@ -102,6 +109,23 @@ test "its second half doesn't break a tie" {
   expect best(britain(), "12 Kingsway, Flat 2/1, York")
     == "number=12 | street=Kingsway | town=York | left=Flat 2 1"
       + " OR unit=Flat 2/1 | town=York | left=12 Kingsway"
+}
+
+test "it earns the same on either side of my street" {
+  text = each("Flat 2/1, 14 High St, York", "14 High St, Flat 2/1, York")
+  expect parse(Region(either_side(britain())), text) is :clear(reading, _)
+    and reading.score == 119
+    and reading.leftovers.is_empty()
+}
+
+test "with a flat on each side and no commas, its place has a say in its 2 points" {
+  region = Region(either_side(britain()))
+  tied = leaders(region, "Flat 3 14 High St Flat 2/1")
+  expect tied.map(reading => reading.score) == [82, 82]
+  expect tied.filter_map(reading => reading.get(:unit)?.text).sorted() == ["Flat 2/1", "Flat 3"]
+  expect parse(region, "Flat 2/1 14 High St Flat 3") is :clear(reading, _)
+    and reading.get(:unit)?.text == "Flat 2/1"
+    and reading.score == 84
 }
 
 test "a postcode isn't another house number, and nor is a number in my street's name" {
