@@ -59,7 +59,7 @@ pub fn by_slot(address: Address) -> List<List<Candidate>> {
   halves = labels.staying_whole(address, found)
   if halves.is_empty() {
     spec before = found
-    plain = settled(address, found)
+    plain = overrule(address, found)
     proof keeps_evidence(plain, before, address)
     return plain
   }
@@ -88,8 +88,8 @@ fn settled_with_labels(
   claim are_adjusted(result, found, address)
 
   lessened = less_a_word(address, found, halves)
-  short = settled(address, lessened)
-  prove overruling.have_same_runs(short, found)
+  short = overrule(address, lessened)
+  prove overruling.differ_only_in_points(short, found)
   best = overruling.leaders(address, short)
   has_flat = overruling.is_needed(
     address,
@@ -101,13 +101,13 @@ fn settled_with_labels(
 }
 
 // Overrules the candidates that the rules for streets and states call for.
-fn settled(address: Address, take found: List<List<Candidate>>) -> List<List<Candidate>> {
+fn overrule(address: Address, take found: List<List<Candidate>>) -> List<List<Candidate>> {
   proved require overruling.are_searchable(found, address), states.are_supported(address, found)
   claim overruling.are_rescored(result, old found)
   claim result == old found or evidence.may_overrule(address)
 
-  if not address.names_state() { return pairs.favor(address, found) }
-  states.settle(address, found, without_states(address, found))
+  if not address.names_state() { return pairs.protect_numbered_street(address, found) }
+  states.protect_street_and_unit(address, found, without_states(address, found))
 }
 
 // Scores each flat whose label stays whole as if that were one word.
@@ -116,7 +116,7 @@ fn less_a_word(
   slots: [List<Candidate>],
   halves: Set<Size>,
 ) -> List<List<Candidate>> {
-  claim overruling.have_same_runs(result, slots)
+  claim overruling.differ_only_in_points(result, slots)
   claim every slot in 0..slots.size {
     every i, candidate in slots[slot] {
       is_whole = labels.is_whole_flat(address, Choice { slot, candidate }, halves)
@@ -157,7 +157,7 @@ fn without_states(address: Address, found: [List<Candidate>]) -> List<List<Candi
     })
   }
 
-  pairs.favor(address, slots)
+  pairs.protect_numbered_street(address, slots)
 }
 
 // Returns a field's candidates, sorted by their starts.
@@ -370,7 +370,7 @@ fn could_end_complete_field(address: Address, end: Size) -> Bool {
     or starts_before(address, :postcode, end)
       .any(start => address.region.is_postcode(address.words[start..end]))
     or starts_before(address, :street, end)
-      .any(start => streets.has_street_word(address, start, end))
+      .any(start => streets.is_whole_street(address, start, end))
 }
 
 // Returns the starts of the runs up to `end` that `find` tries for a field. It doesn't suit a town
@@ -418,7 +418,7 @@ spec fn are_adjusted(
   before: [List<Candidate>],
   address: Address,
 ) -> Bool {
-  overruling.have_same_runs(after, before) and every slot in 0..before.size {
+  overruling.differ_only_in_points(after, before) and every slot in 0..before.size {
     every i, was in before[slot] {
       points = after[slot][i].points
       is_whole =

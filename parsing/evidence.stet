@@ -396,9 +396,9 @@ pub spec fn may_stay_whole(address: Address, at: Int) -> Bool {
   address.follows(at, :slash)
     and not address.may_be_house_number(at - 1)
     and (any unit: Candidate {
-      is_possible(address, :unit, unit) and unit.start < at and unit.end == at + 1
+      could_be(address, :unit, unit) and unit.start < at and unit.end == at + 1
     })
-    and any number: Candidate { is_possible(address, :number, number) and number.start != at }
+    and any number: Candidate { could_be(address, :number, number) and number.start != at }
 }
 
 // A unit, a number or a street that would cut such a label is the only kind that may be left out.
@@ -431,8 +431,8 @@ pub spec fn may_overrule(address: Address) -> Bool {
 pub spec fn has_numbered_street(address: Address) -> Bool {
   any number: Candidate {
     any street: Candidate {
-      is_possible(address, :number, number)
-        and is_possible(address, :street, street)
+      could_be(address, :number, number)
+        and could_be(address, :street, street)
         and (number.end == street.start or street.end == number.start)
     }
   }
@@ -441,8 +441,8 @@ pub spec fn has_numbered_street(address: Address) -> Bool {
 pub spec fn has_state_in_unit(address: Address) -> Bool {
   any state: Candidate {
     any unit: Candidate {
-      is_possible(address, :state, state)
-        and is_possible(address, :unit, unit)
+      could_be(address, :state, state)
+        and could_be(address, :unit, unit)
         and state.start < unit.end
         and unit.start < state.end
     }
@@ -451,16 +451,16 @@ pub spec fn has_state_in_unit(address: Address) -> Bool {
 
 // There's a possible house number, and a comma with a possible street on each side of it.
 pub spec fn has_rival_streets(address: Address) -> Bool {
-  (any number: Candidate { is_possible(address, :number, number) }) and any one: Candidate {
+  (any number: Candidate { could_be(address, :number, number) }) and any one: Candidate {
     any other: Candidate {
-      is_possible(address, :street, one)
-        and is_possible(address, :street, other)
+      could_be(address, :street, one)
+        and could_be(address, :street, other)
         and any at in one.end..other.start + 1 { address.follows(at, :comma) }
     }
   }
 }
 
-pub spec fn is_possible(address: Address, field: Field, run: Candidate) -> Bool {
+pub spec fn could_be(address: Address, field: Field, run: Candidate) -> Bool {
   address.region.order.has(field) and supports(address, field, run)
 }
 

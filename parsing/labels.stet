@@ -48,14 +48,12 @@ fn has_slashed_label(address: Address, unit: Candidate) -> Bool {
 // are the 3 of "3 York" and the 42 of "W 42 St".
 fn houses_in(address: Address, slots: [List<Candidate>], last_flat: Candidate) -> List<Pair> {
   proved require evidence.supports_all(address, :number, slots)
-  claim every house in result {
-    evidence.is_possible(address, :number, house.number.candidate)
-  }
+  claim every house in result { evidence.could_be(address, :number, house.number.candidate) }
 
   towns = Set.of(found_for(:town, address, slots).map(town => (town.start, town.end)))
   in_postcodes = words_in(found_for(:postcode, address, slots), skipping: 0)
   named =
-    found_for(:street, address, slots).filter(street => pairs.has_street_word(address, street))
+    found_for(:street, address, slots).filter(street => pairs.is_whole_street(address, street))
   in_names = words_in(named, skipping: 1)
   last_field = last_field_up_to_postcode(address, slots, last_flat)
 
@@ -66,7 +64,7 @@ fn houses_in(address: Address, slots: [List<Candidate>], last_flat: Candidate) -
     is_too_early = address.follows(number.start, :comma) and house.end() <= last_field
     is_doubtful = towns.has((street.start, street.end)) or in_names.has(number.start)
     (is_too_early or not in_postcodes.has(number.start))
-      and (not is_doubtful or pairs.has_street_word(address, street))
+      and (not is_doubtful or pairs.is_whole_street(address, street))
   })
 }
 

@@ -62,8 +62,8 @@ pub fn overruled_unless(
 
 // Overrules the candidates that are overruled in `model`, which has the same runs of words.
 pub fn overruled_like(slots: [List<Candidate>], model: [List<Candidate>]) -> List<List<Candidate>> {
-  proved require have_same_runs(model, slots)
-  claim have_same_runs(result, slots)
+  proved require differ_only_in_points(model, slots)
+  claim differ_only_in_points(result, slots)
   claim every slot in 0..slots.size {
     every i in 0..slots[slot].size {
       result[slot][i] == if model[slot][i].points == -30 { model[slot][i] } else { slots[slot][i] }
@@ -110,7 +110,7 @@ pub spec fn are_rescored(after: [List<Candidate>], before: [List<Candidate>]) ->
 }
 
 // No candidate is added, lost or moved, whatever it earns.
-pub spec fn have_same_runs(after: [List<Candidate>], before: [List<Candidate>]) -> Bool {
+pub spec fn differ_only_in_points(after: [List<Candidate>], before: [List<Candidate>]) -> Bool {
   after.size == before.size and every slot in 0..before.size {
     after[slot].size == before[slot].size and every i in 0..before[slot].size {
       now = after[slot][i]

@@ -16,7 +16,10 @@ import ./streets
 import ./words
 
 // Returns the same candidates, of which some may be overruled.
-pub fn favor(address: Address, take slots: List<List<Candidate>>) -> List<List<Candidate>> {
+pub fn protect_numbered_street(
+  address: Address,
+  take slots: List<List<Candidate>>,
+) -> List<List<Candidate>> {
   proved require are_searchable(slots, address)
   proved require evidence.supports_all(address, :number, slots),
     evidence.supports_all(address, :street, slots)
@@ -30,7 +33,10 @@ pub fn favor(address: Address, take slots: List<List<Candidate>>) -> List<List<C
   // Most addresses have streets between just one pair of commas, and need no search here.
   first = rivalry.streets.first() else return slots
   last = rivalry.streets.last() else return slots
-  if rivalry.numbers.is_empty() or not has_comma(address, first.start, last.start) { return slots }
+  if rivalry.numbers.is_empty() or not has_comma_between(address, first.start, last.start) {
+    return slots
+  }
+
   prove evidence.has_rival_streets(address)
 
   leaders = overruling.leaders(address, slots)
@@ -89,9 +95,7 @@ pub fn Pair.end(self) -> Size { max(@number.candidate.end, @street.candidate.end
 // Returns each street with each house number that may be its own.
 pub fn numbered_streets(address: Address, slots: [List<Candidate>]) -> List<Pair> {
   claim if evidence.supports_all(address, :number, slots) {
-    every pair in result {
-      evidence.is_possible(address, :number, pair.number.candidate)
-    }
+    every pair in result { evidence.could_be(address, :number, pair.number.candidate) }
   }
 
   rivalry = rivalry_in(address, slots) else return []
@@ -235,7 +239,7 @@ fn Rivalry.breaks_up_street(self, choices: [Choice], slots: [List<Candidate>]) -
   proved require are_searchable(slots, @address)
 
   town = choices.first_where(choice => is_town(@address, choice))?.candidate else return false
-  if not @streets.any(street => contains(street, town) and has_street_word(@address, street)) {
+  if not @streets.any(street => contains(street, town) and is_whole_street(@address, street)) {
     return false
   }
 
@@ -261,7 +265,7 @@ fn Rivalry.breaks_up_street(self, choices: [Choice], slots: [List<Candidate>]) -
       @is_in_line(number) or (is_free and @may_be_own(number))
     }
 
-    counts and contains(street, town) and has_street_word(@address, street)
+    counts and contains(street, town) and is_whole_street(@address, street)
   })
 
   // The town of "12 Kingsway York Hyde Park" is one even with no rival, so the points are asked.
@@ -282,15 +286,15 @@ fn Rivalry.breaks_up_street(self, choices: [Choice], slots: [List<Candidate>]) -
 fn words_of_numbered_streets(address: Address, slots: [List<Candidate>]) -> Set<Size> {
   var found = Set<Size>()
   for pair in numbered_streets(address, slots) {
-    if not has_street_word(address, pair.street.candidate) { continue }
+    if not is_whole_street(address, pair.street.candidate) { continue }
     for at in pair.street.candidate.start..pair.street.candidate.end { found.add(at) }
   }
 
   found
 }
 
-pub fn has_street_word(address: Address, street: Candidate) -> Bool {
-  street.end <= address.words.size and streets.has_street_word(address, street.start, street.end)
+pub fn is_whole_street(address: Address, street: Candidate) -> Bool {
+  street.end <= address.words.size and streets.is_whole_street(address, street.start, street.end)
 }
 
 // Returns none if a reading's street has a number of its own, or displaces no pair.
@@ -378,7 +382,7 @@ fn Rivalry.is_one_letter(self, street: Candidate) -> Bool {
 }
 
 // Whether a comma is anywhere between two words.
-fn has_comma(address: Address, first: Size, last: Size) -> Bool {
+fn has_comma_between(address: Address, first: Size, last: Size) -> Bool {
   claim if result {
     any at in first + 1..last + 1 { address.follows(at, :comma) }
   }

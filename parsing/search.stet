@@ -48,7 +48,7 @@ pub type Division { pub readonly choices: List<Choice>, pub readonly score: Int 
 
 // Returns the same division, with other numbers for its slots.
 pub fn Division.renumbered(self, slot_for: pure fn(Size) -> Size) -> Division {
-  claim result.score == @score and have_same_runs(result.choices, @choices)
+  claim result.score == @score and have_same_candidates(result.choices, @choices)
   claim every i in 0..@choices.size { result.choices[i].slot == slot_for(@choices[i].slot) }
 
   choices = @choices.map(choice => Choice { ..choice, slot: slot_for(choice.slot) })
@@ -117,9 +117,9 @@ pub fn best_divisions(slots: [List<Candidate>], word_count: Size, limit: Size) -
   }
 
   claim is_shortlist(result, limit)
-  claim every division in result { is_possible(division.choices, slots, slots.size) }
+  claim every division in result { is_division(division.choices, slots, slots.size) }
   claim every choices: [Choice] {
-    if is_possible(choices, slots, slots.size) { accounts_for(result, choices, limit) }
+    if is_division(choices, slots, slots.size) { accounts_for(result, choices, limit) }
   }
 
   var ending_at = List.filled(word_count + 1, Frozen.of(Row()))
@@ -501,7 +501,7 @@ pub spec fn is_in_sequence(choices: [Choice]) -> Bool {
   }
 }
 
-pub spec fn have_same_runs(ones: [Choice], others: [Choice]) -> Bool {
+pub spec fn have_same_candidates(ones: [Choice], others: [Choice]) -> Bool {
   ones.size == others.size and every i in 0..ones.size { ones[i].candidate == others[i].candidate }
 }
 
@@ -520,7 +520,7 @@ pub spec fn is_chosen_among(choices: [Choice], slots: [List<Candidate>]) -> Bool
 }
 
 // Whether some choices are a division that uses only the first `used` slots.
-pub spec fn is_possible(choices: [Choice], slots: [List<Candidate>], used: Int) -> Bool {
+pub spec fn is_division(choices: [Choice], slots: [List<Candidate>], used: Int) -> Bool {
   is_begun(choices, slots, used) and is_closed(choices) and backing_of(choices) != :needs_backer
 }
 

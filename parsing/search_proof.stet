@@ -270,7 +270,7 @@ proof fn fills_up(best: [Division], others: [Division], limit: Size) {
 
 // The slots' numbers have no say in what choices earn, or in whether their needs are met.
 pub proof fn runs_settle_all(ones: [Choice], others: [Choice]) {
-  require have_same_runs(ones, others)
+  require have_same_candidates(ones, others)
   claim score_of(ones) == score_of(others) and backing_of(ones) == backing_of(others)
   claim every i in 0..ones.size { lacks_landmark(ones, i) == lacks_landmark(others, i) }
 

@@ -27,7 +27,7 @@ pub fn best_divisions(address: Address, slots: [List<Candidate>], limit: Size) -
 
   usual = search.best_divisions(slots, address.words.size, limit)
   move = address.region.unit_move else return usual
-  movable = slots[move.from].filter(run => units.may_change_sides(address, run))
+  movable = slots[move.from].filter(run => units.has_unit_word(address, run))
   if movable.is_empty() { return usual }
 
   back = move.reversed()
@@ -59,8 +59,9 @@ pub fn fits(address: Address, choice: Choice, others: [Choice]) -> Bool {
     and fits_in_order(choice, others, slot => move.place_of(slot))
 }
 
+// A unit that only a slash marks can't change sides.
 fn may_move(address: Address, move: Move, choice: Choice) -> Bool {
-  choice.slot != move.from or units.may_change_sides(address, choice.candidate)
+  choice.slot != move.from or units.has_unit_word(address, choice.candidate)
 }
 
 fn fits_in_order(choice: Choice, others: [Choice], place_of: pure fn(Size) -> Size) -> Bool {
@@ -123,7 +124,7 @@ spec fn is_rearranged(
 
 // They're the same choices, with their slots numbered as they are after the move.
 spec fn is_placed(placed: [Choice], choices: [Choice], move: Move) -> Bool {
-  search.have_same_runs(placed, choices)
+  search.have_same_candidates(placed, choices)
     and every i in 0..choices.size { placed[i].slot == move.place_of(choices[i].slot) }
 }
 
@@ -137,12 +138,12 @@ proof fn placing_keeps_all(
 ) {
   require is_rearranged(rearranged, slots, move, address), is_placed(placed, choices, move)
   claim search.score_of(placed) == search.score_of(choices)
-  claim if search.is_possible(placed, rearranged, slots.size) {
+  claim if search.is_division(placed, rearranged, slots.size) {
     is_possible_moved(choices, slots, move, address)
   }
 
   claim if is_possible_moved(choices, slots, move, address) {
-    search.is_possible(placed, rearranged, slots.size)
+    search.is_division(placed, rearranged, slots.size)
   }
 
   search.runs_settle_all(placed, choices)
@@ -161,11 +162,11 @@ proof fn moves_back(
   require moved.size == found.size and every i in 0..found.size {
     moved[i].score == found[i].score
       and is_placed(found[i].choices, moved[i].choices, move)
-      and search.is_possible(found[i].choices, rearranged, slots.size)
+      and search.is_division(found[i].choices, rearranged, slots.size)
   }
 
   require every placed: [Choice] {
-    if search.is_possible(placed, rearranged, slots.size) {
+    if search.is_division(placed, rearranged, slots.size) {
       search.accounts_for(found, placed, limit)
     }
   }

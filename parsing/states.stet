@@ -13,7 +13,7 @@ import ./streets
 
 // Returns the same candidates, of which some may be overruled. `stateless` has those that there
 // would be without states.
-pub fn settle(
+pub fn protect_street_and_unit(
   address: Address,
   slots: [List<Candidate>],
   stateless: [List<Candidate>],
@@ -32,7 +32,8 @@ pub fn settle(
   prove every leader in before { has_support(address, leader) }
   units = before.filter_map(leader => chosen_as(:unit, address, leader))
   open = spare(address, slots, units)
-  (number, street) = first_pair(address, before) else return pairs.favor(address, open)
+  (number, street) =
+    first_pair(address, before) else return pairs.protect_numbered_street(address, open)
 
   // Where readings tie, the rules mustn't settle what the tie is about.
   is_certain = is_had(address, stateless, before, [[number], beside(address, stateless, number)])
@@ -49,7 +50,7 @@ pub fn settle(
 // Overrules the states that would take a word from a unit.
 fn spare(address: Address, slots: [List<Candidate>], units: [Choice]) -> List<List<Candidate>> {
   proved require evidence.supports_all(address, :state, slots)
-  proved require every unit in units { evidence.is_possible(address, :unit, unit.candidate) }
+  proved require every unit in units { evidence.could_be(address, :unit, unit.candidate) }
   claim are_rescored(result, slots)
   claim result == slots or evidence.has_state_in_unit(address)
 
@@ -74,7 +75,7 @@ fn meet(
 
   room = needs.filter_map(need => need.min_by(each => each.candidate.end - each.candidate.start))
   open = with_states_only_if(address, slots, state => not is_certain or fits(address, state, room))
-  favored = pairs.favor(address, open)
+  favored = pairs.protect_numbered_street(address, open)
   if is_kept(address, favored, needs, is_certain) { return favored }
 
   cleared = overruled_unless(open, choice => {
@@ -141,12 +142,12 @@ fn needs_of_exception(
   has_town = shorter.any(
     each => towns.any(town => each.slot < town.slot < state.slot and fits(address, town, [each]))
   )
-  has_street_word = shorter.any(
+  is_whole = shorter.any(
     each => each.candidate.end <= address.words.size
-      and streets.has_street_word(address, each.candidate.start, each.candidate.end)
+      and streets.is_whole_street(address, each.candidate.start, each.candidate.end)
   )
 
-  is_state = has_town or (has_street_word and state.candidate.backing != :needs_backer)
+  is_state = has_town or (is_whole and state.candidate.backing != :needs_backer)
   if postcodes.is_empty() or not is_state { return none }
   [[number], shorter, [state], postcodes]
 }
@@ -242,6 +243,6 @@ pub spec fn are_supported(address: Address, slots: [List<Candidate>]) -> Bool {
 spec fn has_support(address: Address, division: Division) -> Bool {
   every choice in division.choices {
     address.region.order.get(choice.slot) is some(field)
-      and (field is :town | :postcode or evidence.is_possible(address, field, choice.candidate))
+      and (field is :town | :postcode or evidence.could_be(address, field, choice.candidate))
   }
 }

@@ -152,7 +152,7 @@ pub spec fn has_form(address: Address, start: Size, end: Size, form: Form) -> Bo
 }
 
 // Whether a run could be a street that has its own street word, and so needs no other.
-pub fn has_street_word(address: Address, start: Size, end: Size) -> Bool {
+pub fn is_whole_street(address: Address, start: Size, end: Size) -> Bool {
   require start < end <= address.words.size
   claim if result { evidence.is_whole_street(address, start, end) }
 

@@ -19,12 +19,12 @@ pub fn points(address: Address, start: Size, end: Size) -> Int? {
   claim if evidence.is_plainly(address, :unit, start, end) { result is not none }
   claim if result is some(earned) { evidence.earns(address, :unit, start, end, earned) }
 
-  if has_unit_word(address, start, end) { return unit_word_points }
+  if is_labeled_or_floor(address, start, end) { return unit_word_points }
   if end == start + 1 and is_slashed_to_number(address, start) { slash_points } else { none }
 }
 
-// Any unit may, unless only a slash marks it.
-pub fn may_change_sides(address: Address, unit: Candidate) -> Bool {
+// Every unit has one, unless only a slash marks it.
+pub fn has_unit_word(address: Address, unit: Candidate) -> Bool {
   claim result == evidence.has_unit_word(address, unit)
 
   unit.end > unit.start + 1
@@ -32,7 +32,7 @@ pub fn may_change_sides(address: Address, unit: Candidate) -> Bool {
 }
 
 // Whether a run is like "Flat 2", "2nd Floor" or "2nd Floor Flat 2".
-fn has_unit_word(address: Address, start: Size, end: Size) -> Bool {
+fn is_labeled_or_floor(address: Address, start: Size, end: Size) -> Bool {
   require start < end <= address.words.size
 
   if is_labeled(address, start, end) { return true }

@@ -123,7 +123,7 @@ const vocabulary: List<Text> = street_words
 
 type Picks = List<u8> where it.size <= 6
 
-fn has_street_word(street: Str) -> Bool {
+fn is_whole_street(street: Str) -> Bool {
   match street.words().list()[..] {
     [.., "Postweg"] | ["Rue", _, ..] => true
     [_, .., "Street" | "St" | "Hill" | "Weg", "North"] => true
@@ -151,7 +151,7 @@ test "a street word is offered as the town just where no street needs it" (
   streets = offered_as(:street, region, text)
   closed = offered_as(:unit, region, text)
     + offered_as(:postcode, region, text)
-    + streets.filter(street => has_street_word(street.text))
+    + streets.filter(street => is_whole_street(street.text))
 
   (previous, _) = unicode.split_suffix_where(before, char => char is ' ' | '-')
   is_allowed = previous.ends_with(",")
