@@ -1,5 +1,6 @@
 // The words of one address, and what the region's vocabularies say about each of them.
 
+import ./numbers
 import ./region { Region, Role }
 import ./words { Gap, Word }
 
@@ -11,8 +12,8 @@ pub type Address {
   // The positions of the words that end as the region's ordinals do. A key has no full stop to
   // tell.
   ordinal_endings: Set<Size>,
-  // The positions at which a postcode could begin, if it could be taken for a street's number.
-  postcode_starts: Set<Size>,
+  // This is worked out once for numbers.stet, which asks about it for many streets.
+  internal readonly postcode_starts: Set<Size>,
   // Whether a comma was really typed before the first word, and after the last.
   internal readonly opens_with_comma: Bool,
   closes_with_comma: Bool,
@@ -50,7 +51,7 @@ pub fn Address.new(region: Region, text: Str, typed: [Word]) -> Address {
   opens_with_comma = typed.first() is some(first) and words.contains_comma(text[..first.span.start])
   closes_with_comma = typed.last() is some(last) and words.contains_comma(text[last.span.end..])
   states = states_in(region, typed, long_towns)
-  postcode_starts = postcode_starts_in(region, typed)
+  postcode_starts = numbers.postcode_starts_in(region, typed)
   Address {
     region,
     words: typed,
@@ -61,18 +62,6 @@ pub fn Address.new(region: Region, text: Str, typed: [Word]) -> Address {
     closes_with_comma,
     states,
   }
-}
-
-fn postcode_starts_in(region: Region, typed: [Word]) -> Set<Size> {
-  if not (region.writes_before(:street, :number) and region.order.has(:postcode)) { return Set() }
-  postcodes = names_in(
-    typed,
-    1,
-    word => if words.starts_with_digit(word.key) { region.longest_postcode } else { 0 },
-    run => region.is_postcode(run),
-  )
-
-  Set.of(postcodes.map(((start, _)) => start))
 }
 
 fn states_in(region: Region, typed: [Word], long_towns: [Run]) -> States {
@@ -94,7 +83,7 @@ fn states_in(region: Region, typed: [Word], long_towns: [Run]) -> States {
 }
 
 // Returns the runs of at least `fewest` words that are listed names.
-fn names_in(
+internal fn names_in(
   typed: [Word],
   fewest: Size,
   most_from: pure fn(Word) -> Size,
@@ -226,69 +215,6 @@ internal fn Address.labels_unit(self, at: Int) -> Bool {
 
 internal fn Address.may_be_house_number(self, at: Int) -> Bool {
   @is_number(at) and not @labels_unit(at)
-}
-
-// Whether a number is only the end of one, as in "4/12", "12 ½" and "12 1/2".
-internal fn Address.continues_number(self, at: Size) -> Bool {
-  word = @words.get(at) else return false
-  match word.gap_before {
-    :slash => @is_number(at)
-    :space => @begins_half(at) and @is_number(at) and @may_be_house_number(at - 1)
-    :comma => false
-  }
-}
-
-fn Address.begins_half(self, at: Size) -> Bool {
-  word = @words.get(at) else return false
-  word.key == words.half_key
-    or (word.key == "1" and @follows(at + 1, :slash) and @words.get(at + 1)?.key == "2")
-}
-
-// Whether a number comes straight after a name and the street word that ends it, as in "Berliner
-// Straße 5", in a region that writes its house numbers there.
-internal fn Address.follows_whole_street(self, at: Size) -> Bool {
-  if not (@may_be_house_number(at) and @region.writes_before(:street, :number)) { return false }
-  if @follows(at, :comma) { return false }
-  last = @words.get(at - 1) else return false
-  if @region.joined_ending(last.key) is not none { return true }
-  if not @has_role(at - 1, :street_after) or @follows(at - 1, :comma) { return false }
-  has_dash = @words.get(at - 2)?.key == "" and not @follows(at - 2, :comma)
-  @may_end_name(if has_dash { at - 3 } else { at - 2 })
-}
-
-// A unit is no name. A number is one in "17. Straße", but not in "Haus 2 Straße".
-fn Address.may_end_name(self, at: Int) -> Bool {
-  word = @words.get(at) else return false
-  words.starts_with_letter_or_digit(word.key)
-    and (not @is_number(at) or word.gap_before == :comma)
-    and not (@labels_unit(at) or @has_role(at, :unit_word) or @region.is_joined_unit(word.key))
-}
-
-// Such a number is that street's house number, unless it could begin a postcode or a unit.
-internal fn Address.is_surely_house_number(self, at: Size) -> Bool {
-  if not @follows_whole_street(at) { return false }
-  is_floor = @is_ordinal(at) and @follows(at + 1, :space) and @has_role(at + 1, :unit_word)
-  is_unit_between = @region.writes_before(:street, :unit) and @region.writes_before(:unit, :number)
-  not (is_floor or (is_unit_between and @follows(at + 1, :slash)) or @postcode_starts.has(at))
-}
-
-// Whether a house number is right beside a run, on the side where the region writes it.
-internal fn Address.has_number_beside(self, start: Size, end: Size) -> Bool {
-  if @region.writes_before(:street, :number) { return @may_be_house_number(end) }
-  before = if @has_role(start - 1, :number_suffix) { start - 2 } else { start - 1 }
-  @region.writes_before(:number, :street) and @may_be_house_number(before)
-}
-
-// The same, with no comma between the number and the run.
-internal fn Address.has_number_in_line(self, start: Size, end: Size) -> Bool {
-  has_comma = if @region.writes_before(:street, :number) {
-    @follows(end, :comma)
-  } else {
-    @follows(start, :comma)
-      or (@has_role(start - 1, :number_suffix) and @follows(start - 1, :comma))
-  }
-
-  not has_comma and @has_number_beside(start, end)
 }
 
 const digits = ascii_set("0123456789")

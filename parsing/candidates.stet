@@ -4,6 +4,7 @@
 import ./address { Address }
 import ./evidence
 import ./labels
+import ./numbers
 import ./overruling
 import ./pairs
 import ./region { Field, Region }
@@ -16,13 +17,6 @@ import ./words { Word }
 // Each word earns these, so that a reading that leaves fewer words over is a better one.
 const word_points = 2
 
-const number_points = 10
-
-// A suffix could also be the first word of the street, so it earns more than a plain word does.
-const suffixed_number_points = 12
-
-// "12 1/2" has to earn more than unit 1 at number 2 would.
-const half_number_points = 20
 const town_points = 30
 const town_before_street_word_points = 20
 const postcode_points = 30
@@ -218,7 +212,7 @@ pub spec fn runs_differ(found: [Candidate]) -> Bool {
 fn most_words(region: Region, field: Field, first: Word) -> Size {
   match field {
     :unit => units.most_words
-    :number => 3
+    :number => numbers.most_words
     :street => region.longest_street
     :town => region.longest_town_from(first)
     :postcode => region.longest_postcode
@@ -237,7 +231,7 @@ fn points_as(address: Address, field: Field, start: Size, end: Size) -> Int? {
 
   match field {
     :unit => units.points(address, start, end)
-    :number => points_as_number(address, start, end)
+    :number => numbers.points(address, start, end)
     :street => streets.points(address, start, end)
     :town => points_as_town(address, start, end)
     :postcode => if address.region.is_postcode(address.words[start..end]) {
@@ -272,23 +266,6 @@ fn backing_as(address: Address, field: Field, start: Size, end: Size) -> Backing
     :town if address.names_state() => :backer
     :state if region.order.has(:town) and region.is_town(address.words[start..end]) => :needs_backer
     else => :neutral
-  }
-}
-
-// A house number is written as in "12", "12 bis", "12/14", "12 1/2" or "12 ½".
-fn points_as_number(address: Address, start: Size, end: Size) -> Int? {
-  require start < end <= address.words.size
-  claim if result is not none { evidence.is_house_number(address, start, end) }
-
-  if not address.may_be_house_number(start) { return none }
-  match address.words[start + 1..end] {
-    [] => number_points
-    [_] if address.has_role(start + 1, :number_suffix) => suffixed_number_points
-    [second] if second.gap_before == :slash and address.is_number(start + 1) => number_points
-    [half] if half.key == words.half_key => half_number_points
-    [one, two] if one.key == "1" and two.key == "2" and two.gap_before == :slash =>
-      half_number_points
-    else => none
   }
 }
 

@@ -3,6 +3,7 @@
 // the fields, so that a slip there doesn't change it too.
 
 import ./address { Address }
+import ./numbers
 import ./region { Field }
 import ./search { Backing, Bond, Candidate }
 import ./words
@@ -109,7 +110,7 @@ pub spec fn cuts_no_number(address: Address, start: Size, end: Size) -> Bool {
 // It doesn't hold the 5 of "Berliner Straße 5". If it ends in a possible house number, another
 // follows with no comma between.
 pub spec fn leaves_house_number(address: Address, start: Size, end: Size) -> Bool {
-  (every at in start..end { not address.follows_whole_street(at) })
+  (every at in start..end { not numbers.follows_whole_street(address, at) })
     and (not may_swallow_number(address, start, end)
       or (is_in_line_with_number(address, start, end) and not is_end_of_number(address, end)))
 }
@@ -218,7 +219,7 @@ spec fn is_in_line_with_number(address: Address, start: Size, end: Size) -> Bool
     words.is_unbroken(address.words, first, start + 1)
   }
 
-  address.has_number_beside(start, end) and has_no_comma
+  numbers.has_number_beside(address, start, end) and has_no_comma
 }
 
 // The W of "Flat W" isn't one.
@@ -253,7 +254,7 @@ pub spec fn needs_number(address: Address, start: Size, end: Size) -> Bool {
 pub spec fn is_tied_to_number(address: Address, start: Size, end: Size) -> Bool {
   address.is_number(start)
     or may_swallow_number(address, start, end)
-    or address.is_surely_house_number(end)
+    or numbers.is_surely_house_number(address, end)
 }
 
 pub spec fn has_no_number(address: Address, start: Int, end: Int) -> Bool {
@@ -336,7 +337,7 @@ pub spec fn is_plainly_street(address: Address, start: Size, end: Size) -> Bool 
   } else {
     address.region.joined_ending(address.words[last].key) is not none
       or (is_plain_street(address, start, end)
-        and address.has_number_beside(start, end)
+        and numbers.has_number_beside(address, start, end)
         and not address.has_role(start, :number_suffix))
   }
 

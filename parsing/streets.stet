@@ -2,6 +2,7 @@
 
 import ./address { Address }
 import ./evidence
+import ./numbers
 import ./search { Bond }
 import ./words
 
@@ -62,28 +63,8 @@ fn is_tied_to_number(address: Address, start: Size, end: Size) -> Bool {
   claim result == evidence.is_tied_to_number(address, start, end)
 
   address.is_number(start)
-    or may_swallow_number(address, start, end)
-    or address.is_surely_house_number(end)
-}
-
-// Whether a run ends in what could be its own house number, as "Calle Mayor 5" does. "Straße 70"
-// would have no name without it, but the Via of "Gran Via 5" has one.
-fn may_swallow_number(address: Address, start: Size, end: Size) -> Bool {
-  require start < end <= address.words.size
-  claim result == evidence.may_swallow_number(address, start, end)
-
-  if not address.region.writes_before(:street, :number) { return false }
-  last = end - 1
-  has_suffix = address.has_role(last, :number_suffix)
-  number = if start < last and (has_suffix or address.continues_number(last)) {
-    last - 1
-  } else {
-    last
-  }
-
-  address.may_be_house_number(number)
-    and start < number
-    and not (number == start + 1 and address.follows(start, :comma))
+    or numbers.may_swallow_number(address, start, end)
+    or numbers.is_surely_house_number(address, end)
 }
 
 pub fn form_of(address: Address, start: Size, end: Size) -> Form? {
@@ -107,7 +88,10 @@ pub fn form_of(address: Address, start: Size, end: Size) -> Form? {
     return none
   }
 
-  if address.continues_number(start) or swallows_number(address, start, end) { return none }
+  if numbers.continues_number(address, start) or numbers.swallows_number(address, start, end) {
+    return none
+  }
+
   if closes_name(address, start, last) { return :word_after(last) }
   if address.has_role(last, :direction) and closes_name(address, start, last - 1) {
     return :word_after(last - 1)
@@ -121,22 +105,6 @@ pub fn form_of(address: Address, start: Size, end: Size) -> Form? {
   if count_numbers(address, start, end) > 0 { return none }
   if address.region.joined_ending(address.words[last].key) is not none { return :joined }
   if is_plain_street(address, start, end) { :plain } else { none }
-}
-
-// Whether a run takes in a house number that's written after its street.
-fn swallows_number(address: Address, start: Size, end: Size) -> Bool {
-  require start < end <= address.words.size
-  claim result == not evidence.leaves_house_number(address, start, end)
-
-  if not address.region.writes_before(:street, :number) { return false }
-  for at in start..end {
-    invariant every passed in start..at { not address.follows_whole_street(passed) }
-
-    if address.follows_whole_street(at) { return true }
-  }
-
-  may_swallow_number(address, start, end)
-    and (address.continues_number(end) or not address.has_number_in_line(start, end))
 }
 
 // The street word is where the form says that it is.
@@ -173,7 +141,7 @@ fn closes_name(address: Address, start: Size, at: Int) -> Bool {
   // A number is the name in "12 42 St" and "W 42 St", but it's the house's in "12 St Johns" and
   // "Block 3, 12 Hill St".
   if not address.is_number(at - 1) { return true }
-  if start == at - 1 { return address.has_number_in_line(start, at + 1) }
+  if start == at - 1 { return numbers.has_number_in_line(address, start, at + 1) }
   address.has_role(at - 2, :direction) and not address.labels_unit(at - 2)
 }
 
@@ -206,7 +174,7 @@ fn doubts_about_name(address: Address, start: Size, at: Size) -> Int {
 fn is_plain_street(address: Address, start: Size, end: Size) -> Bool {
   require start < end <= address.words.size
 
-  address.has_number_beside(start, end)
+  numbers.has_number_beside(address, start, end)
     and not address.has_role(start, :number_suffix)
     and not address.words[start..end].any(
       word => words.has_digit(word.key)
