@@ -9,21 +9,17 @@ import ./overruling
 import ./pairs
 import ./region { Field, Region }
 import ./search { Backing, Bond, Candidate, Choice }
+import ./state_streets
 import ./states
 import ./streets
+import ./towns
 import ./units
 import ./words { Word }
 
 // Each word earns these, so that a reading that leaves fewer words over is a better one.
 const word_points = 2
 
-const town_points = 30
-const town_before_street_word_points = 20
 const postcode_points = 30
-
-// With as many as a town, a state would pay for breaking up the street of "12 W Madison Oak Ave,
-// Washington".
-const state_points = 20
 
 // Returns the candidates for each field of the region, in its order.
 pub fn by_slot(address: Address) -> List<List<Candidate>> {
@@ -74,7 +70,8 @@ fn settled_with_labels(
   found: [List<Candidate>],
   halves: Set<Size>,
 ) -> List<List<Candidate>> {
-  proved require overruling.are_searchable(found, address), states.are_supported(address, found)
+  proved require overruling.are_searchable(found, address),
+    state_streets.are_supported(address, found)
   proved require every at: Size {
     if halves.has(at) { evidence.may_stay_whole(address, at) }
   }
@@ -96,12 +93,13 @@ fn settled_with_labels(
 
 // Overrules the candidates that the rules for streets and states call for.
 fn overrule(address: Address, take found: List<List<Candidate>>) -> List<List<Candidate>> {
-  proved require overruling.are_searchable(found, address), states.are_supported(address, found)
+  proved require overruling.are_searchable(found, address),
+    state_streets.are_supported(address, found)
   claim overruling.are_rescored(result, old found)
   claim result == old found or evidence.may_overrule(address)
 
   if not address.names_state() { return pairs.protect_numbered_street(address, found) }
-  states.protect_street_and_unit(address, found, without_states(address, found))
+  state_streets.protect_street_and_unit(address, found, without_states(address, found))
 }
 
 // Scores each flat whose label stays whole as if that were one word.
@@ -138,8 +136,9 @@ fn less_a_word(
 
 // Returns the candidates that there would be if the region had no states.
 fn without_states(address: Address, found: [List<Candidate>]) -> List<List<Candidate>> {
-  proved require overruling.are_searchable(found, address), states.are_supported(address, found)
-  claim overruling.are_searchable(result, address) and states.are_supported(address, result)
+  proved require overruling.are_searchable(found, address),
+    state_streets.are_supported(address, found)
+  claim overruling.are_searchable(result, address) and state_streets.are_supported(address, result)
 
   plain = address.without_states()
   var slots = List<List<Candidate>>()
@@ -209,7 +208,8 @@ pub spec fn runs_differ(found: [Candidate]) -> Bool {
   }
 }
 
-fn most_words(region: Region, field: Field, first: Word) -> Size {
+// Returns the most words that `find` tries for a field, from a given first word.
+pub fn most_words(region: Region, field: Field, first: Word) -> Size {
   match field {
     :unit => units.most_words
     :number => numbers.most_words
@@ -233,13 +233,13 @@ fn points_as(address: Address, field: Field, start: Size, end: Size) -> Int? {
     :unit => units.points(address, start, end)
     :number => numbers.points(address, start, end)
     :street => streets.points(address, start, end)
-    :town => points_as_town(address, start, end)
+    :town => towns.points(address, start, end)
     :postcode => if address.region.is_postcode(address.words[start..end]) {
       postcode_points
     } else {
       none
     }
-    :state => points_as_state(address, start, end)
+    :state => states.points(address, start, end)
   }
 }
 
@@ -267,113 +267,6 @@ fn backing_as(address: Address, field: Field, start: Size, end: Size) -> Backing
     :state if region.order.has(:town) and region.is_town(address.words[start..end]) => :needs_backer
     else => :neutral
   }
-}
-
-fn points_as_town(address: Address, start: Size, end: Size) -> Int? {
-  require start < end <= address.words.size
-  claim if evidence.is_plainly(address, :town, start, end) { result is not none }
-  claim if evidence.takes_street_word(address, :town, start, end) { result is none }
-
-  if not address.region.is_town(address.words[start..end]) { return none }
-  if address.is_cut_from_state(start, end) { return none }
-
-  // After a prefix it's only the end of a longer name, as in "Mount Vernon" or "rue de Paris".
-  // But the St in "High St York" may be a street word.
-  continues_name = address.follows(start, :space)
-    and address.has_role(start - 1, :name_prefix)
-    and not address.has_role(start - 1, :street_after)
-
-  if continues_name { return none }
-  if end == start + 1 and belongs_to_street(address, start) { return none }
-
-  // Streets are often named after towns, as in "Old London Road".
-  may_name_street = address.follows(end, :space)
-    and address.has_role(end, :street_after)
-    and not address.is_state_after_town(end)
-
-  if may_name_street { town_before_street_word_points } else { town_points }
-}
-
-fn points_as_state(address: Address, start: Size, end: Size) -> Int? {
-  require start < end <= address.words.size
-
-  if address.region.state_named(address.words[start..end]) is none { return none }
-  if address.is_cut_from_town(start, end) { return none }
-
-  // The Fl of "2nd Fl" is the unit's, even where that unit is out of order.
-  is_floor = address.region.order.has(:unit)
-    and end == start + 1
-    and address.follows(start, :space)
-    and address.has_role(start, :unit_word)
-    and address.is_ordinal(start - 1)
-
-  if is_floor { none } else { state_points }
-}
-
-// Whether a town of one word has to be left to a street, as the Street of "12 High Street" does.
-// Fewer points wouldn't do, since it mustn't be a town in any rival either.
-fn belongs_to_street(address: Address, at: Size) -> Bool {
-  require at < address.words.size
-  claim if address.follows(at, :comma) { not result }
-  claim if evidence.is_needed_by_street(address, at) { result }
-
-  if not address.region.is_named_like_street_word(address.words[at]) { return false }
-
-  // The words before it end here, apart from any lone dashes. A comma among those settles it.
-  var previous_end = at
-  while not address.follows(previous_end, :comma)
-      and address.words[previous_end - 1].key.is_empty() {
-    invariant 0 <= previous_end <= at and (previous_end == at or not address.follows(at, :comma))
-    invariant evidence.are_dashes(address, previous_end, at)
-    decreases previous_end
-
-    previous_end -= 1
-  }
-
-  if address.follows(previous_end, :comma) { return false }
-
-  could_end_street = starts_before(address, :street, at + 1)
-    .any(start => streets.form_of(address, start, at + 1) is not none)
-
-  could_end_street and not could_end_complete_field(address, previous_end)
-}
-
-// Whether the words before `end` could be a unit, a postcode, or a street that has its street word.
-fn could_end_complete_field(address: Address, end: Size) -> Bool {
-  require end <= address.words.size
-  claim if result { evidence.ends_whole_field(address, end) }
-
-  starts_before(address, :unit, end).any(start => units.points(address, start, end) is not none)
-    or starts_before(address, :postcode, end)
-      .any(start => address.region.is_postcode(address.words[start..end]))
-    or starts_before(address, :street, end)
-      .any(start => streets.is_whole_street(address, start, end))
-}
-
-// Returns the starts of the runs up to `end` that `find` tries for a field. It doesn't suit a town
-// or a state, whose most words depend on its first.
-fn starts_before(address: Address, field: Field, end: Size) -> List<Size> {
-  require end <= address.words.size
-  claim every start in result {
-    start < end and address.region.order.has(field) and words.is_unbroken(address.words, start, end)
-  }
-
-  claim if field == :street and address.region.order.has(field) {
-    every start in 0..end {
-      if evidence.is_owed(address, field, start, end) { result.has(start) }
-    }
-  }
-
-  var starts = List<Size>()
-  if not address.region.order.has(field) { return starts }
-  for start in reverse 0..end {
-    first = address.words[start]
-    if end - start > most_words(address.region, field, first) { break }
-    if not first.key.is_empty() { starts.push(start) }
-    if first.gap_before == :comma { break }
-  }
-
-  starts
 }
 
 // The claims above are written in these terms.

@@ -1,248 +1,24 @@
-// Keeps states from spoiling a street or a unit. The rules are about the reading that would be best
-// if there were no states, so this looks at that one, and overrules the candidates that would break
-// them.
+// Decides whether a run of words could be the state.
 
 import ./address { Address }
-import ./evidence
-import ./overruling { are_rescored, are_searchable, overlap, overruled_unless }
-import ./pairs
-import ./region { Field, Role }
-import ./search { Candidate, Choice, Division }
-import ./sides { fits }
-import ./streets
 
-// Returns the same candidates, of which some may be overruled. `stateless` has those that there
-// would be without states.
-pub fn protect_street_and_unit(
-  address: Address,
-  slots: [List<Candidate>],
-  stateless: [List<Candidate>],
-) -> List<List<Candidate>> {
-  proved require are_searchable(slots, address)
-  proved require are_searchable(stateless, address)
-  proved require address.names_state(),
-    are_supported(address, slots),
-    are_supported(address, stateless)
-  claim are_rescored(result, slots)
+// With as many as a town, a state would pay for breaking up the street of "12 W Madison Oak Ave,
+// Washington".
+const state_points = 20
 
-  // Any address that the rules aren't about is left alone.
-  claim result == slots or evidence.may_overrule(address)
+// Returns none if the run can't be the state.
+pub fn points(address: Address, start: Size, end: Size) -> Int? {
+  require start < end <= address.words.size
 
-  before = overruling.leaders(address, stateless)
-  prove every leader in before { has_support(address, leader) }
-  units = before.filter_map(leader => chosen_as(:unit, address, leader))
-  open = spare(address, slots, units)
-  (number, street) =
-    first_pair(address, before) else return pairs.protect_numbered_street(address, open)
+  if address.region.state_named(address.words[start..end]) is none { return none }
+  if address.is_cut_from_town(start, end) { return none }
 
-  // Where readings tie, the rules mustn't settle what the tie is about.
-  is_certain = is_had(address, stateless, before, [[number], beside(address, stateless, number)])
-  has_certain_end = is_had(address, stateless, before, [[street]])
-  needs = if has_certain_end and ends_with_state(address, street.candidate) {
-    needs_of_exception(address, slots, number, street) else [[number], [street]]
-  } else {
-    [[number], versions_of(address, slots, number, street)]
-  }
+  // The Fl of "2nd Fl" is the unit's, even where that unit is out of order.
+  is_floor = address.region.order.has(:unit)
+    and end == start + 1
+    and address.follows(start, :space)
+    and address.has_role(start, :unit_word)
+    and address.is_ordinal(start - 1)
 
-  meet(address, open, needs, is_certain)
-}
-
-// Overrules the states that would take a word from a unit.
-fn spare(address: Address, slots: [List<Candidate>], units: [Choice]) -> List<List<Candidate>> {
-  proved require evidence.supports_all(address, :state, slots)
-  proved require every unit in units { evidence.could_be(address, :unit, unit.candidate) }
-  claim are_rescored(result, slots)
-  claim result == slots or evidence.has_state_in_unit(address)
-
-  overruled_unless(
-    slots,
-    choice => not (is_field(:state, address, choice) and units.any(unit => overlap(unit, choice))),
-  )
-}
-
-// The best reading has to have one of these choices, which are all for one field.
-type Need = List<Choice>
-
-// Overrules no more than it takes, so that an ordinary address keeps its rivals and their scores.
-fn meet(
-  address: Address,
-  slots: [List<Candidate>],
-  needs: [Need],
-  is_certain: Bool,
-) -> List<List<Candidate>> {
-  proved require are_searchable(slots, address), are_supported(address, slots)
-  claim are_rescored(result, slots)
-
-  room = needs.filter_map(need => need.min_by(each => each.candidate.end - each.candidate.start))
-  open = with_states_only_if(address, slots, state => not is_certain or fits(address, state, room))
-  favored = pairs.protect_numbered_street(address, open)
-  if is_kept(address, favored, needs, is_certain) { return favored }
-
-  cleared = overruled_unless(open, choice => {
-    need = needs.first_where(each => each.any(wanted => wanted.slot == choice.slot))
-    if need is some(wanted) { wanted.has(choice) } else { fits(address, choice, room) }
-  })
-
-  if is_kept(address, cleared, needs, is_certain) { return cleared }
-
-  // A state with a very long name can pay for the overruled town that it's next to.
-  with_states_only_if(address, cleared, _ => false)
-}
-
-fn with_states_only_if(
-  address: Address,
-  slots: [List<Candidate>],
-  stands: pure fn(Choice) -> Bool,
-) -> List<List<Candidate>> {
-  claim are_rescored(result, slots)
-
-  overruled_unless(slots, choice => not is_field(:state, address, choice) or stands(choice))
-}
-
-// Whether a street ends with a state that's also a street word or a direction, as CT and NE are. A
-// street word ends its street even if a direction follows.
-fn ends_with_state(address: Address, street: Candidate) -> Bool {
-  last = street.end - 1
-  is_state_and_street_word(address, last)
-    or (street.end <= address.words.size
-      and streets.form_of(address, street.start, street.end) is some(:word_after(at))
-      and is_state_and_street_word(address, at))
-}
-
-fn is_state_and_street_word(address: Address, at: Size) -> Bool {
-  address.is_state(at)
-    and [Role.street_after, :street_before, :direction].any(role => address.has_role(at, role))
-}
-
-// Such a word is the state if its own postcode comes next, and the words before it hold a street
-// with its own street word, or a street and a town. Returns none if it stays in the street.
-fn needs_of_exception(
-  address: Address,
-  slots: [List<Candidate>],
-  number: Choice,
-  street: Choice,
-) -> List<Need>? {
-  end = street.candidate.end
-  last = end - 1
-  if end > address.words.size or not is_state_and_street_word(address, last) { return none }
-  state =
-    try choices_for(:state, address, slots, run => run.start == last and run.end == end).first()
-  postcodes = choices_for(
-    :postcode,
-    address,
-    slots,
-    run => run.start == end
-      and run.end <= address.words.size
-      and address.region.check_postcode(address.words[last..end], address.words[end..run.end])
-        == :agrees,
-  ).filter(postcode => fits(address, postcode, [number, state]))
-
-  shorter = beside(address, slots, number).filter(each => fits(address, each, [state]))
-  towns = choices_for(:town, address, slots, run => run.end <= last)
-  has_town = shorter.any(
-    each => towns.any(town => each.slot < town.slot < state.slot and fits(address, town, [each]))
-  )
-  is_whole = shorter.any(
-    each => each.candidate.end <= address.words.size
-      and streets.is_whole_street(address, each.candidate.start, each.candidate.end)
-  )
-
-  is_state = has_town or (is_whole and state.candidate.backing != :needs_backer)
-  if postcodes.is_empty() or not is_state { return none }
-  [[number], shorter, [state], postcodes]
-}
-
-// Returns what a street may become, by giving up words or by taking in those that a town has lost.
-fn versions_of(address: Address, slots: [List<Candidate>], number: Choice, street: Choice) -> Need {
-  beside(address, slots, number).filter(each => each == street or not splits_state(address, each))
-}
-
-// Returns the streets that touch a house number, on the side where the region writes them.
-fn beside(address: Address, slots: [List<Candidate>], number: Choice) -> List<Choice> {
-  choices_for(:street, address, slots, run => if address.region.writes_before(:number, :street) {
-    run.start == number.candidate.end
-  } else {
-    run.end == number.candidate.start
-  })
-}
-
-// A street with no street word splits no known town, and it doesn't split "West Virginia" either.
-fn splits_state(address: Address, street: Choice) -> Bool {
-  run = street.candidate
-  (address.is_inside_state(run.start) or address.is_inside_state(run.end))
-    and run.end <= address.words.size
-    and streets.form_of(address, run.start, run.end) == :plain
-}
-
-// Whether the best readings keep the street. If it was one of several that tied, any of them will
-// do.
-fn is_kept(address: Address, slots: [List<Candidate>], needs: [Need], is_certain: Bool) -> Bool {
-  proved require are_searchable(slots, address)
-
-  best = overruling.leaders(address, slots)
-  if is_certain { return is_had(address, slots, best, needs) }
-  best.any(leader => pair_in(address, leader) is not none)
-}
-
-// Whether every division with the best score meets the needs. `best` is the slots' leaders.
-fn is_had(address: Address, slots: [List<Candidate>], best: [Division], needs: [Need]) -> Bool {
-  proved require are_searchable(slots, address)
-
-  needs.all(need => overruling.is_needed(address, slots, best, choice => need.has(choice)))
-}
-
-fn first_pair(address: Address, best: [Division]) -> (Choice, Choice)? {
-  proved require every leader in best { has_support(address, leader) }
-  claim if result is not none { evidence.has_numbered_street(address) }
-
-  for leader in best {
-    if pair_in(address, leader) is some(pair) { return pair }
-  }
-
-  none
-}
-
-// Returns a division's house number and street, if they're beside each other.
-fn pair_in(address: Address, division: Division) -> (Choice, Choice)? {
-  number = try chosen_as(:number, address, division)
-  street = try chosen_as(:street, address, division)
-  do_touch =
-    number.candidate.end == street.candidate.start or street.candidate.end == number.candidate.start
-  if do_touch { (number, street) } else { none }
-}
-
-fn chosen_as(field: Field, address: Address, division: Division) -> Choice? {
-  division.choices.first_where(choice => is_field(field, address, choice))
-}
-
-fn choices_for(
-  field: Field,
-  address: Address,
-  slots: [List<Candidate>],
-  is_wanted: pure fn(Candidate) -> Bool,
-) -> List<Choice> {
-  slot = address.region.order.find(field) else return []
-  found = slots.get(slot) else return []
-  found.filter(run => is_wanted(run)).map(candidate => Choice { slot, candidate })
-}
-
-fn is_field(field: Field, address: Address, choice: Choice) -> Bool {
-  address.region.order.get(choice.slot) == field
-}
-
-// The claims above are written in these terms.
-
-// A town's or a postcode's bond depends on whether there are states, so this leaves those out.
-pub spec fn are_supported(address: Address, slots: [List<Candidate>]) -> Bool {
-  evidence.supports_all(address, :unit, slots)
-    and evidence.supports_all(address, :number, slots)
-    and evidence.supports_all(address, :street, slots)
-    and evidence.supports_all(address, :state, slots)
-}
-
-spec fn has_support(address: Address, division: Division) -> Bool {
-  every choice in division.choices {
-    address.region.order.get(choice.slot) is some(field)
-      and (field is :town | :postcode or evidence.could_be(address, field, choice.candidate))
-  }
+  if is_floor { none } else { state_points }
 }
