@@ -2,7 +2,7 @@
 
 import ./numbers
 import ./region { Region, Role }
-import ./words { Gap, Word }
+import ./words { Gap, Run, Word }
 
 pub type Address {
   pub readonly region: read Region,
@@ -21,9 +21,6 @@ pub type Address {
 }
   // Rules look back as far as a comma, and the start of the text counts as one.
   claim @words.is_empty() or @words[0].gap_before == :comma
-
-// The start and the end of some words.
-type Run = (Size, Size)
 
 // Where states are named. It's all empty if none is, or if the region's order has no state.
 type States {
@@ -47,7 +44,7 @@ pub fn Address.new(region: Region, text: Str, typed: [Word]) -> Address {
   long_towns =
     names_in(typed, 2, word => region.longest_town_from(word), run => region.is_town(run))
 
-  inside_towns = inside_of(long_towns)
+  inside_towns = words.positions_in(long_towns, skipping: 1)
   opens_with_comma = typed.first() is some(first) and words.contains_comma(text[..first.span.start])
   closes_with_comma = typed.last() is some(last) and words.contains_comma(text[last.span.end..])
   states = states_in(region, typed, long_towns)
@@ -76,7 +73,7 @@ fn states_in(region: Region, typed: [Word], long_towns: [Run]) -> States {
   if names.is_empty() { return States {} }
   States {
     names: Set.of(names),
-    inside: inside_of(names),
+    inside: words.positions_in(names, skipping: 1),
     parts: parts_of(names),
     town_parts: parts_of(long_towns),
   }
@@ -101,17 +98,6 @@ internal fn names_in(
   }
 
   found
-}
-
-fn inside_of(names: [Run]) -> Set<Size> {
-  var inside = Set<Size>()
-  for (start, end) in names {
-    for at in start..end {
-      if at > start { inside.add(at) }
-    }
-  }
-
-  inside
 }
 
 fn parts_of(names: [Run]) -> Set<Run> {

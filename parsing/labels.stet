@@ -4,10 +4,12 @@
 
 import ./address { Address }
 import ./evidence
+import ./fields { field_of, found_for }
 import ./overruling { are_searchable }
 import ./pairs { Pair }
 import ./region { Field }
 import ./search { Candidate, Choice }
+import ./words
 
 // Returns the position of the second half of each label that stays whole.
 pub fn staying_whole(address: Address, slots: [List<Candidate>]) -> Set<Size> {
@@ -18,7 +20,8 @@ pub fn staying_whole(address: Address, slots: [List<Candidate>]) -> Set<Size> {
   }
 
   var halves = Set<Size>()
-  flats = found_for(:unit, address, slots).filter(unit => has_slashed_label(address, unit))
+  flats =
+    found_for(:unit, address, slots).candidates.filter(unit => has_slashed_label(address, unit))
   last_flat = flats.last() else return halves
 
   houses = houses_in(address, slots, last_flat)
@@ -50,11 +53,12 @@ fn houses_in(address: Address, slots: [List<Candidate>], last_flat: Candidate) -
   proved require evidence.supports_all(address, :number, slots)
   claim every house in result { evidence.could_be(address, :number, house.number.candidate) }
 
-  towns = Set.of(found_for(:town, address, slots).map(town => (town.start, town.end)))
-  in_postcodes = words_in(found_for(:postcode, address, slots), skipping: 0)
-  named =
-    found_for(:street, address, slots).filter(street => pairs.is_whole_street(address, street))
-  in_names = words_in(named, skipping: 1)
+  towns = Set.of(found_for(:town, address, slots).candidates.map(town => town.run()))
+  postcodes = found_for(:postcode, address, slots).candidates
+  in_postcodes = words.positions_in(postcodes.map(postcode => postcode.run()))
+  named = found_for(:street, address, slots).candidates
+    .filter(street => pairs.is_whole_street(address, street))
+  in_names = words.positions_in(named.map(street => street.run()), skipping: 1)
   last_field = last_field_up_to_postcode(address, slots, last_flat)
 
   pairs.numbered_streets(address, slots).filter(house => {
@@ -62,7 +66,7 @@ fn houses_in(address: Address, slots: [List<Candidate>], last_flat: Candidate) -
 
     // The number of "12345 Main St, Austin" only has a postcode's shape.
     is_too_early = address.follows(number.start, :comma) and house.end() <= last_field
-    is_doubtful = towns.has((street.start, street.end)) or in_names.has(number.start)
+    is_doubtful = towns.has(street.run()) or in_names.has(number.start)
     (is_too_early or not in_postcodes.has(number.start))
       and (not is_doubtful or pairs.is_whole_street(address, street))
   })
@@ -74,25 +78,12 @@ fn last_field_up_to_postcode(address: Address, slots: [List<Candidate>], flat: C
   var last = if address.region.writes_before(:unit, :postcode) { flat.start } else { 0 }
   for field in [Field.town, :postcode] {
     if address.region.writes_before(:postcode, field) { continue }
-    if found_for(field, address, slots).last() is some(run) { last = max(last, run.start) }
+    if found_for(field, address, slots).candidates.last() is some(run) {
+      last = max(last, run.start)
+    }
   }
 
   last
-}
-
-// Returns the positions of the words in some runs, apart from the first few of each.
-fn words_in(runs: [Candidate], skipping: Size) -> Set<Size> {
-  var inside = Set<Size>()
-  for run in runs {
-    for at in run.start + skipping..run.end { inside.add(at) }
-  }
-
-  inside
-}
-
-fn found_for(field: Field, address: Address, slots: [List<Candidate>]) -> [Candidate] {
-  slot = address.region.order.find(field) else return []
-  slots.get(slot) else return []
 }
 
 // Leaves out each unit, number and street that begins or ends in the middle of a whole label.
@@ -125,5 +116,5 @@ pub fn without_cuts(
 }
 
 pub fn is_whole_flat(address: Address, choice: Choice, halves: Set<Size>) -> Bool {
-  address.region.order.get(choice.slot) == :unit and halves.has(choice.candidate.end - 1)
+  field_of(address, choice) == :unit and halves.has(choice.candidate.end - 1)
 }

@@ -9,6 +9,7 @@
 
 import ./address { Address }
 import ./evidence
+import ./fields { chosen_as, field_of }
 import ./overruling { are_rescored, are_searchable, overlap, overruled_unless }
 import ./search { Candidate, Choice, Division }
 import ./sides { fits }
@@ -48,7 +49,7 @@ pub fn protect_numbered_street(
   names = words_of_numbered_streets(address, slots)
   mended = overruled_unless(
     slots,
-    choice => not (is_town(address, choice)
+    choice => not (field_of(address, choice) == :town
       and names.has(choice.candidate.start)
       and names.has(choice.candidate.end - 1)),
   )
@@ -140,14 +141,10 @@ fn Displacement.may_gain(
 // line of its own, the Hartford of "Hartford CT" may.
 fn Displacement.is_name_of_stray(self, address: Address, choice: Choice) -> Bool {
   run = choice.candidate
-  is_town(address, choice)
+  field_of(address, choice) == :town
     and address.follows(run.end, :space)
     and address.has_role(run.end, :street_after)
     and (run.start == @line_start or not address.follows(run.start, :comma))
-}
-
-fn is_town(address: Address, choice: Choice) -> Bool {
-  address.region.order.get(choice.slot) == :town
 }
 
 fn contains(outer: Candidate, inner: Candidate) -> Bool {
@@ -238,12 +235,12 @@ fn Rivalry.is_led_up_to(self, number: Candidate) -> Bool {
 fn Rivalry.breaks_up_street(self, choices: [Choice], slots: [List<Candidate>]) -> Bool {
   proved require are_searchable(slots, @address)
 
-  town = choices.first_where(choice => is_town(@address, choice))?.candidate else return false
+  town = chosen_as(:town, @address, choices)?.candidate else return false
   if not @streets.any(street => contains(street, town) and is_whole_street(@address, street)) {
     return false
   }
 
-  rival = choices.first_where(choice => choice.slot == @street_slot)?.candidate else return false
+  rival = chosen_as(:street, @address, choices)?.candidate else return false
   (start, end) = line_of(@address, rival)
   if start <= town.start < end { return false }
 
@@ -284,13 +281,9 @@ fn Rivalry.breaks_up_street(self, choices: [Choice], slots: [List<Candidate>]) -
 
 // Returns the positions of the words of each street that has a street word and its own number.
 fn words_of_numbered_streets(address: Address, slots: [List<Candidate>]) -> Set<Size> {
-  var found = Set<Size>()
-  for pair in numbered_streets(address, slots) {
-    if not is_whole_street(address, pair.street.candidate) { continue }
-    for at in pair.street.candidate.start..pair.street.candidate.end { found.add(at) }
-  }
-
-  found
+  named =
+    numbered_streets(address, slots).filter(pair => is_whole_street(address, pair.street.candidate))
+  words.positions_in(named.map(pair => pair.street.candidate.run()))
 }
 
 pub fn is_whole_street(address: Address, street: Candidate) -> Bool {
@@ -299,7 +292,7 @@ pub fn is_whole_street(address: Address, street: Candidate) -> Bool {
 
 // Returns none if a reading's street has a number of its own, or displaces no pair.
 fn Rivalry.displaced_in(self, choices: [Choice], slots: [List<Candidate>]) -> Displacement? {
-  street = (try choices.first_where(choice => choice.slot == @street_slot)).candidate
+  street = (try chosen_as(:street, @address, choices)).candidate
   others = choices.filter(choice => not @is_pair_slot(choice.slot))
   if @own_number_edges(others).has(@street_edge(street)) { return none }
   if @displaced_by(street, others) is some(found) { return found }

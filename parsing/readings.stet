@@ -3,6 +3,7 @@
 import ./address { Address }
 import ./candidates
 import ./evidence
+import ./fields { chosen_as }
 import ./region { Field, PostcodeCheck }
 import ./search { Choice, Division }
 import ./sides
@@ -78,9 +79,8 @@ fn check_of(address: Address, choices: [Choice]) -> PostcodeCheck {
   proved require is_supported(choices, address)
   claim is_check_among(result, choices, address)
 
-  order = address.region.order
-  state = choices.first_where(choice => order[choice.slot] == :state) else return :unchecked
-  postcode = choices.first_where(choice => order[choice.slot] == :postcode) else return :unchecked
+  state = chosen_as(:state, address, choices) else return :unchecked
+  postcode = chosen_as(:postcode, address, choices) else return :unchecked
   address.region.check_postcode(
     address.words[state.candidate.start..state.candidate.end],
     address.words[postcode.candidate.start..postcode.candidate.end],

@@ -36,6 +36,8 @@ pub data Candidate {
   backing: Backing = :neutral,
 } where start < end and -most_points * (end - start) <= points <= most_points * (end - start)
 
+pub fn Candidate.run(self) -> (Size, Size) { (@start, @end) }
+
 // No word earns or loses more than this, which is why a score can't overflow.
 const most_points = 50
 

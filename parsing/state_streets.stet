@@ -4,9 +4,10 @@
 
 import ./address { Address }
 import ./evidence
+import ./fields { chosen_as, field_of, found_for }
 import ./overruling { are_rescored, are_searchable, overlap, overruled_unless }
 import ./pairs
-import ./region { Field, Role }
+import ./region { Role }
 import ./search { Candidate, Choice, Division }
 import ./sides { fits }
 import ./streets
@@ -30,7 +31,7 @@ pub fn protect_street_and_unit(
 
   before = overruling.leaders(address, stateless)
   prove every leader in before { has_support(address, leader) }
-  units = before.filter_map(leader => chosen_as(:unit, address, leader))
+  units = before.filter_map(leader => chosen_as(:unit, address, leader.choices))
   open = spare(address, slots, units)
   (number, street) =
     first_pair(address, before) else return pairs.protect_numbered_street(address, open)
@@ -56,7 +57,8 @@ fn spare(address: Address, slots: [List<Candidate>], units: [Choice]) -> List<Li
 
   overruled_unless(
     slots,
-    choice => not (is_field(:state, address, choice) and units.any(unit => overlap(unit, choice))),
+    choice => not (field_of(address, choice) == :state
+      and units.any(unit => overlap(unit, choice))),
   )
 }
 
@@ -96,7 +98,7 @@ fn with_states_only_if(
 ) -> List<List<Candidate>> {
   claim are_rescored(result, slots)
 
-  overruled_unless(slots, choice => not is_field(:state, address, choice) or stands(choice))
+  overruled_unless(slots, choice => field_of(address, choice) != :state or stands(choice))
 }
 
 // Whether a street ends with a state that's also a street word or a direction, as CT and NE are. A
@@ -125,20 +127,20 @@ fn needs_of_exception(
   end = street.candidate.end
   last = end - 1
   if end > address.words.size or not is_state_and_street_word(address, last) { return none }
-  state =
-    try choices_for(:state, address, slots, run => run.start == last and run.end == end).first()
-  postcodes = choices_for(
-    :postcode,
-    address,
-    slots,
-    run => run.start == end
-      and run.end <= address.words.size
-      and address.region.check_postcode(address.words[last..end], address.words[end..run.end])
-        == :agrees,
-  ).filter(postcode => fits(address, postcode, [number, state]))
+  state = try found_for(:state, address, slots)
+    .choices_where(run => run.start == last and run.end == end)
+    .first()
+  postcodes = found_for(:postcode, address, slots)
+    .choices_where(
+      run => run.start == end
+        and run.end <= address.words.size
+        and address.region.check_postcode(address.words[last..end], address.words[end..run.end])
+          == :agrees
+    )
+    .filter(postcode => fits(address, postcode, [number, state]))
 
   shorter = beside(address, slots, number).filter(each => fits(address, each, [state]))
-  towns = choices_for(:town, address, slots, run => run.end <= last)
+  towns = found_for(:town, address, slots).choices_where(run => run.end <= last)
   has_town = shorter.any(
     each => towns.any(town => each.slot < town.slot < state.slot and fits(address, town, [each]))
   )
@@ -159,11 +161,12 @@ fn versions_of(address: Address, slots: [List<Candidate>], number: Choice, stree
 
 // Returns the streets that touch a house number, on the side where the region writes them.
 fn beside(address: Address, slots: [List<Candidate>], number: Choice) -> List<Choice> {
-  choices_for(:street, address, slots, run => if address.region.writes_before(:number, :street) {
-    run.start == number.candidate.end
-  } else {
-    run.end == number.candidate.start
-  })
+  found_for(:street, address, slots)
+    .choices_where(run => if address.region.writes_before(:number, :street) {
+      run.start == number.candidate.end
+    } else {
+      run.end == number.candidate.start
+    })
 }
 
 // A street with no street word splits no known town, and it doesn't split "West Virginia" either.
@@ -204,30 +207,11 @@ fn first_pair(address: Address, best: [Division]) -> (Choice, Choice)? {
 
 // Returns a division's house number and street, if they're beside each other.
 fn pair_in(address: Address, division: Division) -> (Choice, Choice)? {
-  number = try chosen_as(:number, address, division)
-  street = try chosen_as(:street, address, division)
+  number = try chosen_as(:number, address, division.choices)
+  street = try chosen_as(:street, address, division.choices)
   do_touch =
     number.candidate.end == street.candidate.start or street.candidate.end == number.candidate.start
   if do_touch { (number, street) } else { none }
-}
-
-fn chosen_as(field: Field, address: Address, division: Division) -> Choice? {
-  division.choices.first_where(choice => is_field(field, address, choice))
-}
-
-fn choices_for(
-  field: Field,
-  address: Address,
-  slots: [List<Candidate>],
-  is_wanted: pure fn(Candidate) -> Bool,
-) -> List<Choice> {
-  slot = address.region.order.find(field) else return []
-  found = slots.get(slot) else return []
-  found.filter(run => is_wanted(run)).map(candidate => Choice { slot, candidate })
-}
-
-fn is_field(field: Field, address: Address, choice: Choice) -> Bool {
-  address.region.order.get(choice.slot) == field
 }
 
 // The claims above are written in these terms.

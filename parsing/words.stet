@@ -11,6 +11,19 @@ pub type Gap = space | slash | comma
 
 pub data Word { span: Span, key: Text, gap_before: Gap }
 
+// The position of the first of some words, and the position after the last.
+pub type Run = (Size, Size)
+
+// Returns the positions of the words in some runs, apart from the first few of each.
+pub fn positions_in(runs: [Run], skipping: Size = 0) -> Set<Size> {
+  var positions = Set<Size>()
+  for (start, end) in runs {
+    for at in start + skipping..end { positions.add(at) }
+  }
+
+  positions
+}
+
 // If any keys are given as `joins_hash`, a # starts a new word unless it follows one of them.
 pub fn split(text: Str, joins_hash: [Text] = []) -> List<Word> {
   claim are_words_of(result, text)
