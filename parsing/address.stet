@@ -148,9 +148,24 @@ internal fn Address.is_state_after_town(self, at: Size) -> Bool {
 
 // Whether a run is all that stands between two commas, or after the last one.
 internal fn Address.stands_alone(self, start: Size, end: Size) -> Bool {
-  @follows(start, :comma)
-    and (start > 0 or @opens_with_comma)
-    and (end == @words.size or @follows(end, :comma))
+  @follows(start, :comma) and (start > 0 or @opens_with_comma) and @ends_line(end)
+}
+
+// A line is the words between two commas, or between a comma and an end of the text.
+internal fn Address.ends_line(self, end: Size) -> Bool {
+  end == @words.size or @follows(end, :comma)
+}
+
+internal fn Address.line_around(self, run: Run) -> Run {
+  start = @words.first_items(run.0 + 1).find_last_where(word => word.gap_before == :comma) else 0
+  var end = run.1
+  while end < @words.size and not @follows(end, :comma) {
+    decreases @words.size - end
+
+    end += 1
+  }
+
+  (start, end)
 }
 
 // Whether a comma was typed after the words up to `end`. The end of the text isn't one.

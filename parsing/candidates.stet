@@ -6,8 +6,8 @@ import ./evidence
 import ./labels
 import ./numbers
 import ./overruling
-import ./pairs
 import ./region { Field, Region }
+import ./rival_streets
 import ./search { Backing, Bond, Candidate, Choice }
 import ./state_streets
 import ./states
@@ -98,7 +98,7 @@ fn overrule(address: Address, take found: List<List<Candidate>>) -> List<List<Ca
   claim overruling.are_rescored(result, old found)
   claim result == old found or evidence.may_overrule(address)
 
-  if not address.names_state() { return pairs.protect_numbered_street(address, found) }
+  if not address.names_state() { return rival_streets.protect_numbered_street(address, found) }
   state_streets.protect_street_and_unit(address, found, without_states(address, found))
 }
 
@@ -150,7 +150,7 @@ fn without_states(address: Address, found: [List<Candidate>]) -> List<List<Candi
     })
   }
 
-  pairs.protect_numbered_street(address, slots)
+  rival_streets.protect_numbered_street(address, slots)
 }
 
 // Returns a field's candidates, sorted by their starts.

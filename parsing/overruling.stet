@@ -22,6 +22,10 @@ pub fn overlap(one: Choice, other: Choice) -> Bool {
   one.candidate.start < other.candidate.end and other.candidate.start < one.candidate.end
 }
 
+pub fn contains(outer: Candidate, inner: Candidate) -> Bool {
+  outer.start <= inner.start and inner.end <= outer.end
+}
+
 // Whether every division that has the best score has a wanted choice. `best` is the slots' leaders.
 pub fn is_needed(
   address: Address,

@@ -6,8 +6,8 @@ import ./address { Address }
 import ./evidence
 import ./fields { chosen_as, field_of, found_for }
 import ./overruling { are_rescored, are_searchable, overlap, overruled_unless }
-import ./pairs
 import ./region { Role }
+import ./rival_streets
 import ./search { Candidate, Choice, Division }
 import ./sides { fits }
 import ./streets
@@ -34,7 +34,7 @@ pub fn protect_street_and_unit(
   units = before.filter_map(leader => chosen_as(:unit, address, leader.choices))
   open = spare(address, slots, units)
   (number, street) =
-    first_pair(address, before) else return pairs.protect_numbered_street(address, open)
+    first_pair(address, before) else return rival_streets.protect_numbered_street(address, open)
 
   // Where readings tie, the rules mustn't settle what the tie is about.
   is_certain = is_had(address, stateless, before, [[number], beside(address, stateless, number)])
@@ -77,7 +77,7 @@ fn meet(
 
   room = needs.filter_map(need => need.min_by(each => each.candidate.end - each.candidate.start))
   open = with_states_only_if(address, slots, state => not is_certain or fits(address, state, room))
-  favored = pairs.protect_numbered_street(address, open)
+  favored = rival_streets.protect_numbered_street(address, open)
   if is_kept(address, favored, needs, is_certain) { return favored }
 
   cleared = overruled_unless(open, choice => {
