@@ -9,10 +9,12 @@ import ./overruling { are_searchable }
 import ./pairs { Pair }
 import ./region { Field }
 import ./search { Candidate, Choice }
+import ./streets
 import ./words
 
 // Returns the position of the second half of each label that stays whole.
 pub fn staying_whole(address: Address, slots: [List<Candidate>]) -> Set<Size> {
+  proved require are_searchable(slots, address)
   proved require evidence.supports_all(address, :unit, slots),
     evidence.supports_all(address, :number, slots)
   claim every at: Size {
@@ -50,6 +52,7 @@ fn has_slashed_label(address: Address, unit: Candidate) -> Bool {
 // Returns the house numbers that stand with a street. The 78701 of "78701 USA" isn't one, and nor
 // are the 3 of "3 York" and the 42 of "W 42 St".
 fn houses_in(address: Address, slots: [List<Candidate>], last_flat: Candidate) -> List<Pair> {
+  proved require are_searchable(slots, address)
   proved require evidence.supports_all(address, :number, slots)
   claim every house in result { evidence.could_be(address, :number, house.number.candidate) }
 
@@ -57,7 +60,7 @@ fn houses_in(address: Address, slots: [List<Candidate>], last_flat: Candidate) -
   postcodes = found_for(:postcode, address, slots).candidates
   in_postcodes = words.positions_in(postcodes.map(postcode => postcode.run()))
   named = found_for(:street, address, slots).candidates
-    .filter(street => pairs.is_whole_street(address, street))
+    .filter(street => streets.is_whole_street(address, street.start, street.end))
   in_names = words.positions_in(named.map(street => street.run()), skipping: 1)
   last_field = last_field_up_to_postcode(address, slots, last_flat)
 
@@ -68,7 +71,7 @@ fn houses_in(address: Address, slots: [List<Candidate>], last_flat: Candidate) -
     is_too_early = address.follows(number.start, :comma) and house.end() <= last_field
     is_doubtful = towns.has(street.run()) or in_names.has(number.start)
     (is_too_early or not in_postcodes.has(number.start))
-      and (not is_doubtful or pairs.is_whole_street(address, street))
+      and (not is_doubtful or house.has_whole_street(address))
   })
 }
 

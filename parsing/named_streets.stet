@@ -8,6 +8,7 @@ import ./overruling { are_rescored, are_searchable, contains, overlap, overruled
 import ./pairs { Pair }
 import ./search { Candidate, Choice }
 import ./strays
+import ./streets
 import ./words
 
 // Whether a reading takes its town from the name of a street that has a street word and a house
@@ -31,6 +32,8 @@ pub fn is_broken_up(address: Address, slots: [List<Candidate>], reading: [Choice
 
 // Returns the numbered streets that have a street word, and have the town in their names.
 fn streets_named_for(address: Address, slots: [List<Candidate>], town: Candidate) -> List<Pair> {
+  proved require are_searchable(slots, address)
+
   // Few addresses have such a street, and the others needn't look for its number.
   found = found_for(:street, address, slots).candidates
   if not found.any(street => is_named_for(address, street, town)) { return [] }
@@ -39,7 +42,9 @@ fn streets_named_for(address: Address, slots: [List<Candidate>], town: Candidate
 }
 
 fn is_named_for(address: Address, street: Candidate, town: Candidate) -> Bool {
-  contains(street, town) and pairs.is_whole_street(address, street)
+  require street.end <= address.words.size
+
+  contains(street, town) and streets.is_whole_street(address, street.start, street.end)
 }
 
 // Where the address would get a house number from, if the named street weren't one.
@@ -51,6 +56,8 @@ fn fallback_for(
   rival: Candidate,
   others: [Choice],
 ) -> Fallback {
+  proved require are_searchable(slots, address)
+
   if not strays.is_stray(address, slots, rival, others) { return :rival_street }
   if strays.displaced_by(address, slots, rival, others) is none { :nowhere } else { :other_pair }
 }
@@ -90,10 +97,10 @@ fn would_be_chosen_alone(address: Address, slots: [List<Candidate>], named: [Pai
 // Overrules the towns in every numbered street that has a street word, since the next best reading
 // could otherwise take its town from another one.
 pub fn overrule_towns(address: Address, slots: [List<Candidate>]) -> List<List<Candidate>> {
+  proved require are_searchable(slots, address)
   claim are_rescored(result, slots)
 
-  whole = pairs.numbered_streets(address, slots)
-    .filter(pair => pairs.is_whole_street(address, pair.street.candidate))
+  whole = pairs.numbered_streets(address, slots).filter(pair => pair.has_whole_street(address))
 
   names = words.positions_in(whole.map(pair => pair.street.candidate.run()))
   overruled_unless(

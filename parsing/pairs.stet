@@ -3,7 +3,8 @@
 
 import ./address { Address }
 import ./evidence
-import ./fields { found_for }
+import ./fields { chosen_as, found_for }
+import ./overruling
 import ./search { Candidate, Choice }
 import ./sides { fits }
 import ./streets
@@ -14,6 +15,12 @@ pub data Pair { number: Choice, street: Choice }
 pub fn Pair.start(self) -> Size { min(@number.candidate.start, @street.candidate.start) }
 
 pub fn Pair.end(self) -> Size { max(@number.candidate.end, @street.candidate.end) }
+
+pub fn Pair.has_whole_street(self, address: Address) -> Bool {
+  require @street.candidate.end <= address.words.size
+
+  streets.is_whole_street(address, @street.candidate.start, @street.candidate.end)
+}
 
 // A run's edge is its end that faces the other field. So a number and a street touch if they have
 // the same edge.
@@ -27,8 +34,27 @@ pub fn street_edge(address: Address, street: Candidate) -> Size {
 
 fn is_number_first(address: Address) -> Bool { address.region.writes_before(:number, :street) }
 
+fn do_touch(address: Address, number: Candidate, street: Candidate) -> Bool {
+  number_edge(address, number) == street_edge(address, street)
+}
+
+// Returns a reading's house number and street, if they touch.
+pub fn pair_in(address: Address, reading: [Choice]) -> Pair? {
+  number = try chosen_as(:number, address, reading)
+  street = try chosen_as(:street, address, reading)
+  if do_touch(address, number.candidate, street.candidate) { Pair { number, street } } else { none }
+}
+
+// Returns the streets that could make a pair with one house number.
+pub fn streets_beside(address: Address, slots: [List<Candidate>], number: Choice) -> List<Choice> {
+  found_for(:street, address, slots)
+    .choices_where(street => do_touch(address, number.candidate, street))
+}
+
 // Returns each street with each house number that may be its own.
 pub fn numbered_streets(address: Address, slots: [List<Candidate>]) -> List<Pair> {
+  proved require overruling.are_searchable(slots, address)
+  claim every pair in result { pair.street.candidate.end <= address.words.size }
   claim if evidence.supports_all(address, :number, slots) {
     every pair in result { evidence.could_be(address, :number, pair.number.candidate) }
   }
@@ -101,8 +127,4 @@ pub fn is_led_up_to(address: Address, number: Candidate) -> Bool {
   not address.follows(far_edge, :comma)
     and address.words.get(neighbor) is some(word)
     and not words.is_label(word.key)
-}
-
-pub fn is_whole_street(address: Address, street: Candidate) -> Bool {
-  street.end <= address.words.size and streets.is_whole_street(address, street.start, street.end)
 }

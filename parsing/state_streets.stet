@@ -6,6 +6,7 @@ import ./address { Address }
 import ./evidence
 import ./fields { chosen_as, field_of, found_for }
 import ./overruling { are_rescored, are_searchable, overlap, overruled_unless }
+import ./pairs { Pair }
 import ./region { Role }
 import ./rival_streets
 import ./search { Candidate, Choice, Division }
@@ -32,24 +33,30 @@ pub fn protect_street_and_unit(
   before = overruling.leaders(address, stateless)
   prove every leader in before { has_support(address, leader) }
   units = before.filter_map(leader => chosen_as(:unit, address, leader.choices))
-  open = spare(address, slots, units)
-  (number, street) =
+  open = spare_units(address, slots, units)
+  pair =
     first_pair(address, before) else return rival_streets.protect_numbered_street(address, open)
+  Pair { number, street } = pair
 
   // Where readings tie, the rules mustn't settle what the tie is about.
-  is_certain = is_had(address, stateless, before, [[number], beside(address, stateless, number)])
-  has_certain_end = is_had(address, stateless, before, [[street]])
+  beside = pairs.streets_beside(address, stateless, number)
+  is_certain = are_met(address, stateless, before, [[number], beside])
+  has_certain_end = are_met(address, stateless, before, [[street]])
   needs = if has_certain_end and ends_with_state(address, street.candidate) {
-    needs_of_exception(address, slots, number, street) else [[number], [street]]
+    needs_of_exception(address, slots, pair) else [[number], [street]]
   } else {
-    [[number], versions_of(address, slots, number, street)]
+    [[number], versions_of(address, slots, pair)]
   }
 
-  meet(address, open, needs, is_certain)
+  meet_needs(address, open, needs, is_certain)
 }
 
 // Overrules the states that would take a word from a unit.
-fn spare(address: Address, slots: [List<Candidate>], units: [Choice]) -> List<List<Candidate>> {
+fn spare_units(
+  address: Address,
+  slots: [List<Candidate>],
+  units: [Choice],
+) -> List<List<Candidate>> {
   proved require evidence.supports_all(address, :state, slots)
   proved require every unit in units { evidence.could_be(address, :unit, unit.candidate) }
   claim are_rescored(result, slots)
@@ -66,7 +73,7 @@ fn spare(address: Address, slots: [List<Candidate>], units: [Choice]) -> List<Li
 type Need = List<Choice>
 
 // Overrules no more than it takes, so that an ordinary address keeps its rivals and their scores.
-fn meet(
+fn meet_needs(
   address: Address,
   slots: [List<Candidate>],
   needs: [Need],
@@ -77,8 +84,8 @@ fn meet(
 
   room = needs.filter_map(need => need.min_by(each => each.candidate.end - each.candidate.start))
   open = with_states_only_if(address, slots, state => not is_certain or fits(address, state, room))
-  favored = rival_streets.protect_numbered_street(address, open)
-  if is_kept(address, favored, needs, is_certain) { return favored }
+  protected = rival_streets.protect_numbered_street(address, open)
+  if is_kept(address, protected, needs, is_certain) { return protected }
 
   cleared = overruled_unless(open, choice => {
     need = needs.first_where(each => each.any(wanted => wanted.slot == choice.slot))
@@ -104,10 +111,11 @@ fn with_states_only_if(
 // Whether a street ends with a state that's also a street word or a direction, as CT and NE are. A
 // street word ends its street even if a direction follows.
 fn ends_with_state(address: Address, street: Candidate) -> Bool {
+  require street.end <= address.words.size
+
   last = street.end - 1
   is_state_and_street_word(address, last)
-    or (street.end <= address.words.size
-      and streets.form_of(address, street.start, street.end) is some(:word_after(at))
+    or (streets.form_of(address, street.start, street.end) is some(:word_after(at))
       and is_state_and_street_word(address, at))
 }
 
@@ -118,36 +126,33 @@ fn is_state_and_street_word(address: Address, at: Size) -> Bool {
 
 // Such a word is the state if its own postcode comes next, and the words before it hold a street
 // with its own street word, or a street and a town. Returns none if it stays in the street.
-fn needs_of_exception(
-  address: Address,
-  slots: [List<Candidate>],
-  number: Choice,
-  street: Choice,
-) -> List<Need>? {
+fn needs_of_exception(address: Address, slots: [List<Candidate>], pair: Pair) -> List<Need>? {
+  proved require are_searchable(slots, address)
+  require pair.street.candidate.end <= address.words.size
+
+  Pair { number, street } = pair
   end = street.candidate.end
   last = end - 1
-  if end > address.words.size or not is_state_and_street_word(address, last) { return none }
+  if not is_state_and_street_word(address, last) { return none }
   state = try found_for(:state, address, slots)
     .choices_where(run => run.start == last and run.end == end)
     .first()
   postcodes = found_for(:postcode, address, slots)
     .choices_where(
       run => run.start == end
-        and run.end <= address.words.size
         and address.region.check_postcode(address.words[last..end], address.words[end..run.end])
           == :agrees
     )
     .filter(postcode => fits(address, postcode, [number, state]))
 
-  shorter = beside(address, slots, number).filter(each => fits(address, each, [state]))
+  shorter =
+    pairs.streets_beside(address, slots, number).filter(each => fits(address, each, [state]))
   towns = found_for(:town, address, slots).choices_where(run => run.end <= last)
   has_town = shorter.any(
     each => towns.any(town => each.slot < town.slot < state.slot and fits(address, town, [each]))
   )
-  is_whole = shorter.any(
-    each => each.candidate.end <= address.words.size
-      and streets.is_whole_street(address, each.candidate.start, each.candidate.end)
-  )
+  is_whole =
+    shorter.any(each => streets.is_whole_street(address, each.candidate.start, each.candidate.end))
 
   is_state = has_town or (is_whole and state.candidate.backing != :needs_backer)
   if postcodes.is_empty() or not is_state { return none }
@@ -155,25 +160,19 @@ fn needs_of_exception(
 }
 
 // Returns what a street may become, by giving up words or by taking in those that a town has lost.
-fn versions_of(address: Address, slots: [List<Candidate>], number: Choice, street: Choice) -> Need {
-  beside(address, slots, number).filter(each => each == street or not splits_state(address, each))
-}
+fn versions_of(address: Address, slots: [List<Candidate>], pair: Pair) -> Need {
+  proved require are_searchable(slots, address)
 
-// Returns the streets that touch a house number, on the side where the region writes them.
-fn beside(address: Address, slots: [List<Candidate>], number: Choice) -> List<Choice> {
-  found_for(:street, address, slots)
-    .choices_where(run => if address.region.writes_before(:number, :street) {
-      run.start == number.candidate.end
-    } else {
-      run.end == number.candidate.start
-    })
+  pairs.streets_beside(address, slots, pair.number)
+    .filter(each => each == pair.street or not splits_state(address, each))
 }
 
 // A street with no street word splits no known town, and it doesn't split "West Virginia" either.
 fn splits_state(address: Address, street: Choice) -> Bool {
+  require street.candidate.end <= address.words.size
+
   run = street.candidate
   (address.is_inside_state(run.start) or address.is_inside_state(run.end))
-    and run.end <= address.words.size
     and streets.form_of(address, run.start, run.end) == :plain
 }
 
@@ -183,35 +182,27 @@ fn is_kept(address: Address, slots: [List<Candidate>], needs: [Need], is_certain
   proved require are_searchable(slots, address)
 
   best = overruling.leaders(address, slots)
-  if is_certain { return is_had(address, slots, best, needs) }
-  best.any(leader => pair_in(address, leader) is not none)
+  if is_certain { return are_met(address, slots, best, needs) }
+  best.any(leader => pairs.pair_in(address, leader.choices) is not none)
 }
 
 // Whether every division with the best score meets the needs. `best` is the slots' leaders.
-fn is_had(address: Address, slots: [List<Candidate>], best: [Division], needs: [Need]) -> Bool {
+fn are_met(address: Address, slots: [List<Candidate>], best: [Division], needs: [Need]) -> Bool {
   proved require are_searchable(slots, address)
 
   needs.all(need => overruling.is_needed(address, slots, best, choice => need.has(choice)))
 }
 
-fn first_pair(address: Address, best: [Division]) -> (Choice, Choice)? {
+fn first_pair(address: Address, best: [Division]) -> Pair? {
   proved require every leader in best { has_support(address, leader) }
   claim if result is not none { evidence.has_numbered_street(address) }
+  claim if result is some(pair) { evidence.could_be(address, :street, pair.street.candidate) }
 
   for leader in best {
-    if pair_in(address, leader) is some(pair) { return pair }
+    if pairs.pair_in(address, leader.choices) is some(pair) { return pair }
   }
 
   none
-}
-
-// Returns a division's house number and street, if they're beside each other.
-fn pair_in(address: Address, division: Division) -> (Choice, Choice)? {
-  number = try chosen_as(:number, address, division.choices)
-  street = try chosen_as(:street, address, division.choices)
-  do_touch =
-    number.candidate.end == street.candidate.start or street.candidate.end == number.candidate.start
-  if do_touch { (number, street) } else { none }
 }
 
 // The claims above are written in these terms.

@@ -52,6 +52,8 @@ pub data Displacement {
 
 // Returns none if a reading's street isn't a stray, or displaces no pair.
 fn displaced_in(address: Address, slots: [List<Candidate>], reading: [Choice]) -> Displacement? {
+  proved require are_searchable(slots, address)
+
   street = (try chosen_as(:street, address, reading)).candidate
   others = other_fields(address, reading)
   if not is_stray(address, slots, street, others) { return none }
@@ -93,6 +95,8 @@ pub fn displaced_by(
   stray: Candidate,
   others: [Choice],
 ) -> Displacement? {
+  proved require are_searchable(slots, address)
+
   (start, end) = address.line_around(stray.run())
   found = pairs.numbered_streets(address, slots).filter(
     pair => not (start <= pair.street.candidate.start < end)
