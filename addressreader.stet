@@ -7,10 +7,10 @@ pub module
 must not panic
 
 import ./parsing/address { Address }
-import ./parsing/candidates
 import ./parsing/evidence
 import ./parsing/readings
 import ./parsing/region as regions
+import ./parsing/rules
 import ./parsing/search
 import ./parsing/sides
 import ./parsing/words
@@ -60,7 +60,7 @@ pub fn Outcome.readings(self) -> List<Reading> {
 pub fn parse(region: Region, text: Str, options: Options = Options {}) -> Outcome {
   spec all_words = regions.words_of(region, text)
   spec whole = Address(region, text, all_words)
-  spec all_slots = candidates.by_slot(whole)
+  spec all_slots = rules.candidates_for(whole)
   spec ranked = offered(result)
 
   claim never panics
@@ -143,7 +143,7 @@ pub fn parse(region: Region, text: Str, options: Options = Options {}) -> Outcom
 
   typed = regions.words_of(region, text)
   address = Address(region, text, typed)
-  slots = candidates.by_slot(address)
+  slots = rules.candidates_for(address)
   divisions = sides.best_divisions(address, slots, options.max_readings)
   prove every choices: [search.Choice] {
     if sides.is_possible(choices, slots, address) {

@@ -1,8 +1,12 @@
 // Keeps the label of "Flat 2/1" whole. Its second half could be the house number, as it is in "Flat
 // 4/12 Mill Lane", but not where the address has another and the flat is set apart from what
-// follows.
+// follows. A note's number counts as another, since the text can't tell them apart.
+//
+// Such an address has to be read just as it is with "Flat 2". So a whole label is weighed as one
+// word while the other rules are applied, and only then may its second half earn its points.
 
 import ./address { Address }
+import ./candidates { are_sound, word_points }
 import ./evidence
 import ./fields { field_of, found_for }
 import ./overruling { are_searchable }
@@ -10,6 +14,7 @@ import ./pairs { Pair }
 import ./region { Field }
 import ./search { Candidate, Choice }
 import ./streets
+import ./units
 import ./words
 
 // Returns the position of the second half of each label that stays whole.
@@ -17,9 +22,7 @@ pub fn staying_whole(address: Address, slots: [List<Candidate>]) -> Set<Size> {
   proved require are_searchable(slots, address)
   proved require evidence.supports_all(address, :unit, slots),
     evidence.supports_all(address, :number, slots)
-  claim every at: Size {
-    if result.has(at) { evidence.may_stay_whole(address, at) }
-  }
+  claim may_all_stay_whole(address, result)
 
   var halves = Set<Size>()
   flats =
@@ -89,8 +92,38 @@ fn last_field_up_to_postcode(address: Address, slots: [List<Candidate>], flat: C
   last
 }
 
+// Makes each whole label act as one word, which no field can cut and which earns one word's points.
+pub fn as_single_words(
+  address: Address,
+  take slots: List<List<Candidate>>,
+  halves: Set<Size>,
+) -> List<List<Candidate>> {
+  proved require are_sound(slots, address), may_all_stay_whole(address, halves)
+  claim are_sound(result, address)
+
+  if halves.is_empty() { return slots }
+  with_flats_scored(address, without_cuts(address, slots, halves), halves, counts_half: false)
+}
+
+// Gives the second halves their points, if every best reading has such a flat without them.
+// Otherwise they could decide a tie that "Flat 2" would leave.
+pub fn with_second_halves(
+  address: Address,
+  take slots: List<List<Candidate>>,
+  halves: Set<Size>,
+) -> List<List<Candidate>> {
+  proved require are_sound(slots, address), may_all_stay_whole(address, halves)
+  claim are_sound(result, address)
+
+  if halves.is_empty() { return slots }
+  best = overruling.leaders(address, slots)
+  has_flat =
+    overruling.is_needed(address, slots, best, choice => is_whole_flat(address, choice, halves))
+  if has_flat { with_flats_scored(address, slots, halves, counts_half: true) } else { slots }
+}
+
 // Leaves out each unit, number and street that begins or ends in the middle of a whole label.
-pub fn without_cuts(
+fn without_cuts(
   address: Address,
   slots: [List<Candidate>],
   halves: Set<Size>,
@@ -118,6 +151,39 @@ pub fn without_cuts(
   kept
 }
 
-pub fn is_whole_flat(address: Address, choice: Choice, halves: Set<Size>) -> Bool {
-  field_of(address, choice) == :unit and halves.has(choice.candidate.end - 1)
+// Scores each flat that has a whole label, with or without its second half. One that's overruled
+// stays so.
+fn with_flats_scored(
+  address: Address,
+  slots: [List<Candidate>],
+  halves: Set<Size>,
+  counts_half: Bool,
+) -> List<List<Candidate>> {
+  proved require are_sound(slots, address), may_all_stay_whole(address, halves)
+  claim are_sound(result, address)
+
+  var rescored = List<List<Candidate>>()
+  for slot, found in slots {
+    rescored.push(found.map(candidate => {
+      is_whole = is_whole_flat(address, Choice { slot, candidate }, halves)
+      if not is_whole or overruling.is_overruled(candidate) { return candidate }
+      counted = candidate.end - candidate.start - if counts_half { 0 } else { 1 }
+      Candidate { ..candidate, points: units.unit_word_points + word_points * counted }
+    }))
+  }
+
+  rescored
+}
+
+fn is_whole_flat(address: Address, choice: Choice, halves: Set<Size>) -> Bool {
+  (start, end) = choice.candidate.run()
+  field_of(address, choice) == :unit and start < end - 1 and halves.has(end - 1)
+}
+
+// The claims above are written in these terms.
+
+spec fn may_all_stay_whole(address: Address, halves: Set<Size>) -> Bool {
+  every at: Size {
+    if halves.has(at) { evidence.may_stay_whole(address, at) }
+  }
 }

@@ -64,52 +64,18 @@ pub fn overruled_unless(
   rescored
 }
 
-// Overrules the candidates that are overruled in `model`, which has the same runs of words.
-pub fn overruled_like(slots: [List<Candidate>], model: [List<Candidate>]) -> List<List<Candidate>> {
-  proved require differ_only_in_points(model, slots)
-  claim differ_only_in_points(result, slots)
-  claim every slot in 0..slots.size {
-    every i in 0..slots[slot].size {
-      result[slot][i] == if model[slot][i].points == -30 { model[slot][i] } else { slots[slot][i] }
-    }
-  }
-
-  List.filled_by(
-    slots.size,
-    slot => List.filled_by(slots[slot].size, i => if model[slot][i].points == overruled_points {
-      model[slot][i]
-    } else {
-      slots[slot][i]
-    }),
-  )
-}
+// Nothing but its points marks an overruled candidate. A very long street could earn as few by
+// itself, but no other field could.
+pub fn is_overruled(candidate: Candidate) -> Bool { candidate.points == overruled_points }
 
 // The claims above are written in these terms.
 
-// Each field's candidates are sorted, are in the text, and are different runs of words.
+// Each field's candidates are as the search needs them, and are in the text.
 pub spec fn are_searchable(slots: [List<Candidate>], address: Address) -> Bool {
   slots.size == address.region.order.size and every found in slots {
-    every j in 0..found.size {
-      found[j].end <= address.words.size and every i in 0..j {
-        found[i].start < found[j].start
-          or (found[i].start == found[j].start and found[i].end != found[j].end)
-      }
-    }
-  }
-}
-
-// No candidate is added, lost or moved, and each earns what it did or else README.md's -30.
-pub spec fn are_rescored(after: [List<Candidate>], before: [List<Candidate>]) -> Bool {
-  after.size == before.size and every slot in 0..before.size {
-    after[slot].size == before[slot].size and every i in 0..before[slot].size {
-      now = after[slot][i]
-      was = before[slot][i]
-      now.start == was.start
-        and now.end == was.end
-        and now.bond == was.bond
-        and now.backing == was.backing
-        and (now.points == was.points or now.points == -30)
-    }
+    search.are_sorted(found)
+      and search.runs_differ(found)
+      and every run in found { run.end <= address.words.size }
   }
 }
 
@@ -123,6 +89,15 @@ pub spec fn differ_only_in_points(after: [List<Candidate>], before: [List<Candid
         and now.end == was.end
         and now.bond == was.bond
         and now.backing == was.backing
+    }
+  }
+}
+
+// The same, and each earns what it did or else README.md's -30.
+pub spec fn are_rescored(after: [List<Candidate>], before: [List<Candidate>]) -> Bool {
+  differ_only_in_points(after, before) and every slot in 0..before.size {
+    every i, was in before[slot] {
+      after[slot][i].points == was.points or after[slot][i].points == -30
     }
   }
 }

@@ -1,7 +1,6 @@
 // Turns a division of the words into a reading of the text that was typed.
 
 import ./address { Address }
-import ./candidates
 import ./evidence
 import ./fields { chosen_as }
 import ./region { Field, PostcodeCheck }
@@ -338,7 +337,7 @@ pub proof fn labels_settle_choices(
   slots: [List<search.Candidate>],
   address: Address,
 ) {
-  require words.are_in_order(address.words), every found in slots { candidates.runs_differ(found) }
+  require words.are_in_order(address.words), every found in slots { search.runs_differ(found) }
   require search.is_chosen_among(ones, slots), shows(one, ones, address)
   require search.is_chosen_among(others, slots), shows(other, others, address)
   claim if label_alike(one.parts, other.parts) { ones == others }

@@ -488,6 +488,15 @@ pub spec fn are_sorted(candidates: [Candidate]) -> Bool {
   }
 }
 
+// No words are a candidate for one field with two different scores.
+pub spec fn runs_differ(found: [Candidate]) -> Bool {
+  every one in found {
+    every other in found {
+      if one.start == other.start and one.end == other.end { one == other }
+    }
+  }
+}
+
 pub spec fn is_in_order(choices: [Choice]) -> Bool {
   every j in 0..choices.size {
     every i in 0..j {

@@ -3,6 +3,7 @@
 // them.
 
 import ./address { Address }
+import ./candidates
 import ./evidence
 import ./fields { chosen_as, field_of, found_for }
 import ./overruling { are_rescored, are_searchable, overlap, overruled_unless }
@@ -13,23 +14,19 @@ import ./search { Candidate, Choice, Division }
 import ./sides { fits }
 import ./streets
 
-// Returns the same candidates, of which some may be overruled. `stateless` has those that there
-// would be without states.
+// Returns the same candidates, of which some may be overruled.
 pub fn protect_street_and_unit(
   address: Address,
   slots: [List<Candidate>],
-  stateless: [List<Candidate>],
 ) -> List<List<Candidate>> {
   proved require are_searchable(slots, address)
-  proved require are_searchable(stateless, address)
-  proved require address.names_state(),
-    are_supported(address, slots),
-    are_supported(address, stateless)
+  proved require address.names_state(), are_supported(address, slots)
   claim are_rescored(result, slots)
 
   // Any address that the rules aren't about is left alone.
   claim result == slots or evidence.may_overrule(address)
 
+  stateless = without_states(address, slots)
   before = overruling.leaders(address, stateless)
   prove every leader in before { has_support(address, leader) }
   units = before.filter_map(leader => chosen_as(:unit, address, leader.choices))
@@ -49,6 +46,24 @@ pub fn protect_street_and_unit(
   }
 
   meet_needs(address, open, needs, is_certain)
+}
+
+// Returns the candidates that there would be if the region had no states.
+fn without_states(address: Address, found: [List<Candidate>]) -> List<List<Candidate>> {
+  proved require are_searchable(found, address), are_supported(address, found)
+  claim are_searchable(result, address) and are_supported(address, result)
+
+  plain = address.without_states()
+  var slots = List<List<Candidate>>()
+  for slot, field in address.region.order {
+    slots.push(match field {
+      :unit | :number | :street => copy found[slot]
+      :town | :postcode => candidates.find(plain, field)
+      :state => []
+    })
+  }
+
+  rival_streets.protect_numbered_street(address, slots)
 }
 
 // Overrules the states that would take a word from a unit.
@@ -208,7 +223,7 @@ fn first_pair(address: Address, best: [Division]) -> Pair? {
 // The claims above are written in these terms.
 
 // A town's or a postcode's bond depends on whether there are states, so this leaves those out.
-pub spec fn are_supported(address: Address, slots: [List<Candidate>]) -> Bool {
+spec fn are_supported(address: Address, slots: [List<Candidate>]) -> Bool {
   evidence.supports_all(address, :unit, slots)
     and evidence.supports_all(address, :number, slots)
     and evidence.supports_all(address, :street, slots)
