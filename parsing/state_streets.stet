@@ -153,12 +153,11 @@ fn needs_of_exception(address: Address, slots: [List<Candidate>], pair: Pair) ->
     .choices_where(run => run.start == last and run.end == end)
     .first()
   postcodes = found_for(:postcode, address, slots)
-    .choices_where(
-      run => run.start == end
-        and address.region.check_postcode(address.words[last..end], address.words[end..run.end])
-          == :agrees
+    .choices_where(run => run.start == end)
+    .filter(
+      postcode => is_postcode_of(address, state.candidate, postcode.candidate)
+        and fits(address, postcode, [number, state])
     )
-    .filter(postcode => fits(address, postcode, [number, state]))
 
   shorter =
     pairs.streets_beside(address, slots, number).filter(each => fits(address, each, [state]))
@@ -172,6 +171,14 @@ fn needs_of_exception(address: Address, slots: [List<Candidate>], pair: Pair) ->
   is_state = has_town or (is_whole and state.candidate.backing != :needs_backer)
   if postcodes.is_empty() or not is_state { return none }
   [[number], shorter, [state], postcodes]
+}
+
+fn is_postcode_of(address: Address, state: Candidate, postcode: Candidate) -> Bool {
+  require state.end <= address.words.size, postcode.end <= address.words.size
+
+  typed = address.words
+  address.region.check_postcode(typed[state.start..state.end], typed[postcode.start..postcode.end])
+    == :agrees
 }
 
 // Returns what a street may become, by giving up words or by taking in those that a town has lost.
