@@ -135,6 +135,8 @@ fn backing_as(address: Address, field: Field, start: Size, end: Size) -> Backing
 // The claims above are written in these terms.
 
 // This holds of the candidates as they're found, and each of the rules in rules.stet keeps it true.
+// They claim that, and don't require it, since the prover can't show that it returns. As a `proved
+// require`, it would leave nearly every claim resting on that assumption.
 pub spec fn are_sound(slots: [List<Candidate>], address: Address) -> Bool {
   overruling.are_searchable(slots, address) and every slot, field in address.region.order {
     evidence.misses_only_cuts(address, field, slots[slot]) and every run in slots[slot] {

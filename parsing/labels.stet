@@ -98,8 +98,8 @@ pub fn as_single_words(
   take slots: List<List<Candidate>>,
   halves: Set<Size>,
 ) -> List<List<Candidate>> {
-  proved require are_sound(slots, address), may_all_stay_whole(address, halves)
-  claim are_sound(result, address)
+  proved require are_searchable(slots, address), may_all_stay_whole(address, halves)
+  claim if are_sound(old slots, address) { are_sound(result, address) }
 
   if halves.is_empty() { return slots }
   with_flats_scored(address, without_cuts(address, slots, halves), halves, counts_half: false)
@@ -112,8 +112,8 @@ pub fn with_second_halves(
   take slots: List<List<Candidate>>,
   halves: Set<Size>,
 ) -> List<List<Candidate>> {
-  proved require are_sound(slots, address), may_all_stay_whole(address, halves)
-  claim are_sound(result, address)
+  proved require are_searchable(slots, address), may_all_stay_whole(address, halves)
+  claim if are_sound(old slots, address) { are_sound(result, address) }
 
   if halves.is_empty() { return slots }
   best = overruling.leaders(address, slots)
@@ -159,8 +159,8 @@ fn with_flats_scored(
   halves: Set<Size>,
   counts_half: Bool,
 ) -> List<List<Candidate>> {
-  proved require are_sound(slots, address), may_all_stay_whole(address, halves)
-  claim are_sound(result, address)
+  proved require may_all_stay_whole(address, halves)
+  claim if are_sound(slots, address) { are_sound(result, address) }
 
   var rescored = List<List<Candidate>>()
   for slot, found in slots {

@@ -5,6 +5,7 @@ import ./address { Address }
 import ./candidates { are_sound }
 import ./evidence
 import ./labels
+import ./overruling { are_searchable }
 import ./rival_streets
 import ./search { Candidate }
 import ./state_streets
@@ -41,8 +42,8 @@ pub fn candidates_for(address: Address) -> List<List<Candidate>> {
 // Overrules the candidates that the rules for streets and states call for. Those for states apply
 // the others as they go.
 fn overrule(address: Address, take slots: List<List<Candidate>>) -> List<List<Candidate>> {
-  proved require are_sound(slots, address)
-  claim are_sound(result, address)
+  proved require are_searchable(slots, address), state_streets.are_supported(address, slots)
+  claim if are_sound(old slots, address) { are_sound(result, address) }
 
   if address.names_state() {
     state_streets.protect_street_and_unit(address, slots)

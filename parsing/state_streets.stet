@@ -230,7 +230,7 @@ fn first_pair(address: Address, best: [Division]) -> Pair? {
 // The claims above are written in these terms.
 
 // A town's or a postcode's bond depends on whether there are states, so this leaves those out.
-spec fn are_supported(address: Address, slots: [List<Candidate>]) -> Bool {
+pub spec fn are_supported(address: Address, slots: [List<Candidate>]) -> Bool {
   evidence.supports_all(address, :unit, slots)
     and evidence.supports_all(address, :number, slots)
     and evidence.supports_all(address, :street, slots)
