@@ -161,6 +161,22 @@ fn with_flats_scored(
 ) -> List<List<Candidate>> {
   proved require may_all_stay_whole(address, halves)
   claim if are_sound(slots, address) { are_sound(result, address) }
+  claim overruling.differ_only_in_points(result, slots)
+  claim every slot in 0..slots.size {
+    every i, was in slots[slot] {
+      is_scored =
+        is_whole_flat(address, Choice { slot, candidate: was }, halves) and was.points != -30
+      full_points = 20 + 2 * (was.end - was.start)
+      result[slot][i].points
+        == if not is_scored {
+          was.points
+        } else if counts_half {
+          full_points
+        } else {
+          full_points - 2
+        }
+    }
+  }
 
   var rescored = List<List<Candidate>>()
   for slot, found in slots {

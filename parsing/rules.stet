@@ -43,6 +43,8 @@ pub fn candidates_for(address: Address) -> List<List<Candidate>> {
 // the others as they go.
 fn overrule(address: Address, take slots: List<List<Candidate>>) -> List<List<Candidate>> {
   proved require are_searchable(slots, address), state_streets.are_supported(address, slots)
+  claim overruling.are_rescored(result, old slots)
+  claim result == old slots or evidence.may_overrule(address)
   claim if are_sound(old slots, address) { are_sound(result, address) }
 
   if address.names_state() {
