@@ -98,7 +98,7 @@ fn would_be_chosen_alone(address: Address, slots: [List<Candidate>], named: [Pai
 // could otherwise take its town from another one.
 pub fn overrule_towns(address: Address, slots: [List<Candidate>]) -> List<List<Candidate>> {
   proved require are_searchable(slots, address)
-  claim are_rescored(result, slots)
+  claim are_rescored(result, slots) and are_searchable(result, address)
 
   whole = pairs.numbered_streets(address, slots).filter(pair => pair.has_whole_street(address))
 

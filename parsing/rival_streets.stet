@@ -21,6 +21,10 @@ pub fn protect_numbered_street(
     evidence.supports_all(address, :street, slots)
   claim are_rescored(result, old slots)
 
+  // `parse` claims these too, but without them here its proof is too long for `stet add`.
+  claim never panics
+  claim terminates
+
   // Any address that the rules aren't about is left alone.
   claim result == old slots or evidence.has_rival_streets(address)
 

@@ -488,11 +488,11 @@ pub spec fn are_sorted(candidates: [Candidate]) -> Bool {
   }
 }
 
-// No words are a candidate for one field with two different scores.
+// No words are a candidate for one field twice, whatever they earn.
 pub spec fn runs_differ(found: [Candidate]) -> Bool {
-  every one in found {
-    every other in found {
-      if one.start == other.start and one.end == other.end { one == other }
+  every j in 0..found.size {
+    every i in 0..j {
+      found[i].start != found[j].start or found[i].end != found[j].end
     }
   }
 }

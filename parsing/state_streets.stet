@@ -53,6 +53,10 @@ fn without_states(address: Address, found: [List<Candidate>]) -> List<List<Candi
   proved require are_searchable(found, address), are_supported(address, found)
   claim are_searchable(result, address) and are_supported(address, result)
 
+  // `parse` claims these too, but without them here its proof is too long for `stet add`.
+  claim never panics
+  claim terminates
+
   plain = address.without_states()
   var slots = List<List<Candidate>>()
   for slot, field in address.region.order {
